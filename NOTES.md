@@ -1,0 +1,38 @@
+# Notes
+
+## Open questions
+The brief leaves these open. Each says what the app does until the owner decides.
+
+1. **What if the first choice never answers?** The piece waits for them, however long that takes, because the brief lets the second choice see it only after a decline. The therapist can send a reminder, but can't decline for them.
+2. **What if an address is wrong or stops working, and the maker can no longer mend it?** Nobody else can change it, so the piece stays in the art room. A date many years ahead makes this likely.
+3. **What about a recipient with no email address, such as a small child?** Every recipient needs one. Whoever can read that mailbox can read the message, so a maker who gives a parent's address shares it with the parent.
+4. **What if the maker never finishes deciding, or everyone declines?** The piece is kept, and is offered to nobody.
+5. **What if a therapist is named as a recipient?** They still see the piece, since they look after it. They aren't told that it's for them, or shown their message, any sooner than anyone else would be.
+
+## Rules that always hold
+1. A recipient sees nothing of a piece before its date: no title, photo, message or email, and no sign that it exists.
+2. The second choice sees a piece only after the first has declined it.
+3. Only a piece's maker can change its recipients, its date or its messages. A therapist or an admin can't, and can't get round that by changing its maker or removing the piece.
+4. A message is shown only to the recipient it was written for, and to the maker who wrote it.
+5. Only the person a piece is offered to can accept or decline it, and nobody else can undo their decline.
+6. A piece is handed over only by a therapist, and only to the person who has accepted it. After that its wishes can't change.
+7. The app holds nothing about anyone's health. It has no field for that, and it doesn't record whether a maker is still living.
+
+| Who | May see | May do |
+|-|-|-|
+| A visitor | The sign-in page | Join, with a code that's mailed to them |
+| A recipient, which is anyone signed in | The pieces that have reached them, with their own message | Accept or decline, and arrange collection |
+| A maker | Their own pieces, wishes and messages, and what has become of each | Name recipients, write messages and set a date |
+| A therapist | Every piece, its date, and whom it's offered to today. Never a message, or a recipient whose turn hasn't come | List pieces, invite makers, set collection times and hand pieces over |
+| An admin | What a therapist sees | What a therapist does, and appoint therapists and admins |
+
+## Other rules
+- A recipient is known by their email address, in capitals or not. They need no account until something is ready for them.
+- A second choice and the messages are optional. The two choices need different addresses. Each has a message of their own.
+- A maker chooses "not yet", "straight away" or a date. A date begins at midnight in the art room's time zone, and a new one can't be in the past.
+- A recipient isn't told whether they were the first or the second choice, or who else was named.
+- Someone who has declined can still read their message, for as long as the maker names them.
+- Someone who has accepted can still decline, until the piece is handed over.
+- A maker can change their wishes until the piece is handed over. If it's then no longer offered to the person who accepted it, their acceptance and their collection time end.
+- A maker who clears their wishes erases the messages and the answers too, so someone who declined can be asked afresh.
+- A therapist can remove a piece only while its maker has no wishes for it.
