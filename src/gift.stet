@@ -1,0 +1,134 @@
+// Whom a piece is for, and how far it has got. These are plain functions of a gift and the time, so
+// nothing has to happen at midnight for a piece to be offered, and their claims cover every case.
+import time
+
+// An email address, in the one spelling by which people are compared.
+pub type Address = distinct Text
+
+// Folding other scripts' capitals would let a look-alike, such as the Kelvin sign, pass for a K.
+pub fn address_of(email: Str) -> Address { Address(email.lower_ascii()) }
+
+pub data Recipient { name: Text, address: Address }
+
+// `starts` is the moment at which `date` begins in the art room.
+pub data Opening { date: time.Date, starts: Moment }
+
+pub type Timing = not_yet | straight_away | later(Opening)
+
+// What the maker has asked for. The messages are kept apart, in a private table.
+pub data Wishes { first: Recipient, second: Recipient?, timing: Timing }
+  where second?.address != first.address
+
+// How a recipient will collect a piece. `note` is for the therapist.
+pub data Collection { time_id: Text? = none, note: Text = "" }
+
+pub data Acceptance { by: Address, collection: Collection, handed_over_at: Moment? = none }
+
+pub data Gift { wishes: Wishes, declined_by: List<Address> = [], acceptance: Acceptance? = none }
+  // A piece is only ever held for the person whose turn it is.
+  where acceptance is none or acceptance?.by == whose_turn(wishes, declined_by)?.address
+
+fn whose_turn(wishes: Wishes, declined_by: [Address]) -> Recipient? {
+  if not declined_by.has(wishes.first.address) { return wishes.first }
+  second = try wishes.second
+  if declined_by.has(second.address) { none } else { second }
+}
+
+// Returns none once everyone has declined.
+pub fn Gift.next_in_line(self) -> Recipient? { whose_turn(@wishes, @declined_by) }
+
+// Returns none while the maker is still deciding.
+pub fn Timing.opens_at(self) -> Moment? {
+  match self {
+    :not_yet => none
+    :straight_away => Moment.epoch()
+    :later(opening) => opening.starts
+  }
+}
+
+pub fn Timing.has_come(self, now: Moment) -> Bool {
+  claim result == is_due(self, now)
+
+  match self {
+    :not_yet => false
+    :straight_away => true
+    :later(opening) => opening.starts <= now
+  }
+}
+
+// The claims use this, so that they don't share a slip with `has_come`.
+pub spec fn is_due(timing: Timing, now: Moment) -> Bool {
+  timing is :straight_away or (timing is :later(opening) and not (now < opening.starts))
+}
+
+// The one person who may have the piece now, if there is one.
+pub fn Gift.offered_to(self, now: Moment) -> Recipient? {
+  spec is_open = is_due(@wishes.timing, now)
+  spec first_declined = @declined_by.has(@wishes.first.address)
+  claim if not is_open { result is none }
+  claim if is_open and not first_declined { result == @wishes.first }
+  claim if is_open and first_declined and @wishes.second is some(second) {
+    if @declined_by.has(second.address) { result is none } else { result == second }
+  }
+
+  claim if first_declined and @wishes.second is none { result is none }
+
+  // Nobody is asked again for something that they've turned down.
+  claim if result is some(recipient) { not @declined_by.has(recipient.address) }
+
+  if @wishes.timing.has_come(now) { @next_in_line() } else { none }
+}
+
+// Whether this person may see the piece. Someone who has declined it still may, for the sake of
+// their message.
+pub fn Gift.has_reached(self, address: Address, now: Moment) -> Bool {
+  claim result == may_see(self, address, now)
+
+  // Nobody is offered a piece that they can't see.
+  claim if @offered_to(now)?.address == address { result }
+
+  if not @wishes.timing.has_come(now) { return false }
+  address == @wishes.first.address
+    or (address == @wishes.second?.address and @next_in_line()?.address != @wishes.first.address)
+}
+
+// The brief's rule: nothing before the date, and the second choice only after the first declines.
+pub spec fn may_see(gift: Gift, address: Address, now: Moment) -> Bool {
+  wishes = gift.wishes
+  is_due(wishes.timing, now)
+    and (wishes.first.address == address
+      or (wishes.second?.address == address and gift.declined_by.has(wishes.first.address)))
+}
+
+pub fn Gift.is_handed_over(self) -> Bool { @acceptance?.handed_over_at is not none }
+
+// ## Changes
+
+// The gift after its maker has changed their wishes.
+pub fn Gift.with_wishes(self, wishes: Wishes, now: Moment) -> Gift {
+  claim result.wishes == wishes and result.declined_by == @declined_by
+
+  // An acceptance lasts exactly as long as the piece is still offered to the one who gave it.
+  claim if @acceptance is some(given) and result.offered_to(now)?.address == given.by {
+    result.acceptance == given
+  } else {
+    result.acceptance is none
+  }
+
+  changed = Gift { wishes, declined_by: @declined_by }
+  acceptance = @acceptance else return changed
+  if changed.offered_to(now)?.address != acceptance.by { return changed }
+  Gift { ..changed, acceptance }
+}
+
+// The gift after the person whose turn it is has declined it.
+pub fn Gift.declined(self, address: Address) -> Gift {
+  require @next_in_line()?.address == address
+
+  // The piece passes from the first choice to the second, and never back.
+  claim result.wishes == @wishes and result.acceptance is none
+  claim result.next_in_line() is none or result.next_in_line() == @wishes.second
+  claim result.next_in_line()?.address != address
+
+  Gift { wishes: @wishes, declined_by: @declined_by + [address] }
+}

@@ -1,0 +1,54 @@
+const ann = Recipient { name: "Ann", address: address_of("ann@example.com") }
+const bo = Recipient { name: "Bo", address: address_of("bo@example.com") }
+const cy = Recipient { name: "Cy", address: address_of("cy@example.com") }
+
+const birthday = time.Date { year: 2027, month: 6, day: 12 }
+const midnight = birthday.start_of_day()
+
+fn for_ann_then_bo(timing: Timing) -> Gift {
+  Gift { wishes: Wishes { first: ann, second: bo, timing } }
+}
+
+fn for_the_birthday() -> Gift {
+  for_ann_then_bo(:later(Opening { date: birthday, starts: midnight }))
+}
+
+test "a piece is offered from the first moment of its date, and no sooner" {
+  gift = for_the_birthday()
+  expect gift.offered_to(midnight - 1ms) is none
+    and not gift.has_reached(ann.address, midnight - 1ms)
+  expect gift.offered_to(midnight) == ann and gift.has_reached(ann.address, midnight)
+}
+
+test "a piece whose maker is still deciding is never offered" {
+  expect for_ann_then_bo(:not_yet).offered_to(midnight + 876_000h) is none
+}
+
+test "a piece passes to the second choice, and then to nobody" {
+  gift = for_ann_then_bo(:straight_away)
+  expect not gift.has_reached(bo.address, midnight)
+  passed_on = gift.declined(ann.address)
+  expect passed_on.offered_to(midnight) == bo
+  expect [ann, bo, cy].map(it => passed_on.has_reached(it.address, midnight)) == [true, true, false]
+  expect passed_on.declined(bo.address).offered_to(midnight) is none
+}
+
+test "a new first choice goes ahead of a second choice who had been offered the piece" {
+  passed_on = for_ann_then_bo(:straight_away).declined(ann.address)
+  changed = passed_on.with_wishes(Wishes { ..passed_on.wishes, first: cy }, midnight)
+  expect changed.offered_to(midnight) == cy and not changed.has_reached(bo.address, midnight)
+}
+
+test "an acceptance outlasts a new second choice, but not a swap or a later date" {
+  acceptance = Acceptance { by: ann.address, collection: Collection {} }
+  gift = Gift { ..for_ann_then_bo(:straight_away), acceptance }
+  now = midnight - 24h
+  expect gift.with_wishes(Wishes { ..gift.wishes, second: cy }, now).acceptance == acceptance
+  expect gift.with_wishes(Wishes { ..gift.wishes, first: bo, second: ann }, now).acceptance is none
+  expect gift.with_wishes(for_the_birthday().wishes, now).acceptance is none
+}
+
+test "capitals don't make another address, but a look-alike letter does" {
+  expect address_of("Kate@Example.com") == address_of("kate@example.com")
+  expect address_of("\u{212A}ate@example.com") != address_of("kate@example.com")
+}
