@@ -1,16 +1,19 @@
+import calls { Seen }
 import server/access_test { Customer }
 import server/scenarios { anonymous }
 import server/two_worlds
 import ./account { joined, signed_in }
+import ./art_room { choice, saving }
 import ./main { play }
 import ./people { invited }
 import ./pieces { details_of }
+import ./wishes { WishesForm }
 
 // This fails if a user can see or change what's another's, or use what's only for staff. It finds
 // each export by itself.
-test "each route keeps users apart" with scenarios {
+test "each route keeps families apart" with scenarios {
   set_time_limit(5m)
-  access_test.run(play, set_up_users, [
+  access_test.run(play, set_up_family, [
     :shared("/_calls/account/join"),
     :shared("/_calls/reset/*"),
   ])
@@ -38,20 +41,25 @@ const only_for_admins = """
   /_calls/people/set_disabled
   """
 
-// This is called for each of two users, on one server. If the test can't make an export work, it
-// prints a line to add here, and a release waits for that.
-fn set_up_users(name: Str) -> Customer {
-  (user, signed_out, admin) = (joined(name), joined("old-{name}"), signed_in("admin"))
+// This is called for each of two families, on one server. If the test can't make an export work, it
+// prints a line to add here.
+fn set_up_family(name: Str) -> Customer {
+  (admin, signed_out) = (signed_in("admin"), joined("old-{name}"))
   expect signed_out.post("/_calls/sign_out", "").status() == 204
-  ((clerk, _), (leaver, leaver_id)) =
-    (invited("clerk-{name}", :therapist), invited("left-{name}", :therapist))
-  (_, maker_id) = invited("maker-{name}", :maker)
-  _ = admin.send(Server.pieces.add(details_of("Bowl for {name}"), maker_id))
+  (therapist, _) = invited("therapist-{name}", :therapist)
+  (leaver, leaver_id) = invited("left-{name}", :therapist)
+  ((maker, maker_id), recipient) = (invited("maker-{name}", :maker), joined(name))
+
+  bowl = therapist.send(Server.pieces.add(details_of("Bowl for {name}"), maker_id))
+  wishes = WishesForm { first: choice(name), second: choice("next-{name}"), when: :straight_away }
+  maker.send(Server.wishes.clear(bowl, Seen.of(:no_wishes)))
+  _ = maker.send(saving(maker, bowl, wishes))
+
   Customer {
-    people: [user],
-    staff: [copy admin, copy clerk],  // They may see every user's data.
+    people: [maker, recipient],
+    staff: [copy admin, copy therapist],
     staff_only: ["/_calls/people/*", "/_calls/pieces/*"],
-    refused: [(signed_out, "/_calls/account/me"), (clerk, only_for_admins)],
+    refused: [(signed_out, "/_calls/account/me"), (therapist, only_for_admins)],
     leavers: [(leaver, admin.new_call(Server.people.set_disabled(leaver_id, true)))],
   }
 }

@@ -3,12 +3,15 @@ import calls
 import server/backend { Password, Session, User }
 import ../share/joining { anyone_may_join }
 import ./account_mail
+import ./gift { address_of }
 import ./roles { Role }
-import ./state { database, State }
+import ./state { database, Person, State }
 
 pub type UserName = state.UserName
 
-pub fn name_of(db: State, user_id: Str) -> Text { db.names.get(user_id) else "" }
+pub fn name_of(db: State, user_id: Str) -> Text { db.people.get(user_id)?.name else "" }
+
+pub fn person(name: UserName, email: Str) -> Person { Person { name, address: address_of(email) } }
 
 // What the page needs to choose someone's menu.
 pub data Me { name: Text, is_maker: Bool, is_therapist: Bool, is_admin: Bool }
@@ -38,7 +41,7 @@ export mutation join(
   if not anyone_may_join { fail calls.forbidden("You need an invitation to join.") }
   account_mail.check_can_send()
   backend.sign_up_with_code(edit session, email, password, code, database, (draft, user) => {
-    draft.state.names.insert(user.id, name)
+    draft.state.people.insert(user.id, person(name, user.name))
   })
 }
 

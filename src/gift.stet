@@ -1,6 +1,7 @@
 // Whom a piece is for, and how far it has got. These are plain functions of a gift and the time, so
 // nothing has to happen at midnight for a piece to be offered, and their claims cover every case.
 import time
+import ./state { UserName }
 
 // An email address, in the one spelling by which people are compared.
 pub type Address = distinct Text
@@ -8,7 +9,7 @@ pub type Address = distinct Text
 // Folding other scripts' capitals would let a look-alike, such as the Kelvin sign, pass for a K.
 pub fn address_of(email: Str) -> Address { Address(email.lower_ascii()) }
 
-pub data Recipient { name: Text, address: Address }
+pub data Recipient { name: UserName, address: Address }
 
 // `starts` is the moment at which `date` begins in the art room.
 pub data Opening { date: time.Date, starts: Moment }

@@ -1,10 +1,13 @@
 // What the server saves, and the rules that it follows. Rows are held in memory, and each change is
 // synced to a log on disk before the reply is sent.
 import server/members
+import server/private_rows { Private }
 import server/saved_state
 import server/store
 import ../share/medium { Medium }
+import ./gift { Address, Gift }
 import ./roles { Role }
+import ./rules
 
 // A form shows the message that follows each `where`.
 pub type UserName = Text
@@ -15,6 +18,11 @@ pub type Title = Text
 
 pub type Line = Text where it.char_count() <= 100, "Keep this to 100 characters."
 pub type Paragraph = Text where it.char_count() <= 500, "Keep this to 500 characters."
+
+pub type Message = Text where it.char_count() <= 10_000, "Keep the message to 10,000 characters."
+
+// `address` is the one that they sign in with, which they've shown is theirs.
+pub data Person { name: UserName, address: Address }
 
 // What a therapist writes about a piece. `shelf` is where in the art room it's kept.
 pub data Details { title: Title, medium: Medium, description: Paragraph, shelf: Line }
@@ -29,8 +37,12 @@ pub PieceIndexes is store.Indexes<Text, Piece> {
 }
 
 pub type State {
-  pub names: store.Table<Text, UserName> = store.Table(),  // by account id
+  pub people: store.Table<Text, Person> = store.Table(),  // by account id
   pub pieces: store.Table<Text, Piece, store.InMemory, PieceIndexes> = store.Table(),  // by id
+  pub gifts: store.Table<Text, Gift> = store.Table(),  // by piece id
+
+  // By piece id and recipient. Each is owned by the address that it was written for.
+  pub messages: store.Table<(Text, Address), Private<Message>> = store.Table(),
   pub last_piece_number: Int = 0,
 }
 
@@ -55,21 +67,40 @@ pub State is saved_state.Stored {
   // This runs after every change, whichever mutation, job or sign-up made it. If a rule is broken,
   // nothing is saved.
   fn rules(before: State, after: State, edit tx: saved_state.Tx) {
-    State { names, pieces, last_piece_number: _ } = after
+    State { people, pieces, gifts: _, messages: _, last_piece_number: _ } = after
     is_therapist = tx.role >= Role.therapist.rank()
 
-    only_own_name = names.all_changes(before.names, (member_id, _, _) => member_id == tx.user_id)
+    only_own_name = people.all_changes(before.people, (id, _, _) => id == tx.user_id)
     tx.guard_rule("only a therapist can set someone else's name", only_own_name or is_therapist)
 
-    listed_by_therapist = pieces.all_changes(before.pieces, (_, _, _) => is_therapist)
-    kept_listing = tx.keeps_rule("only a therapist lists or edits a piece", listed_by_therapist)
+    // A recipient is known by their address, so whoever could change theirs could take a piece.
+    tx.guard_rule("nobody's address changes", rules.addresses_stay(before, after))
+
+    kept_listing = tx.keeps_rule(
+      "only a therapist lists or edits a piece",
+      pieces.all_changes(before.pieces, (_, _, _) => is_therapist),
+    )
     proved require kept_listing
 
-    same_maker = pieces.all_changes(before.pieces, (_, old_piece, new_piece) => {
-      old_piece is none or new_piece is none or old_piece?.maker_id == new_piece?.maker_id
-    })
+    kept_makers = tx.keeps_rule("a piece's maker never changes", rules.makers_stay(before, after))
+    proved require kept_makers
 
-    kept_maker = tx.keeps_rule("a piece's maker never changes", same_maker)
-    proved require kept_maker
+    kept_pieces = tx.keeps_rule(
+      "a piece isn't removed while its maker has wishes for it",
+      rules.pieces_with_wishes_stay(before, after),
+    )
+    proved require kept_pieces
+
+    kept_wishes = tx.keeps_rule(
+      "only its maker changes a piece's recipients or date",
+      rules.only_maker_changes_wishes(before, after, tx),
+    )
+    proved require kept_wishes
+
+    kept_messages = tx.keeps_rule(
+      "only its maker changes a piece's messages",
+      rules.only_maker_changes_messages(before, after, tx),
+    )
+    proved require kept_messages
   }
 }

@@ -1,15 +1,30 @@
 // These tests break each rule in `State.rules` on purpose. The mutations never do, so nothing else
 // would notice if a rule were weakened or removed.
+import ./account { person }
+import ./gift { address_of, Recipient, Timing, Wishes }
 
 fn bowl_by(maker_id: Str) -> Piece {
   details = Details { title: "Bowl", medium: :pottery, description: "", shelf: "" }
   Piece { number: 1, maker_id, details }
 }
 
-// May has made a bowl.
+fn recipient(name: UserName) -> Recipient { Recipient { name, address: address_of(name) } }
+
+fn gift_for(first: UserName, second: UserName, timing: Timing = :straight_away) -> Gift {
+  Gift { wishes: Wishes { first: recipient(first), second: recipient(second), timing } }
+}
+
+fn write_to(edit db: State, name: Str, message: Message) {
+  db.messages.put(("bowl", address_of(name)), Private(name, message))
+}
+
+// May has made a bowl, which is for Ann or else Bo. Each person's address is just their name.
 fn sample_state() -> State {
   var sample = State {}
   sample.pieces.insert("bowl", bowl_by("may"))
+  sample.gifts.insert("bowl", gift_for("ann", "bo"))
+  write_to(edit sample, "ann", "Dear Ann")
+  for id in ["ann", "bo", "may", "tess"] { sample.people.insert(id, person("Someone", id)) }
   sample
 }
 
@@ -24,16 +39,34 @@ fn is_allowed(user_id: Str, make_edit: fn(edit State)) -> Bool {
 }
 
 test "only a therapist can set someone else's name" {
-  expect is_allowed(each("ann", "tess"), db => db.names.put("ann", "Ann"))
-  expect not is_allowed("may", db => db.names.put("ann", "Ann"))
+  expect is_allowed(each("ann", "tess"), db => db.people.put("ann", person("Ann", "ann")))
+  expect not is_allowed("may", db => db.people.put("ann", person("Ann", "ann")))
 }
 
 test "only a therapist lists or edits a piece" {
   expect is_allowed("tess", db => db.pieces.put("jug", bowl_by("may")))
   expect not is_allowed("may", db => db.pieces.put("jug", bowl_by("may")))
-  expect not is_allowed("may", db => db.pieces.remove("bowl"))
+  expect not is_allowed("may", db => db.pieces.put("bowl", Piece { ..bowl_by("may"), number: 2 }))
 }
 
 test "a piece's maker never changes" {
   expect not is_allowed("tess", db => db.pieces.put("bowl", bowl_by("tess")))
+}
+
+test "nobody's address changes" {
+  expect not is_allowed(each("bo", "tess"), db => db.people.put("bo", person("Bo", "ann")))
+}
+
+test "a piece isn't removed while its maker has wishes for it" {
+  expect not is_allowed("tess", db => db.pieces.remove("bowl"))
+}
+
+test "only its maker changes a piece's recipients, date or messages" {
+  user_id = each("may", "tess", "ann", "")
+  gift = each(gift_for("cy", "bo"), gift_for("ann", "cy"), gift_for("ann", "bo", :not_yet))
+  is_maker = user_id == "may"
+  expect is_allowed(user_id, db => db.gifts.put("bowl", gift)) == is_maker
+  expect is_allowed(user_id, db => db.gifts.remove("bowl")) == is_maker
+  expect is_allowed(user_id, db => write_to(edit db, "ann", "Changed")) == is_maker
+  expect is_allowed(user_id, db => write_to(edit db, "bo", "New")) == is_maker
 }

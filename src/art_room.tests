@@ -1,0 +1,46 @@
+// What most scenes start from: Tess, the therapist, has listed a bowl that May made.
+import calls { Edit, ExportCall, Seen }
+import email { Email }
+import time
+import server/scenarios { TestClient }
+import ./people { invited }
+import ./pieces { details_of }
+import ./standing { Standing }
+import ./wishes { Choice, When, WishesForm }
+
+pub data ArtRoom { tess: TestClient, may: TestClient, may_id: Text, bowl: Text }
+
+pub fn open_art_room() -> ArtRoom {
+  ((tess, _), (may, may_id)) = (invited("Tess", :therapist), invited("May", :maker))
+  bowl = tess.send(Server.pieces.add(details_of("Blue bowl"), may_id))
+  ArtRoom { tess, may, may_id, bowl }
+}
+
+// Lists another of May's pieces, and returns its id.
+pub fn ArtRoom.add_piece(self, title: Str) -> Text {
+  @tess.send(Server.pieces.add(details_of(title), @may_id))
+}
+
+pub fn ArtRoom.standing(self, id: Str) -> Standing {
+  @may.send(Server.wishes.one(id)).piece.standing
+}
+
+pub fn ArtRoom.wish(self, id: Str, wishes: WishesForm) { _ = @may.send(saving(@may, id, wishes)) }
+
+// The call that the maker's page would make, if it were up to date.
+pub fn saving(maker: TestClient, id: Str, wishes: WishesForm) -> ExportCall<WishesForm?> {
+  shown = maker.send(Server.wishes.one(id))
+  Server.wishes.save(id, Seen.of(shown.piece.standing), Edit.of(shown.wishes, some(copy wishes)))
+}
+
+pub fn choice(name: Str) -> Choice {
+  email = Email.read("{name.lower_ascii()}@example.com") else panic("that isn't an address")
+  Choice { name, email, message: "Dear {name}, with love." }
+}
+
+pub fn for_ann_then_bo(when: When = :straight_away) -> WishesForm {
+  WishesForm { first: choice("Ann"), second: choice("Bo"), when }
+}
+
+// A scene starts on March 1, 2027, just after 09:00 UTC.
+pub fn march(day: Int) -> time.Date { time.Date.of(2027, 3, day) else panic("that isn't in March") }

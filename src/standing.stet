@@ -1,0 +1,50 @@
+// Where a piece stands today, as its maker and the therapists are told.
+import time
+import ./gift { Gift, Recipient }
+
+pub data Contact { name: Text, email: Text }
+
+pub type Standing =
+  | no_wishes
+  | undecided
+  | waiting(until: time.Date)
+  | offered(to: Contact)
+  | accepted(by: Contact)
+  | handed_over(to: Contact, at: Moment)
+  | declined
+
+pub fn Standing.recipient(self) -> Contact? {
+  match self {
+    :offered(contact) | :accepted(contact) | :handed_over(contact, _) => contact
+    else => none
+  }
+}
+
+fn contact_for(recipient: Recipient) -> Contact {
+  Contact { name: recipient.name, email: Text(recipient.address) }
+}
+
+pub fn standing_of(saved: Gift?, now: Moment) -> Standing {
+  // It names the person to whom the piece is offered, and nobody whose turn hasn't come.
+  claim result.recipient()?.email == saved?.offered_to(now).map(to => Text(to.address))
+
+  // A therapist is never told to hand over a piece that isn't wanted, or has already gone.
+  claim if result is :accepted(contact) {
+    saved?.acceptance is some(given)
+      and Text(given.by) == contact.email
+      and given.handed_over_at is none
+  }
+
+  gift = saved else return :no_wishes
+  recipient = gift.offered_to(now) else return why_kept(gift)
+  acceptance = gift.acceptance else return :offered(contact_for(recipient))
+  match acceptance.handed_over_at {
+    some(at) => :handed_over(contact_for(recipient), at)
+    none => :accepted(contact_for(recipient))
+  }
+}
+
+fn why_kept(gift: Gift) -> Standing {
+  if gift.next_in_line() is none { return :declined }
+  if gift.wishes.timing is :later(opening) { :waiting(opening.date) } else { :undecided }
+}

@@ -1,0 +1,149 @@
+// A maker's own pieces, and their wishes for each.
+import calls { Edit, Seen }
+import email { Email }
+import time
+import server/backend { Now, ServerZone, User }
+import server/private_rows { Private }
+import ./access
+import ./gift { address_of, Gift, Opening, Recipient, Timing, Wishes }
+import ./standing { Standing, standing_of }
+import ./state { Details, Message, Piece, State, UserName }
+
+pub data Choice { name: UserName, email: Email, message: Message }
+pub type When = not_yet | straight_away | later(date: time.Date)
+pub data WishesForm { first: Choice, second: Choice?, when: When }
+
+pub data OwnPiece { key id: Text, details: Details, standing: Standing }
+
+// `declined_by` has email addresses.
+pub data PieceWithWishes {
+  piece: OwnPiece,
+  wishes: WishesForm?,
+  declined_by: List<Text>,
+  today: time.Date,
+}
+
+// The newest come first.
+export query mine(user: User, db: State, now: Now) -> List<OwnPiece> {
+  newest_first = access.own_pieces(db, user).sorted_by(((_, piece)) => -piece.number)
+  newest_first.map(((id, piece)) => shown(db, user, id, piece, now))
+}
+
+export query one(user: User, db: State, now: Now, zone: ServerZone, id: Text) -> PieceWithWishes {
+  piece = access.own_piece(db, user, id)
+  saved = access.own_gift(db, user, id)
+  PieceWithWishes {
+    piece: shown(db, user, id, piece, now),
+    wishes: saved_form(db, user, id, now),
+    declined_by: saved.map(gift => gift.declined_by.map(address => Text(address))) else [],
+    today: zone.to_local(now).date,
+  }
+}
+
+// It takes the standing that the maker saw, since a change may take the piece from someone who has
+// accepted it meanwhile.
+export mutation save(
+  user: User,
+  edit db: State,
+  now: Now,
+  zone: ServerZone,
+  id: Text,
+  seen: Seen<Standing>,
+  change: Edit<WishesForm?>,
+) -> WishesForm? {
+  saved = gift_to_change(db, user, id, seen, now)
+  typed =
+    change.over(saved_form(db, user, id, now)) else fail calls.invalid("Say who this piece is for.")
+  wishes = wishes_from(typed, timing_for(typed.when, saved?.wishes.timing, zone, now))
+
+  if saved is some(gift) { remove_messages(edit db, id, gift.wishes) }
+  db.gifts.put(id, saved?.with_wishes(wishes, now) else Gift { wishes })
+  put_message(edit db, id, typed.first)
+  if typed.second is some(second) { put_message(edit db, id, second) }
+  saved_form(db, user, id, now)
+}
+
+// Forgets the recipients, their messages and their answers.
+export mutation clear(user: User, edit db: State, now: Now, id: Text, seen: Seen<Standing>) {
+  gift = gift_to_change(db, user, id, seen, now) else return
+  remove_messages(edit db, id, gift.wishes)
+  db.gifts.remove(id)
+}
+
+fn gift_to_change(db: State, user: User, id: Str, seen: Seen<Standing>, now: Moment) -> Gift? {
+  saved = access.own_gift(db, user, id)
+  if saved?.is_handed_over() == true {
+    fail calls.invalid("This piece has been handed over, so your wishes can't be changed now.")
+  }
+
+  seen.check_unchanged(standing_of(saved, now))
+  saved
+}
+
+// ## From the saved rows to the page
+
+fn shown(db: State, user: User, id: Str, piece: Piece, now: Moment) -> OwnPiece {
+  OwnPiece { id, details: piece.details, standing: standing_of(access.own_gift(db, user, id), now) }
+}
+
+fn saved_form(db: State, user: User, id: Str, now: Moment) -> WishesForm? {
+  wishes = try access.own_gift(db, user, id)?.wishes
+  WishesForm {
+    first: saved_choice(db, user, id, wishes.first, now),
+    second: wishes.second.map(second => saved_choice(db, user, id, second, now)),
+    when: match wishes.timing {
+      :not_yet => :not_yet
+      :straight_away => :straight_away
+      :later(opening) => :later(opening.date)
+    },
+  }
+}
+
+fn saved_choice(db: State, user: User, id: Str, recipient: Recipient, now: Moment) -> Choice {
+  Choice {
+    name: recipient.name,
+    email: Email.read(Text(recipient.address)) else panic("it was an Email when it was saved"),
+    message: access.message(db, user, id, recipient.address, now) else "",
+  }
+}
+
+// ## From the page to the saved rows
+
+fn wishes_from(typed: WishesForm, timing: Timing) -> Wishes {
+  (first, second) = (recipient_for(typed.first), typed.second.map(recipient_for))
+  if second?.address == first.address {
+    fail calls.invalid("Your second choice needs an address of their own.", field: "second.email")
+  }
+
+  Wishes { first, second, timing }
+}
+
+fn recipient_for(choice: Choice) -> Recipient {
+  Recipient { name: choice.name, address: address_of("{choice.email}") }
+}
+
+// A new date in the past is probably a slip in the year, and would offer the piece at once.
+fn timing_for(when: When, saved: Timing?, zone: ServerZone, now: Moment) -> Timing {
+  match when {
+    :not_yet => :not_yet
+    :straight_away => :straight_away
+    :later(date) => {
+      if saved is some(:later(opening)) and opening.date == date { return :later(opening) }
+      if date < zone.to_local(now).date {
+        fail calls.invalid("That date has passed. Please check the year.", field: "when.later")
+      }
+
+      :later(Opening { date, starts: zone.start_of_day(date) })
+    }
+  }
+}
+
+fn put_message(edit db: State, id: Str, choice: Choice) {
+  address = recipient_for(choice).address
+  db.messages.put((id, address), Private(Text(address), choice.message))
+}
+
+fn remove_messages(edit db: State, id: Str, wishes: Wishes) {
+  db.messages.remove((id, wishes.first.address))
+  if wishes.second is some(second) { db.messages.remove((id, second.address)) }
+}

@@ -1,0 +1,64 @@
+import server/scenarios { kill, move_clock, start }
+import ./account { joined, signed_in }
+import ./art_room { choice, for_ann_then_bo, march, open_art_room, saving }
+import ./main { play }
+import ./people { invited }
+
+with scenarios
+
+test "a maker's wishes and messages outlast a restart" {
+  play(() => {
+    room = open_art_room()
+    room.wish(room.bowl, for_ann_then_bo(:later(march(9))))
+    kill()
+    start([])
+    expect room.may.send(Server.wishes.one(room.bowl)).wishes == for_ann_then_bo(:later(march(9)))
+    expect room.standing(room.bowl) == :waiting(march(9))
+  })
+}
+
+test "nobody but the maker can read, change or clear their wishes" {
+  play(() => {
+    room = open_art_room()
+    room.wish(room.bowl, for_ann_then_bo())
+    change = saving(room.may, room.bowl, WishesForm { ..for_ann_then_bo(), first: choice("Cy") })
+    clearing = Server.wishes.clear(room.bowl, Seen.of(room.standing(room.bowl)))
+    for other in [copy room.tess, signed_in("admin"), joined("Ann"), invited("Max", :maker).0] {
+      expect other.send(Server.wishes.one(room.bowl)) fails e and e.kind is :not_found
+      expect other.send(change) fails e and e.kind is :not_found
+      expect other.send(clearing) fails e and e.kind is :not_found
+      expect other.send(Server.wishes.mine()).is_empty()
+    }
+  })
+}
+
+test "a new date can't be in the past, but one that has since passed can stay" {
+  play(() => {
+    room = open_art_room()
+    room.wish(room.bowl, for_ann_then_bo(:later(march(1))))
+    move_clock(72h)
+    room.wish(room.bowl, WishesForm { ..for_ann_then_bo(:later(march(1))), second: none })
+    expect room.wish(room.bowl, for_ann_then_bo(:later(march(3)))) fails e
+      and e.message.contains("That date has passed.")
+  })
+}
+
+test "the two choices can't share an address, even in other capitals" {
+  play(() => {
+    room = open_art_room()
+    email = Email.read("ANN@example.com") else never
+    twice = WishesForm { ..for_ann_then_bo(), second: Choice { ..choice("Bo"), email } }
+    expect room.wish(room.bowl, twice) fails e and e.message.contains("an address of their own")
+  })
+}
+
+test "a message is erased when its recipient is dropped, or the wishes are cleared" {
+  play(() => {
+    room = open_art_room()
+    room.wish(room.bowl, for_ann_then_bo())
+    room.wish(room.bowl, WishesForm { first: choice("Cy"), second: none, when: :not_yet })
+    expect scenarios.stored_rows("messages").size == 1
+    room.may.send(Server.wishes.clear(room.bowl, Seen.of(:undecided)))
+    expect scenarios.stored_rows("messages").is_empty() and room.standing(room.bowl) is :no_wishes
+  })
+}
