@@ -24,6 +24,56 @@ h3 { font-size: 1.2rem; font-weight: 600 }
 .field > small:not(.field-error) { color: var(--muted-foreground) }
 .pair { display: grid; grid-template-columns: repeat(auto-fit, minmax(min(12rem, 100%), 1fr)); gap: 1rem }
 
+/* Pieces */
+.artwork {
+  display: grid;
+  place-items: center;
+  aspect-ratio: 4 / 3;
+  overflow: hidden;
+  border-radius: var(--radius);
+  background:
+    radial-gradient(60% 70% at 22% 28%, color-mix(in oklch, currentColor 70%, transparent), transparent),
+    radial-gradient(55% 65% at 80% 78%, oklch(from currentColor l c calc(h + 60) / .6), transparent),
+    color-mix(in oklab, currentColor 20%, var(--card));
+}
+.artwork svg { width: 24%; height: auto; stroke-width: 1; color: var(--foreground); opacity: .55 }
+
+.gallery { display: grid; grid-template-columns: repeat(auto-fill, minmax(min(17rem, 100%), 1fr)); gap: 1.5rem; padding: 0; list-style: none }
+.piece-card { position: relative; display: flex; flex-direction: column; margin: 0; overflow: hidden; border: 1px solid var(--border); border-radius: var(--radius); background: var(--card) }
+.piece-card:hover, .piece-card:focus-within { border-color: var(--primary); box-shadow: 0 6px 20px #0002 }
+.piece-card .artwork { border-radius: 0 }
+.piece-card > div:last-child { display: flex; flex: 1; flex-direction: column; align-items: start; gap: .5rem; padding: 1rem 1.1rem 1.2rem; overflow-wrap: anywhere }
+.piece-card p { flex: 1; color: var(--muted-foreground) }
+.piece-card h3 a { color: inherit; text-decoration: none }
+.piece-card h3 a::after { content: ""; position: absolute; inset: 0 }
+
+.back { display: inline-flex; align-items: center; gap: .35rem; text-decoration: none }
+.piece-page { display: grid; gap: 2rem 3rem; align-items: start; overflow-wrap: anywhere }
+.piece-page > aside { --gap: .75rem }
+@media (min-width: 52rem) {
+  .piece-page { grid-template-columns: minmax(0, 2fr) minmax(0, 3fr) }
+}
+
+/* A maker's message */
+.letter {
+  margin: 0;
+  border: 1px solid light-dark(#e6d9c3, #4a4036);
+  border-radius: var(--radius);
+  background: light-dark(#fffaf0, #27221d);
+  color: var(--foreground);
+  font: 1.25rem / 1.65 var(--font-heading);
+  white-space: pre-wrap;
+}
+blockquote.letter { padding: clamp(1.25rem, 4vw, 2.5rem); box-shadow: 0 2px 14px #0001 }
+textarea.letter { min-height: 9rem; padding: .9rem 1.1rem; border-color: var(--input) }
+
+/* A maker's wishes */
+.step { display: grid; gap: 1rem }
+.step > legend { float: left; margin: 0; padding: 0; font: 500 1.45rem var(--font-heading) }
+.option small { display: block; color: var(--muted-foreground) }
+.outcome { display: grid; gap: .4rem; padding: 1.1rem 1.4rem; border-radius: var(--radius); background: color-mix(in oklab, var(--primary) 9%, var(--background)) }
+.outcome h2 { font-size: 1.2rem; font-weight: 600 }
+
 /* Signing in */
 .sign-in { width: 100%; max-width: 24rem; margin-inline: auto }
 .signed-out { visibility: hidden }

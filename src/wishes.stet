@@ -7,7 +7,10 @@ import server/private_rows { Private }
 import ./access
 import ./gift { address_of, Gift, Opening, Recipient, Timing, Wishes }
 import ./standing { Standing, standing_of }
-import ./state { Details, Message, Piece, State, UserName }
+import ./state { Details, Piece, State }
+
+pub type Message = state.Message
+pub type UserName = state.UserName
 
 pub data Choice { name: UserName, email: Email, message: Message }
 pub type When = not_yet | straight_away | later(date: time.Date)

@@ -5,6 +5,8 @@ import site
 import ../../src/account
 import ./layout { Brand, Layout, Shell }
 import ./account_screen
+import ./maker/my_pieces_screen
+import ./maker/wishes_screen
 import ./people_screen
 import ./reset_screens
 import ./sign_in { SignInForm }
@@ -19,7 +21,7 @@ view Home() at "/" in Shell {
   live me = await Server.account.me()
 
   task go_on {
-    router.replace(if @me.is_therapist { "/pieces" } else { "/account" })
+    router.replace(if @me.is_therapist { "/pieces" } else { "/my-pieces" })
   }
 }
 

@@ -1,5 +1,6 @@
 // What goes around the screens.
 import avatar { Avatar }
+import drafts
 import icons { Icon }
 import router
 import widgets/dialog
@@ -40,6 +41,9 @@ pub view Shell(children: view()) in Layout {
           <NavLink section="pieces"><Icon name={icons.frame}/>"Pieces"</NavLink>
           <NavLink section="people"><Icon name={icons.users}/>"People"</NavLink>
         }
+        if @me.is_maker {
+          <NavLink section="my-pieces"><Icon name={icons.palette}/>"My pieces"</NavLink>
+        }
       </nav>
       <div class="row">
         <a href="/account" class="account-link" aria-label="Your account">
@@ -48,7 +52,7 @@ pub view Shell(children: view()) in Layout {
         <button class="ghost" on.click={Server.sign_out("/")}>"Sign out"</button>
       </div>
     </header>
-    <main class="flow">children()</main>
+    <main class="flow">children() <drafts.UnsavedDrafts/></main>
   </div>
 }
 
@@ -60,6 +64,10 @@ view NavLink(section: Str, children: view()) {
   <a href="/{section}" aria-current={if router.segments().first() == section { "page" }}>
     children()
   </a>
+}
+
+pub view BackLink(href: Href, children: view()) {
+  <a class="back" href={href}><Icon name={icons.arrow_left}/>children()</a>
 }
 
 // An input and its label. If what's typed is refused, Stet puts the reason after the label, inside

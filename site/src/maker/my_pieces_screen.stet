@@ -1,0 +1,31 @@
+// A maker's own pieces.
+import ../../../src/wishes
+import ../artwork { PieceCard }
+import ../layout { Shell }
+import ../standing_words { for_maker, StandingBadge }
+
+view MyPiecesScreen() at "/my-pieces" in Shell {
+  live pieces = await Server.wishes.mine()
+
+  <title>"My pieces"</title>
+  <hgroup>
+    <h1>"My pieces"</h1>
+    <p>"Open a piece to say who it's for. Only you can choose, and there's no hurry."</p>
+  </hgroup>
+  if @pieces.is_empty() {
+    <p class="empty">"When your art therapist lists something you've made, it will be here."</p>
+  }
+  <ul class="gallery">
+    for piece in @pieces {
+      <PieceCard
+        id={piece.id}
+        title={piece.details.title}
+        medium={piece.details.medium}
+        href="/my-pieces/{piece.id}"
+      >
+        <p>{for_maker(piece.standing)}</p>
+        <StandingBadge standing={piece.standing}/>
+      </PieceCard>
+    }
+  </ul>
+}

@@ -1,0 +1,109 @@
+// The form on which a maker says who a piece is for, and when.
+import calls
+import drafts
+import editing { Draft }
+import email { Email }
+import widgets/toasts
+import ../../../src/wishes { Choice, Message, PieceWithWishes, UserName, When }
+import ../layout { Field }
+import ./outcome { Outcome }
+
+pub view WishesEditor(shown: PieceWithWishes) {
+  var draft = Draft.of(shown.wishes)
+  live decision = calls.deciding_on(shown.piece.standing)
+
+  <form
+    class="wishes"
+    edits={edit @draft}
+    key={shown.piece.id}
+    on.submit={
+      await Server.wishes.save(shown.piece.id, @decision.seen, form)
+      toasts.show("Your wishes are saved.", kind: :success)
+    }
+  >
+    <drafts.Autosave name="wishes"/>
+    <fieldset class="card step first-choice">
+      <legend>"Who is this for?"</legend>
+      <ChoiceFields
+        name={edit @draft.first.name}
+        email={edit @draft.first.email}
+        message={edit @draft.first.message}
+        saved={shown.wishes?.first}
+        shown={shown}
+      />
+    </fieldset>
+    <fieldset class="card step second-choice">
+      <legend>"And if they can't take it?"</legend>
+      <label><input type="checkbox" checked={edit @draft.second}/> "Name a second choice"</label>
+      if @draft.second.is_on() {
+        <p class="muted">
+          "They'll see it only if your first choice declines, and won't be told that they were second."
+        </p>
+        <ChoiceFields
+          name={edit @draft.second.name}
+          email={edit @draft.second.email}
+          message={edit @draft.second.message}
+          saved={shown.wishes?.second}
+          shown={shown}
+        />
+      }
+    </fieldset>
+    <fieldset class="card step">
+      <legend>"When should it be offered?"</legend>
+      <WhenFields when={edit @draft.when}/>
+    </fieldset>
+    if @draft.value() is some(typed) { <Outcome typed={typed} shown={shown}/> }
+    <footer><button class="primary">"Save my wishes"</button></footer>
+  </form>
+}
+
+view ChoiceFields(
+  edit name: Draft<UserName>,
+  edit email: Draft<Email>,
+  edit message: Draft<Message>,
+  saved: Choice?,
+  shown: PieceWithWishes,
+) {
+  live address = @email.text().trim().lower_ascii()
+
+  <div class="pair">
+    <Field label="Their name" value={edit @name} required autocomplete="off"/>
+    <Field label="Their email" type="email" value={edit @email} required autocomplete="off"/>
+  </div>
+  if shown.declined_by.has(@address) {
+    <p class="alert warning">"They've declined this piece, but can still read your message."</p>
+  }
+  <div class="field">
+    <label>"Your message to them" <textarea class="letter" value={edit @message}></textarea></label>
+    <small>"Nobody else is shown this, not even the art therapist."</small>
+  </div>
+
+  // Otherwise a message could go to someone else just because it was left in its box.
+  if saved is some(was)
+      and "{was.email}" != @address
+      and not was.message.is_blank()
+      and was.message == @message.text() {
+    <label class="alert warning">
+      <input type="checkbox" required key={@address}/>
+      "I wrote this message for {was.email}, and I want this address to get it"
+    </label>
+  }
+}
+
+view WhenFields(edit when: Draft<When>) {
+  <label class="option">
+    <input type="radio" name="when" value="not_yet" checked={edit @when} required/>
+    <span>"Not yet" <small>"Save what I've written while I think it over."</small></span>
+  </label>
+  <label class="option">
+    <input type="radio" name="when" value="straight_away" checked={edit @when}/>
+    <span>"Straight away" <small>"They're told as soon as I save."</small></span>
+  </label>
+  <label class="option">
+    <input type="radio" name="when" value="later" checked={edit @when}/>
+    <span>"On a date" <small>"A birthday, perhaps. They'll know nothing before then."</small></span>
+  </label>
+  if @when.later.is_on() {
+    <Field label="The date" type="date" value={edit @when.later} required/>
+  }
+}

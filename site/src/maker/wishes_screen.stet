@@ -1,0 +1,67 @@
+// One of a maker's pieces, and their wishes for it.
+import calls
+import widgets/dialog
+import ../../../src/wishes { OwnPiece, WishesForm }
+import ../artwork { Artwork }
+import ../layout { BackLink, Shell }
+import ../standing_words { for_maker, StandingBadge }
+import ./wishes_form { WishesEditor }
+
+view WishesScreen(id: Text) at "/my-pieces/{id}" in Shell {
+  live shown = await Server.wishes.one(id)
+  live piece = @shown.piece
+
+  <title>{@piece.details.title}</title>
+  <BackLink href="/my-pieces">"My pieces"</BackLink>
+  <div class="piece-page">
+    <aside class="stack">
+      <Artwork id={id} medium={@piece.details.medium}/>
+      <h1>{@piece.details.title}</h1>
+      <p><StandingBadge standing={@piece.standing}/></p>
+      <p class="standing">{for_maker(@piece.standing)}</p>
+      if @shown.wishes is not none and @piece.standing is not :handed_over(_, _) {
+        <ClearButton piece={@piece}/>
+      }
+    </aside>
+    if @piece.standing is :handed_over(to, _) and @shown.wishes is some(wishes) {
+      <SentMessage wishes={wishes} email={to.email}/>
+    } else {
+      <WishesEditor shown={@shown}/>
+    }
+  </div>
+}
+
+view ClearButton(piece: OwnPiece) {
+  live decision = calls.deciding_on(piece.standing)
+
+  <p>
+    <button
+      class="link"
+      on.click={
+        is_sure = await dialog.confirm(
+          "Clear your wishes for {piece.details.title}?",
+          detail: "Your messages will be erased, and the piece will be offered to nobody.",
+          accept: "Clear them",
+          decline: "Keep them",
+          is_destructive: true,
+        )
+        if is_sure { await Server.wishes.clear(piece.id, @decision.seen) }
+      }
+    >
+      "Clear my wishes"
+    </button>
+  </p>
+}
+
+view SentMessage(wishes: WishesForm, email: Str) {
+  live choice = if wishes.second is some(second) and "{second.email}" == email {
+    second
+  } else {
+    wishes.first
+  }
+
+  <div class="stack">
+    <h2>"It's with {@choice.name} now"</h2>
+    if not @choice.message.is_blank() { <blockquote class="letter">{@choice.message}</blockquote> }
+  </div>
+}

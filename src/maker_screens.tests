@@ -1,0 +1,96 @@
+// What a maker sees and does on the page.
+import test_tabs { BrowserTab, css }
+import server/scenarios { wait }
+import ./art_room { choice, for_ann_then_bo, march, open_art_room }
+import ./main { play }
+import ./wishes { WishesForm }
+
+with scenarios, test_tabs
+
+fn fill_in(tab: BrowserTab, step: Str, name: Str) {
+  tab.type(css(".{step} .pair > :first-child input"), name)
+  tab.type(css(".{step} [type=email]"), "{name.lower_ascii()}@example.com")
+  tab.type(css(".{step} textarea"), "Dear {name}, with love.")
+}
+
+test "a maker names two people and a date, and is told what will happen" {
+  play(() => {
+    room = open_art_room()
+    tab = room.may.open_tab("/")
+    tab.click("Blue bowl")
+    fill_in(tab, "first-choice", "Ann")
+    tab.click("Name a second choice")
+    fill_in(tab, "second-choice", "Bo")
+    tab.click(css("[value=later]"))
+    tab.type("The date", "2026-03-04")
+    tab.click("Save my wishes")
+    expect tab.is_visible("That date has passed. Please check the year.")
+
+    tab.type("The date", "2027-03-04")
+    expect tab.texts(css(".outcome p")) == [
+      "On March 4, 2027 (in 3 days), it will be offered to Ann, at ann@example.com. If they decline, it goes to Bo, at bo@example.com.",
+    ]
+    tab.click("Save my wishes")
+    expect tab.texts(css(".standing")) == ["It's kept safe until March 4, 2027."]
+    expect room.may.send(Server.wishes.one(room.bowl)).wishes == for_ann_then_bo(:later(march(4)))
+  })
+}
+
+test "a maker's gallery says where each piece stands" {
+  play(() => {
+    room = open_art_room()
+    room.wish(room.add_piece("Scarf"), for_ann_then_bo(:not_yet))
+    room.wish(room.add_piece("Harbour"), for_ann_then_bo())
+    tab = room.may.open_tab("/my-pieces")
+    expect tab.texts(css(".piece-card h3")) == ["Harbour", "Scarf", "Blue bowl"]
+    expect tab.texts(css(".piece-card p")) == [
+      "It's offered to Ann, who hasn't answered yet.",
+      "Nobody will be told until you choose when.",
+      "You haven't said who this is for.",
+    ]
+  })
+}
+
+test "a message isn't passed to a new address until the maker says so" {
+  play(() => {
+    room = open_art_room()
+    room.wish(room.bowl, WishesForm { first: choice("Ann"), second: none, when: :straight_away })
+    tab = room.may.open_tab("/my-pieces/{room.bowl}")
+    tab.type("Their email", "cy@example.com")
+    tab.click("Save my wishes")
+    expect room.standing(room.bowl).recipient()?.email == "ann@example.com"
+    tab.click("I wrote this message for ann@example.com, and I want this address to get it")
+    tab.click("Save my wishes")
+    expect room.standing(room.bowl).recipient()?.email == "cy@example.com"
+  })
+}
+
+test "a half-written message outlasts a reload, and is saved even if the reply is lost" {
+  play(() => {
+    room = open_art_room()
+    tab = room.may.open_tab("/my-pieces/{room.bowl}")
+    fill_in(tab, "first-choice", "Ann")
+    wait(2s)
+    tab.reload()
+    expect tab.value("Your message to them") == "Dear Ann, with love."
+    tab.click(css("[value=not_yet]"))
+    tab.set_network(:lost_reply(1))
+    tab.click("Save my wishes")
+    wait(4s)
+    expect tab.is_visible("Your wishes are saved.") and room.standing(room.bowl) is :undecided
+  })
+}
+
+test "a maker is asked before their wishes are cleared" {
+  play(() => {
+    room = open_art_room()
+    room.wish(room.bowl, for_ann_then_bo())
+    tab = room.may.open_tab("/my-pieces/{room.bowl}")
+    tab.click("Clear my wishes")
+    tab.click("Keep them")
+    expect room.standing(room.bowl) is :offered(_)
+    tab.click("Clear my wishes")
+    tab.click("Clear them")
+    expect room.standing(room.bowl) is :no_wishes and tab.value("Their name") == ""
+  })
+}
