@@ -14,7 +14,7 @@ The brief leaves these open. Each says what the app does until the owner decides
 2. The second choice sees a piece only after the first has declined it.
 3. Only a piece's maker can change its recipients, its date or its messages. A therapist or an admin can't, and can't get round that by changing its maker or removing the piece.
 4. A message is shown only to the recipient it was written for, and to the maker who wrote it.
-5. Only the person a piece is offered to can accept or decline it, and nobody else can undo their decline.
+5. Only the person a piece is offered to can accept or decline it, and a decline stands for as long as the maker keeps their wishes.
 6. A piece is handed over only by a therapist, and only to the person who has accepted it. After that its wishes can't change.
 7. The app holds nothing about anyone's health. It has no field for that, and it doesn't record whether a maker is still living.
 

@@ -6,14 +6,15 @@
 :root {
   --font-size: 16px;
   --font-heading: "Iowan Old Style", "Palatino Linotype", Palatino, Georgia, "Liberation Serif", serif;
+  --spacing: 4.75px;
   --radius: 10px;
 }
 
+h1, h2, h3 { font-family: var(--font-heading) }
 h1 { font-size: 2.1rem; font-weight: 500 }
 h2 { font-size: 1.45rem; font-weight: 500 }
-h3 { font-size: 1.2rem; font-weight: 600 }
+h3 { font-size: 1.3rem; font-weight: 500 }
 .brand { font-family: var(--font-heading); font-size: 1.25rem }
-.brand svg { color: var(--primary-text) }
 .account-link { text-decoration: none }
 .porch .brand { display: flex; align-items: center; gap: .5rem; color: inherit; text-decoration: none }
 .piece-title { font-family: var(--font-heading); font-size: 1.15rem }
@@ -50,6 +51,8 @@ h3 { font-size: 1.2rem; font-weight: 600 }
 .back { display: inline-flex; align-items: center; gap: .35rem; text-decoration: none }
 .piece-page { display: grid; gap: 2rem 3rem; align-items: start; overflow-wrap: anywhere }
 .piece-page > aside { --gap: .75rem }
+.roomy { gap: 1.75rem }
+.description { white-space: pre-line }
 @media (min-width: 52rem) {
   .piece-page { grid-template-columns: minmax(0, 2fr) minmax(0, 3fr) }
 }
@@ -82,3 +85,7 @@ textarea.letter { min-height: 9rem; padding: .9rem 1.1rem; border-color: var(--i
 .sign-in-again > .row { order: -1 }
 .sign-in-again::backdrop { background: var(--background) }
 fieldset[name=code] { display: contents }
+
+@media print {
+  .screen-only, .back { display: none }
+}

@@ -34,6 +34,62 @@ pub fn own_gift(db: State, user: User, id: Str) -> Gift? {
   db.gifts.get(id)
 }
 
+// ## Recipients
+
+pub fn address(db: State, user: User) -> Address {
+  db.people.get(user.id)?.address else panic("joining and inviting both save a person")
+}
+
+// A piece that the person at `address` may see.
+pub type Reached {
+  pub readonly id: Text,
+  pub readonly piece: Piece,
+  pub readonly gift: Gift,
+  pub readonly address: Address,
+}
+
+fn find_reached(db: State, user: User, id: Str, now: Moment) -> Reached? {
+  claim (result is not none)
+    == (db.pieces.row(id) is not none
+      and db.gifts.row(id) is some(saved)
+      and db.people.row(user.id) is some(person)
+      and may_see(saved, person.address, now))
+
+  own_address = address(db, user)
+  gift = try db.gifts.get(id)
+  if not gift.has_reached(own_address, now) { return none }
+  Reached { id, piece: try db.pieces.get(id), gift, address: own_address }
+}
+
+pub fn reached(db: State, user: User, id: Str, now: Moment) -> Reached {
+  find_reached(db, user, id, now) else fail calls.not_found(no_such_piece)
+}
+
+pub fn all_reached(db: State, user: User, now: Moment) -> List<Reached> {
+  named_in = db.gifts.all_with_key(it => it.recipient, address(db, user)).keys()
+  named_in.filter_map(id => find_reached(db, user, id, now))
+}
+
+// The gift, if it's this user's turn and they haven't collected it yet.
+pub fn gift_to_answer(db: State, user: User, id: Str, now: Moment) -> Gift {
+  // The rules would all hold if every answer were refused, so this claims exactly when one is
+  // taken.
+  claim succeeds
+    == (db.pieces.row(id) is not none
+      and db.gifts.row(id) is some(saved)
+      and db.people.row(user.id) is some(person)
+      and saved.offered_to(now)?.address == person.address
+      and not saved.is_handed_over())
+
+  found = reached(db, user, id, now)
+  if found.gift.offered_to(now)?.address != found.address {
+    fail calls.invalid("You've declined this piece, and that can't be undone.")
+  }
+
+  if found.gift.is_handed_over() { fail calls.invalid("This piece has already been collected.") }
+  found.gift
+}
+
 // ## Messages
 
 // The message that was written for `reader`, if this user may read it. This is the only function

@@ -1,10 +1,11 @@
 import calls { Seen }
 import server/access_test { Customer }
-import server/scenarios { anonymous }
+import server/scenarios { TestClient, anonymous }
 import server/two_worlds
 import ./account { joined, signed_in }
-import ./art_room { choice, saving }
+import ./art_room { choice, decline, saving }
 import ./main { play }
+import ./offers
 import ./people { invited }
 import ./pieces { details_of }
 import ./wishes { WishesForm }
@@ -48,18 +49,27 @@ fn set_up_family(name: Str) -> Customer {
   expect signed_out.post("/_calls/sign_out", "").status() == 204
   (therapist, _) = invited("therapist-{name}", :therapist)
   (leaver, leaver_id) = invited("left-{name}", :therapist)
-  ((maker, maker_id), recipient) = (invited("maker-{name}", :maker), joined(name))
 
-  bowl = therapist.send(Server.pieces.add(details_of("Bowl for {name}"), maker_id))
-  wishes = WishesForm { first: choice(name), second: choice("next-{name}"), when: :straight_away }
-  maker.send(Server.wishes.clear(bowl, Seen.of(:no_wishes)))
-  _ = maker.send(saving(maker, bowl, wishes))
+  // Two relatives make pieces for each other, so that each is both a maker and a recipient.
+  (maker, maker_id) = invited(name, :maker)
+  (relative, relative_id) = invited("kin-{name}", :maker)
+  _ = make_piece(therapist, maker, maker_id, "kin-{name}")
+  maker.send(Server.offers.accept(make_piece(therapist, relative, relative_id, name)))
+  decline(maker, make_piece(therapist, relative, relative_id, name))
 
   Customer {
-    people: [maker, recipient],
+    people: [maker, relative],
     staff: [copy admin, copy therapist],
     staff_only: ["/_calls/people/*", "/_calls/pieces/*"],
     refused: [(signed_out, "/_calls/account/me"), (therapist, only_for_admins)],
     leavers: [(leaver, admin.new_call(Server.people.set_disabled(leaver_id, true)))],
   }
+}
+
+fn make_piece(therapist: TestClient, maker: TestClient, maker_id: Str, recipient: Str) -> Text {
+  id = therapist.send(Server.pieces.add(details_of("Bowl for {recipient}"), maker_id))
+  wishes = WishesForm { first: choice(recipient), second: none, when: :straight_away }
+  maker.send(Server.wishes.clear(id, Seen.of(:no_wishes)))
+  _ = maker.send(saving(maker, id, wishes))
+  id
 }

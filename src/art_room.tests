@@ -3,6 +3,7 @@ import calls { Edit, ExportCall, Seen }
 import email { Email }
 import time
 import server/scenarios { TestClient }
+import ./offers
 import ./people { invited }
 import ./pieces { details_of }
 import ./standing { Standing }
@@ -44,3 +45,8 @@ pub fn for_ann_then_bo(when: When = :straight_away) -> WishesForm {
 
 // A scene starts on March 1, 2027, just after 09:00 UTC.
 pub fn march(day: Int) -> time.Date { time.Date.of(2027, 3, day) else panic("that isn't in March") }
+
+pub fn decline(recipient: TestClient, id: Str) {
+  answer = recipient.send(Server.offers.one(id)).offer.answer
+  recipient.send(Server.offers.decline(id, Seen.of(answer)))
+}

@@ -1,9 +1,15 @@
 // The tests that `State.rules` makes of a change. Each compares the saved data before and after it.
 import server/saved_state { Tx }
+import ./gift { Gift }
 import ./state { State }
 
 fn is_by_maker(before: State, tx: Tx, piece_id: Str) -> Bool {
   before.pieces.get(piece_id)?.maker_id == tx.user_id
+}
+
+fn is_by_recipient(before: State, tx: Tx, gift: Gift?) -> Bool {
+  before.people.get(tx.user_id) is some(person)
+    and gift?.offered_to(tx.now)?.address == person.address
 }
 
 pub fn addresses_stay(before: State, after: State) -> Bool {
@@ -32,4 +38,31 @@ pub fn only_maker_changes_wishes(before: State, after: State, tx: Tx) -> Bool {
 
 pub fn only_maker_changes_messages(before: State, after: State, tx: Tx) -> Bool {
   after.messages.all_changes(before.messages, (key, _, _) => is_by_maker(before, tx, key.0))
+}
+
+// Declines go only with the whole gift, when its maker clears their wishes.
+pub fn only_recipient_declines(before: State, after: State, tx: Tx) -> Bool {
+  after.gifts.all_changes(before.gifts, (_, was, is_now) => {
+    gift = is_now else return true
+    previous = was else return gift.declined_by.is_empty()
+    if gift.declined_by == previous.declined_by { return true }
+    own_address = before.people.get(tx.user_id)?.address else return false
+    is_by_recipient(before, tx, was) and gift.declined_by == previous.declined_by + [own_address]
+  })
+}
+
+// A maker can end an acceptance, by giving the piece to someone else, but can't make one.
+pub fn only_recipient_accepts(before: State, after: State, tx: Tx) -> Bool {
+  after.gifts.all_changes(before.gifts, (id, was, is_now) => {
+    (previous, acceptance) = (was?.acceptance, is_now?.acceptance)
+    if previous?.by == acceptance?.by and previous?.collection == acceptance?.collection {
+      return true
+    }
+
+    if acceptance is none {
+      return is_by_recipient(before, tx, was) or is_by_maker(before, tx, id)
+    }
+
+    is_by_recipient(before, tx, is_now)
+  })
 }

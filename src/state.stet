@@ -36,10 +36,19 @@ pub PieceIndexes is store.Indexes<Text, Piece> {
   fn add_keys(edit self, _id: Text, piece: Piece) { @maker.add(piece.maker_id) }
 }
 
+pub data GiftIndexes { recipient: store.Index<Address> }
+
+pub GiftIndexes is store.Indexes<Text, Gift> {
+  fn add_keys(edit self, _id: Text, gift: Gift) {
+    @recipient.add(gift.wishes.first.address)
+    if gift.wishes.second is some(second) { @recipient.add(second.address) }
+  }
+}
+
 pub type State {
   pub people: store.Table<Text, Person> = store.Table(),  // by account id
   pub pieces: store.Table<Text, Piece, store.InMemory, PieceIndexes> = store.Table(),  // by id
-  pub gifts: store.Table<Text, Gift> = store.Table(),  // by piece id
+  pub gifts: store.Table<Text, Gift, store.InMemory, GiftIndexes> = store.Table(),  // by piece id
 
   // By piece id and recipient. Each is owned by the address that it was written for.
   pub messages: store.Table<(Text, Address), Private<Message>> = store.Table(),
@@ -102,5 +111,17 @@ pub State is saved_state.Stored {
       rules.only_maker_changes_messages(before, after, tx),
     )
     proved require kept_messages
+
+    kept_declines = tx.keeps_rule(
+      "only the person a piece is offered to declines it, and that stands",
+      rules.only_recipient_declines(before, after, tx),
+    )
+    proved require kept_declines
+
+    kept_acceptances = tx.keeps_rule(
+      "only the person a piece is offered to accepts it",
+      rules.only_recipient_accepts(before, after, tx),
+    )
+    proved require kept_acceptances
   }
 }

@@ -1,7 +1,7 @@
 // These tests break each rule in `State.rules` on purpose. The mutations never do, so nothing else
 // would notice if a rule were weakened or removed.
 import ./account { person }
-import ./gift { address_of, Recipient, Timing, Wishes }
+import ./gift { Acceptance, address_of, Collection, Recipient, Timing, Wishes }
 
 fn bowl_by(maker_id: Str) -> Piece {
   details = Details { title: "Bowl", medium: :pottery, description: "", shelf: "" }
@@ -30,8 +30,18 @@ fn sample_state() -> State {
 
 // Returns whether the rules let this person make the edit. Tess is the therapist.
 fn is_allowed(user_id: Str, make_edit: fn(edit State)) -> Bool {
+  is_allowed_from(sample_state(), user_id, make_edit)
+}
+
+// The same, where the edit is to change the bowl's gift from one thing to another.
+fn may_change(user_id: Str, from: Gift, to: Gift) -> Bool {
+  var before = sample_state()
+  before.gifts.put("bowl", from)
+  is_allowed_from(before, user_id, db => db.gifts.put("bowl", to))
+}
+
+fn is_allowed_from(before: State, user_id: Str, make_edit: fn(edit State)) -> Bool {
   role: Role = if user_id == "tess" { :therapist } else { :maker }
-  before = sample_state()
   var after = copy before, tx = saved_state.fake_tx(user_id, Moment.epoch(), role.rank())
   make_edit(edit after)
   saved_state.run_rules(before, after, edit tx)
@@ -69,4 +79,29 @@ test "only its maker changes a piece's recipients, date or messages" {
   expect is_allowed(user_id, db => db.gifts.remove("bowl")) == is_maker
   expect is_allowed(user_id, db => write_to(edit db, "ann", "Changed")) == is_maker
   expect is_allowed(user_id, db => write_to(edit db, "bo", "New")) == is_maker
+}
+
+fn accepted_by(name: Str, gift: Gift, collection: Collection = Collection {}) -> Gift {
+  Gift { ..gift, acceptance: Acceptance { by: address_of(name), collection } }
+}
+
+test "only the person a piece is offered to declines it, and that stands" {
+  user_id = each("ann", "bo", "may", "tess")
+  (offered, not_yet) = (gift_for("ann", "bo"), gift_for("ann", "bo", :not_yet))
+  declined = offered.declined(address_of("ann"))
+  expect may_change(user_id, offered, declined) == (user_id == "ann")
+  expect not may_change(user_id, not_yet, not_yet.declined(address_of("ann")))
+  expect not may_change(user_id, offered, declined.declined(address_of("bo")))
+  expect not may_change(user_id, declined, offered)
+}
+
+test "only the person a piece is offered to accepts it" {
+  user_id = each("ann", "bo", "may", "tess")
+  (offered, not_yet) = (gift_for("ann", "bo"), gift_for("ann", "bo", :not_yet))
+  accepted = accepted_by("ann", offered)
+  with_note = accepted_by("ann", offered, Collection { note: "Cy will come for it" })
+  expect may_change(user_id, offered, accepted) == (user_id == "ann")
+  expect may_change(user_id, accepted, with_note) == (user_id == "ann")
+  expect may_change(user_id, accepted, offered) == (user_id is "ann" | "may")
+  expect not may_change(user_id, not_yet, accepted_by("ann", not_yet))
 }

@@ -8,6 +8,8 @@ import ./account_screen
 import ./maker/my_pieces_screen
 import ./maker/wishes_screen
 import ./people_screen
+import ./recipient/offer_screen
+import ./recipient/offers_screen
 import ./reset_screens
 import ./sign_in { SignInForm }
 import ./therapist/new_piece_screen
@@ -21,7 +23,9 @@ view Home() at "/" in Shell {
   live me = await Server.account.me()
 
   task go_on {
-    router.replace(if @me.is_therapist { "/pieces" } else { "/my-pieces" })
+    router.replace(
+      if @me.is_therapist { "/pieces" } else if @me.is_maker { "/my-pieces" } else { "/for-you" }
+    )
   }
 }
 

@@ -44,6 +44,7 @@ pub view Shell(children: view()) in Layout {
         if @me.is_maker {
           <NavLink section="my-pieces"><Icon name={icons.palette}/>"My pieces"</NavLink>
         }
+        <NavLink section="for-you"><Icon name={icons.gift}/>"For you"</NavLink>
       </nav>
       <div class="row">
         <a href="/account" class="account-link" aria-label="Your account">

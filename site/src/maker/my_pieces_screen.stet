@@ -10,7 +10,7 @@ view MyPiecesScreen() at "/my-pieces" in Shell {
   <title>"My pieces"</title>
   <hgroup>
     <h1>"My pieces"</h1>
-    <p>"Open a piece to say who it's for. Only you can choose, and there's no hurry."</p>
+    <p>"Open a piece to say who it's for. Only you can choose, and you can change your mind."</p>
   </hgroup>
   if @pieces.is_empty() {
     <p class="empty">"When your art therapist lists something you've made, it will be here."</p>

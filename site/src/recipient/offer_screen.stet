@@ -1,0 +1,81 @@
+// One piece, the message that came with it, and the recipient's answer.
+import calls
+import icons { Icon }
+import locale
+import widgets/dialog
+import ../../../src/offers { Offer }
+import ../artwork { Artwork }
+import ../layout { BackLink, Shell }
+
+view OfferScreen(id: Text) at "/for-you/{id}" in Shell {
+  live opened = await Server.offers.one(id)
+  live offer = @opened.offer
+
+  <title>{@offer.title}</title>
+  <BackLink href="/for-you">"For you"</BackLink>
+  <div class="piece-page">
+    <aside class="stack">
+      <Artwork id={id} medium={@offer.medium}/>
+      <h1>{@offer.title}</h1>
+      <p class="muted">"{@offer.medium.label} by {@offer.maker}"</p>
+      if not @offer.description.is_blank() { <p class="description">{@offer.description}</p> }
+    </aside>
+    <div class="stack roomy">
+      if not @opened.message.is_blank() { <Letter maker={@offer.maker} text={@opened.message}/> }
+      <AnswerCard offer={@offer}/>
+    </div>
+  </div>
+}
+
+view Letter(maker: Str, text: Str) {
+  <div class="stack">
+    <div class="row">
+      <h2>"A message from {maker}"</h2>
+      <button class="ghost end screen-only" on.click={Window.print()}>
+        <Icon name={icons.printer}/>"Print"
+      </button>
+    </div>
+    <blockquote class="letter">{text}</blockquote>
+  </div>
+}
+
+view AnswerCard(offer: Offer) {
+  live decision = calls.deciding_on(offer.answer)
+
+  action decline() {
+    skip if running
+
+    is_sure = await dialog.confirm(
+      "Decline {offer.title}?",
+      detail: "You won't be able to change your mind, but you can still come back to this page.",
+      accept: "Yes, decline it",
+      decline: "Go back",
+    )
+    if is_sure { await Server.offers.decline(offer.id, @decision.seen) }
+  }
+
+  <div class="card stack answer screen-only">
+    match offer.answer {
+      :unanswered => {
+        <h2>"Would you like to have it?"</h2>
+        <p>"Take as long as you need. We'll keep it safe, and it's all right to say no."</p>
+        <div class="row">
+          <button class="primary" on.click={await Server.offers.accept(offer.id)}>"Accept"</button>
+          <button on.click={decline()}>"Decline"</button>
+        </div>
+      }
+      :accepted => {
+        <h2>"It's yours to collect"</h2>
+        <p><button class="link" on.click={decline()}>"I can't take it after all"</button></p>
+      }
+      :collected(at) => {
+        <h2>"It's with you now"</h2>
+        <p>"It was collected on {locale.moment_date(at, :long)}. This page stays here for you."</p>
+      }
+      :declined => {
+        <h2>"You've declined this piece"</h2>
+        <p>"Thank you for letting us know. There's nothing more that you need to do."</p>
+      }
+    }
+  </div>
+}

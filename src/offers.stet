@@ -1,0 +1,68 @@
+// The pieces that have reached a recipient, and their answer to each.
+import calls { Seen }
+import server/backend { Now, User }
+import ../share/medium { Medium }
+import ./access { Reached }
+import ./account
+import ./gift { Acceptance, Collection, Gift }
+import ./state { State }
+
+pub type Answer = unanswered | accepted | collected(at: Moment) | declined
+
+// This says nothing of the piece's other recipient, or of which of them came first.
+pub data Offer {
+  key id: Text,
+  title: Text,
+  medium: Medium,
+  description: Text,
+  maker: Text,
+  answer: Answer,
+}
+
+pub data OpenedOffer { offer: Offer, message: Text }
+
+// Those that need an answer come first.
+export query mine(user: User, db: State, now: Now) -> List<Offer> {
+  offers = access.all_reached(db, user, now).map(reached => shown(db, reached))
+  offers.sorted_by(offer => (offer.answer is not :unanswered, offer.title[..]))
+}
+
+export query one(user: User, db: State, now: Now, id: Text) -> OpenedOffer {
+  reached = access.reached(db, user, id, now)
+  message = access.message(db, user, id, reached.address, now) else ""
+  OpenedOffer { offer: shown(db, reached), message }
+}
+
+export mutation accept(user: User, edit db: State, now: Now, id: Text) {
+  gift = access.gift_to_answer(db, user, id, now)
+  if gift.acceptance is not none { return }
+  acceptance = Acceptance { by: access.address(db, user), collection: Collection {} }
+  db.gifts.put(id, Gift { ..gift, acceptance })
+}
+
+// This can't be undone, so it takes the answer that the recipient saw. Otherwise a screen that was
+// left open could give up a piece that they've since accepted on another.
+export mutation decline(user: User, edit db: State, now: Now, id: Text, seen: Seen<Answer>) {
+  gift = access.gift_to_answer(db, user, id, now)
+  seen.check_unchanged(answer_in(access.reached(db, user, id, now)))
+  db.gifts.put(id, gift.declined(access.address(db, user)))
+}
+
+fn shown(db: State, reached: Reached) -> Offer {
+  details = reached.piece.details
+  Offer {
+    id: reached.id,
+    title: details.title,
+    medium: details.medium,
+    description: details.description,
+    maker: account.name_of(db, reached.piece.maker_id),
+    answer: answer_in(reached),
+  }
+}
+
+fn answer_in(reached: Reached) -> Answer {
+  // Someone who has declined mustn't learn what the next person did.
+  if reached.gift.declined_by.has(reached.address) { return :declined }
+  acceptance = reached.gift.acceptance else return :unanswered
+  if acceptance.handed_over_at is some(at) { :collected(at) } else { :accepted }
+}

@@ -1,0 +1,148 @@
+import tasks
+import test_tabs { css }
+import server/scenarios { TestClient, becomes_true, move_clock, start, kill, wait }
+import ./account { joined }
+import ./art_room { choice, decline, for_ann_then_bo, march, open_art_room, saving }
+import ./main { play }
+import ./wishes { WishesForm }
+
+with scenarios
+
+fn sees_nothing(recipient: TestClient, id: Str) -> Bool {
+  recipient.send(Server.offers.mine()).is_empty()
+    and (recipient.send(Server.offers.one(id)) fails e and e.kind is :not_found)
+    and (recipient.send(Server.offers.accept(id)) fails f and f.kind is :not_found)
+    and (recipient.send(Server.offers.decline(id, Seen.of(:unanswered))) fails g
+      and g.kind is :not_found)
+}
+
+test "a piece's date begins at midnight in the art room" {
+  play(() => {
+    kill()
+    start(["TZ=PST8"])
+    (room, ann) = (open_art_room(), joined("Ann"))
+    room.wish(room.bowl, for_ann_then_bo(:later(march(2))))
+    move_clock(22h + 50m)  // It's March 2 in UTC, but ten to midnight there.
+    expect sees_nothing(ann, room.bowl)
+    move_clock(10m)
+    expect ann.send(Server.offers.one(room.bowl)).message == "Dear Ann, with love."
+  })
+}
+
+test "the second choice sees nothing until the first declines, and then only their own message" {
+  play(() => {
+    (room, ann, bo, cy) = (open_art_room(), joined("Ann"), joined("Bo"), joined("Cy"))
+    room.wish(room.bowl, for_ann_then_bo())
+    expect sees_nothing(bo, room.bowl)
+    ann.send(Server.offers.accept(room.bowl))
+    expect sees_nothing(bo, room.bowl)
+
+    decline(ann, room.bowl)
+    bo.send(Server.offers.accept(room.bowl))
+    (anns, bos) = (ann.send(Server.offers.one(room.bowl)), bo.send(Server.offers.one(room.bowl)))
+    expect (anns.message, anns.offer.answer) == ("Dear Ann, with love.", :declined)
+    expect (bos.message, bos.offer.answer) == ("Dear Bo, with love.", :accepted)
+    expect ann.send(Server.offers.accept(room.bowl)) fails e
+      and e.message.contains("You've declined")
+    for other in [cy, copy room.tess, copy room.may] { expect sees_nothing(other, room.bowl) }
+  })
+}
+
+test "someone who is no longer named, or whose date is put off, loses sight of the piece" {
+  play(() => {
+    (room, ann) = (open_art_room(), joined("Ann"))
+    room.wish(room.bowl, for_ann_then_bo())
+    ann.send(Server.offers.accept(room.bowl))
+    for_cy = WishesForm { ..for_ann_then_bo(), first: choice("Cy") }
+    room.wish(room.bowl, each(for_cy, for_ann_then_bo(:later(march(9))), for_ann_then_bo(:not_yet)))
+    expect sees_nothing(ann, room.bowl)
+  })
+}
+
+test "a screen that's behind can't give up a piece that has since been accepted" {
+  play(() => {
+    (room, ann) = (open_art_room(), joined("Ann"))
+    room.wish(room.bowl, for_ann_then_bo())
+    giving_to_cy =
+      saving(room.may, room.bowl, WishesForm { ..for_ann_then_bo(), first: choice("Cy") })
+    ann.send(Server.offers.accept(room.bowl))
+    expect ann.send(Server.offers.decline(room.bowl, Seen.of(:unanswered))) fails e
+      and e.code == "changed_elsewhere"
+    expect room.may.send(giving_to_cy) fails e and e.code == "changed_elsewhere"
+    expect room.standing(room.bowl) is :accepted(_)
+  })
+}
+
+test "if Ann accepts just as the maker chooses Cy, exactly one of them succeeds" {
+  play(() => {
+    (room, ann) = (open_art_room(), joined("Ann"))
+    room.wish(room.bowl, for_ann_then_bo())
+    giving_to_cy =
+      saving(room.may, room.bowl, WishesForm { ..for_ann_then_bo(), first: choice("Cy") })
+    (accepting, giving) = simulate(only: [], () => {
+      tasks.all(
+        () => ann.post_call(Server.offers.accept(room.bowl)),
+        () => room.may.post_call(giving_to_cy),
+      )
+    })
+
+    expect (accepting.status() == 200) != (giving.status() == 200)
+    expected = if accepting.status() == 200 { "Ann" } else { "Cy" }
+    expect room.standing(room.bowl).recipient()?.name == expected
+  })
+}
+
+test "a decline passes a piece on once, even if the server crashes or its disk fails" {
+  play(() => {
+    (room, ann) = (open_art_room(), joined("Ann"))
+    room.wish(room.bowl, for_ann_then_bo())
+    same_call = ann.with_header("idempotency-key", "decline")
+    declining = Server.offers.decline(room.bowl, Seen.of(:unanswered))
+    _ = simulate(() => same_call.post_call(declining))
+    same_call.send(declining)
+    expect room.standing(room.bowl) is :offered(to) and to.name == "Bo"
+  })
+}
+
+test "a piece appears on the second choice's page when the first declines on theirs"
+    with test_tabs {
+  play(() => {
+    room = open_art_room()
+    room.wish(room.bowl, for_ann_then_bo())
+    (ann, bo) = (joined("Ann").open_tab("/"), joined("Bo").open_tab("/"))
+    expect bo.is_visible("There's nothing here for you today.")
+    ann.click("Blue bowl")
+    expect ann.texts(css(".letter")) == ["Dear Ann, with love."]
+      and ann.is_visible("Pottery by May")
+    ann.click("Decline")
+    ann.click("Go back")
+    expect not bo.received_text().contains("Blue bowl")
+
+    ann.click("Decline")
+    ann.click("Yes, decline it")
+    expect ann.is_visible("You've declined this piece")
+    expect becomes_true(5s, () => bo.texts(css(".badge")) == ["Ready for you"])
+    wait(1s)
+    bo.click("Blue bowl")
+    bo.click("Accept")
+    expect bo.texts(css(".letter")) == ["Dear Bo, with love."]
+      and bo.is_visible("It's yours to collect")
+    expect not ann.received_text().contains("Dear Bo")
+      and not bo.received_text().contains("Dear Ann")
+  })
+}
+
+test "a maker is warned before they take a piece back from someone" with test_tabs {
+  play(() => {
+    room = open_art_room()
+    room.wish(room.bowl, for_ann_then_bo())
+    joined("Ann").send(Server.offers.accept(room.bowl))
+    tab = room.may.open_tab("/my-pieces/{room.bowl}")
+    expect tab.texts(css(".outcome p")) == ["Ann has accepted it, and it stays theirs."]
+    tab.click(css("[value=not_yet]"))
+    expect tab.texts(css(".outcome p")) == [
+      "Ann has already accepted it. Saving this takes it back from them.",
+      "It stays in the art room, and nobody is told.",
+    ]
+  })
+}
