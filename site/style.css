@@ -19,6 +19,8 @@ h3 { font-size: 1.3rem; font-weight: 500 }
 .porch .brand { display: flex; align-items: center; gap: .5rem; color: inherit; text-decoration: none }
 .piece-title { font-family: var(--font-heading); font-size: 1.15rem }
 
+.two-columns { display: grid; grid-template-columns: repeat(auto-fit, minmax(min(24rem, 100%), 1fr)); gap: 1.5rem; align-items: start }
+
 /* Forms */
 .measure { max-width: 40rem }
 .field { display: grid; gap: .35rem }

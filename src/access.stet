@@ -13,6 +13,11 @@ const no_such_piece = "We couldn't find that piece."
 
 pub fn all_pieces(db: State, _: Staff) -> List<(Text, Piece)> { db.pieces.all().to_list() }
 
+// The ids of the pieces that are still to be collected at that time.
+pub fn booked_at(db: State, _: Staff, time_id: Str) -> List<Text> {
+  db.gifts.all_with_key(it => it.booking, time_id).keys()
+}
+
 // ## Makers
 
 pub fn own_pieces(db: State, user: User) -> List<(Text, Piece)> {

@@ -7,6 +7,7 @@ import ./offers
 import ./people { invited }
 import ./pieces { details_of }
 import ./standing { Standing }
+import ./times
 import ./wishes { Choice, When, WishesForm }
 
 pub data ArtRoom { tess: TestClient, may: TestClient, may_id: Text, bowl: Text }
@@ -49,4 +50,15 @@ pub fn march(day: Int) -> time.Date { time.Date.of(2027, 3, day) else panic("tha
 pub fn decline(recipient: TestClient, id: Str) {
   answer = recipient.send(Server.offers.one(id)).offer.answer
   recipient.send(Server.offers.decline(id, Seen.of(answer)))
+}
+
+pub fn oclock(hour: Int) -> time.TimeOfDay {
+  time.TimeOfDay.of(hour, 0, 0) else panic("no such hour")
+}
+
+// Adds a collection time from 14:00 to 16:00 on that day in March, and returns its id.
+pub fn ArtRoom.add_time(self, day: Int) -> Text {
+  @tess.send(Server.times.add(march(day), oclock(14), oclock(16), 1))
+  listed = @tess.send(Server.times.schedule()).times
+  copy (listed.first_where(it => it.when.date == march(day)) else panic("not listed")).id
 }

@@ -1,7 +1,7 @@
 // Whom a piece is for, and how far it has got. These are plain functions of a gift and the time, so
 // nothing has to happen at midnight for a piece to be offered, and their claims cover every case.
 import time
-import ./state { UserName }
+import ./state { Paragraph, UserName }
 
 // An email address, in the one spelling by which people are compared.
 pub type Address = distinct Text
@@ -21,7 +21,7 @@ pub data Wishes { first: Recipient, second: Recipient?, timing: Timing }
   where second?.address != first.address
 
 // How a recipient will collect a piece. `note` is for the therapist.
-pub data Collection { time_id: Text? = none, note: Text = "" }
+pub data Collection { time_id: Text? = none, note: Paragraph = "" }
 
 pub data Acceptance { by: Address, collection: Collection, handed_over_at: Moment? = none }
 

@@ -1,9 +1,9 @@
 // The therapist's list of the pieces that were made in the art room.
 import calls
-import codec
 import server/backend { Staff, Tx }
 import ./access
 import ./account
+import ./ids
 import ./roles { Role }
 import ./state { database, Piece, State }
 
@@ -50,8 +50,7 @@ export mutation add(
     fail calls.invalid("Choose one of the makers.", field: "maker_id")
   }
 
-  // An id from `tx.new_id` would tell a recipient how much else has been saved.
-  id = codec.hex(Random.bytes(16))
+  id = ids.random()
   db.last_piece_number += 1
   db.pieces.insert(id, Piece { number: db.last_piece_number, maker_id, details })
   id

@@ -8,6 +8,7 @@ import ./people
 import ./pieces
 import ./reset
 import ./state { database }
+import ./times
 import ./wishes
 
 // To keep one user from filling the server, add `calls_per_tenant` (`stet doc OVERLOAD`).
@@ -24,6 +25,7 @@ pub fn add(edit router: backend.Router) {
   people.add_routes(edit router)
   pieces.add_routes(edit router)
   reset.add_routes(edit router)
+  times.add_routes(edit router)
   wishes.add_routes(edit router)
   backend.add_sign_out(edit router, database)
   router.background(() => account_mail.send_codes(database))

@@ -1,5 +1,7 @@
 // What the server saves, and the rules that it follows. Rows are held in memory, and each change is
 // synced to a log on disk before the reply is sent.
+import json { Json }
+import time
 import server/members
 import server/private_rows { Private }
 import server/saved_state
@@ -36,14 +38,28 @@ pub PieceIndexes is store.Indexes<Text, Piece> {
   fn add_keys(edit self, _id: Text, piece: Piece) { @maker.add(piece.maker_id) }
 }
 
-pub data GiftIndexes { recipient: store.Index<Address> }
+// `booking` has the collection time of each piece that's still to be collected.
+pub data GiftIndexes { recipient: store.Index<Address>, booking: store.Index<Text> }
 
 pub GiftIndexes is store.Indexes<Text, Gift> {
   fn add_keys(edit self, _id: Text, gift: Gift) {
     @recipient.add(gift.wishes.first.address)
     if gift.wishes.second is some(second) { @recipient.add(second.address) }
+    if gift.acceptance?.collection.time_id is some(id) and not gift.is_handed_over() {
+      @booking.add(id)
+    }
   }
 }
+
+// Some hours in which pieces can be collected, by the art room's clock.
+pub data CollectionTime { date: time.Date, from: time.TimeOfDay, until: time.TimeOfDay }
+  where from < until
+
+pub data Place { directions: Paragraph = "", phone: Line = "" }
+
+// Both are shown whole, to anyone who has a piece to collect.
+pub CollectionTime is Json
+pub Place is Json
 
 pub type State {
   pub people: store.Table<Text, Person> = store.Table(),  // by account id
@@ -52,6 +68,8 @@ pub type State {
 
   // By piece id and recipient. Each is owned by the address that it was written for.
   pub messages: store.Table<(Text, Address), Private<Message>> = store.Table(),
+  pub times: store.Table<Text, CollectionTime> = store.Table(),  // by id
+  pub place: Place = Place {},
   pub last_piece_number: Int = 0,
 }
 
@@ -76,7 +94,7 @@ pub State is saved_state.Stored {
   // This runs after every change, whichever mutation, job or sign-up made it. If a rule is broken,
   // nothing is saved.
   fn rules(before: State, after: State, edit tx: saved_state.Tx) {
-    State { people, pieces, gifts: _, messages: _, last_piece_number: _ } = after
+    State { people, pieces, gifts: _, messages: _, times, place, last_piece_number: _ } = after
     is_therapist = tx.role >= Role.therapist.rank()
 
     only_own_name = people.all_changes(before.people, (id, _, _) => id == tx.user_id)
@@ -90,6 +108,9 @@ pub State is saved_state.Stored {
       pieces.all_changes(before.pieces, (_, _, _) => is_therapist),
     )
     proved require kept_listing
+
+    same_schedule = times.all_changes(before.times, (_, _, _) => false) and place == before.place
+    tx.guard_rule("only a therapist says when and where to collect", same_schedule or is_therapist)
 
     kept_makers = tx.keeps_rule("a piece's maker never changes", rules.makers_stay(before, after))
     proved require kept_makers

@@ -105,3 +105,11 @@ test "only the person a piece is offered to accepts it" {
   expect may_change(user_id, accepted, offered) == (user_id is "ann" | "may")
   expect not may_change(user_id, not_yet, accepted_by("ann", not_yet))
 }
+
+test "only a therapist says when and where to collect" {
+  user_id = each("tess", "may")
+  noon = time.TimeOfDay { hour: 12, minute: 0, second: 0, ms: 0 }
+  when = CollectionTime { date: time.date(Moment.epoch()), from: noon, until: noon.plus(1h) }
+  expect is_allowed(user_id, db => db.times.put("noon", when)) == (user_id == "tess")
+  expect is_allowed(user_id, db => { db.place.phone = "555 0100" }) == (user_id == "tess")
+}

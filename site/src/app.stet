@@ -14,6 +14,7 @@ import ./reset_screens
 import ./sign_in { SignInForm }
 import ./therapist/new_piece_screen
 import ./therapist/pieces_screen
+import ./therapist/times_screen
 
 // Makers may share the art room's tablet, so a sign-out leaves no unsent message on it.
 const config = site.Config { erase_unsent_at_sign_out: true }

@@ -39,6 +39,7 @@ pub view Shell(children: view()) in Layout {
       <nav aria-label="Main">
         if @me.is_therapist {
           <NavLink section="pieces"><Icon name={icons.frame}/>"Pieces"</NavLink>
+          <NavLink section="times"><Icon name={icons.calendar_clock}/>"Times"</NavLink>
           <NavLink section="people"><Icon name={icons.users}/>"People"</NavLink>
         }
         if @me.is_maker {
