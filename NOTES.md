@@ -36,3 +36,4 @@ The brief leaves these open. Each says what the app does until the owner decides
 - A maker can change their wishes until the piece is handed over. If it's then no longer offered to the person who accepted it, their acceptance and their collection time end.
 - A maker who clears their wishes erases the messages and the answers too, so someone who declined can be asked afresh.
 - A therapist can remove a piece only while its maker has no wishes for it.
+- Any number of people can book the same collection time. A recipient whose time passes or is canceled keeps the piece, and is asked to choose again.

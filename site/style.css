@@ -54,6 +54,8 @@ h3 { font-size: 1.3rem; font-weight: 500 }
 .piece-page { display: grid; gap: 2rem 3rem; align-items: start; overflow-wrap: anywhere }
 .piece-page > aside { --gap: .75rem }
 .roomy { gap: 1.75rem }
+.with-icon { display: flex; gap: .6rem }
+.with-icon svg { flex: none; margin-top: .2em; color: var(--primary-text) }
 .description { white-space: pre-line }
 @media (min-width: 52rem) {
   .piece-page { grid-template-columns: minmax(0, 2fr) minmax(0, 3fr) }

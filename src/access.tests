@@ -3,9 +3,8 @@ import server/access_test { Customer }
 import server/scenarios { TestClient, anonymous }
 import server/two_worlds
 import ./account { joined, signed_in }
-import ./art_room { choice, decline, saving }
+import ./art_room { book, choice, decline, saving }
 import ./main { play }
-import ./offers
 import ./people { invited }
 import ./pieces { details_of }
 import ./wishes { WishesForm }
@@ -54,7 +53,7 @@ fn set_up_family(name: Str) -> Customer {
   (maker, maker_id) = invited(name, :maker)
   (relative, relative_id) = invited("kin-{name}", :maker)
   _ = make_piece(therapist, maker, maker_id, "kin-{name}")
-  maker.send(Server.offers.accept(make_piece(therapist, relative, relative_id, name)))
+  book(maker, make_piece(therapist, relative, relative_id, name), none, "A note from {name}")
   decline(maker, make_piece(therapist, relative, relative_id, name))
 
   Customer {

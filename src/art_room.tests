@@ -8,6 +8,7 @@ import ./people { invited }
 import ./pieces { details_of }
 import ./standing { Standing }
 import ./times
+import ./visits { Plan }
 import ./wishes { Choice, When, WishesForm }
 
 pub data ArtRoom { tess: TestClient, may: TestClient, may_id: Text, bowl: Text }
@@ -61,4 +62,11 @@ pub fn ArtRoom.add_time(self, day: Int) -> Text {
   @tess.send(Server.times.add(march(day), oclock(14), oclock(16), 1))
   listed = @tess.send(Server.times.schedule()).times
   copy (listed.first_where(it => it.when.date == march(day)) else panic("not listed")).id
+}
+
+// Accepts a piece, and says when they'll come for it.
+pub fn book(recipient: TestClient, id: Str, time_id: Text?, note: Str = "") {
+  recipient.send(Server.offers.accept(id))
+  shown = recipient.send(Server.offers.one(id)).arrangements else panic("it was accepted")
+  _ = recipient.send(Server.visits.arrange(id, Edit.of(shown.plan, Plan { time_id, note })))
 }

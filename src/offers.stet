@@ -1,11 +1,12 @@
 // The pieces that have reached a recipient, and their answer to each.
 import calls { Seen }
-import server/backend { Now, User }
+import server/backend { Now, ServerZone, User }
 import ../share/medium { Medium }
 import ./access { Reached }
 import ./account
 import ./gift { Acceptance, Collection, Gift }
 import ./state { State }
+import ./visits { Arrangements }
 
 pub type Answer = unanswered | accepted | collected(at: Moment) | declined
 
@@ -19,7 +20,8 @@ pub data Offer {
   answer: Answer,
 }
 
-pub data OpenedOffer { offer: Offer, message: Text }
+// There are arrangements while the piece is theirs to collect.
+pub data OpenedOffer { offer: Offer, message: Text, arrangements: Arrangements? }
 
 // Those that need an answer come first.
 export query mine(user: User, db: State, now: Now) -> List<Offer> {
@@ -27,10 +29,13 @@ export query mine(user: User, db: State, now: Now) -> List<Offer> {
   offers.sorted_by(offer => (offer.answer is not :unanswered, offer.title[..]))
 }
 
-export query one(user: User, db: State, now: Now, id: Text) -> OpenedOffer {
+export query one(user: User, db: State, now: Now, zone: ServerZone, id: Text) -> OpenedOffer {
   reached = access.reached(db, user, id, now)
   message = access.message(db, user, id, reached.address, now) else ""
-  OpenedOffer { offer: shown(db, reached), message }
+  offer = shown(db, reached)
+  collection = if offer.answer is :accepted { reached.gift.acceptance?.collection } else { none }
+  arrangements = collection.map(it => visits.arrangements(db, it, zone, now))
+  OpenedOffer { offer, message, arrangements }
 }
 
 export mutation accept(user: User, edit db: State, now: Now, id: Text) {

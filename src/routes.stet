@@ -9,6 +9,7 @@ import ./pieces
 import ./reset
 import ./state { database }
 import ./times
+import ./visits
 import ./wishes
 
 // To keep one user from filling the server, add `calls_per_tenant` (`stet doc OVERLOAD`).
@@ -26,6 +27,7 @@ pub fn add(edit router: backend.Router) {
   pieces.add_routes(edit router)
   reset.add_routes(edit router)
   times.add_routes(edit router)
+  visits.add_routes(edit router)
   wishes.add_routes(edit router)
   backend.add_sign_out(edit router, database)
   router.background(() => account_mail.send_codes(database))

@@ -20,7 +20,7 @@ pub fn upcoming(db: State, zone: ServerZone, now: Moment) -> List<(Text, Collect
   still_open.sorted_by(((_, when)) => (when.date, when.from))
 }
 
-fn is_over(when: CollectionTime, zone: ServerZone, now: Moment) -> Bool {
+pub fn is_over(when: CollectionTime, zone: ServerZone, now: Moment) -> Bool {
   local = zone.to_local(now)
   (when.date, when.until) <= (local.date, local.time)
 }

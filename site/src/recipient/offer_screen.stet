@@ -4,8 +4,10 @@ import icons { Icon }
 import locale
 import widgets/dialog
 import ../../../src/offers { Offer }
+import ../../../src/visits { Arrangements }
 import ../artwork { Artwork }
 import ../layout { BackLink, Shell }
+import ./collection_form { CollectionForm }
 
 view OfferScreen(id: Text) at "/for-you/{id}" in Shell {
   live opened = await Server.offers.one(id)
@@ -22,7 +24,7 @@ view OfferScreen(id: Text) at "/for-you/{id}" in Shell {
     </aside>
     <div class="stack roomy">
       if not @opened.message.is_blank() { <Letter maker={@offer.maker} text={@opened.message}/> }
-      <AnswerCard offer={@offer}/>
+      <AnswerCard offer={@offer} arrangements={@opened.arrangements}/>
     </div>
   </div>
 }
@@ -39,7 +41,7 @@ view Letter(maker: Str, text: Str) {
   </div>
 }
 
-view AnswerCard(offer: Offer) {
+view AnswerCard(offer: Offer, arrangements: Arrangements?) {
   live decision = calls.deciding_on(offer.answer)
 
   action decline() {
@@ -66,6 +68,7 @@ view AnswerCard(offer: Offer) {
       }
       :accepted => {
         <h2>"It's yours to collect"</h2>
+        if arrangements is some(current) { <CollectionForm id={offer.id} arrangements={current}/> }
         <p><button class="link" on.click={decline()}>"I can't take it after all"</button></p>
       }
       :collected(at) => {

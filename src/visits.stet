@@ -1,0 +1,59 @@
+// How a recipient arranges to collect a piece that they've accepted.
+import calls { Edit }
+import server/backend { Now, ServerZone, User }
+import ./access
+import ./gift { Acceptance, Collection, Gift }
+import ./state { Paragraph, State }
+import ./times { CollectionTime, Place }
+
+pub type Visit = unbooked | booked(CollectionTime) | missed(CollectionTime) | canceled
+
+pub data Plan { time_id: Text?, note: Paragraph }
+pub data TimeOption { key id: Text, when: CollectionTime }
+pub data Arrangements { visit: Visit, plan: Plan, options: List<TimeOption>, place: Place }
+
+pub fn visit_for(db: State, collection: Collection, zone: ServerZone, now: Moment) -> Visit {
+  id = collection.time_id else return :unbooked
+  when = db.times.get(id) else return :canceled
+  if times.is_over(when, zone, now) { :missed(when) } else { :booked(when) }
+}
+
+pub fn arrangements(
+  db: State,
+  collection: Collection,
+  zone: ServerZone,
+  now: Moment,
+) -> Arrangements {
+  Arrangements {
+    visit: visit_for(db, collection, zone, now),
+    plan: plan_for(db, collection, zone, now),
+    options: times.upcoming(db, zone, now).map(((id, when)) => TimeOption { id, when }),
+    place: db.place,
+  }
+}
+
+// A time that has passed or been canceled isn't one of the form's options, so it's left out.
+fn plan_for(db: State, collection: Collection, zone: ServerZone, now: Moment) -> Plan {
+  is_booked = visit_for(db, collection, zone, now) is :booked(_)
+  Plan { time_id: if is_booked { collection.time_id } else { none }, note: collection.note }
+}
+
+export mutation arrange(
+  user: User,
+  edit db: State,
+  now: Now,
+  zone: ServerZone,
+  id: Text,
+  change: Edit<Plan>,
+) -> Plan {
+  gift = access.gift_to_answer(db, user, id, now)
+  acceptance = gift.acceptance else fail calls.invalid("Accept the piece before you choose a time.")
+  plan = change.over(plan_for(db, acceptance.collection, zone, now))
+  collection = Collection { time_id: plan.time_id, note: plan.note }
+  if visit_for(db, collection, zone, now) is :missed(_) | :canceled {
+    fail calls.invalid("That time is no longer available. Please choose another.", field: "time_id")
+  }
+
+  db.gifts.put(id, Gift { ..gift, acceptance: Acceptance { ..acceptance, collection } })
+  plan
+}
