@@ -15,7 +15,7 @@ The brief leaves these open. Each says what the app does until the owner decides
 3. Only a piece's maker can change its recipients, its date or its messages. A therapist or an admin can't, and can't get round that by changing its maker or removing the piece.
 4. A message is shown only to the recipient it was written for, and to the maker who wrote it.
 5. Only the person a piece is offered to can accept or decline it, and a decline stands for as long as the maker keeps their wishes.
-6. A piece is handed over only by a therapist, and only to the person who has accepted it. After that its wishes can't change.
+6. A piece is handed over only by a therapist, and only to the person who has accepted it. While it's recorded as handed over, its wishes and messages can't change.
 7. The app holds nothing about anyone's health. It has no field for that, and it doesn't record whether a maker is still living.
 
 | Who | May see | May do |
@@ -37,3 +37,4 @@ The brief leaves these open. Each says what the app does until the owner decides
 - A maker who clears their wishes erases the messages and the answers too, so someone who declined can be asked afresh.
 - A therapist can remove a piece only while its maker has no wishes for it.
 - Any number of people can book the same collection time. A recipient whose time passes or is canceled keeps the piece, and is asked to choose again.
+- A therapist can hand over an accepted piece whether or not a time was booked, and can undo a handover that was recorded by mistake.

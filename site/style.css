@@ -56,6 +56,7 @@ h3 { font-size: 1.3rem; font-weight: 500 }
 .roomy { gap: 1.75rem }
 .with-icon { display: flex; gap: .6rem }
 .with-icon svg { flex: none; margin-top: .2em; color: var(--primary-text) }
+.note { padding-inline-start: .75rem; border-inline-start: 3px solid var(--border); font-style: italic; white-space: pre-line }
 .description { white-space: pre-line }
 @media (min-width: 52rem) {
   .piece-page { grid-template-columns: minmax(0, 2fr) minmax(0, 3fr) }

@@ -11,7 +11,17 @@ const no_such_piece = "We couldn't find that piece."
 
 // ## Therapists
 
-pub fn all_pieces(db: State, _: Staff) -> List<(Text, Piece)> { db.pieces.all().to_list() }
+pub fn all_piece_ids(db: State, _: Staff) -> List<Text> { db.pieces.all().keys() }
+
+pub fn any_piece(db: State, _: Staff, id: Str) -> Piece {
+  db.pieces.get(id) else fail calls.not_found(no_such_piece)
+}
+
+// A gift names both choices, so show a therapist only its standing.
+pub fn any_gift(db: State, staff: Staff, id: Str) -> Gift? {
+  _ = any_piece(db, staff, id)
+  db.gifts.get(id)
+}
 
 // The ids of the pieces that are still to be collected at that time.
 pub fn booked_at(db: State, _: Staff, time_id: Str) -> List<Text> {

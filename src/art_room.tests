@@ -3,10 +3,11 @@ import calls { Edit, ExportCall, Seen }
 import email { Email }
 import time
 import server/scenarios { TestClient }
+import ../share/standing { Standing }
+import ./handovers
 import ./offers
 import ./people { invited }
 import ./pieces { details_of }
-import ./standing { Standing }
 import ./times
 import ./visits { Plan }
 import ./wishes { Choice, When, WishesForm }
@@ -69,4 +70,8 @@ pub fn book(recipient: TestClient, id: Str, time_id: Text?, note: Str = "") {
   recipient.send(Server.offers.accept(id))
   shown = recipient.send(Server.offers.one(id)).arrangements else panic("it was accepted")
   _ = recipient.send(Server.visits.arrange(id, Edit.of(shown.plan, Plan { time_id, note })))
+}
+
+pub fn ArtRoom.hand_over(self, id: Str) {
+  @tess.send(Server.handovers.record(id, Seen.of(@standing(id))))
 }

@@ -1,27 +1,56 @@
 // The therapist's list of the pieces that were made in the art room.
-import calls
-import server/backend { Staff, Tx }
+import calls { Edit }
+import server/backend { Now, ServerZone, Staff, Tx }
+import ../share/standing { Standing }
 import ./access
 import ./account
+import ./gift { Collection }
 import ./ids
 import ./roles { Role }
+import ./standings { standing_of }
 import ./state { database, Piece, State }
+import ./visits { Visit }
 
 pub type Details = state.Details
 
-pub data ListedPiece { key id: Text, number: Int, maker: Text, details: Details }
+// `visit` and `note` come from whoever has accepted the piece.
+pub data ListedPiece {
+  key id: Text,
+  number: Int,
+  maker: Text,
+  details: Details,
+  standing: Standing,
+  visit: Visit,
+  note: Text,
+}
+
 pub data Maker { key id: Text, name: Text, email: Text }
 
 // The newest come first.
-export query list(staff: Staff, db: State) -> List<ListedPiece> {
-  access.all_pieces(db, staff)
-    .map(((id, piece)) => listed(db, id, piece))
-    .sorted_by(piece => -piece.number)
+export query list(staff: Staff, db: State, now: Now, zone: ServerZone) -> List<ListedPiece> {
+  all_listed(db, staff, zone, now).sorted_by(piece => -piece.number)
 }
 
-fn listed(db: State, id: Str, piece: Piece) -> ListedPiece {
-  maker = account.name_of(db, piece.maker_id)
-  ListedPiece { id, number: piece.number, maker, details: piece.details }
+export query one(staff: Staff, db: State, now: Now, zone: ServerZone, id: Text) -> ListedPiece {
+  listed(db, staff, id, zone, now)
+}
+
+pub fn all_listed(db: State, staff: Staff, zone: ServerZone, now: Moment) -> List<ListedPiece> {
+  access.all_piece_ids(db, staff).map(id => listed(db, staff, id, zone, now))
+}
+
+fn listed(db: State, staff: Staff, id: Str, zone: ServerZone, now: Moment) -> ListedPiece {
+  (piece, gift) = (access.any_piece(db, staff, id), access.any_gift(db, staff, id))
+  collection = gift?.acceptance?.collection else Collection {}
+  ListedPiece {
+    id,
+    number: piece.number,
+    maker: account.name_of(db, piece.maker_id),
+    details: piece.details,
+    standing: standing_of(gift, now),
+    visit: visits.visit_for(db, collection, zone, now),
+    note: collection.note,
+  }
 }
 
 // The people for whom a piece can be listed, including any who haven't signed in yet.
@@ -54,4 +83,19 @@ export mutation add(
   db.last_piece_number += 1
   db.pieces.insert(id, Piece { number: db.last_piece_number, maker_id, details })
   id
+}
+
+export mutation update(staff: Staff, edit db: State, id: Text, change: Edit<Details>) -> Details {
+  piece = access.any_piece(db, staff, id)
+  details = change.over(piece.details)
+  db.pieces.put(id, Piece { ..piece, details })
+  details
+}
+
+export mutation remove(staff: Staff, edit db: State, id: Text) {
+  if access.any_gift(db, staff, id) is not none {
+    fail calls.invalid("Its maker has said who it's for, so it can't be removed.")
+  }
+
+  db.pieces.remove(id)
 }

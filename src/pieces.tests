@@ -1,8 +1,10 @@
 import test_tabs { css }
 import server/scenarios { anonymous }
 import ./account { joined }
+import ./art_room { for_ann_then_bo, open_art_room }
 import ./main { play }
 import ./people { invited }
+import ./wishes
 
 with scenarios
 
@@ -26,7 +28,7 @@ test "a therapist lists pieces, and sees the newest first" with test_tabs {
     tab.visit("/pieces")
     expect tab.texts(css("tbody .piece-title")) == ["Harbour at dusk", "Blue bowl"]
     expect tab.texts(css("tbody tr:first-child td"))
-      == ["Harbour at dusk", "2", "May", "Painting", "Rack 2"]
+      == ["Harbour at dusk", "2", "May", "Rack 2", "No wishes yet", ""]
   })
 }
 
@@ -41,5 +43,28 @@ test "only a therapist can list a piece, and only for a maker" {
       expect tess.send(Server.pieces.add(details_of("Bowl"), id)) fails e
         and e.message == "Choose one of the makers."
     }
+  })
+}
+
+test "a therapist corrects a piece, and removes it" with test_tabs {
+  play(() => {
+    room = open_art_room()
+    tab = room.tess.open_tab("/pieces")
+    tab.click("Blue bowl")
+    tab.type("Title", "Green bowl")
+    tab.click("Save details")
+    expect room.may.send(Server.wishes.mine())[0].details.title == "Green bowl"
+    tab.click("Remove")
+    tab.click("Remove it")
+    expect tab.address() == "/pieces" and room.may.send(Server.wishes.mine()).is_empty()
+  })
+}
+
+test "a piece can't be removed once its maker has said who it's for" {
+  play(() => {
+    room = open_art_room()
+    room.wish(room.bowl, for_ann_then_bo(:not_yet))
+    expect room.tess.send(Server.pieces.remove(room.bowl)) fails e
+      and e.message.contains("can't be removed")
   })
 }

@@ -66,3 +66,23 @@ pub fn only_recipient_accepts(before: State, after: State, tx: Tx) -> Bool {
     is_by_recipient(before, tx, is_now)
   })
 }
+
+pub fn handovers_are_proper(before: State, after: State, tx: Tx, is_therapist: Bool) -> Bool {
+  after.gifts.all_changes(before.gifts, (_, was, is_now) => {
+    if was?.acceptance?.handed_over_at == is_now?.acceptance?.handed_over_at { return true }
+    is_therapist
+      and was?.acceptance is some(acceptance)
+      and was?.offered_to(tx.now)?.address == acceptance.by
+      and is_now?.acceptance?.by == acceptance.by
+  })
+}
+
+pub fn handed_over_is_final(before: State, after: State) -> Bool {
+  wishes_stay = after.gifts.all_changes(before.gifts, (_, was, is_now) => {
+    was?.is_handed_over() != true or was?.wishes == is_now?.wishes
+  })
+
+  wishes_stay and after.messages.all_changes(before.messages, (key, _, _) => {
+    before.gifts.get(key.0)?.is_handed_over() != true
+  })
+}

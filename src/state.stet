@@ -144,5 +144,17 @@ pub State is saved_state.Stored {
       rules.only_recipient_accepts(before, after, tx),
     )
     proved require kept_acceptances
+
+    kept_handovers = tx.keeps_rule(
+      "only a therapist hands a piece over, to the person who has accepted it",
+      rules.handovers_are_proper(before, after, tx, is_therapist),
+    )
+    proved require kept_handovers
+
+    kept_final = tx.keeps_rule(
+      "wishes and messages are final once a piece is handed over",
+      rules.handed_over_is_final(before, after),
+    )
+    proved require kept_final
   }
 }

@@ -113,3 +113,26 @@ test "only a therapist says when and where to collect" {
   expect is_allowed(user_id, db => db.times.put("noon", when)) == (user_id == "tess")
   expect is_allowed(user_id, db => { db.place.phone = "555 0100" }) == (user_id == "tess")
 }
+
+fn handed_over_to(name: Str, gift: Gift) -> Gift {
+  acceptance = Acceptance { by: address_of(name), collection: Collection {} }
+  Gift { ..gift, acceptance: Acceptance { ..acceptance, handed_over_at: Moment.epoch() } }
+}
+
+test "only a therapist hands a piece over, to the person who has accepted it" {
+  user_id = each("tess", "ann", "may")
+  (offered, not_yet) = (gift_for("ann", "bo"), gift_for("ann", "bo", :not_yet))
+  (accepted, gone) = (accepted_by("ann", offered), handed_over_to("ann", offered))
+  expect may_change(user_id, accepted, gone) == (user_id == "tess")
+  expect may_change(user_id, gone, accepted) == (user_id == "tess")
+  expect not may_change(user_id, offered, gone)
+  expect not may_change(user_id, accepted_by("ann", not_yet), handed_over_to("ann", not_yet))
+}
+
+test "wishes and messages are final once a piece is handed over" {
+  gone = handed_over_to("ann", gift_for("ann", "bo"))
+  expect not may_change("may", gone, handed_over_to("ann", gift_for("ann", "cy")))
+  var before = sample_state()
+  before.gifts.put("bowl", gone)
+  expect not is_allowed_from(before, "may", db => write_to(edit db, "ann", "Changed"))
+}

@@ -4,9 +4,10 @@ import email { Email }
 import time
 import server/backend { Now, ServerZone, User }
 import server/private_rows { Private }
+import ../share/standing { Standing }
 import ./access
 import ./gift { address_of, Gift, Opening, Recipient, Timing, Wishes }
-import ./standing { Standing, standing_of }
+import ./standings { standing_of }
 import ./state { Details, Piece, State }
 
 pub type Message = state.Message

@@ -13,6 +13,7 @@ import ./recipient/offers_screen
 import ./reset_screens
 import ./sign_in { SignInForm }
 import ./therapist/new_piece_screen
+import ./therapist/piece_screen
 import ./therapist/pieces_screen
 import ./therapist/times_screen
 

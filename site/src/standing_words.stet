@@ -1,6 +1,6 @@
 // Where a piece stands, in words.
 import locale
-import ../../src/standing { Standing }
+import ../../share/standing { Standing }
 
 pub table label_of(standing: Standing) -> Str {
   :no_wishes         => "No wishes yet"

@@ -25,9 +25,9 @@ view NewPieceScreen() at "/pieces/new" in Shell {
       edits={edit @draft}
       key={1}
       on.submit={
-        _ = await Server.pieces.add(form)
+        id = await Server.pieces.add(form)
         form.reset()
-        router.push("/pieces")
+        router.push("/pieces/{id}")
       }
     >
       <MakerField makers={@makers}/>

@@ -4,8 +4,18 @@ import icons { Icon }
 import extra/data_table { column, DataTable }
 import ../../../src/pieces { ListedPiece }
 import ../layout { Shell }
+import ../standing_words { label_of, StandingBadge }
 
-data Row { id: Text, title: Text, number: Int, maker: Text, medium: Text, shelf: Text }
+data Row {
+  id: Text,
+  title: Text,
+  number: Int,
+  maker: Text,
+  shelf: Text,
+  status: Text,
+  recipient: Text,
+}
+
 Row is fields.Fields
 
 fn row_for(piece: ListedPiece) -> Row {
@@ -14,8 +24,9 @@ fn row_for(piece: ListedPiece) -> Row {
     title: piece.details.title,
     number: piece.number,
     maker: piece.maker,
-    medium: piece.details.medium.label,
     shelf: piece.details.shelf,
+    status: label_of(piece.standing),
+    recipient: piece.standing.recipient()?.name else "",
   }
 }
 
@@ -25,8 +36,9 @@ view PiecesScreen() at "/pieces" in Shell {
     column("title", "Piece", cell_class: "wrap"),
     column("number", "No."),
     column("maker", "Maker", filter: true),
-    column("medium", "Kind"),
     column("shelf", "Kept at"),
+    column("status", "Status", filter: true),
+    column("recipient", "For"),
   ]
   live table = data_table.table(@all.map(row_for), row => row.id, @columns)
 
@@ -38,7 +50,12 @@ view PiecesScreen() at "/pieces" in Shell {
   <DataTable table={@table} label="Pieces" empty="No pieces have been listed yet.">
     view cell(row, field) {
       match field {
-        "title" => <span class="piece-title">{row.title}</span>
+        "title" => <a class="row-link piece-title" href="/pieces/{row.id}">{row.title}</a>
+        "status" => {
+          if @all.first_where(piece => piece.id == row.id) is some(piece) {
+            <StandingBadge standing={piece.standing}/>
+          }
+        }
         else => "{@table.cell_text(row, field)}"
       }
     }

@@ -1,24 +1,6 @@
-// Where a piece stands today, as its maker and the therapists are told.
-import time
+// Works out where a piece stands, from its saved gift.
+import ../share/standing { Contact, Standing }
 import ./gift { Gift, Recipient }
-
-pub data Contact { name: Text, email: Text }
-
-pub type Standing =
-  | no_wishes
-  | undecided
-  | waiting(until: time.Date)
-  | offered(to: Contact)
-  | accepted(by: Contact)
-  | handed_over(to: Contact, at: Moment)
-  | declined
-
-pub fn Standing.recipient(self) -> Contact? {
-  match self {
-    :offered(contact) | :accepted(contact) | :handed_over(contact, _) => contact
-    else => none
-  }
-}
 
 fn contact_for(recipient: Recipient) -> Contact {
   Contact { name: recipient.name, email: Text(recipient.address) }

@@ -1,0 +1,20 @@
+// Where a piece stands today, as its maker and the therapists are told.
+import time
+
+pub data Contact { name: Text, email: Text }
+
+pub type Standing =
+  | no_wishes
+  | undecided
+  | waiting(until: time.Date)
+  | offered(to: Contact)
+  | accepted(by: Contact)
+  | handed_over(to: Contact, at: Moment)
+  | declined
+
+pub fn Standing.recipient(self) -> Contact? {
+  match self {
+    :offered(contact) | :accepted(contact) | :handed_over(contact, _) => contact
+    else => none
+  }
+}

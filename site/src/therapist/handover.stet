@@ -1,0 +1,64 @@
+// What a therapist is told to do with a piece, and the buttons that record it.
+import calls
+import locale
+import widgets/dialog
+import ../../../src/pieces { ListedPiece }
+import ../../../src/visits { Visit }
+import ../time_words
+import ../../../src/handovers
+
+pub fn what_to_do(piece: ListedPiece) -> Text {
+  match piece.standing {
+    :no_wishes => "{piece.maker} hasn't said who it's for."
+    :undecided => "{piece.maker} is still deciding."
+    :waiting(date) => "Keep it until {locale.date(date, :long)}."
+    :offered(to) => "It's offered to {to.name}, who hasn't answered yet."
+    :accepted(by) => describe_visit(by.name, piece.visit)
+    :handed_over(to, at) => "It was handed over to {to.name} on {locale.moment_date(at, :long)}."
+    :declined => "Everyone whom {piece.maker} named has declined."
+  }
+}
+
+fn describe_visit(name: Str, visit: Visit) -> Text {
+  match visit {
+    :unbooked => "{name} has accepted, and hasn't chosen a time."
+    :booked(when) => "{name} is coming on {time_words.in_full(when)}."
+    :missed(when) => "{name} was due on {time_words.day(when.date)}, and needs a new time."
+    :canceled => "{name}'s time was canceled, so they need a new one."
+  }
+}
+
+pub view HandOverButton(piece: ListedPiece, ...button) {
+  live decision = calls.deciding_on(piece.standing)
+
+  action hand_over() {
+    skip if running
+
+    to = piece.standing.recipient() else return
+    is_sure = await dialog.confirm(
+      "Hand {piece.details.title} over to {to.name}?",
+      detail: "Check that its tag says No. {piece.number}, and that they're collecting for {to.email}.",
+      accept: "It's handed over",
+    )
+    if is_sure { await Server.handovers.record(piece.id, @decision.seen) }
+  }
+
+  <button aria-label="Hand over {piece.details.title}" on.click={hand_over()} ...>
+    "Hand over"
+  </button>
+}
+
+pub view UndoButton(piece: ListedPiece) {
+  live decision = calls.deciding_on(piece.standing)
+
+  action undo() {
+    skip if running
+
+    question = "Is {piece.details.title} still in the art room?"
+    if await dialog.confirm(question, accept: "Yes, it's still here") {
+      await Server.handovers.undo(piece.id, @decision.seen)
+    }
+  }
+
+  <button class="link" on.click={undo()}>"That was recorded by mistake"</button>
+}

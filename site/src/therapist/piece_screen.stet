@@ -1,0 +1,82 @@
+// One piece, as a therapist sees it.
+import editing { Draft }
+import router
+import widgets/dialog
+import widgets/toasts
+import ../../../src/pieces { ListedPiece }
+import ../artwork { Artwork }
+import ../layout { BackLink, Shell }
+import ../standing_words { StandingBadge }
+import ./handover { HandOverButton, UndoButton, what_to_do }
+import ./new_piece_screen { DetailsFields }
+
+view PieceScreen(id: Text) at "/pieces/{id}" in Shell {
+  live piece = await Server.pieces.one(id)
+
+  <title>{@piece.details.title}</title>
+  <BackLink href="/pieces">"Pieces"</BackLink>
+  <div class="piece-page">
+    <aside class="stack">
+      <Artwork id={id} medium={@piece.details.medium}/>
+      <h1>{@piece.details.title}</h1>
+      <p class="muted">"No. {@piece.number}, by {@piece.maker}"</p>
+    </aside>
+    <div class="stack">
+      <StandingCard piece={@piece}/>
+      <DetailsForm piece={@piece}/>
+    </div>
+  </div>
+}
+
+view StandingCard(piece: ListedPiece) {
+  <div class="card stack">
+    <div class="row"><h2>"Where it stands"</h2> <StandingBadge standing={piece.standing}/></div>
+    <p class="standing">{what_to_do(piece)}</p>
+    if piece.standing.recipient() is some(to) {
+      <p class="muted">"{to.name}'s address is {to.email}."</p>
+    }
+    if not piece.note.is_blank() { <p class="note">{piece.note}</p> }
+    if piece.standing is :accepted(_) | :handed_over(_, _) {
+      <p>
+        if piece.standing is :accepted(_) {
+          <HandOverButton piece={piece} class="primary"/>
+        } else {
+          <UndoButton piece={piece}/>
+        }
+      </p>
+    }
+  </div>
+}
+
+view DetailsForm(piece: ListedPiece) {
+  var draft = Draft.of(piece.details)
+
+  action remove() {
+    skip if running
+
+    question = "Remove {piece.details.title} from the list?"
+    if await dialog.confirm(question, accept: "Remove it", is_destructive: true) {
+      await Server.pieces.remove(piece.id)
+      router.replace("/pieces")
+    }
+  }
+
+  <form
+    class="card"
+    edits={edit @draft}
+    key={piece.id}
+    on.submit={
+      await Server.pieces.update(piece.id, form)
+      toasts.show("The details are saved.", kind: :success)
+    }
+  >
+    <h2>"Details"</h2>
+    <DetailsFields details={edit @draft}/>
+    <footer>
+      if piece.standing is :no_wishes {
+        <button type="button" class="ghost" on.click={remove()}>"Remove"</button>
+      }
+      <button>"Save details"</button>
+    </footer>
+  </form>
+}

@@ -1,0 +1,84 @@
+import tasks
+import test_tabs { css }
+import server/scenarios
+import ./account { joined }
+import ./art_room { book, decline, for_ann_then_bo, march, open_art_room }
+import ./main { play }
+import ./offers
+import ./wishes
+
+with scenarios
+
+test "a therapist hands a piece over, and everyone's screen says so" with test_tabs {
+  play(() => {
+    (room, ann) = (open_art_room(), joined("Ann"))
+    room.wish(room.bowl, for_ann_then_bo())
+    book(ann, room.bowl, room.add_time(4), "My brother will come")
+    tab = room.tess.open_tab("/pieces/{room.bowl}")
+    expect tab.texts(css(".standing, .note"))
+      == ["Ann is coming on Thursday, March 4, 2027, 2:00 PM to 4:00 PM.", "My brother will come"]
+    tab.click("Hand over Blue bowl")
+    tab.click("It's handed over")
+    expect tab.texts(css(".standing")) == ["It was handed over to Ann on March 1, 2027."]
+    expect not tab.received_text().contains("Dear Ann") and not tab.received_text().contains("bo@")
+
+    expect ann.open_tab("/for-you/{room.bowl}").is_visible("It's with you now")
+    expect room.may.open_tab("/my-pieces/{room.bowl}").texts(css(".standing, .letter"))
+      == ["Ann has had it since March 1, 2027.", "Dear Ann, with love."]
+
+    tab.click("That was recorded by mistake")
+    tab.click("Yes, it's still here")
+    expect room.standing(room.bowl) is :accepted(_)
+  })
+}
+
+test "a piece that nobody has accepted can't be handed over" {
+  play(() => {
+    room = open_art_room()
+    room.wish(room.bowl, for_ann_then_bo(each(:not_yet, :straight_away, :later(march(9)))))
+    expect room.hand_over(room.bowl) fails e and e.message.contains("someone who has accepted it")
+  })
+}
+
+test "a screen that's behind can't record a handover against the next person" {
+  play(() => {
+    (room, ann, bo) = (open_art_room(), joined("Ann"), joined("Bo"))
+    room.wish(room.bowl, for_ann_then_bo())
+    ann.send(Server.offers.accept(room.bowl))
+    to_ann = Server.handovers.record(room.bowl, Seen.of(room.standing(room.bowl)))
+    expect ann.send(to_ann) fails e and e.kind is :forbidden
+    decline(ann, room.bowl)
+    bo.send(Server.offers.accept(room.bowl))
+    expect room.tess.send(to_ann) fails e and e.code == "changed_elsewhere"
+  })
+}
+
+test "after a handover, neither the maker nor the recipient can change their mind" {
+  play(() => {
+    (room, ann) = (open_art_room(), joined("Ann"))
+    room.wish(room.bowl, for_ann_then_bo())
+    ann.send(Server.offers.accept(room.bowl))
+    room.hand_over(room.bowl)
+    clearing = Server.wishes.clear(room.bowl, Seen.of(room.standing(room.bowl)))
+    expect room.may.send(clearing) fails e and e.message.contains("has been handed over")
+    expect room.wish(room.bowl, for_ann_then_bo(:not_yet)) fails e
+      and e.message.contains("has been handed over")
+    expect decline(ann, room.bowl) fails e and e.message.contains("already been collected")
+  })
+}
+
+test "if Ann declines just as it's handed over, exactly one of them succeeds" {
+  play(() => {
+    (room, ann) = (open_art_room(), joined("Ann"))
+    room.wish(room.bowl, for_ann_then_bo())
+    ann.send(Server.offers.accept(room.bowl))
+    handing = Server.handovers.record(room.bowl, Seen.of(room.standing(room.bowl)))
+    declining = Server.offers.decline(room.bowl, Seen.of(:accepted))
+    (handed, declined) = simulate(only: [], () => {
+      tasks.all(() => room.tess.post_call(handing), () => ann.post_call(declining))
+    })
+
+    expect (handed.status() == 200) != (declined.status() == 200)
+    expect (room.standing(room.bowl) is :handed_over(_, _)) == (handed.status() == 200)
+  })
+}
