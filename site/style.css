@@ -82,6 +82,20 @@ textarea.letter { min-height: 9rem; padding: .9rem 1.1rem; border-color: var(--i
 .outcome { display: grid; gap: .4rem; padding: 1.1rem 1.4rem; border-radius: var(--radius); background: color-mix(in oklab, var(--primary) 9%, var(--background)) }
 .outcome h2 { font-size: 1.2rem; font-weight: 600 }
 
+/* The therapist's day */
+.task h3 { margin-block: .5rem .25rem; color: var(--muted-foreground); font: 600 .8rem var(--font-sans); letter-spacing: .06em; text-transform: uppercase }
+.piece-row { display: grid; grid-template-columns: 3.75rem minmax(0, 1fr) auto; align-items: start; gap: .5rem 1rem; overflow-wrap: anywhere }
+.piece-row .artwork { aspect-ratio: 1 }
+.piece-row .artwork svg { width: 45%; stroke-width: 1.5 }
+.piece-row small { display: block; color: var(--muted-foreground) }
+.piece-row p { margin-top: .25rem }
+a.piece-title { color: inherit; text-decoration: none }
+a.piece-title:hover { text-decoration: underline }
+@media (max-width: 30rem) {
+  .piece-row { grid-template-columns: 3.75rem minmax(0, 1fr) }
+  .piece-row > button { grid-column: 2; justify-self: start }
+}
+
 /* Signing in */
 .sign-in { width: 100%; max-width: 24rem; margin-inline: auto }
 .signed-out { visibility: hidden }

@@ -59,7 +59,10 @@ fn set_up_family(name: Str) -> Customer {
   Customer {
     people: [maker, relative],
     staff: [copy admin, copy therapist],
-    staff_only: ["/_calls/people/*", "/_calls/pieces/*", "/_calls/times/*", "/_calls/handovers/*"],
+    staff_only: [
+      "/_calls/people/*", "/_calls/pieces/*", "/_calls/times/*", "/_calls/handovers/*",
+      "/_calls/today/*",
+    ],
     refused: [(signed_out, "/_calls/account/me"), (therapist, only_for_admins)],
     leavers: [(leaver, admin.new_call(Server.people.set_disabled(leaver_id, true)))],
   }

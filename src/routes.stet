@@ -10,6 +10,7 @@ import ./pieces
 import ./reset
 import ./state { database }
 import ./times
+import ./today
 import ./visits
 import ./wishes
 
@@ -29,6 +30,7 @@ pub fn add(edit router: backend.Router) {
   pieces.add_routes(edit router)
   reset.add_routes(edit router)
   times.add_routes(edit router)
+  today.add_routes(edit router)
   visits.add_routes(edit router)
   wishes.add_routes(edit router)
   backend.add_sign_out(edit router, database)

@@ -16,6 +16,7 @@ import ./therapist/new_piece_screen
 import ./therapist/piece_screen
 import ./therapist/pieces_screen
 import ./therapist/times_screen
+import ./therapist/today_screen
 
 // Makers may share the art room's tablet, so a sign-out leaves no unsent message on it.
 const config = site.Config { erase_unsent_at_sign_out: true }
@@ -26,7 +27,7 @@ view Home() at "/" in Shell {
 
   task go_on {
     router.replace(
-      if @me.is_therapist { "/pieces" } else if @me.is_maker { "/my-pieces" } else { "/for-you" }
+      if @me.is_therapist { "/today" } else if @me.is_maker { "/my-pieces" } else { "/for-you" }
     )
   }
 }

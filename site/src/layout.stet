@@ -38,6 +38,7 @@ pub view Shell(children: view()) in Layout {
       <Brand/>
       <nav aria-label="Main">
         if @me.is_therapist {
+          <NavLink section="today"><Icon name={icons.sun}/>"Today"</NavLink>
           <NavLink section="pieces"><Icon name={icons.frame}/>"Pieces"</NavLink>
           <NavLink section="times"><Icon name={icons.calendar_clock}/>"Times"</NavLink>
           <NavLink section="people"><Icon name={icons.users}/>"People"</NavLink>

@@ -1,0 +1,102 @@
+// What to hand over, and what to keep.
+import icons { Icon }
+import ../../../src/pieces { ListedPiece }
+import ../../../src/today { Agenda, Task }
+import ../artwork { Artwork }
+import ../layout { Shell }
+import ../time_words
+import ./handover { HandOverButton, what_to_do }
+
+table heading_for(task: Task) -> Str {
+  :hand_over_today => "Being collected today"
+  :hand_over_later => "Booked for another day"
+  :arrange_a_time  => "Accepted, with no time booked"
+  :await_an_answer => "Waiting for an answer"
+  :keep_for_a_date => "Waiting for their date"
+  :await_wishes    => "Waiting for their maker"
+}
+
+const to_hand_over: List<Task> = [:hand_over_today, :hand_over_later, :arrange_a_time]
+const to_keep: List<Task> = [:await_an_answer, :keep_for_a_date, :await_wishes]
+
+fn pieces_for(agenda: Agenda, tasks: [Task]) -> List<ListedPiece> {
+  agenda.entries.filter(entry => tasks.has(entry.task)).map(entry => copy entry.piece)
+}
+
+view TodayScreen() at "/today" in Shell {
+  live agenda = await Server.today.agenda()
+
+  <title>"Today"</title>
+  <header>
+    <hgroup><h1>"Today"</h1> <p>{time_words.day(@agenda.date)}</p></hgroup>
+    <div class="row screen-only">
+      <button class="ghost" on.click={Window.print()}><Icon name={icons.printer}/>"Print"</button>
+      <a class="button" href="/pieces/new"><Icon name={icons.plus}/>"List a piece"</a>
+    </div>
+  </header>
+  <dl class="stats">
+    <Count label="Being collected today" agenda={@agenda} tasks={[:hand_over_today]}/>
+    <Count label="To hand over in all" agenda={@agenda} tasks={to_hand_over}/>
+    <Count label="Waiting for an answer" agenda={@agenda} tasks={[:await_an_answer]}/>
+    <Count label="To keep in all" agenda={@agenda} tasks={to_keep}/>
+  </dl>
+  <div class="two-columns">
+    <Column title="To hand over" agenda={@agenda} tasks={to_hand_over} class="to-hand-over">
+      "Nothing is waiting to be collected."
+    </Column>
+    <Column title="To keep" agenda={@agenda} tasks={to_keep} class="to-keep">
+      "There's nothing to keep just now."
+    </Column>
+  </div>
+}
+
+view Count(label: Str, agenda: Agenda, tasks: [Task]) {
+  <div><dt>{label}</dt> <dd>"{pieces_for(agenda, tasks).size}"</dd></div>
+}
+
+// Its children are what it says when it's empty.
+view Column(title: Str, agenda: Agenda, tasks: [Task], children: view(), ...div) {
+  <div class="card stack" ...>
+    <h2>{title}</h2>
+    if pieces_for(agenda, tasks).is_empty() { <p class="empty">children()</p> }
+    for task in tasks key task {
+      pieces = pieces_for(agenda, [task])
+      if not pieces.is_empty() {
+        <div class="task" data-task={task.name}>
+          <h3>{heading_for(task)}</h3>
+          <ul class="list">
+            for piece in pieces {
+              <PieceRow piece={piece} is_due={task is :hand_over_today}/>
+            }
+          </ul>
+        </div>
+      }
+    }
+  </div>
+}
+
+view PieceRow(piece: ListedPiece, is_due: Bool) {
+  live shelf = piece.details.shelf
+
+  <li class="piece-row">
+    <Artwork id={piece.id} medium={piece.details.medium}/>
+    <div>
+      <a class="piece-title" href="/pieces/{piece.id}">{piece.details.title}</a>
+      <small>
+        "No. {piece.number} · {piece.maker}"
+        if not @shelf.is_blank() { " · {@shelf}" }
+      </small>
+      <p class="standing">
+        if is_due and piece.standing is :accepted(by) and piece.visit is :booked(when) {
+          "{by.name} is coming from {time_words.hours(when)}."
+        } else {
+          {what_to_do(piece)}
+        }
+      </p>
+      if not piece.note.is_blank() { <p class="note">{piece.note}</p> }
+    </div>
+    if piece.standing is :accepted(_) {
+      <HandOverButton piece={piece} class="screen-only" class.primary={is_due}/>
+    }
+  </li>
+}
