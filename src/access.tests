@@ -61,7 +61,7 @@ fn set_up_family(name: Str) -> Customer {
     staff: [copy admin, copy therapist],
     staff_only: [
       "/_calls/people/*", "/_calls/pieces/*", "/_calls/times/*", "/_calls/handovers/*",
-      "/_calls/today/*",
+      "/_calls/today/*", "/_calls/notices/*",
     ],
     refused: [(signed_out, "/_calls/account/me"), (therapist, only_for_admins)],
     leavers: [(leaver, admin.new_call(Server.people.set_disabled(leaver_id, true)))],

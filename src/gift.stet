@@ -25,7 +25,15 @@ pub data Collection { time_id: Text? = none, note: Paragraph = "" }
 
 pub data Acceptance { by: Address, collection: Collection, handed_over_at: Moment? = none }
 
-pub data Gift { wishes: Wishes, declined_by: List<Address> = [], acceptance: Acceptance? = none }
+pub type Delivery = unsent | sending | sent(at: Moment) | failed
+
+// `notice` is about the email to the person whose turn it is.
+pub data Gift {
+  wishes: Wishes,
+  declined_by: List<Address> = [],
+  acceptance: Acceptance? = none,
+  notice: Delivery = :unsent,
+}
   // A piece is only ever held for the person whose turn it is.
   where acceptance is none or acceptance?.by == whose_turn(wishes, declined_by)?.address
 
@@ -103,6 +111,12 @@ pub spec fn may_see(gift: Gift, address: Address, now: Moment) -> Bool {
 
 pub fn Gift.is_handed_over(self) -> Bool { @acceptance?.handed_over_at is not none }
 
+// When the person whose turn it is should be emailed, if they still need to be.
+pub fn Gift.time_to_tell(self) -> Moment? {
+  is_needed = @notice is :unsent and @acceptance is none and @next_in_line() is not none
+  if is_needed { @wishes.timing.opens_at() } else { none }
+}
+
 // ## Changes
 
 // The gift after its maker has changed their wishes.
@@ -117,9 +131,8 @@ pub fn Gift.with_wishes(self, wishes: Wishes, now: Moment) -> Gift {
   }
 
   changed = Gift { wishes, declined_by: @declined_by }
-  acceptance = @acceptance else return changed
-  if changed.offered_to(now)?.address != acceptance.by { return changed }
-  Gift { ..changed, acceptance }
+  is_same_offer = changed.offered_to(now) is some(to) and to.address == @next_in_line()?.address
+  if is_same_offer { Gift { ..self, wishes } } else { changed }
 }
 
 // The gift after the person whose turn it is has declined it.

@@ -12,6 +12,7 @@ import ./state { database, Piece, State }
 import ./visits { Visit }
 
 pub type Details = state.Details
+pub type Delivery = gift.Delivery
 
 // `visit` and `note` come from whoever has accepted the piece.
 pub data ListedPiece {
@@ -22,6 +23,7 @@ pub data ListedPiece {
   standing: Standing,
   visit: Visit,
   note: Text,
+  notice: Delivery,
 }
 
 pub data Maker { key id: Text, name: Text, email: Text }
@@ -40,16 +42,17 @@ pub fn all_listed(db: State, staff: Staff, zone: ServerZone, now: Moment) -> Lis
 }
 
 fn listed(db: State, staff: Staff, id: Str, zone: ServerZone, now: Moment) -> ListedPiece {
-  (piece, gift) = (access.any_piece(db, staff, id), access.any_gift(db, staff, id))
-  collection = gift?.acceptance?.collection else Collection {}
+  (piece, saved) = (access.any_piece(db, staff, id), access.any_gift(db, staff, id))
+  collection = saved?.acceptance?.collection else Collection {}
   ListedPiece {
     id,
     number: piece.number,
     maker: account.name_of(db, piece.maker_id),
     details: piece.details,
-    standing: standing_of(gift, now),
+    standing: standing_of(saved, now),
     visit: visits.visit_for(db, collection, zone, now),
     note: collection.note,
+    notice: saved?.notice else :unsent,
   }
 }
 

@@ -4,6 +4,7 @@ import server/http
 import ./account
 import ./account_mail
 import ./handovers
+import ./notices
 import ./offers
 import ./people
 import ./pieces
@@ -25,6 +26,7 @@ pub fn config() -> http.Config {
 pub fn add(edit router: backend.Router) {
   account.add_routes(edit router)
   handovers.add_routes(edit router)
+  notices.add_routes(edit router)
   offers.add_routes(edit router)
   people.add_routes(edit router)
   pieces.add_routes(edit router)
@@ -36,6 +38,7 @@ pub fn add(edit router: backend.Router) {
   backend.add_sign_out(edit router, database)
   router.background(() => account_mail.send_codes(database))
   router.background(() => account_mail.send_links(database))
+  notices.add_jobs(edit router)
 }
 
 // Says who sent each request.

@@ -39,10 +39,15 @@ pub PieceIndexes is store.Indexes<Text, Piece> {
 }
 
 // `booking` has the collection time of each piece that's still to be collected.
-pub data GiftIndexes { recipient: store.Index<Address>, booking: store.Index<Text> }
+pub data GiftIndexes {
+  recipient: store.Index<Address>,
+  booking: store.Index<Text>,
+  to_tell: store.Due,
+}
 
 pub GiftIndexes is store.Indexes<Text, Gift> {
   fn add_keys(edit self, _id: Text, gift: Gift) {
+    @to_tell.add(gift.time_to_tell())
     @recipient.add(gift.wishes.first.address)
     if gift.wishes.second is some(second) { @recipient.add(second.address) }
     if gift.acceptance?.collection.time_id is some(id) and not gift.is_handed_over() {

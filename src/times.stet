@@ -1,9 +1,10 @@
 // When and where pieces can be collected, which the therapists decide.
 import calls { Edit, Seen }
 import time
-import server/backend { Now, ServerZone, Staff }
+import server/backend { Now, ServerZone, Staff, Tx }
 import ./access
 import ./ids
+import ./notices
 import ./state { State }
 
 pub type CollectionTime = state.CollectionTime
@@ -63,11 +64,15 @@ export mutation add(
 
 // It's refused if someone has booked since the therapist looked.
 // allow(mass-assignment): what was seen is only compared.
-export mutation cancel(staff: Staff, edit db: State, seen: Seen<ListedTime>) {
+export mutation cancel(staff: Staff, edit db: State, edit tx: Tx, seen: Seen<ListedTime>) {
   id = seen.value.id
   when = db.times.get(id) else return
   seen.check_unchanged(listed(db, staff, id, when))
   db.times.remove(id)
+  for piece_id in access.booked_at(db, staff, id) {
+    acceptance = access.any_gift(db, staff, piece_id)?.acceptance else panic("it's booked")
+    notices.queue(edit tx, :time_canceled, piece_id, acceptance.by)
+  }
 }
 
 // allow(mass-assignment): a therapist may set every field of a Place.

@@ -2,11 +2,12 @@
 import calls { Edit, Seen }
 import email { Email }
 import time
-import server/backend { Now, ServerZone, User }
+import server/backend { Now, ServerZone, Tx, User }
 import server/private_rows { Private }
 import ../share/standing { Standing }
 import ./access
 import ./gift { address_of, Gift, Opening, Recipient, Timing, Wishes }
+import ./notices
 import ./standings { standing_of }
 import ./state { Details, Piece, State }
 
@@ -49,6 +50,7 @@ export query one(user: User, db: State, now: Now, zone: ServerZone, id: Text) ->
 export mutation save(
   user: User,
   edit db: State,
+  edit tx: Tx,
   now: Now,
   zone: ServerZone,
   id: Text,
@@ -64,14 +66,30 @@ export mutation save(
   db.gifts.put(id, saved?.with_wishes(wishes, now) else Gift { wishes })
   put_message(edit db, id, typed.first)
   if typed.second is some(second) { put_message(edit db, id, second) }
+  tell_if_taken_back(db, edit tx, id, saved)
   saved_form(db, user, id, now)
 }
 
 // Forgets the recipients, their messages and their answers.
-export mutation clear(user: User, edit db: State, now: Now, id: Text, seen: Seen<Standing>) {
+export mutation clear(
+  user: User,
+  edit db: State,
+  edit tx: Tx,
+  now: Now,
+  id: Text,
+  seen: Seen<Standing>,
+) {
   gift = gift_to_change(db, user, id, seen, now) else return
   remove_messages(edit db, id, gift.wishes)
   db.gifts.remove(id)
+  tell_if_taken_back(db, edit tx, id, gift)
+}
+
+// Otherwise someone could travel to the art room for nothing.
+fn tell_if_taken_back(db: State, edit tx: Tx, id: Str, before: Gift?) {
+  if before?.acceptance is some(acceptance) and db.gifts.get(id)?.acceptance is none {
+    notices.queue(edit tx, :taken_back, id, acceptance.by)
+  }
 }
 
 fn gift_to_change(db: State, user: User, id: Str, seen: Seen<Standing>, now: Moment) -> Gift? {

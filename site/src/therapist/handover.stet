@@ -2,6 +2,8 @@
 import calls
 import locale
 import widgets/dialog
+import widgets/toasts
+import ../../../src/notices
 import ../../../src/pieces { ListedPiece }
 import ../../../src/visits { Visit }
 import ../time_words
@@ -61,4 +63,28 @@ pub view UndoButton(piece: ListedPiece) {
   }
 
   <button class="link" on.click={undo()}>"That was recorded by mistake"</button>
+}
+
+// Whether the person to whom a piece is offered has been told.
+pub view NoticeLine(piece: ListedPiece) {
+  <p class="notice">
+    match piece.notice {
+      :unsent | :sending => <span class="muted">"Their email hasn't gone yet."</span>
+      :sent(at) => <span class="muted">"Emailed on {locale.moment_date(at, :long)}."</span>
+      :failed => <span class="danger">"Their email couldn't be sent."</span>
+    }
+    if piece.notice is :sent(_) | :failed {
+      " "
+      <button
+        class="link screen-only"
+        aria-label="Email again about {piece.details.title}"
+        on.click={
+          await Server.notices.remind(piece.id)
+          toasts.show("Another email is on its way.", kind: :success)
+        }
+      >
+        "Email again"
+      </button>
+    }
+  </p>
 }

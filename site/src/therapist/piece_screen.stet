@@ -7,7 +7,7 @@ import ../../../src/pieces { ListedPiece }
 import ../artwork { Artwork }
 import ../layout { BackLink, Shell }
 import ../standing_words { StandingBadge }
-import ./handover { HandOverButton, UndoButton, what_to_do }
+import ./handover { HandOverButton, NoticeLine, UndoButton, what_to_do }
 import ./new_piece_screen { DetailsFields }
 
 view PieceScreen(id: Text) at "/pieces/{id}" in Shell {
@@ -36,6 +36,7 @@ view StandingCard(piece: ListedPiece) {
       <p class="muted">"{to.name}'s address is {to.email}."</p>
     }
     if not piece.note.is_blank() { <p class="note">{piece.note}</p> }
+    if piece.standing is :offered(_) { <NoticeLine piece={piece}/> }
     if piece.standing is :accepted(_) | :handed_over(_, _) {
       <p>
         if piece.standing is :accepted(_) {

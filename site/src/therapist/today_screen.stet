@@ -5,7 +5,7 @@ import ../../../src/today { Agenda, Task }
 import ../artwork { Artwork }
 import ../layout { Shell }
 import ../time_words
-import ./handover { HandOverButton, what_to_do }
+import ./handover { HandOverButton, NoticeLine, what_to_do }
 
 table heading_for(task: Task) -> Str {
   :hand_over_today => "Being collected today"
@@ -94,6 +94,7 @@ view PieceRow(piece: ListedPiece, is_due: Bool) {
         }
       </p>
       if not piece.note.is_blank() { <p class="note">{piece.note}</p> }
+      if piece.standing is :offered(_) { <NoticeLine piece={piece}/> }
     </div>
     if piece.standing is :accepted(_) {
       <HandOverButton piece={piece} class="screen-only" class.primary={is_due}/>

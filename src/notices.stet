@@ -1,0 +1,156 @@
+// The emails that recipients get. None has a title or a message in it, since a mailbox may be
+// shared or the address mistyped.
+import calls
+import error
+import json { Json }
+import logging
+import smtp
+import server/backend { Now, Router, Staff, Tx }
+import server/jobs
+import server/mail
+import ./access
+import ./account
+import ./account_mail
+import ./gift { Address, Delivery, Gift, may_see }
+import ./mail_settings { Mailer }
+import ./state { database, State }
+
+pub type Kind = ready | time_canceled | taken_back
+
+// A job holds no text, since the maker may change their wishes before it's sent.
+data Notice { kind: Kind, piece_id: Text, address: Text }
+Notice is Json { is_saved = true }
+Kind is Json
+
+data Notices {}
+
+Notices is jobs.Queue {
+  name = "notices"
+  Value = Notice
+}
+
+pub fn queue(edit tx: Tx, kind: Kind, piece_id: Str, to: Address) {
+  Notices {}.add(edit tx, Text(to), Notice { kind, piece_id, address: Text(to) })
+}
+
+pub fn add_jobs(edit router: Router) {
+  router.background(() => jobs.when_due(database, db => db.gifts.times(it => it.to_tell), announce))
+  router.background(() => send_queued())
+}
+
+// Runs when a piece is first offered to someone, and again for a reminder.
+fn announce(edit db: State, edit tx: Tx, id: Str) {
+  gift = db.gifts.get(id) else panic("a row that's due is there")
+  recipient = gift.offered_to(tx.now) else fail error.other("the clock has gone back")
+  queue(edit tx, :ready, id, recipient.address)
+  db.gifts.put(id, Gift { ..gift, notice: :sending })
+}
+
+// Has the person to whom a piece is offered emailed again.
+export mutation remind(staff: Staff, edit db: State, now: Now, id: Text) {
+  saved = access.any_gift(db, staff, id)
+  gift = saved else fail calls.invalid("Nobody needs to answer for this piece.")
+  if gift.offered_to(now) is none or gift.acceptance is not none {
+    fail calls.invalid("Nobody needs to answer for this piece.")
+  }
+
+  match gift.notice {
+    :unsent | :sending => fail calls.invalid("An email is already on its way.")
+    :sent(at) if now - at < 24h => fail calls.invalid("They were emailed less than a day ago.")
+    :sent(_) | :failed => db.gifts.put(id, Gift { ..gift, notice: :unsent })
+  }
+}
+
+// ## Sending
+
+fn send_queued() {
+  (mailer, site_url) = account_mail.read_settings() catch e {
+    logging.warn("recipients won't be told of their pieces, since mail can't be sent: {e}")
+    return
+  }
+
+  Notices {}.run(database, :one_peer, job => send(mailer, site_url, job), record)
+}
+
+fn send(mailer: Mailer, site_url: Href, job: jobs.Job<Notice>) -> Delivery {
+  (subject, text) = compose(database.state(), job.value, site_url, Clock.now()) else return :unsent
+  address = smtp.Address.parse(job.value.address) else return :failed
+  message = smtp.Mail {
+    sender: smtp.Mailbox { name: "The art room", address: mailer.sender },
+    to: [smtp.Mailbox { name: "", address }],
+    subject,
+    text,
+  }
+
+  verdict = mail.try_send_smtp(mailer.relay, "", message)
+  if verdict is :give_up(_, _) or (job.is_last_try and verdict is not :done(_)) { return :failed }
+  jobs.require_sent(verdict)
+  :sent(Clock.now())
+}
+
+// A therapist is shown whether the email that offers a piece has gone.
+fn record(edit db: State, edit _tx: Tx, notice: Notice, delivery: Delivery) {
+  gift = db.gifts.get(notice.piece_id) else return
+  is_same_person = gift.next_in_line()?.address == Address(notice.address)
+  if notice.kind is :ready and is_same_person and gift.notice is :sending {
+    db.gifts.put(notice.piece_id, Gift { ..gift, notice: delivery })
+  }
+}
+
+// Returns the subject and the text, or none if the notice is no longer true.
+fn compose(db: State, notice: Notice, site_url: Href, now: Moment) -> (Text, Text)? {
+  // An email that speaks of a piece goes only to someone who may see it now.
+  claim if result is not none and notice.kind is not :taken_back {
+    db.gifts.row(notice.piece_id) is some(saved) and may_see(saved, Address(notice.address), now)
+  }
+
+  gift = db.gifts.get(notice.piece_id)
+  recipient = gift?.offered_to(now)
+  is_theirs = recipient?.address == Address(notice.address)
+  has_accepted = is_theirs and gift?.acceptance is not none
+  link: Href = "{site_url}/for-you"
+
+  match notice.kind {
+    :ready if is_theirs and not has_accepted => {
+      maker = account.name_of(db, try db.pieces.get(notice.piece_id)?.maker_id)
+      ("Something has been made for you", ready_text(try recipient?.name, maker, link))
+    }
+    :time_canceled if has_accepted => ("Please choose another time to collect", canceled_text(link))
+    :taken_back if not has_accepted => ("A change to your collection", taken_back_text(link))
+    else => none
+  }
+}
+
+fn ready_text(recipient: Str, maker: Str, link: Href) -> Text {
+  """
+    Dear {recipient},
+
+    {maker} made something in our art room, and asked that it be offered to you.
+    There's no need to look today. It will be kept safe until you're ready.
+
+    {link}
+
+    Sign in with this email address, or create an account with it if you're new.
+
+    """
+}
+
+fn canceled_text(link: Href) -> Text {
+  """
+    We're sorry, but we've had to cancel the time that you chose to come to the art room.
+    Your piece is safe with us. Please choose another time here:
+
+    {link}
+
+    """
+}
+
+fn taken_back_text(link: Href) -> Text {
+  """
+    We're sorry, but a piece that you had accepted can't be collected at present, so please
+    don't come for it. Anything else that's ready for you is here:
+
+    {link}
+
+    """
+}

@@ -1,0 +1,121 @@
+import calls { Seen }
+import test_tabs { css }
+import server/scenarios {
+  becomes_true, Checkpoint, checkpoint, consistently, kill, last_as_reply, move_clock, set_peer,
+  start, wait,
+}
+import ./account { joined }
+import ./art_room { book, choice, decline, for_ann_then_bo, march, open_art_room }
+import ./main { play }
+import ./times
+import ./wishes { WishesForm }
+import ./pieces
+
+with scenarios
+
+// The subjects of the emails that someone has been sent.
+fn mail_to(name: Str, since: Checkpoint) -> List<Text> {
+  wait(10s)
+  since.outgoing_calls("MAIL {name}@example.com")
+    .map(call => last_as_reply([call]).header("subject"))
+}
+
+const offer = "Something has been made for you"
+
+test "each choice is emailed once, when their turn comes, even if the server was down then" {
+  play(() => {
+    (room, ann, since) = (open_art_room(), joined("Ann"), checkpoint())
+    room.wish(room.bowl, for_ann_then_bo(:later(march(3))))
+    move_clock(38h)
+    expect mail_to("ann", since).is_empty()
+    kill()
+    move_clock(2h)
+    start([])
+    expect mail_to("ann", since) == [offer] and mail_to("bo", since).is_empty()
+    expect last_as_reply(since.outgoing_calls("MAIL")).contains("May made something")
+
+    room.wish(room.bowl, for_ann_then_bo())
+    decline(ann, room.bowl)
+    expect mail_to("ann", since) == [offer] and mail_to("bo", since) == [offer]
+    expect since.places_reached("with love").is_empty()
+      and since.places_reached("Blue bowl").is_empty()
+  })
+}
+
+test "an email that's held up isn't sent if the maker has since put the date off" {
+  play(() => {
+    room = open_art_room()
+    set_peer("smtp", :down)
+    room.wish(room.bowl, for_ann_then_bo())
+    wait(5s)
+    room.wish(room.bowl, for_ann_then_bo(:later(march(2))))
+    since = checkpoint()
+    set_peer("smtp", :ok)
+    wait(2m)
+    expect mail_to("ann", since).is_empty()
+    move_clock(24h)
+    expect mail_to("ann", since) == [offer]
+  })
+}
+
+test "someone who has accepted is told if their time is canceled, or the piece is taken back" {
+  play(() => {
+    (room, ann) = (open_art_room(), joined("Ann"))
+    room.wish(room.bowl, for_ann_then_bo())
+    book(ann, room.bowl, room.add_time(4))
+    wait(10s)
+    since = checkpoint()
+    room.tess.send(Server.times.cancel(Seen.of(room.tess.send(Server.times.schedule()).times[0])))
+    room.wish(room.bowl, WishesForm { ..for_ann_then_bo(), second: none })
+    expect mail_to("ann", since) == ["Please choose another time to collect"]
+
+    later = checkpoint()
+    if each(true, false) {
+      room.wish(room.bowl, WishesForm { ..for_ann_then_bo(), first: choice("Cy") })
+    } else {
+      room.may.send(Server.wishes.clear(room.bowl, Seen.of(room.standing(room.bowl))))
+    }
+
+    expect mail_to("ann", later) == ["A change to your collection"]
+  })
+}
+
+test "a therapist can send a reminder, but not twice in a day" with test_tabs {
+  play(() => {
+    (room, since) = (open_art_room(), checkpoint())
+    room.wish(room.bowl, for_ann_then_bo())
+    expect mail_to("ann", since) == [offer]
+    tab = room.tess.open_tab("/today")
+    expect tab.texts(css(".notice span")) == ["Emailed on March 1, 2027."]
+    tab.click("Email again about Blue bowl")
+    expect tab.has_text(css("body"), "They were emailed less than a day ago.")
+
+    move_clock(25h)
+    tab.click("Email again about Blue bowl")
+    expect mail_to("ann", since) == [offer, offer]
+    expect tab.texts(css(".notice span")) == ["Emailed on March 2, 2027."]
+  })
+}
+
+test "a therapist is told of an email that couldn't be sent, and can try it again" {
+  play(() => {
+    room = open_art_room()
+    set_peer("smtp", :down)
+    room.wish(room.bowl, for_ann_then_bo())
+    wait(80h)
+    expect room.tess.send(Server.pieces.one(room.bowl)).notice is :failed
+    since = checkpoint()
+    set_peer("smtp", :ok)
+    room.tess.send(Server.notices.remind(room.bowl))
+    wait(15m)
+    expect mail_to("ann", since) == [offer]
+  })
+}
+
+test "a reminder can't tell anyone of a piece before its date" {
+  play(() => {
+    room = open_art_room()
+    room.wish(room.bowl, for_ann_then_bo(:later(march(9))))
+    expect room.tess.send(Server.notices.remind(room.bowl)) fails e and e.kind is :invalid
+  })
+}
