@@ -40,3 +40,4 @@ The brief leaves these open. Each says what the app does until the owner decides
 - A therapist can hand over an accepted piece whether or not a time was booked, and can undo a handover that was recorded by mistake.
 - A recipient is emailed when a piece is offered to them, when their time is canceled, and when a piece that they'd accepted is taken back. No email has a piece's title or message in it.
 - A therapist sees whether an offer's email has gone, and can send it again, at most once a day.
+- The page shrinks a photo before it's sent, which also removes where and when it was taken.

@@ -29,6 +29,7 @@ h3 { font-size: 1.3rem; font-weight: 500 }
 
 /* Pieces */
 .artwork {
+  position: relative;
   display: grid;
   place-items: center;
   aspect-ratio: 4 / 3;
@@ -40,6 +41,8 @@ h3 { font-size: 1.3rem; font-weight: 500 }
     color-mix(in oklab, currentColor 20%, var(--card));
 }
 .artwork svg { width: 24%; height: auto; stroke-width: 1; color: var(--foreground); opacity: .55 }
+.artwork img { position: absolute; inset: 0; width: 100%; height: 100%; object-fit: cover }
+.close-up { overflow: hidden; border-radius: var(--radius) }
 
 .gallery { display: grid; grid-template-columns: repeat(auto-fill, minmax(min(17rem, 100%), 1fr)); gap: 1.5rem; padding: 0; list-style: none }
 .piece-card { position: relative; display: flex; flex-direction: column; margin: 0; overflow: hidden; border: 1px solid var(--border); border-radius: var(--radius); background: var(--card) }

@@ -2,8 +2,10 @@
 // test the user themselves.
 import calls
 import server/backend { Staff, User }
+import server/backend_uploads { SavedFile }
 import server/private_rows
 import ./gift { Address, Gift, may_see }
+import ./roles { Role }
 import ./state { Message, Piece, State }
 
 // A piece that's hidden from someone gets the same answer as one that doesn't exist.
@@ -103,6 +105,24 @@ pub fn gift_to_answer(db: State, user: User, id: Str, now: Moment) -> Gift {
 
   if found.gift.is_handed_over() { fail calls.invalid("This piece has already been collected.") }
   found.gift
+}
+
+// ## Photos
+
+pub fn photo(db: State, user: User, id: Str, now: Moment) -> SavedFile? {
+  claim if result is not none {
+    user.role >= Role.therapist.rank()
+      or db.pieces.row(id)?.maker_id == user.id
+      or (db.gifts.row(id) is some(gift)
+        and db.people.row(user.id) is some(person)
+        and may_see(gift, person.address, now))
+  }
+
+  piece = try db.pieces.get(id)
+  may_look = user.role >= Role.therapist.rank()
+    or piece.maker_id == user.id
+    or find_reached(db, user, id, now) is not none
+  if may_look { piece.photo?.file } else { none }
 }
 
 // ## Messages

@@ -6,6 +6,7 @@ import ./account { joined, signed_in }
 import ./art_room { book, choice, decline, saving }
 import ./main { play }
 import ./people { invited }
+import ./photos { photo_of }
 import ./pieces { details_of }
 import ./wishes { WishesForm }
 
@@ -61,7 +62,7 @@ fn set_up_family(name: Str) -> Customer {
     staff: [copy admin, copy therapist],
     staff_only: [
       "/_calls/people/*", "/_calls/pieces/*", "/_calls/times/*", "/_calls/handovers/*",
-      "/_calls/today/*", "/_calls/notices/*",
+      "/_calls/today/*", "/_calls/notices/*", "/_calls/photos/*",
     ],
     refused: [(signed_out, "/_calls/account/me"), (therapist, only_for_admins)],
     leavers: [(leaver, admin.new_call(Server.people.set_disabled(leaver_id, true)))],
@@ -70,6 +71,7 @@ fn set_up_family(name: Str) -> Customer {
 
 fn make_piece(therapist: TestClient, maker: TestClient, maker_id: Str, recipient: Str) -> Text {
   id = therapist.send(Server.pieces.add(details_of("Bowl for {recipient}"), maker_id))
+  therapist.send(Server.photos.set(id, photo_of(recipient)))
   wishes = WishesForm { first: choice(recipient), second: none, when: :straight_away }
   maker.send(Server.wishes.clear(id, Seen.of(:no_wishes)))
   _ = maker.send(saving(maker, id, wishes))

@@ -1,7 +1,7 @@
 // The pieces that have reached a recipient, and their answer to each.
 import calls { Seen }
 import server/backend { Now, ServerZone, User }
-import ../share/medium { Medium }
+import ../share/picture { Picture }
 import ./access { Reached }
 import ./account
 import ./gift { Acceptance, Collection, Gift }
@@ -14,7 +14,7 @@ pub type Answer = unanswered | accepted | collected(at: Moment) | declined
 pub data Offer {
   key id: Text,
   title: Text,
-  medium: Medium,
+  picture: Picture,
   description: Text,
   maker: Text,
   answer: Answer,
@@ -58,7 +58,7 @@ fn shown(db: State, reached: Reached) -> Offer {
   Offer {
     id: reached.id,
     title: details.title,
-    medium: details.medium,
+    picture: reached.piece.picture(reached.id),
     description: details.description,
     maker: account.name_of(db, reached.piece.maker_id),
     answer: answer_in(reached),

@@ -1,6 +1,7 @@
 // The therapist's list of the pieces that were made in the art room.
 import calls { Edit }
 import server/backend { Now, ServerZone, Staff, Tx }
+import ../share/picture { Picture }
 import ../share/standing { Standing }
 import ./access
 import ./account
@@ -20,6 +21,7 @@ pub data ListedPiece {
   number: Int,
   maker: Text,
   details: Details,
+  picture: Picture,
   standing: Standing,
   visit: Visit,
   note: Text,
@@ -49,6 +51,7 @@ fn listed(db: State, staff: Staff, id: Str, zone: ServerZone, now: Moment) -> Li
     number: piece.number,
     maker: account.name_of(db, piece.maker_id),
     details: piece.details,
+    picture: piece.picture(id),
     standing: standing_of(saved, now),
     visit: visits.visit_for(db, collection, zone, now),
     note: collection.note,

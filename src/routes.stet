@@ -1,12 +1,14 @@
 // The server's routes.
 import server/backend
 import server/http
+import server/verbs { Verbs }
 import ./account
 import ./account_mail
 import ./handovers
 import ./notices
 import ./offers
 import ./people
+import ./photos
 import ./pieces
 import ./reset
 import ./state { database }
@@ -29,12 +31,14 @@ pub fn add(edit router: backend.Router) {
   notices.add_routes(edit router)
   offers.add_routes(edit router)
   people.add_routes(edit router)
+  photos.add_routes(edit router)
   pieces.add_routes(edit router)
   reset.add_routes(edit router)
   times.add_routes(edit router)
   today.add_routes(edit router)
   visits.add_routes(edit router)
   wishes.add_routes(edit router)
+  router.stream("GET /photos/:id", photos.send)
   backend.add_sign_out(edit router, database)
   router.background(() => account_mail.send_codes(database))
   router.background(() => account_mail.send_links(database))

@@ -2,11 +2,12 @@
 // synced to a log on disk before the reply is sent.
 import json { Json }
 import time
+import server/backend_uploads { SavedFile }
 import server/members
 import server/private_rows { Private }
 import server/saved_state
 import server/store
-import ../share/medium { Medium }
+import ../share/picture { Medium, Picture }
 import ./gift { Address, Gift }
 import ./roles { Role }
 import ./rules
@@ -29,8 +30,14 @@ pub data Person { name: UserName, address: Address }
 // What a therapist writes about a piece. `shelf` is where in the art room it's kept.
 pub data Details { title: Title, medium: Medium, description: Paragraph, shelf: Line }
 
+pub data Photo { id: Text, file: SavedFile }
+
 // `number` is for the tag on the piece itself.
-pub data Piece { number: Int, maker_id: Text, details: Details }
+pub data Piece { number: Int, maker_id: Text, details: Details, photo: Photo? = none }
+
+pub fn Piece.picture(self, id: Str) -> Picture {
+  Picture { piece_id: id, medium: @details.medium, photo_id: @photo?.id }
+}
 
 pub data PieceIndexes { maker: store.Index<Text> }
 
@@ -94,6 +101,7 @@ pub const store_options: saved_state.Options = saved_state.Options {
 pub State is saved_state.Stored {
   keeps_members = true
   keeps_jobs = true
+  keeps_files = true
   staff_role = Role.therapist.rank()  // The lowest rank for an export that takes `Staff`.
 
   // This runs after every change, whichever mutation, job or sign-up made it. If a rule is broken,

@@ -4,6 +4,7 @@ import email { Email }
 import time
 import server/backend { Now, ServerZone, Tx, User }
 import server/private_rows { Private }
+import ../share/picture { Picture }
 import ../share/standing { Standing }
 import ./access
 import ./gift { address_of, Gift, Opening, Recipient, Timing, Wishes }
@@ -18,7 +19,7 @@ pub data Choice { name: UserName, email: Email, message: Message }
 pub type When = not_yet | straight_away | later(date: time.Date)
 pub data WishesForm { first: Choice, second: Choice?, when: When }
 
-pub data OwnPiece { key id: Text, details: Details, standing: Standing }
+pub data OwnPiece { key id: Text, details: Details, picture: Picture, standing: Standing }
 
 // `declined_by` has email addresses.
 pub data PieceWithWishes {
@@ -105,7 +106,8 @@ fn gift_to_change(db: State, user: User, id: Str, seen: Seen<Standing>, now: Mom
 // ## From the saved rows to the page
 
 fn shown(db: State, user: User, id: Str, piece: Piece, now: Moment) -> OwnPiece {
-  OwnPiece { id, details: piece.details, standing: standing_of(access.own_gift(db, user, id), now) }
+  standing = standing_of(access.own_gift(db, user, id), now)
+  OwnPiece { id, details: piece.details, picture: piece.picture(id), standing }
 }
 
 fn saved_form(db: State, user: User, id: Str, now: Moment) -> WishesForm? {

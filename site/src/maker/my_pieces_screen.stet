@@ -17,12 +17,7 @@ view MyPiecesScreen() at "/my-pieces" in Shell {
   }
   <ul class="gallery">
     for piece in @pieces {
-      <PieceCard
-        id={piece.id}
-        title={piece.details.title}
-        medium={piece.details.medium}
-        href="/my-pieces/{piece.id}"
-      >
+      <PieceCard title={piece.details.title} picture={piece.picture} href="/my-pieces/{piece.id}">
         <p>{for_maker(piece.standing)}</p>
         <StandingBadge standing={piece.standing}/>
       </PieceCard>

@@ -2,7 +2,7 @@
 import calls
 import widgets/dialog
 import ../../../src/wishes { OwnPiece, WishesForm }
-import ../artwork { Artwork }
+import ../artwork { CloseUp }
 import ../layout { BackLink, Shell }
 import ../standing_words { for_maker, StandingBadge }
 import ./wishes_form { WishesEditor }
@@ -15,7 +15,7 @@ view WishesScreen(id: Text) at "/my-pieces/{id}" in Shell {
   <BackLink href="/my-pieces">"My pieces"</BackLink>
   <div class="piece-page">
     <aside class="stack">
-      <Artwork id={id} medium={@piece.details.medium}/>
+      <CloseUp picture={@piece.picture} title={@piece.details.title}/>
       <h1>{@piece.details.title}</h1>
       <p><StandingBadge standing={@piece.standing}/></p>
       <p class="standing">{for_maker(@piece.standing)}</p>

@@ -5,7 +5,7 @@ import locale
 import widgets/dialog
 import ../../../src/offers { Offer }
 import ../../../src/visits { Arrangements }
-import ../artwork { Artwork }
+import ../artwork { CloseUp }
 import ../layout { BackLink, Shell }
 import ./collection_form { CollectionForm }
 
@@ -17,9 +17,9 @@ view OfferScreen(id: Text) at "/for-you/{id}" in Shell {
   <BackLink href="/for-you">"For you"</BackLink>
   <div class="piece-page">
     <aside class="stack">
-      <Artwork id={id} medium={@offer.medium}/>
+      <CloseUp picture={@offer.picture} title={@offer.title}/>
       <h1>{@offer.title}</h1>
-      <p class="muted">"{@offer.medium.label} by {@offer.maker}"</p>
+      <p class="muted">"{@offer.picture.medium.label} by {@offer.maker}"</p>
       if not @offer.description.is_blank() { <p class="description">{@offer.description}</p> }
     </aside>
     <div class="stack roomy">

@@ -18,7 +18,7 @@ view OffersScreen() at "/for-you" in Shell {
   }
   <ul class="gallery">
     for offer in @offers {
-      <PieceCard id={offer.id} title={offer.title} medium={offer.medium} href="/for-you/{offer.id}">
+      <PieceCard title={offer.title} picture={offer.picture} href="/for-you/{offer.id}">
         <p>"From {offer.maker}"</p>
         <AnswerBadge answer={offer.answer}/>
       </PieceCard>

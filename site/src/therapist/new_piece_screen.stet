@@ -3,7 +3,7 @@ import editing { Draft }
 import router
 import text_search
 import widgets/combobox
-import ../../../share/medium { Medium }
+import ../../../share/picture { Medium }
 import ../../../src/pieces { Details, Maker }
 import ../layout { Field, Shell }
 

@@ -4,11 +4,11 @@ import router
 import widgets/dialog
 import widgets/toasts
 import ../../../src/pieces { ListedPiece }
-import ../artwork { Artwork }
 import ../layout { BackLink, Shell }
 import ../standing_words { StandingBadge }
 import ./handover { HandOverButton, NoticeLine, UndoButton, what_to_do }
 import ./new_piece_screen { DetailsFields }
+import ./photo_picker { PhotoPicker }
 
 view PieceScreen(id: Text) at "/pieces/{id}" in Shell {
   live piece = await Server.pieces.one(id)
@@ -17,9 +17,9 @@ view PieceScreen(id: Text) at "/pieces/{id}" in Shell {
   <BackLink href="/pieces">"Pieces"</BackLink>
   <div class="piece-page">
     <aside class="stack">
-      <Artwork id={id} medium={@piece.details.medium}/>
       <h1>{@piece.details.title}</h1>
       <p class="muted">"No. {@piece.number}, by {@piece.maker}"</p>
+      <PhotoPicker picture={@piece.picture}/>
     </aside>
     <div class="stack">
       <StandingCard piece={@piece}/>

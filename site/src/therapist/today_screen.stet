@@ -79,7 +79,7 @@ view PieceRow(piece: ListedPiece, is_due: Bool) {
   live shelf = piece.details.shelf
 
   <li class="piece-row">
-    <Artwork id={piece.id} medium={piece.details.medium}/>
+    <Artwork picture={piece.picture}/>
     <div>
       <a class="piece-title" href="/pieces/{piece.id}">{piece.details.title}</a>
       <small>
