@@ -23,7 +23,7 @@ The brief leaves these open. Each says what the app does until the owner decides
 | A visitor | The sign-in page | Join, with a code that's mailed to them |
 | A recipient, which is anyone signed in | The pieces that have reached them, with their own message | Accept or decline, and arrange collection |
 | A maker | Their own pieces, wishes and messages, and what has become of each | Name recipients, write messages and set a date |
-| A therapist | Every piece, its date, and whom it's offered to today. Never a message, or a recipient whose turn hasn't come | List pieces, invite makers, set collection times and hand pieces over |
+| A therapist | Every piece, its date, and whom it's offered to today. Never a message, or a recipient whose turn hasn't come | List pieces, invite or appoint makers, set collection times and hand pieces over |
 | An admin | What a therapist sees | What a therapist does, and appoint therapists and admins |
 
 ## Other rules
@@ -41,3 +41,4 @@ The brief leaves these open. Each says what the app does until the owner decides
 - A recipient is emailed when a piece is offered to them, when their time is canceled, and when a piece that they'd accepted is taken back. No email has a piece's title or message in it.
 - A therapist sees whether an offer's email has gone, and can send it again, at most once a day.
 - The page shrinks a photo before it's sent, which also removes where and when it was taken.
+- A maker's wishes are still carried out after their account is disabled.

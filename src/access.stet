@@ -6,12 +6,22 @@ import server/backend_uploads { SavedFile }
 import server/private_rows
 import ./gift { Address, Gift, may_see }
 import ./roles { Role }
-import ./state { Message, Piece, State }
+import ./state { Message, Person, Piece, State }
 
 // A piece that's hidden from someone gets the same answer as one that doesn't exist.
 const no_such_piece = "We couldn't find that piece."
 
+pub fn own_person(db: State, user: User) -> Person {
+  db.people.get(user.id) else panic("joining and inviting both save a person")
+}
+
 // ## Therapists
+
+pub fn check_may_give(staff: Staff, role: Role) {
+  if role.rank() >= Role.therapist.rank() and staff.role < Role.admin.rank() {
+    fail calls.forbidden("Only an admin can appoint a therapist or an admin.")
+  }
+}
 
 pub fn all_piece_ids(db: State, _: Staff) -> List<Text> { db.pieces.all().keys() }
 
@@ -53,9 +63,7 @@ pub fn own_gift(db: State, user: User, id: Str) -> Gift? {
 
 // ## Recipients
 
-pub fn address(db: State, user: User) -> Address {
-  db.people.get(user.id)?.address else panic("joining and inviting both save a person")
-}
+pub fn address(db: State, user: User) -> Address { own_person(db, user).address }
 
 // A piece that the person at `address` may see.
 pub type Reached {

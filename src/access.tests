@@ -36,10 +36,9 @@ test "only staff can tell what a member's email address is" with scenarios {
   })
 }
 
-// List what a lower role may use after `except`, so that a route that's added later is refused too.
-const only_for_admins = """
-  /_calls/people/* except /_calls/people/list /_calls/people/invite /_calls/people/withdraw
-  /_calls/people/set_disabled
+// A therapist may use these only for their own pieces, and this one has none.
+const not_for_therapists = """
+  /_calls/wishes/* /_calls/offers/* /_calls/visits/* except /_calls/wishes/mine /_calls/offers/mine
   """
 
 // This is called for each of two families, on one server. If the test can't make an export work, it
@@ -64,7 +63,7 @@ fn set_up_family(name: Str) -> Customer {
       "/_calls/people/*", "/_calls/pieces/*", "/_calls/times/*", "/_calls/handovers/*",
       "/_calls/today/*", "/_calls/notices/*", "/_calls/photos/*",
     ],
-    refused: [(signed_out, "/_calls/account/me"), (therapist, only_for_admins)],
+    refused: [(signed_out, "/_calls/account/me"), (therapist, not_for_therapists)],
     leavers: [(leaver, admin.new_call(Server.people.set_disabled(leaver_id, true)))],
   }
 }

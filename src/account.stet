@@ -1,7 +1,8 @@
 // Joining, signing in, and a user's own account.
-import calls
+import calls { Edit }
 import server/backend { Password, Session, User }
 import ../share/joining { anyone_may_join }
+import ./access
 import ./account_mail
 import ./gift { address_of }
 import ./roles { Role }
@@ -14,19 +15,29 @@ pub fn name_of(db: State, user_id: Str) -> Text { db.people.get(user_id)?.name e
 pub fn person(name: UserName, email: Str) -> Person { Person { name, address: address_of(email) } }
 
 // What the page needs to choose someone's menu.
-pub data Me { name: Text, is_maker: Bool, is_therapist: Bool, is_admin: Bool }
+pub data Me { name: UserName, email: Text, is_maker: Bool, is_therapist: Bool, is_admin: Bool }
 
 export query me(user: User, db: State) -> Me {
+  saved = access.own_person(db, user)
   Me {
-    name: name_of(db, user.id),
+    name: saved.name,
+    email: Text(saved.address),
     is_maker: user.role == Role.maker.rank() or db.pieces.count_by(it => it.maker, user.id) > 0,
     is_therapist: user.role >= Role.therapist.rank(),
     is_admin: user.role >= Role.admin.rank(),
   }
 }
 
+// A maker's name is shown to their recipients.
+export mutation rename(user: User, edit db: State, change: Edit<UserName>) -> UserName {
+  saved = access.own_person(db, user)
+  name = change.over(saved.name)
+  db.people.put(user.id, Person { ..saved, name })
+  name
+}
+
 // The page calls this twice: the first call mails a code, and the second brings it. Without that, a
-// stranger could take someone's address, and be given their records by staff who go by it. The
+// stranger could take someone's address, and be offered their pieces. The
 // function that's passed last runs in the transaction that adds the user. It can refuse them or
 // save rows.
 export mutation join(

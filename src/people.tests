@@ -1,8 +1,11 @@
-import test_tabs { open_tab }
-import server/scenarios { TestClient, anonymous, checkpoint }
-import ./account { mailed_code, signed_in }
+import test_tabs { css, open_tab }
+import server/scenarios { TestClient, anonymous, checkpoint, move_clock }
+import ./account { joined, mailed_code, signed_in }
+import ./art_room { for_ann_then_bo, march, open_art_room }
 import ./main { play }
 import ./people
+import ./offers
+import ./pieces { details_of }
 import ./reset
 import ./roles { Role }
 
@@ -24,17 +27,22 @@ test "an admin invites a therapist, demotes them, and disables them" with scenar
   play(() => {
     (office, since) = (signed_in("admin").open_tab("/account"), checkpoint())
     office.click("People")
+    office.click("Invite someone")
     office.type("Their name", "ann")
     office.type("Their email", "ann@example.com")
-    office.type("Their role", "therapist")
+    office.type("Their role", "Therapist")
     office.click("Invite")
     anonymous().send(Server.reset.set_password(mailed_code("ann", since), "a-password"))
 
     ann = signed_in("ann")
     expect ann.send(Server.people.list()).size == 2
-    office.click("Make ann@example.com recipient")
+    office.click("Change ann@example.com")
+    office.click("Change to recipient")
     expect ann.send(Server.people.list()) fails e and e.kind is :forbidden
-    office.click("Disable ann@example.com")
+    office.click("Change ann@example.com")
+    office.click("Stop them signing in")
+    expect office.texts(css("tbody tr:last-child td"))
+      == ["ann", "ann@example.com", "Recipient", "Can't sign in", ""]
     expect ann.send(Server.people.list()) fails e and e.kind is :signed_out
   })
 }
@@ -56,5 +64,40 @@ test "an admin can disable another, even the first, but not themselves" with sce
     ann.send(Server.people.set_disabled(id_of(ann, "admin"), true))
     expect first.send(Server.people.list()) fails e and e.kind is :signed_out
     expect ann.send(Server.people.set_disabled(ann_id, true)) fails e and e.kind is :forbidden
+  })
+}
+
+test "a therapist can make a maker of someone who has joined, but nothing higher" with scenarios {
+  play(() => {
+    ((tess, _), ann) = (invited("tess", :therapist), joined("ann"))
+    ann_id = id_of(tess, "ann")
+    expect tess.send(Server.people.set_role(ann_id, each(:therapist, :admin))) fails e
+      and e.kind is :forbidden
+    tess.send(Server.people.set_role(ann_id, :maker))
+    expect ann.send(Server.account.me()).is_maker
+    expect ann.send(Server.people.set_role(ann_id, :admin)) fails e and e.kind is :forbidden
+  })
+}
+
+test "an invitation isn't withdrawn from a maker who has pieces" with scenarios {
+  play(() => {
+    admin = signed_in("admin")
+    admin.send(Server.people.invite("May", "may@example.com", :maker))
+    may_id = id_of(admin, "may")
+    bowl = admin.send(Server.pieces.add(details_of("Bowl"), may_id))
+    expect admin.send(Server.people.withdraw(may_id)) fails e and e.message.contains("have pieces")
+    admin.send(Server.pieces.remove(bowl))
+    admin.send(Server.people.withdraw(may_id))
+  })
+}
+
+test "a maker's wishes are carried out after their account is closed" with scenarios {
+  play(() => {
+    room = open_art_room()
+    room.wish(room.bowl, for_ann_then_bo(:later(march(9))))
+    room.tess.send(Server.people.set_disabled(room.may_id, true))
+    move_clock(240h)
+    opened = joined("Ann").send(Server.offers.one(room.bowl))
+    expect (opened.offer.maker, opened.message) == ("May", "Dear Ann, with love.")
   })
 }

@@ -1,6 +1,5 @@
 // Each account has one role, which is saved as its rank (`user.role`). An export that takes `Staff`
 // in place of `User` refuses anyone whose rank is below a therapist's.
-import calls
 
 // Everyone who joins by themselves is a recipient. People in any role can be left a piece.
 pub type Role = recipient | maker | therapist | admin
@@ -15,8 +14,4 @@ pub table Role.rank(self) -> Int {
 
 pub fn with_rank(rank: Int) -> Role {
   Role.all.filter(role => role.rank() <= rank).max_by(role => role.rank()) else :recipient
-}
-
-pub fn check_at_least(rank: Int, least: Role) {
-  if rank < least.rank() { fail calls.forbidden("You aren't allowed to do that.") }
 }

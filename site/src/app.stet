@@ -7,12 +7,12 @@ import ./layout { Brand, Layout, Shell }
 import ./account_screen
 import ./maker/my_pieces_screen
 import ./maker/wishes_screen
-import ./people_screen
 import ./recipient/offer_screen
 import ./recipient/offers_screen
 import ./reset_screens
 import ./sign_in { SignInForm }
 import ./therapist/new_piece_screen
+import ./therapist/people_screen
 import ./therapist/piece_screen
 import ./therapist/pieces_screen
 import ./therapist/times_screen

@@ -1,10 +1,12 @@
 // The pieces that are ready for someone.
+import ../../../src/account
 import ../../../src/offers { Answer }
 import ../artwork { PieceCard }
 import ../layout { Shell }
 
 view OffersScreen() at "/for-you" in Shell {
   live offers = await Server.offers.mine()
+  live me = await Server.account.me()
 
   <title>"For you"</title>
   <hgroup>
@@ -13,7 +15,9 @@ view OffersScreen() at "/for-you" in Shell {
   if @offers.is_empty() {
     <div class="empty">
       <p>"There's nothing here for you today."</p>
-      <p>"If we've emailed you about a piece, sign in with the address that we wrote to."</p>
+      <p>
+        "We'll write to {@me.email} if that changes. If you've had an email from us at another address, sign in with that one."
+      </p>
     </div>
   }
   <ul class="gallery">
