@@ -65,6 +65,13 @@ pub fn own_gift(db: State, user: User, id: Str) -> Gift? {
 
 pub fn address(db: State, user: User) -> Address { own_person(db, user).address }
 
+pub spec fn may_see_piece(db: State, user: User, id: Str, now: Moment) -> Bool {
+  db.pieces.row(id) is not none
+    and db.gifts.row(id) is some(gift)
+    and db.people.row(user.id) is some(person)
+    and may_see(gift, person.address, now)
+}
+
 // A piece that the person at `address` may see.
 pub type Reached {
   pub readonly id: Text,
@@ -74,11 +81,7 @@ pub type Reached {
 }
 
 fn find_reached(db: State, user: User, id: Str, now: Moment) -> Reached? {
-  claim (result is not none)
-    == (db.pieces.row(id) is not none
-      and db.gifts.row(id) is some(saved)
-      and db.people.row(user.id) is some(person)
-      and may_see(saved, person.address, now))
+  claim (result is not none) == may_see_piece(db, user, id, now)
 
   own_address = address(db, user)
   gift = try db.gifts.get(id)
@@ -91,6 +94,8 @@ pub fn reached(db: State, user: User, id: Str, now: Moment) -> Reached {
 }
 
 pub fn all_reached(db: State, user: User, now: Moment) -> List<Reached> {
+  claim every found in result { may_see_piece(db, user, found.id, now) }
+
   named_in = db.gifts.all_with_key(it => it.recipient, address(db, user)).keys()
   named_in.filter_map(id => find_reached(db, user, id, now))
 }
@@ -121,9 +126,7 @@ pub fn photo(db: State, user: User, id: Str, now: Moment) -> SavedFile? {
   claim if result is not none {
     user.role >= Role.therapist.rank()
       or db.pieces.row(id)?.maker_id == user.id
-      or (db.gifts.row(id) is some(gift)
-        and db.people.row(user.id) is some(person)
-        and may_see(gift, person.address, now))
+      or may_see_piece(db, user, id, now)
   }
 
   piece = try db.pieces.get(id)

@@ -1,14 +1,17 @@
 import calls { Seen }
 import server/access_test { Customer }
+import server/request_search
 import server/scenarios { TestClient, anonymous }
-import server/two_worlds
+import ../share/standing { Standing }
 import ./account { joined, signed_in }
-import ./art_room { book, choice, decline, saving }
+import ./art_room { book, choice, decline, march, oclock, saving }
+import ./handovers
 import ./main { play }
 import ./people { invited }
 import ./photos { photo_of }
 import ./pieces { details_of }
 import ./wishes { WishesForm }
+import ./times
 
 // This fails if a user can see or change what's another's, or use what's only for staff. It finds
 // each export by itself.
@@ -20,20 +23,11 @@ test "each route keeps families apart" with scenarios {
   ])
 }
 
-// The test above lets a `:shared` route send anything. This one plays a scene twice, changing only
-// a secret, and fails if any route then sends an outsider something different. Copy it for each
-// thing that your app hides, such as a private title or a bid.
-test "only staff can tell what a member's email address is" with scenarios {
+// This sends generated requests, moves the clock and restarts the server. It fails on a 500, which
+// would mean that a mutation had left a refusal to `State.rules`, with no words for the person.
+test "no request breaks a rule" (seed: request_search.Seed) with scenarios {
   set_time_limit(5m)
-  two_worlds.run(play, worlds => {
-    (admin, (bo, _)) = (signed_in("admin"), invited("bo"))
-    _ = worlds.secretly_either(
-      owner: admin,
-      outsiders: [bo, anonymous()],
-      () => admin.post_call(Server.people.invite("Ann", "ann@example.com", :maker)),
-      () => admin.post_call(Server.people.invite("Ann", "amy@example.com", :maker)),
-    )
-  })
+  request_search.run(play, seed, set_up_family)
 }
 
 // A therapist may use these only for their own pieces, and this one has none.
@@ -53,7 +47,12 @@ fn set_up_family(name: Str) -> Customer {
   (maker, maker_id) = invited(name, :maker)
   (relative, relative_id) = invited("kin-{name}", :maker)
   _ = make_piece(therapist, maker, maker_id, "kin-{name}")
-  book(maker, make_piece(therapist, relative, relative_id, name), none, "A note from {name}")
+  therapist.send(Server.times.add(march(4), oclock(14), oclock(16), 2))
+  time_id = copy therapist.send(Server.times.schedule()).times[0].id
+  booked = make_piece(therapist, relative, relative_id, name)
+  book(maker, booked, time_id, "A note from {name}")
+  therapist.send(Server.handovers.record(booked, seen_by(therapist, booked)))
+  therapist.send(Server.handovers.undo(booked, seen_by(therapist, booked)))
   decline(maker, make_piece(therapist, relative, relative_id, name))
 
   Customer {
@@ -75,4 +74,8 @@ fn make_piece(therapist: TestClient, maker: TestClient, maker_id: Str, recipient
   maker.send(Server.wishes.clear(id, Seen.of(:no_wishes)))
   _ = maker.send(saving(maker, id, wishes))
   id
+}
+
+fn seen_by(therapist: TestClient, id: Str) -> Seen<Standing> {
+  Seen.of(therapist.send(Server.pieces.one(id)).standing)
 }

@@ -25,11 +25,17 @@ pub data OpenedOffer { offer: Offer, message: Text, arrangements: Arrangements? 
 
 // Those that need an answer come first.
 export query mine(user: User, db: State, now: Now) -> List<Offer> {
+  claim if succeeds {
+    every offer in result { access.may_see_piece(db, user, offer.id, now) }
+  }
+
   offers = access.all_reached(db, user, now).map(reached => shown(db, reached))
   offers.sorted_by(offer => (offer.answer is not :unanswered, offer.title[..]))
 }
 
 export query one(user: User, db: State, now: Now, zone: ServerZone, id: Text) -> OpenedOffer {
+  claim succeeds == access.may_see_piece(db, user, id, now)
+
   reached = access.reached(db, user, id, now)
   message = access.message(db, user, id, reached.address, now) else ""
   offer = shown(db, reached)

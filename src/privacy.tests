@@ -1,0 +1,120 @@
+// Each of these plays a scene twice, changing only a secret. It fails if any route then sends an
+// outsider something different, even by a count, an order or the wording of a refusal.
+import calls { Edit, Seen }
+import server/scenarios { anonymous, move_clock, TestClient, wait }
+import server/two_worlds
+import ./account { joined, signed_in }
+import ./art_room {
+  ArtRoom, book, choice, decline, for_ann_then_bo, march, oclock, open_art_room, saving,
+}
+import ./handovers
+import ./main { play }
+import ./notices
+import ./offers
+import ./people { invited }
+import ./photos { photo_of }
+import ./times { CollectionTime, ListedTime }
+import ./wishes { Choice, WishesForm }
+import ./pieces
+
+with scenarios
+
+// two_worlds can't make up these calls, so each outsider sends them in the scene. Call this before
+// anyone accepts, or the decline would go through and rightly pass the piece on.
+fn try_hard_calls(outsiders: [TestClient], id: Str) {
+  when = CollectionTime { date: march(4), from: oclock(14), until: oclock(16) }
+  for outsider in outsiders {
+    change = Edit<WishesForm?>.of(none, for_ann_then_bo())
+    _ = outsider.post_call(Server.wishes.save(id, Seen.of(:no_wishes), change))
+    _ = outsider.post_call(Server.offers.decline(id, Seen.of(:accepted)))
+    _ = outsider.post_call(Server.wishes.clear(id, Seen.of(:no_wishes)))
+    _ = outsider.post_call(Server.photos.set(id, photo_of("bowl")))
+    _ = outsider.post_call(Server.times.add(when.date, when.from, when.until, 1))
+    _ = outsider.post_call(Server.times.cancel(Seen.of(ListedTime { id, when, bookings: 0 })))
+  }
+}
+
+// Takes the bowl through a reminder, a booking and a handover, which is then undone.
+fn go_through_collection(room: ArtRoom, recipient: TestClient) {
+  wait(10s)
+  move_clock(25h)
+  room.tess.send(Server.notices.remind(room.bowl))
+  book(recipient, room.bowl, room.add_time(4))
+  room.hand_over(room.bowl)
+  shown = room.tess.send(Server.pieces.one(room.bowl))
+  room.tess.send(Server.handovers.undo(room.bowl, Seen.of(shown.standing)))
+  wait(10s)
+}
+
+// The outsiders can't tell whether May has saved the first wishes or the second.
+fn keep_secret(
+  edit worlds: two_worlds.Worlds,
+  room: ArtRoom,
+  outsiders: [TestClient],
+  first: WishesForm,
+  second: WishesForm,
+) {
+  _ = worlds.secretly_either(
+    owner: room.may,
+    outsiders: outsiders,
+    () => room.may.post_call(saving(room.may, room.bowl, first)),
+    () => room.may.post_call(saving(room.may, room.bowl, second)),
+  )
+}
+
+fn for_strangers() -> WishesForm {
+  WishesForm { first: choice("Cy"), second: choice("Di"), when: :straight_away }
+}
+
+test "before its date, neither choice can tell that a piece is for them" {
+  set_time_limit(5m)
+  two_worlds.run(play, worlds => {
+    (room, outsiders) = (open_art_room(), [joined("Ann"), joined("Bo")])
+    room.tess.send(Server.photos.set(room.bowl, photo_of("bowl")))
+    keep_secret(edit worlds, room, outsiders, for_ann_then_bo(:later(march(9))), for_strangers())
+    try_hard_calls(outsiders, room.bowl)
+  })
+}
+
+test "until the first choice declines, neither the second nor a therapist can tell who is second" {
+  set_time_limit(5m)
+  two_worlds.run(play, worlds => {
+    room = open_art_room()
+    outsiders = [joined("Ann"), joined("Bo"), copy room.tess]
+    only_ann = WishesForm { ..for_ann_then_bo(), second: none }
+    keep_secret(edit worlds, room, outsiders, for_ann_then_bo(), only_ann)
+    try_hard_calls(outsiders, room.bowl)
+    go_through_collection(room, outsiders[0])
+  })
+}
+
+test "nobody else can tell what a message says, even once the piece is theirs" {
+  set_time_limit(5m)
+  two_worlds.run(play, worlds => {
+    (room, ann) = (open_art_room(), joined("Ann"))
+    outsiders = [joined("Bo"), copy room.tess, signed_in("admin"), anonymous()]
+    other_words = WishesForm {
+      ..for_ann_then_bo(),
+      first: Choice { ..choice("Ann"), message: "Sorry." },
+    }
+
+    keep_secret(edit worlds, room, outsiders, for_ann_then_bo(), other_words)
+    decline(ann, room.bowl)
+    try_hard_calls(outsiders, room.bowl)
+    go_through_collection(room, outsiders[0])
+  })
+}
+
+test "only a therapist can tell what someone's email address is" {
+  set_time_limit(5m)
+  two_worlds.run(play, worlds => {
+    (admin, (bo, _)) = (signed_in("admin"), invited("bo"))
+    _ = worlds.secretly_either(
+      owner: admin,
+      outsiders: [bo, anonymous()],
+      () => admin.post_call(Server.people.invite("Ann", "ann@example.com", :maker)),
+      () => admin.post_call(Server.people.invite("Ann", "amy@example.com", :maker)),
+    )
+    try_hard_calls([bo, anonymous()], "no-such-piece")
+  })
+}
