@@ -16,14 +16,16 @@ h2 { font-size: 1.45rem; font-weight: 500 }
 h3 { font-size: 1.3rem; font-weight: 500 }
 .brand { font-family: var(--font-heading); font-size: 1.25rem }
 .account-link { text-decoration: none }
-.porch .brand { display: flex; align-items: center; gap: .5rem; color: inherit; text-decoration: none }
+:is(.porch, .welcome) .brand { display: flex; align-items: center; gap: .5rem; color: inherit; text-decoration: none }
 .piece-title { font-family: var(--font-heading); font-size: 1.15rem }
 
+.person small { display: block; color: var(--muted-foreground); font-weight: 400 }
 .two-columns { display: grid; grid-template-columns: repeat(auto-fit, minmax(min(24rem, 100%), 1fr)); gap: 1.5rem; align-items: start }
 
 /* Forms */
 .measure { max-width: 40rem }
 .field { display: grid; gap: .35rem }
+.field input { width: 100% }
 .field > small:not(.field-error) { color: var(--muted-foreground) }
 .pair { display: grid; grid-template-columns: repeat(auto-fit, minmax(min(12rem, 100%), 1fr)); gap: 1rem }
 
@@ -42,6 +44,7 @@ h3 { font-size: 1.3rem; font-weight: 500 }
 }
 .artwork svg { width: 24%; height: auto; stroke-width: 1; color: var(--foreground); opacity: .55 }
 .artwork img { position: absolute; inset: 0; width: 100%; height: 100%; object-fit: cover }
+.close-up img { width: 100%; min-height: 8rem; object-fit: contain }
 .close-up { overflow: hidden; border-radius: var(--radius) }
 
 .gallery { display: grid; grid-template-columns: repeat(auto-fill, minmax(min(17rem, 100%), 1fr)); gap: 1.5rem; padding: 0; list-style: none }
@@ -86,6 +89,7 @@ textarea.letter { min-height: 9rem; padding: .9rem 1.1rem; border-color: var(--i
 .outcome h2 { font-size: 1.2rem; font-weight: 600 }
 
 /* The therapist's day */
+.stats { margin-bottom: .75rem }
 .task h3 { margin-block: .5rem .25rem; color: var(--muted-foreground); font: 600 .8rem var(--font-sans); letter-spacing: .06em; text-transform: uppercase }
 .piece-row { display: grid; grid-template-columns: 3.75rem minmax(0, 1fr) auto; align-items: start; gap: .5rem 1rem; overflow-wrap: anywhere }
 .piece-row .artwork { aspect-ratio: 1 }
@@ -100,6 +104,12 @@ a.piece-title:hover { text-decoration: underline }
 }
 
 /* Signing in */
+.welcome { display: grid; grid-template-columns: repeat(auto-fit, minmax(min(22rem, 100%), 1fr)); gap: 2rem 4rem; align-content: center; align-items: center; max-width: 66rem; min-height: 100dvh; margin-inline: auto; padding: 2rem 1.25rem }
+.welcome h1 { font-size: clamp(2rem, 5vw, 3.1rem); line-height: 1.1 }
+.lead { color: var(--muted-foreground); font-size: 1.15rem }
+.shelf { display: grid; grid-template-columns: repeat(3, 1fr); gap: 1rem }
+.shelf .artwork { aspect-ratio: 1 }
+.shelf .artwork svg { width: 36% }
 .sign-in { width: 100%; max-width: 24rem; margin-inline: auto }
 .signed-out { visibility: hidden }
 .sign-in-again { width: 26rem; border: 0; background: none; box-shadow: none }
@@ -109,5 +119,6 @@ a.piece-title:hover { text-decoration: underline }
 fieldset[name=code] { display: contents }
 
 @media print {
-  .screen-only, .back { display: none }
+  .screen-only, .back, .shell > header .row, .close-up button { display: none }
+  .close-up { max-width: 10cm }
 }

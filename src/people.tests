@@ -42,7 +42,7 @@ test "an admin invites a therapist, demotes them, and disables them" with scenar
     office.click("Change ann@example.com")
     office.click("Stop them signing in")
     expect office.texts(css("tbody tr:last-child td"))
-      == ["ann", "ann@example.com", "Recipient", "Can't sign in", ""]
+      == ["ann ann@example.com", "Recipient", "Can't sign in", ""]
     expect ann.send(Server.people.list()) fails e and e.kind is :signed_out
   })
 }

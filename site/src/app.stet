@@ -10,13 +10,13 @@ import ./maker/wishes_screen
 import ./recipient/offer_screen
 import ./recipient/offers_screen
 import ./reset_screens
-import ./sign_in { SignInForm }
 import ./therapist/new_piece_screen
 import ./therapist/people_screen
 import ./therapist/piece_screen
 import ./therapist/pieces_screen
 import ./therapist/times_screen
 import ./therapist/today_screen
+import ./welcome { Welcome }
 
 // Makers may share the art room's tablet, so a sign-out leaves no unsent message on it.
 const config = site.Config { erase_unsent_at_sign_out: true }
@@ -35,14 +35,14 @@ view Home() at "/" in Shell {
 // This takes a screen's place if there's no such address, or if a query that the screen awaits is
 // refused.
 view ErrorPage(error: CallError) at else in Layout {
-  <main class="flow narrow porch">
-    <Brand/>
-    // If a session has just ended, the layout is already offering a sign-in.
-    if error.kind is :signed_out and not Server.session_ended {
-      <SignInForm/>
-    } else {
+  // If a session has just ended, the layout is already offering a sign-in.
+  if error.kind is :signed_out and not Server.session_ended {
+    <Welcome/>
+  } else {
+    <main class="flow narrow porch">
+      <Brand/>
       <h1>{error.message}</h1>
       <p><a href="/" class="button">"Back to the start"</a></p>
-    }
-  </main>
+    </main>
+  }
 }

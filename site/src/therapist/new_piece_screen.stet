@@ -52,6 +52,7 @@ view MakerField(makers: [Maker]) {
     <combobox.SearchableSelect
       id="maker"
       name="maker_id"
+      placeholder="Start typing their name"
       required
       options={@options}
       on.search={@search = value}

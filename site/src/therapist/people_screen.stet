@@ -38,8 +38,7 @@ view PeopleScreen() at "/people" in Shell {
 
   live roles = Role.all.filter(role => @me.is_admin or role is :recipient | :maker)
   live columns = [
-    column("name", "Name"),
-    column("email", "Email"),
+    column("name", "Name", also_shows: ["email"]),
     column("role", "Role", filter: true),
     column("status", "Account"),
     actions_column("Change"),
@@ -59,7 +58,9 @@ view PeopleScreen() at "/people" in Shell {
   </header>
   <DataTable table={@table} label="People">
     view cell(row, field) {
-      if field != "actions" {
+      if field == "name" {
+        <div class="person">{row.name} " " <small>{row.email}</small></div>
+      } else if field != "actions" {
         {@table.cell_text(row, field)}
       } else if @everyone.first_where(it => it.id == row.id) is some(person) and person.may_change {
         <PersonMenu person={person} roles={@roles}/>

@@ -33,7 +33,7 @@ view StandingCard(piece: ListedPiece) {
     <div class="row"><h2>"Where it stands"</h2> <StandingBadge standing={piece.standing}/></div>
     <p class="standing">{what_to_do(piece)}</p>
     if piece.standing.recipient() is some(to) {
-      <p class="muted">"{to.name}'s address is {to.email}."</p>
+      <p class="muted">"{to.name}'s email is {to.email}."</p>
     }
     if not piece.note.is_blank() { <p class="note">{piece.note}</p> }
     if piece.standing is :offered(_) { <NoticeLine piece={piece}/> }
