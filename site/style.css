@@ -44,7 +44,7 @@ h3 { font-size: 1.3rem; font-weight: 500 }
 }
 .artwork svg { width: 24%; height: auto; stroke-width: 1; color: var(--foreground); opacity: .55 }
 .artwork img { position: absolute; inset: 0; width: 100%; height: 100%; object-fit: cover }
-.close-up img { width: 100%; min-height: 8rem; object-fit: contain }
+.close-up img { width: 40rem; max-width: 100%; min-height: 8rem; object-fit: contain }
 .close-up { overflow: hidden; border-radius: var(--radius) }
 
 .gallery { display: grid; grid-template-columns: repeat(auto-fill, minmax(min(17rem, 100%), 1fr)); gap: 1.5rem; padding: 0; list-style: none }

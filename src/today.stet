@@ -14,20 +14,21 @@ pub type Task =
   | keep_for_a_date
   | await_wishes
 
-pub data Entry { task: Task, piece: ListedPiece }
+// The soonest pieces come first.
+pub data Group { key task: Task, pieces: List<ListedPiece> }
 
-// Within a task, the soonest come first.
-pub data Agenda { date: time.Date, entries: List<Entry> }
+// There's a group for each task that has any pieces.
+pub data Agenda { date: time.Date, groups: List<Group> }
 
 export query agenda(staff: Staff, db: State, now: Now, zone: ServerZone) -> Agenda {
   date = zone.to_local(now).date
   in_order = pieces.all_listed(db, staff, zone, now).sorted_by(piece => (due(piece), piece.number))
-  entries = in_order.filter_map(piece => Entry {
-    task: try task_for(piece.standing, piece.visit, date),
-    piece,
+  groups = Task.all.map(task => Group {
+    task,
+    pieces: in_order.filter(piece => task_for(piece.standing, piece.visit, date) == task),
   })
 
-  Agenda { date, entries }
+  Agenda { date, groups: groups.filter(group => not group.pieces.is_empty()) }
 }
 
 fn task_for(standing: Standing, visit: Visit, today: time.Date) -> Task? {

@@ -1,7 +1,7 @@
 // What to hand over, and what to keep.
 import icons { Icon }
 import ../../../src/pieces { ListedPiece }
-import ../../../src/today { Agenda, Task }
+import ../../../src/today { Agenda, Group, Task }
 import ../artwork { Artwork }
 import ../layout { Shell }
 import ../time_words
@@ -19,8 +19,8 @@ table heading_for(task: Task) -> Str {
 const to_hand_over: List<Task> = [:hand_over_today, :hand_over_later, :arrange_a_time]
 const to_keep: List<Task> = [:await_an_answer, :keep_for_a_date, :await_wishes]
 
-fn pieces_for(agenda: Agenda, tasks: [Task]) -> List<ListedPiece> {
-  agenda.entries.filter(entry => tasks.has(entry.task)).map(entry => copy entry.piece)
+fn count_pieces(agenda: Agenda, tasks: [Task]) -> Int {
+  agenda.groups.sum(group => if tasks.has(group.task) { group.pieces.size } else { 0 })
 }
 
 view TodayScreen() at "/today" in Shell {
@@ -51,27 +51,24 @@ view TodayScreen() at "/today" in Shell {
 }
 
 view Count(label: Str, agenda: Agenda, tasks: [Task]) {
-  <div><dt>{label}</dt> <dd>"{pieces_for(agenda, tasks).size}"</dd></div>
+  <div><dt>{label}</dt> <dd>"{count_pieces(agenda, tasks)}"</dd></div>
 }
 
 // Its children are what it says when it's empty.
 view Column(title: Str, agenda: Agenda, tasks: [Task], children: view(), ...div) {
   <div class="card stack" ...>
     <h2>{title}</h2>
-    if pieces_for(agenda, tasks).is_empty() { <p class="empty">children()</p> }
-    for task in tasks key task {
-      pieces = pieces_for(agenda, [task])
-      if not pieces.is_empty() {
-        <div class="task" data-task={task.name}>
-          <h3>{heading_for(task)}</h3>
-          <ul class="list">
-            for piece in pieces {
-              <PieceRow piece={piece} is_due={task is :hand_over_today}/>
-            }
-          </ul>
-        </div>
-      }
-    }
+    if count_pieces(agenda, tasks) == 0 { <p class="empty">children()</p> }
+    for group in agenda.groups if tasks.has(group.task) { <TaskList group={group}/> }
+  </div>
+}
+
+view TaskList(group: Group) {
+  <div class="task" data-task={group.task.name}>
+    <h3>{heading_for(group.task)}</h3>
+    <ul class="list">
+      for piece in group.pieces { <PieceRow piece={piece} is_due={group.task is :hand_over_today}/> }
+    </ul>
   </div>
 }
 
