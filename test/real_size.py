@@ -1,0 +1,108 @@
+#!/usr/bin/env python3
+"""Runs the built server with years of pieces, the longest message and the largest photo."""
+import json
+import os
+import re
+import subprocess
+import time
+import urllib.request
+import uuid
+
+URL = os.environ["URL"]
+PASSWORD = "clay-and-cobalt"
+PIECES = 2_000
+LONGEST_MESSAGE = "\N{TULIP}" * 10_000
+LARGEST_PHOTO = b"\xff\xd8\xff\xe0".ljust(5_000_000, b"x")
+
+
+class Person:
+    def __init__(self):
+        self.cookie = ""
+
+    def request(self, path, body=None, content_type="application/json"):
+        headers = {"cookie": self.cookie, "content-type": content_type, "origin": URL}
+        headers["idempotency-key"] = uuid.uuid4().hex
+        with urllib.request.urlopen(urllib.request.Request(URL + path, body, headers)) as reply:
+            self.cookie = reply.headers.get("set-cookie", self.cookie).split(";")[0]
+            return reply.read()
+
+    def call(self, export, **arguments):
+        return json.loads(self.request(f"/_calls/{export}", json.dumps(arguments).encode()) or "null")
+
+    def upload(self, piece_id, photo):
+        arguments = json.dumps({"id": piece_id, "photo": 1}).encode()
+        part = b"--cut\r\ncontent-disposition: form-data; name="
+        body = part + b'"arguments"\r\n\r\n' + arguments + b"\r\n"
+        body += part + b'"photo"; filename="photo.jpg"\r\n\r\n' + photo + b"\r\n--cut--\r\n"
+        self.request("/_calls/photos/set", body, "multipart/form-data; boundary=cut")
+
+
+def wait_for(find):
+    for _ in range(600):
+        try:
+            if found := find():
+                return found
+        except OSError:
+            pass
+        time.sleep(0.1)
+    raise TimeoutError(open("server.log").read()[-2_000:])
+
+
+def sign_in(email):
+    person = Person()
+    person.call("account/sign_in", email=email, password=PASSWORD)
+    return person
+
+
+def invite(admin, email):
+    """With SMTP=log the server logs each email, so the link is read from there."""
+    start = os.path.getsize("server.log")
+    admin.call("people/invite", name=email.split("@")[0], email=email, role="maker")
+    link = wait_for(lambda: re.search(rb"/reset#([\w-]+)", open("server.log", "rb").read()[start:]))
+    Person().call("reset/set_password", code=link[1].decode(), password=PASSWORD)
+    return sign_in(email)
+
+
+def give(admin, maker, maker_id, message):
+    details = {"title": "Harbour", "medium": "painting", "description": "d" * 500, "shelf": "B"}
+    piece_id = admin.call("pieces/add", details=details, maker_id=maker_id)
+    first = {"name": "Ann", "email": "ann@example.com", "message": message}
+    second = {"name": "Bo", "email": "bo@example.com", "message": message}
+    wishes = {"first": first, "second": second, "when": "straight_away"}
+    maker.call("wishes/save", id=piece_id, seen="no_wishes", change={"now": wishes})
+    return piece_id
+
+
+def check():
+    wait_for(lambda: Person().request("/healthz") is not None)
+    admin = sign_in("admin@example.com")
+    may, ann = invite(admin, "may@example.com"), invite(admin, "ann@example.com")
+    may_id = next(maker["id"] for maker in admin.call("pieces/makers") if maker["name"] == "may")
+
+    piece_id = give(admin, may, may_id, LONGEST_MESSAGE)
+    admin.upload(piece_id, LARGEST_PHOTO)
+    assert ann.call("offers/one", id=piece_id)["message"] == LONGEST_MESSAGE
+    assert ann.request(f"/photos/{piece_id}?v=1") == LARGEST_PHOTO
+
+    # An edit sends both messages as they were, as well as both as they are.
+    shown = may.call("wishes/one", id=piece_id)
+    change = {"was": shown["wishes"], "now": shown["wishes"]}
+    may.call("wishes/save", id=piece_id, seen=shown["piece"]["standing"], change=change)
+
+    for _ in range(PIECES - 1):
+        give(admin, may, may_id, "With love.")
+    started = time.monotonic()
+    assert len(admin.call("today/agenda")["groups"][0]["pieces"]) == PIECES
+    print(f"Today's list of {PIECES} pieces took {time.monotonic() - started:.2f} s.")
+
+
+if __name__ == "__main__":
+    settings = {**os.environ, "ADMIN_EMAIL": "admin@example.com", "ADMIN_PASSWORD": PASSWORD}
+    settings["SMTP"] = "log"
+    with open("server.log", "w") as log:
+        server = subprocess.Popen([os.environ["PROGRAM"]], env=settings, stdout=log, stderr=log)
+    try:
+        check()
+    finally:
+        server.terminate()
+        server.wait()
