@@ -1,6 +1,6 @@
 // The tests that `State.rules` makes of a change. Each compares the saved data before and after it.
 import server/saved_state { Tx }
-import ./gift { Gift }
+import ./gift { address_of, Gift }
 import ./state { State }
 
 fn is_by_maker(before: State, tx: Tx, piece_id: Str) -> Bool {
@@ -12,9 +12,11 @@ fn is_by_recipient(before: State, tx: Tx, gift: Gift?) -> Bool {
     and gift?.offered_to(tx.now)?.address == person.address
 }
 
-pub fn addresses_stay(before: State, after: State) -> Bool {
-  after.people.all_changes(before.people, (_, was, is_now) => {
-    was is none or is_now is none or was?.address == is_now?.address
+pub fn addresses_are_own(before: State, after: State, tx: Tx) -> Bool {
+  after.people.all_changes(before.people, (id, was, is_now) => {
+    person = is_now else return true
+    if was is some(previous) { return person.address == previous.address }
+    tx.members.get(id) is some(member) and person.address == address_of(member.name)
   })
 }
 

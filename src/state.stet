@@ -113,8 +113,11 @@ pub State is saved_state.Stored {
     only_own_name = people.all_changes(before.people, (id, _, _) => id == tx.user_id)
     tx.guard_rule("only a therapist can set someone else's name", only_own_name or is_therapist)
 
-    // A recipient is known by their address, so whoever could change theirs could take a piece.
-    tx.guard_rule("nobody's address changes", rules.addresses_stay(before, after))
+    // A recipient is known by their address, so whoever could choose theirs could take a piece.
+    tx.guard_rule(
+      "a person's address is their account's, and never changes",
+      rules.addresses_are_own(before, after, tx),
+    )
 
     kept_listing = tx.keeps_rule(
       "only a therapist lists or edits a piece",

@@ -63,7 +63,8 @@ test "a piece's maker never changes" {
   expect not is_allowed("tess", db => db.pieces.put("bowl", bowl_by("tess")))
 }
 
-test "nobody's address changes" {
+test "a person's address is their account's, and never changes" {
+  expect not is_allowed(each("cy", "tess"), db => db.people.put("cy", person("Cy", "ann")))
   expect not is_allowed(each("bo", "tess"), db => db.people.put("bo", person("Bo", "ann")))
 }
 
