@@ -1,8 +1,10 @@
 // What a maker sees and does on the page.
 import test_tabs { BrowserTab, css }
 import server/scenarios { wait }
-import ./art_room { choice, for_ann_then_bo, march, open_art_room }
+import ./account { joined }
+import ./art_room { choice, decline, for_ann_then_bo, march, open_art_room }
 import ./main { play }
+import ./offers
 import ./wishes { WishesForm }
 
 with scenarios, test_tabs
@@ -92,5 +94,25 @@ test "a maker is asked before their wishes are cleared" {
     tab.click("Clear my wishes")
     tab.click("Clear them")
     expect room.standing(room.bowl) is :no_wishes and tab.value("Their name") == ""
+  })
+}
+
+test "after a decline, a maker's page follows the piece to their second choice" {
+  play(() => {
+    room = open_art_room()
+    room.wish(room.bowl, for_ann_then_bo())
+    decline(joined("Ann"), room.bowl)
+    tab = room.may.open_tab("/my-pieces/{room.bowl}")
+    expect tab.count(css(".first-choice .alert")) == 1
+      and tab.count(css(".second-choice .alert")) == 0
+    expect tab.texts(css(".outcome p")) == [
+      "From now, it's offered to Bo, at bo@example.com. If they decline, it stays in the art room.",
+    ]
+
+    joined("Bo").send(Server.offers.accept(room.bowl))
+    room.hand_over(room.bowl)
+    tab.reload()
+    expect tab.texts(css("h2, .letter")) == ["It's with Bo now", "Dear Bo, with love."]
+    expect not tab.is_visible("Clear my wishes") and not tab.is_visible("Save my wishes")
   })
 }

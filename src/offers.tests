@@ -146,3 +146,20 @@ test "a maker is warned before they take a piece back from someone" with test_ta
     ]
   })
 }
+
+test "a recipient's gallery has each piece's answer, with the unanswered first" with test_tabs {
+  play(() => {
+    (room, ann) = (open_art_room(), joined("Ann"))
+    ids = ["Vase", "Apron", "Cup", "Drum"].map(title => room.add_piece(title))
+    for id in ids { room.wish(id, for_ann_then_bo()) }
+    room.wish(room.bowl, for_ann_then_bo(:later(march(2))))
+    for id in ids[1..3] { ann.send(Server.offers.accept(id)) }
+    room.hand_over(ids[2])
+    decline(ann, ids[3])
+    tab = ann.open_tab("/")
+    expect tab.texts(css(".piece-card h3")) == ["Vase", "Apron", "Cup", "Drum"]
+    expect tab.texts(css(".badge"))
+      == ["Ready for you", "Yours to collect", "With you", "You declined"]
+    expect tab.texts(css("nav a")) == ["For you"]
+  })
+}

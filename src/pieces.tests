@@ -1,7 +1,7 @@
 import test_tabs { css }
 import server/scenarios { anonymous }
 import ./account { joined }
-import ./art_room { for_ann_then_bo, open_art_room }
+import ./art_room { for_ann_then_bo, march, open_art_room }
 import ./main { play }
 import ./people { invited }
 import ./wishes
@@ -66,5 +66,16 @@ test "a piece can't be removed once its maker has said who it's for" {
     room.wish(room.bowl, for_ann_then_bo(:not_yet))
     expect room.tess.send(Server.pieces.remove(room.bowl)) fails e
       and e.message.contains("can't be removed")
+  })
+}
+
+test "the table names a recipient only once their turn has come" with test_tabs {
+  play(() => {
+    room = open_art_room()
+    room.wish(room.bowl, for_ann_then_bo())
+    room.wish(room.add_piece("Scarf"), for_ann_then_bo(:later(march(9))))
+    tab = room.tess.open_tab("/pieces")
+    expect tab.texts(css("tbody td:nth-last-child(-n + 2)"))
+      == ["Kept for a date", "", "Offered", "Ann"]
   })
 }
