@@ -5,7 +5,7 @@ The brief leaves these open. Each says what the app does until the owner decides
 
 1. **What if the first choice never answers?** The piece waits for them, however long that takes, because the brief lets the second choice see it only after a decline. The therapist can send a reminder, but can't decline for them.
 2. **What if an address is wrong or stops working, and the maker can no longer mend it?** Nobody else can change it, so the piece stays in the art room. A date many years ahead makes this likely.
-3. **What about a recipient with no email address, such as a small child?** Every recipient needs one. Whoever can read that mailbox can read the message, so a maker who gives a parent's address shares it with the parent.
+3. **What about a recipient with no email address, such as a small child?** Every recipient needs one, as does every maker. Whoever can read that mailbox can read the message, so a maker who gives a parent's address shares it with the parent.
 4. **What if the maker never finishes deciding, or everyone declines?** The piece is kept, and is offered to nobody.
 5. **What if a therapist is named as a recipient?** They still see the piece, since they look after it. They aren't told that it's for them, or shown their message, any sooner than anyone else would be.
 

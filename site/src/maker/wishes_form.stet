@@ -71,7 +71,9 @@ view ChoiceFields(
     <Field label="Their email" type="email" value={edit @email} required autocomplete="off"/>
   </div>
   if shown.declined_by.has(@address) {
-    <p class="alert warning">"They've declined this piece, so it won't be offered to them again."</p>
+    <p class="alert warning">
+      "They've declined this piece, so it won't be offered to them again."
+    </p>
   }
   <div class="field">
     <label>"Your message to them" <textarea class="letter" value={edit @message}></textarea></label>

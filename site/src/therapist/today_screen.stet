@@ -67,7 +67,9 @@ view TaskList(group: Group) {
   <div class="task" data-task={group.task.name}>
     <h3>{heading_for(group.task)}</h3>
     <ul class="list">
-      for piece in group.pieces { <PieceRow piece={piece} is_due={group.task is :hand_over_today}/> }
+      for piece in group.pieces {
+        <PieceRow piece={piece} is_due={group.task is :hand_over_today}/>
+      }
     </ul>
   </div>
 }
