@@ -28,6 +28,9 @@ test "a maker names two people and a date, and is told what will happen" {
     tab.click("Save my wishes")
     expect tab.is_visible("That date has passed. Please check the year.")
 
+    tab.type("The date", "2027-03-01")
+    expect tab.has_text(css(".outcome"), "From now, it's offered to Ann")
+
     tab.type("The date", "2027-03-04")
     expect tab.texts(css(".outcome p")) == [
       "On March 4, 2027 (in 3 days), it will be offered to Ann, at ann@example.com. If they decline, it goes to Bo, at bo@example.com.",

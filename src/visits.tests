@@ -72,3 +72,13 @@ test "only someone who has accepted can book, and the next person starts afresh"
     expect ann.send(Server.offers.one(room.bowl)).arrangements is none
   })
 }
+
+test "a piece that's collected early no longer counts as booked" {
+  play(() => {
+    (room, ann) = (open_art_room(), joined("Ann"))
+    room.wish(room.bowl, for_ann_then_bo())
+    book(ann, room.bowl, room.add_time(4))
+    room.hand_over(room.bowl)
+    expect room.tess.send(Server.times.schedule()).times[0].bookings == 0
+  })
+}
