@@ -94,7 +94,9 @@ textarea.letter { min-height: 9rem; padding: .9rem 1.1rem; border-color: var(--i
 .piece-row { display: grid; grid-template-columns: 3.75rem minmax(0, 1fr) auto; align-items: start; gap: .5rem 1rem; overflow-wrap: anywhere }
 .piece-row .artwork { aspect-ratio: 1 }
 .piece-row .artwork svg { width: 45%; stroke-width: 1.5 }
-.piece-row small { display: block; color: var(--muted-foreground) }
+.times li { flex-wrap: wrap }
+.times li > div { min-width: 12rem }
+.piece-row small { display: block; white-space: normal; color: var(--muted-foreground) }
 .piece-row p { margin-top: .25rem }
 a.piece-title { color: inherit; text-decoration: none }
 a.piece-title:hover { text-decoration: underline }
