@@ -88,8 +88,8 @@ pub fn Gift.offered_to(self, now: Moment) -> Recipient? {
   if @wishes.timing.has_come(now) { @next_in_line() } else { none }
 }
 
-// Whether this person may see the piece. Someone who has declined it still may, for the sake of
-// their message.
+// Whether this person may see the piece. Their own decline doesn't hide it, for the sake of their
+// message, but a new first choice ahead of them does.
 pub fn Gift.has_reached(self, address: Address, now: Moment) -> Bool {
   claim result == may_see(self, address, now)
 

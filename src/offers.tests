@@ -59,6 +59,42 @@ test "someone who is no longer named, or whose date is put off, loses sight of t
   })
 }
 
+test "a second choice who has declined can't see the piece until a new first choice declines too" {
+  play(() => {
+    (room, ann, bo, cy) = (open_art_room(), joined("Ann"), joined("Bo"), joined("Cy"))
+    room.wish(room.bowl, for_ann_then_bo())
+    decline(ann, room.bowl)
+    decline(bo, room.bowl)
+    expect bo.send(Server.offers.one(room.bowl)).message == "Dear Bo, with love."
+
+    room.wish(room.bowl, WishesForm { ..for_ann_then_bo(), first: choice("Cy") })
+    expect sees_nothing(bo, room.bowl) and sees_nothing(ann, room.bowl)
+
+    decline(cy, room.bowl)
+    bos = bo.send(Server.offers.one(room.bowl))
+    expect (bos.message, bos.offer.answer) == ("Dear Bo, with love.", :declined)
+    expect room.standing(room.bowl) is :declined
+  })
+}
+
+test "someone who has declined can't read their message while they're second, or it's put off" {
+  play(() => {
+    (room, ann) = (open_art_room(), joined("Ann"))
+    room.wish(room.bowl, for_ann_then_bo())
+    decline(ann, room.bowl)
+    swapped = WishesForm { first: choice("Bo"), second: choice("Ann"), when: :straight_away }
+    room.wish(
+      room.bowl,
+      each(swapped, for_ann_then_bo(:later(march(9))), for_ann_then_bo(:not_yet)),
+    )
+    expect sees_nothing(ann, room.bowl)
+
+    room.wish(room.bowl, for_ann_then_bo())
+    anns = ann.send(Server.offers.one(room.bowl))
+    expect (anns.message, anns.offer.answer) == ("Dear Ann, with love.", :declined)
+  })
+}
+
 test "a screen that's behind can't give up a piece that has since been accepted" {
   play(() => {
     (room, ann) = (open_art_room(), joined("Ann"))
