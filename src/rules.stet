@@ -53,7 +53,7 @@ pub fn only_recipient_declines(before: State, after: State, tx: Tx) -> Bool {
   })
 }
 
-// A maker can end an acceptance, by giving the piece to someone else, but can't make one.
+// A maker can end an acceptance, as the next rule allows, but can't make one.
 pub fn only_recipient_accepts(before: State, after: State, tx: Tx) -> Bool {
   after.gifts.all_changes(before.gifts, (id, was, is_now) => {
     (previous, acceptance) = (was?.acceptance, is_now?.acceptance)
@@ -66,6 +66,16 @@ pub fn only_recipient_accepts(before: State, after: State, tx: Tx) -> Bool {
     }
 
     is_by_recipient(before, tx, is_now)
+  })
+}
+
+// Time alone never takes an offer away, so only new wishes or a decline have to end an acceptance.
+pub fn acceptances_follow_offers(before: State, after: State, tx: Tx) -> Bool {
+  after.gifts.all_changes(before.gifts, (_, was, is_now) => {
+    given = was?.acceptance else return true
+    is_kept = is_now?.acceptance?.by == given.by
+    if is_now?.offered_to(tx.now)?.address == given.by { return is_kept }
+    not is_kept or was?.wishes == is_now?.wishes
   })
 }
 

@@ -161,6 +161,12 @@ pub State is saved_state.Stored {
     )
     proved require kept_acceptances
 
+    kept_promises = tx.keeps_rule(
+      "an acceptance ends when the piece is no longer offered to that person, and only then",
+      rules.acceptances_follow_offers(before, after, tx),
+    )
+    proved require kept_promises
+
     kept_handovers = tx.keeps_rule(
       "only a therapist hands a piece over, to the person who has accepted it",
       rules.handovers_are_proper(before, after, tx, is_therapist),

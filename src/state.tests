@@ -103,8 +103,22 @@ test "only the person a piece is offered to accepts it" {
   with_note = accepted_by("ann", offered, Collection { note: "Cy will come for it" })
   expect may_change(user_id, offered, accepted) == (user_id == "ann")
   expect may_change(user_id, accepted, with_note) == (user_id == "ann")
-  expect may_change(user_id, accepted, offered) == (user_id is "ann" | "may")
+  expect may_change(user_id, accepted, accepted.declined(address_of("ann"))) == (user_id == "ann")
   expect not may_change(user_id, not_yet, accepted_by("ann", not_yet))
+}
+
+test "nobody ends an acceptance while the piece is still offered to that person" {
+  user_id = each("ann", "bo", "may", "tess", "")
+  accepted = accepted_by("ann", gift_for("ann", "bo"))
+  expect not may_change(user_id, accepted, gift_for("ann", each("bo", "cy")))
+  expect may_change(user_id, accepted, accepted_by("ann", gift_for("ann", "cy")))
+    == (user_id == "may")
+}
+
+test "an acceptance ends when the maker chooses someone else, or puts the piece off" {
+  (accepted, not_yet) = (accepted_by("ann", gift_for("ann", "bo")), gift_for("ann", "bo", :not_yet))
+  expect may_change("may", accepted, each(not_yet, gift_for("bo", "ann")))
+  expect not may_change("may", accepted, accepted_by("ann", not_yet))
 }
 
 test "only a therapist says when and where to collect" {
