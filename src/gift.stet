@@ -20,6 +20,10 @@ pub type Timing = not_yet | straight_away | later(Opening)
 pub data Wishes { first: Recipient, second: Recipient?, timing: Timing }
   where second?.address != first.address
 
+pub fn Wishes.names(self, address: Address) -> Bool {
+  address == @first.address or address == @second?.address
+}
+
 // How a recipient will collect a piece. `note` is for the therapist.
 pub data Collection { time_id: Text? = none, note: Paragraph = "" }
 

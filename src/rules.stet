@@ -1,6 +1,7 @@
-// The tests that `State.rules` makes of a change. Each compares the saved data before and after it.
+// The tests that `State.rules` and `State.invariants` make of a change. Each compares the saved
+// data before and after it.
 import server/saved_state { Tx }
-import ./gift { address_of, Gift }
+import ./gift { Address, address_of, Gift }
 import ./state { State }
 
 fn is_by_maker(before: State, tx: Tx, piece_id: Str) -> Bool {
@@ -97,4 +98,30 @@ pub fn handed_over_is_final(before: State, after: State) -> Bool {
   wishes_stay and after.messages.all_changes(before.messages, (key, _, _) => {
     before.gifts.get(key.0)?.is_handed_over() != true
   })
+}
+
+// ## Invariants
+
+fn is_named(db: State, piece_id: Str, address: Address) -> Bool {
+  db.gifts.get(piece_id)?.wishes.names(address) == true
+}
+
+pub fn messages_are_for_the_named(before: State, after: State) -> Bool {
+  after.messages.all_changes(before.messages, (key, _, is_now) => {
+    message = is_now else return true
+    message.owner == Text(key.1) and is_named(after, key.0, key.1)
+  })
+}
+
+// Otherwise old words could reach someone who is named again years later.
+pub fn no_message_is_left_behind(before: State, after: State) -> Bool {
+  after.gifts.all_changes(before.gifts, (id, was, _) => {
+    wishes = was?.wishes else return true
+    not is_left_behind(after, id, wishes.first.address)
+      and not (wishes.second is some(second) and is_left_behind(after, id, second.address))
+  })
+}
+
+fn is_left_behind(db: State, piece_id: Str, address: Address) -> Bool {
+  db.messages.has((piece_id, address)) and not is_named(db, piece_id, address)
 }

@@ -179,4 +179,35 @@ pub State is saved_state.Stored {
     )
     proved require kept_final
   }
+
+  // This also runs on every row when the server starts on data that another release saved.
+  fn invariants(before: State, after: State, edit checks: saved_state.Checks) {
+    kept_readers = checks.keeps_rule(
+      "a message belongs to the person it's saved under, whom the maker has named",
+      rules.messages_are_for_the_named(before, after),
+    )
+    proved require kept_readers
+
+    kept_erasing = checks.keeps_rule(
+      "a message is erased when its recipient is no longer named",
+      rules.no_message_is_left_behind(before, after),
+    )
+    proved require kept_erasing
+
+    proved require if before.is_valid() and checks.have_passed() { after.is_valid() }
+  }
 }
+
+// Every saved message belongs to the person it's saved under, who is its piece's first or second
+// choice.
+pub spec fn State.is_valid(self) -> Bool {
+  every id: Text, reader: Address {
+    if @messages.row((id, reader)) is some(message) {
+      message.owner == Text(reader)
+        and @gifts.row(id) is some(gift)
+        and (gift.wishes.first.address == reader or gift.wishes.second?.address == reader)
+    }
+  }
+}
+
+pub proof fn new_state_is_valid() { claim State {}.is_valid() }

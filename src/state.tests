@@ -1,5 +1,5 @@
-// These tests break each rule in `State.rules` on purpose. The mutations never do, so nothing else
-// would notice if a rule were weakened or removed.
+// These tests break each of State's rules and invariants on purpose. The mutations never do, so
+// nothing else would notice if one were weakened or removed.
 import ./account { person }
 import ./gift { Acceptance, address_of, Collection, Recipient, Timing, Wishes }
 
@@ -18,13 +18,20 @@ fn write_to(edit db: State, name: Str, message: Message) {
   db.messages.put(("bowl", address_of(name)), Private(name, message))
 }
 
+fn erase(edit db: State, name: Str) { db.messages.remove(("bowl", address_of(name))) }
+
 // May has made a bowl, which is for Ann or else Bo. Each person's address is just their name.
 fn sample_state() -> State {
   var sample = State {}
   sample.pieces.insert("bowl", bowl_by("may"))
   sample.gifts.insert("bowl", gift_for("ann", "bo"))
-  write_to(edit sample, "ann", "Dear Ann")
   for id in ["ann", "bo", "may", "tess"] { sample.people.insert(id, person("Someone", id)) }
+  sample
+}
+
+fn with_message_to(name: Str) -> State {
+  var sample = sample_state()
+  write_to(edit sample, name, "With love")
   sample
 }
 
@@ -78,8 +85,38 @@ test "only its maker changes a piece's recipients, date or messages" {
   is_maker = user_id == "may"
   expect is_allowed(user_id, db => db.gifts.put("bowl", gift)) == is_maker
   expect is_allowed(user_id, db => db.gifts.remove("bowl")) == is_maker
-  expect is_allowed(user_id, db => write_to(edit db, "ann", "Changed")) == is_maker
-  expect is_allowed(user_id, db => write_to(edit db, "bo", "New")) == is_maker
+
+  written = with_message_to("ann")
+  expect is_allowed_from(written, user_id, db => write_to(edit db, "ann", "Changed")) == is_maker
+  expect is_allowed_from(written, user_id, db => write_to(edit db, "bo", "New")) == is_maker
+  expect is_allowed_from(written, user_id, db => erase(edit db, "ann")) == is_maker
+}
+
+test "a message belongs to the person it's saved under, whom the maker has named" {
+  (ann, for_ann) = (address_of("ann"), Private<Message>("ann", "Dear Ann"))
+  expect is_allowed("may", db => db.messages.put(("bowl", ann), for_ann))
+  expect not is_allowed("may", db => db.messages.put(("bowl", address_of("bo")), for_ann))
+  expect not is_allowed("may", db => write_to(edit db, "cy", "Dear Cy"))
+
+  var no_wishes = sample_state()
+  no_wishes.gifts.remove("bowl")
+  expect not is_allowed_from(no_wishes, "may", db => db.messages.put(("bowl", ann), for_ann))
+}
+
+test "a message is erased when its recipient is no longer named" {
+  (name, is_erased) = (each("ann", "bo"), each(true, false))
+  gift: Gift? = each(some(gift_for("cy", "di")), none)
+  is_saved = is_allowed_from(with_message_to(name), "may", db => {
+    if gift is some(changed) { db.gifts.put("bowl", changed) } else { db.gifts.remove("bowl") }
+    if is_erased { erase(edit db, name) }
+  })
+
+  expect is_saved == is_erased
+  expect is_allowed_from(
+    with_message_to(name),
+    "may",
+    db => db.gifts.put("bowl", gift_for("bo", "ann")),
+  )
 }
 
 fn accepted_by(name: Str, gift: Gift, collection: Collection = Collection {}) -> Gift {
@@ -147,7 +184,7 @@ test "only a therapist hands a piece over, to the person who has accepted it" {
 test "wishes and messages are final once a piece is handed over" {
   gone = handed_over_to("ann", gift_for("ann", "bo"))
   expect not may_change("may", gone, handed_over_to("ann", gift_for("ann", "cy")))
-  var before = sample_state()
+  var before = with_message_to("ann")
   before.gifts.put("bowl", gone)
   expect not is_allowed_from(before, "may", db => write_to(edit db, "ann", "Changed"))
 }
