@@ -3,7 +3,7 @@
 import calls
 import server/backend { Staff, User }
 import server/backend_uploads { SavedFile }
-import server/private_rows
+import server/private_rows { Private }
 import ./gift { Address, Gift, may_see }
 import ./roles { Role }
 import ./state { Message, Person, Piece, State }
@@ -95,6 +95,11 @@ pub fn reached(db: State, user: User, id: Str, now: Moment) -> Reached {
 
 pub fn all_reached(db: State, user: User, now: Moment) -> List<Reached> {
   claim every found in result { may_see_piece(db, user, found.id, now) }
+  claim every id: Text {
+    if may_see_piece(db, user, id, now) {
+      any found in result { found.id == id }
+    }
+  }
 
   named_in = db.gifts.all_with_key(it => it.recipient, address(db, user)).keys()
   named_in.filter_map(id => find_reached(db, user, id, now))
@@ -123,11 +128,10 @@ pub fn gift_to_answer(db: State, user: User, id: Str, now: Moment) -> Gift {
 // ## Photos
 
 pub fn photo(db: State, user: User, id: Str, now: Moment) -> SavedFile? {
-  claim if result is not none {
-    user.role >= Role.therapist.rank()
-      or db.pieces.row(id)?.maker_id == user.id
-      or may_see_piece(db, user, id, now)
-  }
+  spec is_allowed = user.role >= Role.therapist.rank()
+    or db.pieces.row(id)?.maker_id == user.id
+    or may_see_piece(db, user, id, now)
+  claim if is_allowed { result == db.pieces.row(id)?.photo?.file } else { result is none }
 
   piece = try db.pieces.get(id)
   may_look = user.role >= Role.therapist.rank()
@@ -138,18 +142,22 @@ pub fn photo(db: State, user: User, id: Str, now: Moment) -> SavedFile? {
 
 // ## Messages
 
+pub spec fn is_saved_for(db: State, id: Str, reader: Address, words: Message) -> Bool {
+  db.messages.row((id, reader)) == Private(Text(reader), words)
+}
+
 // The message that was written for `reader`, if this user may read it. This is the only function
 // that can look inside a saved message, as main.stet claims.
 pub fn message(db: State, user: User, id: Str, reader: Address, now: Moment) -> Message? {
-  claim if result is not none {
-    db.pieces.row(id)?.maker_id == user.id
-      or (db.people.row(user.id)?.address == reader
-        and db.gifts.row(id) is some(gift)
-        and may_see(gift, reader, now))
-  }
+  spec is_allowed = db.pieces.row(id)?.maker_id == user.id
+    or (db.people.row(user.id)?.address == reader
+      and db.gifts.row(id) is some(gift)
+      and may_see(gift, reader, now))
+  claim (result is not none)
+    == (is_allowed and db.messages.row((id, reader))?.owner == Text(reader))
 
   // What's returned was saved for that reader, and not for the piece's other recipient.
-  claim if result is not none { db.messages.row((id, reader))?.owner == Text(reader) }
+  claim if result is some(words) { is_saved_for(db, id, reader, words) }
 
   is_maker = db.pieces.get(id)?.maker_id == user.id
   is_reader =

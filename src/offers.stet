@@ -23,10 +23,25 @@ pub data Offer {
 // There are arrangements while the piece is theirs to collect.
 pub data OpenedOffer { offer: Offer, message: Text, arrangements: Arrangements? }
 
+spec fn is_of_piece(db: State, offer: Offer, id: Str) -> Bool {
+  piece = db.pieces.row(id) else return false
+  offer.id == id
+    and offer.title == piece.details.title
+    and offer.description == piece.details.description
+    and offer.picture.piece_id == id
+    and offer.picture.photo_id == piece.photo?.id
+}
+
 // Those that need an answer come first.
 export query mine(user: User, db: State, now: Now) -> List<Offer> {
-  claim if succeeds {
-    every offer in result { access.may_see_piece(db, user, offer.id, now) }
+  claim succeeds and every offer in result {
+    access.may_see_piece(db, user, offer.id, now) and is_of_piece(db, offer, offer.id)
+  }
+
+  claim succeeds and every id: Text {
+    if access.may_see_piece(db, user, id, now) {
+      any offer in result { offer.id == id }
+    }
   }
 
   offers = access.all_reached(db, user, now).map(reached => shown(db, reached))
@@ -35,6 +50,16 @@ export query mine(user: User, db: State, now: Now) -> List<Offer> {
 
 export query one(user: User, db: State, now: Now, zone: ServerZone, id: Text) -> OpenedOffer {
   claim succeeds == access.may_see_piece(db, user, id, now)
+  claim if succeeds { is_of_piece(db, result.offer, id) }
+
+  // They're given the words that were saved for them, whole.
+  claim if succeeds and db.is_valid() and db.people.row(user.id) is some(person) {
+    if db.messages.row((id, person.address)) is none {
+      result.message == ""
+    } else {
+      access.is_saved_for(db, id, person.address, result.message)
+    }
+  }
 
   reached = access.reached(db, user, id, now)
   message = access.message(db, user, id, reached.address, now) else ""
