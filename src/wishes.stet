@@ -7,7 +7,7 @@ import server/private_rows { Private }
 import ../share/picture { Picture }
 import ../share/standing { Standing }
 import ./access
-import ./gift { address_of, Gift, Opening, Recipient, Timing, Wishes }
+import ./gift { Address, address_of, Gift, Opening, Recipient, Timing, Wishes }
 import ./notices
 import ./standings { standing_of }
 import ./state { Details, Piece, State }
@@ -58,6 +58,13 @@ export mutation save(
   seen: Seen<Standing>,
   change: Edit<WishesForm?>,
 ) -> WishesForm? {
+  // What was typed is saved, with each message under the person it was written to.
+  claim if succeeds {
+    change.over(saved_form(old db, user, id, now)) is some(form) and is_saved(db, id, form)
+  }
+
+  claim are_others_unchanged(old db, db, id)
+
   saved = gift_to_change(db, user, id, seen, now)
   typed =
     change.over(saved_form(db, user, id, now)) else fail calls.invalid("Say who this piece is for.")
@@ -80,6 +87,9 @@ export mutation clear(
   id: Text,
   seen: Seen<Standing>,
 ) {
+  claim if succeeds { db.gifts.row(id) is none }
+  claim are_others_unchanged(old db, db, id)
+
   gift = gift_to_change(db, user, id, seen, now) else return
   remove_messages(edit db, id, gift.wishes)
   db.gifts.remove(id)
@@ -132,6 +142,30 @@ fn saved_choice(db: State, user: User, id: Str, recipient: Recipient, now: Momen
 }
 
 // ## From the page to the saved rows
+
+spec fn is_saved(db: State, id: Str, form: WishesForm) -> Bool {
+  wishes = db.gifts.row(id)?.wishes else return false
+  is_saved_choice(db, id, form.first, wishes.first) and match form.second {
+    some(choice) => wishes.second is some(second) and is_saved_choice(db, id, choice, second)
+    none => wishes.second is none
+  }
+}
+
+// The rules would let a maker's save reach their other pieces.
+spec fn are_others_unchanged(before: State, after: State, id: Str) -> Bool {
+  every other: Text, reader: Address {
+    if other != id {
+      after.gifts.row(other) == before.gifts.row(other)
+        and after.messages.row((other, reader)) == before.messages.row((other, reader))
+    }
+  }
+}
+
+spec fn is_saved_choice(db: State, id: Str, choice: Choice, recipient: Recipient) -> Bool {
+  recipient.name == choice.name
+    and Text(recipient.address) == "{choice.email.local_part}@{choice.email.domain}".lower_ascii()
+    and access.is_saved_for(db, id, recipient.address, choice.message)
+}
 
 fn wishes_from(typed: WishesForm, timing: Timing) -> Wishes {
   (first, second) = (recipient_for(typed.first), typed.second.map(recipient_for))
