@@ -1,6 +1,7 @@
 // Whom a piece is for, and how far it has got. These are plain functions of a gift and the time, so
 // nothing has to happen at midnight for a piece to be offered, and their claims cover every case.
 import time
+import zone { Zone }
 import ./state { Paragraph, UserName }
 
 // An email address, in the one spelling by which people are compared.
@@ -13,6 +14,22 @@ pub data Recipient { name: UserName, address: Address }
 
 // `starts` is the moment at which `date` begins in the art room.
 pub data Opening { date: time.Date, starts: Moment }
+
+pub fn Opening.new(date: time.Date, art_room: Zone) -> Opening {
+  claim result.date == date and begins_on_its_date(result, art_room)
+
+  Opening { date, starts: art_room.start_of_day(date) }
+}
+
+// It starts at the first moment at which the art room's calendar has got to its date. Stet's time
+// zones promise nothing of their first year or their last.
+pub spec fn begins_on_its_date(opening: Opening, art_room: Zone) -> Bool {
+  if 0 < opening.date.year < 9999 {
+    not art_room.to_local(opening.starts).date.is_before(opening.date) and every earlier: Moment {
+      if earlier < opening.starts { art_room.to_local(earlier).date.is_before(opening.date) }
+    }
+  }
+}
 
 pub type Timing = not_yet | straight_away | later(Opening)
 
@@ -117,6 +134,13 @@ pub fn Gift.is_handed_over(self) -> Bool { @acceptance?.handed_over_at is not no
 
 // When the person whose turn it is should be emailed, if they still need to be.
 pub fn Gift.time_to_tell(self) -> Moment? {
+  // The email is due from the moment that the piece is offered, and no sooner.
+  claim every now: Moment {
+    if now >= Moment.epoch() and @notice is :unsent and @acceptance is none {
+      (result is some(due) and due <= now) == (@offered_to(now) is not none)
+    }
+  }
+
   is_needed = @notice is :unsent and @acceptance is none and @next_in_line() is not none
   if is_needed { @wishes.timing.opens_at() } else { none }
 }

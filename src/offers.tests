@@ -1,7 +1,8 @@
 import tasks
 import test_tabs { css }
+import time
 import server/scenarios { TestClient, becomes_true, move_clock, start, kill, wait }
-import ./account { joined }
+import ./account { joined, signed_in }
 import ./art_room { choice, decline, for_ann_then_bo, march, open_art_room, saving }
 import ./main { play }
 import ./wishes { WishesForm }
@@ -26,6 +27,40 @@ test "a piece's date begins at midnight in the art room" {
     expect sees_nothing(ann, room.bowl)
     move_clock(10m)
     expect ann.send(Server.offers.one(room.bowl)).message == "Dear Ann, with love."
+  })
+}
+
+// Each zone is behind or ahead of UTC on that date by other hours than on the day it's chosen.
+test "a date begins at midnight in another season, even if the clocks skip it" {
+  (setting, date, begins) = each(
+    ("TZ=GMT0BST,M3.5.0/1,M10.5.0", "2027-06-12", "2027-06-11T23:00:00Z"),
+    ("TZ=NZST-12NZDT,M9.5.0,M4.1.0/3", "2027-06-12", "2027-06-11T12:00:00Z"),
+    ("TZ=CST5CDT,M3.2.0/0,M11.1.0/1", "2027-03-14", "2027-03-14T05:00:00Z"),
+    ("TZ=GMT0BST,M3.5.0/1,M10.5.0", "2045-06-12", "2045-06-11T23:00:00Z"),
+  )
+
+  play(() => {
+    kill()
+    start([setting])
+    room = open_art_room()
+    _ = joined("Ann")
+    room.wish(room.bowl, for_ann_then_bo(:later(time.Date.parse(date) else never)))
+    move_clock((time.parse(begins) else never) - Clock.now() - 1m)
+    ann = signed_in("Ann")
+    expect sees_nothing(ann, room.bowl)
+    move_clock(1m)
+    expect ann.send(Server.offers.one(room.bowl)).message == "Dear Ann, with love."
+  })
+}
+
+test "a piece for the calendar's last day is kept" {
+  play(() => {
+    kill()
+    start([each("TZ=PST8", "TZ=JST-9")])
+    (room, ann, last_day) = (open_art_room(), joined("Ann"), time.Date.of(9999, 12, 31) else never)
+    room.wish(room.bowl, for_ann_then_bo(:later(last_day)))
+    wait(1m)
+    expect sees_nothing(ann, room.bowl) and room.standing(room.bowl) == :waiting(last_day)
   })
 }
 

@@ -17,6 +17,11 @@ pub fn standing_of(saved: Gift?, now: Moment) -> Standing {
       and given.handed_over_at is none
   }
 
+  // The date that's shown is the maker's, and it hasn't come.
+  claim if result is :waiting(date) {
+    saved?.wishes.timing is some(:later(opening)) and opening.date == date and now < opening.starts
+  }
+
   gift = saved else return :no_wishes
   recipient = gift.offered_to(now) else return why_kept(gift)
   acceptance = gift.acceptance else return :offered(contact_for(recipient))

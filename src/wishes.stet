@@ -58,9 +58,13 @@ export mutation save(
   seen: Seen<Standing>,
   change: Edit<WishesForm?>,
 ) -> WishesForm? {
-  // What was typed is saved, with each message under the person it was written to.
+  // What was typed is saved, with each message under the person it was written to, and the piece
+  // set to open when the chosen date begins.
   claim if succeeds {
-    change.over(saved_form(old db, user, id, now)) is some(form) and is_saved(db, id, form)
+    change.over(saved_form(old db, user, id, now)) is some(form)
+      and are_choices_saved(db, id, form)
+      and db.gifts.row(id) is some(gift)
+      and is_timing_for(form.when, gift.wishes.timing, (old db).gifts.row(id)?.wishes.timing, zone)
   }
 
   claim are_others_unchanged(old db, db, id)
@@ -143,11 +147,24 @@ fn saved_choice(db: State, user: User, id: Str, recipient: Recipient, now: Momen
 
 // ## From the page to the saved rows
 
-spec fn is_saved(db: State, id: Str, form: WishesForm) -> Bool {
+spec fn are_choices_saved(db: State, id: Str, form: WishesForm) -> Bool {
   wishes = db.gifts.row(id)?.wishes else return false
   is_saved_choice(db, id, form.first, wishes.first) and match form.second {
     some(choice) => wishes.second is some(second) and is_saved_choice(db, id, choice, second)
     none => wishes.second is none
+  }
+}
+
+// A date that the maker leaves alone keeps its moment, even if the server's zone has changed.
+spec fn is_timing_for(when: When, timing: Timing, previous: Timing?, zone: ServerZone) -> Bool {
+  match (when, timing) {
+    (:not_yet, :not_yet) | (:straight_away, :straight_away) => true
+    (:later(date), :later(opening)) => if previous is some(:later(kept)) and kept.date == date {
+      opening == kept
+    } else {
+      opening.date == date and gift.begins_on_its_date(opening, zone)
+    }
+    else => false
   }
 }
 
@@ -191,7 +208,7 @@ fn timing_for(when: When, saved: Timing?, zone: ServerZone, now: Moment) -> Timi
         fail calls.invalid("That date has passed. Please check the year.", field: "when.later")
       }
 
-      :later(Opening { date, starts: zone.start_of_day(date) })
+      :later(Opening(date, zone))
     }
   }
 }
