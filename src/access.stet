@@ -105,16 +105,19 @@ pub fn all_reached(db: State, user: User, now: Moment) -> List<Reached> {
   named_in.filter_map(id => find_reached(db, user, id, now))
 }
 
+pub spec fn may_answer(db: State, user: User, id: Str, now: Moment) -> Bool {
+  db.pieces.row(id) is not none
+    and db.gifts.row(id) is some(saved)
+    and db.people.row(user.id) is some(person)
+    and saved.offered_to(now)?.address == person.address
+    and saved.acceptance?.handed_over_at is none
+}
+
 // The gift, if it's this user's turn and they haven't collected it yet.
 pub fn gift_to_answer(db: State, user: User, id: Str, now: Moment) -> Gift {
   // The rules would all hold if every answer were refused, so this claims exactly when one is
   // taken.
-  claim succeeds
-    == (db.pieces.row(id) is not none
-      and db.gifts.row(id) is some(saved)
-      and db.people.row(user.id) is some(person)
-      and saved.offered_to(now)?.address == person.address
-      and not saved.is_handed_over())
+  claim succeeds == may_answer(db, user, id, now)
 
   found = reached(db, user, id, now)
   if found.gift.offered_to(now)?.address != found.address {

@@ -9,6 +9,12 @@ import ./standings { standing_of }
 import ./state { State }
 
 export mutation record(staff: Staff, edit db: State, now: Now, id: Text, seen: Seen<Standing>) {
+  claim succeeds
+    == ((old db).pieces.row(id) is not none
+      and seen.value == standing_of((old db).gifts.row(id), now)
+      and seen.value is :accepted(_))
+  claim if succeeds { db.gifts.row(id)?.acceptance?.handed_over_at == now }
+
   current = checked_standing(db, staff, id, seen, now)
   if current is not :accepted(_) {
     fail calls.invalid("A piece can only be handed over once, to someone who has accepted it.")

@@ -23,19 +23,30 @@ pub data Offer {
 // There are arrangements while the piece is theirs to collect.
 pub data OpenedOffer { offer: Offer, message: Text, arrangements: Arrangements? }
 
-spec fn is_of_piece(db: State, offer: Offer, id: Str) -> Bool {
+// Their own answer, whatever the piece's other recipient has said.
+spec fn answer_by(db: State, user: User, id: Str) -> Answer? {
+  (gift, own_address) = (try db.gifts.row(id), try db.people.row(user.id)?.address)
+  if gift.acceptance is some(given) and given.by == own_address {
+    return if given.handed_over_at is some(at) { :collected(at) } else { :accepted }
+  }
+
+  if gift.declined_by.has(own_address) { :declined } else { :unanswered }
+}
+
+spec fn is_of_piece(db: State, user: User, offer: Offer, id: Str) -> Bool {
   piece = db.pieces.row(id) else return false
   offer.id == id
     and offer.title == piece.details.title
     and offer.description == piece.details.description
     and offer.picture.piece_id == id
     and offer.picture.photo_id == piece.photo?.id
+    and offer.answer == answer_by(db, user, id)
 }
 
 // Those that need an answer come first.
 export query mine(user: User, db: State, now: Now) -> List<Offer> {
   claim succeeds and every offer in result {
-    access.may_see_piece(db, user, offer.id, now) and is_of_piece(db, offer, offer.id)
+    access.may_see_piece(db, user, offer.id, now) and is_of_piece(db, user, offer, offer.id)
   }
 
   claim succeeds and every id: Text {
@@ -50,7 +61,7 @@ export query mine(user: User, db: State, now: Now) -> List<Offer> {
 
 export query one(user: User, db: State, now: Now, zone: ServerZone, id: Text) -> OpenedOffer {
   claim succeeds == access.may_see_piece(db, user, id, now)
-  claim if succeeds { is_of_piece(db, result.offer, id) }
+  claim if succeeds { is_of_piece(db, user, result.offer, id) }
 
   // They're given the words that were saved for them, whole.
   claim if succeeds and db.is_valid() and db.people.row(user.id) is some(person) {
@@ -70,6 +81,9 @@ export query one(user: User, db: State, now: Now, zone: ServerZone, id: Text) ->
 }
 
 export mutation accept(user: User, edit db: State, now: Now, id: Text) {
+  claim succeeds == access.may_answer(old db, user, id, now)
+  claim if succeeds { answer_by(db, user, id) == :accepted }
+
   gift = access.gift_to_answer(db, user, id, now)
   if gift.acceptance is not none { return }
   acceptance = Acceptance { by: access.address(db, user), collection: Collection {} }
@@ -79,6 +93,10 @@ export mutation accept(user: User, edit db: State, now: Now, id: Text) {
 // This can't be undone, so it takes the answer that the recipient saw. Otherwise a screen that was
 // left open could give up a piece that they've since accepted on another.
 export mutation decline(user: User, edit db: State, now: Now, id: Text, seen: Seen<Answer>) {
+  claim succeeds
+    == (access.may_answer(old db, user, id, now) and seen.value == answer_by(old db, user, id))
+  claim if succeeds { answer_by(db, user, id) == :declined }
+
   gift = access.gift_to_answer(db, user, id, now)
   seen.check_unchanged(answer_in(access.reached(db, user, id, now)))
   db.gifts.put(id, gift.declined(access.address(db, user)))

@@ -17,6 +17,13 @@ pub fn standing_of(saved: Gift?, now: Moment) -> Standing {
       and given.handed_over_at is none
   }
 
+  // Nor are they told to keep one that's waiting to be collected.
+  claim if saved is some(open)
+      and open.offered_to(now) is not none
+      and open.acceptance is some(given) {
+    if given.handed_over_at is none { result is :accepted(_) } else { result is :handed_over(_, _) }
+  }
+
   // The date that's shown is the maker's, and it hasn't come.
   claim if result is :waiting(date) {
     saved?.wishes.timing is some(:later(opening)) and opening.date == date and now < opening.starts

@@ -58,6 +58,13 @@ export mutation save(
   seen: Seen<Standing>,
   change: Edit<WishesForm?>,
 ) -> WishesForm? {
+  // The rules would all hold if every save were refused.
+  claim succeeds
+    == (may_change(old db, user, id, seen, now)
+      and change.over(saved_form(old db, user, id, now)) returns typed
+      and typed is some(form)
+      and is_sensible(form, (old db).gifts.row(id)?.wishes.timing, zone.to_local(now).date))
+
   // What was typed is saved, with each message under the person it was written to, and the piece
   // set to open when the chosen date begins.
   claim if succeeds {
@@ -91,6 +98,7 @@ export mutation clear(
   id: Text,
   seen: Seen<Standing>,
 ) {
+  claim succeeds == may_change(old db, user, id, seen, now)
   claim if succeeds { db.gifts.row(id) is none }
   claim are_others_unchanged(old db, db, id)
 
@@ -147,6 +155,24 @@ fn saved_choice(db: State, user: User, id: Str, recipient: Recipient, now: Momen
 
 // ## From the page to the saved rows
 
+spec fn may_change(db: State, user: User, id: Str, seen: Seen<Standing>, now: Moment) -> Bool {
+  db.pieces.row(id)?.maker_id == user.id
+    and db.gifts.row(id)?.acceptance?.handed_over_at is none
+    and seen.value == standing_of(db.gifts.row(id), now)
+}
+
+// The two choices differ, and a new date isn't in the past.
+spec fn is_sensible(form: WishesForm, previous: Timing?, today: time.Date) -> Bool {
+  not (form.second is some(second) and address_text(second) == address_text(form.first))
+    and if form.when is :later(date) and date < today {
+      previous is some(:later(kept)) and kept.date == date
+    }
+}
+
+spec fn address_text(choice: Choice) -> Str {
+  "{choice.email.local_part}@{choice.email.domain}".lower_ascii()
+}
+
 spec fn are_choices_saved(db: State, id: Str, form: WishesForm) -> Bool {
   wishes = db.gifts.row(id)?.wishes else return false
   is_saved_choice(db, id, form.first, wishes.first) and match form.second {
@@ -180,7 +206,7 @@ spec fn are_others_unchanged(before: State, after: State, id: Str) -> Bool {
 
 spec fn is_saved_choice(db: State, id: Str, choice: Choice, recipient: Recipient) -> Bool {
   recipient.name == choice.name
-    and Text(recipient.address) == "{choice.email.local_part}@{choice.email.domain}".lower_ascii()
+    and Text(recipient.address) == address_text(choice)
     and access.is_saved_for(db, id, recipient.address, choice.message)
 }
 
