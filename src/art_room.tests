@@ -65,6 +65,10 @@ pub fn ArtRoom.add_time(self, day: Int) -> Text {
   copy (listed.first_where(it => it.when.date == march(day)) else panic("not listed")).id
 }
 
+pub fn ArtRoom.cancel_first_time(self) {
+  @tess.send(Server.times.cancel(Seen.of(@tess.send(Server.times.schedule()).times[0])))
+}
+
 // Accepts a piece, and says when they'll come for it.
 pub fn book(recipient: TestClient, id: Str, time_id: Text?, note: Str = "") {
   recipient.send(Server.offers.accept(id))

@@ -8,12 +8,13 @@ import smtp
 import server/backend { Now, Router, Staff, Tx }
 import server/jobs
 import server/mail
+import server/private_rows { Private }
 import ./access
 import ./account
 import ./account_mail
 import ./gift { Address, Delivery, Gift, may_see }
 import ./mail_settings { Mailer }
-import ./state { database, State }
+import ./state { database, Details, Message, Piece, State }
 
 pub type Kind = ready | time_canceled | taken_back
 
@@ -73,6 +74,18 @@ fn send_queued() {
 }
 
 fn send(mailer: Mailer, site_url: Href, job: jobs.Job<Notice>) -> Delivery {
+  // The relay is handed just what `compose` wrote, for just the person it's about.
+  claim before mail.try_send_smtp(_, _, outgoing) {
+    last compose(notice: job.value) returned some(written)
+      and written == (outgoing.subject, outgoing.text)
+      and outgoing.to.size == 1
+      and outgoing.to[0].address == smtp.Address.parse(job.value.address)
+      and outgoing.cc.is_empty()
+      and outgoing.bcc.is_empty()
+      and outgoing.html is none
+      and outgoing.attachments.is_empty()
+  }
+
   (subject, text) = compose(database.state(), job.value, site_url, Clock.now()) else return :unsent
   address = smtp.Address.parse(job.value.address) else return :failed
   message = smtp.Mail {
@@ -104,6 +117,14 @@ fn compose(db: State, notice: Notice, site_url: Href, now: Moment) -> (Text, Tex
     db.gifts.row(notice.piece_id) is some(saved) and may_see(saved, Address(notice.address), now)
   }
 
+  // An offer's email isn't dropped while it still needs an answer.
+  claim if notice.kind is :ready and db.pieces.row(notice.piece_id) is not none {
+    (result is not none)
+      == (db.gifts.row(notice.piece_id) is some(saved)
+        and saved.offered_to(now)?.address == Address(notice.address)
+        and saved.acceptance is none)
+  }
+
   gift = db.gifts.get(notice.piece_id)
   recipient = gift?.offered_to(now)
   is_theirs = recipient?.address == Address(notice.address)
@@ -119,6 +140,32 @@ fn compose(db: State, notice: Notice, site_url: Href, now: Moment) -> (Text, Tex
     :taken_back if not has_accepted => ("A change to your collection", taken_back_text(link))
     else => none
   }
+}
+
+// Every kind of email is the same whatever a piece is called, and whatever its messages say.
+// Nothing calls this, but `stet prove` proves it.
+pub fn titles_and_messages_change_no_email(
+  edit db: State,
+  kind: Kind,
+  piece_id: Text,
+  address: Text,
+  site_url: Href,
+  now: Moment,
+  id: Text,
+  other_details: Details,
+  reader: Address,
+  other_words: Message,
+) -> Bool fails nothing {
+  claim result
+
+  notice = Notice { kind, piece_id, address }
+  before = compose(db, notice, site_url, now)
+  if db.pieces.get(id) is some(piece) {
+    db.pieces.put(id, Piece { ..piece, details: other_details })
+  }
+
+  db.messages.put((id, reader), Private(Text(reader), other_words))
+  before == compose(db, notice, site_url, now)
 }
 
 fn ready_text(recipient: Str, maker: Str, link: Href) -> Text {

@@ -21,6 +21,8 @@ fn mail_to(name: Str, since: Checkpoint) -> List<Text> {
 }
 
 const offer = "Something has been made for you"
+const canceled = "Please choose another time to collect"
+const taken_back = "A change to your collection"
 
 test "each choice is emailed once, when their turn comes, even if the server was down then" {
   play(() => {
@@ -65,9 +67,9 @@ test "someone who has accepted is told if their time is canceled, or the piece i
     book(ann, room.bowl, room.add_time(4))
     wait(10s)
     since = checkpoint()
-    room.tess.send(Server.times.cancel(Seen.of(room.tess.send(Server.times.schedule()).times[0])))
+    room.cancel_first_time()
     room.wish(room.bowl, WishesForm { ..for_ann_then_bo(), second: none })
-    expect mail_to("ann", since) == ["Please choose another time to collect"]
+    expect mail_to("ann", since) == [canceled]
 
     later = checkpoint()
     if each(true, false) {
@@ -76,7 +78,40 @@ test "someone who has accepted is told if their time is canceled, or the piece i
       room.may.send(Server.wishes.clear(room.bowl, Seen.of(room.standing(room.bowl))))
     }
 
-    expect mail_to("ann", later) == ["A change to your collection"]
+    expect mail_to("ann", later) == [taken_back]
+  })
+}
+
+test "no kind of email, and nothing in the log, has a piece's title or message in it" {
+  play(() => {
+    since = checkpoint()
+    (room, ann) = (open_art_room(), joined("Ann"))
+    first_mail = checkpoint()
+    room.wish(room.bowl, for_ann_then_bo())
+    wait(10s)
+    book(ann, room.bowl, room.add_time(4))
+    room.cancel_first_time()
+    wait(10s)
+    room.wish(room.bowl, for_ann_then_bo(:not_yet))
+    expect mail_to("ann", first_mail) == [offer, canceled, taken_back]
+    expect Kind.all.size == 3  // A new kind of email has to be sent in this scene too.
+
+    // The maker's name shows that a text would be found if it were there.
+    marked: [(Str, Str)] = [
+      ("the maker's name", "May made"),
+      ("the title", "Blue bowl"),
+      ("the description", "Glazed in blue"),
+      ("a message", "with love"),
+      ("the second choice", "bo@example.com"),
+    ]
+
+    since.check_places_reached(marked, """
+      the maker's name: mail to ann@example.com
+      the title: nowhere
+      the description: nowhere
+      a message: nowhere
+      the second choice: nowhere
+      """)
   })
 }
 
