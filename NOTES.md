@@ -38,7 +38,7 @@ The brief leaves these open. Each says what the app does until the owner decides
 - A therapist can remove a piece only while its maker has no wishes for it.
 - Any number of people can book the same collection time. A recipient whose time passes or is canceled keeps the piece, and is asked to choose again.
 - A therapist can hand over an accepted piece whether or not a time was booked, and can undo a handover that was recorded by mistake.
-- A recipient is emailed when a piece is offered to them, when their time is canceled, and when a piece that they'd accepted is taken back. No email has a piece's title or message in it.
+- A recipient is emailed when a piece is offered to them, when their time is canceled, and when a piece that they'd accepted is taken back. No email has a piece's title or message in it. One that's held up is dropped if it's no longer true, as when they've since booked another time.
 - A therapist sees whether an offer's email has gone, and can send it again, at most once a day.
 - The page shrinks a photo before it's sent, which also removes where and when it was taken.
 - A maker's wishes are still carried out after their account is disabled.

@@ -136,10 +136,17 @@ fn compose(db: State, notice: Notice, site_url: Href, now: Moment) -> (Text, Tex
       maker = account.name_of(db, try db.pieces.get(notice.piece_id)?.maker_id)
       ("Something has been made for you", ready_text(try recipient?.name, maker, link))
     }
-    :time_canceled if has_accepted => ("Please choose another time to collect", canceled_text(link))
+    :time_canceled if has_accepted and needs_a_time(db, try gift) =>
+      ("Please choose another time to collect", canceled_text(link))
     :taken_back if not has_accepted => ("A change to your collection", taken_back_text(link))
     else => none
   }
+}
+
+// While an email was held up, they may have booked again or come for the piece.
+fn needs_a_time(db: State, gift: Gift) -> Bool {
+  is_booked = gift.acceptance?.collection.time_id is some(id) and db.times.has(id)
+  not is_booked and not gift.is_handed_over()
 }
 
 // Every kind of email is the same whatever a piece is called, and whatever its messages say.

@@ -82,6 +82,26 @@ test "someone who has accepted is told if their time is canceled, or the piece i
   })
 }
 
+test "an email about a canceled time that's held up is sent only if they still need another" {
+  play(() => {
+    (room, ann) = (open_art_room(), joined("Ann"))
+    room.wish(room.bowl, for_ann_then_bo())
+    book(ann, room.bowl, room.add_time(4))
+    wait(10s)
+    set_peer("smtp", :down)
+    room.cancel_first_time()
+    wait(5s)
+    meanwhile = each("rebooked", "collected", "nothing")
+    if meanwhile == "rebooked" { book(ann, room.bowl, room.add_time(11)) }
+    if meanwhile == "collected" { room.hand_over(room.bowl) }
+    since = checkpoint()
+    set_peer("smtp", :ok)
+    wait(2m)
+    expected: List<Text> = if meanwhile == "nothing" { [canceled] } else { [] }
+    expect mail_to("ann", since) == expected
+  })
+}
+
 test "no kind of email, and nothing in the log, has a piece's title or message in it" {
   play(() => {
     since = checkpoint()
