@@ -1,15 +1,16 @@
-import calls { Seen }
+import calls { Edit, Seen }
 import server/access_test { Customer }
 import server/request_search
-import server/scenarios { TestClient, anonymous }
+import server/scenarios { TestClient, anonymous, checkpoint }
 import ../share/standing { Standing }
-import ./account { joined, signed_in }
+import ./account { joined, mailed_code, signed_in }
 import ./art_room { book, choice, decline, march, oclock, saving }
 import ./handovers
 import ./main { play }
-import ./people { invited }
+import ./people { id_of, invited }
 import ./photos { photo_of }
 import ./pieces { details_of }
+import ./reset
 import ./wishes { WishesForm }
 import ./times
 
@@ -27,7 +28,7 @@ test "each route keeps families apart" with scenarios {
 // would mean that a mutation had left a refusal to `State.rules`, with no words for the person.
 test "no request breaks a rule" (seed: request_search.Seed) with scenarios {
   set_time_limit(5m)
-  request_search.run(play, seed, set_up_family)
+  request_search.run(play, seed, set_up_with_invitations)
 }
 
 // A therapist may use these only for their own pieces, and this one has none.
@@ -65,6 +66,30 @@ fn set_up_family(name: Str) -> Customer {
     refused: [(signed_out, "/_calls/account/me"), (therapist, not_for_therapists)],
     leavers: [(leaver, admin.new_call(Server.people.set_disabled(leaver_id, true)))],
   }
+}
+
+// One invitation is withdrawn and one is accepted, as examples for the search. The rest are left
+// open, since each works only once.
+fn set_up_with_invitations(name: Str) -> Customer {
+  family = set_up_family(name)
+  (maker, therapist) = (family.people[0], family.staff[1])
+  for fate in ["withdrawn", "accepted", "open", "spare"] {
+    (invitee, since) = ("{fate}-{name}", checkpoint())
+    therapist.send(Server.people.invite(invitee, "{invitee}@example.com", :maker))
+    (id, code) = (id_of(therapist, invitee), mailed_code(invitee, since))
+    echo(therapist, id)
+    echo(maker, code)
+    if fate == "withdrawn" { therapist.send(Server.people.withdraw(id)) }
+    if fate == "accepted" { maker.send(Server.reset.set_password(code, "a-password")) }
+  }
+
+  family
+}
+
+// The search doesn't read mail, or pick an id out of the list of people. It does reuse what a
+// mutation has returned, and a rename returns whatever it's given.
+fn echo(client: TestClient, value: Str) {
+  _ = client.send(Server.account.rename(Edit.of(client.send(Server.account.me()).name, value)))
 }
 
 fn make_piece(therapist: TestClient, maker: TestClient, maker_id: Str, recipient: Str) -> Text {
