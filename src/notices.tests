@@ -7,7 +7,6 @@ import server/scenarios {
 import ./account { joined }
 import ./art_room { book, choice, decline, for_ann_then_bo, march, open_art_room }
 import ./main { play }
-import ./times
 import ./wishes { WishesForm }
 import ./pieces
 

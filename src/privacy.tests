@@ -84,6 +84,11 @@ test "until the first choice declines, neither the second nor a therapist can te
     only_ann = WishesForm { ..for_ann_then_bo(), second: none }
     keep_secret(edit worlds, room, outsiders, for_ann_then_bo(), only_ann)
     try_hard_calls(outsiders, room.bowl)
+
+    // A decline that works shows two_worlds how to make up others.
+    jug = room.add_piece("Jug")
+    room.wish(jug, only_ann)
+    decline(outsiders[0], jug)
     go_through_collection(room, outsiders[0])
   })
 }
