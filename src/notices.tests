@@ -13,15 +13,15 @@ import ./pieces
 with scenarios
 
 // The subjects of the emails that someone has been sent.
-fn mail_to(name: Str, since: Checkpoint) -> List<Text> {
+pub fn mail_to(name: Str, since: Checkpoint) -> List<Text> {
   wait(10s)
   since.outgoing_calls("MAIL {name}@example.com")
     .map(call => last_as_reply([call]).header("subject"))
 }
 
-const offer = "Something has been made for you"
+pub const offer = "Something has been made for you"
 const canceled = "Please choose another time to collect"
-const taken_back = "A change to your collection"
+pub const taken_back = "A change to your collection"
 
 test "each choice is emailed once, when their turn comes, even if the server was down then" {
   play(() => {

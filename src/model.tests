@@ -1,0 +1,190 @@
+// Plays generated stories on the server and on a plain model of SPEC.md and NOTES.md, and compares
+// what everyone is shown and emailed after each step. The model uses none of the server's code.
+import calls { Seen }
+import server/scenarios { checkpoint, kill, move_clock, start, stored_rows, TestClient }
+import ./account { joined }
+import ./art_room { ArtRoom, choice, decline, march, open_art_room }
+import ./handovers
+import ./main { play }
+import ./notices { mail_to, offer, taken_back }
+import ./offers { Answer }
+import ./photos { photo_of }
+import ./pieces
+import ./wishes { Choice, When, WishesForm }
+
+// With only three people, a story often names someone again.
+type Who = ann | bo | cy
+type Opens = not_yet | straight_away | today | tomorrow
+
+// If `second` is `first`, there's no second choice.
+type Step =
+  | wish(first: Who, second: Who, opens: Opens)
+  | clear
+  | accept(Who)
+  | decline(Who)
+  | hand_over
+  | undo
+  | next_day
+  | restart
+
+// Each change of wishes is followed by several other steps, so that a story gets as far as a
+// handover.
+data Chapter { first: Who, second: Who, opens: Opens, then: [Step; 5] }
+
+// `day` and `opens_on` are days of March. `draft` counts the saves, so that no two have the same
+// messages.
+data Model {
+  day: Int = 1,
+  named: List<Who> = [],
+  opens_on: Int? = none,
+  draft: Int = 0,
+  declined: List<Who> = [],
+  accepted: Who? = none,
+  is_gone: Bool = false,
+}
+
+// The people who can see the piece: each choice in turn, up to the first who hasn't declined.
+fn Model.reached(self) -> List<Who> {
+  var found = List<Who>()
+  if not (@opens_on is some(opens_on) and opens_on <= @day) { return found }
+  for who in @named {
+    found.push(who)
+    if not @declined.has(who) { break }
+  }
+
+  found
+}
+
+fn Model.offered_to(self) -> Who? { @reached().first_where(who => not @declined.has(who)) }
+
+// Returns false if the step should be refused.
+fn Model.apply(edit self, step: Step) -> Bool {
+  match step {
+    :wish(first, second, opens) if not @is_gone => {
+      @named = if first == second { [first] } else { [first, second] }
+      @opens_on = match opens {
+        :not_yet => none
+        :straight_away | :today => @day
+        :tomorrow => @day + 1
+      }
+
+      @draft += 1
+      if @accepted != @offered_to() { @accepted = none }
+    }
+    :clear if not @is_gone => self = Model { day: @day, draft: @draft }
+    :accept(who) if @offered_to() == who and not @is_gone => @accepted = who
+    :decline(who) if @offered_to() == who and not @is_gone => {
+      @declined.push(who)
+      @accepted = none
+    }
+    :hand_over if @accepted is not none and not @is_gone => @is_gone = true
+    :undo if @is_gone => @is_gone = false
+    :next_day => @day += 1
+    :restart => {}
+    else => return false
+  }
+
+  true
+}
+
+fn words(who: Who, draft: Int) -> Text { "Draft {draft} to {who.name}" }
+
+fn written_to(who: Who, draft: Int) -> Choice {
+  Choice { ..choice(who.name), message: words(who, draft) }
+}
+
+// `model` is as it was before the step.
+fn send(room: ArtRoom, people: [TestClient], model: Model, step: Step) {
+  match step {
+    :wish(first, second, opens) => {
+      when: When = match opens {
+        :not_yet => :not_yet
+        :straight_away => :straight_away
+        :today => :later(march(model.day))
+        :tomorrow => :later(march(model.day + 1))
+      }
+
+      draft = model.draft + 1
+      fallback = if second == first { none } else { some(written_to(second, draft)) }
+      room.wish(room.bowl, WishesForm { first: written_to(first, draft), second: fallback, when })
+    }
+    :clear => room.may.send(Server.wishes.clear(room.bowl, Seen.of(room.standing(room.bowl))))
+    :accept(who) => people[Int(who)].send(Server.offers.accept(room.bowl))
+    :decline(who) => decline(people[Int(who)], room.bowl)
+    :hand_over => room.hand_over(room.bowl)
+    :undo => room.tess.send(Server.handovers.undo(room.bowl, Seen.of(room.standing(room.bowl))))
+    :next_day => move_clock(24h)
+    :restart => {
+      kill()
+      start([])
+    }
+  }
+}
+
+fn check_recipient(client: TestClient, id: Str, who: Who, model: Model) {
+  may_see = model.reached().has(who)
+  expect client.send(Server.offers.mine()).size == if may_see { 1 } else { 0 }
+  expect client.get("/photos/{id}").status() == if may_see { 200 } else { 404 }
+  if not may_see {
+    expect client.send(Server.offers.one(id)) fails e and e.kind is :not_found
+    return
+  }
+
+  opened = client.send(Server.offers.one(id))
+  expect opened.message == words(who, model.draft)
+  expect match opened.offer.answer {
+    :unanswered => model.offered_to() == who and model.accepted is none
+    :accepted => model.accepted == who and not model.is_gone
+    :collected(_) => model.accepted == who and model.is_gone
+    :declined => model.declined.has(who)
+  }
+}
+
+fn check_therapist(room: ArtRoom, model: Model) {
+  standing = room.tess.send(Server.pieces.one(room.bowl)).standing
+  expect standing.recipient()?.name == model.offered_to().map(who => Text(who.name))
+  expect (standing is :accepted(_)) == (model.accepted is not none and not model.is_gone)
+  expect (standing is :handed_over(_, _)) == model.is_gone
+}
+
+// The subjects of the emails that a step should send to someone.
+fn emails_for(who: Who, before: Model, after: Model) -> List<Text> {
+  if before.offered_to() != who and after.offered_to() == who { return [offer] }
+  has_lost_it = before.accepted == who and after.accepted != who and not after.declined.has(who)
+  if has_lost_it { [taken_back] } else { [] }
+}
+
+fn play_story(steps: [Step]) {
+  play(() => {
+    (room, people) = (open_art_room(), Who.all.map(who => joined(who.name)))
+    room.tess.send(Server.photos.set(room.bowl, photo_of("bowl")))
+    var model = Model {}
+    for step in steps {
+      (before, since) = (copy model, checkpoint())
+      if model.apply(step) {
+        send(room, people, before, step)
+      } else {
+        expect send(room, people, before, step) fails e and e.kind is :invalid | :not_found
+      }
+
+      for who in Who.all {
+        expect mail_to(who.name, since) == emails_for(who, before, model)
+        check_recipient(people[Int(who)], room.bowl, who, model)
+      }
+
+      check_therapist(room, model)
+      expect stored_rows("messages").size == model.named.size
+    }
+  })
+}
+
+test "the server agrees with a plain model of the brief" (story: [Chapter; 4]) with scenarios {
+  set_time_limit(5m)
+  var steps = List<Step>()
+  for chapter in story {
+    steps.push(:wish(chapter.first, chapter.second, chapter.opens))
+    steps.extend(chapter.then)
+  }
+
+  play_story(steps)
+}
