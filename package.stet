@@ -9,6 +9,8 @@ limits src/main.stet
   may edit ($DATA or data) including $MORE_DATA
   // Every email about a piece is a notice, so that the proofs about those cover it.
   only src/notices, src/account_mail, src/mail_settings may use server/mail
+  // No change is let off the proofs of the saved data's rules.
+  nobody may use saved_state.Tx.skip_proof
 
 // The sites that the page may load from or send to. It checks each address against this as it runs (stet doc NEEDS, Pages).
 limits site

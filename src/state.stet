@@ -111,7 +111,9 @@ pub State is saved_state.Stored {
     is_therapist = tx.role >= Role.therapist.rank()
 
     only_own_name = people.all_changes(before.people, (id, _, _) => id == tx.user_id)
-    tx.guard_rule("only a therapist can set someone else's name", only_own_name or is_therapist)
+    kept_names =
+      tx.keeps_rule("only a therapist can set someone else's name", only_own_name or is_therapist)
+    proved require kept_names
 
     // A recipient is known by their address, so whoever could choose theirs could take a piece.
     tx.guard_rule(
@@ -126,7 +128,11 @@ pub State is saved_state.Stored {
     proved require kept_listing
 
     same_schedule = times.all_changes(before.times, (_, _, _) => false) and place == before.place
-    tx.guard_rule("only a therapist says when and where to collect", same_schedule or is_therapist)
+    kept_schedule = tx.keeps_rule(
+      "only a therapist says when and where to collect",
+      same_schedule or is_therapist,
+    )
+    proved require kept_schedule
 
     kept_makers = tx.keeps_rule("a piece's maker never changes", rules.makers_stay(before, after))
     proved require kept_makers
