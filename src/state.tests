@@ -75,6 +75,18 @@ test "a person's address is their account's, and never changes" {
   expect not is_allowed(each("bo", "tess"), db => db.people.put("bo", person("Bo", "ann")))
 }
 
+// Without an account, as above, a new person is refused whatever their address.
+test "someone who has an account is first saved under its address, and no other" {
+  email = each("cy@example.com", "ann@example.com")
+  var tx = saved_state.fake_tx("tess", Moment.epoch(), Role.therapist.rank())
+  member = members.add_account(edit tx, "cy@example.com", members.no_password(), database)
+  before = sample_state()
+  var after = copy before
+  after.people.insert(member.id, person("Cy", email))
+  saved_state.run_rules(before, after, edit tx)
+  expect (tx.broken_rule is none) == (email == "cy@example.com")
+}
+
 test "a piece isn't removed while its maker has wishes for it" {
   expect not is_allowed("tess", db => db.pieces.remove("bowl"))
 }
