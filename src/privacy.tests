@@ -15,7 +15,7 @@ import ./people { invited }
 import ./photos { photo_of }
 import ./times { CollectionTime, ListedTime }
 import ./wishes { Choice, WishesForm }
-import ./pieces
+import ./pieces { details_of }
 
 with scenarios
 
@@ -73,6 +73,22 @@ test "before its date, neither choice can tell that a piece is for them" {
     room.tess.send(Server.photos.set(room.bowl, photo_of("bowl")))
     keep_secret(edit worlds, room, outsiders, for_ann_then_bo(:later(march(9))), for_strangers())
     try_hard_calls(outsiders, room.bowl)
+  })
+}
+
+// Above, the piece is there in both worlds, so a refusal that gave its title away would pass.
+test "before its date, neither choice can tell that a piece exists" {
+  set_time_limit(5m)
+  two_worlds.run(play, worlds => {
+    (room, outsiders) = (open_art_room(), [joined("Ann"), joined("Bo")])
+    listed = worlds.secretly(owner: room.may, outsiders: outsiders, () => {
+      reply = room.tess.post_call(Server.pieces.add(details_of("Quilt"), room.may_id))
+      room.tess.send(Server.photos.set(reply.text_at(""), photo_of("quilt")))
+      room.wish(reply.text_at(""), for_ann_then_bo(:later(march(9))))
+      reply
+    })
+
+    try_hard_calls(outsiders, listed.text_at(""))
   })
 }
 
