@@ -13,7 +13,7 @@ The brief leaves these open. Each says what the app does until the owner decides
 1. A recipient sees nothing of a piece before its date: no title, photo, message or email, and no sign that it exists.
 2. The second choice sees a piece only after the first has declined it.
 3. Only a piece's maker can change its recipients, its date or its messages. A therapist or an admin can't, and can't get round that by changing its maker or removing the piece.
-4. A message is shown only to the recipient it was written for, and to the maker who wrote it.
+4. A message is shown only to the recipient it was written for, and to the maker who wrote it. It's erased when that recipient is no longer named.
 5. Only the person a piece is offered to can accept or decline it, and a decline stands for as long as the maker keeps their wishes.
 6. A piece is handed over only by a therapist, and only to the person who has accepted it. While it's recorded as handed over, its wishes and messages can't change.
 7. The app holds nothing about anyone's health. It has no field for that, and it doesn't record whether a maker is still living.
@@ -33,7 +33,7 @@ The brief leaves these open. Each says what the app does until the owner decides
 - A recipient isn't told whether they were the first or the second choice, or who else was named.
 - Someone who has declined can still read their message, for as long as the maker names them and rules 1 and 2 let them see the piece. So they lose sight of it while its date is put off, or while they're second to someone who hasn't declined. If Ann and then Bo decline, and the maker puts Cy in Ann's place, Bo can't open it again until Cy declines too.
 - Someone who has accepted can still decline, until the piece is handed over.
-- A maker can change their wishes until the piece is handed over. If it's then no longer offered to the person who accepted it, their acceptance and their collection time end.
+- A maker can change their wishes until the piece is handed over. If it's then no longer offered to the person who accepted it, their acceptance and their collection time end. Otherwise both stand.
 - A maker who clears their wishes erases the messages and the answers too, so someone who declined can be asked afresh.
 - A therapist can remove a piece only while its maker has no wishes for it.
 - Any number of people can book the same collection time. A recipient whose time passes or is canceled keeps the piece, and is asked to choose again.
