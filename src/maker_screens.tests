@@ -70,6 +70,18 @@ test "a message isn't passed to a new address until the maker says so" {
   })
 }
 
+test "mending a slip in a message doesn't pass it to a new address" {
+  play(() => {
+    room = open_art_room()
+    room.wish(room.bowl, WishesForm { first: choice("Ann"), second: none, when: :straight_away })
+    tab = room.may.open_tab("/my-pieces/{room.bowl}")
+    tab.type("Your message to them", "Dear Ann, with love!")
+    tab.type("Their email", "cy@example.com")
+    tab.click("Save my wishes")
+    expect joined("Cy").send(Server.offers.mine()).is_empty()
+  })
+}
+
 test "a half-written message outlasts a reload, and is saved even if the reply is lost" {
   play(() => {
     room = open_art_room()
