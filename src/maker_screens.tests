@@ -5,7 +5,7 @@ import ./account { joined }
 import ./art_room { choice, decline, for_ann_then_bo, march, open_art_room }
 import ./main { play }
 import ./offers
-import ./wishes { WishesForm }
+import ./wishes { Choice, WishesForm }
 
 with scenarios, test_tabs
 
@@ -79,6 +79,33 @@ test "mending a slip in a message doesn't pass it to a new address" {
     tab.type("Their email", "cy@example.com")
     tab.click("Save my wishes")
     expect joined("Cy").send(Server.offers.mine()).is_empty()
+  })
+}
+
+// The page can't tell a mended message from a new one, so it has to ask about any.
+test "whatever is done to a message, it goes to a changed address only if the maker says so" {
+  (step, name) = each(("first-choice", "Ann"), ("second-choice", "Bo"))
+  words = each("Dear {name}, with love.", "Dear {name}, with love. PS", "with love.", "Hello", "")
+  play(() => {
+    room = open_art_room()
+    room.wish(room.bowl, for_ann_then_bo())
+    tab = room.may.open_tab("/my-pieces/{room.bowl}")
+    tab.type(css(".{step} textarea"), words)
+    tab.type(css(".{step} [type=email]"), "{name}@Example.com")
+    question = css(".{step} .alert [type=checkbox]")
+    expect tab.count(question) == 0
+
+    tab.type(css(".{step} [type=email]"), "cy@example.com")
+    tab.click("Save my wishes")
+    if not words.is_empty() {
+      expect room.may.send(Server.wishes.one(room.bowl)).wishes == for_ann_then_bo()
+      tab.click(question)
+      tab.click("Save my wishes")
+    }
+
+    saved = room.may.send(Server.wishes.one(room.bowl)).wishes
+    changed = if step == "first-choice" { saved?.first } else { saved?.second }
+    expect changed == Choice { ..choice("Cy"), name, message: words }
   })
 }
 
