@@ -64,7 +64,7 @@ test "a message isn't passed to a new address until the maker says so" {
     tab.type("Their email", "cy@example.com")
     tab.click("Save my wishes")
     expect room.standing(room.bowl).recipient()?.email == "ann@example.com"
-    tab.click("I wrote this message for ann@example.com, and I want this address to get it")
+    tab.click("This was addressed to ann@example.com, and I want the new address to get it")
     tab.click("Save my wishes")
     expect room.standing(room.bowl).recipient()?.email == "cy@example.com"
   })

@@ -80,14 +80,11 @@ view ChoiceFields(
     <small>"Nobody else is shown this, not even the art therapist."</small>
   </div>
 
-  // Otherwise a message could go to someone else just because it was left in its box.
-  if saved is some(was)
-      and "{was.email}" != @address
-      and not was.message.is_blank()
-      and was.message == @message.text() {
+  // Otherwise a message, or a part of one, could go to someone else because it was left in its box.
+  if saved is some(was) and "{was.email}" != @address and not @message.text().is_blank() {
     <label class="alert warning">
       <input type="checkbox" required key={@address}/>
-      "I wrote this message for {was.email}, and I want this address to get it"
+      "This was addressed to {was.email}, and I want the new address to get it"
     </label>
   }
 }
