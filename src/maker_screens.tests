@@ -139,6 +139,18 @@ test "a maker is asked before their wishes are cleared" {
   })
 }
 
+test "clearing wishes erases a message that was being edited" {
+  play(() => {
+    room = open_art_room()
+    room.wish(room.bowl, for_ann_then_bo())
+    tab = room.may.open_tab("/my-pieces/{room.bowl}")
+    tab.type(css(".first-choice textarea"), "Dear Ann, I'm sorry.")
+    tab.click("Clear my wishes")
+    tab.click("Clear them")
+    expect tab.value(css(".first-choice textarea")) == ""
+  })
+}
+
 test "after a decline, a maker's page follows the piece to their second choice" {
   play(() => {
     room = open_art_room()
