@@ -151,6 +151,32 @@ test "clearing wishes erases a message that was being edited" {
   })
 }
 
+test "whatever was being typed, a cleared piece's screen is like one that never had wishes" {
+  step = each("first-choice", "second-choice")
+  field = css(".{step} {each(".pair > :first-child input", "[type=email]", "textarea")}")
+  is_reloaded = each(false, true)
+  play(() => {
+    room = open_art_room()
+    tab = room.may.open_tab("/my-pieces/{room.bowl}")
+    blank = tab.screen()
+    room.wish(room.bowl, for_ann_then_bo(:later(march(9))))
+    tab.reload()
+    tab.type(field, "cy@example.com")
+    wait(2s)
+    tab.click("Clear my wishes")
+    tab.click("Keep them")
+    expect tab.value(field) == "cy@example.com"
+
+    tab.click("Clear my wishes")
+    tab.click("Clear them")
+    wait(2s)
+    if is_reloaded { tab.reload() }
+    expect tab.screen() == blank
+    tab.click("Name a second choice")
+    expect tab.value(field) == ""
+  })
+}
+
 test "after a decline, a maker's page follows the piece to their second choice" {
   play(() => {
     room = open_art_room()
