@@ -3,6 +3,7 @@ import calls
 import drafts
 import editing { Draft }
 import email { Email }
+import widgets/dialog
 import widgets/toasts
 import ../../../src/wishes { Choice, Message, PieceWithWishes, UserName, When }
 import ../layout { Field }
@@ -53,8 +54,34 @@ pub view WishesEditor(shown: PieceWithWishes) {
       <WhenFields when={edit @draft.when}/>
     </fieldset>
     if @draft.value() is some(typed) { <Outcome typed={typed} shown={shown}/> }
-    <footer><button class="primary">"Save my wishes"</button></footer>
+    <footer>
+      <button class="primary">"Save my wishes"</button>
+      if shown.wishes is not none {
+        <button
+          type="button"
+          class="ghost"
+          on.click={
+            if await confirm_clearing(shown.piece.details.title) {
+              await Server.wishes.clear(shown.piece.id, @decision.seen)
+              form.reset()  // or what was being typed would stay, on the screen and on the device
+            }
+          }
+        >
+          "Clear my wishes"
+        </button>
+      }
+    </footer>
   </form>
+}
+
+fn confirm_clearing(title: Text) -> Bool {
+  await dialog.confirm(
+    "Clear your wishes for {title}?",
+    detail: "Your messages will be erased, and the piece will be offered to nobody.",
+    accept: "Clear them",
+    decline: "Keep them",
+    is_destructive: true,
+  )
 }
 
 view ChoiceFields(

@@ -1,7 +1,5 @@
 // One of a maker's pieces, and their wishes for it.
-import calls
-import widgets/dialog
-import ../../../src/wishes { OwnPiece, WishesForm }
+import ../../../src/wishes { WishesForm }
 import ../artwork { CloseUp }
 import ../layout { BackLink, Shell }
 import ../standing_words { for_maker, StandingBadge }
@@ -19,9 +17,6 @@ view WishesScreen(id: Text) at "/my-pieces/{id}" in Shell {
       <h1>{@piece.details.title}</h1>
       <p><StandingBadge standing={@piece.standing}/></p>
       <p class="standing">{for_maker(@piece.standing)}</p>
-      if @shown.wishes is not none and @piece.standing is not :handed_over(_, _) {
-        <ClearButton piece={@piece}/>
-      }
     </aside>
     if @piece.standing is :handed_over(to, _) and @shown.wishes is some(wishes) {
       <SentMessage wishes={wishes} email={to.email}/>
@@ -29,28 +24,6 @@ view WishesScreen(id: Text) at "/my-pieces/{id}" in Shell {
       <WishesEditor shown={@shown}/>
     }
   </div>
-}
-
-view ClearButton(piece: OwnPiece) {
-  live decision = calls.deciding_on(piece.standing)
-
-  <p>
-    <button
-      class="link"
-      on.click={
-        is_sure = await dialog.confirm(
-          "Clear your wishes for {piece.details.title}?",
-          detail: "Your messages will be erased, and the piece will be offered to nobody.",
-          accept: "Clear them",
-          decline: "Keep them",
-          is_destructive: true,
-        )
-        if is_sure { await Server.wishes.clear(piece.id, @decision.seen) }
-      }
-    >
-      "Clear my wishes"
-    </button>
-  </p>
 }
 
 view SentMessage(wishes: WishesForm, email: Str) {
