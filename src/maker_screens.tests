@@ -139,6 +139,19 @@ test "a maker is asked before their wishes are cleared" {
   })
 }
 
+test "a screen that's behind can't clear a message that has since been written" {
+  play(() => {
+    room = open_art_room()
+    room.wish(room.bowl, for_ann_then_bo(:not_yet))
+    tab = room.may.open_tab("/my-pieces/{room.bowl}")
+    tab.click("Clear my wishes")
+    for_cy = WishesForm { first: choice("Cy"), second: none, when: :not_yet }
+    room.wish(room.bowl, for_cy)
+    tab.click("Clear them")
+    expect room.may.send(Server.wishes.one(room.bowl)).wishes == for_cy
+  })
+}
+
 test "clearing wishes erases a message that was being edited" {
   play(() => {
     room = open_art_room()
