@@ -1,0 +1,71 @@
+// Nothing that's deleted can be brought back, so a press may delete only what its screen showed.
+// Each of these holds a press up on its way, and changes the record before it arrives.
+import calls { Edit }
+import test_tabs { BrowserTab }
+import server/scenarios { wait }
+import ./art_room { choice, for_ann_then_bo, open_art_room }
+import ./main { play }
+import ./photos { photo_of }
+import ./pieces { details_of }
+import ./wishes { Choice, WishesForm }
+
+with scenarios, test_tabs
+
+fn press_late(tab: BrowserTab, button: Str, meanwhile: fn()) {
+  tab.set_network(:late_request(5s))
+  tab.click(button)
+  meanwhile()
+  wait(20s)
+}
+
+test "a late Clear erases no wishes that were saved after it was pressed" {
+  shown = for_ann_then_bo(:not_yet)
+  newer = each(
+    WishesForm { ..shown, first: choice("Cy") },
+    WishesForm { ..shown, second: choice("Cy") },
+    WishesForm { ..shown, first: Choice { ..choice("Ann"), message: "I'm sorry." } },
+    WishesForm { ..shown, second: Choice { ..choice("Bo"), message: "I'm sorry." } },
+    WishesForm { ..shown, when: :straight_away },
+  )
+
+  play(() => {
+    room = open_art_room()
+    room.wish(room.bowl, shown)
+    tab = room.may.open_tab("/my-pieces/{room.bowl}")
+    tab.click("Clear my wishes")
+    press_late(tab, "Clear them", () => room.wish(room.bowl, newer))
+    expect room.may.send(Server.wishes.one(room.bowl)).wishes == newer
+  })
+}
+
+test "a late Remove photo erases no photo that was added after it was pressed" {
+  play(() => {
+    room = open_art_room()
+    room.tess.send(Server.photos.set(room.bowl, photo_of("blurred")))
+    tab = room.tess.open_tab("/pieces/{room.bowl}")
+    press_late(tab, "Remove photo", () => {
+      room.tess.send(Server.photos.set(room.bowl, photo_of("sharp")))
+    })
+
+    expect room.may.get("/photos/{room.bowl}").bytes() == photo_of("sharp").bytes
+  })
+}
+
+test "a late Remove erases no piece that was changed after it was pressed" {
+  change = each("details", "photo")
+  play(() => {
+    room = open_art_room()
+    tab = room.tess.open_tab("/pieces/{room.bowl}")
+    tab.click("Remove")
+    press_late(tab, "Remove it", () => {
+      if change == "details" {
+        retitling = Edit.of(details_of("Blue bowl"), details_of("Green jug"))
+        _ = room.tess.send(Server.pieces.update(room.bowl, retitling))
+      } else {
+        room.tess.send(Server.photos.set(room.bowl, photo_of("bowl")))
+      }
+    })
+
+    expect room.may.send(Server.wishes.mine()).size == 1
+  })
+}
