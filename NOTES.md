@@ -37,6 +37,7 @@ The brief leaves these open. Each says what the app does until the owner decides
 - A maker can change their wishes until the piece is handed over. If it's then no longer offered to the person who accepted it, their acceptance and their collection time end. Otherwise both stand.
 - A maker who clears their wishes erases the messages and the answers too, so someone who declined can be asked afresh.
 - A therapist can remove a piece only while its maker has no wishes for it.
+- Clearing wishes, or removing a piece or a photo, is refused if it has changed since the screen showed it.
 - Any number of people can book the same collection time. A recipient whose time passes or is canceled keeps the piece, and is asked to choose again.
 - A therapist can hand over an accepted piece whether or not a time was booked, and can undo a handover that was recorded by mistake.
 - A recipient is emailed when a piece is offered to them, when their time is canceled, and when a piece that they'd accepted is taken back. No email has a piece's title or message in it. One that's held up is dropped if it's no longer true, as when they've since booked another time.

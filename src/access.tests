@@ -4,7 +4,7 @@ import server/request_search
 import server/scenarios { TestClient, anonymous, checkpoint }
 import ../share/standing { Standing }
 import ./account { joined, mailed_code, signed_in }
-import ./art_room { book, choice, decline, march, oclock, saving }
+import ./art_room { book, choice, clearing, decline, march, oclock, remove_piece, saving }
 import ./handovers
 import ./main { play }
 import ./people { id_of, invited }
@@ -48,6 +48,7 @@ fn set_up_family(name: Str) -> Customer {
   (maker, maker_id) = invited(name, :maker)
   (relative, relative_id) = invited("kin-{name}", :maker)
   _ = make_piece(therapist, maker, maker_id, "kin-{name}")
+  list_by_mistake(therapist, maker_id)
   therapist.send(Server.times.add(march(4), oclock(14), oclock(16), 2))
   time_id = copy therapist.send(Server.times.schedule()).times[0].id
   booked = make_piece(therapist, relative, relative_id, name)
@@ -96,9 +97,17 @@ fn make_piece(therapist: TestClient, maker: TestClient, maker_id: Str, recipient
   id = therapist.send(Server.pieces.add(details_of("Bowl for {recipient}"), maker_id))
   therapist.send(Server.photos.set(id, photo_of(recipient)))
   wishes = WishesForm { first: choice(recipient), second: none, when: :straight_away }
-  maker.send(Server.wishes.clear(id, Seen.of(:no_wishes)))
+  maker.send(clearing(maker, id))
   _ = maker.send(saving(maker, id, wishes))
   id
+}
+
+fn list_by_mistake(therapist: TestClient, maker_id: Str) {
+  id = therapist.send(Server.pieces.add(details_of("Mistake"), maker_id))
+  therapist.send(Server.photos.set(id, photo_of("mistake")))
+  photo_id = therapist.send(Server.pieces.one(id)).picture.photo_id
+  therapist.send(Server.photos.remove(id, Seen.of(photo_id)))
+  remove_piece(therapist, id)
 }
 
 fn seen_by(therapist: TestClient, id: Str) -> Seen<Standing> {

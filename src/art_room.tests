@@ -7,7 +7,7 @@ import ../share/standing { Standing }
 import ./handovers
 import ./offers
 import ./people { invited }
-import ./pieces { details_of }
+import ./pieces { details_of, Listing }
 import ./times
 import ./visits { Plan }
 import ./wishes { Choice, When, WishesForm }
@@ -35,6 +35,17 @@ pub fn ArtRoom.wish(self, id: Str, wishes: WishesForm) { _ = @may.send(saving(@m
 pub fn saving(maker: TestClient, id: Str, wishes: WishesForm) -> ExportCall<WishesForm?> {
   shown = maker.send(Server.wishes.one(id))
   Server.wishes.save(id, Seen.of(shown.piece.standing), Edit.of(shown.wishes, some(copy wishes)))
+}
+
+pub fn clearing(maker: TestClient, id: Str) -> ExportCall<()> {
+  shown = maker.send(Server.wishes.one(id))
+  Server.wishes.clear(id, Seen.of(shown.piece.standing), Seen.of(shown.wishes))
+}
+
+pub fn remove_piece(therapist: TestClient, id: Str) {
+  shown = therapist.send(Server.pieces.one(id))
+  listing = Listing { details: shown.details, photo_id: shown.picture.photo_id }
+  therapist.send(Server.pieces.remove(id, Seen.of(listing)))
 }
 
 pub fn choice(name: Str) -> Choice {

@@ -1,7 +1,6 @@
 // Nothing that's deleted can be brought back, so a press may delete only what its screen showed.
-// Each of these holds a press up on its way, and changes the record before it arrives.
 import calls { Edit }
-import test_tabs { BrowserTab }
+import test_tabs { BrowserTab, css }
 import server/scenarios { wait }
 import ./art_room { choice, for_ann_then_bo, open_art_room }
 import ./main { play }
@@ -11,6 +10,7 @@ import ./wishes { Choice, WishesForm }
 
 with scenarios, test_tabs
 
+// Holds the press up on its way, so that the record changes before it arrives.
 fn press_late(tab: BrowserTab, button: Str, meanwhile: fn()) {
   tab.set_network(:late_request(5s))
   tab.click(button)
@@ -67,5 +67,18 @@ test "a late Remove erases no piece that was changed after it was pressed" {
     })
 
     expect room.may.send(Server.wishes.mine()).size == 1
+  })
+}
+
+test "a maker's own save doesn't stop them clearing it" {
+  play(() => {
+    room = open_art_room()
+    room.wish(room.bowl, for_ann_then_bo(:not_yet))
+    tab = room.may.open_tab("/my-pieces/{room.bowl}")
+    tab.type(css(".first-choice textarea"), "I'm sorry.")
+    tab.click("Save my wishes")
+    tab.click("Clear my wishes")
+    tab.click("Clear them")
+    expect room.standing(room.bowl) is :no_wishes
   })
 }

@@ -2,10 +2,9 @@ import tasks
 import test_tabs { css }
 import server/scenarios
 import ./account { joined }
-import ./art_room { book, decline, for_ann_then_bo, march, open_art_room }
+import ./art_room { book, clearing, decline, for_ann_then_bo, march, open_art_room }
 import ./main { play }
 import ./offers
-import ./wishes
 
 with scenarios
 
@@ -59,8 +58,8 @@ test "after a handover, neither the maker nor the recipient can change their min
     room.wish(room.bowl, for_ann_then_bo())
     ann.send(Server.offers.accept(room.bowl))
     room.hand_over(room.bowl)
-    clearing = Server.wishes.clear(room.bowl, Seen.of(room.standing(room.bowl)))
-    expect room.may.send(clearing) fails e and e.message.contains("has been handed over")
+    expect room.may.send(clearing(room.may, room.bowl)) fails e
+      and e.message.contains("has been handed over")
     expect room.wish(room.bowl, for_ann_then_bo(:not_yet)) fails e
       and e.message.contains("has been handed over")
     expect decline(ann, room.bowl) fails e and e.message.contains("already been collected")

@@ -3,7 +3,7 @@
 import calls { Seen }
 import server/scenarios { checkpoint, kill, move_clock, start, stored_rows, TestClient }
 import ./account { joined }
-import ./art_room { ArtRoom, choice, decline, march, open_art_room }
+import ./art_room { ArtRoom, choice, clearing, decline, march, open_art_room }
 import ./handovers
 import ./main { play }
 import ./notices { mail_to, offer, taken_back }
@@ -108,7 +108,7 @@ fn send(room: ArtRoom, people: [TestClient], model: Model, step: Step) {
       fallback = if second == first { none } else { some(written_to(second, draft)) }
       room.wish(room.bowl, WishesForm { first: written_to(first, draft), second: fallback, when })
     }
-    :clear => room.may.send(Server.wishes.clear(room.bowl, Seen.of(room.standing(room.bowl))))
+    :clear => room.may.send(clearing(room.may, room.bowl))
     :accept(who) => people[Int(who)].send(Server.offers.accept(room.bowl))
     :decline(who) => decline(people[Int(who)], room.bowl)
     :hand_over => room.hand_over(room.bowl)

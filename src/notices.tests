@@ -1,11 +1,10 @@
-import calls { Seen }
 import test_tabs { css }
 import server/scenarios {
   becomes_true, Checkpoint, checkpoint, consistently, kill, last_as_reply, move_clock, set_peer,
   start, wait,
 }
 import ./account { joined }
-import ./art_room { book, choice, decline, for_ann_then_bo, march, open_art_room }
+import ./art_room { book, choice, clearing, decline, for_ann_then_bo, march, open_art_room }
 import ./main { play }
 import ./wishes { WishesForm }
 import ./pieces
@@ -74,7 +73,7 @@ test "someone who has accepted is told if their time is canceled, or the piece i
     if each(true, false) {
       room.wish(room.bowl, WishesForm { ..for_ann_then_bo(), first: choice("Cy") })
     } else {
-      room.may.send(Server.wishes.clear(room.bowl, Seen.of(room.standing(room.bowl))))
+      room.may.send(clearing(room.may, room.bowl))
     }
 
     expect mail_to("ann", later) == [taken_back]

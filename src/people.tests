@@ -1,7 +1,7 @@
 import test_tabs { css, open_tab }
 import server/scenarios { TestClient, anonymous, checkpoint, move_clock }
 import ./account { joined, mailed_code, signed_in }
-import ./art_room { for_ann_then_bo, march, open_art_room }
+import ./art_room { for_ann_then_bo, march, open_art_room, remove_piece }
 import ./main { play }
 import ./people
 import ./offers
@@ -86,7 +86,7 @@ test "an invitation isn't withdrawn from a maker who has pieces" with scenarios 
     may_id = id_of(admin, "may")
     bowl = admin.send(Server.pieces.add(details_of("Bowl"), may_id))
     expect admin.send(Server.people.withdraw(may_id)) fails e and e.message.contains("have pieces")
-    admin.send(Server.pieces.remove(bowl))
+    remove_piece(admin, bowl)
     admin.send(Server.people.withdraw(may_id))
   })
 }

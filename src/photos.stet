@@ -1,5 +1,5 @@
 // A photo of each piece, which a therapist adds.
-import calls
+import calls { Seen }
 import server/backend { After, Request, Staff, Tx }
 import server/backend_uploads { SavedFile }
 import server/http
@@ -21,8 +21,11 @@ export mutation set(_: Staff, id: Text, photo: calls.Upload<5_000_000>) -> After
   After(NewPhoto { piece_id: id, photo })
 }
 
-export mutation remove(staff: Staff, edit db: State, id: Text) {
-  db.pieces.put(id, Piece { ..access.any_piece(db, staff, id), photo: none })
+// It takes the id of the photo that the therapist saw, so that it can't erase a replacement.
+export mutation remove(staff: Staff, edit db: State, id: Text, seen: Seen<Text?>) {
+  piece = access.any_piece(db, staff, id)
+  seen.check_unchanged(piece.photo?.id)
+  db.pieces.put(id, Piece { ..piece, photo: none })
 }
 
 pub fn send(caller: http.SignedIn<Text>, edit out: http.Stream, request: Request, id: Str) {

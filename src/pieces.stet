@@ -1,5 +1,5 @@
 // The therapist's list of the pieces that were made in the art room.
-import calls { Edit }
+import calls { Edit, Seen }
 import server/backend { Now, ServerZone, Staff, Tx }
 import ../share/picture { Picture }
 import ../share/standing { Standing }
@@ -27,6 +27,9 @@ pub data ListedPiece {
   note: Text,
   notice: Delivery,
 }
+
+// What's lost if a piece is removed.
+pub data Listing { details: Details, photo_id: Text? }
 
 pub data Maker { key id: Text, name: Text, email: Text }
 
@@ -98,10 +101,14 @@ export mutation update(staff: Staff, edit db: State, id: Text, change: Edit<Deta
   details
 }
 
-export mutation remove(staff: Staff, edit db: State, id: Text) {
+// It's refused if someone has changed the piece since the therapist looked.
+// allow(mass-assignment): what was seen is only compared.
+export mutation remove(staff: Staff, edit db: State, id: Text, seen: Seen<Listing>) {
   if access.any_gift(db, staff, id) is not none {
     fail calls.invalid("Its maker has said who it's for, so it can't be removed.")
   }
 
+  piece = access.any_piece(db, staff, id)
+  seen.check_unchanged(Listing { details: piece.details, photo_id: piece.photo?.id })
   db.pieces.remove(id)
 }

@@ -1,7 +1,7 @@
 import test_tabs { css }
 import server/scenarios { anonymous }
 import ./account { joined }
-import ./art_room { for_ann_then_bo, march, open_art_room }
+import ./art_room { for_ann_then_bo, march, open_art_room, remove_piece }
 import ./main { play }
 import ./people { invited }
 import ./wishes
@@ -64,8 +64,7 @@ test "a piece can't be removed once its maker has said who it's for" {
   play(() => {
     room = open_art_room()
     room.wish(room.bowl, for_ann_then_bo(:not_yet))
-    expect room.tess.send(Server.pieces.remove(room.bowl)) fails e
-      and e.message.contains("can't be removed")
+    expect remove_piece(room.tess, room.bowl) fails e and e.message.contains("can't be removed")
   })
 }
 

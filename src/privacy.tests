@@ -5,7 +5,8 @@ import server/scenarios { anonymous, move_clock, TestClient, wait }
 import server/two_worlds
 import ./account { joined, signed_in }
 import ./art_room {
-  ArtRoom, book, choice, decline, for_ann_then_bo, march, oclock, open_art_room, saving,
+  ArtRoom, book, choice, decline, for_ann_then_bo, march, oclock, open_art_room, remove_piece,
+  saving,
 }
 import ./handovers
 import ./main { play }
@@ -15,7 +16,7 @@ import ./people { invited }
 import ./photos { photo_of }
 import ./times { CollectionTime, ListedTime }
 import ./wishes { Choice, WishesForm }
-import ./pieces { details_of }
+import ./pieces { details_of, Listing }
 
 with scenarios
 
@@ -23,11 +24,14 @@ with scenarios
 // anyone accepts, or the decline would go through and rightly pass the piece on.
 fn try_hard_calls(outsiders: [TestClient], id: Str) {
   when = CollectionTime { date: march(4), from: oclock(14), until: oclock(16) }
+  listing = Listing { details: details_of("Blue bowl"), photo_id: none }
   for outsider in outsiders {
     change = Edit<WishesForm?>.of(none, for_ann_then_bo())
     _ = outsider.post_call(Server.wishes.save(id, Seen.of(:no_wishes), change))
     _ = outsider.post_call(Server.offers.decline(id, Seen.of(:accepted)))
-    _ = outsider.post_call(Server.wishes.clear(id, Seen.of(:no_wishes)))
+    _ = outsider.post_call(Server.wishes.clear(id, Seen.of(:no_wishes), Seen.of(none)))
+    _ = outsider.post_call(Server.pieces.remove(id, Seen.of(listing)))
+    _ = outsider.post_call(Server.photos.remove(id, Seen.of(none)))
     _ = outsider.post_call(Server.photos.set(id, photo_of("bowl")))
     _ = outsider.post_call(Server.times.add(when.date, when.from, when.until, 1))
     _ = outsider.post_call(Server.times.cancel(Seen.of(ListedTime { id, when, bookings: 0 })))
@@ -36,6 +40,7 @@ fn try_hard_calls(outsiders: [TestClient], id: Str) {
 
 // Takes the bowl through a reminder, a booking and a handover, which is then undone.
 fn go_through_collection(room: ArtRoom, recipient: TestClient) {
+  remove_piece(room.tess, room.add_piece("Mistake"))  // so that two_worlds can make up others
   wait(10s)
   move_clock(25h)
   room.tess.send(Server.notices.remind(room.bowl))

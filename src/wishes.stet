@@ -89,7 +89,8 @@ export mutation save(
   saved_form(db, user, id, now)
 }
 
-// Forgets the recipients, their messages and their answers.
+// Forgets the recipients, their messages and their answers. It takes the wishes that the maker saw,
+// since a new message leaves the standing as it was.
 export mutation clear(
   user: User,
   edit db: State,
@@ -97,12 +98,17 @@ export mutation clear(
   now: Now,
   id: Text,
   seen: Seen<Standing>,
+  seen_wishes: Seen<WishesForm?>,
 ) {
-  claim succeeds == may_change(old db, user, id, seen, now)
+  claim succeeds
+    == (may_change(old db, user, id, seen, now)
+      and seen_wishes.value == saved_form(old db, user, id, now))
   claim if succeeds { db.gifts.row(id) is none }
   claim are_others_unchanged(old db, db, id)
 
-  gift = gift_to_change(db, user, id, seen, now) else return
+  saved = gift_to_change(db, user, id, seen, now)
+  seen_wishes.check_unchanged(saved_form(db, user, id, now))
+  gift = saved else return
   remove_messages(edit db, id, gift.wishes)
   db.gifts.remove(id)
   tell_if_taken_back(db, edit tx, id, gift)

@@ -1,6 +1,6 @@
 import server/scenarios { kill, move_clock, start }
 import ./account { joined, signed_in }
-import ./art_room { choice, for_ann_then_bo, march, open_art_room, saving }
+import ./art_room { choice, clearing, for_ann_then_bo, march, open_art_room, saving }
 import ./main { play }
 import ./people { invited }
 
@@ -22,11 +22,11 @@ test "nobody but the maker can read, change or clear their wishes" {
     room = open_art_room()
     room.wish(room.bowl, for_ann_then_bo())
     change = saving(room.may, room.bowl, WishesForm { ..for_ann_then_bo(), first: choice("Cy") })
-    clearing = Server.wishes.clear(room.bowl, Seen.of(room.standing(room.bowl)))
+    erasure = clearing(room.may, room.bowl)
     for other in [copy room.tess, signed_in("admin"), joined("Ann"), invited("Max", :maker).0] {
       expect other.send(Server.wishes.one(room.bowl)) fails e and e.kind is :not_found
       expect other.send(change) fails e and e.kind is :not_found
-      expect other.send(clearing) fails e and e.kind is :not_found
+      expect other.send(erasure) fails e and e.kind is :not_found
       expect other.send(Server.wishes.mine()).is_empty()
     }
   })
@@ -58,7 +58,7 @@ test "a message is erased when its recipient is dropped, or the wishes are clear
     room.wish(room.bowl, for_ann_then_bo())
     room.wish(room.bowl, WishesForm { first: choice("Cy"), second: none, when: :not_yet })
     expect scenarios.stored_rows("messages").size == 1
-    room.may.send(Server.wishes.clear(room.bowl, Seen.of(:undecided)))
+    room.may.send(clearing(room.may, room.bowl))
     expect scenarios.stored_rows("messages").is_empty() and room.standing(room.bowl) is :no_wishes
   })
 }

@@ -12,6 +12,7 @@ import ./outcome { Outcome }
 pub view WishesEditor(shown: PieceWithWishes) {
   var draft = Draft.of(shown.wishes)
   live decision = calls.deciding_on(shown.piece.standing)
+  live clearing = calls.deciding_on(shown.wishes)
 
   <form
     class="wishes"
@@ -62,7 +63,7 @@ pub view WishesEditor(shown: PieceWithWishes) {
           class="ghost"
           on.click={
             if await confirm_clearing(shown.piece.details.title) {
-              await Server.wishes.clear(shown.piece.id, @decision.seen)
+              await Server.wishes.clear(shown.piece.id, @decision.seen, @clearing.seen)
               form.reset()  // or what was being typed would stay, on the screen and on the device
             }
           }

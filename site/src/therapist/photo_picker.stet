@@ -11,6 +11,7 @@ const longest_side = 1600.0
 
 pub view PhotoPicker(picture: Picture) {
   live id = picture.piece_id
+  live decision = calls.deciding_on(picture.photo_id)
 
   <uploads.DropZone class="stack" on.files={if value.first() is some(file) { send(file, @id) }}>
     <Artwork picture={picture}/>
@@ -24,7 +25,9 @@ pub view PhotoPicker(picture: Picture) {
         if picture.photo_id is none { "Add a photo" } else { "Replace photo" }
       </uploads.FileButton>
       if picture.photo_id is not none {
-        <button class="ghost" on.click={await Server.photos.remove(@id)}>"Remove photo"</button>
+        <button class="ghost" on.click={await Server.photos.remove(@id, @decision.seen)}>
+          "Remove photo"
+        </button>
       }
     </div>
     <uploads.UploadList group={@id}/>

@@ -1,9 +1,10 @@
 // One piece, as a therapist sees it.
+import calls
 import editing { Draft }
 import router
 import widgets/dialog
 import widgets/toasts
-import ../../../src/pieces { ListedPiece }
+import ../../../src/pieces { ListedPiece, Listing }
 import ../layout { BackLink, Shell }
 import ../standing_words { StandingBadge }
 import ./handover { HandOverButton, NoticeLine, UndoButton, what_to_do }
@@ -51,13 +52,15 @@ view StandingCard(piece: ListedPiece) {
 
 view DetailsForm(piece: ListedPiece) {
   var draft = Draft.of(piece.details)
+  live decision =
+    calls.deciding_on(Listing { details: piece.details, photo_id: piece.picture.photo_id })
 
   action remove() {
     skip if running
 
     question = "Remove {piece.details.title} from the list?"
     if await dialog.confirm(question, accept: "Remove it", is_destructive: true) {
-      await Server.pieces.remove(piece.id)
+      await Server.pieces.remove(piece.id, @decision.seen)
       router.replace("/pieces")
     }
   }
