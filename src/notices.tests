@@ -1,7 +1,7 @@
 import test_tabs { css }
 import server/scenarios {
-  becomes_true, Checkpoint, checkpoint, consistently, kill, last_as_reply, move_clock, set_peer,
-  start, wait,
+  becomes_true, Checkpoint, checkpoint, consistently, kill, last_as_reply, listen_at, move_clock,
+  set_peer, start, wait, write_bytes,
 }
 import ./account { joined }
 import ./art_room { book, choice, clearing, decline, for_ann_then_bo, march, open_art_room }
@@ -55,6 +55,37 @@ test "an email that's held up isn't sent if the maker has since put the date off
     expect mail_to("ann", since).is_empty()
     move_clock(24h)
     expect mail_to("ann", since) == [offer]
+  })
+}
+
+// Plays a relay that's slow to say hello, and returns whether it's given a whole email.
+fn gets_through_slow_relay(meanwhile: fn()) -> Bool {
+  wait(5s)
+  meanwhile()
+  var heard = List<u8>()
+  for reply in ["220 hello", "250 hello", "250 sender", "250 recipient", "354 go on"] {
+    heard = write_bytes("relay", "{reply}\r\n", 2s).bytes()
+  }
+
+  heard.ends_with("\r\n.\r\n")
+}
+
+test "an email that a slow relay has yet to take isn't sent if it's no longer true" {
+  meanwhile = each("nothing", "put off", "given to Cy", "cleared")
+  play(() => {
+    room = open_art_room()
+    kill()
+    listen_at("relay", 2525)
+    start(["SMTP=127.0.0.1:2525"])
+    room.wish(room.bowl, for_ann_then_bo())
+    is_sent = gets_through_slow_relay(() => match meanwhile {
+      "put off" => room.wish(room.bowl, for_ann_then_bo(:later(march(9))))
+      "given to Cy" => room.wish(room.bowl, WishesForm { ..for_ann_then_bo(), first: choice("Cy") })
+      "cleared" => room.may.send(clearing(room.may, room.bowl))
+      else => {}
+    })
+
+    expect is_sent == (meanwhile == "nothing")
   })
 }
 
