@@ -75,7 +75,8 @@ fn send_queued() {
 
 fn send(mailer: Mailer, site_url: Href, job: jobs.Job<Notice>) -> Delivery {
   // The relay is handed just what `compose` wrote, for just the person it's about.
-  claim before mail.try_send_smtp(_, _, outgoing) {
+  claim never uses network except [mail.try_send_smtp_if]
+  claim before mail.try_send_smtp_if(_, _, outgoing) {
     last compose(notice: job.value) returned some(written)
       and written == (outgoing.subject, outgoing.text)
       and outgoing.to.size == 1
@@ -95,7 +96,12 @@ fn send(mailer: Mailer, site_url: Href, job: jobs.Job<Notice>) -> Delivery {
     text,
   }
 
-  verdict = mail.try_send_smtp(mailer.relay, "", message)
+  // The maker may change their wishes while the relay is answering. The mail is then dropped, and
+  // the next try starts afresh.
+  verdict = mail.try_send_smtp_if(mailer.relay, "", message, () => {
+    compose(database.state(), job.value, site_url, Clock.now()) == (subject, text)
+  })
+
   if verdict is :give_up(_, _) or (job.is_last_try and verdict is not :done(_)) { return :failed }
   jobs.require_sent(verdict)
   :sent(Clock.now())
