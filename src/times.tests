@@ -1,5 +1,5 @@
 import test_tabs { css }
-import server/scenarios { move_clock }
+import server/scenarios { kill, move_clock, start }
 import ./art_room { march, oclock, open_art_room }
 import ./main { play }
 
@@ -35,6 +35,20 @@ test "a time is listed until it ends, and can't be added after that" {
     move_clock(10m)
     expect room.tess.send(Server.times.schedule()).times.is_empty()
     expect room.add_time(1) fails e and e.message == "That time has passed."
+  })
+}
+
+test "a time zone that has no name is shown by its hours from UTC" {
+  (setting, shown) = each(
+    ("TZ=PST8", "UTC-08:00"),
+    ("TZ=IST-5:30", "UTC+05:30"),
+    ("TZ=NZST-12NZDT,M9.5.0,M4.1.0/3", "UTC+13:00"),
+  )
+
+  play(() => {
+    kill()
+    start([setting])
+    expect open_art_room().tess.send(Server.times.schedule()).zone == shown
   })
 }
 
