@@ -28,7 +28,9 @@ pub fn is_over(when: CollectionTime, zone: ServerZone, now: Moment) -> Bool {
 
 export query schedule(staff: Staff, db: State, now: Now, zone: ServerZone) -> Schedule {
   times = upcoming(db, zone, now).map(((id, when)) => listed(db, staff, id, when))
-  Schedule { times, place: db.place, zone: zone.name() else "UTC" }
+
+  // A zone that's set by a rule, such as TZ=PST8, has no name.
+  Schedule { times, place: db.place, zone: zone.name() else zone.format("UTC%:z", now) }
 }
 
 fn listed(db: State, staff: Staff, id: Str, when: CollectionTime) -> ListedTime {
