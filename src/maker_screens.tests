@@ -125,6 +125,17 @@ test "a half-written message outlasts a reload, and is saved even if the reply i
   })
 }
 
+test "signing out doesn't erase a half-written message unasked" {
+  play(() => {
+    room = open_art_room()
+    tab = room.may.open_tab("/my-pieces/{room.bowl}")
+    tab.type("Your message to them", "Dear Ann, there's something I never told you.")
+    wait(2s)
+    tab.click("Sign out")
+    expect tab.has_text(css("body"), "haven't saved")
+  })
+}
+
 test "a maker is asked before their wishes are cleared" {
   play(() => {
     room = open_art_room()
