@@ -1,7 +1,7 @@
 // What a maker sees and does on the page.
 import test_tabs { BrowserTab, css }
 import server/scenarios { wait }
-import ./account { joined }
+import ./account { joined, sign_in_by_form }
 import ./art_room { choice, decline, for_ann_then_bo, march, open_art_room }
 import ./main { play }
 import ./offers
@@ -133,6 +133,42 @@ test "signing out doesn't erase a half-written message unasked" {
     wait(2s)
     tab.click("Sign out")
     expect tab.has_text(css("body"), "haven't saved")
+  })
+}
+
+test "wherever a message is unsaved, signing out erases it only once the maker agrees" {
+  whence = each("at once", "after a reload", "from another screen", "from another tab")
+  play(() => {
+    room = open_art_room()
+    writing = room.may.open_tab("/my-pieces/{room.bowl}")
+    fill_in(writing, "first-choice", "Ann")
+    if whence != "at once" { wait(2s) }
+    if whence == "after a reload" { writing.reload() }
+    if whence == "from another screen" { writing.click("For you") }
+    tab = if whence == "from another tab" { room.may.open_tab("/for-you") } else { copy writing }
+    tab.click("Sign out")
+    expect tab.has_text(css("body"), "haven't saved")
+    tab.click("Go back")
+    writing.visit("/my-pieces/{room.bowl}")
+    expect writing.value("Your message to them") == "Dear Ann, with love."
+
+    tab.click("Sign out")
+    tab.click("Erase and sign out")
+    sign_in_by_form(tab, "may", "a-password")
+    tab.visit("/my-pieces/{room.bowl}")
+    expect tab.value("Your message to them") == "" and not tab.screen().contains("Dear Ann")
+  })
+}
+
+test "a maker who has saved is signed out with no question" {
+  play(() => {
+    room = open_art_room()
+    tab = room.may.open_tab("/my-pieces/{room.bowl}")
+    fill_in(tab, "first-choice", "Ann")
+    tab.click(css("[value=not_yet]"))
+    tab.click("Save my wishes")
+    tab.click("Sign out")
+    expect tab.is_visible("Sign in")
   })
 }
 
