@@ -30,6 +30,7 @@ The brief leaves these open. Each says what the app does until the owner decides
 - A recipient is known by their email address, in capitals or not. They need no account until something is ready for them.
 - A second choice and the messages are optional. The two choices need different addresses. Each has a message of their own.
 - A maker who changes a saved address is asked to confirm that the message beside it should go to the new one.
+- Wishes that aren't saved yet are kept on the device until the maker signs out, which asks first. They're also erased, with no question, if someone else signs in there, and may be if the session runs out.
 - A maker chooses "not yet", "straight away" or a date. A date begins at midnight in the art room's time zone, and a new one can't be in the past.
 - A recipient isn't told whether they were the first or the second choice, or who else was named.
 - Someone who has declined can still read their message, for as long as the maker names them and rules 1 and 2 let them see the piece. So they lose sight of it while its date is put off, or while they're second to someone who hasn't declined. If Ann and then Bo decline, and the maker puts Cy in Ann's place, Bo can't open it again until Cy declines too.

@@ -52,11 +52,30 @@ pub view Shell(children: view()) in Layout {
         <a href="/account" class="account-link" aria-label="Your account">
           <Avatar name={@me.name}/>
         </a>
-        <button class="ghost" on.click={Server.sign_out("/")}>"Sign out"</button>
+        <SignOutButton/>
       </div>
     </header>
     <main class="flow">children() <drafts.UnsavedDrafts/></main>
   </div>
+}
+
+// Signing out erases the drafts on this device, as app.stet asks, so it checks first.
+view SignOutButton() {
+  action sign_out() {
+    skip if running
+
+    is_sure = drafts.all.is_empty()
+      or await dialog.confirm(
+        "Sign out without saving?",
+        detail: "You've written something for a piece that you haven't saved. Signing out erases it.",
+        accept: "Erase and sign out",
+        decline: "Go back",
+        is_destructive: true,
+      )
+    if is_sure { Server.sign_out("/") }
+  }
+
+  <button class="ghost" on.click={sign_out()}>"Sign out"</button>
 }
 
 pub view Brand() {
