@@ -33,16 +33,31 @@ pub data Listing { details: Details, photo_id: Text? }
 
 pub data Maker { key id: Text, name: Text, email: Text }
 
+// The claims of `standing_of` only help if it's asked about the right piece, at the right time.
+spec fn has_own_standing(db: State, piece: ListedPiece, now: Moment) -> Bool {
+  piece.standing == standing_of(db.gifts.row(piece.id), now)
+}
+
 // The newest come first.
 export query list(staff: Staff, db: State, now: Now, zone: ServerZone) -> List<ListedPiece> {
+  claim if succeeds {
+    every piece in result { has_own_standing(db, piece, now) }
+  }
+
   all_listed(db, staff, zone, now).sorted_by(piece => -piece.number)
 }
 
 export query one(staff: Staff, db: State, now: Now, zone: ServerZone, id: Text) -> ListedPiece {
+  claim if succeeds { result.id == id and has_own_standing(db, result, now) }
+
   listed(db, staff, id, zone, now)
 }
 
 pub fn all_listed(db: State, staff: Staff, zone: ServerZone, now: Moment) -> List<ListedPiece> {
+  claim if succeeds {
+    every piece in result { has_own_standing(db, piece, now) }
+  }
+
   access.all_piece_ids(db, staff).map(id => listed(db, staff, id, zone, now))
 }
 

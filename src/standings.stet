@@ -9,6 +9,7 @@ fn contact_for(recipient: Recipient) -> Contact {
 pub fn standing_of(saved: Gift?, now: Moment) -> Standing {
   // It names the person to whom the piece is offered, and nobody whose turn hasn't come.
   claim result.recipient()?.email == saved?.offered_to(now).map(to => Text(to.address))
+  claim result.recipient()?.name == saved?.offered_to(now).map(to => Text(to.name))
 
   // A therapist is never told to hand over a piece that isn't wanted, or has already gone.
   claim if result is :accepted(contact) {
