@@ -80,6 +80,18 @@ pub fn acceptances_follow_offers(before: State, after: State, tx: Tx) -> Bool {
   })
 }
 
+// `Gift.time_to_tell` makes an email due only while it's unsent, so one that went to someone else,
+// or before the piece was put off, mustn't count.
+pub fn each_offer_is_told_afresh(before: State, after: State, tx: Tx) -> Bool {
+  after.gifts.all_changes(before.gifts, (_, was, is_now) => {
+    gift = is_now else return true
+    if gift.notice is :unsent { return true }
+    previous = was else return false
+    gift.next_in_line()?.address == previous.next_in_line()?.address
+      and (gift.wishes == previous.wishes or gift.offered_to(tx.now) is not none)
+  })
+}
+
 pub fn handovers_are_proper(before: State, after: State, tx: Tx, is_therapist: Bool) -> Bool {
   after.gifts.all_changes(before.gifts, (_, was, is_now) => {
     if was?.acceptance?.handed_over_at == is_now?.acceptance?.handed_over_at { return true }

@@ -173,6 +173,12 @@ pub State is saved_state.Stored {
     )
     proved require kept_promises
 
+    kept_notices = tx.keeps_rule(
+      "a piece that's passed on or put off needs a new email",
+      rules.each_offer_is_told_afresh(before, after, tx),
+    )
+    proved require kept_notices
+
     kept_handovers = tx.keeps_rule(
       "only a therapist hands a piece over, to the person who has accepted it",
       rules.handovers_are_proper(before, after, tx, is_therapist),

@@ -170,6 +170,20 @@ test "an acceptance ends when the maker chooses someone else, or puts the piece 
   expect not may_change("may", accepted, accepted_by("ann", not_yet))
 }
 
+fn emailed(gift: Gift) -> Gift { Gift { ..gift, notice: :sent(Moment.epoch()) } }
+
+test "a piece that's passed on or put off needs a new email" {
+  told = emailed(gift_for("ann", "bo"))
+  (user_id, changed) = each(
+    ("ann", told.declined(address_of("ann"))),
+    ("may", gift_for("cy", "bo")),
+    ("may", gift_for("ann", "bo", :not_yet)),
+  )
+
+  expect may_change(user_id, told, changed) and not may_change(user_id, told, emailed(changed))
+  expect may_change("may", told, emailed(gift_for("ann", "cy")))
+}
+
 test "only a therapist says when and where to collect" {
   user_id = each("tess", "may")
   noon = time.TimeOfDay { hour: 12, minute: 0, second: 0, ms: 0 }
