@@ -8,9 +8,14 @@ The brief leaves these open. Each says what the app does until the owner decides
 3. **What about a recipient with no email address, such as a small child?** Every recipient needs one, as does every maker. Whoever can read that mailbox can read the message, so a maker who gives a parent's address shares it with the parent.
 4. **What if the maker never finishes deciding, or everyone declines?** The piece is kept, and is offered to nobody.
 5. **What if a therapist is named as a recipient?** They still see the piece, since they look after it. They aren't told that it's for them, or shown their message, any sooner than anyone else would be.
+6. **What if a maker puts another person's name beside the same address,** as with two children who share a parent's? It counts as the same recipient, so the message and any answer carry over. If Ann has accepted and the maker types Cy, the therapist is told that Cy has accepted. The alternative is to ask afresh whenever a name changes, even for a spelling.
+7. **Should a therapist be able to change a piece once its maker has wishes for it?** They can change its title and description, and replace or remove its photo, even after it's handed over, and nobody is told. So the wishes could end up on another object. The alternative is to lock those, or to ask the maker.
+8. **How long can a handover be undone?** For ever. The maker can then change their wishes, which takes the message from someone who may have the piece. The alternative is a limit, such as a day.
+9. **What if someone can't sign in?** A therapist can disable a maker or a recipient, and someone whose invitation has expired can't join until they're invited again. A piece is still offered to them and waits, and Today doesn't say why. The alternative is to flag it there.
+10. **What if the art room's time zone is corrected after dates were chosen?** Each keeps its old moment, even if it's saved again, so a move from UTC to Los Angeles opens a piece the afternoon before its date. The alternative is to work the moments out again, which would change wishes without their maker.
 
 ## Rules that always hold
-1. A recipient sees nothing of a piece before its date: no title, photo, message or email, and no sign that it exists.
+1. A recipient sees nothing of a piece before its date: no title, photo, message or email, and no sign that it exists. The one exception is that someone who had accepted a piece is told not to come if it's put off.
 2. The second choice sees a piece only after the first has declined it.
 3. Only a piece's maker can change its recipients, its date or its messages. A therapist or an admin can't, and can't get round that by changing its maker or removing the piece.
 4. A message is shown only to the recipient it was written for, and to the maker who wrote it. It's erased when that recipient is no longer named.
