@@ -1,0 +1,76 @@
+import time
+import tzdata
+import server/scenarios { checkpoint, kill, move_clock, start, TestClient, wait, write_file }
+import ./account { joined }
+import ./art_room { ArtRoom, book, for_ann_then_bo, march, open_art_room }
+import ./main { play }
+import ./notices { mail_to, offer }
+import ./offers
+import ./photos { photo_of }
+import ./pieces
+import ./wishes
+
+with scenarios
+
+fn zone_file(name: Str) -> List<u8> { tzdata.tzif(name) else panic("there's no such zone") }
+
+fn restart_in(zone_name: Str) {
+  kill()
+  write_file("/usr/share/zoneinfo/{zone_name}", zone_file(zone_name))
+  start(["TZ={zone_name}"])
+}
+
+fn move_clock_to(utc: Str) {
+  move_clock((time.parse("2027-{utc}:00Z") else panic("that isn't a time")) - Clock.now())
+}
+
+// On March 1, May sets the bowl for Ann on March 4.
+fn set_for_the_fourth() -> (ArtRoom, TestClient) {
+  (room, ann) = (open_art_room(), joined("Ann"))
+  room.tess.send(Server.photos.set(room.bowl, photo_of("bowl")))
+  room.wish(room.bowl, for_ann_then_bo(:later(march(4))))
+  (room, ann)
+}
+
+// Checks what Ann, Tess and May are each shown.
+fn expect_open(is_open: Bool, room: ArtRoom, ann: TestClient) {
+  expect ann.send(Server.offers.mine()).size == if is_open { 1 } else { 0 }
+  expect ann.get("/photos/{room.bowl}").status() == if is_open { 200 } else { 404 }
+  standing = room.tess.send(Server.pieces.one(room.bowl)).standing
+  expect if is_open { standing.recipient()?.name == "Ann" } else { standing == :waiting(march(4)) }
+  expect room.may.send(Server.wishes.one(room.bowl)).wishes == for_ann_then_bo(:later(march(4)))
+}
+
+test "a date that was chosen in UTC begins at midnight in the corrected zone" {
+  (zone_name, last_minute) =
+    each(("America/Los_Angeles", "03-04T07:59"), ("Asia/Tokyo", "03-03T14:59"))
+  play(() => {
+    ((room, ann), since) = (set_for_the_fourth(), checkpoint())
+    restart_in(zone_name)
+    move_clock_to(last_minute)
+    expect mail_to("ann", since).is_empty()
+    expect_open(false, room, ann)
+
+    move_clock(50s)
+    expect_open(true, room, ann)
+    expect mail_to("ann", since) == [offer]
+  })
+}
+
+test "a piece that opened before the zone was corrected stays open, with its booking" {
+  play(() => {
+    (room, ann) = set_for_the_fourth()
+    move_clock_to("03-04T01:00")
+    wait(10s)
+    book(ann, room.bowl, room.add_time(5))
+    move_clock_to("03-04T02:00")
+    (accepted, since) = (room.tess.send(Server.pieces.one(room.bowl)), checkpoint())
+    restart_in("America/Los_Angeles")
+    for utc in ["03-04T02:01", "03-04T08:00"] {
+      move_clock_to(utc)
+      expect mail_to("ann", since).is_empty()
+      expect_open(true, room, ann)
+      expect room.tess.send(Server.pieces.one(room.bowl)) == accepted
+    }
+  })
+}
