@@ -25,28 +25,48 @@ type Step =
   | hand_over
   | undo
   | next_day
-  | restart
+  | restart(is_in_samoa: Bool)
 
 // Each change of wishes is followed by several other steps, so that a story gets as far as a
 // handover.
 data Chapter { first: Who, second: Who, opens: Opens, then: [Step; 5] }
 
-// `day` and `opens_on` are days of March. `draft` counts the saves, so that no two have the same
-// messages.
+// `day` is the day of March in UTC, and `date` is the one that the maker chose. `draft` counts the
+// saves, so that no two have the same messages.
 data Model {
   day: Int = 1,
+  is_in_samoa: Bool = false,
   named: List<Who> = [],
-  opens_on: Int? = none,
+  date: Int? = none,
+  is_open: Bool = false,
   draft: Int = 0,
   declined: List<Who> = [],
   accepted: Who? = none,
   is_gone: Bool = false,
 }
 
+// Every step comes at about 09:00 UTC, when it's still the day before in Samoa.
+fn Model.today(self) -> Int {
+  if @is_in_samoa { @day - 1 } else { @day }
+}
+
+fn Model.date_for(self, opens: Opens) -> Int? {
+  match opens {
+    :not_yet | :straight_away => none
+    :today => @today()
+    :tomorrow => @today() + 1
+  }
+}
+
+// A piece that has opened stays open, even if a new zone takes the calendar back.
+fn Model.open_if_due(edit self) {
+  if @date is some(date) and date <= @today() { @is_open = true }
+}
+
 // The people who can see the piece: each choice in turn, up to the first who hasn't declined.
 fn Model.reached(self) -> List<Who> {
   var found = List<Who>()
-  if not (@opens_on is some(opens_on) and opens_on <= @day) { return found }
+  if not @is_open { return found }
   for who in @named {
     found.push(who)
     if not @declined.has(who) { break }
@@ -62,16 +82,14 @@ fn Model.apply(edit self, step: Step) -> Bool {
   match step {
     :wish(first, second, opens) if not @is_gone => {
       @named = if first == second { [first] } else { [first, second] }
-      @opens_on = match opens {
-        :not_yet => none
-        :straight_away | :today => @day
-        :tomorrow => @day + 1
-      }
-
+      date = @date_for(opens)
+      if date is none or date != @date { @is_open = opens is :straight_away }
+      @date = date
+      @open_if_due()
       @draft += 1
       if @accepted != @offered_to() { @accepted = none }
     }
-    :clear if not @is_gone => self = Model { day: @day, draft: @draft }
+    :clear if not @is_gone => self = Model { day: @day, is_in_samoa: @is_in_samoa, draft: @draft }
     :accept(who) if @offered_to() == who and not @is_gone => @accepted = who
     :decline(who) if @offered_to() == who and not @is_gone => {
       @declined.push(who)
@@ -80,10 +98,11 @@ fn Model.apply(edit self, step: Step) -> Bool {
     :hand_over if @accepted is not none and not @is_gone => @is_gone = true
     :undo if @is_gone => @is_gone = false
     :next_day => @day += 1
-    :restart => {}
+    :restart(is_in_samoa) => @is_in_samoa = is_in_samoa
     else => return false
   }
 
+  @open_if_due()
   true
 }
 
@@ -97,11 +116,9 @@ fn written_to(who: Who, draft: Int) -> Choice {
 fn send(room: ArtRoom, people: [TestClient], model: Model, step: Step) {
   match step {
     :wish(first, second, opens) => {
-      when: When = match opens {
-        :not_yet => :not_yet
-        :straight_away => :straight_away
-        :today => :later(march(model.day))
-        :tomorrow => :later(march(model.day + 1))
+      when: When = match model.date_for(opens) {
+        some(day) => :later(march(1).plus_days(day - 1) else panic("a story is only days long"))
+        none => if opens is :not_yet { :not_yet } else { :straight_away }
       }
 
       draft = model.draft + 1
@@ -114,9 +131,9 @@ fn send(room: ArtRoom, people: [TestClient], model: Model, step: Step) {
     :hand_over => room.hand_over(room.bowl)
     :undo => room.tess.send(Server.handovers.undo(room.bowl, Seen.of(room.standing(room.bowl))))
     :next_day => move_clock(24h)
-    :restart => {
+    :restart(is_in_samoa) => {
       kill()
-      start([])
+      start([if is_in_samoa { "TZ=SST11" } else { "TZ=UTC" }])
     }
   }
 }

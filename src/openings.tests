@@ -20,9 +20,9 @@ fn restart_in(zone_name: Str) {
   start(["TZ={zone_name}"])
 }
 
-fn move_clock_to(utc: Str) {
-  move_clock((time.parse("2027-{utc}:00Z") else panic("that isn't a time")) - Clock.now())
-}
+fn moment(utc: Str) -> Moment { time.parse("2027-{utc}:00Z") else panic("that isn't a time") }
+
+fn move_clock_to(utc: Str) { move_clock(moment(utc) - Clock.now()) }
 
 // On March 1, May sets the bowl for Ann on March 4.
 fn set_for_the_fourth() -> (ArtRoom, TestClient) {
@@ -72,5 +72,38 @@ test "a piece that opened before the zone was corrected stays open, with its boo
       expect_open(true, room, ann)
       expect room.tess.send(Server.pieces.one(room.bowl)) == accepted
     }
+  })
+}
+
+// Each zone, and when March 4 begins there.
+const midnights: [(Str, Str)] = [
+  ("Pacific/Kiritimati", "03-03T10:00"),
+  ("Asia/Kathmandu", "03-03T18:15"),
+  ("UTC", "03-04T00:00"),
+  ("Pacific/Pago_Pago", "03-04T11:00"),
+]
+
+// With no TZ the server follows the machine's zone, which can change while it's running.
+fn set_machine_zone(zone_name: Str) { write_file("/etc/localtime", zone_file(zone_name)) }
+
+test "however the zone is changed, a date that's still to come begins at midnight in the last one" {
+  (chosen_in, _) = midnights[each(0..midnights.size)]
+  (last, midnight) = midnights[each(0..midnights.size)]
+  is_restarted = each(true, false)
+  play(() => {
+    if is_restarted { restart_in(chosen_in) } else { set_machine_zone(chosen_in) }
+    ((room, ann), since) = (set_for_the_fourth(), checkpoint())
+    for zone_name in ["Europe/London", last] {
+      if is_restarted { restart_in(zone_name) } else { set_machine_zone(zone_name) }
+      wait(1m)
+    }
+
+    move_clock(moment(midnight) - 1m - Clock.now())
+    expect mail_to("ann", since).is_empty()
+    expect_open(false, room, ann)
+
+    move_clock(50s)
+    expect_open(true, room, ann)
+    expect mail_to("ann", since) == [offer]
   })
 }
