@@ -12,7 +12,6 @@ The brief leaves these open. Each says what the app does until the owner decides
 7. **Should a therapist be able to change a piece once its maker has wishes for it?** They can change its title and description, and replace or remove its photo, even after it's handed over, and nobody is told. So the wishes could end up on another object. The alternative is to lock those, or to ask the maker.
 8. **How long can a handover be undone?** For ever. The maker can then change their wishes, which takes the message from someone who may have the piece. The alternative is a limit, such as a day.
 9. **What if someone can't sign in?** A therapist can disable a maker or a recipient, and someone whose invitation has expired can't join until they're invited again. A piece is still offered to them and waits, and Today doesn't say why. The alternative is to flag it there.
-10. **What if the art room's time zone is corrected after dates were chosen?** Each keeps its old moment, even if it's saved again, so a move from UTC to Los Angeles opens a piece the afternoon before its date. The alternative is to work the moments out again, which would change wishes without their maker.
 
 ## Rules that always hold
 1. A recipient sees nothing of a piece before its date: no title, photo, message or email, and no sign that it exists. The one exception is that someone who had accepted a piece is told not to come if it's put off.
@@ -22,6 +21,7 @@ The brief leaves these open. Each says what the app does until the owner decides
 5. Only the person a piece is offered to can accept or decline it, and a decline stands for as long as the maker keeps their wishes.
 6. A piece is handed over only by a therapist, and only to the person who has accepted it. While it's recorded as handed over, its wishes and messages can't change.
 7. The app holds nothing about anyone's health. It has no field for that, and it doesn't record whether a maker is still living.
+8. No piece opens before its date has begun in the time zone that's set at that moment.
 
 | Who | May see | May do |
 |-|-|-|
@@ -37,6 +37,7 @@ The brief leaves these open. Each says what the app does until the owner decides
 - A maker who changes a saved address is asked to confirm that the message beside it should go to the new one.
 - Wishes that aren't saved yet are kept on the device until the maker signs out, which asks first. They're also erased, with no question, if someone else signs in there, and may be if the session runs out.
 - A maker chooses "not yet", "straight away" or a date. A date begins at midnight in the art room's time zone, and a new one can't be in the past.
+- If the zone is corrected, each date stays as its maker chose it, and begins at the new midnight. A piece whose old midnight has passed when the server starts in the new zone stays open, for as long as its maker leaves that date alone. If the zone is the machine's own, and changes with no restart, dates follow it within a minute.
 - A recipient isn't told whether they were the first or the second choice, or who else was named.
 - Someone who has declined can still read their message, for as long as the maker names them and rules 1 and 2 let them see the piece. So they lose sight of it while its date is put off, or while they're second to someone who hasn't declined. If Ann and then Bo decline, and the maker puts Cy in Ann's place, Bo can't open it again until Cy declines too.
 - Someone who has accepted can still decline, until the piece is handed over.

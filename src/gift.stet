@@ -12,7 +12,7 @@ pub fn address_of(email: Str) -> Address { Address(email.lower_ascii()) }
 
 pub data Recipient { name: UserName, address: Address }
 
-// `starts` is the moment at which `date` begins in the art room.
+// `starts` is the moment at which `date` begins in the art room. Until then it follows the zone.
 pub data Opening { date: time.Date, starts: Moment }
 
 pub fn Opening.new(date: time.Date, art_room: Zone) -> Opening {
@@ -161,6 +161,28 @@ pub fn Gift.with_wishes(self, wishes: Wishes, now: Moment) -> Gift {
   changed = Gift { wishes, declined_by: @declined_by }
   is_same_offer = changed.offered_to(now) is some(to) and to.address == @next_in_line()?.address
   if is_same_offer { Gift { ..self, wishes } } else { changed }
+}
+
+// The gift once the art room's time zone is `art_room`.
+pub fn Gift.in_zone(self, art_room: Zone, now: Moment) -> Gift {
+  claim follows_zone(self, result, art_room, now)
+
+  :later(opening) = @wishes.timing else return self
+  if opening.starts <= now { return self }
+  Gift { ..self, wishes: Wishes { ..@wishes, timing: :later(Opening(opening.date, art_room)) } }
+}
+
+// A date that's still to come begins at midnight in that zone. Nothing else changes, so a piece
+// that has opened stays open.
+spec fn follows_zone(before: Gift, after: Gift, art_room: Zone, now: Moment) -> Bool {
+  if before.wishes.timing is :later(chosen) and not is_due(before.wishes.timing, now) {
+    after.wishes.timing is :later(moved)
+      and moved.date == chosen.date
+      and begins_on_its_date(moved, art_room)
+      and after == Gift { ..before, wishes: Wishes { ..before.wishes, timing: :later(moved) } }
+  } else {
+    after == before
+  }
 }
 
 // The gift after the person whose turn it is has declined it.

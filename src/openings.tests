@@ -1,6 +1,9 @@
+import test_tabs { css }
 import time
 import tzdata
-import server/scenarios { checkpoint, kill, move_clock, start, TestClient, wait, write_file }
+import server/scenarios {
+  checkpoint, kill, move_clock, start, set_disk_fault, TestClient, wait, write_file,
+}
 import ./account { joined }
 import ./art_room { ArtRoom, book, for_ann_then_bo, march, open_art_room }
 import ./main { play }
@@ -15,7 +18,6 @@ with scenarios
 fn zone_file(name: Str) -> List<u8> { tzdata.tzif(name) else panic("there's no such zone") }
 
 fn restart_in(zone_name: Str) {
-  kill()
   write_file("/usr/share/zoneinfo/{zone_name}", zone_file(zone_name))
   start(["TZ={zone_name}"])
 }
@@ -72,6 +74,61 @@ test "a piece that opened before the zone was corrected stays open, with its boo
       expect_open(true, room, ann)
       expect room.tess.send(Server.pieces.one(room.bowl)) == accepted
     }
+  })
+}
+
+test "until midnight in the new zone, a maker can edit a piece that stayed open" with test_tabs {
+  play(() => {
+    (room, ann) = set_for_the_fourth()
+    move_clock_to("03-04T02:00")
+    restart_in("America/Los_Angeles")
+    tab = room.may.open_tab("/my-pieces/{room.bowl}")
+    expect tab.has_text(css(".outcome"), "From now, it's offered to Ann")
+
+    ann.send(Server.offers.accept(room.bowl))
+    tab.reload()
+    tab.type(css(".first-choice textarea"), "Happy birthday.")
+    expect tab.value("The date") == "2027-03-04"
+    expect tab.texts(css(".outcome p")) == ["Ann has accepted it, and it stays theirs."]
+    tab.click("Save my wishes")
+    opened = ann.send(Server.offers.one(room.bowl))
+    expect (opened.message, opened.offer.answer) == ("Happy birthday.", :accepted)
+  })
+}
+
+test "what a restart opens goes by the time at which the server starts" {
+  (zone_name, started, is_open) = each(
+    ("America/Los_Angeles", "03-03T23:59", false),
+    ("America/Los_Angeles", "03-04T00:00", true),
+    ("Asia/Tokyo", "03-03T15:00", true),
+  )
+
+  play(() => {
+    ((room, ann), since) = (set_for_the_fourth(), checkpoint())
+    kill()
+    move_clock_to(started)
+    restart_in(zone_name)
+    wait(2m)
+    expect_open(is_open, room, ann)
+    expect mail_to("ann", since).size == if is_open { 1 } else { 0 }
+  })
+}
+
+test "the dates are moved even if the server crashes or its disk fails as it starts" {
+  play(() => {
+    (room, ann) = set_for_the_fourth()
+    simulate(() => restart_in("America/Los_Angeles"))
+    move_clock_to("03-04T07:59")
+    expect_open(false, room, ann)
+  })
+}
+
+test "a server whose zone is unchanged still starts on a full disk" {
+  play(() => {
+    (room, ann) = set_for_the_fourth()
+    set_disk_fault(:full, optional: true)
+    restart_in("UTC")
+    expect_open(false, room, ann)
   })
 }
 

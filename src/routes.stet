@@ -7,6 +7,7 @@ import ./account_mail
 import ./handovers
 import ./notices
 import ./offers
+import ./openings
 import ./people
 import ./photos
 import ./pieces
@@ -42,6 +43,7 @@ pub fn add(edit router: backend.Router) {
   backend.add_sign_out(edit router, database)
   router.background(() => account_mail.send_codes(database))
   router.background(() => account_mail.send_links(database))
+  router.background(() => openings.keep_following_zone())
   notices.add_jobs(edit router)
 }
 

@@ -13,6 +13,17 @@ fn is_by_recipient(before: State, tx: Tx, gift: Gift?) -> Bool {
     and gift?.offered_to(tx.now)?.address == person.address
 }
 
+// Whether the wishes are still as their maker left them. The server itself may move the moment at
+// which a date begins, to follow the time zone, but only until that moment has come.
+fn are_wishes_kept(was: Gift?, is_now: Gift?, tx: Tx) -> Bool {
+  if was?.wishes == is_now?.wishes { return true }
+  (some(previous), some(wishes)) = (was?.wishes, is_now?.wishes) else return false
+  (:later(from), :later(to)) = (previous.timing, wishes.timing) else return false
+  tx.user_id == ""
+    and tx.now < from.starts
+    and (wishes.first, wishes.second, to.date) == (previous.first, previous.second, from.date)
+}
+
 pub fn addresses_are_own(before: State, after: State, tx: Tx) -> Bool {
   after.people.all_changes(before.people, (id, was, is_now) => {
     person = is_now else return true
@@ -35,7 +46,7 @@ pub fn pieces_with_wishes_stay(before: State, after: State) -> Bool {
 
 pub fn only_maker_changes_wishes(before: State, after: State, tx: Tx) -> Bool {
   after.gifts.all_changes(before.gifts, (id, was, is_now) => {
-    was?.wishes == is_now?.wishes or is_by_maker(before, tx, id)
+    are_wishes_kept(was, is_now, tx) or is_by_maker(before, tx, id)
   })
 }
 
@@ -76,7 +87,7 @@ pub fn acceptances_follow_offers(before: State, after: State, tx: Tx) -> Bool {
     given = was?.acceptance else return true
     is_kept = is_now?.acceptance?.by == given.by
     if is_now?.offered_to(tx.now)?.address == given.by { return is_kept }
-    not is_kept or was?.wishes == is_now?.wishes
+    not is_kept or are_wishes_kept(was, is_now, tx)
   })
 }
 
@@ -88,7 +99,7 @@ pub fn each_offer_is_told_afresh(before: State, after: State, tx: Tx) -> Bool {
     if gift.notice is :unsent { return true }
     previous = was else return false
     gift.next_in_line()?.address == previous.next_in_line()?.address
-      and (gift.wishes == previous.wishes or gift.offered_to(tx.now) is not none)
+      and (are_wishes_kept(was, is_now, tx) or gift.offered_to(tx.now) is not none)
   })
 }
 
@@ -102,9 +113,9 @@ pub fn handovers_are_proper(before: State, after: State, tx: Tx, is_therapist: B
   })
 }
 
-pub fn handed_over_is_final(before: State, after: State) -> Bool {
+pub fn handed_over_is_final(before: State, after: State, tx: Tx) -> Bool {
   wishes_stay = after.gifts.all_changes(before.gifts, (_, was, is_now) => {
-    was?.is_handed_over() != true or was?.wishes == is_now?.wishes
+    was?.is_handed_over() != true or are_wishes_kept(was, is_now, tx)
   })
 
   wishes_stay and after.messages.all_changes(before.messages, (key, _, _) => {

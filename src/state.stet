@@ -187,7 +187,7 @@ pub State is saved_state.Stored {
 
     kept_final = tx.keeps_rule(
       "wishes and messages are final once a piece is handed over",
-      rules.handed_over_is_final(before, after),
+      rules.handed_over_is_final(before, after, tx),
     )
     proved require kept_final
   }

@@ -1,7 +1,7 @@
 // These tests break each of State's rules and invariants on purpose. The mutations never do, so
 // nothing else would notice if one were weakened or removed.
 import ./account { person }
-import ./gift { Acceptance, address_of, Collection, Recipient, Timing, Wishes }
+import ./gift { Acceptance, address_of, Collection, Opening, Recipient, Timing, Wishes }
 
 fn bowl_by(maker_id: Str) -> Piece {
   details = Details { title: "Bowl", medium: :pottery, description: "", shelf: "" }
@@ -102,6 +102,28 @@ test "only its maker changes a piece's recipients, date or messages" {
   expect is_allowed_from(written, user_id, db => write_to(edit db, "ann", "Changed")) == is_maker
   expect is_allowed_from(written, user_id, db => write_to(edit db, "bo", "New")) == is_maker
   expect is_allowed_from(written, user_id, db => erase(edit db, "ann")) == is_maker
+}
+
+fn kept_until(day: Int, starts: Duration) -> Timing {
+  :later(Opening { date: time.Date { year: 1970, month: 1, day }, starts: Moment.epoch() + starts })
+}
+
+test "the server may move the moment of a date that's still to come, and nothing else" {
+  (waiting, moved) = (kept_until(2, 24h), kept_until(2, 32h))
+  user_id = each("", "tess", "ann")
+  expect may_change(user_id, gift_for("ann", "bo", waiting), gift_for("ann", "bo", moved))
+    == (user_id == "")
+
+  other = each(
+    gift_for("cy", "bo", moved),
+    gift_for("ann", "cy", moved),
+    gift_for("ann", "bo", kept_until(3, 48h)),
+    gift_for("ann", "bo", :straight_away),
+  )
+
+  expect not may_change("", gift_for("ann", "bo", waiting), other)
+  (opened, shut_again) = (kept_until(1, 0h), kept_until(1, 8h))
+  expect not may_change("", gift_for("ann", "bo", opened), gift_for("ann", "bo", shut_again))
 }
 
 test "a message belongs to the person it's saved under, whom the maker has named" {

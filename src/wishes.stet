@@ -21,12 +21,14 @@ pub data WishesForm { first: Choice, second: Choice?, when: When }
 
 pub data OwnPiece { key id: Text, details: Details, picture: Picture, standing: Standing }
 
-// `declined_by` has email addresses.
+// `declined_by` has email addresses. A piece can be open a little before its date, if it opened
+// before the time zone was corrected.
 pub data PieceWithWishes {
   piece: OwnPiece,
   wishes: WishesForm?,
   declined_by: List<Text>,
   today: time.Date,
+  is_open: Bool,
 }
 
 // The newest come first.
@@ -43,6 +45,7 @@ export query one(user: User, db: State, now: Now, zone: ServerZone, id: Text) ->
     wishes: saved_form(db, user, id, now),
     declined_by: saved.map(gift => gift.declined_by.map(address => Text(address))) else [],
     today: zone.to_local(now).date,
+    is_open: saved?.wishes.timing.has_come(now) == true,
   }
 }
 
@@ -187,7 +190,7 @@ spec fn are_choices_saved(db: State, id: Str, form: WishesForm) -> Bool {
   }
 }
 
-// A date that the maker leaves alone keeps its moment, even if the server's zone has changed.
+// A date that the maker leaves alone keeps its moment, so a piece that has opened stays open.
 spec fn is_timing_for(when: When, timing: Timing, previous: Timing?, zone: ServerZone) -> Bool {
   match (when, timing) {
     (:not_yet, :not_yet) | (:straight_away, :straight_away) => true

@@ -1,0 +1,36 @@
+// Keeps each date that's still to come beginning at midnight in the art room's time zone, as that's
+// set now.
+import tasks
+import zone { Zone }
+import server/backend
+import server/rules { no_caller }
+import ./state { database, State }
+
+// main calls this before anything is served or emailed, since a piece that has opened stays open.
+pub fn follow_zone() {
+  (art_room, now) = (backend.server_zone(), Clock.now())
+
+  // With nothing to move there's no write, so that the server still starts on a full disk.
+  if database.state().gifts.all().values().all(gift => gift.in_zone(art_room, now) == gift) {
+    return
+  }
+
+  database.change(no_caller(), (db, tx) => move_openings(edit db, art_room, tx.now))
+}
+
+// If TZ isn't set, the machine's zone can be changed with no restart.
+pub fn keep_following_zone() {
+  while tasks.sleep(1m) is :woke { follow_zone() }
+}
+
+fn move_openings(edit db: State, art_room: Zone, now: Moment) {
+  claim every id: Text {
+    db.gifts.row(id) == (old db).gifts.row(id)?.in_zone(art_room, now)
+  }
+
+  for id in db.gifts.all().keys() {
+    gift = db.gifts.get(id) else panic("it was just listed")
+    moved = gift.in_zone(art_room, now)
+    if moved != gift { db.gifts.put(id, moved) }
+  }
+}
