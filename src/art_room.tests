@@ -10,7 +10,7 @@ import ./people { invited }
 import ./pieces { details_of, Listing }
 import ./times
 import ./visits { Plan }
-import ./wishes { Choice, When, WishesForm }
+import ./wishes { Choice, Identities, When, WishesForm }
 
 pub data ArtRoom { tess: TestClient, may: TestClient, may_id: Text, bowl: Text }
 
@@ -29,12 +29,13 @@ pub fn ArtRoom.standing(self, id: Str) -> Standing {
   @may.send(Server.wishes.one(id)).piece.standing
 }
 
-pub fn ArtRoom.wish(self, id: Str, wishes: WishesForm) { _ = @may.send(saving(@may, id, wishes)) }
+pub fn ArtRoom.wish(self, id: Str, wishes: WishesForm, identities: Identities = Identities {}) { _ = @may.send(saving(@may, id, wishes, identities)) }
 
 // The call that the maker's page would make, if it were up to date.
-pub fn saving(maker: TestClient, id: Str, wishes: WishesForm) -> ExportCall<WishesForm?> {
+pub fn saving(maker: TestClient, id: Str, wishes: WishesForm, identities: Identities = Identities {}) -> ExportCall<WishesForm?> {
   shown = maker.send(Server.wishes.one(id))
-  Server.wishes.save(id, Seen.of(shown.piece.standing), Edit.of(shown.wishes, some(copy wishes)))
+  change = Edit.of(shown.wishes, some(copy wishes))
+  Server.wishes.save(id, Seen.of(shown.piece.standing), identities, change)
 }
 
 pub fn clearing(maker: TestClient, id: Str) -> ExportCall<()> {

@@ -10,15 +10,21 @@ import ./notices { mail_to, offer, taken_back }
 import ./offers { Answer }
 import ./photos { photo_of }
 import ./pieces
-import ./wishes { Choice, When, WishesForm }
+import ./wishes { Choice, Identities, Identity, When, WishesForm }
 
 // With only three people, a story often names someone again.
 type Who = ann | bo | cy
 type Opens = not_yet | straight_away | today | tomorrow
 
-// If `second` is `first`, there's no second choice.
+// How a name is changed, and what the maker says of it. Only its capitals and spaces change in the
+// first, so calling that someone else should make no difference.
+type Naming = retyped | same_person | someone_else | unexplained
+
+// If `second` is `first`, there's no second choice. `rename` saves the same wishes with one name
+// changed, and perhaps with the choices swapped.
 type Step =
   | wish(first: Who, second: Who, opens: Opens)
+  | rename(who: Who, naming: Naming, is_swapped: Bool)
   | clear
   | accept(Who)
   | decline(Who)
@@ -36,6 +42,7 @@ data Chapter { first: Who, second: Who, opens: Opens, then: [Step; 5] }
 data Model {
   day: Int = 1,
   is_in_samoa: Bool = false,
+  names: List<Text> = ["ann", "bo", "cy"],
   named: List<Who> = [],
   date: Int? = none,
   is_open: Bool = false,
@@ -77,19 +84,47 @@ fn Model.reached(self) -> List<Who> {
 
 fn Model.offered_to(self) -> Who? { @reached().first_where(who => not @declined.has(who)) }
 
+// Whether the step puts someone else at this address.
+fn Model.replaces(self, step: Step, who: Who) -> Bool {
+  step is :rename(renamed, :someone_else, _) and renamed == who and @named.has(who) and not @is_gone
+}
+
+// The wishes as the maker would type them after a step.
+fn Model.retype(edit self, step: Step) {
+  @draft += 1
+  if step is :wish(first, second, opens) {
+    @named = if first == second { [first] } else { [first, second] }
+    date = @date_for(opens)
+    if date is none or date != @date { @is_open = opens is :straight_away }
+    @date = date
+    @open_if_due()
+  }
+
+  if step is :rename(who, naming, is_swapped) {
+    in_capitals = " {@names[Int(who)].trim().upper_ascii()} "
+    @names[Int(who)] = if naming is :retyped { in_capitals } else { "{who.name} {@draft}" }
+    if is_swapped { @named.reverse() }
+  }
+}
+
 // Returns false if the step should be refused.
 fn Model.apply(edit self, step: Step) -> Bool {
   match step {
-    :wish(first, second, opens) if not @is_gone => {
-      @named = if first == second { [first] } else { [first, second] }
-      date = @date_for(opens)
-      if date is none or date != @date { @is_open = opens is :straight_away }
-      @date = date
-      @open_if_due()
-      @draft += 1
+    :rename(_, _, _) if @named.is_empty() => {}
+    :rename(who, :unexplained, _) if @named.has(who) => return false
+    :wish(_, _, _) | :rename(_, _, _) if not @is_gone => {
+      for who in Who.all {
+        if not @replaces(step, who) { continue }
+        @declined.retain(other => other != who)
+        if @accepted == who { @accepted = none }
+      }
+
+      @retype(step)
       if @accepted != @offered_to() { @accepted = none }
     }
-    :clear if not @is_gone => self = Model { day: @day, is_in_samoa: @is_in_samoa, draft: @draft }
+    :clear if not @is_gone => {
+      self = Model { day: @day, is_in_samoa: @is_in_samoa, names: @names, draft: @draft }
+    }
     :accept(who) if @offered_to() == who and not @is_gone => @accepted = who
     :decline(who) if @offered_to() == who and not @is_gone => {
       @declined.push(who)
@@ -108,22 +143,34 @@ fn Model.apply(edit self, step: Step) -> Bool {
 
 fn words(who: Who, draft: Int) -> Text { "Draft {draft} to {who.name}" }
 
-fn written_to(who: Who, draft: Int) -> Choice {
-  Choice { ..choice(who.name), message: words(who, draft) }
+fn Model.form(self) -> WishesForm {
+  choices = @named.map(who => {
+    Choice { ..choice(who.name), name: @names[Int(who)], message: words(who, @draft) }
+  })
+
+  when: When = match @date {
+    some(day) => :later(march(1).plus_days(day - 1) else panic("a story is only days long"))
+    none => if @is_open { :straight_away } else { :not_yet }
+  }
+
+  WishesForm { first: choices[0], second: choices.get(1), when }
+}
+
+fn identity_for(who: Who?, step: Step) -> Identity? {
+  :rename(renamed, naming, _) = step else return none
+  if who != renamed or naming is :unexplained { return none }
+  if naming is :same_person { :same_person } else { :someone_else }
 }
 
 // `model` is as it was before the step.
 fn send(room: ArtRoom, people: [TestClient], model: Model, step: Step) {
   match step {
-    :wish(first, second, opens) => {
-      when: When = match model.date_for(opens) {
-        some(day) => :later(march(1).plus_days(day - 1) else panic("a story is only days long"))
-        none => if opens is :not_yet { :not_yet } else { :straight_away }
-      }
-
-      draft = model.draft + 1
-      fallback = if second == first { none } else { some(written_to(second, draft)) }
-      room.wish(room.bowl, WishesForm { first: written_to(first, draft), second: fallback, when })
+    :rename(_, _, _) if model.named.is_empty() => {}
+    :wish(_, _, _) | :rename(_, _, _) => {
+      var typed = copy model
+      typed.retype(step)
+      (first, second) = (identity_for(typed.named[0], step), identity_for(typed.named.get(1), step))
+      room.wish(room.bowl, typed.form(), Identities { first, second })
     }
     :clear => room.may.send(clearing(room.may, room.bowl))
     :accept(who) => people[Int(who)].send(Server.offers.accept(room.bowl))
@@ -159,16 +206,19 @@ fn check_recipient(client: TestClient, id: Str, who: Who, model: Model) {
 
 fn check_therapist(room: ArtRoom, model: Model) {
   standing = room.tess.send(Server.pieces.one(room.bowl)).standing
-  expect standing.recipient()?.name == model.offered_to().map(who => Text(who.name))
+  expect standing.recipient()?.name == model.offered_to().map(who => model.names[Int(who)])
   expect (standing is :accepted(_)) == (model.accepted is not none and not model.is_gone)
   expect (standing is :handed_over(_, _)) == model.is_gone
 }
 
-// The subjects of the emails that a step should send to someone.
-fn emails_for(who: Who, before: Model, after: Model) -> List<Text> {
-  if before.offered_to() != who and after.offered_to() == who { return [offer] }
+// The subjects of the emails that a step should send to an address, sorted.
+fn emails_for(who: Who, step: Step, before: Model, after: Model) -> List<Text> {
+  var subjects = List<Text>()
   has_lost_it = before.accepted == who and after.accepted != who and not after.declined.has(who)
-  if has_lost_it { [taken_back] } else { [] }
+  if has_lost_it { subjects.push(taken_back) }
+  is_new = before.offered_to() != who or before.replaces(step, who)
+  if is_new and after.offered_to() == who { subjects.push(offer) }
+  subjects
 }
 
 fn play_story(steps: [Step]) {
@@ -185,7 +235,7 @@ fn play_story(steps: [Step]) {
       }
 
       for who in Who.all {
-        expect mail_to(who.name, since) == emails_for(who, before, model)
+        expect mail_to(who.name, since).sorted() == emails_for(who, step, before, model)
         check_recipient(people[Int(who)], room.bowl, who, model)
       }
 
@@ -204,4 +254,21 @@ test "the server agrees with a plain model of the brief" (story: [Chapter; 4]) w
   }
 
   play_story(steps)
+}
+
+// A drawn story seldom renames someone just after they've answered.
+test "the server agrees with the model about any new name, after any answers" with scenarios {
+  set_time_limit(5m)
+  answers: List<Step> = each(
+    [],
+    [:accept(:ann)],
+    [:decline(:ann)],
+    [:decline(:ann), :accept(:bo)],
+    [:decline(:ann), :decline(:bo)],
+  )
+
+  renaming: Step = :rename(each(:ann, :bo), Naming.all[each(0..Naming.all.size)], each(false, true))
+  play_story(
+    [:wish(:ann, :bo, :straight_away)] + answers + [renaming, :decline(:ann), :accept(:bo)]
+  )
 }

@@ -15,7 +15,7 @@ import ./offers
 import ./people { invited }
 import ./photos { photo_of }
 import ./times { CollectionTime, ListedTime }
-import ./wishes { Choice, WishesForm }
+import ./wishes { Choice, Identities, WishesForm }
 import ./pieces { details_of, Listing }
 
 with scenarios
@@ -27,7 +27,7 @@ fn try_hard_calls(outsiders: [TestClient], id: Str) {
   listing = Listing { details: details_of("Blue bowl"), photo_id: none }
   for outsider in outsiders {
     change = Edit<WishesForm?>.of(none, for_ann_then_bo())
-    _ = outsider.post_call(Server.wishes.save(id, Seen.of(:no_wishes), change))
+    _ = outsider.post_call(Server.wishes.save(id, Seen.of(:no_wishes), Identities {}, change))
     _ = outsider.post_call(Server.offers.decline(id, Seen.of(:accepted)))
     _ = outsider.post_call(Server.wishes.clear(id, Seen.of(:no_wishes), Seen.of(none)))
     _ = outsider.post_call(Server.pieces.remove(id, Seen.of(listing)))

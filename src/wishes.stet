@@ -2,6 +2,7 @@
 import calls { Edit, Seen }
 import email { Email }
 import time
+import unicode
 import server/backend { Now, ServerZone, Tx, User }
 import server/private_rows { Private }
 import ../share/picture { Picture }
@@ -18,6 +19,11 @@ pub type UserName = state.UserName
 pub data Choice { name: UserName, email: Email, message: Message }
 pub type When = not_yet | straight_away | later(date: time.Date)
 pub data WishesForm { first: Choice, second: Choice?, when: When }
+
+// What the maker says of a new name beside an address that their saved wishes have. It counts only
+// for a choice that has one.
+pub type Identity = same_person | someone_else
+pub data Identities { first: Identity? = none, second: Identity? = none }
 
 pub data OwnPiece { key id: Text, details: Details, picture: Picture, standing: Standing }
 
@@ -59,6 +65,7 @@ export mutation save(
   zone: ServerZone,
   id: Text,
   seen: Seen<Standing>,
+  identities: Identities,
   change: Edit<WishesForm?>,
 ) -> WishesForm? {
   // The rules would all hold if every save were refused.
@@ -66,7 +73,8 @@ export mutation save(
     == (may_change(old db, user, id, seen, now)
       and change.over(saved_form(old db, user, id, now)) returns typed
       and typed is some(form)
-      and is_sensible(form, (old db).gifts.row(id)?.wishes.timing, zone.to_local(now).date))
+      and is_sensible(form, (old db).gifts.row(id)?.wishes.timing, zone.to_local(now).date)
+      and are_new_names_explained((old db).gifts.row(id), form, identities))
 
   // What was typed is saved, with each message under the person it was written to, and the piece
   // set to open when the chosen date begins.
@@ -75,6 +83,16 @@ export mutation save(
       and are_choices_saved(db, id, form)
       and db.gifts.row(id) is some(gift)
       and is_timing_for(form.when, gift.wishes.timing, (old db).gifts.row(id)?.wishes.timing, zone)
+  }
+
+  // An answer counts only for the person who gave it, however their name is spelled.
+  claim if succeeds and (old db).gifts.row(id) is some(before) {
+    change.over(saved_form(old db, user, id, now)) is some(form)
+      and db.gifts.row(id) is some(after)
+      and has_own_answer(before, after, form.first, identities.first, now)
+      and if form.second is some(second) {
+        has_own_answer(before, after, second, identities.second, now)
+      }
   }
 
   claim are_others_unchanged(old db, db, id)
@@ -180,6 +198,38 @@ spec fn is_sensible(form: WishesForm, previous: Timing?, today: time.Date) -> Bo
 
 spec fn address_text(choice: Choice) -> Str {
   "{choice.email.local_part}@{choice.email.domain}".lower_ascii()
+}
+
+// Either of the saved choices has this address, under a name that differs by more than its capitals
+// and the spaces at its ends.
+spec fn has_new_name(saved: Gift?, choice: Choice) -> Bool {
+  any was in [saved?.wishes.first, saved?.wishes.second] {
+    was is some(recipient)
+      and Text(recipient.address) == address_text(choice)
+      and unicode.name_key(recipient.name) != unicode.name_key(choice.name)
+  }
+}
+
+spec fn are_new_names_explained(saved: Gift?, form: WishesForm, identities: Identities) -> Bool {
+  not (has_new_name(saved, form.first) and identities.first is none)
+    and not (form.second is some(second) and has_new_name(saved, second) and identities.second is none)
+}
+
+// Someone else starts with no answer and no email. Anyone else keeps their decline, and also their
+// acceptance, booking and email if the piece is still theirs to answer.
+spec fn has_own_answer(before: Gift, after: Gift, choice: Choice, identity: Identity?, now: Moment) -> Bool {
+  address = Address(Text(address_text(choice)))
+  is_their_turn = after.offered_to(now)?.address == address
+  if has_new_name(before, choice) and identity == :someone_else {
+    not after.declined_by.has(address)
+      and after.acceptance?.by != address
+      and if is_their_turn { after.notice is :unsent }
+  } else {
+    after.declined_by.has(address) == before.declined_by.has(address)
+      and if is_their_turn and before.offered_to(now)?.address == address {
+        after.acceptance == before.acceptance and after.notice == before.notice
+      }
+  }
 }
 
 spec fn are_choices_saved(db: State, id: Str, form: WishesForm) -> Bool {

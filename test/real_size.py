@@ -69,7 +69,7 @@ def give(admin, maker, maker_id, message):
     first = {"name": "Ann", "email": "ann@example.com", "message": message}
     second = {"name": "Bo", "email": "bo@example.com", "message": message}
     wishes = {"first": first, "second": second, "when": "straight_away"}
-    maker.call("wishes/save", id=piece_id, seen="no_wishes", change={"now": wishes})
+    maker.call("wishes/save", id=piece_id, seen="no_wishes", identities={}, change={"now": wishes})
     return piece_id
 
 
@@ -87,7 +87,8 @@ def check():
     # An edit sends both messages as they were, as well as both as they are.
     shown = may.call("wishes/one", id=piece_id)
     change = {"was": shown["wishes"], "now": shown["wishes"]}
-    may.call("wishes/save", id=piece_id, seen=shown["piece"]["standing"], change=change)
+    seen = shown["piece"]["standing"]
+    may.call("wishes/save", id=piece_id, seen=seen, identities={}, change=change)
 
     for _ in range(PIECES - 1):
         give(admin, may, may_id, "With love.")

@@ -5,7 +5,7 @@ import editing { Draft }
 import email { Email }
 import widgets/dialog
 import widgets/toasts
-import ../../../src/wishes { Choice, Message, PieceWithWishes, UserName, When }
+import ../../../src/wishes { Choice, Identities, Message, PieceWithWishes, UserName, When }
 import ../layout { Field }
 import ./outcome { Outcome }
 
@@ -19,7 +19,7 @@ pub view WishesEditor(shown: PieceWithWishes) {
     edits={edit @draft}
     key={shown.piece.id}
     on.submit={
-      await Server.wishes.save(shown.piece.id, @decision.seen, form)
+      await Server.wishes.save(shown.piece.id, @decision.seen, Identities {}, form)
       toasts.show("Your wishes are saved.", kind: :success)
     }
   >
