@@ -8,7 +8,6 @@ The brief leaves these open. Each says what the app does until the owner decides
 3. **What about a recipient with no email address, such as a small child?** Every recipient needs one, as does every maker. Whoever can read that mailbox can read the message, so a maker who gives a parent's address shares it with the parent.
 4. **What if the maker never finishes deciding, or everyone declines?** The piece is kept, and is offered to nobody.
 5. **What if a therapist is named as a recipient?** They still see the piece, since they look after it. They aren't told that it's for them, or shown their message, any sooner than anyone else would be.
-6. **What if a maker puts another person's name beside the same address,** as with two children who share a parent's? It counts as the same recipient, so the message and any answer carry over. If Ann has accepted and the maker types Cy, the therapist is told that Cy has accepted. The alternative is to ask afresh whenever a name changes, even for a spelling.
 7. **Should a therapist be able to change a piece once its maker has wishes for it?** They can change its title and description, and replace or remove its photo, even after it's handed over, and nobody is told. So the wishes could end up on another object. The alternative is to lock those, or to ask the maker.
 8. **How long can a handover be undone?** For ever. The maker can then change their wishes, which takes the message from someone who may have the piece. The alternative is a limit, such as a day.
 9. **What if someone can't sign in?** A therapist can disable a maker or a recipient, and someone whose invitation has expired can't join until they're invited again. A piece is still offered to them and waits, and Today doesn't say why. The alternative is to flag it there.
@@ -18,7 +17,7 @@ The brief leaves these open. Each says what the app does until the owner decides
 2. The second choice sees a piece only after the first has declined it.
 3. Only a piece's maker can change its recipients, its date or its messages. A therapist or an admin can't, and can't get round that by changing its maker or removing the piece.
 4. A message is shown only to the recipient it was written for, and to the maker who wrote it. It's erased when that recipient is no longer named.
-5. Only the person a piece is offered to can accept or decline it, and a decline stands for as long as the maker keeps their wishes.
+5. Only the person a piece is offered to can accept or decline it, and an answer counts only for the person who gave it. A decline stands until the maker clears their wishes, or puts someone else at that address.
 6. A piece is handed over only by a therapist, and only to the person who has accepted it. While it's recorded as handed over, its wishes and messages can't change.
 7. The app holds nothing about anyone's health. It has no field for that, and it doesn't record whether a maker is still living.
 8. No piece opens before its date has begun in the time zone that's set at that moment.
@@ -32,7 +31,11 @@ The brief leaves these open. Each says what the app does until the owner decides
 | An admin | What a therapist sees | What a therapist does, and appoint therapists and admins |
 
 ## Other rules
-- A recipient is known by their email address, in capitals or not. They need no account until something is ready for them.
+- A maker who changes the name beside an address that the saved wishes have, in either choice, has to say whether it's the same person or someone else. Neither is chosen for them, and the save is refused until they do. Capitals, and spaces at the ends, don't make another name.
+  - For the same person, only the name changes, and nobody is emailed.
+  - Someone else is just like a person at a new address. The earlier person's answer is forgotten, their acceptance and booking end with the usual email, and the maker confirms any message that's in the box. The new person is emailed when their turn comes.
+- Otherwise a recipient is known by their email address, in capitals or not. So if an address that has declined is dropped, and is named again in a later save, the decline stands whatever the name, and the form says so.
+- A recipient needs no account until something is ready for them.
 - A second choice and the messages are optional. The two choices need different addresses. Each has a message of their own.
 - A maker who changes a saved address is asked to confirm that the message beside it should go to the new one.
 - Wishes that aren't saved yet are kept on the device until the maker signs out, which asks first. They're also erased, with no question, if someone else signs in there, and may be if the session runs out.

@@ -84,6 +84,8 @@ textarea.letter { min-height: 9rem; padding: .9rem 1.1rem; border-color: var(--i
 /* A maker's wishes */
 .step { display: grid; gap: 1rem }
 .step > legend { float: left; margin: 0; padding: 0; font: 500 1.45rem var(--font-heading) }
+.new-name { display: grid; gap: .6rem; padding: 1rem 1.1rem; border: 1px solid var(--primary); border-radius: var(--radius) }
+.new-name > legend { float: left; margin: 0; padding: 0 }
 .option small { display: block; color: var(--muted-foreground) }
 .outcome { display: grid; gap: .4rem; padding: 1.1rem 1.4rem; border-radius: var(--radius); background: color-mix(in oklab, var(--primary) 9%, var(--background)) }
 .outcome h2 { font-size: 1.2rem; font-weight: 600 }

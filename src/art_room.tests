@@ -29,10 +29,17 @@ pub fn ArtRoom.standing(self, id: Str) -> Standing {
   @may.send(Server.wishes.one(id)).piece.standing
 }
 
-pub fn ArtRoom.wish(self, id: Str, wishes: WishesForm, identities: Identities = Identities {}) { _ = @may.send(saving(@may, id, wishes, identities)) }
+pub fn ArtRoom.wish(self, id: Str, wishes: WishesForm, identities: Identities = Identities {}) {
+  _ = @may.send(saving(@may, id, wishes, identities))
+}
 
 // The call that the maker's page would make, if it were up to date.
-pub fn saving(maker: TestClient, id: Str, wishes: WishesForm, identities: Identities = Identities {}) -> ExportCall<WishesForm?> {
+pub fn saving(
+  maker: TestClient,
+  id: Str,
+  wishes: WishesForm,
+  identities: Identities = Identities {},
+) -> ExportCall<WishesForm?> {
   shown = maker.send(Server.wishes.one(id))
   change = Edit.of(shown.wishes, some(copy wishes))
   Server.wishes.save(id, Seen.of(shown.piece.standing), identities, change)

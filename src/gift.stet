@@ -10,7 +10,13 @@ pub type Address = distinct Text
 // Folding other scripts' capitals would let a look-alike, such as the Kelvin sign, pass for a K.
 pub fn address_of(email: Str) -> Address { Address(email.lower_ascii()) }
 
-pub data Recipient { name: UserName, address: Address }
+// People may share an address. `predecessors` counts those who were named there before this one,
+// each straight after the last.
+pub data Recipient { name: UserName, address: Address, predecessors: Int = 0 }
+
+pub fn Recipient.is_same_person(self, other: Recipient?) -> Bool {
+  @address == other?.address and @predecessors == other?.predecessors
+}
 
 // `starts` is the moment at which `date` begins in the art room. Until then it follows the zone.
 pub data Opening { date: time.Date, starts: Moment }
@@ -39,6 +45,18 @@ pub data Wishes { first: Recipient, second: Recipient?, timing: Timing }
 
 pub fn Wishes.names(self, address: Address) -> Bool {
   address == @first.address or address == @second?.address
+}
+
+pub fn Wishes.recipient_at(self, address: Address) -> Recipient? {
+  if address == @first.address { return @first }
+  if address == @second?.address { @second } else { none }
+}
+
+// Whether these wishes have someone else at an address that the earlier ones had.
+pub fn Wishes.replaces(self, earlier: Wishes, address: Address) -> Bool {
+  earlier.recipient_at(address) is some(was)
+    and @recipient_at(address) is some(recipient)
+    and not recipient.is_same_person(was)
 }
 
 // How a recipient will collect a piece. `note` is for the therapist.
@@ -149,18 +167,30 @@ pub fn Gift.time_to_tell(self) -> Moment? {
 
 // The gift after its maker has changed their wishes.
 pub fn Gift.with_wishes(self, wishes: Wishes, now: Moment) -> Gift {
-  claim result.wishes == wishes and result.declined_by == @declined_by
+  claim result.wishes == wishes
+
+  // A decline stands, except against someone else who is put at that address.
+  claim every address: Address {
+    result.declined_by.has(address)
+      == (@declined_by.has(address) and not wishes.replaces(@wishes, address))
+  }
 
   // An acceptance lasts exactly as long as the piece is still offered to the one who gave it.
-  claim if @acceptance is some(given) and result.offered_to(now)?.address == given.by {
+  claim if @acceptance is some(given)
+      and result.offered_to(now)?.address == given.by
+      and not wishes.replaces(@wishes, given.by) {
     result.acceptance == given
   } else {
     result.acceptance is none
   }
 
-  changed = Gift { wishes, declined_by: @declined_by }
-  is_same_offer = changed.offered_to(now) is some(to) and to.address == @next_in_line()?.address
-  if is_same_offer { Gift { ..self, wishes } } else { changed }
+  changed = Gift { wishes, declined_by: @declines_under(wishes) }
+  is_same_offer = changed.offered_to(now) is some(to) and to.is_same_person(@next_in_line())
+  if is_same_offer { Gift { ..changed, acceptance: @acceptance, notice: @notice } } else { changed }
+}
+
+pub fn Gift.declines_under(self, wishes: Wishes) -> List<Address> {
+  @declined_by.filter(address => not wishes.replaces(@wishes, address))
 }
 
 // The gift once the art room's time zone is `art_room`.

@@ -1,12 +1,15 @@
 // Ann and Cy share their mother's address, so a new name beside it may be a spelling or someone
 // else.
-import test_tabs
-import server/scenarios
+import test_tabs { BrowserTab, css }
+import server/scenarios { checkpoint, last_as_reply, wait }
 import ./account { joined }
-import ./art_room { book, choice, open_art_room }
+import ./art_room { ArtRoom, book, choice, decline, open_art_room }
 import ./main { play }
+import ./notices { mail_to, offer, taken_back }
 import ./pieces
-import ./wishes { Choice, WishesForm }
+import ./wishes { Choice, Identities, WishesForm }
+import ./times
+import ./offers
 
 with scenarios
 
@@ -27,5 +30,176 @@ test "typing another name doesn't pass on an acceptance or a message unasked" wi
     expect room.tess.send(Server.pieces.one(room.bowl)).standing is :accepted(by)
       and by.name == "Ann"
     expect room.may.send(Server.wishes.one(room.bowl)).wishes == only_for(at_home("Ann"))
+  })
+}
+
+const first_name = css(".first-choice .pair > :first-child input")
+const question = css(".new-name")
+const same_person = css("[value=same_person]")
+const someone_else = css("[value=someone_else]")
+
+fn outcome(tab: BrowserTab) -> List<Text> { tab.texts(css(".outcome p")) }
+
+fn told_to_tess(room: ArtRoom) -> List<Text> {
+  room.tess.open_tab("/pieces/{room.bowl}").texts(css(".standing"))
+}
+
+test "the same person keeps their acceptance and their time under a new spelling" with test_tabs {
+  play(() => {
+    (room, home) = (open_art_room(), joined("home"))
+    room.wish(room.bowl, only_for(at_home("Ann")))
+    wait(10s)
+    book(home, room.bowl, room.add_time(4))
+    (before, since) = (room.may.send(Server.wishes.one(room.bowl)), checkpoint())
+    expect room.wish(room.bowl, only_for(at_home("Anne"))) fails e and e.field == "first.name"
+    expect room.may.send(Server.wishes.one(room.bowl)) == before
+
+    tab = room.may.open_tab("/my-pieces/{room.bowl}")
+    tab.type(first_name, "Anne")
+    expect tab.has_text(question, "You had Ann at this address. Who is Anne?")
+    expect not tab.is_checked(same_person) and not tab.is_checked(someone_else)
+    expect outcome(tab) == ["That depends on who Anne is. Please say, above."]
+    tab.click(same_person)
+    expect outcome(tab) == ["Ann has accepted it, and it stays theirs."]
+    tab.click("Save my wishes")
+    expect told_to_tess(room) == ["Anne is coming on Thursday, March 4, 2027, 2:00 PM to 4:00 PM."]
+
+    tab.type(first_name, "ANNE")
+    expect tab.count(question) == 0
+    tab.click("Save my wishes")
+    expect told_to_tess(room) == ["ANNE is coming on Thursday, March 4, 2027, 2:00 PM to 4:00 PM."]
+    expect mail_to("home", since).is_empty()
+  })
+}
+
+test "someone else starts afresh, with only a message that the maker confirms" with test_tabs {
+  play(() => {
+    (room, home) = (open_art_room(), joined("home"))
+    room.wish(room.bowl, only_for(at_home("Ann")))
+    wait(10s)
+    book(home, room.bowl, room.add_time(4))
+    (tab, since) = (room.may.open_tab("/my-pieces/{room.bowl}"), checkpoint())
+    tab.type(first_name, "Cy")
+    tab.click(someone_else)
+    expect outcome(tab) == [
+      "Ann has already accepted it. Saving this takes it back from them.",
+      "From now, it's offered to Cy, at home@example.com. If they decline, it stays in the art room.",
+    ]
+    tab.click("Save my wishes")
+    expect room.may.send(Server.wishes.one(room.bowl)).wishes == only_for(at_home("Ann"))
+
+    tab.type("Your message to them", "Dear Cy")
+    tab.click("This message is for Cy, and not for Ann")
+    tab.click("Save my wishes")
+    expect told_to_tess(room) == ["It's offered to Cy, who hasn't answered yet."]
+    expect room.hand_over(room.bowl) fails e and e.message.contains("someone who has accepted it")
+    expect room.tess.send(Server.times.schedule()).times[0].bookings == 0
+    expect mail_to("home", since).sorted() == [taken_back, offer]
+    bodies = since.outgoing_calls("MAIL").map(call => last_as_reply([call]).body)
+    expect bodies.count(body => body.starts_with("Dear Cy,")) == 1
+    expect home.open_tab("/for-you/{room.bowl}").texts(css(".letter")) == ["Dear Cy"]
+  })
+}
+
+test "someone else doesn't inherit a decline, and goes ahead of the second choice" with test_tabs {
+  is_same_person = each(false, true)
+  play(() => {
+    (room, home, bo) = (open_art_room(), joined("home"), joined("Bo"))
+    room.wish(room.bowl, WishesForm { ..only_for(at_home("Ann")), second: choice("Bo") })
+    decline(home, room.bowl)
+    wait(10s)
+    book(bo, room.bowl, none)
+    (tab, since) = (room.may.open_tab("/my-pieces/{room.bowl}"), checkpoint())
+    tab.type(first_name, "Cy")
+    tab.type(css(".first-choice textarea"), "")
+    tab.click(if is_same_person { same_person } else { someone_else })
+    expect tab.has_text(css(".first-choice"), "They've declined") == is_same_person
+    expect tab.has_text(css(".outcome"), "takes it back") != is_same_person
+    tab.click("Save my wishes")
+    if is_same_person {
+      expect told_to_tess(room) == ["Bo has accepted, and hasn't chosen a time."]
+      expect mail_to("bo", since).is_empty() and mail_to("home", since).is_empty()
+      return
+    }
+
+    expect told_to_tess(room) == ["It's offered to Cy, who hasn't answered yet."]
+    expect bo.send(Server.offers.mine()).is_empty() and mail_to("bo", since) == [taken_back]
+    decline(home, room.bowl)
+    expect told_to_tess(room) == ["It's offered to Bo, who hasn't answered yet."]
+  })
+}
+
+test "the form asks about a saved address that's given a new name in the other choice"
+    with test_tabs {
+  play(() => {
+    room = open_art_room()
+    room.wish(room.bowl, WishesForm { ..only_for(at_home("Ann")), second: choice("Bo") })
+    decline(joined("home"), room.bowl)
+    tab = room.may.open_tab("/my-pieces/{room.bowl}")
+    tab.type(css(".first-choice [type=email]"), "bo@example.com")
+    tab.type(css(".second-choice [type=email]"), "Home@example.com")
+    expect tab.texts(css(".new-name legend"))
+      == ["You had Bo at this address. Who is Ann?", "You had Ann at this address. Who is Bo?"]
+
+    for (step, answer) in [("first", "same_person"), ("second", "someone_else")] {
+      tab.click(css(".{step}-choice [value={answer}]"))
+      tab.click(css(".{step}-choice .alert [type=checkbox]"))
+    }
+
+    tab.click("Save my wishes")
+    saved = room.may.send(Server.wishes.one(room.bowl))
+    expect saved.wishes?.first.email == choice("Bo").email and saved.declined_by.is_empty()
+  })
+}
+
+test "an answer about one name is never kept for another" with test_tabs {
+  meanwhile = each("typing on", "typing it again", "a reload", "a save", "a save elsewhere")
+  play(() => {
+    room = open_art_room()
+    room.wish(room.bowl, only_for(at_home("Ann")))
+    tab = room.may.open_tab("/my-pieces/{room.bowl}")
+    tab.type(first_name, "Anne")
+    tab.click(same_person)
+    match meanwhile {
+      "typing on" => tab.type(first_name, "Annette")
+      "typing it again" => for name in ["Ann", "Anne"] { tab.type(first_name, name) }
+      "a reload" => {
+        wait(2s)
+        tab.reload()
+      }
+      "a save" => {
+        tab.click("Save my wishes")
+        tab.type(first_name, "Cy")
+      }
+      else => {
+        room.wish(room.bowl, only_for(at_home("Cy")), Identities { first: :someone_else })
+        wait(5s)
+      }
+    }
+
+    expect tab.count(question) == 1
+    expect not tab.is_checked(same_person) and not tab.is_checked(someone_else)
+  })
+}
+
+test "capitals and spaces at the ends need no answer, in any alphabet, but an accent does" {
+  play(() => {
+    room = open_art_room()
+    for name in ["Zoë Éluard", " ZOË éluard\u{A0}"] {
+      room.wish(room.bowl, only_for(at_home(name)))
+    }
+
+    expect room.wish(room.bowl, only_for(at_home("Zoe Éluard"))) fails e and e.kind is :invalid
+  })
+}
+
+test "an address that the saved wishes no longer have is still taken for one person" {
+  play(() => {
+    room = open_art_room()
+    room.wish(room.bowl, only_for(at_home("Ann")))
+    decline(joined("home"), room.bowl)
+    room.wish(room.bowl, only_for(choice("Bo")))
+    room.wish(room.bowl, only_for(at_home("Anne")))
+    expect room.standing(room.bowl) is :declined
   })
 }

@@ -1,7 +1,7 @@
 // The tests that `State.rules` and `State.invariants` make of a change. Each compares the saved
 // data before and after it.
 import server/saved_state { Tx }
-import ./gift { Address, address_of, Gift }
+import ./gift { Address, Recipient, address_of, Gift }
 import ./state { State }
 
 fn is_by_maker(before: State, tx: Tx, piece_id: Str) -> Bool {
@@ -54,12 +54,13 @@ pub fn only_maker_changes_messages(before: State, after: State, tx: Tx) -> Bool 
   after.messages.all_changes(before.messages, (key, _, _) => is_by_maker(before, tx, key.0))
 }
 
-// Declines go only with the whole gift, when its maker clears their wishes.
+// A decline goes only when the maker clears their wishes, or puts someone else at that address.
 pub fn only_recipient_declines(before: State, after: State, tx: Tx) -> Bool {
   after.gifts.all_changes(before.gifts, (_, was, is_now) => {
     gift = is_now else return true
     previous = was else return gift.declined_by.is_empty()
     if gift.declined_by == previous.declined_by { return true }
+    if gift.declined_by == previous.declines_under(gift.wishes) { return true }
     own_address = before.people.get(tx.user_id)?.address else return false
     is_by_recipient(before, tx, was) and gift.declined_by == previous.declined_by + [own_address]
   })
@@ -81,11 +82,33 @@ pub fn only_recipient_accepts(before: State, after: State, tx: Tx) -> Bool {
   })
 }
 
+fn is_replaced(was: Gift?, is_now: Gift?, address: Address) -> Bool {
+  was is some(previous) and is_now?.wishes.replaces(previous.wishes, address) == true
+}
+
+// Someone else has another name, or a maker could ask again of someone who had declined.
+pub fn answers_are_not_inherited(before: State, after: State) -> Bool {
+  after.gifts.all_changes(before.gifts, (_, was, is_now) => {
+    (some(previous), some(gift)) = (was, is_now) else return true
+    inherits_nothing(previous, gift, gift.wishes.first)
+      and not (gift.wishes.second is some(second) and not inherits_nothing(previous, gift, second))
+  })
+}
+
+fn inherits_nothing(previous: Gift, gift: Gift, recipient: Recipient) -> Bool {
+  earlier = previous.wishes.recipient_at(recipient.address) else return true
+  recipient.is_same_person(earlier)
+    or (recipient.name != earlier.name
+      and not gift.declined_by.has(recipient.address)
+      and gift.acceptance?.by != recipient.address)
+}
+
 // Time alone never takes an offer away, so only new wishes or a decline have to end an acceptance.
 pub fn acceptances_follow_offers(before: State, after: State, tx: Tx) -> Bool {
   after.gifts.all_changes(before.gifts, (_, was, is_now) => {
     given = was?.acceptance else return true
     is_kept = is_now?.acceptance?.by == given.by
+    if is_replaced(was, is_now, given.by) { return not is_kept }
     if is_now?.offered_to(tx.now)?.address == given.by { return is_kept }
     not is_kept or are_wishes_kept(was, is_now, tx)
   })
@@ -99,6 +122,7 @@ pub fn each_offer_is_told_afresh(before: State, after: State, tx: Tx) -> Bool {
     if gift.notice is :unsent { return true }
     previous = was else return false
     gift.next_in_line()?.address == previous.next_in_line()?.address
+      and gift.next_in_line()?.predecessors == previous.next_in_line()?.predecessors
       and (are_wishes_kept(was, is_now, tx) or gift.offered_to(tx.now) is not none)
   })
 }

@@ -167,6 +167,12 @@ pub State is saved_state.Stored {
     )
     proved require kept_acceptances
 
+    kept_answers = tx.keeps_rule(
+      "someone else at the same address starts with no answer",
+      rules.answers_are_not_inherited(before, after),
+    )
+    proved require kept_answers
+
     kept_promises = tx.keeps_rule(
       "an acceptance ends when the piece is no longer offered to that person, and only then",
       rules.acceptances_follow_offers(before, after, tx),

@@ -192,6 +192,29 @@ test "an acceptance ends when the maker chooses someone else, or puts the piece 
   expect not may_change("may", accepted, accepted_by("ann", not_yet))
 }
 
+// Someone else is first, at Ann's address.
+fn in_anns_place(name: UserName, gift: Gift) -> Gift {
+  first = Recipient { ..recipient("ann"), name, predecessors: 1 }
+  Gift { ..gift, wishes: Wishes { ..gift.wishes, first } }
+}
+
+test "someone else at the same address starts with no answer and no email" {
+  offered = gift_for("ann", "bo")
+  answered =
+    each(accepted_by("ann", offered), offered.declined(address_of("ann")), emailed(offered))
+  expect may_change("may", answered, in_anns_place("cy", offered))
+  expect not may_change("may", answered, in_anns_place("cy", answered))
+  expect not may_change("may", answered, in_anns_place("ann", offered))
+  expect not may_change(each("ann", "tess", ""), answered, in_anns_place("cy", offered))
+}
+
+test "putting someone else at one address leaves the other choice's decline" {
+  both = gift_for("ann", "bo").declined(address_of("ann")).declined(address_of("bo"))
+  for_cy = in_anns_place("cy", gift_for("ann", "bo"))
+  expect may_change("may", both, Gift { ..for_cy, declined_by: [address_of("bo")] })
+  expect not may_change("may", both, for_cy)
+}
+
 fn emailed(gift: Gift) -> Gift { Gift { ..gift, notice: :sent(Moment.epoch()) } }
 
 test "a piece that's passed on or put off needs a new email" {

@@ -5,6 +5,7 @@ import time
 import unicode
 import server/backend { Now, ServerZone, Tx, User }
 import server/private_rows { Private }
+import ../share/names { is_same_name }
 import ../share/picture { Picture }
 import ../share/standing { Standing }
 import ./access
@@ -100,7 +101,8 @@ export mutation save(
   saved = gift_to_change(db, user, id, seen, now)
   typed =
     change.over(saved_form(db, user, id, now)) else fail calls.invalid("Say who this piece is for.")
-  wishes = wishes_from(typed, timing_for(typed.when, saved?.wishes.timing, zone, now))
+  timing = timing_for(typed.when, saved?.wishes.timing, zone, now)
+  wishes = wishes_from(typed, identities, saved?.wishes, timing)
 
   if saved is some(gift) { remove_messages(edit db, id, gift.wishes) }
   db.gifts.put(id, saved?.with_wishes(wishes, now) else Gift { wishes })
@@ -212,12 +214,20 @@ spec fn has_new_name(saved: Gift?, choice: Choice) -> Bool {
 
 spec fn are_new_names_explained(saved: Gift?, form: WishesForm, identities: Identities) -> Bool {
   not (has_new_name(saved, form.first) and identities.first is none)
-    and not (form.second is some(second) and has_new_name(saved, second) and identities.second is none)
+    and not (form.second is some(second)
+      and has_new_name(saved, second)
+      and identities.second is none)
 }
 
 // Someone else starts with no answer and no email. Anyone else keeps their decline, and also their
 // acceptance, booking and email if the piece is still theirs to answer.
-spec fn has_own_answer(before: Gift, after: Gift, choice: Choice, identity: Identity?, now: Moment) -> Bool {
+spec fn has_own_answer(
+  before: Gift,
+  after: Gift,
+  choice: Choice,
+  identity: Identity?,
+  now: Moment,
+) -> Bool {
   address = Address(Text(address_text(choice)))
   is_their_turn = after.offered_to(now)?.address == address
   if has_new_name(before, choice) and identity == :someone_else {
@@ -269,17 +279,38 @@ spec fn is_saved_choice(db: State, id: Str, choice: Choice, recipient: Recipient
     and access.is_saved_for(db, id, recipient.address, choice.message)
 }
 
-fn wishes_from(typed: WishesForm, timing: Timing) -> Wishes {
-  (first, second) = (recipient_for(typed.first), typed.second.map(recipient_for))
-  if second?.address == first.address {
+fn wishes_from(
+  typed: WishesForm,
+  identities: Identities,
+  saved: Wishes?,
+  timing: Timing,
+) -> Wishes {
+  if typed.second.map(address_in) == address_in(typed.first) {
     fail calls.invalid("Your second choice needs an address of their own.", field: "second.email")
   }
 
+  first = recipient_for(typed.first, identities.first, saved)
+    else fail calls.invalid(who_is_this, field: "first.name")
+  choice = typed.second else return Wishes { first, second: none, timing }
+  second = recipient_for(choice, identities.second, saved)
+    else fail calls.invalid(who_is_this, field: "second.name")
   Wishes { first, second, timing }
 }
 
-fn recipient_for(choice: Choice) -> Recipient {
-  Recipient { name: choice.name, address: address_of("{choice.email}") }
+const who_is_this =
+  "This address had another name. Say whether it's the same person or someone else."
+
+fn address_in(choice: Choice) -> Address { address_of("{choice.email}") }
+
+// Returns none if the maker has yet to say who a new name is.
+fn recipient_for(choice: Choice, identity: Identity?, saved: Wishes?) -> Recipient? {
+  (name, address) = (choice.name, address_in(choice))
+  was = saved?.recipient_at(address) else return Recipient { name, address }
+  if is_same_name(was.name, name) or (try identity) is :same_person {
+    return Recipient { ..was, name }
+  }
+
+  Recipient { name, address, predecessors: was.predecessors + 1 }
 }
 
 // A new date in the past is probably a slip in the year, and would offer the piece at once.
@@ -299,7 +330,7 @@ fn timing_for(when: When, saved: Timing?, zone: ServerZone, now: Moment) -> Timi
 }
 
 fn put_message(edit db: State, id: Str, choice: Choice) {
-  address = recipient_for(choice).address
+  address = address_in(choice)
   db.messages.put((id, address), Private(Text(address), choice.message))
 }
 

@@ -1,17 +1,25 @@
 // Tells a maker what their wishes will do before they save them, so that a slip in an address or a
 // year is noticed in time.
 import locale
-import ../../../src/wishes { Choice, PieceWithWishes, When, WishesForm }
+import ../../../src/wishes { Choice, Identities, Identity, PieceWithWishes, When, WishesForm }
+import ./new_name { earlier_name }
 
-pub view Outcome(typed: WishesForm, shown: PieceWithWishes) {
-  live line = still_in_line(typed, shown.declined_by)
+pub view Outcome(typed: WishesForm, identities: Identities, shown: PieceWithWishes) {
+  live people = people_in(typed, identities, shown)
+  live line = @people.filter(
+    it => it.identity == :someone_else or not shown.declined_by.has(address_in(it.choice))
+  )
   live is_offered_now = has_come(typed.when, shown)
 
   <div class="outcome" role="status">
     <h2>"What will happen"</h2>
-    if shown.piece.standing is :accepted(by)
+    if @people.first_where(it => it.identity is none) is some(unknown) {
+      <p>"That depends on who {unknown.choice.name} is. Please say, above."</p>
+    } else if shown.piece.standing is :accepted(by)
         and @is_offered_now
-        and @line.first().map(address_in) == by.email {
+        and @line.first() is some(next)
+        and address_in(next.choice) == by.email
+        and next.identity == :same_person {
       <p>"{by.name} has accepted it, and it stays theirs."</p>
     } else {
       if shown.piece.standing is :accepted(by) {
@@ -19,17 +27,25 @@ pub view Outcome(typed: WishesForm, shown: PieceWithWishes) {
           "{by.name} has already accepted it. Saving this takes it back from them."
         </p>
       }
-      <p>{describe(@line, typed.when, shown)}</p>
+      <p>{describe(@line.map(it => it.choice), typed.when, shown)}</p>
     }
   </div>
 }
 
 fn address_in(choice: Choice) -> Text { "{choice.email}".lower_ascii() }
 
-fn still_in_line(typed: WishesForm, declined_by: [Text]) -> List<Choice> {
-  var named: List<Choice> = [typed.first]
-  if typed.second is some(second) { named.push(second) }
-  named.filter(choice => not declined_by.has(address_in(choice)))
+// `identity` is none until the maker has said who a new name is.
+data Named { choice: Choice, identity: Identity? }
+
+fn people_in(typed: WishesForm, identities: Identities, shown: PieceWithWishes) -> List<Named> {
+  var people: List<Named> = [named(typed.first, identities.first, shown)]
+  if typed.second is some(second) { people.push(named(second, identities.second, shown)) }
+  people
+}
+
+fn named(choice: Choice, answer: Identity?, shown: PieceWithWishes) -> Named {
+  is_new_name = earlier_name(shown.wishes, address_in(choice), choice.name) is not none
+  Named { choice, identity: if is_new_name { answer } else { :same_person } }
 }
 
 fn has_come(when: When, shown: PieceWithWishes) -> Bool {

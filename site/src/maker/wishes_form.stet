@@ -5,12 +5,16 @@ import editing { Draft }
 import email { Email }
 import widgets/dialog
 import widgets/toasts
-import ../../../src/wishes { Choice, Identities, Message, PieceWithWishes, UserName, When }
+import ../../../src/wishes {
+  Choice, Identities, Identity, Message, PieceWithWishes, UserName, When,
+}
 import ../layout { Field }
+import ./new_name { earlier_name, NewNameQuestion }
 import ./outcome { Outcome }
 
 pub view WishesEditor(shown: PieceWithWishes) {
   var draft = Draft.of(shown.wishes)
+  var identities = Identities {}
   live decision = calls.deciding_on(shown.piece.standing)
   live clearing = calls.deciding_on(shown.wishes)
 
@@ -19,7 +23,7 @@ pub view WishesEditor(shown: PieceWithWishes) {
     edits={edit @draft}
     key={shown.piece.id}
     on.submit={
-      await Server.wishes.save(shown.piece.id, @decision.seen, Identities {}, form)
+      await Server.wishes.save(shown.piece.id, @decision.seen, form)
       toasts.show("Your wishes are saved.", kind: :success)
     }
   >
@@ -30,6 +34,8 @@ pub view WishesEditor(shown: PieceWithWishes) {
         name={edit @draft.first.name}
         email={edit @draft.first.email}
         message={edit @draft.first.message}
+        identity={edit @identities.first}
+        group="identities.first"
         saved={shown.wishes?.first}
         shown={shown}
       />
@@ -45,6 +51,8 @@ pub view WishesEditor(shown: PieceWithWishes) {
           name={edit @draft.second.name}
           email={edit @draft.second.email}
           message={edit @draft.second.message}
+          identity={edit @identities.second}
+          group="identities.second"
           saved={shown.wishes?.second}
           shown={shown}
         />
@@ -54,7 +62,9 @@ pub view WishesEditor(shown: PieceWithWishes) {
       <legend>"When should it be offered?"</legend>
       <WhenFields when={edit @draft.when}/>
     </fieldset>
-    if @draft.value() is some(typed) { <Outcome typed={typed} shown={shown}/> }
+    if @draft.value() is some(typed) {
+      <Outcome typed={typed} identities={@identities} shown={shown}/>
+    }
     <footer>
       <button class="primary">"Save my wishes"</button>
       if shown.wishes is not none {
@@ -89,16 +99,29 @@ view ChoiceFields(
   edit name: Draft<UserName>,
   edit email: Draft<Email>,
   edit message: Draft<Message>,
+  edit identity: Identity?,
+  group: HtmlName,
   saved: Choice?,
   shown: PieceWithWishes,
 ) {
   live address = @email.text().trim().lower_ascii()
+  live new_name = @name.text().trim()
+  live earlier = earlier_name(shown.wishes, @address, @new_name)
 
   <div class="pair">
     <Field label="Their name" value={edit @name} required autocomplete="off"/>
     <Field label="Their email" type="email" value={edit @email} required autocomplete="off"/>
   </div>
-  if shown.declined_by.has(@address) {
+  if @earlier is some(earlier) {
+    <NewNameQuestion
+      key={@address}
+      identity={edit @identity}
+      earlier={earlier}
+      name={@new_name}
+      group={group}
+    />
+  }
+  if shown.declined_by.has(@address) and (@earlier is none or @identity == :same_person) {
     <p class="alert warning">
       "They've declined this piece, so it won't be offered to them again."
     </p>
@@ -113,6 +136,13 @@ view ChoiceFields(
     <label class="alert warning">
       <input type="checkbox" required key={@address}/>
       "This was addressed to {was.email}, and I want the new address to get it"
+    </label>
+  } else if @earlier is some(earlier)
+      and @identity == :someone_else
+      and not @message.text().is_blank() {
+    <label class="alert warning">
+      <input type="checkbox" required/>
+      "This message is for {@new_name}, and not for {earlier}"
     </label>
   }
 }
