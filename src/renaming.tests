@@ -1,7 +1,7 @@
 // Ann and Cy share their mother's address, so a new name beside it may be a spelling or someone
 // else.
 import test_tabs { BrowserTab, css }
-import server/scenarios { checkpoint, last_as_reply, wait }
+import server/scenarios { checkpoint, last_as_reply, set_peer, wait }
 import ./account { joined }
 import ./art_room { ArtRoom, book, choice, decline, open_art_room }
 import ./main { play }
@@ -201,5 +201,59 @@ test "an address that the saved wishes no longer have is still taken for one per
     room.wish(room.bowl, only_for(choice("Bo")))
     room.wish(room.bowl, only_for(at_home("Anne")))
     expect room.standing(room.bowl) is :declined
+  })
+}
+
+fn put_cy_in_anns_place(room: ArtRoom) {
+  room.wish(room.bowl, only_for(at_home("Cy")), Identities { first: :someone_else })
+}
+
+test "nothing that's pressed on Ann's screen counts for Cy" with test_tabs {
+  button = each("Accept", "Yes, decline it", "Save my plans")
+  play(() => {
+    (room, home) = (open_art_room(), joined("home"))
+    room.wish(room.bowl, only_for(at_home("Ann")))
+    tab = home.open_tab("/for-you/{room.bowl}")
+    if button == "Yes, decline it" { tab.click("Decline") }
+    if button == "Save my plans" {
+      tab.click("Accept")
+      tab.type("A note for the art room", "Ann will come on Friday.")
+    }
+
+    tab.set_network(:late_request(5s))
+    tab.click(button)
+    put_cy_in_anns_place(room)
+    if button == "Save my plans" { book(home, room.bowl, none) }
+    before = room.tess.send(Server.pieces.one(room.bowl))
+    wait(20s)
+    after = room.tess.send(Server.pieces.one(room.bowl))
+    expect (after.standing, after.note) == (before.standing, before.note)
+  })
+}
+
+// Returns the subjects of the emails that go to their address once the relay is back.
+fn mail_after_an_outage(anns_step: Str, has_cy_accepted: Bool) -> List<Text> {
+  (room, home) = (open_art_room(), joined("home"))
+  if anns_step == "offered" { set_peer("smtp", :down) }
+  room.wish(room.bowl, only_for(at_home("Ann")))
+  wait(10s)
+  if anns_step != "offered" { book(home, room.bowl, room.add_time(4)) }
+  set_peer("smtp", :down)
+  if anns_step == "canceled" { room.cancel_first_time() }
+  put_cy_in_anns_place(room)
+  wait(10s)
+  if has_cy_accepted { book(home, room.bowl, none) }
+  since = checkpoint()
+  set_peer("smtp", :ok)
+  wait(5m)
+  mail_to("home", since).sorted()
+}
+
+test "an email that's held up is judged by the person it was for, and not by their address" {
+  (anns_step, has_cy_accepted) = (each("offered", "booked", "canceled"), each(false, true))
+  to_ann: List<Text> = if anns_step == "offered" { [] } else { [taken_back] }
+  to_cy: List<Text> = if has_cy_accepted { [] } else { [offer] }
+  play(() => {
+    expect mail_after_an_outage(anns_step, has_cy_accepted) == to_ann + to_cy
   })
 }
