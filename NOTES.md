@@ -35,6 +35,7 @@ The brief leaves these open. Each says what the app does until the owner decides
   - For the same person, only the name changes, and nobody is emailed.
   - Someone else is just like a person at a new address. The earlier person's answer is forgotten, their acceptance and booking end with the usual email, and the maker confirms any message that's in the box. The new person is emailed when their turn comes.
 - Otherwise a recipient is known by their email address, in capitals or not. So if an address that has declined is dropped, and is named again in a later save, the decline stands whatever the name, and the form says so.
+- A piece's screen shows a recipient the name that its maker gave them. An answer or a booking is refused if that has changed since the screen showed it.
 - A recipient needs no account until something is ready for them.
 - A second choice and the messages are optional. The two choices need different addresses. Each has a message of their own.
 - A maker who changes a saved address is asked to confirm that the message beside it should go to the new one.

@@ -1,6 +1,6 @@
 // Who may see and do what. Queries and mutations get their rows from these functions, and don't
 // test the user themselves.
-import calls
+import calls { Seen }
 import server/backend { Staff, User }
 import server/backend_uploads { SavedFile }
 import server/private_rows { Private }
@@ -80,6 +80,11 @@ pub type Reached {
   pub readonly address: Address,
 }
 
+// What the maker calls them.
+pub fn Reached.name(self) -> Text {
+  @gift.wishes.recipient_at(@address)?.name else panic("only those who are named can see a piece")
+}
+
 fn find_reached(db: State, user: User, id: Str, now: Moment) -> Reached? {
   claim (result is not none) == may_see_piece(db, user, id, now)
 
@@ -105,21 +110,25 @@ pub fn all_reached(db: State, user: User, now: Moment) -> List<Reached> {
   named_in.filter_map(id => find_reached(db, user, id, now))
 }
 
-pub spec fn may_answer(db: State, user: User, id: Str, now: Moment) -> Bool {
+pub spec fn may_answer(db: State, user: User, id: Str, name: Str, now: Moment) -> Bool {
   db.pieces.row(id) is not none
     and db.gifts.row(id) is some(saved)
     and db.people.row(user.id) is some(person)
-    and saved.offered_to(now)?.address == person.address
+    and saved.offered_to(now) is some(recipient)
+    and recipient.address == person.address
+    and recipient.name == name
     and saved.acceptance?.handed_over_at is none
 }
 
-// The gift, if it's this user's turn and they haven't collected it yet.
-pub fn gift_to_answer(db: State, user: User, id: Str, now: Moment) -> Gift {
+// The gift, if it's this user's turn and they haven't collected it yet. People may share an
+// address, so it takes the name that their screen showed.
+pub fn gift_to_answer(db: State, user: User, id: Str, seen_name: Seen<Text>, now: Moment) -> Gift {
   // The rules would all hold if every answer were refused, so this claims exactly when one is
   // taken.
-  claim succeeds == may_answer(db, user, id, now)
+  claim succeeds == may_answer(db, user, id, seen_name.value, now)
 
   found = reached(db, user, id, now)
+  seen_name.check_unchanged(found.name())
   if found.gift.offered_to(now)?.address != found.address {
     fail calls.invalid("You've declined this piece, and that can't be undone.")
   }

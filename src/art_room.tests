@@ -68,9 +68,14 @@ pub fn for_ann_then_bo(when: When = :straight_away) -> WishesForm {
 // A scene starts on March 1, 2027, just after 09:00 UTC.
 pub fn march(day: Int) -> time.Date { time.Date.of(2027, 3, day) else panic("that isn't in March") }
 
+pub fn accept(recipient: TestClient, id: Str) {
+  offer = recipient.send(Server.offers.one(id)).offer
+  recipient.send(Server.offers.accept(id, Seen.of(offer.recipient)))
+}
+
 pub fn decline(recipient: TestClient, id: Str) {
-  answer = recipient.send(Server.offers.one(id)).offer.answer
-  recipient.send(Server.offers.decline(id, Seen.of(answer)))
+  offer = recipient.send(Server.offers.one(id)).offer
+  recipient.send(Server.offers.decline(id, Seen.of(offer.recipient), Seen.of(offer.answer)))
 }
 
 pub fn oclock(hour: Int) -> time.TimeOfDay {
@@ -90,9 +95,10 @@ pub fn ArtRoom.cancel_first_time(self) {
 
 // Accepts a piece, and says when they'll come for it.
 pub fn book(recipient: TestClient, id: Str, time_id: Text?, note: Str = "") {
-  recipient.send(Server.offers.accept(id))
-  shown = recipient.send(Server.offers.one(id)).arrangements else panic("it was accepted")
-  _ = recipient.send(Server.visits.arrange(id, Edit.of(shown.plan, Plan { time_id, note })))
+  accept(recipient, id)
+  opened = recipient.send(Server.offers.one(id))
+  change = Edit.of(opened.arrangements?.plan else panic("it was accepted"), Plan { time_id, note })
+  _ = recipient.send(Server.visits.arrange(id, Seen.of(opened.offer.recipient), change))
 }
 
 pub fn ArtRoom.hand_over(self, id: Str) {

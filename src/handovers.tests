@@ -2,7 +2,7 @@ import tasks
 import test_tabs { css }
 import server/scenarios
 import ./account { joined }
-import ./art_room { book, clearing, decline, for_ann_then_bo, march, open_art_room }
+import ./art_room { accept, book, clearing, decline, for_ann_then_bo, march, open_art_room }
 import ./main { play }
 import ./offers
 
@@ -43,11 +43,11 @@ test "a screen that's behind can't record a handover against the next person" {
   play(() => {
     (room, ann, bo) = (open_art_room(), joined("Ann"), joined("Bo"))
     room.wish(room.bowl, for_ann_then_bo())
-    ann.send(Server.offers.accept(room.bowl))
+    accept(ann, room.bowl)
     to_ann = Server.handovers.record(room.bowl, Seen.of(room.standing(room.bowl)))
     expect ann.send(to_ann) fails e and e.kind is :forbidden
     decline(ann, room.bowl)
-    bo.send(Server.offers.accept(room.bowl))
+    accept(bo, room.bowl)
     expect room.tess.send(to_ann) fails e and e.code == "changed_elsewhere"
   })
 }
@@ -56,7 +56,7 @@ test "after a handover, neither the maker nor the recipient can change their min
   play(() => {
     (room, ann) = (open_art_room(), joined("Ann"))
     room.wish(room.bowl, for_ann_then_bo())
-    ann.send(Server.offers.accept(room.bowl))
+    accept(ann, room.bowl)
     room.hand_over(room.bowl)
     expect room.may.send(clearing(room.may, room.bowl)) fails e
       and e.message.contains("has been handed over")
@@ -70,9 +70,9 @@ test "if Ann declines just as it's handed over, exactly one of them succeeds" {
   play(() => {
     (room, ann) = (open_art_room(), joined("Ann"))
     room.wish(room.bowl, for_ann_then_bo())
-    ann.send(Server.offers.accept(room.bowl))
+    accept(ann, room.bowl)
     handing = Server.handovers.record(room.bowl, Seen.of(room.standing(room.bowl)))
-    declining = Server.offers.decline(room.bowl, Seen.of(:accepted))
+    declining = Server.offers.decline(room.bowl, Seen.of("Ann"), Seen.of(:accepted))
     (handed, declined) = simulate(only: [], () => {
       tasks.all(() => room.tess.post_call(handing), () => ann.post_call(declining))
     })

@@ -2,7 +2,7 @@
 import test_tabs { BrowserTab, css }
 import server/scenarios { wait }
 import ./account { joined, sign_in_by_form }
-import ./art_room { choice, decline, for_ann_then_bo, march, open_art_room }
+import ./art_room { accept, choice, decline, for_ann_then_bo, march, open_art_room }
 import ./main { play }
 import ./offers
 import ./wishes { Choice, WishesForm }
@@ -249,7 +249,7 @@ test "after a decline, a maker's page follows the piece to their second choice" 
       "From now, it's offered to Bo, at bo@example.com. If they decline, it stays in the art room.",
     ]
 
-    joined("Bo").send(Server.offers.accept(room.bowl))
+    accept(joined("Bo"), room.bowl)
     room.hand_over(room.bowl)
     tab.reload()
     expect tab.texts(css("h2, .letter")) == ["It's with Bo now", "Dear Bo, with love."]

@@ -173,7 +173,9 @@ fn send(room: ArtRoom, people: [TestClient], model: Model, step: Step) {
       room.wish(room.bowl, typed.form(), Identities { first, second })
     }
     :clear => room.may.send(clearing(room.may, room.bowl))
-    :accept(who) => people[Int(who)].send(Server.offers.accept(room.bowl))
+    :accept(who) => {
+      people[Int(who)].send(Server.offers.accept(room.bowl, Seen.of(model.names[Int(who)])))
+    }
     :decline(who) => decline(people[Int(who)], room.bowl)
     :hand_over => room.hand_over(room.bowl)
     :undo => room.tess.send(Server.handovers.undo(room.bowl, Seen.of(room.standing(room.bowl))))
@@ -195,7 +197,8 @@ fn check_recipient(client: TestClient, id: Str, who: Who, model: Model) {
   }
 
   opened = client.send(Server.offers.one(id))
-  expect opened.message == words(who, model.draft)
+  expect (opened.offer.recipient, opened.message)
+    == (model.names[Int(who)], words(who, model.draft))
   expect match opened.offer.answer {
     :unanswered => model.offered_to() == who and model.accepted is none
     :accepted => model.accepted == who and not model.is_gone

@@ -17,6 +17,7 @@ pub data Offer {
   picture: Picture,
   description: Text,
   maker: Text,
+  recipient: Text,
   answer: Answer,
 }
 
@@ -33,6 +34,12 @@ spec fn answer_by(db: State, user: User, id: Str) -> Answer? {
   if gift.declined_by.has(own_address) { :declined } else { :unanswered }
 }
 
+spec fn own_name(db: State, user: User, id: Str) -> Text? {
+  wishes = try db.gifts.row(id)?.wishes
+  is_first = wishes.first.address == db.people.row(user.id)?.address
+  if is_first { wishes.first.name } else { try wishes.second?.name }
+}
+
 spec fn is_of_piece(db: State, user: User, offer: Offer, id: Str) -> Bool {
   piece = db.pieces.row(id) else return false
   offer.id == id
@@ -41,6 +48,7 @@ spec fn is_of_piece(db: State, user: User, offer: Offer, id: Str) -> Bool {
     and offer.picture.piece_id == id
     and offer.picture.photo_id == piece.photo?.id
     and offer.answer == answer_by(db, user, id)
+    and offer.recipient == own_name(db, user, id)
 }
 
 // Those that need an answer come first.
@@ -80,11 +88,11 @@ export query one(user: User, db: State, now: Now, zone: ServerZone, id: Text) ->
   OpenedOffer { offer, message, arrangements }
 }
 
-export mutation accept(user: User, edit db: State, now: Now, id: Text) {
-  claim succeeds == access.may_answer(old db, user, id, now)
+export mutation accept(user: User, edit db: State, now: Now, id: Text, seen_name: Seen<Text>) {
+  claim succeeds == access.may_answer(old db, user, id, seen_name.value, now)
   claim if succeeds { answer_by(db, user, id) == :accepted }
 
-  gift = access.gift_to_answer(db, user, id, now)
+  gift = access.gift_to_answer(db, user, id, seen_name, now)
   if gift.acceptance is not none { return }
   acceptance = Acceptance { by: access.address(db, user), collection: Collection {} }
   db.gifts.put(id, Gift { ..gift, acceptance })
@@ -92,12 +100,20 @@ export mutation accept(user: User, edit db: State, now: Now, id: Text) {
 
 // This can't be undone, so it takes the answer that the recipient saw. Otherwise a screen that was
 // left open could give up a piece that they've since accepted on another.
-export mutation decline(user: User, edit db: State, now: Now, id: Text, seen: Seen<Answer>) {
+export mutation decline(
+  user: User,
+  edit db: State,
+  now: Now,
+  id: Text,
+  seen_name: Seen<Text>,
+  seen: Seen<Answer>,
+) {
   claim succeeds
-    == (access.may_answer(old db, user, id, now) and seen.value == answer_by(old db, user, id))
+    == (access.may_answer(old db, user, id, seen_name.value, now)
+      and seen.value == answer_by(old db, user, id))
   claim if succeeds { answer_by(db, user, id) == :declined }
 
-  gift = access.gift_to_answer(db, user, id, now)
+  gift = access.gift_to_answer(db, user, id, seen_name, now)
   seen.check_unchanged(answer_in(access.reached(db, user, id, now)))
   db.gifts.put(id, gift.declined(access.address(db, user)))
 }
@@ -110,6 +126,7 @@ fn shown(db: State, reached: Reached) -> Offer {
     picture: reached.piece.picture(reached.id),
     description: details.description,
     maker: account.name_of(db, reached.piece.maker_id),
+    recipient: reached.name(),
     answer: answer_in(reached),
   }
 }

@@ -3,17 +3,18 @@ import test_tabs { css }
 import time
 import server/scenarios { TestClient, becomes_true, move_clock, start, kill, wait }
 import ./account { joined, signed_in }
-import ./art_room { choice, decline, for_ann_then_bo, march, open_art_room, saving }
+import ./art_room { accept, choice, decline, for_ann_then_bo, march, open_art_room, saving }
 import ./main { play }
 import ./wishes { WishesForm }
 
 with scenarios
 
 fn sees_nothing(recipient: TestClient, id: Str) -> Bool {
+  name = Seen.of(Text(recipient.name))
   recipient.send(Server.offers.mine()).is_empty()
     and (recipient.send(Server.offers.one(id)) fails e and e.kind is :not_found)
-    and (recipient.send(Server.offers.accept(id)) fails f and f.kind is :not_found)
-    and (recipient.send(Server.offers.decline(id, Seen.of(:unanswered))) fails g
+    and (recipient.send(Server.offers.accept(id, name)) fails f and f.kind is :not_found)
+    and (recipient.send(Server.offers.decline(id, name, Seen.of(:unanswered))) fails g
       and g.kind is :not_found)
 }
 
@@ -69,16 +70,15 @@ test "the second choice sees nothing until the first declines, and then only the
     (room, ann, bo, cy) = (open_art_room(), joined("Ann"), joined("Bo"), joined("Cy"))
     room.wish(room.bowl, for_ann_then_bo())
     expect sees_nothing(bo, room.bowl)
-    ann.send(Server.offers.accept(room.bowl))
+    accept(ann, room.bowl)
     expect sees_nothing(bo, room.bowl)
 
     decline(ann, room.bowl)
-    bo.send(Server.offers.accept(room.bowl))
+    accept(bo, room.bowl)
     (anns, bos) = (ann.send(Server.offers.one(room.bowl)), bo.send(Server.offers.one(room.bowl)))
     expect (anns.message, anns.offer.answer) == ("Dear Ann, with love.", :declined)
     expect (bos.message, bos.offer.answer) == ("Dear Bo, with love.", :accepted)
-    expect ann.send(Server.offers.accept(room.bowl)) fails e
-      and e.message.contains("You've declined")
+    expect accept(ann, room.bowl) fails e and e.message.contains("You've declined")
     for other in [cy, copy room.tess, copy room.may] { expect sees_nothing(other, room.bowl) }
   })
 }
@@ -87,7 +87,7 @@ test "someone who is no longer named, or whose date is put off, loses sight of t
   play(() => {
     (room, ann) = (open_art_room(), joined("Ann"))
     room.wish(room.bowl, for_ann_then_bo())
-    ann.send(Server.offers.accept(room.bowl))
+    accept(ann, room.bowl)
     for_cy = WishesForm { ..for_ann_then_bo(), first: choice("Cy") }
     room.wish(room.bowl, each(for_cy, for_ann_then_bo(:later(march(9))), for_ann_then_bo(:not_yet)))
     expect sees_nothing(ann, room.bowl)
@@ -136,8 +136,8 @@ test "a screen that's behind can't give up a piece that has since been accepted"
     room.wish(room.bowl, for_ann_then_bo())
     giving_to_cy =
       saving(room.may, room.bowl, WishesForm { ..for_ann_then_bo(), first: choice("Cy") })
-    ann.send(Server.offers.accept(room.bowl))
-    expect ann.send(Server.offers.decline(room.bowl, Seen.of(:unanswered))) fails e
+    accept(ann, room.bowl)
+    expect ann.send(Server.offers.decline(room.bowl, Seen.of("Ann"), Seen.of(:unanswered))) fails e
       and e.code == "changed_elsewhere"
     expect room.may.send(giving_to_cy) fails e and e.code == "changed_elsewhere"
     expect room.standing(room.bowl) is :accepted(_)
@@ -152,7 +152,7 @@ test "if Ann accepts just as the maker chooses Cy, exactly one of them succeeds"
       saving(room.may, room.bowl, WishesForm { ..for_ann_then_bo(), first: choice("Cy") })
     (accepting, giving) = simulate(only: [], () => {
       tasks.all(
-        () => ann.post_call(Server.offers.accept(room.bowl)),
+        () => ann.post_call(Server.offers.accept(room.bowl, Seen.of("Ann"))),
         () => room.may.post_call(giving_to_cy),
       )
     })
@@ -168,7 +168,7 @@ test "a decline passes a piece on once, even if the server crashes or its disk f
     (room, ann) = (open_art_room(), joined("Ann"))
     room.wish(room.bowl, for_ann_then_bo())
     same_call = ann.with_header("idempotency-key", "decline")
-    declining = Server.offers.decline(room.bowl, Seen.of(:unanswered))
+    declining = Server.offers.decline(room.bowl, Seen.of("Ann"), Seen.of(:unanswered))
     _ = simulate(() => same_call.post_call(declining))
     same_call.send(declining)
     expect room.standing(room.bowl) is :offered(to) and to.name == "Bo"
@@ -207,7 +207,7 @@ test "a maker is warned before they take a piece back from someone" with test_ta
   play(() => {
     room = open_art_room()
     room.wish(room.bowl, for_ann_then_bo())
-    joined("Ann").send(Server.offers.accept(room.bowl))
+    accept(joined("Ann"), room.bowl)
     tab = room.may.open_tab("/my-pieces/{room.bowl}")
     expect tab.texts(css(".outcome p")) == ["Ann has accepted it, and it stays theirs."]
     tab.click(css("[value=not_yet]"))
@@ -224,7 +224,7 @@ test "a recipient's gallery has each piece's answer, with the unanswered first" 
     ids = ["Vase", "Apron", "Cup", "Drum"].map(title => room.add_piece(title))
     for id in ids { room.wish(id, for_ann_then_bo()) }
     room.wish(room.bowl, for_ann_then_bo(:later(march(2))))
-    for id in ids[1..3] { ann.send(Server.offers.accept(id)) }
+    for id in ids[1..3] { accept(ann, id) }
     room.hand_over(ids[2])
     decline(ann, ids[3])
     tab = ann.open_tab("/")

@@ -5,7 +5,7 @@ import server/scenarios {
   checkpoint, kill, move_clock, start, set_disk_fault, TestClient, wait, write_file,
 }
 import ./account { joined }
-import ./art_room { ArtRoom, book, for_ann_then_bo, march, open_art_room }
+import ./art_room { accept, ArtRoom, book, for_ann_then_bo, march, open_art_room }
 import ./main { play }
 import ./notices { mail_to, offer }
 import ./offers
@@ -85,7 +85,7 @@ test "until midnight in the new zone, a maker can edit a piece that stayed open"
     tab = room.may.open_tab("/my-pieces/{room.bowl}")
     expect tab.has_text(css(".outcome"), "From now, it's offered to Ann")
 
-    ann.send(Server.offers.accept(room.bowl))
+    accept(ann, room.bowl)
     tab.reload()
     tab.type(css(".first-choice textarea"), "Happy birthday.")
     expect tab.value("The date") == "2027-03-04"

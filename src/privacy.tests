@@ -28,7 +28,9 @@ fn try_hard_calls(outsiders: [TestClient], id: Str) {
   for outsider in outsiders {
     change = Edit<WishesForm?>.of(none, for_ann_then_bo())
     _ = outsider.post_call(Server.wishes.save(id, Seen.of(:no_wishes), Identities {}, change))
-    _ = outsider.post_call(Server.offers.decline(id, Seen.of(:accepted)))
+    _ = outsider.post_call(
+      Server.offers.decline(id, Seen.of(Text(outsider.name)), Seen.of(:accepted))
+    )
     _ = outsider.post_call(Server.wishes.clear(id, Seen.of(:no_wishes), Seen.of(none)))
     _ = outsider.post_call(Server.pieces.remove(id, Seen.of(listing)))
     _ = outsider.post_call(Server.photos.remove(id, Seen.of(none)))

@@ -97,7 +97,8 @@ test "someone else starts afresh, with only a message that the maker confirms" w
     expect mail_to("home", since).sorted() == [taken_back, offer]
     bodies = since.outgoing_calls("MAIL").map(call => last_as_reply([call]).body)
     expect bodies.count(body => body.starts_with("Dear Cy,")) == 1
-    expect home.open_tab("/for-you/{room.bowl}").texts(css(".letter")) == ["Dear Cy"]
+    expect home.open_tab("/for-you/{room.bowl}").texts(css(".for-whom, .letter"))
+      == ["For Cy", "Dear Cy"]
   })
 }
 

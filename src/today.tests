@@ -1,9 +1,8 @@
 import test_tabs { BrowserTab, css }
 import server/scenarios { becomes_true, move_clock }
 import ./account { joined, signed_in }
-import ./art_room { book, decline, for_ann_then_bo, march, open_art_room }
+import ./art_room { accept, book, decline, for_ann_then_bo, march, open_art_room }
 import ./main { play }
-import ./offers
 
 with scenarios, test_tabs
 
@@ -21,7 +20,7 @@ test "each piece is listed under what to do with it, soonest first, and counted"
       book(ann, ids[title], room.add_time(day))
     }
 
-    for title in ["Unbooked", "Gone"] { ann.send(Server.offers.accept(ids[title])) }
+    for title in ["Unbooked", "Gone"] { accept(ann, ids[title]) }
     room.hand_over(ids["Gone"])
     for title in ["Passed on", "Refused"] { decline(ann, ids[title]) }
     decline(bo, ids["Refused"])

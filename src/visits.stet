@@ -1,5 +1,5 @@
 // How a recipient arranges to collect a piece that they've accepted.
-import calls { Edit }
+import calls { Edit, Seen }
 import server/backend { Now, ServerZone, User }
 import ./access
 import ./gift { Acceptance, Collection, Gift }
@@ -44,9 +44,10 @@ export mutation arrange(
   now: Now,
   zone: ServerZone,
   id: Text,
+  seen_name: Seen<Text>,
   change: Edit<Plan>,
 ) -> Plan {
-  gift = access.gift_to_answer(db, user, id, now)
+  gift = access.gift_to_answer(db, user, id, seen_name, now)
   acceptance = gift.acceptance else fail calls.invalid("Accept the piece before you choose a time.")
   plan = change.over(plan_for(db, acceptance.collection, zone, now))
   collection = Collection { time_id: plan.time_id, note: plan.note }

@@ -2,7 +2,7 @@ import calls { Seen }
 import test_tabs { css }
 import server/scenarios { becomes_true, move_clock, wait }
 import ./account { joined }
-import ./art_room { book, decline, for_ann_then_bo, open_art_room }
+import ./art_room { accept, book, decline, for_ann_then_bo, open_art_room }
 import ./main { play }
 import ./offers
 
@@ -60,14 +60,15 @@ test "only someone who has accepted can book, and the next person starts afresh"
     thursday = room.add_time(4)
     room.wish(room.bowl, for_ann_then_bo())
     blank = Plan { time_id: none, note: "" }
-    booking = Server.visits.arrange(room.bowl, Edit.of(blank, Plan { ..blank, time_id: thursday }))
+    change = Edit.of(blank, Plan { ..blank, time_id: thursday })
+    booking = Server.visits.arrange(room.bowl, Seen.of("Ann"), change)
     expect ann.send(booking) fails e and e.message.contains("Accept the piece")
     book(ann, room.bowl, thursday, "I'll bring a box")
     expect bo.send(booking) fails e and e.kind is :not_found
 
     decline(ann, room.bowl)
     expect room.tess.send(Server.times.schedule()).times[0].bookings == 0
-    bo.send(Server.offers.accept(room.bowl))
+    accept(bo, room.bowl)
     expect bo.send(Server.offers.one(room.bowl)).arrangements?.plan == blank
     expect ann.send(Server.offers.one(room.bowl)).arrangements is none
   })

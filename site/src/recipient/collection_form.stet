@@ -1,4 +1,5 @@
 // Where a recipient says when they'll come for a piece.
+import calls
 import editing { Draft }
 import icons { Icon }
 import widgets/toasts
@@ -6,8 +7,9 @@ import ../../../src/times { Place }
 import ../../../src/visits { Arrangements, Visit }
 import ../time_words
 
-pub view CollectionForm(id: Str, arrangements: Arrangements) {
+pub view CollectionForm(id: Str, recipient: Text, arrangements: Arrangements) {
   var draft = Draft.of(arrangements.plan)
+  live booking_as = calls.deciding_on(recipient)
 
   <VisitNotice visit={arrangements.visit} has_options={not arrangements.options.is_empty()}/>
   <Directions place={arrangements.place}/>
@@ -15,7 +17,7 @@ pub view CollectionForm(id: Str, arrangements: Arrangements) {
     edits={edit @draft}
     key={id}
     on.submit={
-      await Server.visits.arrange(id, form)
+      await Server.visits.arrange(id, @booking_as.seen, form)
       toasts.show("Thank you. The art room can see your plans.", kind: :success)
     }
   >

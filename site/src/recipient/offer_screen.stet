@@ -20,6 +20,7 @@ view OfferScreen(id: Text) at "/for-you/{id}" in Shell {
       <CloseUp picture={@offer.picture} title={@offer.title}/>
       <h1>{@offer.title}</h1>
       <p class="muted">"{@offer.picture.medium.label} by {@offer.maker}"</p>
+      <p class="for-whom">"For {@offer.recipient}"</p>
       if not @offer.description.is_blank() { <p class="description">{@offer.description}</p> }
     </aside>
     <div class="stack roomy">
@@ -43,6 +44,7 @@ view Letter(maker: Str, text: Str) {
 
 view AnswerCard(offer: Offer, arrangements: Arrangements?) {
   live decision = calls.deciding_on(offer.answer)
+  live answering_as = calls.deciding_on(offer.recipient)
 
   action decline() {
     skip if running
@@ -53,7 +55,9 @@ view AnswerCard(offer: Offer, arrangements: Arrangements?) {
       accept: "Yes, decline it",
       decline: "Go back",
     )
-    if is_sure { await Server.offers.decline(offer.id, @decision.seen) }
+    if is_sure {
+      await Server.offers.decline(offer.id, @answering_as.seen, @decision.seen)
+    }
   }
 
   <div class="card stack answer screen-only">
@@ -62,13 +66,20 @@ view AnswerCard(offer: Offer, arrangements: Arrangements?) {
         <h2>"Would you like to have it?"</h2>
         <p>"Take as long as you need. We'll keep it safe, and it's all right to say no."</p>
         <div class="row">
-          <button class="primary" on.click={await Server.offers.accept(offer.id)}>"Accept"</button>
+          <button
+            class="primary"
+            on.click={await Server.offers.accept(offer.id, @answering_as.seen)}
+          >
+            "Accept"
+          </button>
           <button on.click={decline()}>"Decline"</button>
         </div>
       }
       :accepted => {
         <h2>"It's yours to collect"</h2>
-        if arrangements is some(current) { <CollectionForm id={offer.id} arrangements={current}/> }
+        if arrangements is some(current) {
+          <CollectionForm id={offer.id} recipient={offer.recipient} arrangements={current}/>
+        }
         <p><button class="link" on.click={decline()}>"I can't take it after all"</button></p>
       }
       :collected(at) => {
