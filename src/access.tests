@@ -4,14 +4,14 @@ import server/request_search
 import server/scenarios { TestClient, anonymous, checkpoint }
 import ../share/standing { Standing }
 import ./account { joined, mailed_code, signed_in }
-import ./art_room { book, choice, clearing, decline, march, oclock, remove_piece, saving }
+import ./art_room { accept, book, choice, clearing, decline, march, oclock, remove_piece, saving }
 import ./handovers
 import ./main { play }
 import ./people { id_of, invited }
 import ./photos { photo_of }
 import ./pieces { details_of }
 import ./reset
-import ./wishes { WishesForm }
+import ./wishes { Identities, WishesForm }
 import ./times
 
 // This fails if a user can see or change what's another's, or use what's only for staff. It finds
@@ -52,10 +52,11 @@ fn set_up_family(name: Str) -> Customer {
   therapist.send(Server.times.add(march(4), oclock(14), oclock(16), 2))
   time_id = copy therapist.send(Server.times.schedule()).times[0].id
   booked = make_piece(therapist, relative, relative_id, name)
-  book(maker, booked, time_id, "A note from {name}")
+  accept(maker, booked)
   therapist.send(Server.handovers.record(booked, seen_by(therapist, booked)))
   therapist.send(Server.handovers.undo(booked, seen_by(therapist, booked)))
   decline(maker, make_piece(therapist, relative, relative_id, name))
+  book(maker, booked, time_id, "A note from {name}")
 
   Customer {
     people: [maker, relative],
@@ -98,7 +99,11 @@ fn make_piece(therapist: TestClient, maker: TestClient, maker_id: Str, recipient
   therapist.send(Server.photos.set(id, photo_of(recipient)))
   wishes = WishesForm { first: choice(recipient), second: none, when: :straight_away }
   maker.send(clearing(maker, id))
-  _ = maker.send(saving(maker, id, wishes))
+  _ = maker.send(saving(maker, id, wishes, Identities {
+    first: :same_person,
+    second: :same_person,
+  }))
+
   id
 }
 

@@ -12,16 +12,21 @@ import server/private_rows { Private }
 import ./access
 import ./account
 import ./account_mail
-import ./gift { Address, Delivery, Gift, may_see }
+import ./gift { Address, Delivery, Gift, may_see, Recipient }
 import ./mail_settings { Mailer }
 import ./state { database, Details, Message, Piece, State }
 
 pub type Kind = ready | time_canceled | taken_back
 
 // A job holds no text, since the maker may change their wishes before it's sent.
-data Notice { kind: Kind, piece_id: Text, address: Text }
+data Notice { kind: Kind, piece_id: Text, address: Text, predecessors: Int = 0 }
 Notice is Json { is_saved = true }
 Kind is Json
+
+// False if someone else has since taken their place at that address.
+fn Notice.is_for(self, recipient: Recipient?) -> Bool {
+  recipient is some(to) and to.address == Address(@address) and to.predecessors <= @predecessors
+}
 
 data Notices {}
 
@@ -30,8 +35,14 @@ Notices is jobs.Queue {
   Value = Notice
 }
 
-pub fn queue(edit tx: Tx, kind: Kind, piece_id: Str, to: Address) {
-  Notices {}.add(edit tx, Text(to), Notice { kind, piece_id, address: Text(to) })
+pub fn queue(edit tx: Tx, kind: Kind, piece_id: Str, to: Recipient) {
+  address = Text(to.address)
+  Notices {}.add(edit tx, address, Notice {
+    kind,
+    piece_id,
+    address,
+    predecessors: to.predecessors,
+  })
 }
 
 pub fn add_jobs(edit router: Router) {
@@ -43,7 +54,7 @@ pub fn add_jobs(edit router: Router) {
 fn announce(edit db: State, edit tx: Tx, id: Str) {
   gift = db.gifts.get(id) else panic("a row that's due is there")
   recipient = gift.offered_to(tx.now) else fail error.other("the clock has gone back")
-  queue(edit tx, :ready, id, recipient.address)
+  queue(edit tx, :ready, id, recipient)
   db.gifts.put(id, Gift { ..gift, notice: :sending })
 }
 
@@ -110,8 +121,7 @@ fn send(mailer: Mailer, site_url: Href, job: jobs.Job<Notice>) -> Delivery {
 // A therapist is shown whether the email that offers a piece has gone.
 fn record(edit db: State, edit _tx: Tx, notice: Notice, delivery: Delivery) {
   gift = db.gifts.get(notice.piece_id) else return
-  is_same_person = gift.next_in_line()?.address == Address(notice.address)
-  if notice.kind is :ready and is_same_person and gift.notice is :sending {
+  if notice.kind is :ready and notice.is_for(gift.next_in_line()) and gift.notice is :sending {
     db.gifts.put(notice.piece_id, Gift { ..gift, notice: delivery })
   }
 }
@@ -127,13 +137,15 @@ fn compose(db: State, notice: Notice, site_url: Href, now: Moment) -> (Text, Tex
   claim if notice.kind is :ready and db.pieces.row(notice.piece_id) is not none {
     (result is not none)
       == (db.gifts.row(notice.piece_id) is some(saved)
-        and saved.offered_to(now)?.address == Address(notice.address)
+        and saved.offered_to(now) is some(to)
+        and to.address == Address(notice.address)
+        and not (to.predecessors > notice.predecessors)
         and saved.acceptance is none)
   }
 
   gift = db.gifts.get(notice.piece_id)
   recipient = gift?.offered_to(now)
-  is_theirs = recipient?.address == Address(notice.address)
+  is_theirs = notice.is_for(recipient)
   has_accepted = is_theirs and gift?.acceptance is not none
   link: Href = "{site_url}/for-you"
 
@@ -162,6 +174,7 @@ pub fn titles_and_messages_change_no_email(
   kind: Kind,
   piece_id: Text,
   address: Text,
+  predecessors: Int,
   site_url: Href,
   now: Moment,
   id: Text,
@@ -171,7 +184,7 @@ pub fn titles_and_messages_change_no_email(
 ) -> Bool fails nothing {
   claim result
 
-  notice = Notice { kind, piece_id, address }
+  notice = Notice { kind, piece_id, address, predecessors }
   before = compose(db, notice, site_url, now)
   if db.pieces.get(id) is some(piece) {
     db.pieces.put(id, Piece { ..piece, details: other_details })

@@ -72,8 +72,8 @@ export mutation cancel(staff: Staff, edit db: State, edit tx: Tx, seen: Seen<Lis
   seen.check_unchanged(listed(db, staff, id, when))
   db.times.remove(id)
   for piece_id in access.booked_at(db, staff, id) {
-    acceptance = access.any_gift(db, staff, piece_id)?.acceptance else panic("it's booked")
-    notices.queue(edit tx, :time_canceled, piece_id, acceptance.by)
+    recipient = access.any_gift(db, staff, piece_id)?.next_in_line() else panic("it's booked")
+    notices.queue(edit tx, :time_canceled, piece_id, recipient)
   }
 }
 

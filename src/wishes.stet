@@ -139,8 +139,9 @@ export mutation clear(
 
 // Otherwise someone could travel to the art room for nothing.
 fn tell_if_taken_back(db: State, edit tx: Tx, id: Str, before: Gift?) {
-  if before?.acceptance is some(acceptance) and db.gifts.get(id)?.acceptance is none {
-    notices.queue(edit tx, :taken_back, id, acceptance.by)
+  if before?.acceptance is not none and db.gifts.get(id)?.acceptance is none {
+    recipient = before?.next_in_line() else panic("it was their turn when they accepted")
+    notices.queue(edit tx, :taken_back, id, recipient)
   }
 }
 
