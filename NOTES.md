@@ -10,7 +10,6 @@ The brief leaves these open. Each says what the app does until the owner decides
 5. **What if a therapist is named as a recipient?** They still see the piece, since they look after it. They aren't told that it's for them, or shown their message, any sooner than anyone else would be.
 7. **Should a therapist be able to change a piece once its maker has wishes for it?** They can change its title and description, and replace or remove its photo, even after it's handed over, and nobody is told. So the wishes could end up on another object. The alternative is to lock those, or to ask the maker.
 8. **How long can a handover be undone?** For ever. The maker can then change their wishes, which takes the message from someone who may have the piece. The alternative is a limit, such as a day.
-9. **What if someone can't sign in?** A therapist can disable a maker or a recipient, and someone whose invitation has expired can't join until they're invited again. A piece is still offered to them and waits, and Today doesn't say why. The alternative is to flag it there.
 
 ## Rules that always hold
 1. A recipient sees nothing of a piece before its date: no title, photo, message or email, and no sign that it exists. The one exception is that someone who had accepted a piece is told not to come if it's put off.
@@ -21,6 +20,7 @@ The brief leaves these open. Each says what the app does until the owner decides
 6. A piece is handed over only by a therapist, and only to the person who has accepted it. While it's recorded as handed over, its wishes and messages can't change.
 7. The app holds nothing about anyone's health. It has no field for that, and it doesn't record whether a maker is still living.
 8. No piece opens before its date has begun in the time zone that's set at that moment.
+9. A therapist learns nothing of a recipient whose turn hasn't come.
 
 | Who | May see | May do |
 |-|-|-|
@@ -53,5 +53,7 @@ The brief leaves these open. Each says what the app does until the owner decides
 - A therapist can hand over an accepted piece whether or not a time was booked, and can undo a handover that was recorded by mistake.
 - A recipient is emailed when a piece is offered to them, when their time is canceled, and when a piece that they'd accepted is taken back. No email has a piece's title or message in it. One that's held up is dropped if it's no longer true, as when they've since booked another time.
 - A therapist sees whether an offer's email has gone, and can send it again, at most once a day.
+- While a piece is offered to, or accepted by, someone who can't get in, Today and the piece's screen say why: their account is disabled, they haven't taken up their invitation (expired or not), or both. Someone with no account isn't flagged, since they can join. The piece still waits for them.
+- A fresh invitation can be sent from there, by anyone who could send it under People, unless the account is disabled. Wherever it's sent from, it changes neither their name nor their role.
 - The page shrinks a photo before it's sent, which also removes where and when it was taken.
 - A maker's wishes are still carried out after their account is disabled.

@@ -40,6 +40,19 @@ pub fn booked_at(db: State, _: Staff, time_id: Str) -> List<Text> {
   db.gifts.all_with_key(it => it.booking, time_id).keys()
 }
 
+// Whether a piece that's still in the art room is offered to this address now. That's all that a
+// therapist may know of who is named.
+pub fn is_awaited(db: State, _: Staff, address: Address, now: Moment) -> Bool {
+  claim result == any id: Text {
+    db.gifts.row(id) is some(gift)
+      and gift.offered_to(now)?.address == address
+      and gift.acceptance?.handed_over_at is none
+  }
+
+  named_in = db.gifts.all_with_key(it => it.recipient, address).values()
+  named_in.any(gift => gift.offered_to(now)?.address == address and not gift.is_handed_over())
+}
+
 // ## Makers
 
 pub fn own_pieces(db: State, user: User) -> List<(Text, Piece)> {

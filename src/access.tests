@@ -81,6 +81,7 @@ fn set_up_with_invitations(name: Str) -> Customer {
     (id, code) = (id_of(therapist, invitee), mailed_code(invitee, since))
     echo(therapist, id)
     echo(maker, code)
+    if fate == "spare" { therapist.send(Server.people.invite_again(id)) }
     if fate == "withdrawn" { therapist.send(Server.people.withdraw(id)) }
     if fate == "accepted" { maker.send(Server.reset.set_password(code, "a-password")) }
   }

@@ -5,13 +5,14 @@
 // Nothing here sets a password or an address, since whoever can do that can sign in as anyone, and
 // read what's private to them. People choose their own passwords, by a link that's mailed to them.
 import calls
-import server/backend { After, Staff, Tx }
+import server/backend { After, Now, Staff, Tx }
 import server/members
 import server/password_reset
 import ./access
 import ./account
 import ./account { UserName }
 import ./account_mail
+import ./gift { address_of }
 import ./roles
 import ./roles { Role }
 import ./state { database, State }
@@ -41,7 +42,21 @@ pub data Person {
 }
 
 export query list(staff: Staff) -> List<Person> {
-  database.members().list().items.map(member => Person {
+  database.members().list().items.map(member => shown(staff, member))
+}
+
+// Those who can't get in, and have a piece waiting for them. Someone with no account can join.
+export query locked_out(staff: Staff, now: Now) -> List<Person> {
+  db = database.state()
+  database.members()
+    .list().items
+    .filter(member => member.disabled or member.invited)
+    .filter(member => access.is_awaited(db, staff, address_of(member.name), now))
+    .map(member => shown(staff, member))
+}
+
+fn shown(staff: Staff, member: members.Member) -> Person {
+  Person {
     id: member.id,
     name: database.state().people.get(member.id)?.name else "Unknown",
     email: member.name,
@@ -50,7 +65,7 @@ export query list(staff: Staff) -> List<Person> {
     is_disabled: member.disabled,
     may_change: member.role < staff.role
       or (member.role == staff.role and staff.role >= Role.admin.rank() and member.id != staff.id),
-  })
+  }
 }
 
 // Adds a member, and mails them a link. Until they've used it, inviting them again sends a new one.
@@ -69,6 +84,27 @@ Invitation is backend.Change {
     member = password_reset.invite(edit tx, @email, members.as_staff(staff), database)
     members.set_role(edit tx, member.id, @role.rank(), members.as_staff(staff), database)
     db.people.put(member.id, account.person(@name, member.name))
+  }
+}
+
+// Mails a new link, which ends the old one. It takes no name or role, which a screen that's behind
+// would put back.
+export mutation invite_again(_: Staff, id: Text) -> After<NewLink, ()> {
+  account_mail.check_can_send()
+  After(NewLink { id })
+}
+
+data NewLink { id: Text }
+
+NewLink is backend.Change {
+  fn save(self, staff: Staff, edit _db: State, edit tx: Tx) {
+    member = tx.members.get(@id) else fail calls.not_found("Their invitation has been withdrawn.")
+    if not member.invited { fail calls.invalid("They've already chosen a password.") }
+    if member.disabled {
+      fail calls.invalid("Their account is disabled. Let them sign in first.")
+    }
+
+    _ = password_reset.invite(edit tx, member.name, members.as_staff(staff), database)
   }
 }
 

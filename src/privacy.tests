@@ -12,7 +12,7 @@ import ./handovers
 import ./main { play }
 import ./notices
 import ./offers
-import ./people { invited }
+import ./people { id_of, invited }
 import ./photos { photo_of }
 import ./times { CollectionTime, ListedTime }
 import ./wishes { Choice, Identities, WishesForm }
@@ -113,6 +113,29 @@ test "until the first choice declines, neither the second nor a therapist can te
     room.wish(jug, only_ann)
     decline(outsiders[0], jug)
     go_through_collection(room, outsiders[0])
+  })
+}
+
+test "a therapist can't tell that a piece is for someone who is locked out, until their turn" {
+  set_time_limit(5m)
+  (hidden, other) = each(
+    (for_ann_then_bo(:later(march(9))), WishesForm { ..for_strangers(), when: :later(march(9)) }),
+    (WishesForm { ..for_strangers(), second: choice("Bo") }, for_strangers()),
+  )
+
+  two_worlds.run(play, worlds => {
+    (room, _) = (open_art_room(), joined("Bo"))
+    room.tess.send(Server.people.invite("Ann", "ann@example.com", :recipient))
+    room.tess.send(Server.people.set_disabled(id_of(room.tess, "Bo"), true))
+    keep_secret(edit worlds, room, [copy room.tess], hidden, other)
+    try_hard_calls([copy room.tess], room.bowl)
+
+    // Calls that work show two_worlds how to make up others.
+    jug = room.add_piece("Jug")
+    room.wish(jug, WishesForm { ..for_strangers(), first: choice("Ed") })
+    go_through_collection(ArtRoom { ..room, bowl: jug }, joined("Ed"))
+    room.tess.send(Server.people.invite("Flo", "flo@example.com", :maker))
+    room.tess.send(Server.people.withdraw(id_of(room.tess, "Flo")))
   })
 }
 

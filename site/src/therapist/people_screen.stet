@@ -76,7 +76,7 @@ view PersonMenu(person: Person, roles: [Role]) {
   action invite_again() {
     skip if running
 
-    await Server.people.invite(person.name, person.email, person.role)
+    await Server.people.invite_again(person.id)
     toasts.show("A new invitation is on its way.", kind: :success)
   }
 

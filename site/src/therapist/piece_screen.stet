@@ -4,15 +4,18 @@ import editing { Draft }
 import router
 import widgets/dialog
 import widgets/toasts
+import ../../../src/people { Person }
 import ../../../src/pieces { ListedPiece, Listing }
 import ../layout { BackLink, Shell }
 import ../standing_words { StandingBadge }
 import ./handover { HandOverButton, NoticeLine, UndoButton, what_to_do }
+import ./lockout { LockoutLine }
 import ./new_piece_screen { DetailsFields }
 import ./photo_picker { PhotoPicker }
 
 view PieceScreen(id: Text) at "/pieces/{id}" in Shell {
   live piece = await Server.pieces.one(id)
+  live locked_out = await Server.people.locked_out()
 
   <title>{@piece.details.title}</title>
   <BackLink href="/pieces">"Pieces"</BackLink>
@@ -23,16 +26,17 @@ view PieceScreen(id: Text) at "/pieces/{id}" in Shell {
       <PhotoPicker picture={@piece.picture}/>
     </aside>
     <div class="stack">
-      <StandingCard piece={@piece}/>
+      <StandingCard piece={@piece} locked_out={@locked_out}/>
       <DetailsForm piece={@piece}/>
     </div>
   </div>
 }
 
-view StandingCard(piece: ListedPiece) {
+view StandingCard(piece: ListedPiece, locked_out: [Person]) {
   <div class="card stack">
     <div class="row"><h2>"Where it stands"</h2> <StandingBadge standing={piece.standing}/></div>
     <p class="standing">{what_to_do(piece)}</p>
+    <LockoutLine piece={piece} locked_out={locked_out}/>
     if piece.standing.recipient() is some(to) {
       <p class="muted">"{to.name}'s email is {to.email}."</p>
     }

@@ -1,11 +1,13 @@
 // What to hand over, and what to keep.
 import icons { Icon }
+import ../../../src/people { Person }
 import ../../../src/pieces { ListedPiece }
 import ../../../src/today { Agenda, Group, Task }
 import ../artwork { Artwork }
 import ../layout { Shell }
 import ../time_words
 import ./handover { HandOverButton, NoticeLine, what_to_do }
+import ./lockout { LockoutLine }
 
 table heading_for(task: Task) -> Str {
   :hand_over_today => "Being collected today"
@@ -25,6 +27,7 @@ fn count_pieces(agenda: Agenda, tasks: [Task]) -> Int {
 
 view TodayScreen() at "/today" in Shell {
   live agenda = await Server.today.agenda()
+  live locked_out = await Server.people.locked_out()
 
   <title>"Today"</title>
   <header>
@@ -41,10 +44,22 @@ view TodayScreen() at "/today" in Shell {
     <Count label="To keep in all" agenda={@agenda} tasks={to_keep}/>
   </dl>
   <div class="two-columns">
-    <Column title="To hand over" agenda={@agenda} tasks={to_hand_over} class="to-hand-over">
+    <Column
+      title="To hand over"
+      agenda={@agenda}
+      locked_out={@locked_out}
+      tasks={to_hand_over}
+      class="to-hand-over"
+    >
       "Nothing is waiting to be collected."
     </Column>
-    <Column title="To keep" agenda={@agenda} tasks={to_keep} class="to-keep">
+    <Column
+      title="To keep"
+      agenda={@agenda}
+      locked_out={@locked_out}
+      tasks={to_keep}
+      class="to-keep"
+    >
       "There's nothing to keep just now."
     </Column>
   </div>
@@ -55,26 +70,35 @@ view Count(label: Str, agenda: Agenda, tasks: [Task]) {
 }
 
 // Its children are what it says when it's empty.
-view Column(title: Str, agenda: Agenda, tasks: [Task], children: view(), ...div) {
+view Column(
+  title: Str,
+  agenda: Agenda,
+  locked_out: [Person],
+  tasks: [Task],
+  children: view(),
+  ...div,
+) {
   <div class="card stack" ...>
     <h2>{title}</h2>
     if count_pieces(agenda, tasks) == 0 { <p class="empty">children()</p> }
-    for group in agenda.groups if tasks.has(group.task) { <TaskList group={group}/> }
+    for group in agenda.groups if tasks.has(group.task) {
+      <TaskList group={group} locked_out={locked_out}/>
+    }
   </div>
 }
 
-view TaskList(group: Group) {
+view TaskList(group: Group, locked_out: [Person]) {
   <div class="task" data-task={group.task.name}>
     <h3>{heading_for(group.task)}</h3>
     <ul class="list">
       for piece in group.pieces {
-        <PieceRow piece={piece} is_due={group.task is :hand_over_today}/>
+        <PieceRow piece={piece} locked_out={locked_out} is_due={group.task is :hand_over_today}/>
       }
     </ul>
   </div>
 }
 
-view PieceRow(piece: ListedPiece, is_due: Bool) {
+view PieceRow(piece: ListedPiece, locked_out: [Person], is_due: Bool) {
   live shelf = piece.details.shelf
 
   <li class="piece-row">
@@ -92,6 +116,7 @@ view PieceRow(piece: ListedPiece, is_due: Bool) {
           {what_to_do(piece)}
         }
       </p>
+      <LockoutLine piece={piece} locked_out={locked_out}/>
       if not piece.note.is_blank() { <p class="note">{piece.note}</p> }
       if piece.standing is :offered(_) { <NoticeLine piece={piece}/> }
     </div>
