@@ -1,10 +1,13 @@
+import calls { Edit }
 import tasks
 import test_tabs { css }
-import server/scenarios
-import ./account { joined }
+import server/scenarios { move_clock, TestClient }
+import ./account { joined, signed_in }
 import ./art_room { accept, book, clearing, decline, for_ann_then_bo, march, open_art_room }
 import ./main { play }
 import ./offers
+import ./photos { photo_of }
+import ./pieces { details_of, ListedPiece }
 
 with scenarios
 
@@ -63,6 +66,48 @@ test "after a handover, neither the maker nor the recipient can change their min
     expect room.wish(room.bowl, for_ann_then_bo(:not_yet)) fails e
       and e.message.contains("has been handed over")
     expect decline(ann, room.bowl) fails e and e.message.contains("already been collected")
+  })
+}
+
+// Makes one change to the bowl, from a screen that showed it like this.
+fn correct(therapist: TestClient, shown: ListedPiece, change: Str) {
+  match change {
+    "title" => {
+      retitled = details_of("{shown.details.title}, mended")
+      _ = therapist.send(Server.pieces.update(shown.id, Edit.of(shown.details, retitled)))
+    }
+    "new photo" => therapist.send(Server.photos.set(shown.id, photo_of("another")))
+    else => therapist.send(Server.photos.remove(shown.id, Seen.of(shown.picture.photo_id)))
+  }
+}
+
+test "a piece can be corrected until it's handed over, and again only if that's undone" {
+  change = each("title", "new photo", "no photo")
+  play(() => {
+    (room, ann) = (open_art_room(), joined("Ann"))
+    room.wish(room.bowl, for_ann_then_bo())
+    accept(ann, room.bowl)
+    correct(room.tess, room.tess.send(Server.pieces.one(room.bowl)), "title")
+    room.tess.send(Server.photos.set(room.bowl, photo_of("bowl")))
+    earlier_screen = room.tess.send(Server.pieces.one(room.bowl))
+    room.hand_over(room.bowl)
+
+    kept = ann.send(Server.offers.one(room.bowl)).offer
+    expect kept.title == "Blue bowl, mended"
+    expect correct(room.tess, earlier_screen, change) fails e
+      and e.message.contains("has been handed over")
+    expect ann.send(Server.offers.one(room.bowl)).offer == kept
+    expect ann.get("/photos/{room.bowl}").bytes() == photo_of("bowl").bytes
+
+    move_clock(720h)
+    tess = signed_in("Tess")
+    tess.send(
+      Server.handovers.undo(room.bowl, Seen.of(tess.send(Server.pieces.one(room.bowl)).standing))
+    )
+    correct(tess, earlier_screen, change)
+    corrected = tess.send(Server.pieces.one(room.bowl))
+    expect (corrected.details, corrected.picture)
+      != (earlier_screen.details, earlier_screen.picture)
   })
 }
 
