@@ -147,6 +147,12 @@ pub fn handed_over_is_final(before: State, after: State, tx: Tx) -> Bool {
   })
 }
 
+pub fn handed_over_pieces_stay(before: State, after: State) -> Bool {
+  after.pieces.all_changes(before.pieces, (id, was, _) => {
+    was is none or before.gifts.get(id)?.is_handed_over() != true
+  })
+}
+
 // ## Invariants
 
 fn is_named(db: State, piece_id: Str, address: Address) -> Bool {

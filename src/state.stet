@@ -196,6 +196,12 @@ pub State is saved_state.Stored {
       rules.handed_over_is_final(before, after, tx),
     )
     proved require kept_final
+
+    kept_as_given = tx.keeps_rule(
+      "a piece's details and photo are final once it's handed over",
+      rules.handed_over_pieces_stay(before, after),
+    )
+    proved require kept_as_given
   }
 
   // This also runs on every row when the server starts on data that another release saved.

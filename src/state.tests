@@ -259,3 +259,16 @@ test "wishes and messages are final once a piece is handed over" {
   before.gifts.put("bowl", gone)
   expect not is_allowed_from(before, "may", db => write_to(edit db, "ann", "Changed"))
 }
+
+test "a piece's details and photo are final once it's handed over" {
+  is_gone = each(false, true)
+  var before = sample_state(), retitled = bowl_by("may")
+  gift = gift_for("ann", "bo")
+  before.gifts.put(
+    "bowl",
+    if is_gone { handed_over_to("ann", gift) } else { accepted_by("ann", gift) },
+  )
+  retitled.details.title = "Jug"
+  expect is_allowed_from(before, "tess", db => db.pieces.put("bowl", retitled)) != is_gone
+  expect is_allowed_from(before, "tess", db => db.pieces.put("jug", retitled))
+}
