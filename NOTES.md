@@ -8,7 +8,6 @@ The brief leaves these open. Each says what the app does until the owner decides
 3. **What about a recipient with no email address, such as a small child?** Every recipient needs one, as does every maker. Whoever can read that mailbox can read the message, so a maker who gives a parent's address shares it with the parent.
 4. **What if the maker never finishes deciding, or everyone declines?** The piece is kept, and is offered to nobody.
 5. **What if a therapist is named as a recipient?** They still see the piece, since they look after it. They aren't told that it's for them, or shown their message, any sooner than anyone else would be.
-7. **Should a therapist be able to change a piece once its maker has wishes for it?** They can change its title and description, and replace or remove its photo, even after it's handed over, and nobody is told. So the wishes could end up on another object. The alternative is to lock those, or to ask the maker.
 8. **How long can a handover be undone?** For ever. The maker can then change their wishes, which takes the message from someone who may have the piece. The alternative is a limit, such as a day.
 
 ## Rules that always hold
@@ -17,7 +16,7 @@ The brief leaves these open. Each says what the app does until the owner decides
 3. Only a piece's maker can change its recipients, its date or its messages. A therapist or an admin can't, and can't get round that by changing its maker or removing the piece.
 4. A message is shown only to the recipient it was written for, and to the maker who wrote it. It's erased when that recipient is no longer named.
 5. Only the person a piece is offered to can accept or decline it, and an answer counts only for the person who gave it. A decline stands until the maker clears their wishes, or puts someone else at that address.
-6. A piece is handed over only by a therapist, and only to the person who has accepted it. While it's recorded as handed over, its wishes and messages can't change.
+6. A piece is handed over only by a therapist, and only to the person who has accepted it. While it's recorded as handed over, its wishes, messages, details and photo can't change.
 7. The app holds nothing about anyone's health. It has no field for that, and it doesn't record whether a maker is still living.
 8. No piece opens before its date has begun in the time zone that's set at that moment.
 9. A therapist learns nothing of a recipient whose turn hasn't come.
@@ -47,6 +46,7 @@ The brief leaves these open. Each says what the app does until the owner decides
 - Someone who has accepted can still decline, until the piece is handed over.
 - A maker can change their wishes until the piece is handed over. If it's then no longer offered to the person who accepted it, their acceptance and their collection time end. Otherwise both stand.
 - A maker who clears their wishes erases the messages and the answers too, so someone who declined can be asked afresh.
+- Until a piece is handed over, a therapist can correct its details and its photo, whatever its maker's wishes. Nobody is told.
 - A therapist can remove a piece only while its maker has no wishes for it.
 - Clearing wishes, or removing a piece or a photo, is refused if it has changed since the screen showed it.
 - Any number of people can book the same collection time. A recipient whose time passes or is canceled keeps the piece, and is asked to choose again.

@@ -29,6 +29,18 @@ pub fn any_piece(db: State, _: Staff, id: Str) -> Piece {
   db.pieces.get(id) else fail calls.not_found(no_such_piece)
 }
 
+pub fn piece_to_correct(db: State, staff: Staff, id: Str) -> Piece {
+  // The rules would all hold if every correction were refused.
+  claim succeeds
+    == (db.pieces.row(id) is not none and db.gifts.row(id)?.acceptance?.handed_over_at is none)
+
+  if any_gift(db, staff, id)?.is_handed_over() == true {
+    fail calls.invalid("This piece has been handed over, so it can't be changed now.")
+  }
+
+  any_piece(db, staff, id)
+}
+
 // A gift names both choices, so show a therapist only its standing.
 pub fn any_gift(db: State, staff: Staff, id: Str) -> Gift? {
   _ = any_piece(db, staff, id)

@@ -1,7 +1,7 @@
 import calls { Edit }
 import tasks
 import test_tabs { css }
-import server/scenarios { move_clock, TestClient }
+import server/scenarios { move_clock, TestClient, wait }
 import ./account { joined, signed_in }
 import ./art_room { accept, book, clearing, decline, for_ann_then_bo, march, open_art_room }
 import ./main { play }
@@ -108,6 +108,35 @@ test "a piece can be corrected until it's handed over, and again only if that's 
     corrected = tess.send(Server.pieces.one(room.bowl))
     expect (corrected.details, corrected.picture)
       != (earlier_screen.details, earlier_screen.picture)
+  })
+}
+
+test "a piece's screen offers no correction while it's handed over" with test_tabs {
+  play(() => {
+    (room, ann) = (open_art_room(), joined("Ann"))
+    room.wish(room.bowl, for_ann_then_bo())
+    accept(ann, room.bowl)
+    room.tess.send(Server.photos.set(room.bowl, photo_of("bowl")))
+    tab = room.tess.open_tab("/pieces/{room.bowl}")
+    tab.type("Title", "Jug")
+    tab.set_network(:late_request(5s))
+    tab.click("Save details")
+    room.hand_over(room.bowl)
+    wait(20s)
+    tab.set_network(:ok)
+    expect tab.texts(css("h1, .details p")) == [
+      "Blue bowl",
+      "Pottery · Shelf B",
+      "Glazed in blue.",
+      "It has been handed over, so its details and photo can't be changed.",
+    ]
+    expect tab.texts(css("main button")) == ["That was recorded by mistake"]
+    expect tab.count(css("main :is(input, textarea, select, .drop-zone)")) == 0
+    expect tab.count(css(".artwork img")) == 1
+
+    tab.click("That was recorded by mistake")
+    tab.click("Yes, it's still here")
+    expect ["Save details", "Replace photo", "Remove photo"].all(label => tab.is_visible(label))
   })
 }
 

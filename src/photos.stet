@@ -11,7 +11,7 @@ data NewPhoto { piece_id: Text, photo: calls.Upload<5_000_000> }
 
 NewPhoto is backend_uploads.Change {
   fn save(self, staff: Staff, edit db: State, edit _tx: Tx, file: SavedFile) {
-    piece = access.any_piece(db, staff, @piece_id)
+    piece = access.piece_to_correct(db, staff, @piece_id)
     if not file.is_picture() { fail calls.invalid("That file isn't a picture.") }
     db.pieces.put(@piece_id, Piece { ..piece, photo: Photo { id: ids.random(), file } })
   }
@@ -23,7 +23,7 @@ export mutation set(_: Staff, id: Text, photo: calls.Upload<5_000_000>) -> After
 
 // It takes the id of the photo that the therapist saw, so that it can't erase a replacement.
 export mutation remove(staff: Staff, edit db: State, id: Text, seen: Seen<Text?>) {
-  piece = access.any_piece(db, staff, id)
+  piece = access.piece_to_correct(db, staff, id)
   seen.check_unchanged(piece.photo?.id)
   db.pieces.put(id, Piece { ..piece, photo: none })
 }

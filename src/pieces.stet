@@ -110,7 +110,7 @@ export mutation add(
 }
 
 export mutation update(staff: Staff, edit db: State, id: Text, change: Edit<Details>) -> Details {
-  piece = access.any_piece(db, staff, id)
+  piece = access.piece_to_correct(db, staff, id)
   details = change.over(piece.details)
   db.pieces.put(id, Piece { ..piece, details })
   details

@@ -5,7 +5,8 @@ import router
 import widgets/dialog
 import widgets/toasts
 import ../../../src/people { Person }
-import ../../../src/pieces { ListedPiece, Listing }
+import ../../../src/pieces { Details, ListedPiece, Listing }
+import ../artwork { Artwork }
 import ../layout { BackLink, Shell }
 import ../standing_words { StandingBadge }
 import ./handover { HandOverButton, NoticeLine, UndoButton, what_to_do }
@@ -16,6 +17,7 @@ import ./photo_picker { PhotoPicker }
 view PieceScreen(id: Text) at "/pieces/{id}" in Shell {
   live piece = await Server.pieces.one(id)
   live locked_out = await Server.people.locked_out()
+  live is_gone = @piece.standing is :handed_over(_, _)
 
   <title>{@piece.details.title}</title>
   <BackLink href="/pieces">"Pieces"</BackLink>
@@ -23,11 +25,19 @@ view PieceScreen(id: Text) at "/pieces/{id}" in Shell {
     <aside class="stack">
       <h1>{@piece.details.title}</h1>
       <p class="muted">"No. {@piece.number}, by {@piece.maker}"</p>
-      <PhotoPicker picture={@piece.picture}/>
+      if @is_gone {
+        <Artwork picture={@piece.picture}/>
+      } else {
+        <PhotoPicker picture={@piece.picture}/>
+      }
     </aside>
     <div class="stack">
       <StandingCard piece={@piece} locked_out={@locked_out}/>
-      <DetailsForm piece={@piece}/>
+      if @is_gone {
+        <FinalDetails details={@piece.details}/>
+      } else {
+        <DetailsForm piece={@piece}/>
+      }
     </div>
   </div>
 }
@@ -51,6 +61,18 @@ view StandingCard(piece: ListedPiece, locked_out: [Person]) {
         }
       </p>
     }
+  </div>
+}
+
+view FinalDetails(details: Details) {
+  <div class="card stack details">
+    <h2>"Details"</h2>
+    <p>
+      {details.medium.label}
+      if not details.shelf.is_blank() { " · {details.shelf}" }
+    </p>
+    if not details.description.is_blank() { <p class="description">{details.description}</p> }
+    <p class="muted">"It has been handed over, so its details and photo can't be changed."</p>
   </div>
 }
 
