@@ -1,5 +1,8 @@
 #!/usr/bin/env python3
-"""Runs the built server with years of pieces, the longest message and the largest photo."""
+"""Runs the built server with years of pieces, the longest message and the largest photo, and
+then restarts it in another time zone."""
+import contextlib
+import datetime
 import json
 import os
 import re
@@ -63,18 +66,17 @@ def invite(admin, email):
     return sign_in(email)
 
 
-def give(admin, maker, maker_id, message):
+def give(admin, maker, maker_id, message, when="straight_away"):
     details = {"title": "Harbour", "medium": "painting", "description": "d" * 500, "shelf": "B"}
     piece_id = admin.call("pieces/add", details=details, maker_id=maker_id)
     first = {"name": "Ann", "email": "ann@example.com", "message": message}
     second = {"name": "Bo", "email": "bo@example.com", "message": message}
-    wishes = {"first": first, "second": second, "when": "straight_away"}
+    wishes = {"first": first, "second": second, "when": when}
     maker.call("wishes/save", id=piece_id, seen="no_wishes", identities={}, change={"now": wishes})
     return piece_id
 
 
-def check():
-    wait_for(lambda: Person().request("/healthz") is not None)
+def fill_the_art_room():
     admin = sign_in("admin@example.com")
     may, ann = invite(admin, "may@example.com"), invite(admin, "ann@example.com")
     may_id = next(maker["id"] for maker in admin.call("pieces/makers") if maker["name"] == "may")
@@ -90,20 +92,47 @@ def check():
     seen = shown["piece"]["standing"]
     may.call("wishes/save", id=piece_id, seen=seen, identities={}, change=change)
 
+    # Someone else, with the longest name, takes the first choice's place.
+    first = {**shown["wishes"]["first"], "name": "\N{TULIP}" * 100}
+    change["now"] = {**shown["wishes"], "first": first}
+    identities = {"first": "someone_else"}
+    may.call("wishes/save", id=piece_id, seen=seen, identities=identities, change=change)
+    assert ann.call("offers/one", id=piece_id)["offer"]["recipient"] == first["name"]
+
+    tomorrow = datetime.date.fromisoformat(shown["today"]) + datetime.timedelta(days=1)
     for _ in range(PIECES - 1):
-        give(admin, may, may_id, "With love.")
+        give(admin, may, may_id, "With love.", when={"later": tomorrow.isoformat()})
+
+
+def check_that_all_are_offered():
+    admin = sign_in("admin@example.com")
     started = time.monotonic()
-    assert len(admin.call("today/agenda")["groups"][0]["pieces"]) == PIECES
+    [group] = admin.call("today/agenda")["groups"]
+    assert (group["task"], len(group["pieces"])) == ("await_an_answer", PIECES)
     print(f"Today's list of {PIECES} pieces took {time.monotonic() - started:.2f} s.")
 
+    [ann] = [person for person in admin.call("people/list") if person["name"] == "ann"]
+    admin.call("people/set_disabled", id=ann["id"], is_disabled=True)
+    assert [person["id"] for person in admin.call("people/locked_out")] == [ann["id"]]
 
-if __name__ == "__main__":
+
+@contextlib.contextmanager
+def serving(zone):
     settings = {**os.environ, "ADMIN_EMAIL": "admin@example.com", "ADMIN_PASSWORD": PASSWORD}
-    settings["SMTP"] = "log"
+    settings.update(SMTP="log", TZ=zone)
     with open("server.log", "w") as log:
         server = subprocess.Popen([os.environ["PROGRAM"]], env=settings, stdout=log, stderr=log)
     try:
-        check()
+        wait_for(lambda: Person().request("/healthz") is not None)
+        yield
     finally:
         server.terminate()
         server.wait()
+
+
+if __name__ == "__main__":
+    # The second zone is 26 hours ahead, so the first one's tomorrow has always begun there.
+    with serving("WEST12"):
+        fill_the_art_room()
+    with serving("EAST-14"):
+        check_that_all_are_offered()
