@@ -5,11 +5,11 @@ import ./account { joined, mailed_code, signed_in }
 import ./art_room { accept, ArtRoom, choice, decline, for_ann_then_bo, march, open_art_room }
 import ./main { play }
 import ./notices { mail_to }
+import ./offers
 import ./people { id_of }
+import ./reset
 import ./roles { Role }
 import ./wishes { WishesForm }
-import ./reset
-import ./offers
 
 with scenarios, test_tabs
 

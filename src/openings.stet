@@ -11,16 +11,22 @@ pub fn follow_zone() {
   (art_room, now) = (backend.server_zone(), Clock.now())
 
   // With nothing to move there's no write, so that the server still starts on a full disk.
-  if database.state().gifts.all().values().all(gift => gift.in_zone(art_room, now) == gift) {
-    return
-  }
-
+  if are_all_in_zone(database.state(), art_room, now) { return }
   database.change(no_caller(), (db, tx) => move_openings(edit db, art_room, tx.now))
 }
 
 // If TZ isn't set, the machine's zone can be changed with no restart.
 pub fn keep_following_zone() {
   while tasks.sleep(1m) is :woke { follow_zone() }
+}
+
+fn are_all_in_zone(db: State, art_room: Zone, now: Moment) -> Bool {
+  for row in db.gifts.all() {
+    gift = row.value()
+    if gift.in_zone(art_room, now) != gift { return false }
+  }
+
+  true
 }
 
 fn move_openings(edit db: State, art_room: Zone, now: Moment) {

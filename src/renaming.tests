@@ -6,10 +6,10 @@ import ./account { joined }
 import ./art_room { ArtRoom, book, choice, decline, open_art_room }
 import ./main { play }
 import ./notices { mail_to, offer, taken_back }
-import ./pieces
-import ./wishes { Choice, Identities, WishesForm }
-import ./times
 import ./offers
+import ./pieces
+import ./times
+import ./wishes { Choice, Identities, WishesForm }
 
 with scenarios
 

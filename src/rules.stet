@@ -1,7 +1,7 @@
 // The tests that `State.rules` and `State.invariants` make of a change. Each compares the saved
 // data before and after it.
 import server/saved_state { Tx }
-import ./gift { Address, Recipient, address_of, Gift }
+import ./gift { Address, address_of, Gift, Recipient }
 import ./state { State }
 
 fn is_by_maker(before: State, tx: Tx, piece_id: Str) -> Bool {
