@@ -1,17 +1,10 @@
 # Notes
 
 ## Open questions
-The brief leaves these open. Each says what the app does until the owner decides.
-
-1. **What if the first choice never answers?** The piece waits for them, however long that takes, because the brief lets the second choice see it only after a decline. The therapist can send a reminder, but can't decline for them.
-2. **What if an address is wrong or stops working, and the maker can no longer mend it?** Nobody else can change it, so the piece stays in the art room. A date many years ahead makes this likely.
-3. **What about a recipient with no email address, such as a small child?** Every recipient needs one, as does every maker. Whoever can read that mailbox can read the message, so a maker who gives a parent's address shares it with the parent.
-4. **What if the maker never finishes deciding, or everyone declines?** The piece is kept, and is offered to nobody.
-5. **What if a therapist is named as a recipient?** They still see the piece, since they look after it. They aren't told that it's for them, or shown their message, any sooner than anyone else would be.
-8. **How long can a handover be undone?** For ever. The maker can then change their wishes, which takes the message from someone who may have the piece. The alternative is a limit, such as a day.
+There are none.
 
 ## Rules that always hold
-1. A recipient sees nothing of a piece before its date: no title, photo, message or email, and no sign that it exists. The one exception is that someone who had accepted a piece is told not to come if it's put off.
+1. A recipient sees nothing of a piece before its date: no title, photo, message or email, and no sign that it exists. There are three exceptions. Someone who had accepted a piece is told not to come if it's put off. A piece that opened before the time zone was corrected stays open. And a therapist who is named still sees the piece, since they look after it, but isn't told that it's for them, or shown their message, any sooner than anyone else would be.
 2. The second choice sees a piece only after the first has declined it.
 3. Only a piece's maker can change its recipients, its date or its messages. A therapist or an admin can't, and can't get round that by changing its maker or removing the piece.
 4. A message is shown only to the recipient it was written for, and to the maker who wrote it. It's erased when that recipient is no longer named.
@@ -35,7 +28,10 @@ The brief leaves these open. Each says what the app does until the owner decides
   - Someone else is just like a person at a new address. The earlier person's answer is forgotten, their acceptance and booking end with the usual email, and the maker confirms any message that's in the box. The new person is emailed when their turn comes.
 - Otherwise a recipient is known by their email address, in capitals or not. So if an address that has declined is dropped, and is named again in a later save, the decline stands whatever the name, and the form says so.
 - A piece's screen shows a recipient the name that its maker gave them. An answer or a booking is refused if that has changed since the screen showed it.
-- A recipient needs no account until something is ready for them.
+- Every recipient needs an email address, even a small child, as does every maker. Whoever can read that mailbox can read the message, so a maker who gives a parent's address shares it with the parent. A recipient needs no account until something is ready for them.
+- If an address is wrong or stops working, and the maker can no longer mend it, nobody else can, and the piece stays in the art room.
+- A piece waits for the person it's offered to, however long they take. A therapist can send a reminder, but can't decline for them.
+- If its maker never finishes deciding, or everyone declines, a piece is kept, and is offered to nobody.
 - A second choice and the messages are optional. The two choices need different addresses. Each has a message of their own.
 - A maker who changes a saved address is asked to confirm that the message beside it should go to the new one.
 - Wishes that aren't saved yet are kept on the device until the maker signs out, which asks first. They're also erased, with no question, if someone else signs in there, and may be if the session runs out.
@@ -50,7 +46,7 @@ The brief leaves these open. Each says what the app does until the owner decides
 - A therapist can remove a piece only while its maker has no wishes for it.
 - Clearing wishes, or removing a piece or a photo, is refused if it has changed since the screen showed it.
 - Any number of people can book the same collection time. A recipient whose time passes or is canceled keeps the piece, and is asked to choose again.
-- A therapist can hand over an accepted piece whether or not a time was booked, and can undo a handover that was recorded by mistake.
+- A therapist can hand over an accepted piece whether or not a time was booked, and can undo a handover at any time. The maker can then change their wishes, even though that takes the message from someone who may have the piece.
 - A recipient is emailed when a piece is offered to them, when their time is canceled, and when a piece that they'd accepted is taken back. No email has a piece's title or message in it. One that's held up is dropped if it's no longer true, as when they've since booked another time.
 - A therapist sees whether an offer's email has gone, and can send it again, at most once a day.
 - While a piece is offered to, or accepted by, someone who can't get in, Today and the piece's screen say why: their account is disabled, they haven't taken up their invitation (expired or not), or both. Someone with no account isn't flagged, since they can join. The piece still waits for them.
