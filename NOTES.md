@@ -1,39 +1,47 @@
 # Notes
 
 ## Open questions
-There are none.
+1. Al has accepted, and his piece is taken back. If the maker later changes his number while it isn't his turn, should his entry under "To contact" follow? For now it keeps the details that he had when the piece was taken back, so that rule 9 holds.
+2. Should a maker be able to tick an envelope after the handover? For now the tick is final with the rest of their wishes (rule 6), and they can still print the message.
 
 ## Rules that always hold
 1. A recipient sees nothing of a piece before its date: no title, photo, message or email, and no sign that it exists. There are three exceptions. Someone who had accepted a piece is told not to come if it's put off. A piece that opened before the time zone was corrected stays open. And a therapist who is named still sees the piece, since they look after it, but isn't told that it's for them, or shown their message, any sooner than anyone else would be.
 2. The second choice sees a piece only after the first has declined it.
-3. Only a piece's maker can change its recipients, its date or its messages. A therapist or an admin can't, and can't get round that by changing its maker or removing the piece.
-4. A message is shown only to the recipient it was written for, and to the maker who wrote it. It's erased when that recipient is no longer named.
-5. Only the person a piece is offered to can accept or decline it, and an answer counts only for the person who gave it. A decline stands until the maker clears their wishes, or puts someone else at that address.
+3. Only a piece's maker can change its recipients, how to reach them, its date, its messages or their envelopes. A therapist or an admin can't, and can't get round that by changing its maker or removing the piece.
+4. A message is shown only to the recipient it was written for, and to the maker who wrote it. The app shows one for someone with no email to nobody but its maker. It's erased when that recipient is no longer named.
+5. Only the person a piece is offered to can accept or decline it. A therapist can answer for that person alone, and only if the maker gave them a phone number or a postal address. An answer counts only for the person who gave it. A decline stands until the maker clears their wishes, or puts someone else at that email address, or in the place of someone who has none.
 6. A piece is handed over only by a therapist, and only to the person who has accepted it. While it's recorded as handed over, its wishes, messages, details and photo can't change.
 7. The app holds nothing about anyone's health. It has no field for that, and it doesn't record whether a maker is still living.
 8. No piece opens before its date has begun in the time zone that's set at that moment.
-9. A therapist learns nothing of a recipient whose turn hasn't come.
+9. A therapist learns nothing of a recipient whose turn hasn't come, including how to reach them.
 
 | Who | May see | May do |
 |-|-|-|
 | A visitor | The sign-in page | Join, with a code that's mailed to them |
 | A recipient, which is anyone signed in | The pieces that have reached them, with their own message | Accept or decline, and arrange collection |
-| A maker | Their own pieces, wishes and messages, and what has become of each | Name recipients, write messages and set a date |
-| A therapist | Every piece, its date, and whom it's offered to today. Never a message, or a recipient whose turn hasn't come | List pieces, invite or appoint makers, set collection times and hand pieces over |
+| A maker | Their own pieces, wishes and messages, and what has become of each | Name recipients, write and print messages, tick their envelopes and set a date |
+| A therapist | Every piece, its date, and whom it's offered to today, with how to reach them and their sealed envelope's mark. Never a message, or a recipient whose turn hasn't come | List pieces, invite or appoint makers, set collection times, answer and book for someone who has a phone number or postal address, and hand pieces over |
 | An admin | What a therapist sees | What a therapist does, and appoint therapists and admins |
 
 ## Other rules
+- Each recipient needs an email, a phone number (up to 40 characters) or a postal address (up to 300), and may have all three. Blanks count as none. The form says that giving a number or a postal address lets a therapist contact that person and take their answer. Both are erased when that person is no longer named. Below, "address" by itself means an email address.
 - A maker who changes the name beside an address that the saved wishes have, in either choice, has to say whether it's the same person or someone else. Neither is chosen for them, and the save is refused until they do. Capitals, and spaces at the ends, don't make another name.
   - For the same person, only the name changes, and nobody is emailed.
   - Someone else is just like a person at a new address. The earlier person's answer is forgotten, their acceptance and booking end with the usual email, and the maker confirms any message that's in the box. The new person is emailed when their turn comes.
-- Otherwise a recipient is known by their email address, in capitals or not. So if an address that has declined is dropped, and is named again in a later save, the decline stands whatever the name, and the form says so.
+- The same question is asked when the name of someone with no email changes, or when an email is added or removed. Swapping the choices, or changing a number or postal address, isn't asked about.
+  - The two choices are taken to be swapped if an address, or else a name, shows that they are. Otherwise each is compared with whoever was saved in that choice.
+  - The same person keeps their answer, booking and envelope. If they gain or lose an email, they're told afresh of an offer that they haven't answered.
+  - When someone else replaces a person who has an email, that address's decline stands unless the newcomer has it too (rule 5).
+- Otherwise a recipient is known by their email address, in capitals or not, or by their name if they have none. So if an address or such a name has declined and is dropped, and is named again in a later save, the decline stands, and the form says so. It's forgotten if the maker gives that address or name to someone who is already named, as the same person.
 - A piece's screen shows a recipient the name that its maker gave them. An answer or a booking is refused if that has changed since the screen showed it.
-- Every recipient needs an email address, even a small child, as does every maker. Whoever can read that mailbox can read the message, so a maker who gives a parent's address shares it with the parent. A recipient needs no account until something is ready for them.
-- If an address is wrong or stops working, and the maker can no longer mend it, nobody else can, and the piece stays in the art room.
-- A piece waits for the person it's offered to, however long they take. A therapist can send a reminder, but can't decline for them.
+- Every maker needs an email address. Whoever can read a recipient's mailbox can read the message, so a maker who gives a parent's address shares it with the parent. A recipient needs no account until something is ready for them.
+- If every way to reach someone is wrong or stops working, and the maker can no longer mend that, nobody else can, and the piece stays in the art room.
+- A piece waits for the person it's offered to, however long they take. A therapist can send a reminder to someone who has an email.
 - If its maker never finishes deciding, or everyone declines, a piece is kept, and is offered to nobody.
-- A second choice and the messages are optional. The two choices need different addresses. Each has a message of their own.
-- A maker who changes a saved address is asked to confirm that the message beside it should go to the new one.
+- A second choice and the messages are optional. The two choices need different addresses, and different names if either has no email. They may share a phone and a home. Each has a message of their own.
+- A maker who changes a saved address is asked to confirm that the message beside it should go to the new one. The same goes for a message that's left in its box when someone with no email moves into that choice, or out of it.
+- A maker can print each saved message that isn't blank, to seal in an envelope. Its mark is random, and the maker ticks that it's sealed, or unticks it. A changed message, or someone else, gets a new mark and loses the tick, and a tick for the old mark is refused. A message that was saved before there were marks gets one when it's first printed or next saved.
+- Until the handover, the maker's list and form warn them while a message to someone with no email is unsealed.
 - Wishes that aren't saved yet are kept on the device until the maker signs out, which asks first. They're also erased, with no question, if someone else signs in there, and may be if the session runs out.
 - A maker chooses "not yet", "straight away" or a date. A date begins at midnight in the art room's time zone, and a new one can't be in the past.
 - If the zone is corrected, each date stays as its maker chose it, and begins at the new midnight. A piece whose old midnight has passed when the server starts in the new zone stays open, for as long as its maker leaves that date alone. If the zone is the machine's own, and changes with no restart, dates follow it within a minute.
@@ -47,7 +55,14 @@ There are none.
 - Clearing wishes, or removing a piece or a photo, is refused if it has changed since the screen showed it.
 - Any number of people can book the same collection time. A recipient whose time passes or is canceled keeps the piece, and is asked to choose again.
 - A therapist can hand over an accepted piece whether or not a time was booked, and can undo a handover at any time. The maker can then change their wishes, even though that takes the message from someone who may have the piece.
-- A recipient is emailed when a piece is offered to them, when their time is canceled, and when a piece that they'd accepted is taken back. No email has a piece's title or message in it. One that's held up is dropped if it's no longer true, as when they've since booked another time.
+- While a piece is offered to, accepted by or handed over to someone, a therapist sees their phone number, postal address and any sealed envelope's mark. Recording an answer or a handover names that envelope.
+- A therapist confirms an acceptance or a decline that they record, by the person's name. An answer, a booking, a handover or a tick is refused if the screen is behind. Booking for someone leaves their own note as it is.
+- The piece's screen tells therapists and the maker who recorded each answer that stands, and on what day. Someone who also has an email can still answer and book for themselves.
+- Someone with no email is under "To contact" on Today wherever they'd have been emailed. An entry says what to tell them, and goes when a therapist ticks it, or else:
+  - for an offer, when it's answered or no longer theirs, or they gain an email. A ticked offer shows the day they were contacted.
+  - for a canceled time, when they're booked again, or the piece is no longer theirs to collect.
+  - for a piece taken back, when they accept it again. Until then it keeps their details, even if they're no longer named or the piece is removed.
+- A recipient is emailed when a piece is offered to them, when a therapist records their answer, when their time is canceled, and when a piece that they'd accepted is taken back. No email has a piece's title or message in it. One that's held up is dropped if it's no longer true, as when they've since booked another time.
 - A therapist sees whether an offer's email has gone, and can send it again, at most once a day.
 - While a piece is offered to, or accepted by, someone who can't get in, Today and the piece's screen say why: their account is disabled, they haven't taken up their invitation (expired or not), or both. Someone with no account isn't flagged, since they can join. The piece still waits for them.
 - A fresh invitation can be sent from there, by anyone who could send it under People, unless the account is disabled. Wherever it's sent from, it changes neither their name nor their role.
