@@ -4,7 +4,7 @@ import calls { Seen }
 import server/backend { Staff, User }
 import server/backend_uploads { SavedFile }
 import server/private_rows { Private }
-import ./gift { Address, Gift, may_see }
+import ./gift { Address, Gift, Handle, may_see }
 import ./roles { Role }
 import ./state { Message, Person, Piece, State }
 
@@ -57,12 +57,14 @@ pub fn booked_at(db: State, _: Staff, time_id: Str) -> List<Text> {
 pub fn is_awaited(db: State, _: Staff, address: Address, now: Moment) -> Bool {
   claim result == any id: Text {
     db.gifts.row(id) is some(gift)
-      and gift.offered_to(now)?.address == address
+      and gift.offered_to(now)?.handle == address.handle()
       and gift.acceptance?.handed_over_at is none
   }
 
-  named_in = db.gifts.all_with_key(it => it.recipient, address).values()
-  named_in.any(gift => gift.offered_to(now)?.address == address and not gift.is_handed_over())
+  named_in = db.gifts.all_with_key(it => it.recipient, address.handle()).values()
+  named_in.any(
+    gift => gift.offered_to(now)?.handle == address.handle() and not gift.is_handed_over()
+  )
 }
 
 // ## Makers
@@ -88,35 +90,35 @@ pub fn own_gift(db: State, user: User, id: Str) -> Gift? {
 
 // ## Recipients
 
-pub fn address(db: State, user: User) -> Address { own_person(db, user).address }
+pub fn handle(db: State, user: User) -> Handle { own_person(db, user).address.handle() }
 
 pub spec fn may_see_piece(db: State, user: User, id: Str, now: Moment) -> Bool {
   db.pieces.row(id) is not none
     and db.gifts.row(id) is some(gift)
     and db.people.row(user.id) is some(person)
-    and may_see(gift, person.address, now)
+    and may_see(gift, person.address.handle(), now)
 }
 
-// A piece that the person at `address` may see.
+// A piece that the person with that handle may see.
 pub type Reached {
   pub readonly id: Text,
   pub readonly piece: Piece,
   pub readonly gift: Gift,
-  pub readonly address: Address,
+  pub readonly handle: Handle,
 }
 
 // What the maker calls them.
 pub fn Reached.name(self) -> Text {
-  @gift.wishes.recipient_at(@address)?.name else panic("only those who are named can see a piece")
+  @gift.wishes.recipient_at(@handle)?.name else panic("only those who are named can see a piece")
 }
 
 fn find_reached(db: State, user: User, id: Str, now: Moment) -> Reached? {
   claim (result is not none) == may_see_piece(db, user, id, now)
 
-  own_address = address(db, user)
+  own_handle = handle(db, user)
   gift = try db.gifts.get(id)
-  if not gift.has_reached(own_address, now) { return none }
-  Reached { id, piece: try db.pieces.get(id), gift, address: own_address }
+  if not gift.has_reached(own_handle, now) { return none }
+  Reached { id, piece: try db.pieces.get(id), gift, handle: own_handle }
 }
 
 pub fn reached(db: State, user: User, id: Str, now: Moment) -> Reached {
@@ -131,7 +133,7 @@ pub fn all_reached(db: State, user: User, now: Moment) -> List<Reached> {
     }
   }
 
-  named_in = db.gifts.all_with_key(it => it.recipient, address(db, user)).keys()
+  named_in = db.gifts.all_with_key(it => it.recipient, handle(db, user)).keys()
   named_in.filter_map(id => find_reached(db, user, id, now))
 }
 
@@ -140,7 +142,7 @@ pub spec fn may_answer(db: State, user: User, id: Str, name: Str, now: Moment) -
     and db.gifts.row(id) is some(saved)
     and db.people.row(user.id) is some(person)
     and saved.offered_to(now) is some(recipient)
-    and recipient.address == person.address
+    and recipient.handle == person.address.handle()
     and recipient.name == name
     and saved.acceptance?.handed_over_at is none
 }
@@ -154,7 +156,7 @@ pub fn gift_to_answer(db: State, user: User, id: Str, seen_name: Seen<Text>, now
 
   found = reached(db, user, id, now)
   seen_name.check_unchanged(found.name())
-  if found.gift.offered_to(now)?.address != found.address {
+  if found.gift.offered_to(now)?.handle != found.handle {
     fail calls.invalid("You've declined this piece, and that can't be undone.")
   }
 
@@ -179,28 +181,27 @@ pub fn photo(db: State, user: User, id: Str, now: Moment) -> SavedFile? {
 
 // ## Messages
 
-pub spec fn is_saved_for(db: State, id: Str, reader: Address, words: Message) -> Bool {
-  db.messages.row((id, reader)) == Private(Text(reader), words)
+pub spec fn is_saved_for(db: State, id: Str, reader: Handle, words: Message) -> Bool {
+  db.messages.row((id, reader)) == Private(reader.text, words)
 }
 
 // The message that was written for `reader`, if this user may read it. This is the only function
 // that can look inside a saved message, as main.stet claims.
-pub fn message(db: State, user: User, id: Str, reader: Address, now: Moment) -> Message? {
+pub fn message(db: State, user: User, id: Str, reader: Handle, now: Moment) -> Message? {
   spec is_allowed = db.pieces.row(id)?.maker_id == user.id
-    or (db.people.row(user.id)?.address == reader
+    or (db.people.row(user.id)?.address.handle() == reader
       and db.gifts.row(id) is some(gift)
       and may_see(gift, reader, now))
-  claim (result is not none)
-    == (is_allowed and db.messages.row((id, reader))?.owner == Text(reader))
+  claim (result is not none) == (is_allowed and db.messages.row((id, reader))?.owner == reader.text)
 
   // What's returned was saved for that reader, and not for the piece's other recipient.
   claim if result is some(words) { is_saved_for(db, id, reader, words) }
 
   is_maker = db.pieces.get(id)?.maker_id == user.id
-  is_reader =
-    db.people.get(user.id)?.address == reader and db.gifts.get(id)?.has_reached(reader, now) == true
+  is_reader = db.people.get(user.id)?.address.handle() == reader
+    and db.gifts.get(id)?.has_reached(reader, now) == true
   if not is_maker and not is_reader { return none }
 
   stored = try db.messages.get((id, reader))
-  stored.read(private_rows.read_as(Text(reader)))
+  stored.read(private_rows.read_as(reader.text))
 }

@@ -2,6 +2,7 @@
 // nothing has to happen at midnight for a piece to be offered, and their claims cover every case.
 import time
 import zone { Zone }
+import server/store
 import ./state { Paragraph, UserName }
 
 // An email address, in the one spelling by which people are compared.
@@ -10,12 +11,31 @@ pub type Address = distinct Text
 // Folding other scripts' capitals would let a look-alike, such as the Kelvin sign, pass for a K.
 pub fn address_of(email: Str) -> Address { Address(email.lower_ascii()) }
 
-// People may share an address. `predecessors` counts those who were named there before this one,
-// each straight after the last.
-pub data Recipient { name: UserName, address: Address, predecessors: Int = 0 }
+// What a recipient is known by: their email address, or else their name. It's part of a table's
+// key, which a variant can't be.
+pub data Handle { is_email: Bool, text: Text }
+
+pub Handle is Ordered
+
+pub Handle is store.Row {
+  version = 2
+  fn upgrade(take old: Address) -> Handle { old.handle() }
+}
+
+pub fn Address.handle(self) -> Handle { Handle { is_email: true, text: Text(self) } }
+
+pub fn Handle.address(self) -> Address? {
+  if @is_email { Address(@text) } else { none }
+}
+
+// A `place` is kept through a swap of the choices, and through a new name. `predecessors` counts
+// those who had it before this person, each straight after the last.
+pub data Recipient { name: UserName, handle: Handle, place: Int = 0, predecessors: Int = 0 }
+
+pub Recipient is store.Row { handle as "address" }
 
 pub fn Recipient.is_same_person(self, other: Recipient?) -> Bool {
-  @address == other?.address and @predecessors == other?.predecessors
+  @handle == other?.handle and @predecessors == other?.predecessors
 }
 
 // `starts` is the moment at which `date` begins in the art room. Until then it follows the zone.
@@ -41,45 +61,59 @@ pub type Timing = not_yet | straight_away | later(Opening)
 
 // What the maker has asked for. The messages are kept apart, in a private table.
 pub data Wishes { first: Recipient, second: Recipient?, timing: Timing }
-  where second?.address != first.address
+  where second?.handle != first.handle and second?.place != first.place
 
-pub fn Wishes.names(self, address: Address) -> Bool {
-  address == @first.address or address == @second?.address
+pub Wishes is store.Row {
+  version = 2
+  fn upgrade(take old: WishesV1) -> Wishes {
+    second = old.second.map(it => Recipient { ..it, place: 1 })
+    Wishes { first: Recipient { ..old.first, place: 0 }, second, timing: old.timing }
+  }
 }
 
-pub fn Wishes.recipient_at(self, address: Address) -> Recipient? {
-  if address == @first.address { return @first }
-  if address == @second?.address { @second } else { none }
+// As they were saved before recipients had places.
+data WishesV1 { first: Recipient, second: Recipient?, timing: Timing }
+  where second?.handle != first.handle
+
+pub WishesV1 is store.Row
+
+pub fn Wishes.names(self, handle: Handle) -> Bool {
+  handle == @first.handle or handle == @second?.handle
+}
+
+pub fn Wishes.recipient_at(self, handle: Handle) -> Recipient? {
+  if handle == @first.handle { return @first }
+  if handle == @second?.handle { @second } else { none }
 }
 
 // Whether these wishes have someone else at an address that the earlier ones had.
-pub fn Wishes.replaces(self, earlier: Wishes, address: Address) -> Bool {
-  earlier.recipient_at(address) is some(was)
-    and @recipient_at(address) is some(recipient)
+pub fn Wishes.replaces(self, earlier: Wishes, handle: Handle) -> Bool {
+  earlier.recipient_at(handle) is some(was)
+    and @recipient_at(handle) is some(recipient)
     and not recipient.is_same_person(was)
 }
 
 // How a recipient will collect a piece. `note` is for the therapist.
 pub data Collection { time_id: Text? = none, note: Paragraph = "" }
 
-pub data Acceptance { by: Address, collection: Collection, handed_over_at: Moment? = none }
+pub data Acceptance { by: Handle, collection: Collection, handed_over_at: Moment? = none }
 
 pub type Delivery = unsent | sending | sent(at: Moment) | failed
 
 // `notice` is about the email to the person whose turn it is.
 pub data Gift {
   wishes: Wishes,
-  declined_by: List<Address> = [],
+  declined_by: List<Handle> = [],
   acceptance: Acceptance? = none,
   notice: Delivery = :unsent,
 }
   // A piece is only ever held for the person whose turn it is.
-  where acceptance is none or acceptance?.by == whose_turn(wishes, declined_by)?.address
+  where acceptance is none or acceptance?.by == whose_turn(wishes, declined_by)?.handle
 
-fn whose_turn(wishes: Wishes, declined_by: [Address]) -> Recipient? {
-  if not declined_by.has(wishes.first.address) { return wishes.first }
+fn whose_turn(wishes: Wishes, declined_by: [Handle]) -> Recipient? {
+  if not declined_by.has(wishes.first.handle) { return wishes.first }
   second = try wishes.second
-  if declined_by.has(second.address) { none } else { second }
+  if declined_by.has(second.handle) { none } else { second }
 }
 
 // Returns none once everyone has declined.
@@ -112,40 +146,40 @@ pub spec fn is_due(timing: Timing, now: Moment) -> Bool {
 // The one person who may have the piece now, if there is one.
 pub fn Gift.offered_to(self, now: Moment) -> Recipient? {
   spec is_open = is_due(@wishes.timing, now)
-  spec first_declined = @declined_by.has(@wishes.first.address)
+  spec first_declined = @declined_by.has(@wishes.first.handle)
   claim if not is_open { result is none }
   claim if is_open and not first_declined { result == @wishes.first }
   claim if is_open and first_declined and @wishes.second is some(second) {
-    if @declined_by.has(second.address) { result is none } else { result == second }
+    if @declined_by.has(second.handle) { result is none } else { result == second }
   }
 
   claim if first_declined and @wishes.second is none { result is none }
 
   // Nobody is asked again for something that they've turned down.
-  claim if result is some(recipient) { not @declined_by.has(recipient.address) }
+  claim if result is some(recipient) { not @declined_by.has(recipient.handle) }
 
   if @wishes.timing.has_come(now) { @next_in_line() } else { none }
 }
 
 // Whether this person may see the piece. Their own decline doesn't hide it, for the sake of their
 // message, but a new first choice ahead of them does.
-pub fn Gift.has_reached(self, address: Address, now: Moment) -> Bool {
-  claim result == may_see(self, address, now)
+pub fn Gift.has_reached(self, handle: Handle, now: Moment) -> Bool {
+  claim result == may_see(self, handle, now)
 
   // Nobody is offered a piece that they can't see.
-  claim if @offered_to(now)?.address == address { result }
+  claim if @offered_to(now)?.handle == handle { result }
 
   if not @wishes.timing.has_come(now) { return false }
-  address == @wishes.first.address
-    or (address == @wishes.second?.address and @next_in_line()?.address != @wishes.first.address)
+  handle == @wishes.first.handle
+    or (handle == @wishes.second?.handle and @next_in_line()?.handle != @wishes.first.handle)
 }
 
 // The brief's rule: nothing before the date, and the second choice only after the first declines.
-pub spec fn may_see(gift: Gift, address: Address, now: Moment) -> Bool {
+pub spec fn may_see(gift: Gift, handle: Handle, now: Moment) -> Bool {
   wishes = gift.wishes
   is_due(wishes.timing, now)
-    and (wishes.first.address == address
-      or (wishes.second?.address == address and gift.declined_by.has(wishes.first.address)))
+    and (wishes.first.handle == handle
+      or (wishes.second?.handle == handle and gift.declined_by.has(wishes.first.handle)))
 }
 
 pub fn Gift.is_handed_over(self) -> Bool { @acceptance?.handed_over_at is not none }
@@ -170,14 +204,14 @@ pub fn Gift.with_wishes(self, wishes: Wishes, now: Moment) -> Gift {
   claim result.wishes == wishes
 
   // A decline stands, except against someone else who is put at that address.
-  claim every address: Address {
-    result.declined_by.has(address)
-      == (@declined_by.has(address) and not wishes.replaces(@wishes, address))
+  claim every handle: Handle {
+    result.declined_by.has(handle)
+      == (@declined_by.has(handle) and not wishes.replaces(@wishes, handle))
   }
 
   // An acceptance lasts exactly as long as the piece is still offered to the one who gave it.
   claim if @acceptance is some(given)
-      and result.offered_to(now)?.address == given.by
+      and result.offered_to(now)?.handle == given.by
       and not wishes.replaces(@wishes, given.by) {
     result.acceptance == given
   } else {
@@ -189,8 +223,8 @@ pub fn Gift.with_wishes(self, wishes: Wishes, now: Moment) -> Gift {
   if is_same_offer { Gift { ..changed, acceptance: @acceptance, notice: @notice } } else { changed }
 }
 
-pub fn Gift.declines_under(self, wishes: Wishes) -> List<Address> {
-  @declined_by.filter(address => not wishes.replaces(@wishes, address))
+pub fn Gift.declines_under(self, wishes: Wishes) -> List<Handle> {
+  @declined_by.filter(handle => not wishes.replaces(@wishes, handle))
 }
 
 // The gift once the art room's time zone is `art_room`.
@@ -216,13 +250,13 @@ spec fn follows_zone(before: Gift, after: Gift, art_room: Zone, now: Moment) -> 
 }
 
 // The gift after the person whose turn it is has declined it.
-pub fn Gift.declined(self, address: Address) -> Gift {
-  require @next_in_line()?.address == address
+pub fn Gift.declined(self, handle: Handle) -> Gift {
+  require @next_in_line()?.handle == handle
 
   // The piece passes from the first choice to the second, and never back.
   claim result.wishes == @wishes and result.acceptance is none
   claim result.next_in_line() is none or result.next_in_line() == @wishes.second
-  claim result.next_in_line()?.address != address
+  claim result.next_in_line()?.handle != handle
 
-  Gift { wishes: @wishes, declined_by: @declined_by + [address] }
+  Gift { wishes: @wishes, declined_by: @declined_by + [handle] }
 }

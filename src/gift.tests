@@ -1,6 +1,6 @@
-const ann = Recipient { name: "Ann", address: address_of("ann@example.com") }
-const bo = Recipient { name: "Bo", address: address_of("bo@example.com") }
-const cy = Recipient { name: "Cy", address: address_of("cy@example.com") }
+const ann = Recipient { name: "Ann", handle: address_of("ann@example.com").handle(), place: 0 }
+const bo = Recipient { name: "Bo", handle: address_of("bo@example.com").handle(), place: 1 }
+const cy = Recipient { name: "Cy", handle: address_of("cy@example.com").handle(), place: 2 }
 
 const birthday = time.Date { year: 2027, month: 6, day: 12 }
 const midnight = birthday.start_of_day()
@@ -16,8 +16,8 @@ fn for_the_birthday() -> Gift {
 test "a piece is offered from the first moment of its date, and no sooner" {
   gift = for_the_birthday()
   expect gift.offered_to(midnight - 1ms) is none
-    and not gift.has_reached(ann.address, midnight - 1ms)
-  expect gift.offered_to(midnight) == ann and gift.has_reached(ann.address, midnight)
+    and not gift.has_reached(ann.handle, midnight - 1ms)
+  expect gift.offered_to(midnight) == ann and gift.has_reached(ann.handle, midnight)
 }
 
 test "a piece whose maker is still deciding is never offered" {
@@ -26,21 +26,21 @@ test "a piece whose maker is still deciding is never offered" {
 
 test "a piece passes to the second choice, and then to nobody" {
   gift = for_ann_then_bo(:straight_away)
-  expect not gift.has_reached(bo.address, midnight)
-  passed_on = gift.declined(ann.address)
+  expect not gift.has_reached(bo.handle, midnight)
+  passed_on = gift.declined(ann.handle)
   expect passed_on.offered_to(midnight) == bo
-  expect [ann, bo, cy].map(it => passed_on.has_reached(it.address, midnight)) == [true, true, false]
-  expect passed_on.declined(bo.address).offered_to(midnight) is none
+  expect [ann, bo, cy].map(it => passed_on.has_reached(it.handle, midnight)) == [true, true, false]
+  expect passed_on.declined(bo.handle).offered_to(midnight) is none
 }
 
 test "a new first choice goes ahead of a second choice who had been offered the piece" {
-  passed_on = for_ann_then_bo(:straight_away).declined(ann.address)
+  passed_on = for_ann_then_bo(:straight_away).declined(ann.handle)
   changed = passed_on.with_wishes(Wishes { ..passed_on.wishes, first: cy }, midnight)
-  expect changed.offered_to(midnight) == cy and not changed.has_reached(bo.address, midnight)
+  expect changed.offered_to(midnight) == cy and not changed.has_reached(bo.handle, midnight)
 }
 
 test "an acceptance outlasts a new second choice, but not a swap or a later date" {
-  acceptance = Acceptance { by: ann.address, collection: Collection {} }
+  acceptance = Acceptance { by: ann.handle, collection: Collection {} }
   gift = Gift { ..for_ann_then_bo(:straight_away), acceptance }
   now = midnight - 24h
   expect gift.with_wishes(Wishes { ..gift.wishes, second: cy }, now).acceptance == acceptance
@@ -51,4 +51,10 @@ test "an acceptance outlasts a new second choice, but not a swap or a later date
 test "capitals don't make another address, but a look-alike letter does" {
   expect address_of("Kate@Example.com") == address_of("kate@example.com")
   expect address_of("\u{212A}ate@example.com") != address_of("kate@example.com")
+}
+
+test "wishes that were saved before there were places give each choice their own" {
+  (first, second) = (Recipient { ..ann, place: 0 }, Recipient { ..bo, place: 0 })
+  upgraded = Wishes.upgrade(WishesV1 { first, second, timing: :straight_away })
+  expect upgraded == for_ann_then_bo(:straight_away).wishes
 }

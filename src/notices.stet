@@ -12,7 +12,7 @@ import server/private_rows { Private }
 import ./access
 import ./account
 import ./account_mail
-import ./gift { Address, Delivery, Gift, may_see, Recipient }
+import ./gift { Address, Delivery, Gift, Handle, may_see, Recipient }
 import ./mail_settings { Mailer }
 import ./state { database, Details, Message, Piece, State }
 
@@ -23,9 +23,11 @@ data Notice { kind: Kind, piece_id: Text, address: Text, predecessors: Int = 0 }
 Notice is Json { is_saved = true }
 Kind is Json
 
+fn Notice.handle(self) -> Handle { Address(@address).handle() }
+
 // False if someone else has since taken their place at that address.
 fn Notice.is_for(self, recipient: Recipient?) -> Bool {
-  recipient is some(to) and to.address == Address(@address) and to.predecessors <= @predecessors
+  recipient is some(to) and to.handle == @handle() and to.predecessors <= @predecessors
 }
 
 data Notices {}
@@ -36,7 +38,7 @@ Notices is jobs.Queue {
 }
 
 pub fn queue(edit tx: Tx, kind: Kind, piece_id: Str, to: Recipient) {
-  address = Text(to.address)
+  address = to.handle.text
   Notices {}.add(edit tx, address, Notice {
     kind,
     piece_id,
@@ -130,7 +132,7 @@ fn record(edit db: State, edit _tx: Tx, notice: Notice, delivery: Delivery) {
 fn compose(db: State, notice: Notice, site_url: Href, now: Moment) -> (Text, Text)? {
   // An email that speaks of a piece goes only to someone who may see it now.
   claim if result is not none and notice.kind is not :taken_back {
-    db.gifts.row(notice.piece_id) is some(saved) and may_see(saved, Address(notice.address), now)
+    db.gifts.row(notice.piece_id) is some(saved) and may_see(saved, notice.handle(), now)
   }
 
   // An offer's email isn't dropped while it still needs an answer.
@@ -138,7 +140,7 @@ fn compose(db: State, notice: Notice, site_url: Href, now: Moment) -> (Text, Tex
     (result is not none)
       == (db.gifts.row(notice.piece_id) is some(saved)
         and saved.offered_to(now) is some(to)
-        and to.address == Address(notice.address)
+        and to.handle == notice.handle()
         and not (to.predecessors > notice.predecessors)
         and saved.acceptance is none)
   }
@@ -179,7 +181,7 @@ pub fn titles_and_messages_change_no_email(
   now: Moment,
   id: Text,
   other_details: Details,
-  reader: Address,
+  reader: Handle,
   other_words: Message,
 ) -> Bool fails nothing {
   claim result
@@ -190,7 +192,7 @@ pub fn titles_and_messages_change_no_email(
     db.pieces.put(id, Piece { ..piece, details: other_details })
   }
 
-  db.messages.put((id, reader), Private(Text(reader), other_words))
+  db.messages.put((id, reader), Private(reader.text, other_words))
   before == compose(db, notice, site_url, now)
 }
 

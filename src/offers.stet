@@ -26,17 +26,17 @@ pub data OpenedOffer { offer: Offer, message: Text, arrangements: Arrangements? 
 
 // Their own answer, whatever the piece's other recipient has said.
 spec fn answer_by(db: State, user: User, id: Str) -> Answer? {
-  (gift, own_address) = (try db.gifts.row(id), try db.people.row(user.id)?.address)
-  if gift.acceptance is some(given) and given.by == own_address {
+  (gift, own_handle) = (try db.gifts.row(id), try db.people.row(user.id)?.address.handle())
+  if gift.acceptance is some(given) and given.by == own_handle {
     return if given.handed_over_at is some(at) { :collected(at) } else { :accepted }
   }
 
-  if gift.declined_by.has(own_address) { :declined } else { :unanswered }
+  if gift.declined_by.has(own_handle) { :declined } else { :unanswered }
 }
 
 spec fn own_name(db: State, user: User, id: Str) -> Text? {
   wishes = try db.gifts.row(id)?.wishes
-  is_first = wishes.first.address == db.people.row(user.id)?.address
+  is_first = wishes.first.handle == db.people.row(user.id)?.address.handle()
   if is_first { wishes.first.name } else { try wishes.second?.name }
 }
 
@@ -73,15 +73,15 @@ export query one(user: User, db: State, now: Now, zone: ServerZone, id: Text) ->
 
   // They're given the words that were saved for them, whole.
   claim if succeeds and db.is_valid() and db.people.row(user.id) is some(person) {
-    if db.messages.row((id, person.address)) is none {
+    if db.messages.row((id, person.address.handle())) is none {
       result.message == ""
     } else {
-      access.is_saved_for(db, id, person.address, result.message)
+      access.is_saved_for(db, id, person.address.handle(), result.message)
     }
   }
 
   reached = access.reached(db, user, id, now)
-  message = access.message(db, user, id, reached.address, now) else ""
+  message = access.message(db, user, id, reached.handle, now) else ""
   offer = shown(db, reached)
   collection = if offer.answer is :accepted { reached.gift.acceptance?.collection } else { none }
   arrangements = collection.map(it => visits.arrangements(db, it, zone, now))
@@ -94,7 +94,7 @@ export mutation accept(user: User, edit db: State, now: Now, id: Text, seen_name
 
   gift = access.gift_to_answer(db, user, id, seen_name, now)
   if gift.acceptance is not none { return }
-  acceptance = Acceptance { by: access.address(db, user), collection: Collection {} }
+  acceptance = Acceptance { by: access.handle(db, user), collection: Collection {} }
   db.gifts.put(id, Gift { ..gift, acceptance })
 }
 
@@ -115,7 +115,7 @@ export mutation decline(
 
   gift = access.gift_to_answer(db, user, id, seen_name, now)
   seen.check_unchanged(answer_in(access.reached(db, user, id, now)))
-  db.gifts.put(id, gift.declined(access.address(db, user)))
+  db.gifts.put(id, gift.declined(access.handle(db, user)))
 }
 
 fn shown(db: State, reached: Reached) -> Offer {
@@ -133,7 +133,7 @@ fn shown(db: State, reached: Reached) -> Offer {
 
 fn answer_in(reached: Reached) -> Answer {
   // Someone who has declined mustn't learn what the next person did.
-  if reached.gift.declined_by.has(reached.address) { return :declined }
+  if reached.gift.declined_by.has(reached.handle) { return :declined }
   acceptance = reached.gift.acceptance else return :unanswered
   if acceptance.handed_over_at is some(at) { :collected(at) } else { :accepted }
 }

@@ -3,7 +3,7 @@
 import server/backend { Now, ServerZone, Staff, User }
 import server/private_rows { Private }
 import ./access
-import ./gift { Address, Gift, Recipient, Wishes }
+import ./gift { Gift, Handle, Recipient, Wishes }
 import ./offers
 import ./pieces
 import ./state { Message, State }
@@ -22,14 +22,14 @@ pub fn others_messages_change_no_offer(
   zone: ServerZone,
   asked_id: Text,
   id: Text,
-  reader: Address,
+  reader: Handle,
   other_words: Message,
 ) -> ProofOnly<Bool> fails nothing {
   claim result
 
-  if db.people.get(user.id)?.address == reader { return proof_only(true) }
+  if db.people.get(user.id)?.address.handle() == reader { return proof_only(true) }
   before = outcome(() => offers.one(user, db, now, zone, asked_id))
-  db.messages.put((id, reader), Private(Text(reader), other_words))
+  db.messages.put((id, reader), Private(reader.text, other_words))
   after = outcome(() => offers.one(user, db, now, zone, asked_id))
   proof_only(identical(before, after))
 }
@@ -66,8 +66,8 @@ pub fn the_second_choice_changes_no_screen(
   claim result
 
   gift = db.gifts.get(id) else return proof_only(true)
-  first = gift.wishes.first.address
-  if gift.declined_by.has(first) or other_second?.address == first { return proof_only(true) }
+  first = gift.wishes.first.handle
+  if gift.declined_by.has(first) or other_second?.handle == first { return proof_only(true) }
   offered_before = outcome(() => offers.one(user, db, now, zone, id))
   listed_before = outcome(() => pieces.one(staff, db, now, zone, id))
   db.gifts.put(id, Gift { ..gift, wishes: Wishes { ..gift.wishes, second: other_second } })
@@ -84,13 +84,13 @@ pub fn messages_change_no_listing(
   zone: ServerZone,
   asked_id: Text,
   id: Text,
-  reader: Address,
+  reader: Handle,
   other_words: Message,
 ) -> ProofOnly<Bool> fails nothing {
   claim result
 
   before = outcome(() => pieces.one(staff, db, now, zone, asked_id))
-  db.messages.put((id, reader), Private(Text(reader), other_words))
+  db.messages.put((id, reader), Private(reader.text, other_words))
   after = outcome(() => pieces.one(staff, db, now, zone, asked_id))
   proof_only(identical(before, after))
 }

@@ -1,7 +1,7 @@
 // The tests that `State.rules` and `State.invariants` make of a change. Each compares the saved
 // data before and after it.
 import server/saved_state { Tx }
-import ./gift { Address, address_of, Gift, Recipient }
+import ./gift { address_of, Gift, Handle, Recipient }
 import ./state { State }
 
 fn is_by_maker(before: State, tx: Tx, piece_id: Str) -> Bool {
@@ -10,7 +10,7 @@ fn is_by_maker(before: State, tx: Tx, piece_id: Str) -> Bool {
 
 fn is_by_recipient(before: State, tx: Tx, gift: Gift?) -> Bool {
   before.people.get(tx.user_id) is some(person)
-    and gift?.offered_to(tx.now)?.address == person.address
+    and gift?.offered_to(tx.now)?.handle == person.address.handle()
 }
 
 // Whether the wishes are still as their maker left them. The server itself may move the moment at
@@ -61,8 +61,8 @@ pub fn only_recipient_declines(before: State, after: State, tx: Tx) -> Bool {
     previous = was else return gift.declined_by.is_empty()
     if gift.declined_by == previous.declined_by { return true }
     if gift.declined_by == previous.declines_under(gift.wishes) { return true }
-    own_address = before.people.get(tx.user_id)?.address else return false
-    is_by_recipient(before, tx, was) and gift.declined_by == previous.declined_by + [own_address]
+    own_handle = before.people.get(tx.user_id)?.address.handle() else return false
+    is_by_recipient(before, tx, was) and gift.declined_by == previous.declined_by + [own_handle]
   })
 }
 
@@ -82,8 +82,8 @@ pub fn only_recipient_accepts(before: State, after: State, tx: Tx) -> Bool {
   })
 }
 
-fn is_replaced(was: Gift?, is_now: Gift?, address: Address) -> Bool {
-  was is some(previous) and is_now?.wishes.replaces(previous.wishes, address) == true
+fn is_replaced(was: Gift?, is_now: Gift?, handle: Handle) -> Bool {
+  was is some(previous) and is_now?.wishes.replaces(previous.wishes, handle) == true
 }
 
 // Someone else has another name, or a maker could ask again of someone who had declined.
@@ -96,11 +96,11 @@ pub fn answers_are_not_inherited(before: State, after: State) -> Bool {
 }
 
 fn inherits_nothing(previous: Gift, gift: Gift, recipient: Recipient) -> Bool {
-  earlier = previous.wishes.recipient_at(recipient.address) else return true
+  earlier = previous.wishes.recipient_at(recipient.handle) else return true
   recipient.is_same_person(earlier)
     or (recipient.name != earlier.name
-      and not gift.declined_by.has(recipient.address)
-      and gift.acceptance?.by != recipient.address)
+      and not gift.declined_by.has(recipient.handle)
+      and gift.acceptance?.by != recipient.handle)
 }
 
 // Time alone never takes an offer away, so only new wishes or a decline have to end an acceptance.
@@ -109,7 +109,7 @@ pub fn acceptances_follow_offers(before: State, after: State, tx: Tx) -> Bool {
     given = was?.acceptance else return true
     is_kept = is_now?.acceptance?.by == given.by
     if is_replaced(was, is_now, given.by) { return not is_kept }
-    if is_now?.offered_to(tx.now)?.address == given.by { return is_kept }
+    if is_now?.offered_to(tx.now)?.handle == given.by { return is_kept }
     not is_kept or are_wishes_kept(was, is_now, tx)
   })
 }
@@ -121,7 +121,7 @@ pub fn each_offer_is_told_afresh(before: State, after: State, tx: Tx) -> Bool {
     gift = is_now else return true
     if gift.notice is :unsent { return true }
     previous = was else return false
-    gift.next_in_line()?.address == previous.next_in_line()?.address
+    gift.next_in_line()?.handle == previous.next_in_line()?.handle
       and gift.next_in_line()?.predecessors == previous.next_in_line()?.predecessors
       and (are_wishes_kept(was, is_now, tx) or gift.offered_to(tx.now) is not none)
   })
@@ -132,7 +132,7 @@ pub fn handovers_are_proper(before: State, after: State, tx: Tx, is_therapist: B
     if was?.acceptance?.handed_over_at == is_now?.acceptance?.handed_over_at { return true }
     is_therapist
       and was?.acceptance is some(acceptance)
-      and was?.offered_to(tx.now)?.address == acceptance.by
+      and was?.offered_to(tx.now)?.handle == acceptance.by
       and is_now?.acceptance?.by == acceptance.by
   })
 }
@@ -155,14 +155,14 @@ pub fn handed_over_pieces_stay(before: State, after: State) -> Bool {
 
 // ## Invariants
 
-fn is_named(db: State, piece_id: Str, address: Address) -> Bool {
-  db.gifts.get(piece_id)?.wishes.names(address) == true
+fn is_named(db: State, piece_id: Str, handle: Handle) -> Bool {
+  db.gifts.get(piece_id)?.wishes.names(handle) == true
 }
 
 pub fn messages_are_for_the_named(before: State, after: State) -> Bool {
   after.messages.all_changes(before.messages, (key, _, is_now) => {
     message = is_now else return true
-    message.owner == Text(key.1) and is_named(after, key.0, key.1)
+    message.owner == key.1.text and is_named(after, key.0, key.1)
   })
 }
 
@@ -170,11 +170,11 @@ pub fn messages_are_for_the_named(before: State, after: State) -> Bool {
 pub fn no_message_is_left_behind(before: State, after: State) -> Bool {
   after.gifts.all_changes(before.gifts, (id, was, _) => {
     wishes = was?.wishes else return true
-    not is_left_behind(after, id, wishes.first.address)
-      and not (wishes.second is some(second) and is_left_behind(after, id, second.address))
+    not is_left_behind(after, id, wishes.first.handle)
+      and not (wishes.second is some(second) and is_left_behind(after, id, second.handle))
   })
 }
 
-fn is_left_behind(db: State, piece_id: Str, address: Address) -> Bool {
-  db.messages.has((piece_id, address)) and not is_named(db, piece_id, address)
+fn is_left_behind(db: State, piece_id: Str, handle: Handle) -> Bool {
+  db.messages.has((piece_id, handle)) and not is_named(db, piece_id, handle)
 }

@@ -3,18 +3,18 @@ import ../share/standing { Contact, Standing }
 import ./gift { Gift, Recipient }
 
 fn contact_for(recipient: Recipient) -> Contact {
-  Contact { name: recipient.name, email: Text(recipient.address) }
+  Contact { name: recipient.name, email: recipient.handle.text }
 }
 
 pub fn standing_of(saved: Gift?, now: Moment) -> Standing {
   // It names the person to whom the piece is offered, and nobody whose turn hasn't come.
-  claim result.recipient()?.email == saved?.offered_to(now).map(to => Text(to.address))
+  claim result.recipient()?.email == saved?.offered_to(now).map(to => Text(to.handle.text))
   claim result.recipient()?.name == saved?.offered_to(now).map(to => Text(to.name))
 
   // A therapist is never told to hand over a piece that isn't wanted, or has already gone.
   claim if result is :accepted(contact) {
     saved?.acceptance is some(given)
-      and Text(given.by) == contact.email
+      and given.by.text == contact.email
       and given.handed_over_at is none
   }
 

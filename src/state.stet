@@ -8,7 +8,7 @@ import server/private_rows { Private }
 import server/saved_state
 import server/store
 import ../share/picture { Medium, Picture }
-import ./gift { Address, Gift }
+import ./gift { Address, Gift, Handle }
 import ./roles { Role }
 import ./rules
 
@@ -47,7 +47,7 @@ pub PieceIndexes is store.Indexes<Text, Piece> {
 
 // `booking` has the collection time of each piece that's still to be collected.
 pub data GiftIndexes {
-  recipient: store.Index<Address>,
+  recipient: store.Index<Handle>,
   booking: store.Index<Text>,
   to_tell: store.Due,
 }
@@ -55,8 +55,8 @@ pub data GiftIndexes {
 pub GiftIndexes is store.Indexes<Text, Gift> {
   fn add_keys(edit self, _id: Text, gift: Gift) {
     @to_tell.add(gift.time_to_tell())
-    @recipient.add(gift.wishes.first.address)
-    if gift.wishes.second is some(second) { @recipient.add(second.address) }
+    @recipient.add(gift.wishes.first.handle)
+    if gift.wishes.second is some(second) { @recipient.add(second.handle) }
     if gift.acceptance?.collection.time_id is some(id) and not gift.is_handed_over() {
       @booking.add(id)
     }
@@ -78,14 +78,17 @@ pub type State {
   pub pieces: store.Table<Text, Piece, store.InMemory, PieceIndexes> = store.Table(),  // by id
   pub gifts: store.Table<Text, Gift, store.InMemory, GiftIndexes> = store.Table(),  // by piece id
 
-  // By piece id and recipient. Each is owned by the address that it was written for.
-  pub messages: store.Table<(Text, Address), Private<Message>> = store.Table(),
+  // By piece id and recipient. Each is owned by the recipient that it was written for.
+  pub messages: store.Table<(Text, Handle), Private<Message>> = store.Table(),
   pub times: store.Table<Text, CollectionTime> = store.Table(),  // by id
   pub place: Place = Place {},
   pub last_piece_number: Int = 0,
 }
 
-pub State is store.Tables
+pub State is store.Tables { messages as store.key_version(2, by: keyed_by_handle) }
+
+// Every recipient used to have an email.
+fn keyed_by_handle(old: (Text, Address)) -> (Text, Handle)? { (old.0, old.1.handle()) }
 
 pub const database = saved_state.Database<State>.new()
 
@@ -225,11 +228,11 @@ pub State is saved_state.Stored {
 // Every saved message belongs to the person it's saved under, who is its piece's first or second
 // choice.
 pub spec fn State.is_valid(self) -> Bool {
-  every id: Text, reader: Address {
+  every id: Text, reader: Handle {
     if @messages.row((id, reader)) is some(message) {
-      message.owner == Text(reader)
+      message.owner == reader.text
         and @gifts.row(id) is some(gift)
-        and (gift.wishes.first.address == reader or gift.wishes.second?.address == reader)
+        and (gift.wishes.first.handle == reader or gift.wishes.second?.handle == reader)
     }
   }
 }

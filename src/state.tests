@@ -1,24 +1,28 @@
 // These tests break each of State's rules and invariants on purpose. The mutations never do, so
 // nothing else would notice if one were weakened or removed.
 import ./account { person }
-import ./gift { Acceptance, address_of, Collection, Opening, Recipient, Timing, Wishes }
+import ./gift { Acceptance, address_of, Collection, Handle, Opening, Recipient, Timing, Wishes }
 
 fn bowl_by(maker_id: Str) -> Piece {
   details = Details { title: "Bowl", medium: :pottery, description: "", shelf: "" }
   Piece { number: 1, maker_id, details }
 }
 
-fn recipient(name: UserName) -> Recipient { Recipient { name, address: address_of(name) } }
+fn handle_of(name: Str) -> Handle { address_of(name).handle() }
+
+fn recipient(name: UserName) -> Recipient {
+  Recipient { name, handle: handle_of(name), place: name[0] }
+}
 
 fn gift_for(first: UserName, second: UserName, timing: Timing = :straight_away) -> Gift {
   Gift { wishes: Wishes { first: recipient(first), second: recipient(second), timing } }
 }
 
 fn write_to(edit db: State, name: Str, message: Message) {
-  db.messages.put(("bowl", address_of(name)), Private(name, message))
+  db.messages.put(("bowl", handle_of(name)), Private(name, message))
 }
 
-fn erase(edit db: State, name: Str) { db.messages.remove(("bowl", address_of(name))) }
+fn erase(edit db: State, name: Str) { db.messages.remove(("bowl", handle_of(name))) }
 
 // May has made a bowl, which is for Ann or else Bo. Each person's address is just their name.
 fn sample_state() -> State {
@@ -127,9 +131,9 @@ test "the server may move the moment of a date that's still to come, and nothing
 }
 
 test "a message belongs to the person it's saved under, whom the maker has named" {
-  (ann, for_ann) = (address_of("ann"), Private<Message>("ann", "Dear Ann"))
+  (ann, for_ann) = (handle_of("ann"), Private<Message>("ann", "Dear Ann"))
   expect is_allowed("may", db => db.messages.put(("bowl", ann), for_ann))
-  expect not is_allowed("may", db => db.messages.put(("bowl", address_of("bo")), for_ann))
+  expect not is_allowed("may", db => db.messages.put(("bowl", handle_of("bo")), for_ann))
   expect not is_allowed("may", db => write_to(edit db, "cy", "Dear Cy"))
 
   var no_wishes = sample_state()
@@ -154,16 +158,16 @@ test "a message is erased when its recipient is no longer named" {
 }
 
 fn accepted_by(name: Str, gift: Gift, collection: Collection = Collection {}) -> Gift {
-  Gift { ..gift, acceptance: Acceptance { by: address_of(name), collection } }
+  Gift { ..gift, acceptance: Acceptance { by: handle_of(name), collection } }
 }
 
 test "only the person a piece is offered to declines it, and that stands" {
   user_id = each("ann", "bo", "may", "tess")
   (offered, not_yet) = (gift_for("ann", "bo"), gift_for("ann", "bo", :not_yet))
-  declined = offered.declined(address_of("ann"))
+  declined = offered.declined(handle_of("ann"))
   expect may_change(user_id, offered, declined) == (user_id == "ann")
-  expect not may_change(user_id, not_yet, not_yet.declined(address_of("ann")))
-  expect not may_change(user_id, offered, declined.declined(address_of("bo")))
+  expect not may_change(user_id, not_yet, not_yet.declined(handle_of("ann")))
+  expect not may_change(user_id, offered, declined.declined(handle_of("bo")))
   expect not may_change(user_id, declined, offered)
 }
 
@@ -174,7 +178,7 @@ test "only the person a piece is offered to accepts it" {
   with_note = accepted_by("ann", offered, Collection { note: "Cy will come for it" })
   expect may_change(user_id, offered, accepted) == (user_id == "ann")
   expect may_change(user_id, accepted, with_note) == (user_id == "ann")
-  expect may_change(user_id, accepted, accepted.declined(address_of("ann"))) == (user_id == "ann")
+  expect may_change(user_id, accepted, accepted.declined(handle_of("ann"))) == (user_id == "ann")
   expect not may_change(user_id, not_yet, accepted_by("ann", not_yet))
 }
 
@@ -200,8 +204,7 @@ fn in_anns_place(name: UserName, gift: Gift) -> Gift {
 
 test "someone else at the same address starts with no answer and no email" {
   offered = gift_for("ann", "bo")
-  answered =
-    each(accepted_by("ann", offered), offered.declined(address_of("ann")), emailed(offered))
+  answered = each(accepted_by("ann", offered), offered.declined(handle_of("ann")), emailed(offered))
   expect may_change("may", answered, in_anns_place("cy", offered))
   expect not may_change("may", answered, in_anns_place("cy", answered))
   expect not may_change("may", answered, in_anns_place("ann", offered))
@@ -209,9 +212,9 @@ test "someone else at the same address starts with no answer and no email" {
 }
 
 test "putting someone else at one address leaves the other choice's decline" {
-  both = gift_for("ann", "bo").declined(address_of("ann")).declined(address_of("bo"))
+  both = gift_for("ann", "bo").declined(handle_of("ann")).declined(handle_of("bo"))
   for_cy = in_anns_place("cy", gift_for("ann", "bo"))
-  expect may_change("may", both, Gift { ..for_cy, declined_by: [address_of("bo")] })
+  expect may_change("may", both, Gift { ..for_cy, declined_by: [handle_of("bo")] })
   expect not may_change("may", both, for_cy)
 }
 
@@ -220,7 +223,7 @@ fn emailed(gift: Gift) -> Gift { Gift { ..gift, notice: :sent(Moment.epoch()) } 
 test "a piece that's passed on or put off needs a new email" {
   told = emailed(gift_for("ann", "bo"))
   (user_id, changed) = each(
-    ("ann", told.declined(address_of("ann"))),
+    ("ann", told.declined(handle_of("ann"))),
     ("may", gift_for("cy", "bo")),
     ("may", gift_for("ann", "bo", :not_yet)),
   )
@@ -238,7 +241,7 @@ test "only a therapist says when and where to collect" {
 }
 
 fn handed_over_to(name: Str, gift: Gift) -> Gift {
-  acceptance = Acceptance { by: address_of(name), collection: Collection {} }
+  acceptance = Acceptance { by: handle_of(name), collection: Collection {} }
   Gift { ..gift, acceptance: Acceptance { ..acceptance, handed_over_at: Moment.epoch() } }
 }
 

@@ -9,7 +9,7 @@ import ../share/names { is_same_name }
 import ../share/picture { Picture }
 import ../share/standing { Standing }
 import ./access
-import ./gift { Address, address_of, Gift, Opening, Recipient, Timing, Wishes }
+import ./gift { address_of, Gift, Handle, Opening, Recipient, Timing, Wishes }
 import ./notices
 import ./standings { standing_of }
 import ./state { Details, Piece, State }
@@ -50,7 +50,7 @@ export query one(user: User, db: State, now: Now, zone: ServerZone, id: Text) ->
   PieceWithWishes {
     piece: shown(db, user, id, piece, now),
     wishes: saved_form(db, user, id, now),
-    declined_by: saved.map(gift => gift.declined_by.map(address => Text(address))) else [],
+    declined_by: saved.map(gift => gift.declined_by.map(handle => Text(handle.text))) else [],
     today: zone.to_local(now).date,
     is_open: saved?.wishes.timing.has_come(now) == true,
   }
@@ -178,8 +178,8 @@ fn saved_form(db: State, user: User, id: Str, now: Moment) -> WishesForm? {
 fn saved_choice(db: State, user: User, id: Str, recipient: Recipient, now: Moment) -> Choice {
   Choice {
     name: recipient.name,
-    email: Email.read(Text(recipient.address)) else panic("it was an Email when it was saved"),
-    message: access.message(db, user, id, recipient.address, now) else "",
+    email: Email.read(recipient.handle.text) else panic("it was an Email when it was saved"),
+    message: access.message(db, user, id, recipient.handle, now) else "",
   }
 }
 
@@ -193,14 +193,15 @@ spec fn may_change(db: State, user: User, id: Str, seen: Seen<Standing>, now: Mo
 
 // The two choices differ, and a new date isn't in the past.
 spec fn is_sensible(form: WishesForm, previous: Timing?, today: time.Date) -> Bool {
-  not (form.second is some(second) and address_text(second) == address_text(form.first))
+  not (form.second is some(second) and handle_of(second) == handle_of(form.first))
     and if form.when is :later(date) and date < today {
       previous is some(:later(kept)) and kept.date == date
     }
 }
 
-spec fn address_text(choice: Choice) -> Str {
-  "{choice.email.local_part}@{choice.email.domain}".lower_ascii()
+spec fn handle_of(choice: Choice) -> Handle {
+  text = "{choice.email.local_part}@{choice.email.domain}".lower_ascii()
+  Handle { is_email: true, text }
 }
 
 // Either of the saved choices has this address, under a name that differs by more than its capitals
@@ -208,7 +209,7 @@ spec fn address_text(choice: Choice) -> Str {
 spec fn has_new_name(saved: Gift?, choice: Choice) -> Bool {
   any was in [saved?.wishes.first, saved?.wishes.second] {
     was is some(recipient)
-      and Text(recipient.address) == address_text(choice)
+      and recipient.handle == handle_of(choice)
       and unicode.name_key(recipient.name) != unicode.name_key(choice.name)
   }
 }
@@ -229,15 +230,15 @@ spec fn has_own_answer(
   identity: Identity?,
   now: Moment,
 ) -> Bool {
-  address = Address(Text(address_text(choice)))
-  is_their_turn = after.offered_to(now)?.address == address
+  handle = handle_of(choice)
+  is_their_turn = after.offered_to(now)?.handle == handle
   if has_new_name(before, choice) and identity == :someone_else {
-    not after.declined_by.has(address)
-      and after.acceptance?.by != address
+    not after.declined_by.has(handle)
+      and after.acceptance?.by != handle
       and if is_their_turn { after.notice is :unsent }
   } else {
-    after.declined_by.has(address) == before.declined_by.has(address)
-      and if is_their_turn and before.offered_to(now)?.address == address {
+    after.declined_by.has(handle) == before.declined_by.has(handle)
+      and if is_their_turn and before.offered_to(now)?.handle == handle {
         after.acceptance == before.acceptance and after.notice == before.notice
       }
   }
@@ -266,7 +267,7 @@ spec fn is_timing_for(when: When, timing: Timing, previous: Timing?, zone: Serve
 
 // The rules would let a maker's save reach their other pieces.
 spec fn are_others_unchanged(before: State, after: State, id: Str) -> Bool {
-  every other: Text, reader: Address {
+  every other: Text, reader: Handle {
     if other != id {
       after.gifts.row(other) == before.gifts.row(other)
         and after.messages.row((other, reader)) == before.messages.row((other, reader))
@@ -276,8 +277,8 @@ spec fn are_others_unchanged(before: State, after: State, id: Str) -> Bool {
 
 spec fn is_saved_choice(db: State, id: Str, choice: Choice, recipient: Recipient) -> Bool {
   recipient.name == choice.name
-    and Text(recipient.address) == address_text(choice)
-    and access.is_saved_for(db, id, recipient.address, choice.message)
+    and recipient.handle == handle_of(choice)
+    and access.is_saved_for(db, id, recipient.handle, choice.message)
 }
 
 fn wishes_from(
@@ -286,14 +287,15 @@ fn wishes_from(
   saved: Wishes?,
   timing: Timing,
 ) -> Wishes {
-  if typed.second.map(address_in) == address_in(typed.first) {
+  if typed.second.map(handle_in) == handle_in(typed.first) {
     fail calls.invalid("Your second choice needs an address of their own.", field: "second.email")
   }
 
-  first = recipient_for(typed.first, identities.first, saved)
+  free_place = max(saved?.first.place else 0, saved?.second?.place else 0) + 1
+  first = recipient_for(typed.first, identities.first, saved, free_place)
     else fail calls.invalid(who_is_this, field: "first.name")
   choice = typed.second else return Wishes { first, second: none, timing }
-  second = recipient_for(choice, identities.second, saved)
+  second = recipient_for(choice, identities.second, saved, free_place + 1)
     else fail calls.invalid(who_is_this, field: "second.name")
   Wishes { first, second, timing }
 }
@@ -301,17 +303,22 @@ fn wishes_from(
 const who_is_this =
   "This address had another name. Say whether it's the same person or someone else."
 
-fn address_in(choice: Choice) -> Address { address_of("{choice.email}") }
+fn handle_in(choice: Choice) -> Handle { address_of("{choice.email}").handle() }
 
 // Returns none if the maker has yet to say who a new name is.
-fn recipient_for(choice: Choice, identity: Identity?, saved: Wishes?) -> Recipient? {
-  (name, address) = (choice.name, address_in(choice))
-  was = saved?.recipient_at(address) else return Recipient { name, address }
+fn recipient_for(
+  choice: Choice,
+  identity: Identity?,
+  saved: Wishes?,
+  free_place: Int,
+) -> Recipient? {
+  (name, handle) = (choice.name, handle_in(choice))
+  was = saved?.recipient_at(handle) else return Recipient { name, handle, place: free_place }
   if is_same_name(was.name, name) or (try identity) is :same_person {
     return Recipient { ..was, name }
   }
 
-  Recipient { name, address, predecessors: was.predecessors + 1 }
+  Recipient { name, handle, place: was.place, predecessors: was.predecessors + 1 }
 }
 
 // A new date in the past is probably a slip in the year, and would offer the piece at once.
@@ -331,11 +338,11 @@ fn timing_for(when: When, saved: Timing?, zone: ServerZone, now: Moment) -> Timi
 }
 
 fn put_message(edit db: State, id: Str, choice: Choice) {
-  address = address_in(choice)
-  db.messages.put((id, address), Private(Text(address), choice.message))
+  handle = handle_in(choice)
+  db.messages.put((id, handle), Private(handle.text, choice.message))
 }
 
 fn remove_messages(edit db: State, id: Str, wishes: Wishes) {
-  db.messages.remove((id, wishes.first.address))
-  if wishes.second is some(second) { db.messages.remove((id, second.address)) }
+  db.messages.remove((id, wishes.first.handle))
+  if wishes.second is some(second) { db.messages.remove((id, second.handle)) }
 }
