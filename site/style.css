@@ -27,7 +27,7 @@ h3 { font-size: 1.3rem; font-weight: 500 }
 .field { display: grid; gap: .35rem }
 .field input { width: 100% }
 .field > small:not(.field-error) { color: var(--muted-foreground) }
-.pair { display: grid; grid-template-columns: repeat(auto-fit, minmax(min(12rem, 100%), 1fr)); gap: 1rem }
+.pair, .reach { display: grid; grid-template-columns: repeat(auto-fit, minmax(min(12rem, 100%), 1fr)); gap: 1rem }
 
 /* Pieces */
 .artwork {
@@ -91,6 +91,10 @@ textarea.letter { min-height: 9rem; padding: .9rem 1.1rem; border-color: var(--i
 .outcome h2 { font-size: 1.2rem; font-weight: 600 }
 
 /* The therapist's day */
+.contact { display: grid; grid-template-columns: auto minmax(0, 1fr); gap: .15rem .75rem; margin: 0 }
+.contact:empty { display: none }
+.contact dt { color: var(--muted-foreground); font-weight: 400 }
+.contact :is(dt, dd) { margin: 0; white-space: pre-line }
 .stats { margin-bottom: .75rem }
 .task h3 { margin-block: .5rem .25rem; color: var(--muted-foreground); font: 600 .8rem var(--font-sans); letter-spacing: .06em; text-transform: uppercase }
 .piece-row { display: grid; grid-template-columns: 3.75rem minmax(0, 1fr) auto; align-items: start; gap: .5rem 1rem; overflow-wrap: anywhere }

@@ -61,6 +61,12 @@ pub fn choice(name: Str) -> Choice {
   Choice { name, email, message: "Dear {name}, with love." }
 }
 
+pub fn with_phone(name: Str) -> Choice { Choice { ..choice(name), phone: "555 0101" } }
+
+pub fn only_for(first: Choice) -> WishesForm {
+  WishesForm { first, second: none, when: :straight_away }
+}
+
 pub fn for_ann_then_bo(when: When = :straight_away) -> WishesForm {
   WishesForm { first: choice("Ann"), second: choice("Bo"), when }
 }

@@ -75,7 +75,7 @@ test "a maker's own save doesn't stop them clearing it" {
     room = open_art_room()
     room.wish(room.bowl, for_ann_then_bo(:not_yet))
     tab = room.may.open_tab("/my-pieces/{room.bowl}")
-    tab.type(css(".first-choice textarea"), "I'm sorry.")
+    tab.type(css(".first-choice .letter"), "I'm sorry.")
     tab.click("Save my wishes")
     tab.click("Clear my wishes")
     tab.click("Clear them")

@@ -3,7 +3,7 @@
 import time
 import zone { Zone }
 import server/store
-import ./state { Paragraph, UserName }
+import ./state { Paragraph, Phone, PostalAddress, UserName }
 
 // An email address, in the one spelling by which people are compared.
 pub type Address = distinct Text
@@ -30,7 +30,14 @@ pub fn Handle.address(self) -> Address? {
 
 // A `place` is kept through a swap of the choices, and through a new name. `predecessors` counts
 // those who had it before this person, each straight after the last.
-pub data Recipient { name: UserName, handle: Handle, place: Int = 0, predecessors: Int = 0 }
+pub data Recipient {
+  name: UserName,
+  handle: Handle,
+  place: Int = 0,
+  predecessors: Int = 0,
+  phone: Phone? = none,
+  postal_address: PostalAddress? = none,
+}
 
 pub Recipient is store.Row { handle as "address" }
 

@@ -12,7 +12,7 @@ with scenarios, test_tabs
 fn fill_in(tab: BrowserTab, step: Str, name: Str) {
   tab.type(css(".{step} .pair > :first-child input"), name)
   tab.type(css(".{step} [type=email]"), "{name.lower_ascii()}@example.com")
-  tab.type(css(".{step} textarea"), "Dear {name}, with love.")
+  tab.type(css(".{step} .letter"), "Dear {name}, with love.")
 }
 
 test "a maker names two people and a date, and is told what will happen" {
@@ -90,7 +90,7 @@ test "whatever is done to a message, it goes to a changed address only if the ma
     room = open_art_room()
     room.wish(room.bowl, for_ann_then_bo())
     tab = room.may.open_tab("/my-pieces/{room.bowl}")
-    tab.type(css(".{step} textarea"), words)
+    tab.type(css(".{step} .letter"), words)
     tab.type(css(".{step} [type=email]"), "{name}@Example.com")
     question = css(".{step} .alert [type=checkbox]")
     expect tab.count(question) == 0
@@ -204,16 +204,16 @@ test "clearing wishes erases a message that was being edited" {
     room = open_art_room()
     room.wish(room.bowl, for_ann_then_bo())
     tab = room.may.open_tab("/my-pieces/{room.bowl}")
-    tab.type(css(".first-choice textarea"), "Dear Ann, I'm sorry.")
+    tab.type(css(".first-choice .letter"), "Dear Ann, I'm sorry.")
     tab.click("Clear my wishes")
     tab.click("Clear them")
-    expect tab.value(css(".first-choice textarea")) == ""
+    expect tab.value(css(".first-choice .letter")) == ""
   })
 }
 
 test "whatever was being typed, a cleared piece's screen is like one that never had wishes" {
   step = each("first-choice", "second-choice")
-  field = css(".{step} {each(".pair > :first-child input", "[type=email]", "textarea")}")
+  field = css(".{step} {each(".pair > :first-child input", "[type=email]", ".letter")}")
   is_reloaded = each(false, true)
   play(() => {
     room = open_art_room()

@@ -87,7 +87,7 @@ test "until midnight in the new zone, a maker can edit a piece that stayed open"
 
     accept(ann, room.bowl)
     tab.reload()
-    tab.type(css(".first-choice textarea"), "Happy birthday.")
+    tab.type(css(".first-choice .letter"), "Happy birthday.")
     expect tab.value("The date") == "2027-03-04"
     expect tab.texts(css(".outcome p")) == ["Ann has accepted it, and it stays theirs."]
     tab.click("Save my wishes")

@@ -3,7 +3,7 @@
 import test_tabs { BrowserTab, css }
 import server/scenarios { checkpoint, last_as_reply, set_peer, wait }
 import ./account { joined }
-import ./art_room { ArtRoom, book, choice, decline, open_art_room }
+import ./art_room { ArtRoom, book, choice, decline, only_for, open_art_room }
 import ./main { play }
 import ./notices { mail_to, offer, taken_back }
 import ./offers
@@ -14,10 +14,6 @@ import ./wishes { Choice, Identities, WishesForm }
 with scenarios
 
 fn at_home(name: Str) -> Choice { Choice { ..choice("home"), name, message: "Dear {name}" } }
-
-fn only_for(first: Choice) -> WishesForm {
-  WishesForm { first, second: none, when: :straight_away }
-}
 
 test "typing another name doesn't pass on an acceptance or a message unasked" with test_tabs {
   play(() => {
@@ -112,7 +108,7 @@ test "someone else doesn't inherit a decline, and goes ahead of the second choic
     book(bo, room.bowl, none)
     (tab, since) = (room.may.open_tab("/my-pieces/{room.bowl}"), checkpoint())
     tab.type(first_name, "Cy")
-    tab.type(css(".first-choice textarea"), "")
+    tab.type(css(".first-choice .letter"), "")
     tab.click(if is_same_person { same_person } else { someone_else })
     expect tab.has_text(css(".first-choice"), "They've declined") == is_same_person
     expect tab.has_text(css(".outcome"), "takes it back") != is_same_person

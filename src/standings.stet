@@ -3,13 +3,21 @@ import ../share/standing { Contact, Standing }
 import ./gift { Gift, Recipient }
 
 fn contact_for(recipient: Recipient) -> Contact {
-  Contact { name: recipient.name, email: recipient.handle.text }
+  Contact {
+    name: recipient.name,
+    email: recipient.handle.text,
+    phone: recipient.phone,
+    postal_address: recipient.postal_address,
+  }
 }
 
 pub fn standing_of(saved: Gift?, now: Moment) -> Standing {
   // It names the person to whom the piece is offered, and nobody whose turn hasn't come.
   claim result.recipient()?.email == saved?.offered_to(now).map(to => Text(to.handle.text))
   claim result.recipient()?.name == saved?.offered_to(now).map(to => Text(to.name))
+  claim result.recipient()?.phone == saved?.offered_to(now)?.phone
+  claim result.recipient()?.postal_address
+    == saved?.offered_to(now)?.postal_address
 
   // A therapist is never told to hand over a piece that isn't wanted, or has already gone.
   claim if result is :accepted(contact) {

@@ -22,6 +22,9 @@ pub type Title = Text
 pub type Line = Text where it.char_count() <= 100, "Keep this to 100 characters."
 pub type Paragraph = Text where it.char_count() <= 500, "Keep this to 500 characters."
 
+pub type Phone = Text where it.char_count() <= 40, "Keep the number to 40 characters."
+pub type PostalAddress = Text where it.char_count() <= 300, "Keep the address to 300 characters."
+
 pub type Message = Text where it.char_count() <= 10_000, "Keep the message to 10,000 characters."
 
 // `address` is the one that they sign in with, which they've shown is theirs.

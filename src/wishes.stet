@@ -15,9 +15,18 @@ import ./standings { standing_of }
 import ./state { Details, Piece, State }
 
 pub type Message = state.Message
+pub type Phone = state.Phone
+pub type PostalAddress = state.PostalAddress
 pub type UserName = state.UserName
 
-pub data Choice { name: UserName, email: Email, message: Message }
+pub data Choice {
+  name: UserName,
+  email: Email,
+  phone: Phone? = none,
+  postal_address: PostalAddress? = none,
+  message: Message,
+}
+
 pub type When = not_yet | straight_away | later(date: time.Date)
 pub data WishesForm { first: Choice, second: Choice?, when: When }
 
@@ -179,6 +188,8 @@ fn saved_choice(db: State, user: User, id: Str, recipient: Recipient, now: Momen
   Choice {
     name: recipient.name,
     email: Email.read(recipient.handle.text) else panic("it was an Email when it was saved"),
+    phone: recipient.phone,
+    postal_address: recipient.postal_address,
     message: access.message(db, user, id, recipient.handle, now) else "",
   }
 }
@@ -275,9 +286,14 @@ spec fn are_others_unchanged(before: State, after: State, id: Str) -> Bool {
   }
 }
 
+spec fn is_given(detail: Str?) -> Bool { detail is some(text) and not text.is_blank() }
+
 spec fn is_saved_choice(db: State, id: Str, choice: Choice, recipient: Recipient) -> Bool {
   recipient.name == choice.name
     and recipient.handle == handle_of(choice)
+    and recipient.phone == (if is_given(choice.phone) { choice.phone } else { none })
+    and recipient.postal_address
+      == (if is_given(choice.postal_address) { choice.postal_address } else { none })
     and access.is_saved_for(db, id, recipient.handle, choice.message)
 }
 
@@ -312,13 +328,18 @@ fn recipient_for(
   saved: Wishes?,
   free_place: Int,
 ) -> Recipient? {
-  (name, handle) = (choice.name, handle_in(choice))
-  was = saved?.recipient_at(handle) else return Recipient { name, handle, place: free_place }
-  if is_same_name(was.name, name) or (try identity) is :same_person {
-    return Recipient { ..was, name }
+  newcomer = Recipient {
+    name: choice.name,
+    handle: handle_in(choice),
+    place: free_place,
+    phone: if choice.phone?.is_blank() == false { choice.phone } else { none },
+    postal_address: if choice.postal_address?.is_blank() == false { choice.postal_address } else { none },
   }
 
-  Recipient { name, handle, place: was.place, predecessors: was.predecessors + 1 }
+  was = saved?.recipient_at(newcomer.handle) else return newcomer
+  is_same = is_same_name(was.name, choice.name) or (try identity) is :same_person
+  predecessors = if is_same { was.predecessors } else { was.predecessors + 1 }
+  Recipient { ..newcomer, place: was.place, predecessors }
 }
 
 // A new date in the past is probably a slip in the year, and would offer the piece at once.

@@ -6,7 +6,7 @@ import email { Email }
 import widgets/dialog
 import widgets/toasts
 import ../../../src/wishes {
-  Choice, Identities, Identity, Message, PieceWithWishes, UserName, When,
+  Choice, Identities, Identity, Message, Phone, PieceWithWishes, PostalAddress, UserName, When,
 }
 import ../layout { Field }
 import ./new_name { earlier_name, NewNameQuestion }
@@ -33,6 +33,8 @@ pub view WishesEditor(shown: PieceWithWishes) {
       <ChoiceFields
         name={edit @draft.first.name}
         email={edit @draft.first.email}
+        phone={edit @draft.first.phone}
+        postal_address={edit @draft.first.postal_address}
         message={edit @draft.first.message}
         identity={edit @identities.first}
         group="identities.first"
@@ -50,6 +52,8 @@ pub view WishesEditor(shown: PieceWithWishes) {
         <ChoiceFields
           name={edit @draft.second.name}
           email={edit @draft.second.email}
+          phone={edit @draft.second.phone}
+          postal_address={edit @draft.second.postal_address}
           message={edit @draft.second.message}
           identity={edit @identities.second}
           group="identities.second"
@@ -98,6 +102,8 @@ fn confirm_clearing(title: Text) -> Bool {
 view ChoiceFields(
   edit name: Draft<UserName>,
   edit email: Draft<Email>,
+  edit phone: Draft<Phone?>,
+  edit postal_address: Draft<PostalAddress?>,
   edit message: Draft<Message>,
   edit identity: Identity?,
   group: HtmlName,
@@ -111,6 +117,20 @@ view ChoiceFields(
   <div class="pair">
     <Field label="Their name" value={edit @name} required autocomplete="off"/>
     <Field label="Their email" type="email" value={edit @email} required autocomplete="off"/>
+  </div>
+  <div class="field">
+    <div class="reach">
+      <Field label="Their phone number" type="tel" value={edit @phone} autocomplete="off"/>
+      <div>
+        <label>
+          "Their postal address"
+          <textarea rows="2" value={edit @postal_address} autocomplete="off"></textarea>
+        </label>
+      </div>
+    </div>
+    <small>
+      "Giving a phone number or a postal address lets an art therapist contact this person when their turn comes, and take their answer."
+    </small>
   </div>
   if @earlier is some(earlier) {
     <NewNameQuestion

@@ -9,6 +9,7 @@ import ../../../src/pieces { Details, ListedPiece, Listing }
 import ../artwork { Artwork }
 import ../layout { BackLink, Shell }
 import ../standing_words { StandingBadge }
+import ./contact { ContactDetails }
 import ./handover { HandOverButton, NoticeLine, UndoButton, what_to_do }
 import ./lockout { LockoutLine }
 import ./new_piece_screen { DetailsFields }
@@ -49,6 +50,7 @@ view StandingCard(piece: ListedPiece, locked_out: [Person]) {
     <LockoutLine piece={piece} locked_out={locked_out}/>
     if piece.standing.recipient() is some(to) {
       <p class="muted">"{to.name}'s email is {to.email}."</p>
+      <ContactDetails contact={to}/>
     }
     if not piece.note.is_blank() { <p class="note">{piece.note}</p> }
     if piece.standing is :offered(_) { <NoticeLine piece={piece}/> }
