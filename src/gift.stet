@@ -1,6 +1,7 @@
 // Whom a piece is for, and how far it has got. These are plain functions of a gift and the time, so
 // nothing has to happen at midnight for a piece to be offered, and their claims cover every case.
 import time
+import unicode
 import zone { Zone }
 import server/store
 import ./state { Paragraph, Phone, PostalAddress, UserName }
@@ -24,6 +25,10 @@ pub Handle is store.Row {
 
 pub fn Address.handle(self) -> Handle { Handle { is_email: true, text: Text(self) } }
 
+pub fn handle_for_name(name: Str) -> Handle {
+  Handle { is_email: false, text: unicode.name_key(name) }
+}
+
 pub fn Handle.address(self) -> Address? {
   if @is_email { Address(@text) } else { none }
 }
@@ -41,8 +46,11 @@ pub data Recipient {
 
 pub Recipient is store.Row { handle as "address" }
 
+// Someone can gain an email or lose it, but two addresses are always two people.
 pub fn Recipient.is_same_person(self, other: Recipient?) -> Bool {
-  @handle == other?.handle and @predecessors == other?.predecessors
+  other is some(it)
+    and (@place, @predecessors) == (it.place, it.predecessors)
+    and (@handle == it.handle or not (@handle.is_email and it.handle.is_email))
 }
 
 // `starts` is the moment at which `date` begins in the art room. Until then it follows the zone.
@@ -93,11 +101,24 @@ pub fn Wishes.recipient_at(self, handle: Handle) -> Recipient? {
   if handle == @second?.handle { @second } else { none }
 }
 
-// Whether these wishes have someone else at an address that the earlier ones had.
-pub fn Wishes.replaces(self, earlier: Wishes, handle: Handle) -> Bool {
-  earlier.recipient_at(handle) is some(was)
-    and @recipient_at(handle) is some(recipient)
-    and not recipient.is_same_person(was)
+// That person as these wishes have them, if they're still named.
+pub fn Wishes.find(self, person: Recipient?) -> Recipient? {
+  if @first.is_same_person(person) { return @first }
+  if @second?.is_same_person(person) == true { @second } else { none }
+}
+
+// The handle under which a decline stands, once these wishes follow the earlier ones. It goes with
+// the person who gave it, and outlasts their being dropped. It ends if someone else takes their
+// handle, or the place of someone with no email.
+pub fn Wishes.handle_after(self, earlier: Wishes, handle: Handle) -> Handle? {
+  was = earlier.recipient_at(handle)
+  if @find(was) is some(same) { return same.handle }
+  is_taken =
+    @recipient_at(handle) is some(other) and (was is not none or earlier.find(other) is not none)
+  is_replaced = was is some(it)
+    and not handle.is_email
+    and (it.place == @first.place or it.place == @second?.place)
+  if is_taken or is_replaced { none } else { handle }
 }
 
 // How a recipient will collect a piece. `note` is for the therapist.
@@ -193,14 +214,16 @@ pub fn Gift.is_handed_over(self) -> Bool { @acceptance?.handed_over_at is not no
 
 // When the person whose turn it is should be emailed, if they still need to be.
 pub fn Gift.time_to_tell(self) -> Moment? {
-  // The email is due from the moment that the piece is offered, and no sooner.
+  // The email is due from the moment that the piece is offered to someone who has one, and no
+  // sooner.
   claim every now: Moment {
     if now >= Moment.epoch() and @notice is :unsent and @acceptance is none {
-      (result is some(due) and due <= now) == (@offered_to(now) is not none)
+      (result is some(due) and due <= now) == (@offered_to(now)?.handle.is_email == true)
     }
   }
 
-  is_needed = @notice is :unsent and @acceptance is none and @next_in_line() is not none
+  is_needed =
+    @notice is :unsent and @acceptance is none and @next_in_line()?.handle.is_email == true
   if is_needed { @wishes.timing.opens_at() } else { none }
 }
 
@@ -210,28 +233,53 @@ pub fn Gift.time_to_tell(self) -> Moment? {
 pub fn Gift.with_wishes(self, wishes: Wishes, now: Moment) -> Gift {
   claim result.wishes == wishes
 
-  // A decline stands, except against someone else who is put at that address.
-  claim every handle: Handle {
-    result.declined_by.has(handle)
-      == (@declined_by.has(handle) and not wishes.replaces(@wishes, handle))
+  claim every named in [some(wishes.first), wishes.second] {
+    if named is some(recipient) { has_own_answer(self, result, recipient, now) }
   }
 
-  // An acceptance lasts exactly as long as the piece is still offered to the one who gave it.
-  claim if @acceptance is some(given)
-      and result.offered_to(now)?.handle == given.by
-      and not wishes.replaces(@wishes, given.by) {
-    result.acceptance == given
-  } else {
-    result.acceptance is none
+  // Nobody's decline is forgotten just because they're dropped, and nobody is given one.
+  claim every handle: Handle {
+    if not wishes.names(handle) and wishes.find(@wishes.recipient_at(handle)) is none {
+      is_replaced = not handle.is_email
+        and @wishes.recipient_at(handle) is some(was)
+        and (was.place == wishes.first.place or was.place == wishes.second?.place)
+      result.declined_by.has(handle) == (@declined_by.has(handle) and not is_replaced)
+    }
   }
+
+  claim if result.offered_to(now) is none { result.acceptance is none }
 
   changed = Gift { wishes, declined_by: @declines_under(wishes) }
-  is_same_offer = changed.offered_to(now) is some(to) and to.is_same_person(@next_in_line())
-  if is_same_offer { Gift { ..changed, acceptance: @acceptance, notice: @notice } } else { changed }
+  (some(from), some(to)) = (@next_in_line(), changed.offered_to(now)) else return changed
+  if not to.is_same_person(from) { return changed }
+  Gift {
+    ..changed,
+    acceptance: @acceptance.map(given => Acceptance { ..given, by: to.handle }),
+    notice: if to.handle.is_email == from.handle.is_email { @notice } else { :unsent },
+  }
+}
+
+// The same person keeps their decline, and also their acceptance if the piece is still offered to
+// them. Anyone else has no answer, unless they declined and were dropped before.
+spec fn has_own_answer(before: Gift, after: Gift, recipient: Recipient, now: Moment) -> Bool {
+  handle = recipient.handle
+  is_their_turn = after.offered_to(now)?.handle == handle
+  if before.wishes.find(recipient) is some(was) {
+    after.declined_by.has(handle) == before.declined_by.has(was.handle)
+      and if is_their_turn and before.acceptance is some(given) and given.by == was.handle {
+        after.acceptance == Acceptance { ..given, by: handle }
+      } else {
+        after.acceptance?.by != handle
+      }
+  } else {
+    after.declined_by.has(handle)
+        == (before.declined_by.has(handle) and not before.wishes.names(handle))
+      and after.acceptance?.by != handle
+  }
 }
 
 pub fn Gift.declines_under(self, wishes: Wishes) -> List<Handle> {
-  @declined_by.filter(handle => not wishes.replaces(@wishes, handle))
+  @declined_by.filter_map(handle => wishes.handle_after(@wishes, handle))
 }
 
 // The gift once the art room's time zone is `art_room`.

@@ -58,3 +58,41 @@ test "wishes that were saved before there were places give each choice their own
   upgraded = Wishes.upgrade(WishesV1 { first, second, timing: :straight_away })
   expect upgraded == for_ann_then_bo(:straight_away).wishes
 }
+
+fn with_no_email(name: UserName, was: Recipient) -> Recipient {
+  Recipient { ..was, name, handle: handle_for_name(name) }
+}
+
+fn with_first(gift: Gift, first: Recipient) -> Gift {
+  gift.with_wishes(Wishes { ..gift.wishes, first }, midnight)
+}
+
+test "someone who loses their email keeps their answer, and is told afresh if they have none" {
+  told = Gift { ..for_ann_then_bo(:straight_away), notice: :sent(midnight) }
+  by_phone = with_no_email("Ann", ann)
+  expect with_first(told, by_phone).notice is :unsent
+    and with_first(told, by_phone).time_to_tell() is none
+  expect with_first(told.declined(ann.handle), by_phone).declined_by == [by_phone.handle]
+
+  acceptance = Acceptance { by: ann.handle, collection: Collection { time_id: "noon" } }
+  expect with_first(Gift { ..told, acceptance }, by_phone).acceptance
+    == Acceptance { ..acceptance, by: by_phone.handle }
+}
+
+test "a decline by name outlasts being dropped, but not someone else taking that place" {
+  al = with_no_email("Al", ann)
+  declined = with_first(for_ann_then_bo(:straight_away), al).declined(al.handle)
+  named_again = Recipient { ..with_no_email(" AL", al), place: 9 }
+  expect with_first(with_first(declined, cy), named_again).offered_to(midnight) == bo
+
+  replaced = with_first(declined, Recipient { ..with_no_email("Cy", al), predecessors: 1 })
+  expect replaced.declined_by.is_empty()
+}
+
+test "an old decline at an address doesn't fall on someone named who is then given it" {
+  al = with_no_email("Al", cy)
+  for_al = with_first(for_ann_then_bo(:straight_away).declined(ann.handle), al)
+  expect for_al.declined_by == [ann.handle]
+  expect with_first(for_al, Recipient { ..al, handle: ann.handle }).offered_to(midnight)?.name
+    == "Al"
+}

@@ -54,23 +54,34 @@ pub fn only_maker_changes_messages(before: State, after: State, tx: Tx) -> Bool 
   after.messages.all_changes(before.messages, (key, _, _) => is_by_maker(before, tx, key.0))
 }
 
-// A decline goes only when the maker clears their wishes, or puts someone else at that address.
+// New wishes do to a decline just what `Wishes.handle_after` says.
 pub fn only_recipient_declines(before: State, after: State, tx: Tx) -> Bool {
   after.gifts.all_changes(before.gifts, (_, was, is_now) => {
     gift = is_now else return true
     previous = was else return gift.declined_by.is_empty()
+    if not are_wishes_kept(was, is_now, tx) {
+      return gift.declined_by == previous.declines_under(gift.wishes)
+    }
+
     if gift.declined_by == previous.declined_by { return true }
-    if gift.declined_by == previous.declines_under(gift.wishes) { return true }
     own_handle = before.people.get(tx.user_id)?.address.handle() else return false
     is_by_recipient(before, tx, was) and gift.declined_by == previous.declined_by + [own_handle]
   })
+}
+
+// Whether the same person has accepted, before and after.
+fn is_still_accepted(was: Gift?, is_now: Gift?) -> Bool {
+  was?.acceptance is not none
+    and is_now?.acceptance is not none
+    and is_now?.next_in_line()?.is_same_person(was?.next_in_line()) == true
 }
 
 // A maker can end an acceptance, as the next rule allows, but can't make one.
 pub fn only_recipient_accepts(before: State, after: State, tx: Tx) -> Bool {
   after.gifts.all_changes(before.gifts, (id, was, is_now) => {
     (previous, acceptance) = (was?.acceptance, is_now?.acceptance)
-    if previous?.by == acceptance?.by and previous?.collection == acceptance?.collection {
+    if previous is none and acceptance is none { return true }
+    if is_still_accepted(was, is_now) and previous?.collection == acceptance?.collection {
       return true
     }
 
@@ -80,10 +91,6 @@ pub fn only_recipient_accepts(before: State, after: State, tx: Tx) -> Bool {
 
     is_by_recipient(before, tx, is_now)
   })
-}
-
-fn is_replaced(was: Gift?, is_now: Gift?, handle: Handle) -> Bool {
-  was is some(previous) and is_now?.wishes.replaces(previous.wishes, handle) == true
 }
 
 // Someone else has another name, or a maker could ask again of someone who had declined.
@@ -106,23 +113,23 @@ fn inherits_nothing(previous: Gift, gift: Gift, recipient: Recipient) -> Bool {
 // Time alone never takes an offer away, so only new wishes or a decline have to end an acceptance.
 pub fn acceptances_follow_offers(before: State, after: State, tx: Tx) -> Bool {
   after.gifts.all_changes(before.gifts, (_, was, is_now) => {
-    given = was?.acceptance else return true
-    is_kept = is_now?.acceptance?.by == given.by
-    if is_replaced(was, is_now, given.by) { return not is_kept }
-    if is_now?.offered_to(tx.now)?.handle == given.by { return is_kept }
+    if was?.acceptance is none { return true }
+    is_kept = is_still_accepted(was, is_now)
+    if is_now?.offered_to(tx.now)?.is_same_person(was?.next_in_line()) == true { return is_kept }
     not is_kept or are_wishes_kept(was, is_now, tx)
   })
 }
 
 // `Gift.time_to_tell` makes an email due only while it's unsent, so one that went to someone else,
-// or before the piece was put off, mustn't count.
+// or before the piece was put off, mustn't count. Nor does a call to someone who then gains an email.
 pub fn each_offer_is_told_afresh(before: State, after: State, tx: Tx) -> Bool {
   after.gifts.all_changes(before.gifts, (_, was, is_now) => {
     gift = is_now else return true
     if gift.notice is :unsent { return true }
     previous = was else return false
-    gift.next_in_line()?.handle == previous.next_in_line()?.handle
-      and gift.next_in_line()?.predecessors == previous.next_in_line()?.predecessors
+    (from, to) = (previous.next_in_line(), gift.next_in_line())
+    (to == from or to?.is_same_person(from) == true)
+      and to?.handle.is_email == from?.handle.is_email
       and (are_wishes_kept(was, is_now, tx) or gift.offered_to(tx.now) is not none)
   })
 }

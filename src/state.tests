@@ -1,7 +1,9 @@
 // These tests break each of State's rules and invariants on purpose. The mutations never do, so
 // nothing else would notice if one were weakened or removed.
 import ./account { person }
-import ./gift { Acceptance, address_of, Collection, Handle, Opening, Recipient, Timing, Wishes }
+import ./gift {
+  Acceptance, address_of, Collection, Handle, handle_for_name, Opening, Recipient, Timing, Wishes,
+}
 
 fn bowl_by(maker_id: Str) -> Piece {
   details = Details { title: "Bowl", medium: :pottery, description: "", shelf: "" }
@@ -216,6 +218,33 @@ test "putting someone else at one address leaves the other choice's decline" {
   for_cy = in_anns_place("cy", gift_for("ann", "bo"))
   expect may_change("may", both, Gift { ..for_cy, declined_by: [handle_of("bo")] })
   expect not may_change("may", both, for_cy)
+}
+
+// Ann is first, with no email.
+fn by_phone(gift: Gift) -> Wishes {
+  first = Recipient { ..recipient("ann"), handle: handle_for_name("ann"), phone: "555 0101" }
+  Wishes { ..gift.wishes, first }
+}
+
+test "someone who loses their email keeps their answer, and needs telling afresh" {
+  offered = gift_for("ann", "bo")
+  answered = each(accepted_by("ann", offered), offered.declined(handle_of("ann")))
+  expect may_change("may", answered, answered.with_wishes(by_phone(offered), Moment.epoch()))
+  expect not may_change("may", answered, Gift { wishes: by_phone(offered) })
+  expect not may_change("may", answered, Gift {
+    wishes: by_phone(offered),
+    declined_by: [handle_of("ann")],
+  })
+
+  expect not may_change("may", emailed(offered), emailed(Gift { wishes: by_phone(offered) }))
+}
+
+test "a maker can't move an acceptance from one address to another" {
+  accepted = accepted_by("ann", gift_for("ann", "bo"))
+  first = Recipient { ..recipient("cy"), place: recipient("ann").place }
+  for_cy = Gift { wishes: Wishes { ..accepted.wishes, first } }
+  expect may_change("may", accepted, for_cy)
+    and not may_change("may", accepted, accepted_by("cy", for_cy))
 }
 
 fn emailed(gift: Gift) -> Gift { Gift { ..gift, notice: :sent(Moment.epoch()) } }
