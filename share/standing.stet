@@ -1,7 +1,7 @@
 // Where a piece stands today, as its maker and the therapists are told.
 import time
 
-pub data Contact { name: Text, email: Text, phone: Text? = none, postal_address: Text? = none }
+pub data Contact { name: Text, email: Text?, phone: Text? = none, postal_address: Text? = none }
 
 pub type Standing =
   | no_wishes

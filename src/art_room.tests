@@ -63,6 +63,13 @@ pub fn choice(name: Str) -> Choice {
 
 pub fn with_phone(name: Str) -> Choice { Choice { ..choice(name), phone: "555 0101" } }
 
+pub const al = Choice { name: "Al", email: none, phone: "555 0101", message: "Dear Al" }
+pub const di = Choice { name: "Di", email: none, postal_address: "4 Quay Lane", message: "Dear Di" }
+
+pub fn for_both(first: Choice, second: Choice, when: When = :straight_away) -> WishesForm {
+  WishesForm { first, second, when }
+}
+
 pub fn only_for(first: Choice) -> WishesForm {
   WishesForm { first, second: none, when: :straight_away }
 }

@@ -38,7 +38,7 @@ Notices is jobs.Queue {
 }
 
 pub fn queue(edit tx: Tx, kind: Kind, piece_id: Str, to: Recipient) {
-  address = to.handle.text
+  address = Text(to.handle.address() else return)
   Notices {}.add(edit tx, address, Notice {
     kind,
     piece_id,
@@ -68,6 +68,7 @@ export mutation remind(staff: Staff, edit db: State, now: Now, id: Text) {
     fail calls.invalid("Nobody needs to answer for this piece.")
   }
 
+  if gift.next_in_line()?.handle.is_email == false { fail calls.invalid("They have no email.") }
   match gift.notice {
     :unsent | :sending => fail calls.invalid("An email is already on its way.")
     :sent(at) if now - at < 24h => fail calls.invalid("They were emailed less than a day ago.")

@@ -1,10 +1,14 @@
 // Naming someone with a phone number or a postal address.
 import test_tabs { css }
-import server/scenarios { stored_rows }
-import ./account { joined }
-import ./art_room { accept, choice, decline, only_for, open_art_room, with_phone }
+import server/scenarios { checkpoint, stored_rows, wait }
+import ./account { joined, signed_in }
+import ./art_room {
+  accept, al, choice, decline, di, for_both, only_for, open_art_room, saving, with_phone,
+}
 import ./main { play }
-import ./wishes { Choice, WishesForm }
+import ./notices { mail_to, offer }
+import ./offers
+import ./wishes { Choice, Identities, WishesForm }
 
 with scenarios
 
@@ -60,5 +64,126 @@ test "a number is erased when that person is no longer named" {
     expect stored_rows("gifts").any(row => row.value.contains("555 0101"))
     room.wish(room.bowl, only_for(choice("Bo")))
     expect not stored_rows("gifts").any(row => row.value.contains("555 0101"))
+  })
+}
+
+test "each choice needs a way to be reached, and a name of their own if either has no email" {
+  refused = each(
+    only_for(Choice { ..al, phone: none }),
+    only_for(Choice { ..al, phone: "   ", postal_address: "" }),
+    for_both(di, Choice { ..al, phone: none }),
+    for_both(al, Choice { ..di, name: "AL" }),
+    for_both(al, choice("AL")),
+    for_both(choice("AL"), al),
+  )
+
+  play(() => {
+    room = open_art_room()
+    expect room.wish(room.bowl, refused) fails e and e.kind is :invalid
+    expect room.standing(room.bowl) is :no_wishes
+  })
+}
+
+test "two people with no email may share a number, which only their maker changes" {
+  play(() => {
+    room = open_art_room()
+    wishes = for_both(al, Choice { ..di, phone: al.phone })
+    room.wish(room.bowl, wishes)
+    change = saving(room.may, room.bowl, only_for(Choice { ..al, phone: "555 0199" }))
+    for other in [copy room.tess, signed_in("admin")] {
+      expect other.send(change) fails e and e.kind is :not_found
+    }
+
+    expect room.may.send(Server.wishes.one(room.bowl)).wishes == wishes
+  })
+}
+
+test "someone with no email is emailed nothing, and no account can stand in for them" {
+  name = each("Al", "al@example.com")
+  play(() => {
+    (room, namesake, since) = (open_art_room(), joined("Al"), checkpoint())
+    room.wish(room.bowl, only_for(Choice { ..al, name }))
+    wait(1m)
+    expect room.standing(room.bowl) is :offered(to) and (to.name, to.email) == (name, none)
+    expect namesake.send(Server.offers.mine()).is_empty()
+    expect namesake.send(Server.offers.one(room.bowl)) fails e and e.kind is :not_found
+    expect room.tess.send(Server.notices.remind(room.bowl)) fails e and e.kind is :invalid
+    expect since.outgoing_calls("MAIL").is_empty()
+  })
+}
+
+const al_online = Choice { ..al, email: choice("Al").email }
+
+test "a new name with no email, or an email added or removed, is asked about" {
+  (saved, typed, asked) = each(
+    (only_for(al), only_for(Choice { ..al, name: "Alan" }), "first.name"),
+    (only_for(al), only_for(al_online), "first.name"),
+    (only_for(al_online), only_for(al), "first.name"),
+    (only_for(al), only_for(choice("Bo")), "first.name"),
+    (for_both(al, di), for_both(di, Choice { ..al, name: "Alan" }), "second.name"),
+    (only_for(al), for_both(choice("Bo"), al_online), "second.name"),
+    (only_for(al), only_for(Choice { ..di, name: " AL" }), ""),
+    (for_both(al, di), for_both(di, al), ""),
+    (for_both(al, di), only_for(di), ""),
+    (only_for(al), for_both(di, al), ""),
+    (for_both(choice("Ann"), di), only_for(choice("Bo")), ""),
+  )
+
+  play(() => {
+    room = open_art_room()
+    room.wish(room.bowl, saved)
+    if asked != "" {
+      expect room.wish(room.bowl, typed) fails e and e.field == asked
+      expect room.may.send(Server.wishes.one(room.bowl)).wishes == saved
+    }
+
+    answer: wishes.Identity? = if asked == "" { none } else { :same_person }
+    room.wish(room.bowl, typed, Identities { first: answer, second: answer })
+    expect room.may.send(Server.wishes.one(room.bowl)).wishes == typed
+  })
+}
+
+test "the form asks who someone is when they gain an email, and they're then sent the offer"
+    with test_tabs {
+  play(() => {
+    (room, since) = (open_art_room(), checkpoint())
+    tab = room.may.open_tab("/my-pieces/{room.bowl}")
+    tab.type("Their name", "Al")
+    tab.type("Your message to them", "Dear Al")
+    tab.click(css("[value=straight_away]"))
+    tab.click("Save my wishes")
+    expect tab.is_visible("Give an email, a phone number or a postal address.")
+    tab.type("Their phone number", "555 0101")
+    expect tab.has_text(css(".outcome"), "Al, whom an art therapist will contact at 555 0101.")
+    tab.click("Save my wishes")
+    expect room.may.send(Server.wishes.one(room.bowl)).wishes == only_for(al)
+
+    tab.type("Their email", "al@example.com")
+    expect tab.texts(css(".new-name legend")) == ["You had Al with no email. Who is Al?"]
+    tab.click(css("[value=same_person]"))
+    tab.click("Save my wishes")
+    expect mail_to("al", since) == [offer]
+    expect joined("Al").send(Server.offers.one(room.bowl)).message == "Dear Al"
+  })
+}
+
+test "a swap isn't asked about, unless a message is left in the other person's box" with test_tabs {
+  are_messages_moved = each(true, false)
+  play(() => {
+    room = open_art_room()
+    room.wish(room.bowl, for_both(al, di))
+    tab = room.may.open_tab("/my-pieces/{room.bowl}")
+    for (step, moved) in [("first", di), ("second", al)] {
+      tab.type(css(".{step}-choice .pair > :first-child input"), moved.name)
+      tab.type(css(".{step}-choice [type=tel]"), moved.phone else "")
+      tab.type(css(".{step}-choice .reach textarea"), moved.postal_address else "")
+      if are_messages_moved { tab.type(css(".{step}-choice .letter"), moved.message) }
+    }
+
+    expect tab.count(css(".new-name")) == 0
+    tab.click("Save my wishes")
+    expect room.may.send(Server.wishes.one(room.bowl)).wishes
+      == if are_messages_moved { for_both(di, al) } else { for_both(al, di) }
+    expect tab.is_visible("This message is for Di, and not for Al") != are_messages_moved
   })
 }

@@ -121,7 +121,8 @@ pub fn acceptances_follow_offers(before: State, after: State, tx: Tx) -> Bool {
 }
 
 // `Gift.time_to_tell` makes an email due only while it's unsent, so one that went to someone else,
-// or before the piece was put off, mustn't count. Nor does a call to someone who then gains an email.
+// or before the piece was put off, mustn't count. Nor does a call to someone who then gains an
+// email.
 pub fn each_offer_is_told_afresh(before: State, after: State, tx: Tx) -> Bool {
   after.gifts.all_changes(before.gifts, (_, was, is_now) => {
     gift = is_now else return true

@@ -5,7 +5,7 @@ import ./gift { Gift, Recipient }
 fn contact_for(recipient: Recipient) -> Contact {
   Contact {
     name: recipient.name,
-    email: recipient.handle.text,
+    email: recipient.handle.address().map(it => Text(it)),
     phone: recipient.phone,
     postal_address: recipient.postal_address,
   }
@@ -13,17 +13,15 @@ fn contact_for(recipient: Recipient) -> Contact {
 
 pub fn standing_of(saved: Gift?, now: Moment) -> Standing {
   // It names the person to whom the piece is offered, and nobody whose turn hasn't come.
-  claim result.recipient()?.email == saved?.offered_to(now).map(to => Text(to.handle.text))
+  spec handle = saved?.offered_to(now)?.handle
+  claim result.recipient()?.email == (if handle?.is_email == true { handle?.text } else { none })
   claim result.recipient()?.name == saved?.offered_to(now).map(to => Text(to.name))
   claim result.recipient()?.phone == saved?.offered_to(now)?.phone
-  claim result.recipient()?.postal_address
-    == saved?.offered_to(now)?.postal_address
+  claim result.recipient()?.postal_address == saved?.offered_to(now)?.postal_address
 
   // A therapist is never told to hand over a piece that isn't wanted, or has already gone.
-  claim if result is :accepted(contact) {
-    saved?.acceptance is some(given)
-      and given.by.text == contact.email
-      and given.handed_over_at is none
+  claim if result is :accepted(_) {
+    saved?.acceptance is some(given) and given.by == handle and given.handed_over_at is none
   }
 
   // Nor are they told to keep one that's waiting to be collected.

@@ -5,11 +5,13 @@ import time
 import unicode
 import server/backend { Now, ServerZone, Tx, User }
 import server/private_rows { Private }
-import ../share/names { is_same_name }
+import ../share/names { are_swapped, Choices, is_same_name, Known }
 import ../share/picture { Picture }
 import ../share/standing { Standing }
 import ./access
-import ./gift { address_of, Gift, Handle, Opening, Recipient, Timing, Wishes }
+import ./gift {
+  Acceptance, address_of, Gift, Handle, handle_for_name, Opening, Recipient, Timing, Wishes,
+}
 import ./notices
 import ./standings { standing_of }
 import ./state { Details, Piece, State }
@@ -21,7 +23,7 @@ pub type UserName = state.UserName
 
 pub data Choice {
   name: UserName,
-  email: Email,
+  email: Email?,
   phone: Phone? = none,
   postal_address: PostalAddress? = none,
   message: Message,
@@ -30,19 +32,21 @@ pub data Choice {
 pub type When = not_yet | straight_away | later(date: time.Date)
 pub data WishesForm { first: Choice, second: Choice?, when: When }
 
-// What the maker says of a new name beside an address that their saved wishes have. It counts only
-// for a choice that has one.
+// What the maker says of a choice that may be someone in their saved wishes, with a new name or
+// with an email added or removed. It counts only for such a choice.
 pub type Identity = same_person | someone_else
 pub data Identities { first: Identity? = none, second: Identity? = none }
 
 pub data OwnPiece { key id: Text, details: Details, picture: Picture, standing: Standing }
 
-// `declined_by` has email addresses. A piece can be open a little before its date, if it opened
-// before the time zone was corrected.
+// `declined_by` has email addresses, and `declined_names` has the `name_key` of each person with
+// none. A piece can be open a little before its date, if it opened before the time zone was
+// corrected.
 pub data PieceWithWishes {
   piece: OwnPiece,
   wishes: WishesForm?,
   declined_by: List<Text>,
+  declined_names: List<Text>,
   today: time.Date,
   is_open: Bool,
 }
@@ -56,10 +60,12 @@ export query mine(user: User, db: State, now: Now) -> List<OwnPiece> {
 export query one(user: User, db: State, now: Now, zone: ServerZone, id: Text) -> PieceWithWishes {
   piece = access.own_piece(db, user, id)
   saved = access.own_gift(db, user, id)
+  declined = saved?.declined_by else []
   PieceWithWishes {
     piece: shown(db, user, id, piece, now),
     wishes: saved_form(db, user, id, now),
-    declined_by: saved.map(gift => gift.declined_by.map(handle => Text(handle.text))) else [],
+    declined_by: declined.filter(it => it.is_email).map(it => copy it.text),
+    declined_names: declined.filter(it => not it.is_email).map(it => copy it.text),
     today: zone.to_local(now).date,
     is_open: saved?.wishes.timing.has_come(now) == true,
   }
@@ -84,7 +90,7 @@ export mutation save(
       and change.over(saved_form(old db, user, id, now)) returns typed
       and typed is some(form)
       and is_sensible(form, (old db).gifts.row(id)?.wishes.timing, zone.to_local(now).date)
-      and are_new_names_explained((old db).gifts.row(id), form, identities))
+      and are_questions_answered((old db).gifts.row(id)?.wishes, form, identities))
 
   // What was typed is saved, with each message under the person it was written to, and the piece
   // set to open when the chosen date begins.
@@ -99,9 +105,10 @@ export mutation save(
   claim if succeeds and (old db).gifts.row(id) is some(before) {
     change.over(saved_form(old db, user, id, now)) is some(form)
       and db.gifts.row(id) is some(after)
-      and has_own_answer(before, after, form.first, identities.first, now)
+      and earlier_people(before.wishes, form) is (first_was, second_was)
+      and has_own_answer(before, after, first_was, form.first, identities.first, now)
       and if form.second is some(second) {
-        has_own_answer(before, after, second, identities.second, now)
+        has_own_answer(before, after, second_was, second, identities.second, now)
       }
   }
 
@@ -149,7 +156,8 @@ export mutation clear(
 // Otherwise someone could travel to the art room for nothing.
 fn tell_if_taken_back(db: State, edit tx: Tx, id: Str, before: Gift?) {
   if before?.acceptance is not none and db.gifts.get(id)?.acceptance is none {
-    recipient = before?.next_in_line() else panic("it was their turn when they accepted")
+    was = before?.next_in_line() else panic("it was their turn when they accepted")
+    recipient = db.gifts.get(id)?.wishes.find(was) else was
     notices.queue(edit tx, :taken_back, id, recipient)
   }
 }
@@ -187,7 +195,9 @@ fn saved_form(db: State, user: User, id: Str, now: Moment) -> WishesForm? {
 fn saved_choice(db: State, user: User, id: Str, recipient: Recipient, now: Moment) -> Choice {
   Choice {
     name: recipient.name,
-    email: Email.read(recipient.handle.text) else panic("it was an Email when it was saved"),
+    email: recipient.handle.address().map(address => {
+      Email.read(Text(address)) else panic("it was an Email when it was saved")
+    }),
     phone: recipient.phone,
     postal_address: recipient.postal_address,
     message: access.message(db, user, id, recipient.handle, now) else "",
@@ -202,56 +212,75 @@ spec fn may_change(db: State, user: User, id: Str, seen: Seen<Standing>, now: Mo
     and seen.value == standing_of(db.gifts.row(id), now)
 }
 
-// The two choices differ, and a new date isn't in the past.
+// Each choice can be reached, the two can be told apart, and a new date isn't in the past.
 spec fn is_sensible(form: WishesForm, previous: Timing?, today: time.Date) -> Bool {
-  not (form.second is some(second) and handle_of(second) == handle_of(form.first))
+  is_reachable(form.first)
+    and (if form.second is some(second) {
+      is_reachable(second) and are_distinct(form.first, second)
+    })
     and if form.when is :later(date) and date < today {
       previous is some(:later(kept)) and kept.date == date
     }
 }
 
-spec fn handle_of(choice: Choice) -> Handle {
-  text = "{choice.email.local_part}@{choice.email.domain}".lower_ascii()
-  Handle { is_email: true, text }
+spec fn is_reachable(choice: Choice) -> Bool {
+  choice.email is not none or is_given(choice.phone) or is_given(choice.postal_address)
 }
 
-// Either of the saved choices has this address, under a name that differs by more than its capitals
-// and the spaces at its ends.
-spec fn has_new_name(saved: Gift?, choice: Choice) -> Bool {
-  any was in [saved?.wishes.first, saved?.wishes.second] {
-    was is some(recipient)
-      and recipient.handle == handle_of(choice)
-      and unicode.name_key(recipient.name) != unicode.name_key(choice.name)
+spec fn are_distinct(one: Choice, other: Choice) -> Bool {
+  if one.email is none or other.email is none {
+    unicode.name_key(one.name) != unicode.name_key(other.name)
+  } else {
+    handle_of(one) != handle_of(other)
   }
 }
 
-spec fn are_new_names_explained(saved: Gift?, form: WishesForm, identities: Identities) -> Bool {
-  not (has_new_name(saved, form.first) and identities.first is none)
+spec fn handle_of(choice: Choice) -> Handle {
+  email = choice.email else return Handle { is_email: false, text: unicode.name_key(choice.name) }
+  Handle { is_email: true, text: "{email.local_part}@{email.domain}".lower_ascii() }
+}
+
+// An email is added or removed, or the name differs by more than its capitals and the spaces at its
+// ends.
+spec fn has_changed(was: Recipient?, choice: Choice) -> Bool {
+  was is some(earlier)
+    and (earlier.handle.is_email != (choice.email is not none)
+      or unicode.name_key(earlier.name) != unicode.name_key(choice.name))
+}
+
+spec fn are_questions_answered(saved: Wishes?, form: WishesForm, identities: Identities) -> Bool {
+  (first_was, second_was) = earlier_people(saved, form)
+  not (has_changed(first_was, form.first) and identities.first is none)
     and not (form.second is some(second)
-      and has_new_name(saved, second)
+      and has_changed(second_was, second)
       and identities.second is none)
 }
 
-// Someone else starts with no answer and no email. Anyone else keeps their decline, and also their
-// acceptance, booking and email if the piece is still theirs to answer.
+// The same person keeps their decline, and also their acceptance and booking if the piece is still
+// theirs to answer. They're told afresh only if they gain or lose an email. Anyone else starts
+// untold and with no answer, unless they declined and were dropped in an earlier save.
 spec fn has_own_answer(
   before: Gift,
   after: Gift,
+  was: Recipient?,
   choice: Choice,
   identity: Identity?,
   now: Moment,
 ) -> Bool {
   handle = handle_of(choice)
   is_their_turn = after.offered_to(now)?.handle == handle
-  if has_new_name(before, choice) and identity == :someone_else {
-    not after.declined_by.has(handle)
+  if was is some(earlier) and not (has_changed(was, choice) and identity == :someone_else) {
+    after.declined_by.has(handle) == before.declined_by.has(earlier.handle)
+      and if is_their_turn and before.offered_to(now)?.handle == earlier.handle {
+        after.acceptance == before.acceptance.map(given => Acceptance { ..given, by: handle })
+          and after.notice
+            == (if handle.is_email == earlier.handle.is_email { before.notice } else { :unsent })
+      }
+  } else {
+    after.declined_by.has(handle)
+        == (before.declined_by.has(handle) and not before.wishes.names(handle))
       and after.acceptance?.by != handle
       and if is_their_turn { after.notice is :unsent }
-  } else {
-    after.declined_by.has(handle) == before.declined_by.has(handle)
-      and if is_their_turn and before.offered_to(now)?.handle == handle {
-        after.acceptance == before.acceptance and after.notice == before.notice
-      }
   }
 }
 
@@ -303,29 +332,90 @@ fn wishes_from(
   saved: Wishes?,
   timing: Timing,
 ) -> Wishes {
-  if typed.second.map(handle_in) == handle_in(typed.first) {
-    fail calls.invalid("Your second choice needs an address of their own.", field: "second.email")
+  check_reachable(typed.first, "first")
+  if typed.second is some(second) {
+    check_reachable(second, "second")
+    check_distinct(typed.first, second)
   }
 
+  (first_was, second_was) = earlier_people(saved, typed)
   free_place = max(saved?.first.place else 0, saved?.second?.place else 0) + 1
-  first = recipient_for(typed.first, identities.first, saved, free_place)
+  first = recipient_for(typed.first, identities.first, first_was, free_place)
     else fail calls.invalid(who_is_this, field: "first.name")
   choice = typed.second else return Wishes { first, second: none, timing }
-  second = recipient_for(choice, identities.second, saved, free_place + 1)
+  second = recipient_for(choice, identities.second, second_was, free_place + 1)
     else fail calls.invalid(who_is_this, field: "second.name")
   Wishes { first, second, timing }
 }
 
-const who_is_this =
-  "This address had another name. Say whether it's the same person or someone else."
+const who_is_this = "Say whether this is the person you named before, or someone else."
 
-fn handle_in(choice: Choice) -> Handle { address_of("{choice.email}").handle() }
+fn check_reachable(choice: Choice, field: Str) {
+  details = [choice.phone else "", choice.postal_address else ""]
+  if choice.email is none and details.all(it => it.is_blank()) {
+    fail calls.invalid("Give an email, a phone number or a postal address.", field: "{field}.email")
+  }
+}
 
-// Returns none if the maker has yet to say who a new name is.
+fn check_distinct(first: Choice, second: Choice) {
+  if (first.email is none or second.email is none) and is_same_name(first.name, second.name) {
+    fail calls.invalid(
+      "Someone with no email is known by their name, so your two choices need different ones.",
+      field: "second.name",
+    )
+  }
+
+  if handle_in(first) == handle_in(second) {
+    fail calls.invalid("Your second choice needs an address of their own.", field: "second.email")
+  }
+}
+
+fn handle_in(choice: Choice) -> Handle {
+  email = choice.email else return handle_for_name(choice.name)
+  address_of("{email}").handle()
+}
+
+fn known_as(name: Str, handle: Handle) -> Known {
+  Known { name, email: handle.address().map(it => Text(it)) }
+}
+
+fn known_in(choice: Choice) -> Known { known_as(choice.name, handle_in(choice)) }
+
+fn known_for(recipient: Recipient) -> Known { known_as(recipient.name, recipient.handle) }
+
+// The saved person whom each choice may be.
+fn earlier_people(saved: Wishes?, typed: WishesForm) -> (Recipient?, Recipient?) {
+  claim is_match(saved, typed.first, result.0)
+  claim if typed.second is some(second) { is_match(saved, second, result.1) }
+
+  wishes = saved else return (none, none)
+  before = Choices { first: known_for(wishes.first), second: wishes.second.map(known_for) }
+  after = Choices { first: known_in(typed.first), second: typed.second.map(known_in) }
+  if are_swapped(before, after) {
+    (if_may_be(wishes.second, after.first), if_may_be(wishes.first, after.second))
+  } else {
+    (if_may_be(wishes.first, after.first), if_may_be(wishes.second, after.second))
+  }
+}
+
+// Whoever has that handle, in either choice. Failing that, nobody who has another email.
+spec fn is_match(saved: Wishes?, choice: Choice, was: Recipient?) -> Bool {
+  if saved?.recipient_at(handle_of(choice)) is some(same) { return was == same }
+  if was is some(earlier) {
+    (was == saved?.first or was == saved?.second)
+      and not (earlier.handle.is_email and choice.email is not none)
+  }
+}
+
+fn if_may_be(was: Recipient?, typed: Known?) -> Recipient? {
+  if (try typed).may_be(known_for(try was)) { was } else { none }
+}
+
+// Returns none if the maker has yet to say who they are.
 fn recipient_for(
   choice: Choice,
   identity: Identity?,
-  saved: Wishes?,
+  earlier: Recipient?,
   free_place: Int,
 ) -> Recipient? {
   newcomer = Recipient {
@@ -333,11 +423,15 @@ fn recipient_for(
     handle: handle_in(choice),
     place: free_place,
     phone: if choice.phone?.is_blank() == false { choice.phone } else { none },
-    postal_address: if choice.postal_address?.is_blank() == false { choice.postal_address } else { none },
+    postal_address: if choice.postal_address?.is_blank() == false {
+      choice.postal_address
+    } else {
+      none
+    },
   }
 
-  was = saved?.recipient_at(newcomer.handle) else return newcomer
-  is_same = is_same_name(was.name, choice.name) or (try identity) is :same_person
+  was = earlier else return newcomer
+  is_same = not known_in(choice).is_in_question(known_for(was)) or (try identity) is :same_person
   predecessors = if is_same { was.predecessors } else { was.predecessors + 1 }
   Recipient { ..newcomer, place: was.place, predecessors }
 }

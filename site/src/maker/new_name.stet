@@ -1,27 +1,74 @@
-// Two people may share an address, so only the maker knows what a new name beside one means.
-import ../../../share/names { is_same_name }
-import ../../../src/wishes { Identity, WishesForm }
+// Two people may share an address or a phone, so only the maker knows what a new name means.
+import unicode
+import ../../../share/names { are_swapped, Choices, is_same_name, Known }
+import ../../../src/wishes { Choice, Identity, PieceWithWishes, WishesForm }
 
-// The name that the saved wishes have for this address, if `name` is another.
-pub fn earlier_name(saved: WishesForm?, address: Str, name: Str) -> Text? {
-  was = try [saved?.first, saved?.second]
-    .filter_map(choice => choice)
-    .first_where(choice => "{choice.email}" == address)
-  if name.is_blank() or is_same_name(was.name, name) { none } else { was.name }
+pub fn known_in(choice: Choice) -> Known {
+  Known { name: choice.name, email: choice.email.map(it => "{it}".lower_ascii()) }
+}
+
+// A choice as it's typed, and the saved one that it may be.
+pub data Typed { known: Known, earlier: Choice? }
+
+pub fn match_with_saved(saved: WishesForm?, first: Known, second: Known?) -> (Typed, Typed?) {
+  before = Choices { first: (saved?.first).map(known_in), second: (saved?.second).map(known_in) }
+  is_swapped = are_swapped(before, Choices { first, second })
+  (
+    typed(first, if is_swapped { saved?.second } else { saved?.first }),
+    second.map(it => typed(it, if is_swapped { saved?.first } else { saved?.second })),
+  )
+}
+
+fn typed(known: Known, was: Choice?) -> Typed {
+  Typed { known, earlier: if was is some(it) and known.may_be(known_in(it)) { was } else { none } }
+}
+
+// The saved person, if the maker has to say whether this is them.
+pub fn Typed.in_question(self) -> Known? {
+  was = known_in(try @earlier)
+  if not @known.name.is_blank() and @known.is_in_question(was) { was } else { none }
+}
+
+// Returns none until the maker has answered.
+pub fn Typed.identity(self, answer: Identity?) -> Identity? {
+  if @in_question() is not none { return answer }
+  if @earlier is none { :someone_else } else { :same_person }
+}
+
+pub fn Typed.has_declined(self, answer: Identity?, shown: PieceWithWishes) -> Bool {
+  was = @earlier.map(known_in) else return is_declined(@known, shown)
+  identity = @identity(answer) else return false
+  if identity is :same_person { return is_declined(was, shown) }
+  not @known.is_known_as(was) and is_declined(@known, shown)
+}
+
+fn is_declined(known: Known, shown: PieceWithWishes) -> Bool {
+  email = known.email else return shown.declined_names.has(unicode.name_key(known.name))
+  shown.declined_by.has(email)
+}
+
+// What to call the earlier person, where the new one may have the same name.
+pub fn earlier_name(earlier: Known, name: Str) -> Text {
+  if is_same_name(earlier.name, name) { "the other {earlier.name}" } else { earlier.name }
+}
+
+fn whereabouts(earlier: Known, typed: Known) -> Text {
+  email = earlier.email else return "with no email"
+  if typed.email is none { "at {email}" } else { "at this address" }
 }
 
 // The form sends the answer under the name `group`. `identity` follows it, for the rest of the
 // screen.
-pub view NewNameQuestion(edit identity: Identity?, earlier: Str, name: Str, group: HtmlName) {
-  // An answer is about just these two names.
+pub view NewNameQuestion(edit identity: Identity?, earlier: Known, typed: Known, group: HtmlName) {
+  // An answer is about just these two people.
   task ask_afresh {
-    restart on earlier, name
+    restart on earlier, typed
 
     @identity = none
   }
 
   <fieldset class="new-name">
-    <legend>"You had {earlier} at this address. Who is {name}?"</legend>
+    <legend>"You had {earlier.name} {whereabouts(earlier, typed)}. Who is {typed.name}?"</legend>
     <label class="option">
       <input
         type="radio"
@@ -33,7 +80,7 @@ pub view NewNameQuestion(edit identity: Identity?, earlier: Str, name: Str, grou
       />
       <span>
         "The same person"
-        <small>"Only the name changes. Any answer that they've given stands."</small>
+        <small>"Only their details change. Any answer that they've given stands."</small>
       </span>
     </label>
     <label class="option">
@@ -45,7 +92,10 @@ pub view NewNameQuestion(edit identity: Identity?, earlier: Str, name: Str, grou
         on.change={@identity = :someone_else}
       />
       <span>
-        "Someone else" <small>"They take {earlier}'s place, and answer for themselves."</small>
+        "Someone else"
+        <small>
+          "They take {earlier_name(earlier, typed.name)}'s place, and answer for themselves."
+        </small>
       </span>
     </label>
   </fieldset>

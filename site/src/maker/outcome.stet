@@ -1,25 +1,24 @@
 // Tells a maker what their wishes will do before they save them, so that a slip in an address or a
 // year is noticed in time.
 import locale
+import ../../../share/names { Known }
 import ../../../src/wishes { Choice, Identities, Identity, PieceWithWishes, When, WishesForm }
-import ./new_name { earlier_name }
+import ./new_name { known_in, match_with_saved, Typed }
 
 pub view Outcome(typed: WishesForm, identities: Identities, shown: PieceWithWishes) {
   live people = people_in(typed, identities, shown)
-  live line = @people.filter(
-    it => it.identity == :someone_else or not shown.declined_by.has(address_in(it.choice))
-  )
+  live line = @people.filter(it => not it.typed.has_declined(it.answer, shown))
   live is_offered_now = has_come(typed.when, shown)
 
   <div class="outcome" role="status">
     <h2>"What will happen"</h2>
-    if @people.first_where(it => it.identity is none) is some(unknown) {
+    if @people.first_where(it => it.typed.identity(it.answer) is none) is some(unknown) {
       <p>"That depends on who {unknown.choice.name} is. Please say, above."</p>
     } else if shown.piece.standing is :accepted(by)
         and @is_offered_now
         and @line.first() is some(next)
-        and address_in(next.choice) == by.email
-        and next.identity == :same_person {
+        and next.typed.earlier.map(known_in) == Known { name: by.name, email: by.email }
+        and next.typed.identity(next.answer) == :same_person {
       <p>"{by.name} has accepted it, and it stays theirs."</p>
     } else {
       if shown.piece.standing is :accepted(by) {
@@ -32,20 +31,25 @@ pub view Outcome(typed: WishesForm, identities: Identities, shown: PieceWithWish
   </div>
 }
 
-fn address_in(choice: Choice) -> Text { "{choice.email}".lower_ascii() }
+data Named { choice: Choice, typed: Typed, answer: Identity? }
 
-// `identity` is none until the maker has said who a new name is.
-data Named { choice: Choice, identity: Identity? }
+fn people_in(wishes: WishesForm, identities: Identities, shown: PieceWithWishes) -> List<Named> {
+  (first, second) =
+    match_with_saved(shown.wishes, known_in(wishes.first), wishes.second.map(known_in))
+  var people: List<Named> = [Named { choice: wishes.first, typed: first, answer: identities.first }]
+  if (wishes.second, second) is (some(choice), some(typed)) {
+    people.push(Named { choice, typed, answer: identities.second })
+  }
 
-fn people_in(typed: WishesForm, identities: Identities, shown: PieceWithWishes) -> List<Named> {
-  var people: List<Named> = [named(typed.first, identities.first, shown)]
-  if typed.second is some(second) { people.push(named(second, identities.second, shown)) }
   people
 }
 
-fn named(choice: Choice, answer: Identity?, shown: PieceWithWishes) -> Named {
-  is_new_name = earlier_name(shown.wishes, address_in(choice), choice.name) is not none
-  Named { choice, identity: if is_new_name { answer } else { :same_person } }
+fn with_details(choice: Choice) -> Text {
+  if choice.email is some(email) { return "{choice.name}, at {email}" }
+  details = [choice.phone else "", choice.postal_address else ""]
+  detail = details.first_where(it => not it.is_blank())
+    else return "{choice.name}, once you've said how to reach them"
+  "{choice.name}, whom an art therapist will contact at {detail}"
 }
 
 fn has_come(when: When, shown: PieceWithWishes) -> Bool {
@@ -64,9 +68,9 @@ fn describe(line: [Choice], when: When, shown: PieceWithWishes) -> Text {
   }
 
   fallback = match line.get(1) {
-    some(second) => "it goes to {second.name}, at {second.email}"
+    some(second) => "it goes to {with_details(second)}"
     none => "it stays in the art room"
   }
 
-  "{opening} offered to {next.name}, at {next.email}. If they decline, {fallback}."
+  "{opening} offered to {with_details(next)}. If they decline, {fallback}."
 }

@@ -5,11 +5,12 @@ import editing { Draft }
 import email { Email }
 import widgets/dialog
 import widgets/toasts
+import ../../../share/names { Known }
 import ../../../src/wishes {
   Choice, Identities, Identity, Message, Phone, PieceWithWishes, PostalAddress, UserName, When,
 }
 import ../layout { Field }
-import ./new_name { earlier_name, NewNameQuestion }
+import ./new_name { earlier_name, known_in, match_with_saved, NewNameQuestion, Typed }
 import ./outcome { Outcome }
 
 pub view WishesEditor(shown: PieceWithWishes) {
@@ -17,6 +18,15 @@ pub view WishesEditor(shown: PieceWithWishes) {
   var identities = Identities {}
   live decision = calls.deciding_on(shown.piece.standing)
   live clearing = calls.deciding_on(shown.wishes)
+  live people = match_with_saved(
+    shown.wishes,
+    known_from(@draft.first.name.text(), @draft.first.email.text()),
+    if @draft.second.is_on() {
+      known_from(@draft.second.name.text(), @draft.second.email.text())
+    } else {
+      none
+    },
+  )
 
   <form
     class="wishes"
@@ -38,6 +48,7 @@ pub view WishesEditor(shown: PieceWithWishes) {
         message={edit @draft.first.message}
         identity={edit @identities.first}
         group="identities.first"
+        typed={@people.0}
         saved={shown.wishes?.first}
         shown={shown}
       />
@@ -45,7 +56,7 @@ pub view WishesEditor(shown: PieceWithWishes) {
     <fieldset class="card step second-choice">
       <legend>"And if they can't take it?"</legend>
       <label><input type="checkbox" checked={edit @draft.second}/> "Name a second choice"</label>
-      if @draft.second.is_on() {
+      if @people.1 is some(second) {
         <p class="muted">
           "They'll see it only if your first choice declines, and won't be told that they were second."
         </p>
@@ -57,6 +68,7 @@ pub view WishesEditor(shown: PieceWithWishes) {
           message={edit @draft.second.message}
           identity={edit @identities.second}
           group="identities.second"
+          typed={second}
           saved={shown.wishes?.second}
           shown={shown}
         />
@@ -89,6 +101,13 @@ pub view WishesEditor(shown: PieceWithWishes) {
   </form>
 }
 
+fn known_from(name: Str, email: Str) -> Known {
+  Known {
+    name: name.trim(),
+    email: if email.is_blank() { none } else { email.trim().lower_ascii() },
+  }
+}
+
 fn confirm_clearing(title: Text) -> Bool {
   await dialog.confirm(
     "Clear your wishes for {title}?",
@@ -101,22 +120,19 @@ fn confirm_clearing(title: Text) -> Bool {
 
 view ChoiceFields(
   edit name: Draft<UserName>,
-  edit email: Draft<Email>,
+  edit email: Draft<Email?>,
   edit phone: Draft<Phone?>,
   edit postal_address: Draft<PostalAddress?>,
   edit message: Draft<Message>,
   edit identity: Identity?,
   group: HtmlName,
+  typed: Typed,
   saved: Choice?,
   shown: PieceWithWishes,
 ) {
-  live address = @email.text().trim().lower_ascii()
-  live new_name = @name.text().trim()
-  live earlier = earlier_name(shown.wishes, @address, @new_name)
-
   <div class="pair">
     <Field label="Their name" value={edit @name} required autocomplete="off"/>
-    <Field label="Their email" type="email" value={edit @email} required autocomplete="off"/>
+    <Field label="Their email" type="email" value={edit @email} autocomplete="off"/>
   </div>
   <div class="field">
     <div class="reach">
@@ -129,19 +145,19 @@ view ChoiceFields(
       </div>
     </div>
     <small>
-      "Giving a phone number or a postal address lets an art therapist contact this person when their turn comes, and take their answer."
+      "Give at least one way to reach them. A phone number or a postal address lets an art therapist contact this person when their turn comes, and take their answer."
     </small>
   </div>
-  if @earlier is some(earlier) {
+  if typed.in_question() is some(earlier) {
     <NewNameQuestion
-      key={@address}
+      key={typed.known.email else ""}
       identity={edit @identity}
       earlier={earlier}
-      name={@new_name}
+      typed={typed.known}
       group={group}
     />
   }
-  if shown.declined_by.has(@address) and (@earlier is none or @identity == :same_person) {
+  if typed.has_declined(@identity, shown) {
     <p class="alert warning">
       "They've declined this piece, so it won't be offered to them again."
     </p>
@@ -150,19 +166,29 @@ view ChoiceFields(
     <label>"Your message to them" <textarea class="letter" value={edit @message}></textarea></label>
     <small>"Nobody else is shown this, not even the art therapist."</small>
   </div>
+  if not @message.text().is_blank() {
+    <MessageCheck typed={typed} identity={@identity} saved={saved} words={@message.text()}/>
+  }
+}
 
-  // Otherwise a message, or a part of one, could go to someone else because it was left in its box.
-  if saved is some(was) and "{was.email}" != @address and not @message.text().is_blank() {
+// Otherwise a message, or a part of one, could go to someone else because it was left in its box.
+view MessageCheck(typed: Typed, identity: Identity?, saved: Choice?, words: Str) {
+  name = typed.known.name
+
+  if saved?.email is some(was) and typed.known.email is some(address) and "{was}" != address {
     <label class="alert warning">
-      <input type="checkbox" required key={@address}/>
-      "This was addressed to {was.email}, and I want the new address to get it"
+      <input type="checkbox" required key={address}/>
+      "This was addressed to {was}, and I want the new address to get it"
     </label>
-  } else if @earlier is some(earlier)
-      and @identity == :someone_else
-      and not @message.text().is_blank() {
+  } else if typed.in_question() is some(earlier) and identity == :someone_else {
     <label class="alert warning">
       <input type="checkbox" required/>
-      "This message is for {@new_name}, and not for {earlier}"
+      "This message is for {name}, and not for {earlier_name(earlier, name)}"
+    </label>
+  } else if saved is some(was) and typed.earlier != was and typed.earlier?.message != words {
+    <label class="alert warning">
+      <input type="checkbox" required key={name}/>
+      "This message is for {name}, and not for {earlier_name(known_in(was), name)}"
     </label>
   }
 }

@@ -1,8 +1,10 @@
 // One of a maker's pieces, and their wishes for it.
+import ../../../share/names { Known }
 import ../../../src/wishes { WishesForm }
 import ../artwork { CloseUp }
 import ../layout { BackLink, Shell }
 import ../standing_words { for_maker, StandingBadge }
+import ./new_name { known_in }
 import ./wishes_form { WishesEditor }
 
 view WishesScreen(id: Text) at "/my-pieces/{id}" in Shell {
@@ -19,15 +21,15 @@ view WishesScreen(id: Text) at "/my-pieces/{id}" in Shell {
       <p class="standing">{for_maker(@piece.standing)}</p>
     </aside>
     if @piece.standing is :handed_over(to, _) and @shown.wishes is some(wishes) {
-      <SentMessage wishes={wishes} email={to.email}/>
+      <SentMessage wishes={wishes} to={Known { name: to.name, email: to.email }}/>
     } else {
       <WishesEditor shown={@shown}/>
     }
   </div>
 }
 
-view SentMessage(wishes: WishesForm, email: Str) {
-  live choice = if wishes.second is some(second) and "{second.email}" == email {
+view SentMessage(wishes: WishesForm, to: Known) {
+  live choice = if wishes.second is some(second) and known_in(second) == to {
     second
   } else {
     wishes.first

@@ -39,7 +39,7 @@ pub view HandOverButton(piece: ListedPiece, ...button) {
     to = piece.standing.recipient() else return
     is_sure = await dialog.confirm(
       "Hand {piece.details.title} over to {to.name}?",
-      detail: "Check that its tag says No. {piece.number}, and that they're collecting for {to.email}.",
+      detail: "Check that its tag says No. {piece.number}, and that they're collecting for {to.email else to.name}.",
       accept: "It's handed over",
     )
     if is_sure { await Server.handovers.record(piece.id, @decision.seen) }
@@ -67,6 +67,7 @@ pub view UndoButton(piece: ListedPiece) {
 
 // Whether the person to whom a piece is offered has been told.
 pub view NoticeLine(piece: ListedPiece) {
+  if piece.standing.recipient()?.email is none { return }
   <p class="notice">
     match piece.notice {
       :unsent | :sending => <span class="muted">"Their email hasn't gone yet."</span>

@@ -14,7 +14,8 @@ fn why(person: Person) -> Str {
 
 pub view LockoutLine(piece: ListedPiece, locked_out: [Person]) {
   (:offered(to) | :accepted(to)) = piece.standing else return
-  person = locked_out.first_where(it => it.email.equals_no_case_ascii(to.email)) else return
+  email = to.email else return
+  person = locked_out.first_where(it => it.email.equals_no_case_ascii(email)) else return
 
   <p class="lockout">
     <span class="danger">"{to.name} {why(person)}"</span>

@@ -49,7 +49,13 @@ view StandingCard(piece: ListedPiece, locked_out: [Person]) {
     <p class="standing">{what_to_do(piece)}</p>
     <LockoutLine piece={piece} locked_out={locked_out}/>
     if piece.standing.recipient() is some(to) {
-      <p class="muted">"{to.name}'s email is {to.email}."</p>
+      <p class="muted">
+        if to.email is some(email) {
+          "{to.name}'s email is {email}."
+        } else {
+          "{to.name} has no email."
+        }
+      </p>
       <ContactDetails contact={to}/>
     }
     if not piece.note.is_blank() { <p class="note">{piece.note}</p> }
