@@ -18,3 +18,6 @@ pub fn Standing.recipient(self) -> Contact? {
     else => none
   }
 }
+
+// An answer that a therapist took for someone.
+pub data RecordedAnswer { recipient: Text, is_acceptance: Bool, therapist: Text, at: Moment }

@@ -4,8 +4,10 @@ import calls { Seen }
 import server/backend { Staff, User }
 import server/backend_uploads { SavedFile }
 import server/private_rows { Private }
-import ./gift { Address, Gift, Handle, may_see }
+import ../share/standing { Standing }
+import ./gift { Address, Gift, Handle, may_see, Recipient }
 import ./roles { Role }
+import ./standings { standing_of }
 import ./state { Message, Person, Piece, State }
 
 // A piece that's hidden from someone gets the same answer as one that doesn't exist.
@@ -65,6 +67,38 @@ pub fn is_awaited(db: State, _: Staff, address: Address, now: Moment) -> Bool {
   named_in.any(
     gift => gift.offered_to(now)?.handle == address.handle() and not gift.is_handed_over()
   )
+}
+
+pub spec fn may_answer_for(db: State, id: Str, seen: Standing, now: Moment) -> Bool {
+  db.pieces.row(id) is not none
+    and db.gifts.row(id) is some(saved)
+    and seen == standing_of(saved, now)
+    and saved.offered_to(now) is some(recipient)
+    and (recipient.phone is not none or recipient.postal_address is not none)
+    and saved.acceptance?.handed_over_at is none
+}
+
+// The gift and the person whose turn it is, if a therapist may answer for them. It takes the
+// standing that the therapist saw, so that an answer can't land on someone else, or undo their own.
+pub fn turn_to_answer_for(
+  db: State,
+  staff: Staff,
+  id: Str,
+  seen: Seen<Standing>,
+  now: Moment,
+) -> (Gift, Recipient) {
+  claim succeeds == may_answer_for(db, id, seen.value, now)
+
+  saved = any_gift(db, staff, id)
+  seen.check_unchanged(standing_of(saved, now))
+  (some(gift), some(recipient)) = (saved, saved?.offered_to(now))
+    else fail calls.invalid("Nobody needs to answer for this piece.")
+  if not recipient.has_go_between() {
+    fail calls.invalid("They have no phone number or postal address, so only they can answer.")
+  }
+
+  if gift.is_handed_over() { fail calls.invalid("This piece has already been collected.") }
+  (gift, recipient)
 }
 
 // ## Makers

@@ -4,7 +4,10 @@ import server/request_search
 import server/scenarios { TestClient, anonymous, checkpoint }
 import ../share/standing { Standing }
 import ./account { joined, mailed_code, signed_in }
-import ./art_room { accept, book, choice, clearing, decline, march, oclock, remove_piece, saving }
+import ./art_room {
+  accept, al, book, choice, clearing, decline, di, for_both, march, oclock, remove_piece, saving,
+}
+import ./go_between
 import ./handovers
 import ./main { play }
 import ./people { id_of, invited }
@@ -51,6 +54,7 @@ fn set_up_family(name: Str) -> Customer {
   list_by_mistake(therapist, maker_id)
   therapist.send(Server.times.add(march(4), oclock(14), oclock(16), 2))
   time_id = copy therapist.send(Server.times.schedule()).times[0].id
+  go_between_for(therapist, maker, maker_id)
   booked = make_piece(therapist, relative, relative_id, name)
   accept(maker, booked)
   therapist.send(Server.handovers.record(booked, seen_by(therapist, booked)))
@@ -63,7 +67,7 @@ fn set_up_family(name: Str) -> Customer {
     staff: [copy admin, copy therapist],
     staff_only: [
       "/_calls/people/*", "/_calls/pieces/*", "/_calls/times/*", "/_calls/handovers/*",
-      "/_calls/today/*", "/_calls/notices/*", "/_calls/photos/*",
+      "/_calls/today/*", "/_calls/notices/*", "/_calls/photos/*", "/_calls/go_between/*",
     ],
     refused: [(signed_out, "/_calls/account/me"), (therapist, not_for_therapists)],
     leavers: [(leaver, admin.new_call(Server.people.set_disabled(leaver_id, true)))],
@@ -106,6 +110,13 @@ fn make_piece(therapist: TestClient, maker: TestClient, maker_id: Str, recipient
   }))
 
   id
+}
+
+fn go_between_for(therapist: TestClient, maker: TestClient, maker_id: Str) {
+  id = therapist.send(Server.pieces.add(details_of("Jug"), maker_id))
+  _ = maker.send(saving(maker, id, for_both(di, al)))
+  therapist.send(Server.go_between.decline(id, seen_by(therapist, id)))
+  therapist.send(Server.go_between.accept(id, seen_by(therapist, id)))
 }
 
 fn list_by_mistake(therapist: TestClient, maker_id: Str) {

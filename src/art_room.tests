@@ -4,6 +4,7 @@ import email { Email }
 import time
 import server/scenarios { TestClient }
 import ../share/standing { Standing }
+import ./go_between
 import ./handovers
 import ./offers
 import ./people { invited }
@@ -116,4 +117,12 @@ pub fn book(recipient: TestClient, id: Str, time_id: Text?, note: Str = "") {
 
 pub fn ArtRoom.hand_over(self, id: Str) {
   @tess.send(Server.handovers.record(id, Seen.of(@standing(id))))
+}
+
+pub fn ArtRoom.record_acceptance(self, id: Str) {
+  @tess.send(Server.go_between.accept(id, Seen.of(@standing(id))))
+}
+
+pub fn ArtRoom.record_decline(self, id: Str) {
+  @tess.send(Server.go_between.decline(id, Seen.of(@standing(id))))
 }

@@ -4,6 +4,7 @@ import time
 import unicode
 import zone { Zone }
 import server/store
+import ../share/names { is_same_name }
 import ./state { Paragraph, Phone, PostalAddress, UserName }
 
 // An email address, in the one spelling by which people are compared.
@@ -45,6 +46,9 @@ pub data Recipient {
 }
 
 pub Recipient is store.Row { handle as "address" }
+
+// Whether the maker has let a therapist contact them, and take their answer.
+pub fn Recipient.has_go_between(self) -> Bool { @phone is not none or @postal_address is not none }
 
 // Someone can gain an email or lose it, but two addresses are always two people.
 pub fn Recipient.is_same_person(self, other: Recipient?) -> Bool {
@@ -124,7 +128,18 @@ pub fn Wishes.handle_after(self, earlier: Wishes, handle: Handle) -> Handle? {
 // How a recipient will collect a piece. `note` is for the therapist.
 pub data Collection { time_id: Text? = none, note: Paragraph = "" }
 
-pub data Acceptance { by: Handle, collection: Collection, handed_over_at: Moment? = none }
+// The therapist who took an answer for someone, and when.
+pub data Recording { therapist_id: Text, at: Moment }
+
+pub data Acceptance {
+  by: Handle,
+  collection: Collection,
+  handed_over_at: Moment? = none,
+  recording: Recording? = none,
+}
+
+// It has their name, since a decline stands even once they're no longer named.
+pub data RecordedDecline { by: Handle, name: UserName, recording: Recording }
 
 pub type Delivery = unsent | sending | sent(at: Moment) | failed
 
@@ -134,6 +149,7 @@ pub data Gift {
   declined_by: List<Handle> = [],
   acceptance: Acceptance? = none,
   notice: Delivery = :unsent,
+  recorded_declines: List<RecordedDecline> = [],
 }
   // A piece is only ever held for the person whose turn it is.
   where acceptance is none or acceptance?.by == whose_turn(wishes, declined_by)?.handle
@@ -249,7 +265,12 @@ pub fn Gift.with_wishes(self, wishes: Wishes, now: Moment) -> Gift {
 
   claim if result.offered_to(now) is none { result.acceptance is none }
 
-  changed = Gift { wishes, declined_by: @declines_under(wishes) }
+  changed = Gift {
+    wishes,
+    declined_by: @declines_under(wishes),
+    recorded_declines: @recorded_declines_under(wishes),
+  }
+
   (some(from), some(to)) = (@next_in_line(), changed.offered_to(now)) else return changed
   if not to.is_same_person(from) { return changed }
   Gift {
@@ -280,6 +301,17 @@ spec fn has_own_answer(before: Gift, after: Gift, recipient: Recipient, now: Mom
 
 pub fn Gift.declines_under(self, wishes: Wishes) -> List<Handle> {
   @declined_by.filter_map(handle => wishes.handle_after(@wishes, handle))
+}
+
+pub fn Gift.recorded_declines_under(self, wishes: Wishes) -> List<RecordedDecline> {
+  @recorded_declines.filter_map(decline => {
+    by = try wishes.handle_after(@wishes, decline.by)
+
+    // A dropped address may have been given to someone else, whose name a therapist mustn't see.
+    was = @wishes.recipient_at(decline.by)
+    renamed = if is_same_name(was?.name else "", decline.name) { wishes.find(was) } else { none }
+    some(RecordedDecline { ..decline, by, name: renamed?.name else decline.name })
+  })
 }
 
 // The gift once the art room's time zone is `art_room`.
@@ -313,5 +345,13 @@ pub fn Gift.declined(self, handle: Handle) -> Gift {
   claim result.next_in_line() is none or result.next_in_line() == @wishes.second
   claim result.next_in_line()?.handle != handle
 
-  Gift { wishes: @wishes, declined_by: @declined_by + [handle] }
+  Gift { ..self, declined_by: @declined_by + [handle], acceptance: none, notice: :unsent }
+}
+
+// The same, where a therapist took their answer.
+pub fn Gift.declined_for(self, recipient: Recipient, recording: Recording) -> Gift {
+  require @next_in_line() == recipient
+
+  decline = RecordedDecline { by: recipient.handle, name: recipient.name, recording }
+  Gift { ..@declined(recipient.handle), recorded_declines: @recorded_declines + [decline] }
 }

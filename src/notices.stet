@@ -16,7 +16,7 @@ import ./gift { Address, Delivery, Gift, Handle, may_see, Recipient }
 import ./mail_settings { Mailer }
 import ./state { database, Details, Message, Piece, State }
 
-pub type Kind = ready | time_canceled | taken_back
+pub type Kind = ready | time_canceled | taken_back | acceptance_recorded | decline_recorded
 
 // A job holds no text, since the maker may change their wishes before it's sent.
 data Notice { kind: Kind, piece_id: Text, address: Text, predecessors: Int = 0 }
@@ -37,6 +37,7 @@ Notices is jobs.Queue {
   Value = Notice
 }
 
+// Does nothing for someone with no email.
 pub fn queue(edit tx: Tx, kind: Kind, piece_id: Str, to: Recipient) {
   address = Text(to.handle.address() else return)
   Notices {}.add(edit tx, address, Notice {
@@ -160,8 +161,20 @@ fn compose(db: State, notice: Notice, site_url: Href, now: Moment) -> (Text, Tex
     :time_canceled if has_accepted and needs_a_time(db, try gift) =>
       ("Please choose another time to collect", canceled_text(link))
     :taken_back if not has_accepted => ("A change to your collection", taken_back_text(link))
+    :acceptance_recorded if has_accepted and gift?.acceptance?.recording is not none =>
+      ("We've recorded that you accept", recorded_text("you accept", link))
+    :decline_recorded if has_declined(try gift, notice, now) =>
+      ("We've recorded that you decline", recorded_text("you decline", link))
     else => none
   }
+}
+
+// It's false while the piece is hidden from them, since the email would show that it's there.
+fn has_declined(gift: Gift, notice: Notice, now: Moment) -> Bool {
+  handle = notice.handle()
+  notice.is_for(gift.wishes.recipient_at(handle))
+    and gift.declined_by.has(handle)
+    and gift.has_reached(handle, now)
 }
 
 // While an email was held up, they may have booked again or come for the piece.
@@ -227,6 +240,18 @@ fn taken_back_text(link: Href) -> Text {
     don't come for it. Anything else that's ready for you is here:
 
     {link}
+
+    """
+}
+
+fn recorded_text(answer: Str, link: Href) -> Text {
+  """
+    An art therapist has recorded that {answer} a piece that was made for you in our art room.
+    If that isn't what you said, please let us know. You can see it here:
+
+    {link}
+
+    Sign in with this email address, or create an account with it if you're new.
 
     """
 }

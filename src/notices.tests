@@ -4,7 +4,9 @@ import server/scenarios {
   set_peer, start, wait, write_bytes,
 }
 import ./account { joined }
-import ./art_room { book, choice, clearing, decline, for_ann_then_bo, march, open_art_room }
+import ./art_room {
+  book, choice, clearing, decline, for_ann_then_bo, march, only_for, open_art_room, with_phone,
+}
 import ./main { play }
 import ./wishes { WishesForm }
 import ./pieces
@@ -20,6 +22,8 @@ pub fn mail_to(name: Str, since: Checkpoint) -> List<Text> {
 
 pub const offer = "Something has been made for you"
 const canceled = "Please choose another time to collect"
+pub const acceptance_recorded = "We've recorded that you accept"
+pub const decline_recorded = "We've recorded that you decline"
 pub const taken_back = "A change to your collection"
 
 test "each choice is emailed once, when their turn comes, even if the server was down then" {
@@ -142,8 +146,16 @@ test "no kind of email, and nothing in the log, has a piece's title or message i
     room.cancel_first_time()
     wait(10s)
     room.wish(room.bowl, for_ann_then_bo(:not_yet))
-    expect mail_to("ann", first_mail) == [offer, canceled, taken_back]
-    expect Kind.all.size == 3  // A new kind of email has to be sent in this scene too.
+    wait(10s)
+    room.wish(room.bowl, WishesForm { ..for_ann_then_bo(), first: with_phone("Ann") })
+    wait(10s)
+    room.record_acceptance(room.bowl)
+    wait(10s)
+    room.wish(room.bowl, only_for(with_phone("Ann")))
+    room.record_decline(room.bowl)
+    expect mail_to("ann", first_mail)
+      == [offer, canceled, taken_back, offer, acceptance_recorded, decline_recorded]
+    expect Kind.all.size == 5  // A new kind of email has to be sent in this scene too.
 
     // The maker's name shows that a text would be found if it were there.
     marked: [(Str, Str)] = [

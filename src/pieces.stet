@@ -2,13 +2,13 @@
 import calls { Edit, Seen }
 import server/backend { Now, ServerZone, Staff, Tx }
 import ../share/picture { Picture }
-import ../share/standing { Standing }
+import ../share/standing { RecordedAnswer, Standing }
 import ./access
 import ./account
 import ./gift { Collection }
 import ./ids
 import ./roles { Role }
-import ./standings { standing_of }
+import ./standings { recorded_answers, standing_of }
 import ./state { database, Piece, State }
 import ./visits { Visit }
 
@@ -26,6 +26,7 @@ pub data ListedPiece {
   visit: Visit,
   note: Text,
   notice: Delivery,
+  recorded: List<RecordedAnswer>,
 }
 
 // What's lost if a piece is removed.
@@ -74,6 +75,7 @@ fn listed(db: State, staff: Staff, id: Str, zone: ServerZone, now: Moment) -> Li
     visit: visits.visit_for(db, collection, zone, now),
     note: collection.note,
     notice: saved?.notice else :unsent,
+    recorded: recorded_answers(db, saved),
   }
 }
 

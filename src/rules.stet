@@ -1,7 +1,8 @@
 // The tests that `State.rules` and `State.invariants` make of a change. Each compares the saved
 // data before and after it.
 import server/saved_state { Tx }
-import ./gift { address_of, Gift, Handle, Recipient }
+import ./gift { address_of, Gift, Handle, Recipient, RecordedDecline, Recording }
+import ./roles { Role }
 import ./state { State }
 
 fn is_by_maker(before: State, tx: Tx, piece_id: Str) -> Bool {
@@ -12,6 +13,18 @@ fn is_by_recipient(before: State, tx: Tx, gift: Gift?) -> Bool {
   before.people.get(tx.user_id) is some(person)
     and gift?.offered_to(tx.now)?.handle == person.address.handle()
 }
+
+fn is_by_go_between(tx: Tx, gift: Gift?) -> Bool {
+  tx.role >= Role.therapist.rank()
+    and gift?.offered_to(tx.now) is some(recipient)
+    and (recipient.phone is not none or recipient.postal_address is not none)
+}
+
+fn may_answer(before: State, tx: Tx, gift: Gift?) -> Bool {
+  is_by_recipient(before, tx, gift) or is_by_go_between(tx, gift)
+}
+
+fn recording_of(tx: Tx) -> Recording { Recording { therapist_id: tx.user_id, at: tx.now } }
 
 // Whether the wishes are still as their maker left them. The server itself may move the moment at
 // which a date begins, to follow the time zone, but only until that moment has come.
@@ -58,14 +71,28 @@ pub fn only_maker_changes_messages(before: State, after: State, tx: Tx) -> Bool 
 pub fn only_recipient_declines(before: State, after: State, tx: Tx) -> Bool {
   after.gifts.all_changes(before.gifts, (_, was, is_now) => {
     gift = is_now else return true
-    previous = was else return gift.declined_by.is_empty()
-    if not are_wishes_kept(was, is_now, tx) {
-      return gift.declined_by == previous.declines_under(gift.wishes)
+    declines = (gift.declined_by, gift.recorded_declines)
+    previous = was else return gift.declined_by.is_empty() and gift.recorded_declines.is_empty()
+    wishes = gift.wishes
+    if declines == (previous.declines_under(wishes), previous.recorded_declines_under(wishes)) {
+      return true
     }
 
-    if gift.declined_by == previous.declined_by { return true }
-    own_handle = before.people.get(tx.user_id)?.address.handle() else return false
-    is_by_recipient(before, tx, was) and gift.declined_by == previous.declined_by + [own_handle]
+    if not are_wishes_kept(was, is_now, tx) { return false }
+    if declines == (previous.declined_by, previous.recorded_declines) { return true }
+    recipient = previous.offered_to(tx.now) else return false
+    if gift.declined_by != previous.declined_by + [recipient.handle] { return false }
+    if gift.recorded_declines == previous.recorded_declines {
+      return is_by_recipient(before, tx, was)
+    }
+
+    decline = RecordedDecline {
+      by: recipient.handle,
+      name: recipient.name,
+      recording: recording_of(tx),
+    }
+
+    is_by_go_between(tx, was) and gift.recorded_declines == previous.recorded_declines + [decline]
   })
 }
 
@@ -80,16 +107,17 @@ fn is_still_accepted(was: Gift?, is_now: Gift?) -> Bool {
 pub fn only_recipient_accepts(before: State, after: State, tx: Tx) -> Bool {
   after.gifts.all_changes(before.gifts, (id, was, is_now) => {
     (previous, acceptance) = (was?.acceptance, is_now?.acceptance)
-    if previous is none and acceptance is none { return true }
-    if is_still_accepted(was, is_now) and previous?.collection == acceptance?.collection {
-      return true
+    if is_still_accepted(was, is_now) {
+      return previous?.recording == acceptance?.recording
+        and (previous?.collection == acceptance?.collection or may_answer(before, tx, is_now))
     }
 
     if acceptance is none {
-      return is_by_recipient(before, tx, was) or is_by_maker(before, tx, id)
+      return previous is none or may_answer(before, tx, was) or is_by_maker(before, tx, id)
     }
 
-    is_by_recipient(before, tx, is_now)
+    recording = acceptance?.recording else return is_by_recipient(before, tx, is_now)
+    is_by_go_between(tx, is_now) and recording == recording_of(tx)
   })
 }
 

@@ -1,6 +1,8 @@
 // Works out where a piece stands, from its saved gift.
-import ../share/standing { Contact, Standing }
-import ./gift { Gift, Recipient }
+import ../share/standing { Contact, RecordedAnswer, Standing }
+import ./account
+import ./gift { Gift, Recipient, Recording }
+import ./state { State }
 
 fn contact_for(recipient: Recipient) -> Contact {
   Contact {
@@ -48,4 +50,20 @@ pub fn standing_of(saved: Gift?, now: Moment) -> Standing {
 fn why_kept(gift: Gift) -> Standing {
   if gift.next_in_line() is none { return :declined }
   if gift.wishes.timing is :later(opening) { :waiting(opening.date) } else { :undecided }
+}
+
+// Those that stand, oldest first.
+pub fn recorded_answers(db: State, saved: Gift?) -> List<RecordedAnswer> {
+  gift = saved else return []
+  var answers = gift.recorded_declines.map(it => answer_for(db, it.name, false, it.recording))
+  if (gift.next_in_line(), gift.acceptance?.recording) is (some(recipient), some(recording)) {
+    answers.push(answer_for(db, recipient.name, true, recording))
+  }
+
+  answers
+}
+
+fn answer_for(db: State, recipient: Str, is_acceptance: Bool, taken: Recording) -> RecordedAnswer {
+  therapist = account.name_of(db, taken.therapist_id)
+  RecordedAnswer { recipient, is_acceptance, therapist, at: taken.at }
 }

@@ -162,13 +162,13 @@ pub State is saved_state.Stored {
     proved require kept_messages
 
     kept_declines = tx.keeps_rule(
-      "only the person a piece is offered to declines it, and that stands",
+      "only the person a piece is offered to, or their go-between, declines it, and that stands",
       rules.only_recipient_declines(before, after, tx),
     )
     proved require kept_declines
 
     kept_acceptances = tx.keeps_rule(
-      "only the person a piece is offered to accepts it",
+      "only the person a piece is offered to, or their go-between, accepts it",
       rules.only_recipient_accepts(before, after, tx),
     )
     proved require kept_acceptances

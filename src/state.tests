@@ -2,7 +2,8 @@
 // nothing else would notice if one were weakened or removed.
 import ./account { person }
 import ./gift {
-  Acceptance, address_of, Collection, Handle, handle_for_name, Opening, Recipient, Timing, Wishes,
+  Acceptance, address_of, Collection, Handle, handle_for_name, Opening, Recipient, Recording,
+  Timing, Wishes,
 }
 
 fn bowl_by(maker_id: Str) -> Piece {
@@ -237,6 +238,40 @@ test "someone who loses their email keeps their answer, and needs telling afresh
   })
 
   expect not may_change("may", emailed(offered), emailed(Gift { wishes: by_phone(offered) }))
+}
+
+test "a therapist answers only for someone with a phone or a postal address, and on record" {
+  (user_id, recorded_as) = (each("tess", "may", "bo"), each("tess", "may"))
+  (phone, postal_address): (Phone?, PostalAddress?) = each((none, none), ("1", none), (none, "1"))
+  timing: Timing = each(:straight_away, :not_yet)
+  first = Recipient { ..recipient("ann"), phone, postal_address }
+  second = Recipient { ..recipient("cy"), phone: "1" }
+  offered = Gift { wishes: Wishes { first, second, timing } }
+  recording = Recording { therapist_id: recorded_as, at: Moment.epoch() }
+  accepted = Gift {
+    ..offered,
+    acceptance: Acceptance { by: first.handle, collection: Collection {}, recording },
+  }
+
+  declined = offered.declined_for(first, recording)
+  may_answer =
+    user_id == "tess" and timing is :straight_away and (phone, postal_address) != (none, none)
+  for answered in [accepted, declined] {
+    expect may_change(user_id, offered, answered) == (may_answer and recorded_as == "tess")
+  }
+
+  for wrong in [
+    accepted_by("ann", offered),
+    offered.declined(first.handle),
+    declined.declined_for(second, recording),
+  ] {
+    expect not may_change(user_id, offered, wrong)
+  }
+
+  expect not may_change(user_id, accepted, accepted_by("ann", offered))
+  expect not may_change(user_id, declined, offered.declined(first.handle))
+  booked = accepted_by("ann", offered, Collection { time_id: "noon" })
+  expect may_change(user_id, accepted_by("ann", offered), booked) == may_answer
 }
 
 test "a maker can't move an acceptance from one address to another" {

@@ -7,13 +7,13 @@ import server/backend { Now, ServerZone, Tx, User }
 import server/private_rows { Private }
 import ../share/names { are_swapped, Choices, is_same_name, Known }
 import ../share/picture { Picture }
-import ../share/standing { Standing }
+import ../share/standing { RecordedAnswer, Standing }
 import ./access
 import ./gift {
   Acceptance, address_of, Gift, Handle, handle_for_name, Opening, Recipient, Timing, Wishes,
 }
 import ./notices
-import ./standings { standing_of }
+import ./standings { recorded_answers, standing_of }
 import ./state { Details, Piece, State }
 
 pub type Message = state.Message
@@ -47,6 +47,7 @@ pub data PieceWithWishes {
   wishes: WishesForm?,
   declined_by: List<Text>,
   declined_names: List<Text>,
+  recorded: List<RecordedAnswer>,
   today: time.Date,
   is_open: Bool,
 }
@@ -66,6 +67,7 @@ export query one(user: User, db: State, now: Now, zone: ServerZone, id: Text) ->
     wishes: saved_form(db, user, id, now),
     declined_by: declined.filter(it => it.is_email).map(it => copy it.text),
     declined_names: declined.filter(it => not it.is_email).map(it => copy it.text),
+    recorded: recorded_answers(db, saved),
     today: zone.to_local(now).date,
     is_open: saved?.wishes.timing.has_come(now) == true,
   }

@@ -1,6 +1,6 @@
 // Where a piece stands, in words.
 import locale
-import ../../share/standing { Standing }
+import ../../share/standing { RecordedAnswer, Standing }
 
 pub table label_of(standing: Standing) -> Str {
   :no_wishes         => "No wishes yet"
@@ -33,5 +33,15 @@ pub fn for_maker(standing: Standing) -> Text {
     :accepted(by) => "{by.name} has accepted it, and will collect it."
     :handed_over(to, at) => "{to.name} has had it since {locale.moment_date(at, :long)}."
     :declined => "Nobody you named could take it. You can choose someone else."
+  }
+}
+
+pub view RecordedAnswers(answers: [RecordedAnswer]) {
+  for i, answer in answers key i {
+    verb = if answer.is_acceptance { "accepted" } else { "declined" }
+    day = locale.moment_date(answer.at, :long)
+    <p class="recorded muted">
+      "{answer.therapist} recorded on {day} that {answer.recipient} {verb}."
+    </p>
   }
 }

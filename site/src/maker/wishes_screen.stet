@@ -3,7 +3,7 @@ import ../../../share/names { Known }
 import ../../../src/wishes { WishesForm }
 import ../artwork { CloseUp }
 import ../layout { BackLink, Shell }
-import ../standing_words { for_maker, StandingBadge }
+import ../standing_words { for_maker, RecordedAnswers, StandingBadge }
 import ./new_name { known_in }
 import ./wishes_form { WishesEditor }
 
@@ -19,6 +19,7 @@ view WishesScreen(id: Text) at "/my-pieces/{id}" in Shell {
       <h1>{@piece.details.title}</h1>
       <p><StandingBadge standing={@piece.standing}/></p>
       <p class="standing">{for_maker(@piece.standing)}</p>
+      <RecordedAnswers answers={@shown.recorded}/>
     </aside>
     if @piece.standing is :handed_over(to, _) and @shown.wishes is some(wishes) {
       <SentMessage wishes={wishes} to={Known { name: to.name, email: to.email }}/>

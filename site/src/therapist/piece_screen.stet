@@ -8,7 +8,8 @@ import ../../../src/people { Person }
 import ../../../src/pieces { Details, ListedPiece, Listing }
 import ../artwork { Artwork }
 import ../layout { BackLink, Shell }
-import ../standing_words { StandingBadge }
+import ../standing_words { RecordedAnswers, StandingBadge }
+import ./answers { AnswerCard }
 import ./contact { ContactDetails }
 import ./handover { HandOverButton, NoticeLine, UndoButton, what_to_do }
 import ./lockout { LockoutLine }
@@ -34,6 +35,7 @@ view PieceScreen(id: Text) at "/pieces/{id}" in Shell {
     </aside>
     <div class="stack">
       <StandingCard piece={@piece} locked_out={@locked_out}/>
+      <AnswerCard piece={@piece}/>
       if @is_gone {
         <FinalDetails details={@piece.details}/>
       } else {
@@ -47,6 +49,7 @@ view StandingCard(piece: ListedPiece, locked_out: [Person]) {
   <div class="card stack">
     <div class="row"><h2>"Where it stands"</h2> <StandingBadge standing={piece.standing}/></div>
     <p class="standing">{what_to_do(piece)}</p>
+    <RecordedAnswers answers={piece.recorded}/>
     <LockoutLine piece={piece} locked_out={locked_out}/>
     if piece.standing.recipient() is some(to) {
       <p class="muted">

@@ -1,0 +1,205 @@
+import tasks
+import test_tabs { css }
+import server/scenarios { checkpoint, move_clock, set_peer, wait }
+import ./account { joined }
+import ./art_room {
+  accept, al, ArtRoom, book, choice, di, for_both, march, only_for, open_art_room, with_phone,
+}
+import ./main { play }
+import ./notices { acceptance_recorded, decline_recorded, mail_to, offer }
+import ./offers
+import ./pieces
+import ./wishes { Choice, Identities, Identity }
+
+with scenarios
+
+// Both Tess's screen and May's have to say this of who recorded what.
+fn check_recorded(room: ArtRoom, lines: List<Text>) {
+  expect room.tess.open_tab("/pieces/{room.bowl}").texts(css(".recorded")) == lines
+  expect room.may.open_tab("/my-pieces/{room.bowl}").texts(css(".recorded")) == lines
+}
+
+test "Tess confirms Al's decline, and the piece passes to Bo, who answers for himself"
+    with test_tabs {
+  play(() => {
+    (room, bo, since) = (open_art_room(), joined("Bo"), checkpoint())
+    room.wish(room.bowl, for_both(al, choice("Bo")))
+    seen = Seen.of(room.standing(room.bowl))
+    for call in [
+      Server.go_between.accept(room.bowl, seen),
+      Server.go_between.decline(room.bowl, seen),
+    ] {
+      for other in [room.may, bo] { expect other.send(call) fails e and e.kind is :forbidden }
+    }
+
+    tab = room.tess.open_tab("/pieces/{room.bowl}")
+    tab.click("Record a decline")
+    expect tab.is_visible("Does Al decline Blue bowl?")
+    tab.click("Go back")
+    expect room.standing(room.bowl) == seen.value
+
+    tab.click("Record a decline")
+    tab.click("Yes, they decline")
+    check_recorded(room, ["Tess recorded on March 1, 2027 that Al declined."])
+    expect mail_to("bo", since) == [offer]
+    expect bo.send(Server.offers.one(room.bowl)).message == "Dear Bo, with love."
+    expect tab.count(css(".go-between")) == 0
+    expect room.record_acceptance(room.bowl) fails e and e.message.contains("only they can answer")
+    expect room.record_decline(room.bowl) fails e and e.message.contains("only they can answer")
+  })
+}
+
+test "a second decline, from a screen that still shows Al, is refused" {
+  second = each(choice("Bo"), di, Choice { ..al, name: "Di" })
+  play(() => {
+    room = open_art_room()
+    room.wish(room.bowl, for_both(al, second))
+    declining = Server.go_between.decline(room.bowl, Seen.of(room.standing(room.bowl)))
+    room.tess.send(declining)
+    expect room.tess.send(declining) fails e and e.code == "changed_elsewhere"
+    expect room.standing(room.bowl) is :offered(to) and to.name == second.name
+  })
+}
+
+test "a therapist can't answer before the date, or after the handover" {
+  play(() => {
+    room = open_art_room()
+    room.wish(room.bowl, for_both(al, di, :later(march(4))))
+    expect room.record_acceptance(room.bowl) fails e and e.kind is :invalid
+    expect room.record_decline(room.bowl) fails e and e.kind is :invalid
+    move_clock(72h)
+    room.record_acceptance(room.bowl)
+    room.hand_over(room.bowl)
+    expect room.record_decline(room.bowl) fails e and e.message.contains("already been collected")
+  })
+}
+
+test "Ann is emailed once that Tess has accepted for her, and books for herself" with test_tabs {
+  play(() => {
+    (room, since) = (open_art_room(), checkpoint())
+    room.wish(room.bowl, only_for(with_phone("Ann")))
+    expect mail_to("ann", since) == [offer]
+    tab = room.tess.open_tab("/pieces/{room.bowl}")
+    tab.click("Record an acceptance")
+    tab.click("Yes, they accept")
+    expect mail_to("ann", since) == [offer, acceptance_recorded]
+
+    ann = joined("Ann")
+    expect ann.send(Server.offers.one(room.bowl)).message == "Dear Ann, with love."
+    book(ann, room.bowl, room.add_time(4))
+    expect room.tess.send(Server.pieces.one(room.bowl)).visit is :booked(_)
+    check_recorded(room, ["Tess recorded on March 1, 2027 that Ann accepted."])
+    art_room.decline(ann, room.bowl)
+    check_recorded(room, [])
+  })
+}
+
+test "a decline from a screen that's behind doesn't undo Ann's own acceptance" with test_tabs {
+  is_late = each(true, false)
+  play(() => {
+    (room, ann) = (open_art_room(), joined("Ann"))
+    room.wish(room.bowl, only_for(with_phone("Ann")))
+    tab = room.tess.open_tab("/pieces/{room.bowl}")
+    tab.click("Record a decline")
+    if is_late {
+      tab.set_network(:late_request(5s))
+      tab.click("Yes, they decline")
+    }
+
+    accept(ann, room.bowl)
+    wait(20s)
+    if not is_late { tab.click("Yes, they decline") }
+    expect room.standing(room.bowl) is :accepted(_)
+  })
+}
+
+test "if Ann accepts just as Tess declines for her, exactly one of them succeeds" {
+  play(() => {
+    (room, ann) = (open_art_room(), joined("Ann"))
+    room.wish(room.bowl, only_for(with_phone("Ann")))
+    declining = Server.go_between.decline(room.bowl, Seen.of(room.standing(room.bowl)))
+    accepting = Server.offers.accept(room.bowl, Seen.of("Ann"))
+    (declined, accepted) = simulate(only: [], () => {
+      tasks.all(() => room.tess.post_call(declining), () => ann.post_call(accepting))
+    })
+
+    expect (declined.status() == 200) != (accepted.status() == 200)
+    expect (room.standing(room.bowl) is :accepted(_)) == (accepted.status() == 200)
+  })
+}
+
+test "an email about a recorded answer that's held up goes only if it's still true" {
+  meanwhile = each("nothing", "put off")
+  play(() => {
+    room = open_art_room()
+    room.wish(room.bowl, for_both(with_phone("Ann"), di))
+    wait(10s)
+    set_peer("smtp", :down)
+    room.record_acceptance(room.bowl)
+    room.record_decline(room.bowl)
+    if meanwhile == "put off" {
+      room.wish(room.bowl, for_both(with_phone("Ann"), di, :not_yet))
+    }
+
+    since = checkpoint()
+    set_peer("smtp", :ok)
+    wait(2m)
+    expected: List<Text> = if meanwhile == "nothing" { [decline_recorded] } else { [] }
+    expect mail_to("ann", since) == expected
+  })
+}
+
+test "Al's decline follows him through a swap" with test_tabs {
+  play(() => {
+    room = open_art_room()
+    room.wish(room.bowl, for_both(al, di))
+    room.record_decline(room.bowl)
+    room.wish(room.bowl, for_both(di, al))
+    expect room.standing(room.bowl) is :offered(to) and to.name == "Di"
+    tab = room.may.open_tab("/my-pieces/{room.bowl}")
+    expect tab.has_text(css(".second-choice"), "They've declined")
+      and not tab.has_text(css(".first-choice"), "They've declined")
+
+    move_clock(24h)
+    room.record_decline(room.bowl)
+    expect room.standing(room.bowl) is :declined
+    check_recorded(room, [
+      "Tess recorded on March 1, 2027 that Al declined.",
+      "Tess recorded on March 2, 2027 that Di declined.",
+    ])
+  })
+}
+
+test "Cy, on Al's number, counts as having declined only if he's the same person" with test_tabs {
+  identity: Identity = each(:same_person, :someone_else)
+  play(() => {
+    room = open_art_room()
+    room.wish(room.bowl, for_both(al, di))
+    room.record_decline(room.bowl)
+    for_di = Server.go_between.accept(room.bowl, Seen.of(room.standing(room.bowl)))
+    room.wish(room.bowl, for_both(Choice { ..al, name: "Cy" }, di), Identities { first: identity })
+    if identity is :same_person {
+      expect room.standing(room.bowl) is :offered(to) and to.name == "Di"
+      check_recorded(room, ["Tess recorded on March 1, 2027 that Cy declined."])
+    } else {
+      expect room.tess.send(for_di) fails e and e.code == "changed_elsewhere"
+      expect room.standing(room.bowl) is :offered(to) and to.name == "Cy"
+      check_recorded(room, [])
+    }
+  })
+}
+
+test "a recorded decline never takes the name of someone later put at that address" {
+  play(() => {
+    room = open_art_room()
+    room.wish(room.bowl, only_for(with_phone("Ann")))
+    room.record_decline(room.bowl)
+    room.wish(room.bowl, only_for(choice("Bo")))
+    for _ in 0..2 {
+      room.wish(room.bowl, for_both(choice("Bo"), Choice { ..choice("Ann"), name: "Cy" }))
+    }
+
+    expect room.tess.send(Server.pieces.one(room.bowl)).recorded.map(it => copy it.recipient)
+      == ["Ann"]
+  })
+}
