@@ -5,7 +5,8 @@ import server/scenarios { TestClient, anonymous, checkpoint }
 import ../share/standing { Standing }
 import ./account { joined, mailed_code, signed_in }
 import ./art_room {
-  accept, al, book, choice, clearing, decline, di, for_both, march, oclock, remove_piece, saving,
+  accept, al, book, booking_for, choice, clearing, decline, di, for_both, march, oclock,
+  remove_piece, saving,
 }
 import ./go_between
 import ./handovers
@@ -54,7 +55,7 @@ fn set_up_family(name: Str) -> Customer {
   list_by_mistake(therapist, maker_id)
   therapist.send(Server.times.add(march(4), oclock(14), oclock(16), 2))
   time_id = copy therapist.send(Server.times.schedule()).times[0].id
-  go_between_for(therapist, maker, maker_id)
+  go_between_for(therapist, maker, maker_id, time_id)
   booked = make_piece(therapist, relative, relative_id, name)
   accept(maker, booked)
   therapist.send(Server.handovers.record(booked, seen_by(therapist, booked)))
@@ -112,11 +113,12 @@ fn make_piece(therapist: TestClient, maker: TestClient, maker_id: Str, recipient
   id
 }
 
-fn go_between_for(therapist: TestClient, maker: TestClient, maker_id: Str) {
+fn go_between_for(therapist: TestClient, maker: TestClient, maker_id: Str, time_id: Text) {
   id = therapist.send(Server.pieces.add(details_of("Jug"), maker_id))
   _ = maker.send(saving(maker, id, for_both(di, al)))
   therapist.send(Server.go_between.decline(id, seen_by(therapist, id)))
   therapist.send(Server.go_between.accept(id, seen_by(therapist, id)))
+  _ = therapist.send(booking_for(therapist, id, time_id))
 }
 
 fn list_by_mistake(therapist: TestClient, maker_id: Str) {

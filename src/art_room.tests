@@ -10,7 +10,7 @@ import ./offers
 import ./people { invited }
 import ./pieces { details_of, Listing }
 import ./times
-import ./visits { Plan }
+import ./visits { Booking, Plan }
 import ./wishes { Choice, Identities, When, WishesForm }
 
 pub data ArtRoom { tess: TestClient, may: TestClient, may_id: Text, bowl: Text }
@@ -125,4 +125,14 @@ pub fn ArtRoom.record_acceptance(self, id: Str) {
 
 pub fn ArtRoom.record_decline(self, id: Str) {
   @tess.send(Server.go_between.decline(id, Seen.of(@standing(id))))
+}
+
+// The call that a therapist's page would make, if it were up to date.
+pub fn booking_for(therapist: TestClient, id: Str, time_id: Text?) -> ExportCall<Booking> {
+  shown = therapist.send(Server.pieces.one(id))
+  Server.go_between.book(id, Seen.of(shown.standing), Edit.of(shown.booking, Booking { time_id }))
+}
+
+pub fn ArtRoom.book_for(self, id: Str, time_id: Text?) {
+  _ = @tess.send(booking_for(@tess, id, time_id))
 }

@@ -1,11 +1,12 @@
 // What a therapist does for someone whose maker gave a phone number or a postal address.
-import calls { Seen }
-import server/backend { Now, Staff, Tx }
+import calls { Edit, Seen }
+import server/backend { Now, ServerZone, Staff, Tx }
 import ../share/standing { Standing }
 import ./access
 import ./gift { Acceptance, Collection, Gift, Recording }
 import ./notices
 import ./state { State }
+import ./visits { Booking }
 
 export mutation accept(
   staff: Staff,
@@ -47,4 +48,28 @@ export mutation decline(
   (gift, recipient) = access.turn_to_answer_for(db, staff, id, seen, now)
   db.gifts.put(id, gift.declined_for(recipient, Recording { therapist_id: staff.id, at: now }))
   notices.queue(edit tx, :decline_recorded, id, recipient)
+}
+
+// Their own note to the art room is left as it is.
+export mutation book(
+  staff: Staff,
+  edit db: State,
+  now: Now,
+  zone: ServerZone,
+  id: Text,
+  seen: Seen<Standing>,
+  change: Edit<Booking>,
+) -> Booking {
+  claim if succeeds {
+    access.may_answer_for(old db, id, seen.value, now)
+      and db.gifts.row(id)?.acceptance?.collection.time_id == result.time_id
+  }
+
+  (gift, _) = access.turn_to_answer_for(db, staff, id, seen, now)
+  acceptance = gift.acceptance else fail calls.invalid("Record their acceptance first.")
+  booking = change.over(visits.booking_for(db, acceptance.collection, zone, now))
+  collection = Collection { ..acceptance.collection, time_id: booking.time_id }
+  visits.check_available(db, collection, zone, now)
+  db.gifts.put(id, Gift { ..gift, acceptance: Acceptance { ..acceptance, collection } })
+  booking
 }

@@ -3,7 +3,8 @@ import test_tabs { css }
 import server/scenarios { checkpoint, move_clock, set_peer, wait }
 import ./account { joined }
 import ./art_room {
-  accept, al, ArtRoom, book, choice, di, for_both, march, only_for, open_art_room, with_phone,
+  accept, al, ArtRoom, book, booking_for, choice, di, for_both, march, only_for, open_art_room,
+  with_phone,
 }
 import ./main { play }
 import ./notices { acceptance_recorded, decline_recorded, mail_to, offer }
@@ -201,5 +202,81 @@ test "a recorded decline never takes the name of someone later put at that addre
 
     expect room.tess.send(Server.pieces.one(room.bowl)).recorded.map(it => copy it.recipient)
       == ["Ann"]
+  })
+}
+
+test "Tess books Al a time, changes it, and hands the piece over on the day" with test_tabs {
+  play(() => {
+    room = open_art_room()
+    _ = (room.add_time(5), room.add_time(6))
+    room.wish(room.bowl, only_for(al))
+    tab = room.tess.open_tab("/pieces/{room.bowl}")
+    expect not tab.is_visible("Save their time")
+    tab.click("Record an acceptance")
+    tab.click("Yes, they accept")
+    for day in ["Friday, March 5", "Saturday, March 6"] {
+      tab.type("When will they come?", "{day}, 2027, 2:00 PM to 4:00 PM")
+      tab.click("Save their time")
+      expect tab.texts(css(".standing")) == ["Al is coming on {day}, 2027, 2:00 PM to 4:00 PM."]
+    }
+
+    move_clock(120h)
+    tab.visit("/today")
+    expect tab.texts(css("[data-task=hand_over_today] .piece-title")) == ["Blue bowl"]
+    tab.click("Hand over Blue bowl")
+    tab.click("It's handed over")
+    expect room.standing(room.bowl) is :handed_over(to, _) and to.name == "Al"
+  })
+}
+
+test "a therapist books only a time that's on offer, for someone they may answer for" {
+  play(() => {
+    room = open_art_room()
+    time_id = room.add_time(4)
+    room.wish(room.bowl, for_both(al, choice("Bo")))
+    expect room.book_for(room.bowl, time_id) fails e and e.message.contains("acceptance first")
+    room.record_acceptance(room.bowl)
+    expect room.book_for(room.bowl, "made-up") fails e and e.message.contains("no longer available")
+    for_al = booking_for(room.tess, room.bowl, time_id)
+    expect room.may.send(for_al) fails e and e.kind is :forbidden
+
+    room.record_decline(room.bowl)
+    accept(joined("Bo"), room.bowl)
+    expect room.tess.send(for_al) fails e and e.code == "changed_elsewhere"
+    expect room.book_for(room.bowl, time_id) fails e and e.message.contains("only they can answer")
+  })
+}
+
+test "booking for Ann keeps her note, and can't undo a time that she has since chosen" {
+  play(() => {
+    (room, ann) = (open_art_room(), joined("Ann"))
+    (fourth, sixth) = (room.add_time(4), room.add_time(6))
+    room.wish(room.bowl, only_for(with_phone("Ann")))
+    accept(ann, room.bowl)
+    late = booking_for(room.tess, room.bowl, sixth)
+    book(ann, room.bowl, fourth, "I'll bring a box")
+    expect room.tess.send(late) fails e and e.code == "changed_elsewhere"
+    room.book_for(room.bowl, sixth)
+    expect ann.send(Server.offers.one(room.bowl)).arrangements?.plan
+      == visits.Plan { time_id: sixth, note: "I'll bring a box" }
+  })
+}
+
+test "Al keeps his acceptance and his time as Alan, and then with an email" {
+  play(() => {
+    (room, since) = (open_art_room(), checkpoint())
+    room.wish(room.bowl, only_for(al))
+    room.record_acceptance(room.bowl)
+    room.book_for(room.bowl, room.add_time(6))
+    alan = Choice { ..al, name: "Alan" }
+    for changed in [alan, Choice { ..alan, email: choice("Alan").email }] {
+      room.wish(room.bowl, only_for(changed), Identities { first: :same_person })
+      shown = room.tess.send(Server.pieces.one(room.bowl))
+      expect shown.standing is :accepted(by) and by.name == "Alan" and shown.visit is :booked(_)
+    }
+
+    expect mail_to("alan", since).is_empty()
+    opened = joined("Alan").send(Server.offers.one(room.bowl))
+    expect opened.offer.answer is :accepted and opened.message == "Dear Al"
   })
 }

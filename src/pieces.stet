@@ -10,12 +10,12 @@ import ./ids
 import ./roles { Role }
 import ./standings { recorded_answers, standing_of }
 import ./state { database, Piece, State }
-import ./visits { Visit }
+import ./visits { Booking, Visit }
 
 pub type Details = state.Details
 pub type Delivery = gift.Delivery
 
-// `visit` and `note` come from whoever has accepted the piece.
+// `visit`, `booking` and `note` come from whoever has accepted the piece.
 pub data ListedPiece {
   key id: Text,
   number: Int,
@@ -24,6 +24,7 @@ pub data ListedPiece {
   picture: Picture,
   standing: Standing,
   visit: Visit,
+  booking: Booking,
   note: Text,
   notice: Delivery,
   recorded: List<RecordedAnswer>,
@@ -73,6 +74,7 @@ fn listed(db: State, staff: Staff, id: Str, zone: ServerZone, now: Moment) -> Li
     picture: piece.picture(id),
     standing: standing_of(saved, now),
     visit: visits.visit_for(db, collection, zone, now),
+    booking: visits.booking_for(db, collection, zone, now),
     note: collection.note,
     notice: saved?.notice else :unsent,
     recorded: recorded_answers(db, saved),

@@ -9,6 +9,7 @@ import ./times { CollectionTime, Place }
 pub type Visit = unbooked | booked(CollectionTime) | missed(CollectionTime) | canceled
 
 pub data Plan { time_id: Text?, note: Paragraph }
+pub data Booking { time_id: Text? }
 pub data TimeOption { key id: Text, when: CollectionTime }
 pub data Arrangements { visit: Visit, plan: Plan, options: List<TimeOption>, place: Place }
 
@@ -33,9 +34,19 @@ pub fn arrangements(
 }
 
 // A time that has passed or been canceled isn't one of the form's options, so it's left out.
-fn plan_for(db: State, collection: Collection, zone: ServerZone, now: Moment) -> Plan {
+pub fn booking_for(db: State, collection: Collection, zone: ServerZone, now: Moment) -> Booking {
   is_booked = visit_for(db, collection, zone, now) is :booked(_)
-  Plan { time_id: if is_booked { collection.time_id } else { none }, note: collection.note }
+  Booking { time_id: if is_booked { collection.time_id } else { none } }
+}
+
+fn plan_for(db: State, collection: Collection, zone: ServerZone, now: Moment) -> Plan {
+  Plan { time_id: booking_for(db, collection, zone, now).time_id, note: collection.note }
+}
+
+pub fn check_available(db: State, collection: Collection, zone: ServerZone, now: Moment) {
+  if visit_for(db, collection, zone, now) is :missed(_) | :canceled {
+    fail calls.invalid("That time is no longer available. Please choose another.", field: "time_id")
+  }
 }
 
 export mutation arrange(
@@ -51,10 +62,7 @@ export mutation arrange(
   acceptance = gift.acceptance else fail calls.invalid("Accept the piece before you choose a time.")
   plan = change.over(plan_for(db, acceptance.collection, zone, now))
   collection = Collection { time_id: plan.time_id, note: plan.note }
-  if visit_for(db, collection, zone, now) is :missed(_) | :canceled {
-    fail calls.invalid("That time is no longer available. Please choose another.", field: "time_id")
-  }
-
+  check_available(db, collection, zone, now)
   db.gifts.put(id, Gift { ..gift, acceptance: Acceptance { ..acceptance, collection } })
   plan
 }

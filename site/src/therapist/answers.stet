@@ -1,11 +1,15 @@
 // Where a therapist answers for someone whom they've reached by phone or post.
 import calls
+import editing { Draft }
 import widgets/dialog
+import widgets/toasts
 import ../../../share/standing { Contact }
 import ../../../src/go_between
 import ../../../src/pieces { ListedPiece }
+import ../../../src/times { ListedTime }
+import ../time_words
 
-pub view AnswerCard(piece: ListedPiece) {
+pub view AnswerCard(piece: ListedPiece, times: [ListedTime]) {
   live decision = calls.deciding_on(piece.standing)
 
   action accept(to: Contact) {
@@ -36,6 +40,7 @@ pub view AnswerCard(piece: ListedPiece) {
 
   <div class="card stack go-between">
     <h2>"Answer for {to.name}"</h2>
+    if piece.standing is :accepted(_) { <BookingForm piece={piece} times={times}/> }
     <div class="row">
       if piece.standing is :offered(_) {
         <button class="primary" on.click={accept(to)}>"Record an acceptance"</button>
@@ -43,4 +48,34 @@ pub view AnswerCard(piece: ListedPiece) {
       <button on.click={decline(to)}>"Record a decline"</button>
     </div>
   </div>
+}
+
+view BookingForm(piece: ListedPiece, times: [ListedTime]) {
+  var draft = Draft.of(piece.booking)
+  live decision = calls.deciding_on(piece.standing)
+
+  <form
+    edits={edit @draft}
+    key={piece.id}
+    on.submit={
+      await Server.go_between.book(piece.id, @decision.seen, form)
+      toasts.show("Their time is saved.", kind: :success)
+    }
+  >
+    <div class="field">
+      <label>
+        "When will they come?"
+        <select value={edit @draft.time_id}>
+          <option value="">"They haven't chosen a time"</option>
+          for time in times {
+            <option value={time.id}>{time_words.in_full(time.when)}</option>
+          }
+        </select>
+      </label>
+      if times.is_empty() {
+        <small>"There are none to choose from. " <a href="/times">"Add a time"</a></small>
+      }
+    </div>
+    <p><button>"Save their time"</button></p>
+  </form>
 }

@@ -6,6 +6,7 @@ import widgets/dialog
 import widgets/toasts
 import ../../../src/people { Person }
 import ../../../src/pieces { Details, ListedPiece, Listing }
+import ../../../src/times
 import ../artwork { Artwork }
 import ../layout { BackLink, Shell }
 import ../standing_words { RecordedAnswers, StandingBadge }
@@ -19,6 +20,7 @@ import ./photo_picker { PhotoPicker }
 view PieceScreen(id: Text) at "/pieces/{id}" in Shell {
   live piece = await Server.pieces.one(id)
   live locked_out = await Server.people.locked_out()
+  live schedule = await Server.times.schedule()
   live is_gone = @piece.standing is :handed_over(_, _)
 
   <title>{@piece.details.title}</title>
@@ -35,7 +37,7 @@ view PieceScreen(id: Text) at "/pieces/{id}" in Shell {
     </aside>
     <div class="stack">
       <StandingCard piece={@piece} locked_out={@locked_out}/>
-      <AnswerCard piece={@piece}/>
+      <AnswerCard piece={@piece} times={@schedule.times}/>
       if @is_gone {
         <FinalDetails details={@piece.details}/>
       } else {
