@@ -91,6 +91,9 @@ textarea.letter { min-height: 9rem; padding: .9rem 1.1rem; border-color: var(--i
 .outcome h2 { font-size: 1.2rem; font-weight: 600 }
 
 /* The therapist's day */
+.to-contact li { flex-wrap: wrap; align-items: start; overflow-wrap: anywhere }
+.to-contact li > div { display: grid; gap: .25rem; min-width: min(16rem, 100%) }
+.to-contact button { max-width: 100%; white-space: normal }
 .contact { display: grid; grid-template-columns: auto minmax(0, 1fr); gap: .15rem .75rem; margin: 0 }
 .contact:empty { display: none }
 .contact dt { color: var(--muted-foreground); font-weight: 400 }

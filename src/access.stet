@@ -54,6 +54,16 @@ pub fn booked_at(db: State, _: Staff, time_id: Str) -> List<Text> {
   db.gifts.all_with_key(it => it.booking, time_id).keys()
 }
 
+// The ids of the pieces whose recipient a therapist has something to tell.
+pub fn with_news(db: State, _: Staff, now: Moment) -> List<Text> {
+  var ids = List<Text>()
+  for row in db.gifts.all() {
+    if row.value().news(now) is not none { ids.push(row.key()) }
+  }
+
+  ids
+}
+
 // Whether a piece that's still in the art room is offered to this address now. That's all that a
 // therapist may know of who is named.
 pub fn is_awaited(db: State, _: Staff, address: Address, now: Moment) -> Bool {

@@ -17,6 +17,7 @@ import ./pieces { details_of }
 import ./reset
 import ./wishes { Identities, WishesForm }
 import ./times
+import ./to_contact
 
 // This fails if a user can see or change what's another's, or use what's only for staff. It finds
 // each export by itself.
@@ -69,6 +70,7 @@ fn set_up_family(name: Str) -> Customer {
     staff_only: [
       "/_calls/people/*", "/_calls/pieces/*", "/_calls/times/*", "/_calls/handovers/*",
       "/_calls/today/*", "/_calls/notices/*", "/_calls/photos/*", "/_calls/go_between/*",
+      "/_calls/to_contact/*",
     ],
     refused: [(signed_out, "/_calls/account/me"), (therapist, not_for_therapists)],
     leavers: [(leaver, admin.new_call(Server.people.set_disabled(leaver_id, true)))],
@@ -116,6 +118,7 @@ fn make_piece(therapist: TestClient, maker: TestClient, maker_id: Str, recipient
 fn go_between_for(therapist: TestClient, maker: TestClient, maker_id: Str, time_id: Text) {
   id = therapist.send(Server.pieces.add(details_of("Jug"), maker_id))
   _ = maker.send(saving(maker, id, for_both(di, al)))
+  therapist.send(Server.to_contact.tick(Seen.of(therapist.send(Server.to_contact.list())[0])))
   therapist.send(Server.go_between.decline(id, seen_by(therapist, id)))
   therapist.send(Server.go_between.accept(id, seen_by(therapist, id)))
   _ = therapist.send(booking_for(therapist, id, time_id))

@@ -5,7 +5,7 @@ import unicode
 import zone { Zone }
 import server/store
 import ../share/names { is_same_name }
-import ./state { Paragraph, Phone, PostalAddress, UserName }
+import ./state { CollectionTime, Paragraph, Phone, PostalAddress, UserName }
 
 // An email address, in the one spelling by which people are compared.
 pub type Address = distinct Text
@@ -131,11 +131,18 @@ pub data Collection { time_id: Text? = none, note: Paragraph = "" }
 // The therapist who took an answer for someone, and when.
 pub data Recording { therapist_id: Text, at: Moment }
 
+// `untold_cancellation` is a canceled time that a therapist has yet to tell them of.
 pub data Acceptance {
   by: Handle,
   collection: Collection,
   handed_over_at: Moment? = none,
   recording: Recording? = none,
+  untold_cancellation: CollectionTime? = none,
+}
+
+pub fn Acceptance.with_collection(self, collection: Collection) -> Acceptance {
+  untold_cancellation = if collection.time_id is none { @untold_cancellation } else { none }
+  Acceptance { ..self, collection, untold_cancellation }
 }
 
 // It has their name, since a decline stands even once they're no longer named.
@@ -143,7 +150,7 @@ pub data RecordedDecline { by: Handle, name: UserName, recording: Recording }
 
 pub type Delivery = unsent | sending | sent(at: Moment) | failed
 
-// `notice` is about the email to the person whose turn it is.
+// `notice` is about the email to the person whose turn it is, or a therapist's contacting them.
 pub data Gift {
   wishes: Wishes,
   declined_by: List<Handle> = [],
@@ -241,6 +248,25 @@ pub fn Gift.time_to_tell(self) -> Moment? {
   is_needed =
     @notice is :unsent and @acceptance is none and @next_in_line()?.handle.is_email == true
   if is_needed { @wishes.timing.opens_at() } else { none }
+}
+
+// What a therapist has to tell someone who would have been emailed, if they had an email.
+pub type News = taken_back | time_canceled(CollectionTime) | offer
+
+// The news for the person to whom the piece is offered.
+pub fn Gift.news(self, now: Moment) -> News? {
+  claim if result is not none { @offered_to(now) is not none and not @is_handed_over() }
+
+  // With `time_to_tell`, this leaves no offer that nobody is to tell them of.
+  claim (result == :offer)
+    == (@offered_to(now)?.handle.is_email == false and @acceptance is none and @notice is :unsent)
+
+  recipient = try @offered_to(now)
+  if @acceptance is some(given) {
+    return if @is_handed_over() { none } else { :time_canceled(try given.untold_cancellation) }
+  }
+
+  if not recipient.handle.is_email and @notice is :unsent { :offer } else { none }
 }
 
 // ## Changes

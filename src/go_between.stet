@@ -70,6 +70,6 @@ export mutation book(
   booking = change.over(visits.booking_for(db, acceptance.collection, zone, now))
   collection = Collection { ..acceptance.collection, time_id: booking.time_id }
   visits.check_available(db, collection, zone, now)
-  db.gifts.put(id, Gift { ..gift, acceptance: Acceptance { ..acceptance, collection } })
+  db.gifts.put(id, Gift { ..gift, acceptance: acceptance.with_collection(collection) })
   booking
 }

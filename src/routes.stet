@@ -15,6 +15,7 @@ import ./pieces
 import ./reset
 import ./state { database }
 import ./times
+import ./to_contact
 import ./today
 import ./visits
 import ./wishes
@@ -38,6 +39,7 @@ pub fn add(edit router: backend.Router) {
   pieces.add_routes(edit router)
   reset.add_routes(edit router)
   times.add_routes(edit router)
+  to_contact.add_routes(edit router)
   today.add_routes(edit router)
   visits.add_routes(edit router)
   wishes.add_routes(edit router)

@@ -4,7 +4,7 @@ import ./account
 import ./gift { Gift, Recipient, Recording }
 import ./state { State }
 
-fn contact_for(recipient: Recipient) -> Contact {
+pub fn contact_for(recipient: Recipient) -> Contact {
   Contact {
     name: recipient.name,
     email: recipient.handle.address().map(it => Text(it)),

@@ -72,8 +72,14 @@ export mutation cancel(staff: Staff, edit db: State, edit tx: Tx, seen: Seen<Lis
   seen.check_unchanged(listed(db, staff, id, when))
   db.times.remove(id)
   for piece_id in access.booked_at(db, staff, id) {
-    recipient = access.any_gift(db, staff, piece_id)?.next_in_line() else panic("it's booked")
-    notices.queue(edit tx, :time_canceled, piece_id, recipient)
+    var gift = access.any_gift(db, staff, piece_id) else panic("it's booked")
+    recipient = gift.next_in_line() else panic("it's booked")
+    if recipient.handle.is_email {
+      notices.queue(edit tx, :time_canceled, piece_id, recipient)
+    } else {
+      if edit gift.acceptance is some(given) { given.untold_cancellation = when }
+      db.gifts.put(piece_id, gift)
+    }
   }
 }
 

@@ -2,7 +2,7 @@
 import calls { Edit, Seen }
 import server/backend { Now, ServerZone, User }
 import ./access
-import ./gift { Acceptance, Collection, Gift }
+import ./gift { Collection, Gift }
 import ./state { Paragraph, State }
 import ./times { CollectionTime, Place }
 
@@ -63,6 +63,6 @@ export mutation arrange(
   plan = change.over(plan_for(db, acceptance.collection, zone, now))
   collection = Collection { time_id: plan.time_id, note: plan.note }
   check_available(db, collection, zone, now)
-  db.gifts.put(id, Gift { ..gift, acceptance: Acceptance { ..acceptance, collection } })
+  db.gifts.put(id, Gift { ..gift, acceptance: acceptance.with_collection(collection) })
   plan
 }

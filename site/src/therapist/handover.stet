@@ -67,14 +67,19 @@ pub view UndoButton(piece: ListedPiece) {
 
 // Whether the person to whom a piece is offered has been told.
 pub view NoticeLine(piece: ListedPiece) {
-  if piece.standing.recipient()?.email is none { return }
+  has_email = piece.standing.recipient()?.email is not none
+
   <p class="notice">
     match piece.notice {
+      :sent(at) if not has_email => <span class="muted">
+        "Contacted on {locale.moment_date(at, :long)}."
+      </span>
+      _ if not has_email => <span class="muted">"They haven't been contacted yet."</span>
       :unsent | :sending => <span class="muted">"Their email hasn't gone yet."</span>
       :sent(at) => <span class="muted">"Emailed on {locale.moment_date(at, :long)}."</span>
       :failed => <span class="danger">"Their email couldn't be sent."</span>
     }
-    if piece.notice is :sent(_) | :failed {
+    if has_email and piece.notice is :sent(_) | :failed {
       " "
       <button
         class="link screen-only"

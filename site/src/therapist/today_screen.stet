@@ -2,12 +2,14 @@
 import icons { Icon }
 import ../../../src/people { Person }
 import ../../../src/pieces { ListedPiece }
+import ../../../src/to_contact
 import ../../../src/today { Agenda, Group, Task }
 import ../artwork { Artwork }
 import ../layout { Shell }
 import ../time_words
 import ./handover { HandOverButton, NoticeLine, what_to_do }
 import ./lockout { LockoutLine }
+import ./contact_list { ToContact }
 
 table heading_for(task: Task) -> Str {
   :hand_over_today => "Being collected today"
@@ -28,6 +30,7 @@ fn count_pieces(agenda: Agenda, tasks: [Task]) -> Int {
 view TodayScreen() at "/today" in Shell {
   live agenda = await Server.today.agenda()
   live locked_out = await Server.people.locked_out()
+  live to_tell = await Server.to_contact.list()
 
   <title>"Today"</title>
   <header>
@@ -43,6 +46,7 @@ view TodayScreen() at "/today" in Shell {
     <Count label="Waiting for an answer" agenda={@agenda} tasks={[:await_an_answer]}/>
     <Count label="To keep in all" agenda={@agenda} tasks={to_keep}/>
   </dl>
+  <ToContact entries={@to_tell}/>
   <div class="two-columns">
     <Column
       title="To hand over"

@@ -1,0 +1,47 @@
+// What the therapists have to tell people who have no email.
+import calls { Seen }
+import server/backend { Now, Staff }
+import ../share/standing { Contact }
+import ./access
+import ./gift
+import ./standings { contact_for }
+import ./state { State }
+
+pub type News = gift.News
+
+pub data Label { number: Int, title: Text }
+
+pub data Entry { key id: Text, piece_id: Text, piece: Label?, contact: Contact, news: News }
+
+// Those who might come for nothing are first.
+export query list(staff: Staff, db: State, now: Now) -> List<Entry> {
+  entries = access.with_news(db, staff, now).filter_map(id => current_entry(db, staff, id, now))
+  entries.sorted_by(entry => (entry.news is :offer, entry.piece?.number else 0))
+}
+
+fn current_entry(db: State, staff: Staff, id: Str, now: Moment) -> Entry? {
+  gift = try access.any_gift(db, staff, id)
+  contact = contact_for(try gift.offered_to(now))
+  Entry { id, piece_id: id, piece: label_for(db, id), contact, news: try gift.news(now) }
+}
+
+fn label_for(db: State, id: Str) -> Label? {
+  db.pieces.get(id).map(piece => Label { number: piece.number, title: piece.details.title })
+}
+
+// allow(mass-assignment): what was seen is only compared.
+export mutation tick(staff: Staff, edit db: State, now: Now, seen: Seen<Entry>) {
+  id = seen.value.piece_id
+  entry = current_entry(db, staff, id, now) else fail calls.invalid(no_longer_needed)
+  seen.check_unchanged(entry)
+  var gift = access.any_gift(db, staff, id) else panic("its entry came from a gift")
+  if edit gift.acceptance is some(given) {
+    given.untold_cancellation = none
+  } else {
+    gift.notice = :sent(now)
+  }
+
+  db.gifts.put(id, gift)
+}
+
+const no_longer_needed = "That has been ticked already, or is no longer true."

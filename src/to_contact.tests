@@ -1,0 +1,131 @@
+import test_tabs { BrowserTab, css }
+import server/scenarios { checkpoint, move_clock, wait }
+import ./art_room { al, ArtRoom, choice, di, for_both, march, only_for, open_art_room, with_phone }
+import ./main { play }
+import ./notices { mail_to, offer }
+import ./wishes { Choice, Identities }
+
+with scenarios
+
+// Each entry's name and what to tell them.
+pub fn entries(room: ArtRoom) -> List<(Text, News)> {
+  room.tess.send(Server.to_contact.list()).map(entry => (copy entry.contact.name, copy entry.news))
+}
+
+pub fn tick_first(room: ArtRoom) {
+  room.tess.send(Server.to_contact.tick(Seen.of(room.tess.send(Server.to_contact.list())[0])))
+}
+
+fn rows(tab: BrowserTab) -> List<Text> { tab.texts(css(".to-contact :is(.news, dd)")) }
+
+// Al has accepted the bowl, and is booked for March 6.
+fn with_al_booked() -> ArtRoom {
+  room = open_art_room()
+  room.wish(room.bowl, only_for(al))
+  room.record_acceptance(room.bowl)
+  room.book_for(room.bowl, room.add_time(6))
+  room
+}
+
+test "Al is to be contacted from his date, and the bowl then says when he was" with test_tabs {
+  play(() => {
+    (room, since) = (open_art_room(), checkpoint())
+    room.wish(room.bowl, for_both(al, di, :later(march(4))))
+    move_clock(62h)
+    expect entries(room).is_empty()
+    move_clock(10h)
+    tab = room.tess.open_tab("/today")
+    expect rows(tab)
+      == ["Tell Al that it's offered to them, and ask whether they'd like it.", "555 0101"]
+    expect tab.texts(css(".notice")) == ["They haven't been contacted yet."]
+
+    tab.click("I've told Al about Blue bowl")
+    expect not tab.is_visible("To contact")
+    tab.click("Blue bowl")
+    expect tab.texts(css(".notice")) == ["Contacted on March 4, 2027."]
+    expect not tab.received_text().contains("Di\"") and not tab.received_text().contains("Quay")
+    expect since.outgoing_calls("MAIL").is_empty()
+  })
+}
+
+test "an offer's entry goes with no tick once it's no longer true" {
+  meanwhile = each("accepted", "declined", "put off", "given an email")
+  play(() => {
+    (room, since) = (open_art_room(), checkpoint())
+    room.wish(room.bowl, for_both(al, with_phone("Ann")))
+    ticking = Server.to_contact.tick(Seen.of(room.tess.send(Server.to_contact.list())[0]))
+    online = Choice { ..al, email: choice("Al").email }
+    match meanwhile {
+      "accepted" => room.record_acceptance(room.bowl)
+      "declined" => room.record_decline(room.bowl)
+      "put off" => room.wish(room.bowl, for_both(al, with_phone("Ann"), :not_yet))
+      else => room.wish(room.bowl, only_for(online), Identities { first: :same_person })
+    }
+
+    expect entries(room).is_empty()
+    expect room.tess.send(ticking) fails e and e.kind is :invalid
+    expect mail_to("al", since).has(offer) == (meanwhile == "given an email")
+  })
+}
+
+test "a tick for Al doesn't count for Di" {
+  play(() => {
+    room = open_art_room()
+    room.wish(room.bowl, for_both(al, di))
+    ticking = Server.to_contact.tick(Seen.of(room.tess.send(Server.to_contact.list())[0]))
+    room.record_decline(room.bowl)
+    expect room.tess.send(ticking) fails e and e.code == "changed_elsewhere"
+    expect entries(room) == [("Di", :offer)]
+  })
+}
+
+test "Ann is to be contacted when she loses her email, but not again for a new number" {
+  play(() => {
+    room = open_art_room()
+    room.wish(room.bowl, only_for(with_phone("Ann")))
+    wait(10s)
+    expect entries(room).is_empty()
+    offline = Choice { ..with_phone("Ann"), email: none }
+    room.wish(room.bowl, only_for(offline), Identities { first: :same_person })
+    expect entries(room) == [("Ann", :offer)]
+    tick_first(room)
+    room.wish(room.bowl, only_for(Choice { ..offline, phone: "555 0199" }))
+    expect entries(room).is_empty()
+  })
+}
+
+test "Al is to be told of a canceled time, until he has been or needs no other" with test_tabs {
+  meanwhile = each("ticked", "booked", "booked and unbooked", "handed over", "declined")
+  play(() => {
+    room = with_al_booked()
+    room.cancel_first_time()
+    room.book_for(room.bowl, none)
+    tab = room.tess.open_tab("/today")
+    expect rows(tab) == [
+      "Tell Al that their time on Saturday, March 6, 2027 is canceled, and book another.",
+      "555 0101",
+    ]
+
+    match meanwhile {
+      "ticked" => tab.click("I've told Al about Blue bowl")
+      "handed over" => room.hand_over(room.bowl)
+      "declined" => room.record_decline(room.bowl)
+      else => room.book_for(room.bowl, room.add_time(8))
+    }
+
+    if meanwhile == "booked and unbooked" { room.book_for(room.bowl, none) }
+    expect entries(room).is_empty()
+  })
+}
+
+test "a tick for one canceled time doesn't count for the next" {
+  play(() => {
+    room = with_al_booked()
+    room.cancel_first_time()
+    ticking = Server.to_contact.tick(Seen.of(room.tess.send(Server.to_contact.list())[0]))
+    room.book_for(room.bowl, room.add_time(8))
+    room.cancel_first_time()
+    expect room.tess.send(ticking) fails e and e.code == "changed_elsewhere"
+    expect entries(room) is [("Al", :time_canceled(when))] and when.date == march(8)
+  })
+}
