@@ -8,7 +8,7 @@ import ../share/standing { Standing }
 import ./gift { Address, Gift, Handle, may_see, Recipient }
 import ./roles { Role }
 import ./standings { standing_of }
-import ./state { Message, Person, Piece, State }
+import ./state { Message, Person, Piece, State, TakeBack }
 
 // A piece that's hidden from someone gets the same answer as one that doesn't exist.
 const no_such_piece = "We couldn't find that piece."
@@ -62,6 +62,11 @@ pub fn with_news(db: State, _: Staff, now: Moment) -> List<Text> {
   }
 
   ids
+}
+
+// These people's turn had come, since they had accepted.
+pub fn take_backs(db: State, _: Staff) -> List<((Text, Text), TakeBack)> {
+  db.take_backs.all().to_list()
 }
 
 // Whether a piece that's still in the art room is offered to this address now. That's all that a

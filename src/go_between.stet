@@ -6,6 +6,7 @@ import ./access
 import ./gift { Acceptance, Collection, Gift, Recording }
 import ./notices
 import ./state { State }
+import ./take_backs
 import ./visits { Booking }
 
 export mutation accept(
@@ -28,6 +29,7 @@ export mutation accept(
   recording = Recording { therapist_id: staff.id, at: now }
   acceptance = Acceptance { by: recipient.handle, collection: Collection {}, recording }
   db.gifts.put(id, Gift { ..gift, acceptance })
+  take_backs.forget(edit db, id, recipient)
   notices.queue(edit tx, :acceptance_recorded, id, recipient)
 }
 

@@ -6,6 +6,7 @@ import ./access { Reached }
 import ./account
 import ./gift { Acceptance, Collection, Gift }
 import ./state { State }
+import ./take_backs
 import ./visits { Arrangements }
 
 pub type Answer = unanswered | accepted | collected(at: Moment) | declined
@@ -96,6 +97,7 @@ export mutation accept(user: User, edit db: State, now: Now, id: Text, seen_name
   if gift.acceptance is not none { return }
   acceptance = Acceptance { by: access.handle(db, user), collection: Collection {} }
   db.gifts.put(id, Gift { ..gift, acceptance })
+  take_backs.forget(edit db, id, gift.next_in_line() else panic("it's their turn"))
 }
 
 // This can't be undone, so it takes the answer that the recipient saw. Otherwise a screen that was

@@ -67,6 +67,12 @@ pub fn only_maker_changes_messages(before: State, after: State, tx: Tx) -> Bool 
   after.messages.all_changes(before.messages, (key, _, _) => is_by_maker(before, tx, key.0))
 }
 
+pub fn only_maker_writes_take_backs(before: State, after: State, tx: Tx) -> Bool {
+  after.take_backs.all_changes(before.take_backs, (key, _, is_now) => {
+    is_now is none or is_by_maker(before, tx, key.0)
+  })
+}
+
 // New wishes do to a decline just what `Wishes.handle_after` says.
 pub fn only_recipient_declines(before: State, after: State, tx: Tx) -> Bool {
   after.gifts.all_changes(before.gifts, (_, was, is_now) => {

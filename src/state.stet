@@ -8,7 +8,7 @@ import server/private_rows { Private }
 import server/saved_state
 import server/store
 import ../share/picture { Medium, Picture }
-import ./gift { Address, Gift, Handle }
+import ./gift { Address, Gift, Handle, Recipient }
 import ./roles { Role }
 import ./rules
 
@@ -66,6 +66,10 @@ pub GiftIndexes is store.Indexes<Text, Gift> {
   }
 }
 
+// Someone with no email who has yet to be told not to come. `recipient` is as they were when the
+// piece was taken back. `handle` and `name` follow them, for as long as they're named.
+pub data TakeBack { recipient: Recipient, handle: Handle, name: UserName }
+
 // Some hours in which pieces can be collected, by the art room's clock.
 pub data CollectionTime { date: time.Date, from: time.TimeOfDay, until: time.TimeOfDay }
   where from < until
@@ -83,6 +87,9 @@ pub type State {
 
   // By piece id and recipient. Each is owned by the recipient that it was written for.
   pub messages: store.Table<(Text, Handle), Private<Message>> = store.Table(),
+
+  // By piece id and their own. They outlast the wishes, and the piece too.
+  pub take_backs: store.Table<(Text, Text), TakeBack> = store.Table(),
   pub times: store.Table<Text, CollectionTime> = store.Table(),  // by id
   pub place: Place = Place {},
   pub last_piece_number: Int = 0,
@@ -113,7 +120,17 @@ pub State is saved_state.Stored {
   // This runs after every change, whichever mutation, job or sign-up made it. If a rule is broken,
   // nothing is saved.
   fn rules(before: State, after: State, edit tx: saved_state.Tx) {
-    State { people, pieces, gifts: _, messages: _, times, place, last_piece_number: _ } = after
+    State {
+      people,
+      pieces,
+      gifts: _,
+      messages: _,
+      take_backs: _,
+      times,
+      place,
+      last_piece_number: _,
+    } = after
+
     is_therapist = tx.role >= Role.therapist.rank()
 
     only_own_name = people.all_changes(before.people, (id, _, _) => id == tx.user_id)
@@ -160,6 +177,12 @@ pub State is saved_state.Stored {
       rules.only_maker_changes_messages(before, after, tx),
     )
     proved require kept_messages
+
+    kept_details = tx.keeps_rule(
+      "only its maker adds or changes the details of someone whose piece is taken back",
+      rules.only_maker_writes_take_backs(before, after, tx),
+    )
+    proved require kept_details
 
     kept_declines = tx.keeps_rule(
       "only the person a piece is offered to, or their go-between, declines it, and that stands",

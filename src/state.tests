@@ -296,6 +296,13 @@ test "a piece that's passed on or put off needs a new email" {
   expect may_change("may", told, emailed(gift_for("ann", "cy")))
 }
 
+test "only its maker adds or changes the details of someone whose piece is taken back" {
+  user_id = each("may", "tess", "ann", "")
+  take_back = TakeBack { recipient: recipient("ann"), handle: handle_of("ann"), name: "ann" }
+  expect is_allowed(user_id, db => db.take_backs.put(("bowl", "1"), take_back))
+    == (user_id == "may")
+}
+
 test "only a therapist says when and where to collect" {
   user_id = each("tess", "may")
   noon = time.TimeOfDay { hour: 12, minute: 0, second: 0, ms: 0 }

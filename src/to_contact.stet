@@ -5,17 +5,19 @@ import ../share/standing { Contact }
 import ./access
 import ./gift
 import ./standings { contact_for }
-import ./state { State }
+import ./state { State, TakeBack }
 
 pub type News = gift.News
 
 pub data Label { number: Int, title: Text }
 
+// `piece` is none if it was removed after it was taken back.
 pub data Entry { key id: Text, piece_id: Text, piece: Label?, contact: Contact, news: News }
 
 // Those who might come for nothing are first.
 export query list(staff: Staff, db: State, now: Now) -> List<Entry> {
-  entries = access.with_news(db, staff, now).filter_map(id => current_entry(db, staff, id, now))
+  entries = access.take_backs(db, staff).map(((key, it)) => taken_back_entry(db, key, it))
+    + access.with_news(db, staff, now).filter_map(id => current_entry(db, staff, id, now))
   entries.sorted_by(entry => (entry.news is :offer, entry.piece?.number else 0))
 }
 
@@ -25,6 +27,12 @@ fn current_entry(db: State, staff: Staff, id: Str, now: Moment) -> Entry? {
   Entry { id, piece_id: id, piece: label_for(db, id), contact, news: try gift.news(now) }
 }
 
+fn taken_back_entry(db: State, key: (Text, Text), take_back: TakeBack) -> Entry {
+  (piece_id, id) = key
+  contact = contact_for(take_back.recipient)
+  Entry { id, piece_id, piece: label_for(db, piece_id), contact, news: :taken_back }
+}
+
 fn label_for(db: State, id: Str) -> Label? {
   db.pieces.get(id).map(piece => Label { number: piece.number, title: piece.details.title })
 }
@@ -32,6 +40,14 @@ fn label_for(db: State, id: Str) -> Label? {
 // allow(mass-assignment): what was seen is only compared.
 export mutation tick(staff: Staff, edit db: State, now: Now, seen: Seen<Entry>) {
   id = seen.value.piece_id
+  if seen.value.news is :taken_back {
+    key = (id, seen.value.id)
+    take_back = db.take_backs.get(key) else fail calls.invalid(no_longer_needed)
+    seen.check_unchanged(taken_back_entry(db, key, take_back))
+    db.take_backs.remove(key)
+    return
+  }
+
   entry = current_entry(db, staff, id, now) else fail calls.invalid(no_longer_needed)
   seen.check_unchanged(entry)
   var gift = access.any_gift(db, staff, id) else panic("its entry came from a gift")

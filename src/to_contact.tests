@@ -1,9 +1,14 @@
 import test_tabs { BrowserTab, css }
-import server/scenarios { checkpoint, move_clock, wait }
-import ./art_room { al, ArtRoom, choice, di, for_both, march, only_for, open_art_room, with_phone }
+import server/scenarios { checkpoint, kill, move_clock, start, stored_rows, wait }
+import ./account { joined }
+import ./art_room {
+  accept, al, ArtRoom, choice, clearing, di, for_both, march, only_for, open_art_room, remove_piece,
+  with_phone,
+}
 import ./main { play }
-import ./notices { mail_to, offer }
-import ./wishes { Choice, Identities }
+import ./notices { mail_to, offer, taken_back }
+import ./wishes { Choice, Identities, WishesForm }
+import ./times
 
 with scenarios
 
@@ -127,5 +132,91 @@ test "a tick for one canceled time doesn't count for the next" {
     room.cancel_first_time()
     expect room.tess.send(ticking) fails e and e.code == "changed_elsewhere"
     expect entries(room) is [("Al", :time_canceled(when))] and when.date == march(8)
+  })
+}
+
+test "Al's number is kept until he's told not to come, and no longer" with test_tabs {
+  play(() => {
+    room = with_al_booked()
+    room.wish(room.bowl, only_for(choice("Bo")), Identities { first: :someone_else })
+    expect room.standing(room.bowl) is :offered(to) and to.name == "Bo"
+    expect room.tess.send(Server.times.schedule()).times[0].bookings == 0
+    kill()
+    start([])
+    tab = room.tess.open_tab("/today")
+    expect rows(tab) == ["Tell Al not to come, since it can't be collected at present.", "555 0101"]
+
+    tab.click("I've told Al about Blue bowl")
+    expect entries(room).is_empty()
+    expect not stored_rows()
+      .any(row => row.table is "gifts" | "take_backs" and row.value.contains("555 0101"))
+  })
+}
+
+test "Al is still to be told not to come once the wishes are cleared and the piece removed"
+    with test_tabs {
+  play(() => {
+    room = with_al_booked()
+    room.cancel_first_time()
+    room.may.send(clearing(room.may, room.bowl))
+    remove_piece(room.tess, room.bowl)
+    expect entries(room) == [("Al", :taken_back)]
+    room.tess.open_tab("/today").click("I've told Al about it")
+    expect entries(room).is_empty()
+  })
+}
+
+test "Al isn't told not to come once he has accepted again, whatever he's now called" {
+  alan = Choice { ..al, name: "Alan", phone: "555 0199" }
+  renamed = each(al, alan, Choice { ..alan, email: choice("Alan").email })
+  play(() => {
+    room = with_al_booked()
+    room.wish(room.bowl, WishesForm { ..only_for(al), when: :not_yet })
+    put_off = room.tess.send(Server.to_contact.list())
+    room.wish(
+      room.bowl,
+      WishesForm { ..only_for(renamed), when: :not_yet },
+      Identities { first: :same_person },
+    )
+    expect room.tess.send(Server.to_contact.list()) == put_off and put_off.size == 1
+
+    room.wish(room.bowl, only_for(renamed))
+    expect entries(room).has(("Al", :taken_back))
+    if renamed.email is none {
+      room.record_acceptance(room.bowl)
+    } else {
+      accept(joined("Alan"), room.bowl)
+    }
+
+    expect entries(room).is_empty() and stored_rows("take_backs").is_empty()
+  })
+}
+
+test "someone else's acceptance doesn't stop Al being told not to come" {
+  other = each(Choice { ..al, name: "Cy" }, Choice { ..al, email: choice("Al").email })
+  play(() => {
+    room = with_al_booked()
+    room.wish(room.bowl, only_for(other), Identities { first: :someone_else })
+    room.record_acceptance(room.bowl)
+    expect entries(room) == [("Al", :taken_back)]
+  })
+}
+
+test "someone who gains or loses an email as a piece is put off is told in the new way" {
+  gains_email = each(true, false)
+  online = Choice { ..al, email: choice("Al").email }
+  (was, changed) = if gains_email { (al, online) } else { (online, al) }
+  play(() => {
+    room = open_art_room()
+    room.wish(room.bowl, only_for(was))
+    room.record_acceptance(room.bowl)
+    since = checkpoint()
+    room.wish(
+      room.bowl,
+      WishesForm { ..only_for(changed), when: :not_yet },
+      Identities { first: :same_person },
+    )
+    expect mail_to("al", since).has(taken_back) == gains_email
+    expect entries(room).has(("Al", :taken_back)) != gains_email
   })
 }

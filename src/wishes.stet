@@ -12,9 +12,9 @@ import ./access
 import ./gift {
   Acceptance, address_of, Gift, Handle, handle_for_name, Opening, Recipient, Timing, Wishes,
 }
-import ./notices
 import ./standings { recorded_answers, standing_of }
 import ./state { Details, Piece, State }
+import ./take_backs
 
 pub type Message = state.Message
 pub type Phone = state.Phone
@@ -126,7 +126,7 @@ export mutation save(
   db.gifts.put(id, saved?.with_wishes(wishes, now) else Gift { wishes })
   put_message(edit db, id, typed.first)
   if typed.second is some(second) { put_message(edit db, id, second) }
-  tell_if_taken_back(db, edit tx, id, saved)
+  if saved is some(gift) { take_backs.follow_change(edit db, edit tx, id, gift) }
   saved_form(db, user, id, now)
 }
 
@@ -152,16 +152,7 @@ export mutation clear(
   gift = saved else return
   remove_messages(edit db, id, gift.wishes)
   db.gifts.remove(id)
-  tell_if_taken_back(db, edit tx, id, gift)
-}
-
-// Otherwise someone could travel to the art room for nothing.
-fn tell_if_taken_back(db: State, edit tx: Tx, id: Str, before: Gift?) {
-  if before?.acceptance is not none and db.gifts.get(id)?.acceptance is none {
-    was = before?.next_in_line() else panic("it was their turn when they accepted")
-    recipient = db.gifts.get(id)?.wishes.find(was) else was
-    notices.queue(edit tx, :taken_back, id, recipient)
-  }
+  take_backs.follow_change(edit db, edit tx, id, gift)
 }
 
 fn gift_to_change(db: State, user: User, id: Str, seen: Seen<Standing>, now: Moment) -> Gift? {

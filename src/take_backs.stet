@@ -1,0 +1,45 @@
+// Tells someone that a piece which they'd accepted has been taken back. Otherwise they could travel
+// to the art room for nothing.
+import server/backend { Tx }
+import ../share/names { is_same_name }
+import ./gift { Gift, Recipient, Wishes }
+import ./ids
+import ./notices
+import ./state { State, TakeBack }
+
+// Call this once the maker has changed or cleared the wishes that `before` had.
+pub fn follow_change(edit db: State, edit tx: Tx, id: Str, before: Gift) {
+  after = db.gifts.get(id)
+  if after?.wishes is some(wishes) { follow_names(edit db, id, before.wishes, wishes) }
+  if before.acceptance is none or after?.acceptance is not none { return }
+
+  was = before.next_in_line() else panic("it was their turn when they accepted")
+  recipient = after?.wishes.find(was) else was
+  if recipient.handle.is_email {
+    notices.queue(edit tx, :taken_back, id, recipient)
+  } else {
+    take_back = TakeBack { recipient, handle: recipient.handle, name: recipient.name }
+    db.take_backs.put((id, ids.random()), take_back)
+  }
+}
+
+// Call this when someone accepts, since it's then no longer true that they shouldn't come.
+pub fn forget(edit db: State, id: Str, recipient: Recipient) {
+  for (key, take_back) in db.take_backs.all().under(id).to_list() {
+    if is_for(take_back, recipient) { db.take_backs.remove(key) }
+  }
+}
+
+fn follow_names(edit db: State, id: Str, earlier: Wishes, wishes: Wishes) {
+  for (key, take_back) in db.take_backs.all().under(id).to_list() {
+    was = earlier.recipient_at(take_back.handle) else continue
+    if is_for(take_back, was) and wishes.find(was) is some(same) {
+      db.take_backs.put((id, key.1), TakeBack { ..take_back, handle: same.handle, name: same.name })
+    }
+  }
+}
+
+// They may have gained an address that others share.
+fn is_for(take_back: TakeBack, recipient: Recipient) -> Bool {
+  take_back.handle == recipient.handle and is_same_name(take_back.name, recipient.name)
+}
