@@ -1,7 +1,14 @@
 // Where a piece stands today, as its maker and the therapists are told.
 import time
 
-pub data Contact { name: Text, email: Text?, phone: Text? = none, postal_address: Text? = none }
+// `envelope` is the mark on their message, if it's sealed.
+pub data Contact {
+  name: Text,
+  email: Text?,
+  phone: Text? = none,
+  postal_address: Text? = none,
+  envelope: Text? = none,
+}
 
 pub type Standing =
   | no_wishes

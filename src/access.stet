@@ -137,6 +137,15 @@ pub fn own_gift(db: State, user: User, id: Str) -> Gift? {
   db.gifts.get(id)
 }
 
+pub fn own_gift_to_change(db: State, user: User, id: Str) -> Gift? {
+  saved = own_gift(db, user, id)
+  if saved?.is_handed_over() == true {
+    fail calls.invalid("This piece has been handed over, so your wishes can't be changed now.")
+  }
+
+  saved
+}
+
 // ## Recipients
 
 pub fn handle(db: State, user: User) -> Handle { own_person(db, user).address.handle() }

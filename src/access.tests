@@ -5,9 +5,10 @@ import server/scenarios { TestClient, anonymous, checkpoint }
 import ../share/standing { Standing }
 import ./account { joined, mailed_code, signed_in }
 import ./art_room {
-  accept, al, book, booking_for, choice, clearing, decline, di, for_both, march, oclock,
-  remove_piece, saving,
+  accept, al, book, booking_for, choice, clearing, decline, di, for_both, march, oclock, marks_for,
+  remove_piece, saving, seal_all,
 }
+import ./envelopes
 import ./go_between
 import ./handovers
 import ./main { play }
@@ -38,7 +39,8 @@ test "no request breaks a rule" (seed: request_search.Seed) with scenarios {
 
 // A therapist may use these only for their own pieces, and this one has none.
 const not_for_therapists = """
-  /_calls/wishes/* /_calls/offers/* /_calls/visits/* except /_calls/wishes/mine /_calls/offers/mine
+  /_calls/wishes/* /_calls/offers/* /_calls/visits/* /_calls/envelopes/*
+  except /_calls/wishes/mine /_calls/offers/mine
   """
 
 // This is called for each of two families, on one server. If the test can't make an export work, it
@@ -118,6 +120,9 @@ fn make_piece(therapist: TestClient, maker: TestClient, maker_id: Str, recipient
 fn go_between_for(therapist: TestClient, maker: TestClient, maker_id: Str, time_id: Text) {
   id = therapist.send(Server.pieces.add(details_of("Jug"), maker_id))
   _ = maker.send(saving(maker, id, for_both(di, al)))
+  maker.send(Server.envelopes.add_marks(id))
+  _ = maker.send(Server.envelopes.sheet(id, marks_for(maker, id)[0]))
+  seal_all(maker, id)
   therapist.send(Server.to_contact.tick(Seen.of(therapist.send(Server.to_contact.list())[0])))
   therapist.send(Server.go_between.decline(id, seen_by(therapist, id)))
   therapist.send(Server.go_between.accept(id, seen_by(therapist, id)))

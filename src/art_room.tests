@@ -4,6 +4,7 @@ import email { Email }
 import time
 import server/scenarios { TestClient }
 import ../share/standing { Standing }
+import ./envelopes
 import ./go_between
 import ./handovers
 import ./offers
@@ -135,4 +136,15 @@ pub fn booking_for(therapist: TestClient, id: Str, time_id: Text?) -> ExportCall
 
 pub fn ArtRoom.book_for(self, id: Str, time_id: Text?) {
   _ = @tess.send(booking_for(@tess, id, time_id))
+}
+
+// The mark on the envelope for each saved message, in the order of the choices.
+pub fn marks_for(maker: TestClient, id: Str) -> List<Text> {
+  maker.send(Server.wishes.one(id)).envelopes.filter_map(envelope => envelope.mark)
+}
+
+pub fn seal_all(maker: TestClient, id: Str) {
+  for mark in marks_for(maker, id) {
+    maker.send(Server.envelopes.set_sealed(id, Seen.of(mark), true))
+  }
 }

@@ -34,6 +34,10 @@ pub fn Handle.address(self) -> Address? {
   if @is_email { Address(@text) } else { none }
 }
 
+// A message on paper. Its `mark` is for the outside, and stands for just these words to this
+// person.
+pub data Envelope { mark: Text, is_sealed: Bool = false }
+
 // A `place` is kept through a swap of the choices, and through a new name. `predecessors` counts
 // those who had it before this person, each straight after the last.
 pub data Recipient {
@@ -43,6 +47,7 @@ pub data Recipient {
   predecessors: Int = 0,
   phone: Phone? = none,
   postal_address: PostalAddress? = none,
+  envelope: Envelope? = none,
 }
 
 pub Recipient is store.Row { handle as "address" }
@@ -95,6 +100,10 @@ data WishesV1 { first: Recipient, second: Recipient?, timing: Timing }
   where second?.handle != first.handle
 
 pub WishesV1 is store.Row
+
+pub fn Wishes.recipients(self) -> List<Recipient> {
+  if @second is some(second) { [@first, second] } else { [@first] }
+}
 
 pub fn Wishes.names(self, handle: Handle) -> Bool {
   handle == @first.handle or handle == @second?.handle

@@ -4,6 +4,7 @@ import server/http
 import server/verbs { Verbs }
 import ./account
 import ./account_mail
+import ./envelopes
 import ./go_between
 import ./handovers
 import ./notices
@@ -30,6 +31,7 @@ pub fn config() -> http.Config {
 // A file's add_routes serves its queries and mutations.
 pub fn add(edit router: backend.Router) {
   account.add_routes(edit router)
+  envelopes.add_routes(edit router)
   go_between.add_routes(edit router)
   handovers.add_routes(edit router)
   notices.add_routes(edit router)

@@ -10,6 +10,7 @@ pub fn contact_for(recipient: Recipient) -> Contact {
     email: recipient.handle.address().map(it => Text(it)),
     phone: recipient.phone,
     postal_address: recipient.postal_address,
+    envelope: if recipient.envelope?.is_sealed == true { recipient.envelope?.mark } else { none },
   }
 }
 
@@ -20,6 +21,9 @@ pub fn standing_of(saved: Gift?, now: Moment) -> Standing {
   claim result.recipient()?.name == saved?.offered_to(now).map(to => Text(to.name))
   claim result.recipient()?.phone == saved?.offered_to(now)?.phone
   claim result.recipient()?.postal_address == saved?.offered_to(now)?.postal_address
+  spec envelope = saved?.offered_to(now)?.envelope
+  claim result.recipient()?.envelope
+    == (if envelope?.is_sealed == true { envelope?.mark } else { none })
 
   // A therapist is never told to hand over a piece that isn't wanted, or has already gone.
   claim if result is :accepted(_) {

@@ -29,7 +29,7 @@ fn current_entry(db: State, staff: Staff, id: Str, now: Moment) -> Entry? {
 
 fn taken_back_entry(db: State, key: (Text, Text), take_back: TakeBack) -> Entry {
   (piece_id, id) = key
-  contact = contact_for(take_back.recipient)
+  contact = Contact { ..contact_for(take_back.recipient), envelope: none }
   Entry { id, piece_id, piece: label_for(db, piece_id), contact, news: :taken_back }
 }
 

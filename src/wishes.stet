@@ -9,6 +9,7 @@ import ../share/names { are_swapped, Choices, is_same_name, Known }
 import ../share/picture { Picture }
 import ../share/standing { RecordedAnswer, Standing }
 import ./access
+import ./envelopes { with_envelopes }
 import ./gift {
   Acceptance, address_of, Gift, Handle, handle_for_name, Opening, Recipient, Timing, Wishes,
 }
@@ -37,7 +38,17 @@ pub data WishesForm { first: Choice, second: Choice?, when: When }
 pub type Identity = same_person | someone_else
 pub data Identities { first: Identity? = none, second: Identity? = none }
 
-pub data OwnPiece { key id: Text, details: Details, picture: Picture, standing: Standing }
+// `unsealed` names each person with no email whose message isn't sealed.
+pub data OwnPiece {
+  key id: Text,
+  details: Details,
+  picture: Picture,
+  standing: Standing,
+  unsealed: List<Text>,
+}
+
+// A message that was saved before there were envelopes has no mark yet.
+pub data OwnEnvelope { to: Known, mark: Text?, is_sealed: Bool }
 
 // `declined_by` has email addresses, and `declined_names` has the `name_key` of each person with
 // none. A piece can be open a little before its date, if it opened before the time zone was
@@ -48,6 +59,7 @@ pub data PieceWithWishes {
   declined_by: List<Text>,
   declined_names: List<Text>,
   recorded: List<RecordedAnswer>,
+  envelopes: List<OwnEnvelope>,
   today: time.Date,
   is_open: Bool,
 }
@@ -68,6 +80,9 @@ export query one(user: User, db: State, now: Now, zone: ServerZone, id: Text) ->
     declined_by: declined.filter(it => it.is_email).map(it => copy it.text),
     declined_names: declined.filter(it => not it.is_email).map(it => copy it.text),
     recorded: recorded_answers(db, saved),
+    envelopes: (saved?.wishes.recipients() else []).filter_map(
+      it => own_envelope(db, user, id, it, now)
+    ),
     today: zone.to_local(now).date,
     is_open: saved?.wishes.timing.has_come(now) == true,
   }
@@ -114,13 +129,25 @@ export mutation save(
       }
   }
 
+  // A therapist is never pointed to an envelope that has older words, or someone else's.
+  claim if succeeds {
+    change.over(saved_form(old db, user, id, now)) is some(form)
+      and db.gifts.row(id)?.wishes is some(wishes)
+      and has_own_envelope(old db, user, id, wishes.first, form.first.message, now)
+      and if (wishes.second, form.second) is (some(second), some(choice)) {
+        has_own_envelope(old db, user, id, second, choice.message, now)
+      }
+  }
+
   claim are_others_unchanged(old db, db, id)
 
   saved = gift_to_change(db, user, id, seen, now)
   typed =
     change.over(saved_form(db, user, id, now)) else fail calls.invalid("Say who this piece is for.")
   timing = timing_for(typed.when, saved?.wishes.timing, zone, now)
-  wishes = wishes_from(typed, identities, saved?.wishes, timing)
+  named = wishes_from(typed, identities, saved?.wishes, timing)
+  wishes =
+    with_envelopes(db, user, id, named, typed.first.message, typed.second?.message else "", now)
 
   if saved is some(gift) { remove_messages(edit db, id, gift.wishes) }
   db.gifts.put(id, saved?.with_wishes(wishes, now) else Gift { wishes })
@@ -156,11 +183,7 @@ export mutation clear(
 }
 
 fn gift_to_change(db: State, user: User, id: Str, seen: Seen<Standing>, now: Moment) -> Gift? {
-  saved = access.own_gift(db, user, id)
-  if saved?.is_handed_over() == true {
-    fail calls.invalid("This piece has been handed over, so your wishes can't be changed now.")
-  }
-
+  saved = access.own_gift_to_change(db, user, id)
   seen.check_unchanged(standing_of(saved, now))
   saved
 }
@@ -168,8 +191,21 @@ fn gift_to_change(db: State, user: User, id: Str, seen: Seen<Standing>, now: Mom
 // ## From the saved rows to the page
 
 fn shown(db: State, user: User, id: Str, piece: Piece, now: Moment) -> OwnPiece {
-  standing = standing_of(access.own_gift(db, user, id), now)
-  OwnPiece { id, details: piece.details, picture: piece.picture(id), standing }
+  saved = access.own_gift(db, user, id)
+  standing = standing_of(saved, now)
+  unsealed = (saved?.wishes.recipients() else [])
+    .filter(it => not it.handle.is_email and it.envelope?.is_sealed == false)
+    .map(it => Text(it.name))
+  OwnPiece { id, details: piece.details, picture: piece.picture(id), standing, unsealed }
+}
+
+fn own_envelope(db: State, user: User, id: Str, to: Recipient, now: Moment) -> OwnEnvelope? {
+  if (try access.message(db, user, id, to.handle, now)).is_blank() { return none }
+  OwnEnvelope {
+    to: known_for(to),
+    mark: to.envelope?.mark,
+    is_sealed: to.envelope?.is_sealed == true,
+  }
 }
 
 fn saved_form(db: State, user: User, id: Str, now: Moment) -> WishesForm? {
@@ -275,6 +311,29 @@ spec fn has_own_answer(
       and after.acceptance?.by != handle
       and if is_their_turn { after.notice is :unsent }
   }
+}
+
+// The same words to the same person keep their mark and tick. Any others get a new mark, unticked.
+spec fn has_own_envelope(
+  before: State,
+  user: User,
+  id: Str,
+  recipient: Recipient,
+  message: Message,
+  now: Moment,
+) -> Bool {
+  saved = before.gifts.row(id)?.wishes
+  if message.is_blank() { return recipient.envelope is none }
+  if saved?.find(recipient) is some(was)
+      and was.envelope is not none
+      and access.message(before, user, id, was.handle, now) == message {
+    return recipient.envelope == was.envelope
+  }
+
+  recipient.envelope is some(envelope)
+    and not envelope.is_sealed
+    and envelope.mark != saved?.first.envelope?.mark
+    and envelope.mark != saved?.second?.envelope?.mark
 }
 
 spec fn are_choices_saved(db: State, id: Str, form: WishesForm) -> Bool {

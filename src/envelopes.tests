@@ -1,0 +1,102 @@
+import server/scenarios
+import ./account { joined, signed_in }
+import ./art_room { al, ArtRoom, choice, di, for_both, marks_for, open_art_room, seal_all }
+import ./main { play }
+import ./pieces
+import ./to_contact
+import ./wishes { Choice, Identities }
+
+with scenarios
+
+// The mark that Tess is shown.
+fn sealed_mark(room: ArtRoom) -> Text? {
+  room.tess.send(Server.pieces.one(room.bowl)).standing.recipient()?.envelope
+}
+
+fn unsealed(room: ArtRoom) -> List<Text> { copy room.may.send(Server.wishes.mine())[0].unsealed }
+
+fn with_both_sealed() -> (ArtRoom, List<Text>) {
+  room = open_art_room()
+  room.wish(room.bowl, for_both(al, di))
+  expect unsealed(room) == ["Al", "Di"] and sealed_mark(room) is none
+  seal_all(room.may, room.bowl)
+  marks = marks_for(room.may, room.bowl)
+  expect unsealed(room).is_empty() and sealed_mark(room) == marks[0] and marks[0] != marks[1]
+  (room, marks)
+}
+
+test "a mark and its tick outlast a new number, name or email, and a swap" {
+  play(() => {
+    (room, marks) = with_both_sealed()
+    alan = Choice { ..al, name: "Alan" }
+    for same in [
+      Choice { ..al, phone: "555 0199" },
+      alan,
+      Choice { ..alan, email: choice("Alan").email },
+      al,
+    ] {
+      room.wish(room.bowl, for_both(same, di), Identities { first: :same_person })
+      expect marks_for(room.may, room.bowl) == marks and sealed_mark(room) == marks[0]
+    }
+
+    room.wish(room.bowl, for_both(di, al))
+    expect marks_for(room.may, room.bowl) == marks.reversed() and unsealed(room).is_empty()
+    expect sealed_mark(room) == marks[1]
+  })
+}
+
+test "a changed message, or someone else, gets a new mark and loses the tick" {
+  changed = each(Choice { ..al, message: "Dear Al," }, Choice { ..al, name: "Cy" })
+  play(() => {
+    (room, marks) = with_both_sealed()
+    room.wish(room.bowl, for_both(changed, di), Identities { first: :someone_else })
+    new_marks = marks_for(room.may, room.bowl)
+    expect not marks.has(new_marks[0]) and new_marks[1] == marks[1]
+    expect room.may.send(Server.envelopes.set_sealed(room.bowl, Seen.of(marks[0]), true)) fails e
+      and e.message.contains("has changed")
+    expect room.may.send(Server.envelopes.sheet(room.bowl, marks[0])) fails e
+      and e.kind is :not_found
+    expect unsealed(room) == [Text(changed.name)] and sealed_mark(room) is none
+    seal_all(room.may, room.bowl)
+    expect sealed_mark(room) == new_marks[0]
+  })
+}
+
+test "there's no warning for a blank message, or for one that can be read in the app" {
+  play(() => {
+    room = open_art_room()
+    room.wish(room.bowl, for_both(Choice { ..al, message: " " }, choice("Bo")))
+    expect unsealed(room).is_empty()
+    expect room.may.send(Server.wishes.one(room.bowl)).envelopes.map(it => copy it.to.name)
+      == ["Bo"]
+  })
+}
+
+test "only the maker prints or ticks a message, and ticks only until the handover" {
+  play(() => {
+    (room, marks) = with_both_sealed()
+    printing = Server.envelopes.sheet(room.bowl, marks[0])
+    unticking = Server.envelopes.set_sealed(room.bowl, Seen.of(marks[0]), false)
+    for other in [copy room.tess, signed_in("admin"), joined("Al")] {
+      expect other.send(printing) fails e and e.kind is :not_found
+      expect other.send(unticking) fails e and e.kind is :not_found
+    }
+
+    room.record_acceptance(room.bowl)
+    room.may.send(unticking)
+    expect sealed_mark(room) is none
+    seal_all(room.may, room.bowl)
+    room.hand_over(room.bowl)
+    expect room.may.send(unticking) fails e and e.message.contains("has been handed over")
+    expect room.may.send(printing).message == "Dear Al" and sealed_mark(room) == marks[0]
+  })
+}
+
+test "someone whose piece is taken back is listed with no mark" {
+  play(() => {
+    (room, _) = with_both_sealed()
+    room.record_acceptance(room.bowl)
+    room.wish(room.bowl, for_both(al, di, :not_yet))
+    expect room.tess.send(Server.to_contact.list()).map(it => it.contact.envelope is none) == [true]
+  })
+}
