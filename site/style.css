@@ -52,7 +52,7 @@ h3 { font-size: 1.3rem; font-weight: 500 }
 .piece-card:hover, .piece-card:focus-within { border-color: var(--primary); box-shadow: 0 6px 20px #0002 }
 .piece-card .artwork { border-radius: 0 }
 .piece-card > div:last-child { display: flex; flex: 1; flex-direction: column; align-items: start; gap: .5rem; padding: 1rem 1.1rem 1.2rem; overflow-wrap: anywhere }
-.piece-card p { flex: 1; color: var(--muted-foreground) }
+.piece-card p:not(.alert) { flex: 1; color: var(--muted-foreground) }
 .piece-card h3 a { color: inherit; text-decoration: none }
 .piece-card h3 a::after { content: ""; position: absolute; inset: 0 }
 
@@ -89,6 +89,10 @@ textarea.letter { min-height: 9rem; padding: .9rem 1.1rem; border-color: var(--i
 .option small { display: block; color: var(--muted-foreground) }
 .outcome { display: grid; gap: .4rem; padding: 1.1rem 1.4rem; border-radius: var(--radius); background: color-mix(in oklab, var(--primary) 9%, var(--background)) }
 .outcome h2 { font-size: 1.2rem; font-weight: 600 }
+.envelopes li { flex-wrap: wrap }
+.envelopes li > div { display: grid; gap: .35rem; min-width: min(14rem, 100%) }
+.mark { font-weight: 600; letter-spacing: .08em; white-space: nowrap }
+.sheet { overflow-wrap: anywhere }
 
 /* The therapist's day */
 .to-contact li { flex-wrap: wrap; align-items: start; overflow-wrap: anywhere }

@@ -1,4 +1,6 @@
+import test_tabs { css }
 import server/scenarios
+import server/scenarios { wait }
 import ./account { joined, signed_in }
 import ./art_room { al, ArtRoom, choice, di, for_both, marks_for, open_art_room, seal_all }
 import ./main { play }
@@ -98,5 +100,78 @@ test "someone whose piece is taken back is listed with no mark" {
     room.record_acceptance(room.bowl)
     room.wish(room.bowl, for_both(al, di, :not_yet))
     expect room.tess.send(Server.to_contact.list()).map(it => it.contact.envelope is none) == [true]
+  })
+}
+
+test "May is warned until she has printed and ticked each message" with test_tabs {
+  play(() => {
+    room = open_art_room()
+    room.wish(room.bowl, for_both(al, di))
+    marks = marks_for(room.may, room.bowl)
+    tab = room.may.open_tab("/my-pieces")
+    expect tab.texts(css(".unsealed")).map(it => Text(it.first_bytes(2))) == ["Al", "Di"]
+    tab.click("Blue bowl")
+    expect tab.count(css("form .unsealed")) == 2
+
+    tab.click("Print the message for Al")
+    expect tab.texts(css(".sheet :is(h1, .letter, small)"))
+      == ["For Al", "Dear Al", "Envelope {marks[0]}"]
+    expect not tab.screen().contains("Di") and not tab.screen().contains(marks[1])
+    tab.click("Back to Blue bowl")
+    for mark in marks { tab.click("It's sealed, and marked {mark}") }
+    expect tab.count(css(".unsealed")) == 0 and unsealed(room).is_empty()
+
+    tab.type(css(".first-choice [type=tel]"), "555 0199")
+    tab.click("Save my wishes")
+    expect tab.count(css(".unsealed")) == 0 and sealed_mark(room) == marks[0]
+    expect room.standing(room.bowl).recipient()?.phone == "555 0199"
+
+    tab.type(css(".first-choice .letter"), "Dear Al, goodbye.")
+    tab.click("Save my wishes")
+    expect tab.count(css(".first-choice .unsealed")) == 1 and tab.count(css(".unsealed")) == 1
+    tab.click("It's sealed, and marked {marks_for(room.may, room.bowl)[0]}")
+    tab.click(css(".back"))
+    expect tab.count(css(".unsealed")) == 0
+  })
+}
+
+test "a tick from a screen that showed the old mark is refused, and comes off" with test_tabs {
+  is_late = each(true, false)
+  play(() => {
+    room = open_art_room()
+    room.wish(room.bowl, for_both(al, di))
+    tab = room.may.open_tab("/my-pieces/{room.bowl}")
+    box = css(".envelopes li:first-child input")
+    if is_late {
+      tab.set_network(:late_request(5s))
+      tab.click(box)
+    }
+
+    room.wish(room.bowl, for_both(Choice { ..al, message: "Sorry." }, di))
+    wait(20s)
+    if not is_late { tab.click(box) }
+    expect unsealed(room) == ["Al", "Di"] and not tab.is_checked(box)
+  })
+}
+
+test "Tess is reminded of Al's envelope at each answer and at the handover" with test_tabs {
+  play(() => {
+    (room, marks) = with_both_sealed()
+    tab = room.tess.open_tab("/pieces/{room.bowl}")
+    expect tab.texts(css(".contact dd")) == ["555 0101", marks[0]]
+    for (button, answer) in [
+      ("Record a decline", "Go back"),
+      ("Record an acceptance", "Yes, they accept"),
+      ("Hand over Blue bowl", "It's handed over"),
+    ] {
+      tab.click(button)
+      expect tab.has_text(css("dialog"), "Al should have the sealed envelope marked {marks[0]}.")
+      tab.click(answer)
+    }
+
+    expect tab.texts(css(".contact dd")) == ["555 0101", marks[0]]
+    expect not tab.received_text().contains(marks[1]) and not tab.received_text().contains("Dear")
+    expect room.may.open_tab("/my-pieces/{room.bowl}").texts(css("h2, .letter"))
+      == ["It's with Al now", "Dear Al"]
   })
 }

@@ -6,6 +6,7 @@ import ../../src/account
 import ./layout { Brand, Layout, Shell }
 import ./account_screen
 import ./maker/my_pieces_screen
+import ./maker/sheet_screen
 import ./maker/wishes_screen
 import ./recipient/offer_screen
 import ./recipient/offers_screen

@@ -3,6 +3,7 @@ import ../../../src/wishes
 import ../artwork { PieceCard }
 import ../layout { Shell }
 import ../standing_words { for_maker, StandingBadge }
+import ./envelope_list { UnsealedWarning }
 
 view MyPiecesScreen() at "/my-pieces" in Shell {
   live pieces = await Server.wishes.mine()
@@ -19,6 +20,9 @@ view MyPiecesScreen() at "/my-pieces" in Shell {
     for piece in @pieces {
       <PieceCard title={piece.details.title} picture={piece.picture} href="/my-pieces/{piece.id}">
         <p>{for_maker(piece.standing)}</p>
+        if piece.standing is not :handed_over(_, _) {
+          for name in piece.unsealed { <UnsealedWarning name={name}/> }
+        }
         <StandingBadge standing={piece.standing}/>
       </PieceCard>
     }

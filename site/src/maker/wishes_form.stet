@@ -10,6 +10,7 @@ import ../../../src/wishes {
   Choice, Identities, Identity, Message, Phone, PieceWithWishes, PostalAddress, UserName, When,
 }
 import ../layout { Field }
+import ./envelope_list { UnsealedWarning }
 import ./new_name { earlier_name, known_in, match_with_saved, NewNameQuestion, Typed }
 import ./outcome { Outcome }
 
@@ -168,7 +169,20 @@ view ChoiceFields(
   </div>
   if not @message.text().is_blank() {
     <MessageCheck typed={typed} identity={@identity} saved={saved} words={@message.text()}/>
+    if typed.known.email is none and not is_sealed(typed, @identity, @message.text(), shown) {
+      <UnsealedWarning
+        name={if typed.known.name.is_blank() { "This person" } else { typed.known.name }}
+      />
+    }
   }
+}
+
+// Whether these words to this person are the ones in a sealed envelope.
+fn is_sealed(typed: Typed, answer: Identity?, words: Str, shown: PieceWithWishes) -> Bool {
+  typed.earlier is some(was)
+    and typed.identity(answer) != :someone_else
+    and was.message == words
+    and shown.envelopes.any(it => it.is_sealed and it.to == known_in(was))
 }
 
 // Otherwise a message, or a part of one, could go to someone else because it was left in its box.

@@ -1,9 +1,11 @@
 // One of a maker's pieces, and their wishes for it.
+import icons { Icon }
 import ../../../share/names { Known }
 import ../../../src/wishes { WishesForm }
 import ../artwork { CloseUp }
 import ../layout { BackLink, Shell }
 import ../standing_words { for_maker, RecordedAnswers, StandingBadge }
+import ./envelope_list { EnvelopeList }
 import ./new_name { known_in }
 import ./wishes_form { WishesEditor }
 
@@ -24,7 +26,10 @@ view WishesScreen(id: Text) at "/my-pieces/{id}" in Shell {
     if @piece.standing is :handed_over(to, _) and @shown.wishes is some(wishes) {
       <SentMessage wishes={wishes} to={Known { name: to.name, email: to.email }}/>
     } else {
-      <WishesEditor shown={@shown}/>
+      <div class="stack roomy">
+        <WishesEditor shown={@shown}/>
+        <EnvelopeList id={id} saved={@shown.envelopes}/>
+      </div>
     }
   </div>
 }
@@ -38,6 +43,11 @@ view SentMessage(wishes: WishesForm, to: Known) {
 
   <div class="stack">
     <h2>"It's with {@choice.name} now"</h2>
-    if not @choice.message.is_blank() { <blockquote class="letter">{@choice.message}</blockquote> }
+    if not @choice.message.is_blank() {
+      <blockquote class="letter">{@choice.message}</blockquote>
+      <p class="screen-only">
+        <button on.click={Window.print()}><Icon name={icons.printer}/>"Print"</button>
+      </p>
+    }
   </div>
 }

@@ -8,6 +8,7 @@ import ../../../src/go_between
 import ../../../src/pieces { ListedPiece }
 import ../../../src/times { ListedTime }
 import ../time_words
+import ./contact { with_envelope }
 
 pub view AnswerCard(piece: ListedPiece, times: [ListedTime]) {
   live decision = calls.deciding_on(piece.standing)
@@ -15,10 +16,13 @@ pub view AnswerCard(piece: ListedPiece, times: [ListedTime]) {
   action accept(to: Contact) {
     skip if running
 
-    question = "Does {to.name} accept {piece.details.title}?"
-    if await dialog.confirm(question, accept: "Yes, they accept", decline: "Go back") {
-      await Server.go_between.accept(piece.id, @decision.seen)
-    }
+    is_sure = await dialog.confirm(
+      "Does {to.name} accept {piece.details.title}?",
+      detail: with_envelope("", to),
+      accept: "Yes, they accept",
+      decline: "Go back",
+    )
+    if is_sure { await Server.go_between.accept(piece.id, @decision.seen) }
   }
 
   action decline(to: Contact) {
@@ -26,7 +30,7 @@ pub view AnswerCard(piece: ListedPiece, times: [ListedTime]) {
 
     is_sure = await dialog.confirm(
       "Does {to.name} decline {piece.details.title}?",
-      detail: "This can't be undone.",
+      detail: with_envelope("This can't be undone.", to),
       accept: "Yes, they decline",
       decline: "Go back",
       is_destructive: true,

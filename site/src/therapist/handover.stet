@@ -8,6 +8,7 @@ import ../../../src/pieces { ListedPiece }
 import ../../../src/visits { Visit }
 import ../time_words
 import ../../../src/handovers
+import ./contact { with_envelope }
 
 pub fn what_to_do(piece: ListedPiece) -> Text {
   match piece.standing {
@@ -37,9 +38,10 @@ pub view HandOverButton(piece: ListedPiece, ...button) {
     skip if running
 
     to = piece.standing.recipient() else return
+    checks = "Check that its tag says No. {piece.number}, and that they're collecting for {to.email else to.name}."
     is_sure = await dialog.confirm(
       "Hand {piece.details.title} over to {to.name}?",
-      detail: "Check that its tag says No. {piece.number}, and that they're collecting for {to.email else to.name}.",
+      detail: with_envelope(checks, to),
       accept: "It's handed over",
     )
     if is_sure { await Server.handovers.record(piece.id, @decision.seen) }
