@@ -6,24 +6,29 @@ pub fn is_same_name(one: Str, other: Str) -> Bool {
   unicode.name_key(one) == unicode.name_key(other)
 }
 
-// What tells one recipient from another. `email` is in lower case.
-pub data Known { name: Text, email: Text? }
+// People are known by their email, or by their name if they have none. `handle` is that email in
+// lower case, or that name's `name_key`.
+pub data Known { name: Text, has_email: Bool, handle: Text }
 
 pub data Choices { first: Known?, second: Known? }
 
-// People are known by their email, or by their name if they have none.
+pub fn Known.new(name: Str, email: Text?) -> Known {
+  address = email else return Known { name, has_email: false, handle: unicode.name_key(name) }
+  Known { name, has_email: true, handle: address.lower_ascii() }
+}
+
 pub fn Known.is_known_as(self, other: Known) -> Bool {
-  @email == other.email and (@email is not none or is_same_name(@name, other.name))
+  @has_email == other.has_email and @handle == other.handle
 }
 
 // Two addresses are always two people.
 pub fn Known.may_be(self, other: Known) -> Bool {
-  @email is none or other.email is none or @email == other.email
+  not (@has_email and other.has_email) or @handle == other.handle
 }
 
 // Whether only the maker can say if this is the earlier person, whom it may be.
 pub fn Known.is_in_question(self, earlier: Known) -> Bool {
-  @email != earlier.email or not is_same_name(@name, earlier.name)
+  @has_email != earlier.has_email or not is_same_name(@name, earlier.name)
 }
 
 // Whether each typed choice is to be compared with the other saved one.

@@ -56,12 +56,9 @@ pub fn booked_at(db: State, _: Staff, time_id: Str) -> List<Text> {
 
 // The ids of the pieces whose recipient a therapist has something to tell.
 pub fn with_news(db: State, _: Staff, now: Moment) -> List<Text> {
-  var ids = List<Text>()
-  for row in db.gifts.all() {
-    if row.value().news(now) is not none { ids.push(row.key()) }
-  }
+  claim every id: Text { result.has(id) == (db.gifts.row(id)?.news(now) is not none) }
 
-  ids
+  db.gifts.all().keys().filter(id => db.gifts.get(id)?.news(now) is not none)
 }
 
 // These people's turn had come, since they had accepted.
@@ -251,6 +248,9 @@ pub fn message(db: State, user: User, id: Str, reader: Handle, now: Moment) -> M
       and db.gifts.row(id) is some(gift)
       and may_see(gift, reader, now))
   claim (result is not none) == (is_allowed and db.messages.row((id, reader))?.owner == reader.text)
+
+  // Whatever anyone's account is called, a message for someone with no email is its maker's alone.
+  claim if result is not none and not reader.is_email { db.pieces.row(id)?.maker_id == user.id }
 
   // What's returned was saved for that reader, and not for the piece's other recipient.
   claim if result is some(words) { is_saved_for(db, id, reader, words) }

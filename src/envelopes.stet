@@ -89,6 +89,13 @@ pub fn with_envelopes(
   second_message: Str,
   now: Moment,
 ) -> Wishes {
+  claim result.first == Recipient { ..wishes.first, envelope: result.first.envelope }
+  claim if wishes.second is some(it) {
+    result.second == Recipient { ..it, envelope: result.second?.envelope }
+  } else {
+    result.second is none
+  }
+
   saved = db.gifts.get(id)?.wishes
   var marks = (saved?.recipients() else []).filter_map(it => it.envelope?.mark)
   first = with_envelope(db, user, id, wishes.first, first_message, marks, now)

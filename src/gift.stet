@@ -371,6 +371,13 @@ spec fn follows_zone(before: Gift, after: Gift, art_room: Zone, now: Moment) -> 
   }
 }
 
+// The gift after its collection time is canceled. Anyone who has an email is told by that.
+pub fn Gift.with_canceled(self, when: CollectionTime) -> Gift {
+  given = @acceptance else return self
+  if given.by.is_email { return self }
+  Gift { ..self, acceptance: Acceptance { ..given, untold_cancellation: when } }
+}
+
 // The gift after the person whose turn it is has declined it.
 pub fn Gift.declined(self, handle: Handle) -> Gift {
   require @next_in_line()?.handle == handle

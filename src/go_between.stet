@@ -26,7 +26,7 @@ export mutation accept(
 
   (gift, recipient) = access.turn_to_answer_for(db, staff, id, seen, now)
   if gift.acceptance is not none { fail calls.invalid("They've already accepted it.") }
-  recording = Recording { therapist_id: staff.id, at: now }
+  recording = Recording { therapist_id: tx.user_id, at: now }
   acceptance = Acceptance { by: recipient.handle, collection: Collection {}, recording }
   db.gifts.put(id, Gift { ..gift, acceptance })
   take_backs.forget(edit db, id, recipient)
@@ -48,7 +48,7 @@ export mutation decline(
   }
 
   (gift, recipient) = access.turn_to_answer_for(db, staff, id, seen, now)
-  db.gifts.put(id, gift.declined_for(recipient, Recording { therapist_id: staff.id, at: now }))
+  db.gifts.put(id, gift.declined_for(recipient, Recording { therapist_id: tx.user_id, at: now }))
   notices.queue(edit tx, :decline_recorded, id, recipient)
 }
 

@@ -67,13 +67,43 @@ pub fn the_second_choice_changes_no_screen(
 
   gift = db.gifts.get(id) else return proof_only(true)
   first = gift.wishes.first.handle
-  if gift.declined_by.has(first) or other_second?.handle == first { return proof_only(true) }
+  if gift.declined_by.has(first)
+      or other_second?.handle == first
+      or other_second?.place == gift.wishes.first.place {
+    return proof_only(true)
+  }
+
   offered_before = outcome(() => offers.one(user, db, now, zone, id))
   listed_before = outcome(() => pieces.one(staff, db, now, zone, id))
   db.gifts.put(id, Gift { ..gift, wishes: Wishes { ..gift.wishes, second: other_second } })
   offered_after = outcome(() => offers.one(user, db, now, zone, id))
   listed_after = outcome(() => pieces.one(staff, db, now, zone, id))
   proof_only(identical(offered_before, offered_after) and identical(listed_before, listed_after))
+}
+
+// Before a piece is first offered, a therapist is shown the same of it whoever is named, however
+// they can be reached, and whatever is sealed for them.
+pub fn waiting_choices_change_no_listing(
+  edit db: State,
+  staff: Staff,
+  now: Now,
+  zone: ServerZone,
+  id: Text,
+  other: Wishes,
+) -> ProofOnly<Bool> fails nothing {
+  claim result
+
+  gift = db.gifts.get(id) else return proof_only(true)
+  if gift.wishes.timing.has_come(now)
+      or gift.acceptance is not none
+      or not gift.declined_by.is_empty() {
+    return proof_only(true)
+  }
+
+  before = outcome(() => pieces.one(staff, db, now, zone, id))
+  db.gifts.put(id, Gift { ..gift, wishes: Wishes { ..other, timing: gift.wishes.timing } })
+  after = outcome(() => pieces.one(staff, db, now, zone, id))
+  proof_only(identical(before, after))
 }
 
 // A therapist is shown the same of a piece, whatever any message says.

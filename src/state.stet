@@ -247,6 +247,16 @@ pub State is saved_state.Stored {
     )
     proved require kept_erasing
 
+    // At a start every message is new, so the first rule has tested them all.
+    prove if checks.have_passed() {
+      every id: Text, reader: Handle {
+        if before.messages.row((id, reader)) is none
+            and after.messages.row((id, reader)) is some(message) {
+          message.owner == reader.text and after.gifts.row(id)?.wishes.names(reader) == true
+        }
+      }
+    }
+
     proved require if before.is_valid() and checks.have_passed() { after.is_valid() }
   }
 }

@@ -9,6 +9,14 @@ import ./state { State, TakeBack }
 
 // Call this once the maker has changed or cleared the wishes that `before` had.
 pub fn follow_change(edit db: State, edit tx: Tx, id: Str, before: Gift) {
+  // Nobody who has no email loses an acceptance without being listed.
+  spec holder =
+    (old db).gifts.row(id)?.wishes.find(before.next_in_line()) else before.next_in_line()
+  spec has_lost_it = before.acceptance is not none and (old db).gifts.row(id)?.acceptance is none
+  claim if succeeds and has_lost_it and holder?.handle.is_email == false {
+    any key: (Text, Text) { key.0 == id and db.take_backs.row(key)?.recipient == holder }
+  }
+
   after = db.gifts.get(id)
   if after?.wishes is some(wishes) { follow_names(edit db, id, before.wishes, wishes) }
   if before.acceptance is none or after?.acceptance is not none { return }
@@ -19,22 +27,31 @@ pub fn follow_change(edit db: State, edit tx: Tx, id: Str, before: Gift) {
     notices.queue(edit tx, :taken_back, id, recipient)
   } else {
     take_back = TakeBack { recipient, handle: recipient.handle, name: recipient.name }
-    db.take_backs.put((id, ids.random()), take_back)
+    db.take_backs.insert((id, ids.random()), take_back)
   }
 }
 
 // Call this when someone accepts, since it's then no longer true that they shouldn't come.
 pub fn forget(edit db: State, id: Str, recipient: Recipient) {
+  claim every key: (Text, Text) {
+    db.take_backs.row(key) is none or db.take_backs.row(key) == (old db).take_backs.row(key)
+  }
+
   for (key, take_back) in db.take_backs.all().under(id).to_list() {
     if is_for(take_back, recipient) { db.take_backs.remove(key) }
   }
 }
 
 fn follow_names(edit db: State, id: Str, earlier: Wishes, wishes: Wishes) {
+  claim every key: (Text, Text) {
+    db.take_backs.row(key)?.recipient == (old db).take_backs.row(key)?.recipient
+      and if key.0 != id { db.take_backs.row(key) == (old db).take_backs.row(key) }
+  }
+
   for (key, take_back) in db.take_backs.all().under(id).to_list() {
     was = earlier.recipient_at(take_back.handle) else continue
     if is_for(take_back, was) and wishes.find(was) is some(same) {
-      db.take_backs.put((id, key.1), TakeBack { ..take_back, handle: same.handle, name: same.name })
+      db.take_backs.put(key, TakeBack { ..take_back, handle: same.handle, name: same.name })
     }
   }
 }

@@ -71,15 +71,29 @@ export mutation cancel(staff: Staff, edit db: State, edit tx: Tx, seen: Seen<Lis
   when = db.times.get(id) else return
   seen.check_unchanged(listed(db, staff, id, when))
   db.times.remove(id)
-  for piece_id in access.booked_at(db, staff, id) {
-    var gift = access.any_gift(db, staff, piece_id) else panic("it's booked")
-    recipient = gift.next_in_line() else panic("it's booked")
-    if recipient.handle.is_email {
-      notices.queue(edit tx, :time_canceled, piece_id, recipient)
-    } else {
-      if edit gift.acceptance is some(given) { given.untold_cancellation = when }
-      db.gifts.put(piece_id, gift)
-    }
+  booked = access.booked_at(db, staff, id)
+  for piece_id in booked {
+    recipient = access.any_gift(db, staff, piece_id)?.next_in_line() else panic("it's booked")
+    notices.queue(edit tx, :time_canceled, piece_id, recipient)
+  }
+
+  note_cancellation(edit db, booked, when)
+}
+
+fn note_cancellation(edit db: State, booked: [Text], when: CollectionTime) {
+  claim every id: Text {
+    db.gifts.row(id)
+      == if booked.has(id) {
+        (old db).gifts.row(id)?.with_canceled(when)
+      } else {
+        (old db).gifts.row(id)
+      }
+  }
+
+  for id in booked {
+    gift = db.gifts.get(id) else panic("it's booked")
+    noted = gift.with_canceled(when)
+    if noted != gift { db.gifts.put(id, noted) }
   }
 }
 

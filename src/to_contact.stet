@@ -4,7 +4,7 @@ import server/backend { Now, Staff }
 import ../share/standing { Contact }
 import ./access
 import ./gift
-import ./standings { contact_for }
+import ./standings { contact_for, standing_of }
 import ./state { State, TakeBack }
 
 pub type News = gift.News
@@ -16,12 +16,31 @@ pub data Entry { key id: Text, piece_id: Text, piece: Label?, contact: Contact, 
 
 // Those who might come for nothing are first.
 export query list(staff: Staff, db: State, now: Now) -> List<Entry> {
+  // Apart from those who had accepted, it has only people whose turn it is.
+  claim if succeeds {
+    every entry in result {
+      entry.news is :taken_back
+        or entry.contact == standing_of(db.gifts.row(entry.piece_id), now).recipient()
+    }
+  }
+
+  // Nobody who has news is left out.
+  claim if succeeds {
+    every id: Text {
+      if db.gifts.row(id)?.news(now) is some(news) {
+        any entry in result { entry.piece_id == id and entry.news == news }
+      }
+    }
+  }
+
   entries = access.take_backs(db, staff).map(((key, it)) => taken_back_entry(db, key, it))
     + access.with_news(db, staff, now).filter_map(id => current_entry(db, staff, id, now))
   entries.sorted_by(entry => (entry.news is :offer, entry.piece?.number else 0))
 }
 
 fn current_entry(db: State, staff: Staff, id: Str, now: Moment) -> Entry? {
+  claim if succeeds { result?.news == db.gifts.row(id)?.news(now) }
+
   gift = try access.any_gift(db, staff, id)
   contact = contact_for(try gift.offered_to(now))
   Entry { id, piece_id: id, piece: label_for(db, id), contact, news: try gift.news(now) }

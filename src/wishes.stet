@@ -122,20 +122,19 @@ export mutation save(
   claim if succeeds and (old db).gifts.row(id) is some(before) {
     change.over(saved_form(old db, user, id, now)) is some(form)
       and db.gifts.row(id) is some(after)
-      and earlier_people(before.wishes, form) is (first_was, second_was)
-      and has_own_answer(before, after, first_was, form.first, identities.first, now)
-      and if form.second is some(second) {
-        has_own_answer(before, after, second_was, second, identities.second, now)
-      }
+      and same_people(before.wishes, form, identities) is (first_was, second_was)
+      and has_own_answer(before, after, first_was, form.first, now)
+      and if form.second is some(second) { has_own_answer(before, after, second_was, second, now) }
   }
 
   // A therapist is never pointed to an envelope that has older words, or someone else's.
   claim if succeeds {
     change.over(saved_form(old db, user, id, now)) is some(form)
       and db.gifts.row(id)?.wishes is some(wishes)
-      and has_own_envelope(old db, user, id, wishes.first, form.first.message, now)
+      and same_people((old db).gifts.row(id)?.wishes, form, identities) is (first_was, second_was)
+      and has_own_envelope(old db, user, id, first_was, wishes.first, form.first.message, now)
       and if (wishes.second, form.second) is (some(second), some(choice)) {
-        has_own_envelope(old db, user, id, second, choice.message, now)
+        has_own_envelope(old db, user, id, second_was, second, choice.message, now)
       }
   }
 
@@ -285,6 +284,20 @@ spec fn are_questions_answered(saved: Wishes?, form: WishesForm, identities: Ide
       and identities.second is none)
 }
 
+// The saved person who each choice is, as the maker has said or by having changed nothing.
+spec fn same_people(
+  saved: Wishes?,
+  form: WishesForm,
+  identities: Identities,
+) -> (Recipient?, Recipient?) {
+  (first, second) = earlier_people(saved, form)
+  is_first_replaced = has_changed(first, form.first) and identities.first == :someone_else
+  is_second_replaced = form.second is some(choice)
+    and has_changed(second, choice)
+    and identities.second == :someone_else
+  (if is_first_replaced { none } else { first }, if is_second_replaced { none } else { second })
+}
+
 // The same person keeps their decline, and also their acceptance and booking if the piece is still
 // theirs to answer. They're told afresh only if they gain or lose an email. Anyone else starts
 // untold and with no answer, unless they declined and were dropped in an earlier save.
@@ -293,12 +306,11 @@ spec fn has_own_answer(
   after: Gift,
   was: Recipient?,
   choice: Choice,
-  identity: Identity?,
   now: Moment,
 ) -> Bool {
   handle = handle_of(choice)
   is_their_turn = after.offered_to(now)?.handle == handle
-  if was is some(earlier) and not (has_changed(was, choice) and identity == :someone_else) {
+  if was is some(earlier) {
     after.declined_by.has(handle) == before.declined_by.has(earlier.handle)
       and if is_their_turn and before.offered_to(now)?.handle == earlier.handle {
         after.acceptance == before.acceptance.map(given => Acceptance { ..given, by: handle })
@@ -318,13 +330,14 @@ spec fn has_own_envelope(
   before: State,
   user: User,
   id: Str,
+  same: Recipient?,
   recipient: Recipient,
   message: Message,
   now: Moment,
 ) -> Bool {
   saved = before.gifts.row(id)?.wishes
   if message.is_blank() { return recipient.envelope is none }
-  if saved?.find(recipient) is some(was)
+  if same is some(was)
       and was.envelope is not none
       and access.message(before, user, id, was.handle, now) == message {
     return recipient.envelope == was.envelope
@@ -384,6 +397,12 @@ fn wishes_from(
   saved: Wishes?,
   timing: Timing,
 ) -> Wishes {
+  claim if succeeds {
+    same_people(saved, typed, identities) is (first, second)
+      and saved?.find(result.first) == first
+      and saved?.find(result.second) == second
+  }
+
   check_reachable(typed.first, "first")
   if typed.second is some(second) {
     check_reachable(second, "second")
@@ -428,7 +447,7 @@ fn handle_in(choice: Choice) -> Handle {
 }
 
 fn known_as(name: Str, handle: Handle) -> Known {
-  Known { name, email: handle.address().map(it => Text(it)) }
+  Known { name, has_email: handle.is_email, handle: handle.text }
 }
 
 fn known_in(choice: Choice) -> Known { known_as(choice.name, handle_in(choice)) }
@@ -437,8 +456,13 @@ fn known_for(recipient: Recipient) -> Known { known_as(recipient.name, recipient
 
 // The saved person whom each choice may be.
 fn earlier_people(saved: Wishes?, typed: WishesForm) -> (Recipient?, Recipient?) {
-  claim is_match(saved, typed.first, result.0)
-  claim if typed.second is some(second) { is_match(saved, second, result.1) }
+  claim if typed.second is some(second) {
+    if handle_of(second) != handle_of(typed.first) {
+      is_match(saved, typed.first, result.0) and is_match(saved, second, result.1)
+    }
+  } else {
+    is_match(saved, typed.first, result.0)
+  }
 
   wishes = saved else return (none, none)
   before = Choices { first: known_for(wishes.first), second: wishes.second.map(known_for) }

@@ -1,11 +1,8 @@
 // Two people may share an address or a phone, so only the maker knows what a new name means.
-import unicode
 import ../../../share/names { are_swapped, Choices, is_same_name, Known }
 import ../../../src/wishes { Choice, Identity, PieceWithWishes, WishesForm }
 
-pub fn known_in(choice: Choice) -> Known {
-  Known { name: choice.name, email: choice.email.map(it => "{it}".lower_ascii()) }
-}
+pub fn known_in(choice: Choice) -> Known { Known(choice.name, choice.email.map(it => "{it}")) }
 
 // A choice as it's typed, and the saved one that it may be.
 pub data Typed { known: Known, earlier: Choice? }
@@ -43,8 +40,7 @@ pub fn Typed.has_declined(self, answer: Identity?, shown: PieceWithWishes) -> Bo
 }
 
 fn is_declined(known: Known, shown: PieceWithWishes) -> Bool {
-  email = known.email else return shown.declined_names.has(unicode.name_key(known.name))
-  shown.declined_by.has(email)
+  (if known.has_email { shown.declined_by } else { shown.declined_names }).has(known.handle)
 }
 
 // What to call the earlier person, where the new one may have the same name.
@@ -53,8 +49,8 @@ pub fn earlier_name(earlier: Known, name: Str) -> Text {
 }
 
 fn whereabouts(earlier: Known, typed: Known) -> Text {
-  email = earlier.email else return "with no email"
-  if typed.email is none { "at {email}" } else { "at this address" }
+  if not earlier.has_email { return "with no email" }
+  if typed.has_email { "at this address" } else { "at {earlier.handle}" }
 }
 
 // The form sends the answer under the name `group`. `identity` follows it, for the rest of the

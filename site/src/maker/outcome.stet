@@ -17,7 +17,7 @@ pub view Outcome(typed: WishesForm, identities: Identities, shown: PieceWithWish
     } else if shown.piece.standing is :accepted(by)
         and @is_offered_now
         and @line.first() is some(next)
-        and next.typed.earlier.map(known_in) == Known { name: by.name, email: by.email }
+        and next.typed.earlier.map(known_in) == Known(by.name, by.email)
         and next.typed.identity(next.answer) == :same_person {
       <p>"{by.name} has accepted it, and it stays theirs."</p>
     } else {

@@ -103,10 +103,7 @@ pub view WishesEditor(shown: PieceWithWishes) {
 }
 
 fn known_from(name: Str, email: Str) -> Known {
-  Known {
-    name: name.trim(),
-    email: if email.is_blank() { none } else { email.trim().lower_ascii() },
-  }
+  Known(name.trim(), if email.is_blank() { none } else { email.trim() })
 }
 
 fn confirm_clearing(title: Text) -> Bool {
@@ -151,7 +148,7 @@ view ChoiceFields(
   </div>
   if typed.in_question() is some(earlier) {
     <NewNameQuestion
-      key={typed.known.email else ""}
+      key={typed.known.handle}
       identity={edit @identity}
       earlier={earlier}
       typed={typed.known}
@@ -169,7 +166,7 @@ view ChoiceFields(
   </div>
   if not @message.text().is_blank() {
     <MessageCheck typed={typed} identity={@identity} saved={saved} words={@message.text()}/>
-    if typed.known.email is none and not is_sealed(typed, @identity, @message.text(), shown) {
+    if not typed.known.has_email and not is_sealed(typed, @identity, @message.text(), shown) {
       <UnsealedWarning
         name={if typed.known.name.is_blank() { "This person" } else { typed.known.name }}
       />
@@ -187,9 +184,9 @@ fn is_sealed(typed: Typed, answer: Identity?, words: Str, shown: PieceWithWishes
 
 // Otherwise a message, or a part of one, could go to someone else because it was left in its box.
 view MessageCheck(typed: Typed, identity: Identity?, saved: Choice?, words: Str) {
-  name = typed.known.name
+  (name, address) = (typed.known.name, typed.known.handle)
 
-  if saved?.email is some(was) and typed.known.email is some(address) and "{was}" != address {
+  if saved?.email is some(was) and typed.known.has_email and "{was}" != address {
     <label class="alert warning">
       <input type="checkbox" required key={address}/>
       "This was addressed to {was}, and I want the new address to get it"

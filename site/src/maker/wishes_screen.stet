@@ -24,7 +24,7 @@ view WishesScreen(id: Text) at "/my-pieces/{id}" in Shell {
       <RecordedAnswers answers={@shown.recorded}/>
     </aside>
     if @piece.standing is :handed_over(to, _) and @shown.wishes is some(wishes) {
-      <SentMessage wishes={wishes} to={Known { name: to.name, email: to.email }}/>
+      <SentMessage wishes={wishes} to={Known(to.name, to.email)}/>
     } else {
       <div class="stack roomy">
         <WishesEditor shown={@shown}/>
