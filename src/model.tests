@@ -6,10 +6,11 @@ import ./account { joined }
 import ./art_room { ArtRoom, choice, clearing, decline, march, open_art_room }
 import ./handovers
 import ./main { play }
-import ./notices { mail_to, offer, taken_back }
+import ./notices { acceptance_recorded, decline_recorded, mail_to, offer, taken_back }
 import ./offers { Answer }
 import ./photos { photo_of }
 import ./pieces
+import ./to_contact { entries, News }
 import ./wishes { Choice, Identities, Identity, When, WishesForm }
 
 // With only three people, a story often names someone again.
@@ -20,6 +21,12 @@ type Opens = not_yet | straight_away | today | tomorrow
 // first, so calling that someone else should make no difference.
 type Naming = retyped | same_person | someone_else | unexplained
 
+type Reach = email | phone | both
+
+// `reach` saves the same wishes with another way to reach someone, and says who they then are.
+// `tick` ticks every entry under "To contact".
+type Errand = accept | decline | tick | reach(who: Who, reach: Reach, is_same_person: Bool)
+
 // If `second` is `first`, there's no second choice. `rename` saves the same wishes with one name
 // changed, and perhaps with the choices swapped.
 type Step =
@@ -28,6 +35,7 @@ type Step =
   | clear
   | accept(Who)
   | decline(Who)
+  | errand(Errand)
   | hand_over
   | undo
   | next_day
@@ -37,8 +45,12 @@ type Step =
 // handover.
 data Chapter { first: Who, second: Who, opens: Opens, then: [Step; 5] }
 
+// Someone who is to be told not to come. `known_as` follows them while they're named.
+data TakenBack { name: Text, known_as: (Who, Bool, Text) }
+
 // `day` is the day of March in UTC, and `date` is the one that the maker chose. `draft` counts the
-// saves, so that no two have the same messages.
+// saves, so that no two have the same messages. `old_declines` has those whose address declined,
+// and was then dropped for someone with no email.
 data Model {
   day: Int = 1,
   is_in_samoa: Bool = false,
@@ -50,6 +62,16 @@ data Model {
   declined: List<Who> = [],
   accepted: Who? = none,
   is_gone: Bool = false,
+  reaches: List<Reach> = [:email, :email, :email],
+  old_declines: List<Who> = [],
+  is_contacted: Bool = false,
+  taken_back: List<TakenBack> = [],
+}
+
+fn Model.has_email(self, who: Who) -> Bool { @reaches[Int(who)] is not :phone }
+
+fn Model.known_as(self, who: Who) -> (Who, Bool, Text) {
+  (who, @has_email(who), @names[Int(who)].trim().lower_ascii())
 }
 
 // Every step comes at about 09:00 UTC, when it's still the day before in Samoa.
@@ -84,9 +106,19 @@ fn Model.reached(self) -> List<Who> {
 
 fn Model.offered_to(self) -> Who? { @reached().first_where(who => not @declined.has(who)) }
 
-// Whether the step puts someone else at this address.
+// Whether the step puts someone else at this address, or in the place of someone who has none.
 fn Model.replaces(self, step: Step, who: Who) -> Bool {
-  step is :rename(renamed, :someone_else, _) and renamed == who and @named.has(who) and not @is_gone
+  if not @named.has(who) or @is_gone { return false }
+  match step {
+    :rename(renamed, :someone_else, _) => renamed == who
+    :errand(:reach(changed, reach, false)) =>
+      changed == who and @has_email(who) == (reach is :phone)
+    :wish(first, second, _) if not @has_email(who) and who != first and who != second => {
+      is_one_newcomer = first == second and not @named.has(first)
+      first != second or (is_one_newcomer and @named[0] == who)
+    }
+    else => false
+  }
 }
 
 // The wishes as the maker would type them after a step.
@@ -105,30 +137,80 @@ fn Model.retype(edit self, step: Step) {
     @names[Int(who)] = if naming is :retyped { in_capitals } else { "{who.name} {@draft}" }
     if is_swapped { @named.reverse() }
   }
+
+  if step is :errand(:reach(who, reach, _)) and @named.has(who) { @reaches[Int(who)] = reach }
+}
+
+fn Model.save(edit self, step: Step) {
+  before = copy self
+  @retype(step)
+  for who in Who.all {
+    is_replaced = before.replaces(step, who)
+    was_declined = @declined.has(who)
+    has_new_name = not @has_email(who) and before.known_as(who) != @known_as(who)
+    if is_replaced or (has_new_name and not before.named.has(who)) {
+      @declined.retain(other => other != who)
+      if @accepted == who { @accepted = none }
+    }
+
+    if @has_email(who) and not before.has_email(who) {
+      if is_replaced and @old_declines.has(who) { @declined.push(who) }
+      @old_declines.retain(other => other != who)
+    } else if is_replaced and was_declined and before.has_email(who) and not @has_email(who) {
+      @old_declines.push(who)
+    }
+
+    known_as = @known_as(who)
+    for edit entry in @taken_back {
+      if entry.known_as == before.known_as(who) and before.named.has(who) and not is_replaced {
+        entry.known_as = known_as
+      }
+    }
+  }
+
+  if @accepted != @offered_to() { @accepted = none }
+}
+
+fn Model.may_answer_for(self) -> Bool {
+  @offered_to() is some(who) and @reaches[Int(who)] is not :email and not @is_gone
+}
+
+fn Model.accept(edit self) {
+  who = @offered_to() else panic("it's offered")
+  known_as = @known_as(who)
+  @accepted = who
+  @taken_back.retain(entry => entry.known_as != known_as)
+}
+
+fn Model.decline(edit self) {
+  @declined.push(@offered_to() else panic("it's offered"))
+  @accepted = none
 }
 
 // Returns false if the step should be refused.
 fn Model.apply(edit self, step: Step) -> Bool {
+  before = copy self
   match step {
-    :rename(_, _, _) if @named.is_empty() => {}
+    :rename(_, _, _) | :errand(:reach(_, _, _)) if @named.is_empty() => {}
     :rename(who, :unexplained, _) if @named.has(who) => return false
-    :wish(_, _, _) | :rename(_, _, _) if not @is_gone => {
-      for who in Who.all {
-        if not @replaces(step, who) { continue }
-        @declined.retain(other => other != who)
-        if @accepted == who { @accepted = none }
-      }
-
-      @retype(step)
-      if @accepted != @offered_to() { @accepted = none }
-    }
+    :wish(_, _, _) | :rename(_, _, _) | :errand(:reach(_, _, _)) if not @is_gone => @save(step)
     :clear if not @is_gone => {
-      self = Model { day: @day, is_in_samoa: @is_in_samoa, names: @names, draft: @draft }
+      self = Model {
+        day: @day,
+        is_in_samoa: @is_in_samoa,
+        names: @names,
+        draft: @draft,
+        reaches: @reaches,
+        taken_back: @taken_back,
+      }
     }
-    :accept(who) if @offered_to() == who and not @is_gone => @accepted = who
-    :decline(who) if @offered_to() == who and not @is_gone => {
-      @declined.push(who)
-      @accepted = none
+    :accept(who) if @offered_to() == who and @has_email(who) and not @is_gone => @accept()
+    :decline(who) if @offered_to() == who and @has_email(who) and not @is_gone => @decline()
+    :errand(:accept) if @may_answer_for() and @accepted is none => @accept()
+    :errand(:decline) if @may_answer_for() => @decline()
+    :errand(:tick) => {
+      @taken_back.clear()
+      @is_contacted = true
     }
     :hand_over if @accepted is not none and not @is_gone => @is_gone = true
     :undo if @is_gone => @is_gone = false
@@ -138,14 +220,43 @@ fn Model.apply(edit self, step: Step) -> Bool {
   }
 
   @open_if_due()
+  if is_new_offer(step, before, self) { @is_contacted = false }
+  if loser(step, before, self) is some((who, told)) and not told.has_email(who) {
+    @taken_back.push(TakenBack { name: told.names[Int(who)], known_as: told.known_as(who) })
+  }
+
   true
+}
+
+fn is_new_offer(step: Step, before: Model, after: Model) -> Bool {
+  after.offered_to() is some(who)
+    and after.accepted is none
+    and (before.offered_to() != who
+      or before.replaces(step, who)
+      or before.has_email(who) != after.has_email(who))
+}
+
+// Whom the step takes the piece back from, and the model that says how they're now reached.
+fn loser(step: Step, before: Model, after: Model) -> (Who, Model)? {
+  who = try before.accepted
+  if after.accepted == who or step is :decline(_) | :errand(:decline) { return none }
+  (who, if after.named.has(who) and not before.replaces(step, who) { after } else { before })
 }
 
 fn words(who: Who, draft: Int) -> Text { "Draft {draft} to {who.name}" }
 
+fn Model.phone(self, who: Who) -> wishes.Phone? {
+  if @reaches[Int(who)] is :email { none } else { "555 010{Int(who)}" }
+}
+
 fn Model.form(self) -> WishesForm {
   choices = @named.map(who => {
-    Choice { ..choice(who.name), name: @names[Int(who)], message: words(who, @draft) }
+    Choice {
+      name: @names[Int(who)],
+      email: if @has_email(who) { choice(who.name).email } else { none },
+      phone: @phone(who),
+      message: words(who, @draft),
+    }
   })
 
   when: When = match @date {
@@ -157,6 +268,8 @@ fn Model.form(self) -> WishesForm {
 }
 
 fn identity_for(who: Who?, step: Step) -> Identity? {
+  if step is :wish(_, _, _) | :errand(:reach(_, _, false)) { return :someone_else }
+  if step is :errand(:reach(_, _, true)) { return :same_person }
   :rename(renamed, naming, _) = step else return none
   if who != renamed or naming is :unexplained { return none }
   if naming is :same_person { :same_person } else { :someone_else }
@@ -165,8 +278,8 @@ fn identity_for(who: Who?, step: Step) -> Identity? {
 // `model` is as it was before the step.
 fn send(room: ArtRoom, people: [TestClient], model: Model, step: Step) {
   match step {
-    :rename(_, _, _) if model.named.is_empty() => {}
-    :wish(_, _, _) | :rename(_, _, _) => {
+    :rename(_, _, _) | :errand(:reach(_, _, _)) if model.named.is_empty() => {}
+    :wish(_, _, _) | :rename(_, _, _) | :errand(:reach(_, _, _)) => {
       var typed = copy model
       typed.retype(step)
       (first, second) = (identity_for(typed.named[0], step), identity_for(typed.named.get(1), step))
@@ -177,6 +290,11 @@ fn send(room: ArtRoom, people: [TestClient], model: Model, step: Step) {
       people[Int(who)].send(Server.offers.accept(room.bowl, Seen.of(model.names[Int(who)])))
     }
     :decline(who) => decline(people[Int(who)], room.bowl)
+    :errand(:accept) => room.record_acceptance(room.bowl)
+    :errand(:decline) => room.record_decline(room.bowl)
+    :errand(:tick) => for entry in room.tess.send(Server.to_contact.list()) {
+      room.tess.send(Server.to_contact.tick(Seen.of(entry)))
+    }
     :hand_over => room.hand_over(room.bowl)
     :undo => room.tess.send(Server.handovers.undo(room.bowl, Seen.of(room.standing(room.bowl))))
     :next_day => move_clock(24h)
@@ -188,7 +306,7 @@ fn send(room: ArtRoom, people: [TestClient], model: Model, step: Step) {
 }
 
 fn check_recipient(client: TestClient, id: Str, who: Who, model: Model) {
-  may_see = model.reached().has(who)
+  may_see = model.reached().has(who) and model.has_email(who)
   expect client.send(Server.offers.mine()).size == if may_see { 1 } else { 0 }
   expect client.get("/photos/{id}").status() == if may_see { 200 } else { 404 }
   if not may_see {
@@ -212,23 +330,46 @@ fn check_therapist(room: ArtRoom, model: Model) {
   expect standing.recipient()?.name == model.offered_to().map(who => model.names[Int(who)])
   expect (standing is :accepted(_)) == (model.accepted is not none and not model.is_gone)
   expect (standing is :handed_over(_, _)) == model.is_gone
+  turn = model.offered_to()
+  expect standing.recipient()?.phone == if turn is some(who) { model.phone(who) } else { none }
+
+  var to_contact: List<(Text, News)> =
+    model.taken_back.map(entry => (copy entry.name, News.taken_back))
+  if turn is some(who)
+      and not model.has_email(who)
+      and model.accepted is none
+      and not model.is_contacted {
+    to_contact.push((model.names[Int(who)], :offer))
+  }
+
+  listed = entries(room)
+  expect listed.size == to_contact.size and to_contact.all(entry => listed.has(entry))
 }
 
 // The subjects of the emails that a step should send to an address, sorted.
 fn emails_for(who: Who, step: Step, before: Model, after: Model) -> List<Text> {
   var subjects = List<Text>()
-  has_lost_it = before.accepted == who and after.accepted != who and not after.declined.has(who)
-  if has_lost_it { subjects.push(taken_back) }
-  is_new = before.offered_to() != who or before.replaces(step, who)
-  if is_new and after.offered_to() == who { subjects.push(offer) }
+  if loser(step, before, after) is some((lost_by, told))
+      and lost_by == who
+      and told.has_email(who) {
+    subjects.push(taken_back)
+  }
+
+  if not after.has_email(who) { return subjects }
+  if after.offered_to() == who and is_new_offer(step, before, after) { subjects.push(offer) }
+  if before.offered_to() == who and before.may_answer_for() {
+    if step is :errand(:accept) and before.accepted is none { subjects.push(acceptance_recorded) }
+    if step is :errand(:decline) { subjects.push(decline_recorded) }
+  }
+
   subjects
 }
 
-fn play_story(steps: [Step]) {
+fn play_story(steps: [Step], reaches: List<Reach> = [:email, :email, :email]) {
   play(() => {
     (room, people) = (open_art_room(), Who.all.map(who => joined(who.name)))
     room.tess.send(Server.photos.set(room.bowl, photo_of("bowl")))
-    var model = Model {}
+    var model = Model { reaches }
     for step in steps {
       (before, since) = (copy model, checkpoint())
       if model.apply(step) {
@@ -274,4 +415,18 @@ test "the server agrees with the model about any new name, after any answers" wi
   play_story(
     [:wish(:ann, :bo, :straight_away)] + answers + [renaming, :decline(:ann), :accept(:bo)]
   )
+}
+
+test "the server agrees with the model about people who are reached by phone" (
+  reaches: [Reach; 3],
+  story: [(Who, Who, [(Errand, Errand, Step); 2]); 3],
+) with scenarios {
+  set_time_limit(5m)
+  var steps = List<Step>()
+  for (first, second, then) in story {
+    steps.push(:wish(first, second, :straight_away))
+    for (one, other, step) in then { steps.extend([:errand(one), :errand(other), step]) }
+  }
+
+  play_story(steps, reaches.map(reach => reach))
 }

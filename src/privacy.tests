@@ -3,11 +3,14 @@
 import calls { Edit, Seen }
 import server/scenarios { anonymous, move_clock, TestClient, wait }
 import server/two_worlds
+import ../share/standing { Contact, Standing }
 import ./account { joined, signed_in }
 import ./art_room {
-  ArtRoom, book, choice, decline, for_ann_then_bo, march, oclock, open_art_room, remove_piece,
-  saving,
+  al, ArtRoom, book, choice, decline, di, for_ann_then_bo, for_both, march, oclock, only_for,
+  open_art_room, remove_piece, saving, seal_all, with_phone,
 }
+import ./envelopes
+import ./go_between
 import ./handovers
 import ./main { play }
 import ./notices
@@ -15,6 +18,8 @@ import ./offers
 import ./people { id_of, invited }
 import ./photos { photo_of }
 import ./times { CollectionTime, ListedTime }
+import ./to_contact { Entry, tick_first }
+import ./visits { Booking }
 import ./wishes { Choice, Identities, WishesForm }
 import ./pieces { details_of, Listing }
 
@@ -37,6 +42,16 @@ fn try_hard_calls(outsiders: [TestClient], id: Str) {
     _ = outsider.post_call(Server.photos.set(id, photo_of("bowl")))
     _ = outsider.post_call(Server.times.add(when.date, when.from, when.until, 1))
     _ = outsider.post_call(Server.times.cancel(Seen.of(ListedTime { id, when, bookings: 0 })))
+
+    // A guess at who is named mustn't be told apart from a wrong one.
+    contact = Contact { name: "Di", email: none, postal_address: di.postal_address }
+    guess = Seen.of(Standing.offered(contact))
+    _ = outsider.post_call(Server.go_between.accept(id, guess))
+    _ = outsider.post_call(Server.go_between.decline(id, guess))
+    unbooked = Booking { time_id: none }
+    _ = outsider.post_call(Server.go_between.book(id, guess, Edit.of(unbooked, unbooked)))
+    entry = Entry { id, piece_id: id, piece: none, contact, news: :offer }
+    _ = outsider.post_call(Server.to_contact.tick(Seen.of(entry)))
   }
 }
 
@@ -50,7 +65,18 @@ fn go_through_collection(room: ArtRoom, recipient: TestClient) {
   room.hand_over(room.bowl)
   shown = room.tess.send(Server.pieces.one(room.bowl))
   room.tess.send(Server.handovers.undo(room.bowl, Seen.of(shown.standing)))
+  go_between_for_flo(room)
   wait(10s)
+}
+
+// Calls that work show two_worlds how to make up others.
+fn go_between_for_flo(room: ArtRoom) {
+  vase = room.add_piece("Vase")
+  room.wish(vase, only_for(Choice { ..al, name: "Flo", phone: "555 0177" }))
+  tick_first(room)
+  room.record_acceptance(vase)
+  room.book_for(vase, room.add_time(5))
+  room.record_decline(vase)
 }
 
 // The outsiders can't tell whether May has saved the first wishes or the second.
@@ -136,6 +162,68 @@ test "a therapist can't tell that a piece is for someone who is locked out, unti
     go_through_collection(ArtRoom { ..room, bowl: jug }, joined("Ed"))
     room.tess.send(Server.people.invite("Flo", "flo@example.com", :maker))
     room.tess.send(Server.people.withdraw(id_of(room.tess, "Flo")))
+  })
+}
+
+test "a therapist can't tell how to reach someone whose turn hasn't come, or what's sealed" {
+  set_time_limit(5m)
+  (hidden, other) = each(
+    (
+      for_both(al, di, :later(march(9))),
+      WishesForm { ..only_for(choice("Bo")), when: :later(march(9)) },
+    ),
+    (for_both(with_phone("Ann"), di), only_for(with_phone("Ann"))),
+  )
+
+  two_worlds.run(play, worlds => {
+    room = open_art_room()
+    outsiders = [joined("Al"), copy room.tess]
+    _ = worlds.secretly_either(
+      owner: room.may,
+      outsiders: outsiders,
+      () => {
+        reply = room.may.post_call(saving(room.may, room.bowl, hidden))
+        for envelope in room.may.send(Server.wishes.one(room.bowl)).envelopes {
+          if envelope.mark is some(mark) and not envelope.to.has_email {
+            room.may.send(Server.envelopes.set_sealed(room.bowl, Seen.of(mark), true))
+          }
+        }
+
+        reply
+      },
+      () => room.may.post_call(saving(room.may, room.bowl, other)),
+    )
+    try_hard_calls(outsiders, room.bowl)
+
+    // Calls that work show two_worlds how to make up others.
+    jug = room.add_piece("Jug")
+    room.wish(jug, WishesForm { ..for_strangers(), first: choice("Ed") })
+    seal_all(room.may, jug)
+    go_through_collection(ArtRoom { ..room, bowl: jug }, joined("Ed"))
+  })
+}
+
+test "nobody can tell what a message to someone with no email says, even by taking their name" {
+  set_time_limit(5m)
+  two_worlds.run(play, worlds => {
+    room = open_art_room()
+    outsiders = [joined("Al"), joined("Bo"), copy room.tess]
+    sorry = Choice { ..al, message: "Sorry." }
+    keep_secret(
+      edit worlds,
+      room,
+      outsiders,
+      for_both(al, choice("Bo")),
+      for_both(sorry, choice("Bo")),
+    )
+    seal_all(room.may, room.bowl)
+    room.record_acceptance(room.bowl)
+    room.record_decline(room.bowl)
+    try_hard_calls(outsiders, room.bowl)
+    jug = room.add_piece("Jug")
+    room.wish(jug, only_for(choice("Bo")))
+    decline(outsiders[1], jug)
+    go_through_collection(room, outsiders[1])
   })
 }
 
