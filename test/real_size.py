@@ -14,6 +14,7 @@ import uuid
 URL = os.environ["URL"]
 PASSWORD = "clay-and-cobalt"
 PIECES = 2_000
+BY_POST = 500
 LONGEST_MESSAGE = "\N{TULIP}" * 10_000
 LARGEST_PHOTO = b"\xff\xd8\xff\xe0".ljust(5_000_000, b"x")
 
@@ -76,6 +77,38 @@ def give(admin, maker, maker_id, message, when="straight_away"):
     return piece_id
 
 
+def give_by_post(admin, maker, maker_id, message):
+    """Offers a piece to two people with no email, each with the longest details."""
+    details = {"title": "Jug", "medium": "pottery", "description": "", "shelf": "B"}
+    piece_id = admin.call("pieces/add", details=details, maker_id=maker_id)
+    reach = {"phone": "\N{TULIP}" * 40, "postal_address": "\N{TULIP}" * 300, "message": message}
+    wishes = {"first": {"name": "Al", **reach}, "second": {"name": "Di", **reach}}
+    change = {"now": {**wishes, "when": "straight_away"}}
+    maker.call("wishes/save", id=piece_id, seen="no_wishes", identities={}, change=change)
+    return piece_id
+
+
+def standing(admin, piece_id):
+    return admin.call("pieces/one", id=piece_id)["standing"]
+
+
+def go_between(admin, maker, maker_id):
+    piece_id = give_by_post(admin, maker, maker_id, LONGEST_MESSAGE)
+    mark = maker.call("wishes/one", id=piece_id)["envelopes"][0]["mark"]
+    assert maker.call("envelopes/sheet", id=piece_id, mark=mark)["message"] == LONGEST_MESSAGE
+    maker.call("envelopes/set_sealed", id=piece_id, seen_mark=mark, is_sealed=True)
+    admin.call("go_between/decline", id=piece_id, seen=standing(admin, piece_id))
+
+    # One time is canceled with every piece booked for it.
+    day = datetime.date.today() + datetime.timedelta(days=7)
+    admin.call("times/add", date=day.isoformat(), until="16:00", weeks=1, **{"from": "14:00"})
+    change = {"was": {}, "now": {"time_id": admin.call("times/schedule")["times"][0]["id"]}}
+    for piece_id in [piece_id] + [give_by_post(admin, maker, maker_id, "Hi") for _ in range(BY_POST - 1)]:
+        admin.call("go_between/accept", id=piece_id, seen=standing(admin, piece_id))
+        admin.call("go_between/book", id=piece_id, seen=standing(admin, piece_id), change=change)
+    admin.call("times/cancel", seen=admin.call("times/schedule")["times"][0])
+
+
 def fill_the_art_room():
     admin = sign_in("admin@example.com")
     may, ann = invite(admin, "may@example.com"), invite(admin, "ann@example.com")
@@ -102,14 +135,19 @@ def fill_the_art_room():
     tomorrow = datetime.date.fromisoformat(shown["today"]) + datetime.timedelta(days=1)
     for _ in range(PIECES - 1):
         give(admin, may, may_id, "With love.", when={"later": tomorrow.isoformat()})
+    go_between(admin, may, may_id)
 
 
 def check_that_all_are_offered():
     admin = sign_in("admin@example.com")
     started = time.monotonic()
-    [group] = admin.call("today/agenda")["groups"]
-    assert (group["task"], len(group["pieces"])) == ("await_an_answer", PIECES)
-    print(f"Today's list of {PIECES} pieces took {time.monotonic() - started:.2f} s.")
+    groups = [(group["task"], len(group["pieces"])) for group in admin.call("today/agenda")["groups"]]
+    assert groups == [("arrange_a_time", BY_POST), ("await_an_answer", PIECES)]
+    entries = admin.call("to_contact/list")
+    print(f"Today's lists of {PIECES + BY_POST} pieces took {time.monotonic() - started:.2f} s.")
+    assert len(entries) == BY_POST
+    admin.call("to_contact/tick", seen=entries[0])
+    assert admin.call("to_contact/list") == entries[1:]
 
     [ann] = [person for person in admin.call("people/list") if person["name"] == "ann"]
     admin.call("people/set_disabled", id=ann["id"], is_disabled=True)
