@@ -3,13 +3,14 @@ import calls { Seen }
 import server/backend { Now, Staff }
 import ../share/standing { Contact }
 import ./access
+import ./account
 import ./gift
 import ./standings { contact_for, standing_of }
 import ./state { State, TakeBack }
 
 pub type News = gift.News
 
-pub data Label { number: Int, title: Text }
+pub data Label { number: Int, title: Text, maker: Text }
 
 // `piece` is none if it was removed after it was taken back.
 pub data Entry { key id: Text, piece_id: Text, piece: Label?, contact: Contact, news: News }
@@ -53,7 +54,12 @@ fn taken_back_entry(db: State, key: (Text, Text), take_back: TakeBack) -> Entry 
 }
 
 fn label_for(db: State, id: Str) -> Label? {
-  db.pieces.get(id).map(piece => Label { number: piece.number, title: piece.details.title })
+  piece = try db.pieces.get(id)
+  Label {
+    number: piece.number,
+    title: piece.details.title,
+    maker: account.name_of(db, piece.maker_id),
+  }
 }
 
 // allow(mass-assignment): what was seen is only compared.

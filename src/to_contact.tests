@@ -123,6 +123,16 @@ test "Al is to be told of a canceled time, until he has been or needs no other" 
   })
 }
 
+test "Al is still to be told of a canceled time if he then gains an email" with test_tabs {
+  play(() => {
+    room = with_al_booked()
+    room.cancel_first_time()
+    room.wish(room.bowl, only_for(choice("Al")), Identities { first: :same_person })
+    expect room.tess.open_tab("/today").texts(css(".to-contact :is(small, .muted, dd)"))
+      == ["Blue bowl · No. 1 · May", "They now have an email, al@example.com."]
+  })
+}
+
 test "a tick for one canceled time doesn't count for the next" {
   play(() => {
     room = with_al_booked()
@@ -144,7 +154,8 @@ test "Al's number is kept until he's told not to come, and no longer" with test_
     kill()
     start([])
     tab = room.tess.open_tab("/today")
-    expect rows(tab) == ["Tell Al not to come, since it can't be collected at present.", "555 0101"]
+    expect rows(tab)
+      == ["Tell Al not to come for it, since it can't be collected at present.", "555 0101"]
 
     tab.click("I've told Al about Blue bowl")
     expect entries(room).is_empty()

@@ -11,7 +11,7 @@ fn what_to_tell(entry: Entry) -> Text {
     :offer => "Tell {name} that it's offered to them, and ask whether they'd like it."
     :time_canceled(when) =>
       "Tell {name} that their time on {time_words.day(when.date)} is canceled, and book another."
-    :taken_back => "Tell {name} not to come, since it can't be collected at present."
+    :taken_back => "Tell {name} not to come for it, since it can't be collected at present."
   }
 }
 
@@ -35,12 +35,16 @@ view EntryRow(entry: Entry) {
       <span class="piece-title">{@name}</span>
       <small>
         if entry.piece is some(piece) {
-          <a href="/pieces/{entry.piece_id}">{piece.title}</a> " · No. {piece.number}"
+          <a href="/pieces/{entry.piece_id}">{piece.title}</a>
+          " · No. {piece.number} · {piece.maker}"
         } else {
           "A piece that's no longer listed"
         }
       </small>
       <p class="news">{what_to_tell(entry)}</p>
+      if entry.contact.email is some(email) {
+        <p class="muted">"They now have an email, {email}."</p>
+      }
       <ContactDetails contact={entry.contact}/>
     </div>
     <button
