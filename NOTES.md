@@ -2,7 +2,7 @@
 
 ## Open questions
 1. Al has accepted, and his piece is taken back. If the maker later changes his number while it isn't his turn, should his entry under "To contact" follow? For now it keeps the details that he had when the piece was taken back, so that rule 9 holds.
-2. Should a maker be able to tick an envelope after the handover? For now the tick is final with the rest of their wishes (rule 6), and they can still print the message.
+2. Should a maker be able to tick an envelope after the handover? For now the tick is final with the rest of their wishes (rule 6), so a message that wasn't sealed by then can still be printed, but its warning stays.
 
 ## Rules that always hold
 1. A recipient sees nothing of a piece before its date: no title, photo, message or email, and no sign that it exists. There are three exceptions. Someone who had accepted a piece is told not to come if it's put off. A piece that opened before the time zone was corrected stays open. And a therapist who is named still sees the piece, since they look after it, but isn't told that it's for them, or shown their message, any sooner than anyone else would be.
@@ -41,7 +41,7 @@
 - A second choice and the messages are optional. The two choices need different addresses, and different names if either has no email. They may share a phone and a home. Each has a message of their own.
 - A maker who changes a saved address is asked to confirm that the message beside it should go to the new one. The same goes for a message that's left in its box when someone with no email moves into that choice, or out of it.
 - A maker can print each saved message that isn't blank, to seal in an envelope. Its mark is random, and the maker ticks that it's sealed, or unticks it. A changed message, or someone else, gets a new mark and loses the tick, and a tick for the old mark is refused. A message that was saved before there were marks gets one when it's first printed or next saved.
-- Until the handover, the maker's list and form warn them while a message to someone with no email is unsealed.
+- The maker's list and form warn them while a message to someone with no email is unsealed. After the handover, that's only for the person who has the piece.
 - Wishes that aren't saved yet are kept on the device until the maker signs out, which asks first. They're also erased, with no question, if someone else signs in there, and may be if the session runs out.
 - A maker chooses "not yet", "straight away" or a date. A date begins at midnight in the art room's time zone, and a new one can't be in the past.
 - If the zone is corrected, each date stays as its maker chose it, and begins at the new midnight. A piece whose old midnight has passed when the server starts in the new zone stays open, for as long as its maker leaves that date alone. If the zone is the machine's own, and changes with no restart, dates follow it within a minute.

@@ -92,6 +92,7 @@ textarea.letter { min-height: 9rem; padding: .9rem 1.1rem; border-color: var(--i
 .envelopes li { flex-wrap: wrap }
 .envelopes li > div { display: grid; gap: .35rem; min-width: min(14rem, 100%) }
 .mark { font-weight: 600; letter-spacing: .08em; white-space: nowrap }
+.piece-page > aside > div:empty { display: none }
 .sheet { overflow-wrap: anywhere }
 
 /* The therapist's day */

@@ -175,3 +175,19 @@ test "Tess is reminded of Al's envelope at each answer and at the handover" with
       == ["It's with Al now", "Dear Al"]
   })
 }
+
+test "after the handover, May is warned only about the person who has the piece" with test_tabs {
+  play(() => {
+    room = open_art_room()
+    room.wish(room.bowl, for_both(al, di))
+    room.record_decline(room.bowl)
+    room.record_acceptance(room.bowl)
+    room.hand_over(room.bowl)
+    expect unsealed(room) == ["Di"]
+    tab = room.may.open_tab("/my-pieces/{room.bowl}")
+    expect tab.has_text(css(".unsealed"), "Di has no email") and tab.is_visible("Print")
+
+    // A printout mustn't tell Di that Al came first.
+    expect tab.count(css(".recorded")) == 2 and tab.count(css(".screen-only .recorded")) == 2
+  })
+}

@@ -38,7 +38,8 @@ pub data WishesForm { first: Choice, second: Choice?, when: When }
 pub type Identity = same_person | someone_else
 pub data Identities { first: Identity? = none, second: Identity? = none }
 
-// `unsealed` names each person with no email whose message isn't sealed.
+// `unsealed` names each person with no email whose message isn't sealed, until the piece has gone
+// to someone else.
 pub data OwnPiece {
   key id: Text,
   details: Details,
@@ -194,6 +195,7 @@ fn shown(db: State, user: User, id: Str, piece: Piece, now: Moment) -> OwnPiece 
   standing = standing_of(saved, now)
   unsealed = (saved?.wishes.recipients() else [])
     .filter(it => not it.handle.is_email and it.envelope?.is_sealed == false)
+    .filter(it => saved?.is_handed_over() == false or saved?.acceptance?.by == it.handle)
     .map(it => Text(it.name))
   OwnPiece { id, details: piece.details, picture: piece.picture(id), standing, unsealed }
 }

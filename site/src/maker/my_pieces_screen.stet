@@ -20,9 +20,7 @@ view MyPiecesScreen() at "/my-pieces" in Shell {
     for piece in @pieces {
       <PieceCard title={piece.details.title} picture={piece.picture} href="/my-pieces/{piece.id}">
         <p>{for_maker(piece.standing)}</p>
-        if piece.standing is not :handed_over(_, _) {
-          for name in piece.unsealed { <UnsealedWarning name={name}/> }
-        }
+        for name in piece.unsealed { <UnsealedWarning name={name}/> }
         <StandingBadge standing={piece.standing}/>
       </PieceCard>
     }

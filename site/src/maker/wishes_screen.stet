@@ -5,7 +5,7 @@ import ../../../src/wishes { WishesForm }
 import ../artwork { CloseUp }
 import ../layout { BackLink, Shell }
 import ../standing_words { for_maker, RecordedAnswers, StandingBadge }
-import ./envelope_list { EnvelopeList }
+import ./envelope_list { EnvelopeList, UnsealedWarning }
 import ./new_name { known_in }
 import ./wishes_form { WishesEditor }
 
@@ -21,10 +21,14 @@ view WishesScreen(id: Text) at "/my-pieces/{id}" in Shell {
       <h1>{@piece.details.title}</h1>
       <p><StandingBadge standing={@piece.standing}/></p>
       <p class="standing">{for_maker(@piece.standing)}</p>
-      <RecordedAnswers answers={@shown.recorded}/>
+      <div class="screen-only"><RecordedAnswers answers={@shown.recorded}/></div>
     </aside>
     if @piece.standing is :handed_over(to, _) and @shown.wishes is some(wishes) {
-      <SentMessage wishes={wishes} to={Known(to.name, to.email)}/>
+      <SentMessage
+        wishes={wishes}
+        to={Known(to.name, to.email)}
+        is_unsealed={not @piece.unsealed.is_empty()}
+      />
     } else {
       <div class="stack roomy">
         <WishesEditor shown={@shown}/>
@@ -34,7 +38,7 @@ view WishesScreen(id: Text) at "/my-pieces/{id}" in Shell {
   </div>
 }
 
-view SentMessage(wishes: WishesForm, to: Known) {
+view SentMessage(wishes: WishesForm, to: Known, is_unsealed: Bool) {
   live choice = if wishes.second is some(second) and known_in(second) == to {
     second
   } else {
@@ -45,9 +49,10 @@ view SentMessage(wishes: WishesForm, to: Known) {
     <h2>"It's with {@choice.name} now"</h2>
     if not @choice.message.is_blank() {
       <blockquote class="letter">{@choice.message}</blockquote>
-      <p class="screen-only">
-        <button on.click={Window.print()}><Icon name={icons.printer}/>"Print"</button>
-      </p>
+      <div class="stack screen-only">
+        if is_unsealed { <UnsealedWarning name={to.name}/> }
+        <p><button on.click={Window.print()}><Icon name={icons.printer}/>"Print"</button></p>
+      </div>
     }
   </div>
 }
