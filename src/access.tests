@@ -123,10 +123,15 @@ fn go_between_for(therapist: TestClient, maker: TestClient, maker_id: Str, time_
   maker.send(Server.envelopes.add_marks(id))
   _ = maker.send(Server.envelopes.sheet(id, marks_for(maker, id)[0]))
   seal_all(maker, id)
-  therapist.send(Server.to_contact.tick(Seen.of(therapist.send(Server.to_contact.list())[0])))
+  entry = therapist.send(Server.to_contact.list()).first_where(it => it.piece_id == id)
+  therapist.send(Server.to_contact.tick(Seen.of(entry else panic("it's offered to Di"))))
   therapist.send(Server.go_between.decline(id, seen_by(therapist, id)))
   therapist.send(Server.go_between.accept(id, seen_by(therapist, id)))
   _ = therapist.send(booking_for(therapist, id, time_id))
+
+  // This one is left to be ticked, and answered.
+  waiting = therapist.send(Server.pieces.add(details_of("Vase"), maker_id))
+  _ = maker.send(saving(maker, waiting, for_both(al, di)))
 }
 
 fn list_by_mistake(therapist: TestClient, maker_id: Str) {

@@ -1,10 +1,14 @@
 import test_tabs { css }
+import server/private_rows { Private }
+import server/saved_state
 import server/scenarios
 import server/scenarios { wait }
 import ./account { joined, signed_in }
 import ./art_room { al, ArtRoom, choice, di, for_both, marks_for, open_art_room, seal_all }
+import ./gift { address_of }
 import ./main { play }
 import ./pieces
+import ./state { Details, Piece }
 import ./to_contact
 import ./wishes { Choice, Identities }
 
@@ -190,4 +194,23 @@ test "after the handover, May is warned only about the person who has the piece"
     // A printout mustn't tell Di that Al came first.
     expect tab.count(css(".recorded")) == 2 and tab.count(css(".screen-only .recorded")) == 2
   })
+}
+
+test "a message that was saved before there were envelopes is given a mark, once" {
+  (now, handle) = (Moment.epoch(), address_of("ann@example.com").handle())
+  var db = State {}, tx = saved_state.fake_tx("may", now, 1)
+  details = Details { title: "Bowl", medium: :pottery, description: "", shelf: "" }
+  db.pieces.insert("bowl", Piece { number: 1, maker_id: "may", details })
+  wishes = Wishes { first: Recipient { name: "Ann", handle }, second: none, timing: :straight_away }
+  db.gifts.insert("bowl", Gift { wishes, notice: :sent(now) })
+  db.messages.insert(("bowl", handle), Private(handle.text, "Dear Ann"))
+
+  may = backend.fake_user("may")
+  add_marks(may, edit db, edit tx, now, "bowl")
+  marked_gift = db.gifts.get("bowl") else never
+  envelope = marked_gift.wishes.first.envelope else panic("it has no mark")
+  expect sheet(may, db, now, "bowl", envelope.mark).message == "Dear Ann"
+  expect not envelope.is_sealed and marked_gift.notice == :sent(now)
+  add_marks(may, edit db, edit tx, now, "bowl")
+  expect db.gifts.get("bowl") == marked_gift
 }
