@@ -1,8 +1,8 @@
 # Notes
 
 ## Open questions
-1. Al has accepted, and his piece is taken back. If the maker later changes his number while it isn't his turn, should his entry under "To contact" follow? For now it keeps the details that he had when the piece was taken back, so that rule 9 holds.
-2. Should a maker be able to tick an envelope after the handover? For now the tick is final with the rest of their wishes (rule 6), so a message that wasn't sealed by then can still be printed, but its warning stays.
+1. Should a lookup find someone whose turn hasn't come? The ticket says "the pieces whose wishes name someone", but rule 9 forbids that, and the ticket doesn't lift it. So a lookup doesn't find or count anyone before the piece's date, or a second choice before the first declines, even by the mark on an envelope in the drawer.
+2. Should it find Al, who has declined, while the piece is put off, or while he's second to someone who hasn't declined? For now it doesn't. His message isn't his to read then (rules 1 and 2), and the maker may have named someone new at his address (rule 9).
 
 ## Rules that always hold
 1. A recipient sees nothing of a piece before its date: no title, photo, message or email, and no sign that it exists. There are three exceptions. Someone who had accepted a piece is told not to come if it's put off. A piece that opened before the time zone was corrected stays open. And a therapist who is named still sees the piece, since they look after it, but isn't told that it's for them, or shown their message, any sooner than anyone else would be.
@@ -14,13 +14,16 @@
 7. The app holds nothing about anyone's health. It has no field for that, and it doesn't record whether a maker is still living.
 8. No piece opens before its date has begun in the time zone that's set at that moment.
 9. A therapist learns nothing of a recipient whose turn hasn't come, including how to reach them.
+10. Only a therapist or an admin can look someone up.
+11. A lookup never shows or searches a message.
+12. Looking someone up changes nothing, and emails nobody.
 
 | Who | May see | May do |
 |-|-|-|
 | A visitor | The sign-in page | Join, with a code that's mailed to them |
 | A recipient, which is anyone signed in | The pieces that have reached them, with their own message | Accept or decline, and arrange collection |
 | A maker | Their own pieces, wishes and messages, and what has become of each | Name recipients, write and print messages, tick their envelopes and set a date |
-| A therapist | Every piece, its date, and whom it's offered to today, with how to reach them and their sealed envelope's mark. Never a message, or a recipient whose turn hasn't come | List pieces, invite or appoint makers, set collection times, answer and book for someone who has a phone number or postal address, and hand pieces over |
+| A therapist | Every piece, its date, and whom it's offered to today, with how to reach them and their sealed envelope's mark. In a lookup, the same of those who have declined it. Never a message, or a recipient whose turn hasn't come | List pieces, look someone up, invite or appoint makers, set collection times, answer and book for someone who has a phone number or postal address, and hand pieces over |
 | An admin | What a therapist sees | What a therapist does, and appoint therapists and admins |
 
 ## Other rules
@@ -42,6 +45,7 @@
 - A maker who changes a saved address is asked to confirm that the message beside it should go to the new one. The same goes for a message that's left in its box when someone with no email moves into that choice, or out of it.
 - A maker can print each saved message that isn't blank, to seal in an envelope. Its mark is random, and the maker ticks that it's sealed, or unticks it. A changed message, or someone else, gets a new mark and loses the tick, and a tick for the old mark is refused. A message that was saved before there were marks gets one when it's first printed or next saved.
 - The maker's list and form warn them while a message to someone with no email is unsealed. After the handover, that's only for the person who has the piece.
+- An envelope's tick is final at the handover, with the rest of the wishes (rule 6). A message that wasn't sealed by then can still be printed, but its warning stays.
 - Wishes that aren't saved yet are kept on the device until the maker signs out, which asks first. They're also erased, with no question, if someone else signs in there, and may be if the session runs out.
 - A maker chooses "not yet", "straight away" or a date. A date begins at midnight in the art room's time zone, and a new one can't be in the past.
 - If the zone is corrected, each date stays as its maker chose it, and begins at the new midnight. A piece whose old midnight has passed when the server starts in the new zone stays open, for as long as its maker leaves that date alone. If the zone is the machine's own, and changes with no restart, dates follow it within a minute.
@@ -61,7 +65,15 @@
 - Someone with no email is under "To contact" on Today wherever they'd have been emailed. An entry says what to tell them, and goes when a therapist ticks it, or else:
   - for an offer, when it's answered or no longer theirs, or they gain an email. A ticked offer shows the day they were contacted.
   - for a canceled time, when they're booked again, or the piece is no longer theirs to collect.
-  - for a piece taken back, when they accept it again. Until then it keeps their details, even if they're no longer named or the piece is removed.
+  - for a piece taken back, when they accept it again. Until then it keeps the details that they had when it was taken back, even if the maker changes those, they're no longer named or the piece is removed.
+- "Look someone up" is reached from Today. It searches the people whom a piece's wishes name now, and who may see it by rules 1 and 2.
+  - A name or an email matches if it contains what's typed. Capitals, and spaces at the ends, are ignored, but accents count.
+  - A phone number matches if what's typed has no letters and at least four digits, and the number's digits contain those in a row. Letters and digits may be in any script.
+  - A sealed envelope's mark matches only whole, in capitals or not, with or without its hyphen.
+  - Nothing else is searched. Fewer than two characters, or more than 300, gets a prompt in place of a list. Spaces at the ends aren't counted.
+  - There's a line for each piece and matching person, which opens the piece. It has the piece's number, title and maker, and the person's name, email, phone number, postal address and any sealed envelope's mark. It says whether they haven't answered, have accepted, have declined or have been handed the piece.
+  - The highest piece number comes first, and two people on one piece go in order of name, whatever their capitals or accents. It shows 50 lines at most and says how many more there are, or says that nobody was found.
+  - What's typed stays out of the page's address and the server's log, and isn't stored on the device.
 - A recipient is emailed when a piece is offered to them, when a therapist records their answer, when their time is canceled, and when a piece that they'd accepted is taken back. No email has a piece's title or message in it. One that's held up is dropped if it's no longer true, as when they've since booked another time.
 - A therapist sees whether an offer's email has gone, and can send it again, at most once a day.
 - While a piece is offered to, or accepted by, someone who can't get in, Today and the piece's screen say why: their account is disabled, they haven't taken up their invitation (expired or not), or both. Someone with no account isn't flagged, since they can join. The piece still waits for them.
