@@ -49,6 +49,12 @@ pub fn any_gift(db: State, staff: Staff, id: Str) -> Gift? {
   db.gifts.get(id)
 }
 
+// The people whom a piece has reached, which is whoever it's offered to and any who declined before
+// them. A therapist may look up nobody else.
+pub fn findable(gift: Gift, _: Staff, now: Moment) -> List<Recipient> {
+  gift.wishes.recipients().filter(recipient => gift.has_reached(recipient.handle, now))
+}
+
 // The ids of the pieces that are still to be collected at that time.
 pub fn booked_at(db: State, _: Staff, time_id: Str) -> List<Text> {
   db.gifts.all_with_key(it => it.booking, time_id).keys()

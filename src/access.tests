@@ -72,7 +72,7 @@ fn set_up_family(name: Str) -> Customer {
     staff_only: [
       "/_calls/people/*", "/_calls/pieces/*", "/_calls/times/*", "/_calls/handovers/*",
       "/_calls/today/*", "/_calls/notices/*", "/_calls/photos/*", "/_calls/go_between/*",
-      "/_calls/to_contact/*",
+      "/_calls/to_contact/*", "/_calls/lookup/*",
     ],
     refused: [(signed_out, "/_calls/account/me"), (therapist, not_for_therapists)],
     leavers: [(leaver, admin.new_call(Server.people.set_disabled(leaver_id, true)))],

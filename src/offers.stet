@@ -4,7 +4,7 @@ import server/backend { Now, ServerZone, User }
 import ../share/picture { Picture }
 import ./access { Reached }
 import ./account
-import ./gift { Acceptance, Collection, Gift }
+import ./gift { Acceptance, Collection, Gift, Handle }
 import ./state { State }
 import ./take_backs
 import ./visits { Arrangements }
@@ -116,7 +116,7 @@ export mutation decline(
   claim if succeeds { answer_by(db, user, id) == :declined }
 
   gift = access.gift_to_answer(db, user, id, seen_name, now)
-  seen.check_unchanged(answer_in(access.reached(db, user, id, now)))
+  seen.check_unchanged(answer_in(gift, access.handle(db, user)))
   db.gifts.put(id, gift.declined(access.handle(db, user)))
 }
 
@@ -129,13 +129,14 @@ fn shown(db: State, reached: Reached) -> Offer {
     description: details.description,
     maker: account.name_of(db, reached.piece.maker_id),
     recipient: reached.name(),
-    answer: answer_in(reached),
+    answer: answer_in(reached.gift, reached.handle),
   }
 }
 
-fn answer_in(reached: Reached) -> Answer {
+// The answer of someone whom the piece has reached.
+pub fn answer_in(gift: Gift, handle: Handle) -> Answer {
   // Someone who has declined mustn't learn what the next person did.
-  if reached.gift.declined_by.has(reached.handle) { return :declined }
-  acceptance = reached.gift.acceptance else return :unanswered
+  if gift.declined_by.has(handle) { return :declined }
+  acceptance = gift.acceptance else return :unanswered
   if acceptance.handed_over_at is some(at) { :collected(at) } else { :accepted }
 }

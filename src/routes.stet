@@ -7,6 +7,7 @@ import ./account_mail
 import ./envelopes
 import ./go_between
 import ./handovers
+import ./lookup
 import ./notices
 import ./offers
 import ./openings
@@ -34,6 +35,7 @@ pub fn add(edit router: backend.Router) {
   envelopes.add_routes(edit router)
   go_between.add_routes(edit router)
   handovers.add_routes(edit router)
+  lookup.add_routes(edit router)
   notices.add_routes(edit router)
   offers.add_routes(edit router)
   people.add_routes(edit router)

@@ -53,7 +53,7 @@ fn taken_back_entry(db: State, key: (Text, Text), take_back: TakeBack) -> Entry 
   Entry { id, piece_id, piece: label_for(db, piece_id), contact, news: :taken_back }
 }
 
-fn label_for(db: State, id: Str) -> Label? {
+pub fn label_for(db: State, id: Str) -> Label? {
   piece = try db.pieces.get(id)
   Label {
     number: piece.number,
