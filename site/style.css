@@ -103,6 +103,8 @@ textarea.letter { min-height: 9rem; padding: .9rem 1.1rem; border-color: var(--i
 .contact:empty { display: none }
 .contact dt { color: var(--muted-foreground); font-weight: 400 }
 .contact :is(dt, dd) { margin: 0; white-space: pre-line }
+.found td { overflow-wrap: anywhere }
+.found .post { white-space: pre-line }
 .stats { margin-bottom: .75rem }
 .task h3 { margin-block: .5rem .25rem; color: var(--muted-foreground); font: 600 .8rem var(--font-sans); letter-spacing: .06em; text-transform: uppercase }
 .piece-row { display: grid; grid-template-columns: 3.75rem minmax(0, 1fr) auto; align-items: start; gap: .5rem 1rem; overflow-wrap: anywhere }

@@ -1,3 +1,4 @@
+import test_tabs { BrowserTab, css }
 import server/scenarios { anonymous, checkpoint, move_clock, stored_rows, wait }
 import ./account { joined, signed_in }
 import ./art_room {
@@ -196,5 +197,111 @@ test "it lists the 50 highest, and counts only the others whose turn has come" {
     found = look_up(room, "bo@")
     expect found.lines.map(line => line.piece.number) == List.filled_by(50, i => last - i)
     expect found.more == last - 52
+  })
+}
+
+// ## The screen
+
+const box = css("input[type=search]")
+const status = css(".found [role=status]")
+
+fn rows(tab: BrowserTab) -> List<Text> {
+  tab.texts(css("tbody td")).chunks(5).map(cells => cells.join(" | "))
+}
+
+test "Tess looks people up from Today, and each line opens its piece" with test_tabs {
+  play(() => {
+    (room, since) = (with_al_and_alice(), checkpoint())
+    mark = copy marks_for(room.may, room.bowl)[0]
+    tab = room.tess.open_tab("/today")
+    tab.click("Look someone up")
+    tab.type(box, " AL ")
+    expect rows(tab) == [
+      "Vase No. 2 · May | Alice alice@example.com | (020) 7946-0101 |  | Has accepted",
+      "Blue bowl No. 1 · May | Al | 555 0101 | {mark} | Hasn't answered",
+    ]
+
+    for title in ["Vase", "Blue bowl"] {
+      tab.click(title)
+      expect tab.texts(css("h1")) == [title]
+      tab.back()
+      expect tab.texts(status) == ["2 found."]
+    }
+
+    tab.type(box, "5550101")
+    tab.press_in(box, "enter")
+    expect tab.texts(status) == ["1 found."] and tab.address() == "/look-up"
+    expect since.places_reached("5550101").is_empty() and not tab.received_text().contains("Dear")
+    tab.reload()
+    expect tab.value(box) == ""
+  })
+}
+
+test "two people on one piece each have a line, which follows their answer" with test_tabs {
+  play(() => {
+    room = open_art_room()
+    quilt = add_quilt(room)
+    marks = marks_for(room.may, quilt)
+    tab = room.tess.open_tab("/look-up")
+    tab.type(box, "555 0101")
+    for_al = "Quilt No. 2 · May | Al | 555 0101 | {marks[0]} | Has declined"
+    for_di = "Quilt No. 2 · May | Di | 555 0101 4 Quay Lane | {marks[1]}"
+    expect rows(tab) == [for_al, "{for_di} | Hasn't answered"]
+    room.record_acceptance(quilt)
+    room.hand_over(quilt)
+    wait(10s)
+    expect rows(tab) == [for_al, "{for_di} | Has been handed it"]
+  })
+}
+
+test "a prompt, or that nobody was found, takes the place of the list" with test_tabs {
+  play(() => {
+    tab = with_al_and_alice().tess.open_tab("/look-up")
+    prompt = "Type from 2 to 300 characters."
+    expect tab.texts(status) == [prompt]
+    for typed in [Text("A"), "   ", "a".repeat(301), "Dear Al", "a".repeat(300)] {
+      tab.type(box, "al")
+      tab.type(box, typed)
+      is_searched = typed == "Dear Al" or typed.size == 300
+      expect tab.texts(status) == [if is_searched { "Nobody was found." } else { prompt }]
+      expect tab.count(css("table")) == 0
+    }
+  })
+}
+
+test "a lookup that fails doesn't leave the last caller's lines on the screen" with test_tabs {
+  play(() => {
+    tab = with_al_and_alice().tess.open_tab("/look-up")
+    tab.type(box, "5550101")
+    tab.set_network(:offline)
+    tab.type(box, "alice")
+    wait(10s)
+    expect rows(tab).is_empty() and tab.count(status) == 0 and tab.count(css("main .alert")) == 1
+    tab.set_network(:ok)
+    wait(10s)
+    expect tab.texts(css(".piece-title")) == ["Vase"]
+  })
+}
+
+test "the screen shows 50 lines, and says how many more there are" with test_tabs {
+  play(() => {
+    room = with_al_and_alice()
+    offer_to_bo(room, 55)
+    tab = room.tess.open_tab("/look-up")
+    tab.type(box, "bo@")
+    expect tab.texts(css(".piece-title")) == List.filled_by(50, i => "Tile {55 - i}")
+    expect tab.texts(status) == ["These are the first 50. There are 3 more."]
+  })
+}
+
+test "nobody else's screens offer a lookup" with test_tabs {
+  play(() => {
+    room = with_al_and_alice()
+    for client in [copy room.may, signed_in("Alice"), anonymous()] {
+      for address in ["/", "/today", "/look-up"] {
+        tab = client.open_tab(address)
+        expect not tab.screen().contains("Look someone up") and tab.count(box) == 0
+      }
+    }
   })
 }

@@ -11,6 +11,7 @@ import ./maker/wishes_screen
 import ./recipient/offer_screen
 import ./recipient/offers_screen
 import ./reset_screens
+import ./therapist/lookup_screen
 import ./therapist/new_piece_screen
 import ./therapist/people_screen
 import ./therapist/piece_screen

@@ -37,6 +37,7 @@ view TodayScreen() at "/today" in Shell {
     <hgroup><h1>"Today"</h1> <p>{time_words.day(@agenda.date)}</p></hgroup>
     <div class="row screen-only">
       <button class="ghost" on.click={Window.print()}><Icon name={icons.printer}/>"Print"</button>
+      <a class="button" href="/look-up"><Icon name={icons.search}/>"Look someone up"</a>
       <a class="button" href="/pieces/new"><Icon name={icons.plus}/>"List a piece"</a>
     </div>
   </header>
