@@ -1,4 +1,5 @@
 // Finds the pieces that concern someone who rings, or an envelope that turns up.
+import unicode
 import extra/text_order
 import server/backend { Now, Staff }
 import ../share/standing { Contact }
@@ -30,7 +31,7 @@ fn lines_for(db: State, staff: Staff, id: Str, search: Search, now: Moment) -> L
   gift = access.any_gift(db, staff, id) else return []
   access.findable(gift, staff, now)
     .filter(person => search.matches(contact_for(person)))
-    .sorted_by(person => text_order.sort_key(person.name))
+    .sorted_by(person => text_order.sort_key(unicode.trim(person.name)))
     .map(person => Line {
       piece_id: id,
       piece: label_for(db, id) else panic("its gift was found"),

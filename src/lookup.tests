@@ -99,7 +99,7 @@ test "Al is still found once he has declined, with his own envelope for that pie
 }
 
 test "two people on one piece go in order of name, whoever was first" {
-  (earlier, later) = each(("al", "Di"), ("Émile", "Flo"))
+  (earlier, later) = each(("al", "Di"), ("Émile", "Flo"), ("ann", " BO "))
   (first, second) = each((earlier, later), (later, earlier))
   play(() => {
     room = open_art_room()

@@ -5,6 +5,7 @@ import server/scenarios { checkpoint, kill, move_clock, start, stored_rows, Test
 import ./account { joined }
 import ./art_room { ArtRoom, choice, clearing, decline, march, open_art_room }
 import ./handovers
+import ./lookup { look_up }
 import ./main { play }
 import ./notices { acceptance_recorded, decline_recorded, mail_to, offer, taken_back }
 import ./offers { Answer }
@@ -317,11 +318,32 @@ fn check_recipient(client: TestClient, id: Str, who: Who, model: Model) {
   opened = client.send(Server.offers.one(id))
   expect (opened.offer.recipient, opened.message)
     == (model.names[Int(who)], words(who, model.draft))
-  expect match opened.offer.answer {
-    :unanswered => model.offered_to() == who and model.accepted is none
-    :accepted => model.accepted == who and not model.is_gone
-    :collected(_) => model.accepted == who and model.is_gone
-    :declined => model.declined.has(who)
+  expect model.has_answer(who, opened.offer.answer)
+}
+
+fn Model.has_answer(self, who: Who, answer: Answer) -> Bool {
+  match answer {
+    :unanswered => @offered_to() == who and @accepted is none
+    :accepted => @accepted == who and not @is_gone
+    :collected(_) => @accepted == who and @is_gone
+    :declined => @declined.has(who)
+  }
+}
+
+// One lookup matches every email, and the other every number. `Who` is in order of name.
+fn check_lookups(room: ArtRoom, model: Model) {
+  reached = Who.all.filter(who => model.reached().has(who))
+  for (typed, expected) in [
+    ("@example", reached.filter(who => model.has_email(who))),
+    ("555-010", reached.filter(who => model.phone(who) is not none)),
+  ] {
+    found = look_up(room, typed)
+    expect found.lines.size == expected.size and found.more == 0
+    for i, who in expected {
+      line = found.lines[i]
+      expect line.contact.name == model.names[Int(who)] and line.contact.phone == model.phone(who)
+      expect model.has_answer(who, line.answer)
+    }
   }
 }
 
@@ -384,6 +406,7 @@ fn play_story(steps: [Step], reaches: List<Reach> = [:email, :email, :email]) {
       }
 
       check_therapist(room, model)
+      check_lookups(room, model)
       expect stored_rows("messages").size == model.named.size
     }
   })

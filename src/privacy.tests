@@ -12,6 +12,7 @@ import ./art_room {
 import ./envelopes
 import ./go_between
 import ./handovers
+import ./lookup
 import ./main { play }
 import ./notices
 import ./offers
@@ -52,6 +53,9 @@ fn try_hard_calls(outsiders: [TestClient], id: Str) {
     _ = outsider.post_call(Server.go_between.book(id, guess, Edit.of(unbooked, unbooked)))
     entry = Entry { id, piece_id: id, piece: none, contact, news: :offer }
     _ = outsider.post_call(Server.to_contact.tick(Seen.of(entry)))
+    for typed in ["Di", "Bo", "ann@", "0101", "Sorry", "with love"] {
+      _ = outsider.post_call(Server.lookup.find(typed))
+    }
   }
 }
 
