@@ -138,6 +138,20 @@ def fill_the_art_room():
     go_between(admin, may, may_id)
 
 
+def look_people_up(admin):
+    started = time.monotonic()
+    found = admin.call("lookup/find", typed="ANN@")
+    print(f"A lookup that matches {PIECES} pieces took {time.monotonic() - started:.2f} s.")
+    assert [line["piece"]["number"] for line in found["lines"]] == list(range(PIECES, PIECES - 50, -1))
+    assert found["more"] == PIECES - 50
+    assert admin.call("lookup/find", typed="al")["more"] == BY_POST - 50
+    for typed in ["bo@", "5550101", "\N{TULIP}" * 300]:
+        assert admin.call("lookup/find", typed=typed) == {"lines": [], "more": 0}
+    assert admin.call("lookup/find", typed="5550101" * 10_000) is None
+    log = open("server.log").read()
+    assert "ANN@" not in log and "5550101" not in log
+
+
 def check_that_all_are_offered():
     admin = sign_in("admin@example.com")
     started = time.monotonic()
@@ -148,6 +162,7 @@ def check_that_all_are_offered():
     assert len(entries) == BY_POST
     admin.call("to_contact/tick", seen=entries[0])
     assert admin.call("to_contact/list") == entries[1:]
+    look_people_up(admin)
 
     [ann] = [person for person in admin.call("people/list") if person["name"] == "ann"]
     admin.call("people/set_disabled", id=ann["id"], is_disabled=True)
