@@ -52,6 +52,11 @@ pub fn any_gift(db: State, staff: Staff, id: Str) -> Gift? {
 // The people whom a piece has reached, which is whoever it's offered to and any who declined before
 // them. A therapist may look up nobody else.
 pub fn findable(gift: Gift, _: Staff, now: Moment) -> List<Recipient> {
+  claim every person: Recipient {
+    result.has(person)
+      == (gift.wishes.recipients().has(person) and may_see(gift, person.handle, now))
+  }
+
   gift.wishes.recipients().filter(recipient => gift.has_reached(recipient.handle, now))
 }
 
