@@ -4,8 +4,7 @@ import extra/text_order
 import server/backend { Now, Staff }
 import ../share/standing { Contact }
 import ./access
-import ./account
-import ./gift { Gift, is_due, may_see, Recipient }
+import ./gift { Gift, may_see, Recipient }
 import ./offers { Answer, answer_in }
 import ./search { Search }
 import ./standings { contact_for }
