@@ -32,3 +32,26 @@ These are gaps that README.md or NOTES.md allows for. I tried each, and each cou
 4. **A form that was never saved doesn't ask.** May types Ann's details and "Dear Ann", changes the name and email to Cy's, and saves. Cy reads "Dear Ann".
 5. **An envelope that turns up before its piece's date finds nobody,** just as an out-of-date one does, so a therapist could throw it away. This is open question 1 in NOTES.md.
 6. **A lookup misses some ordinary spellings.** "O'Brien" doesn't find O’Brien, with the curly apostrophe that tablets type. "zoe" doesn't find Zoë, nor "ipek" İpek. A number that's saved as "555 0101 ext. 22" isn't found by typing just that.
+
+## 2027-01-09, at e973b25
+I looked where the review above didn't, mostly in Chromium on the built server, with a small mail relay of my own. No code has changed since, so its bugs are still open. I didn't try a backup and a restore, since this toolchain can't run `stet deploy docker`.
+
+These held up: photos that are huge, turned, cut short, or sent one on top of another; a relay that refuses one address and puts off three; upgrading data and a queued email from 87a5e9d, after a kill; 3,000 pieces and a year of daily times (Today opens in 3 s); double clicks and taps; two admins demoting each other at once; Back and a second tab after a sign-out; unsaved wishes after a new password, or once the piece is removed; and printing in dark mode. In scenes, Today turned over at midnight, and an erased message left the disk in two days.
+
+### Bugs, worst first
+**1. Inviting a second person at an invited maker's address gives them that maker's pieces.**
+- Input: under People, Tess invites Rose Lee at lees@example.com, which Rose shares with her husband, and lists Rose's quilt. Before Rose has chosen a password, Tess presses "Invite someone" again, for Joe Lee at the same address. Joe opens his link and chooses a password.
+- Right: Tess is told that the address is taken, as she is once its owner has joined, and the quilt stays Rose's. Rule 3 says that a therapist can't change a piece's maker, and NOTES.md that a fresh invitation, wherever it's sent from, "changes neither their name nor their role".
+- Seen: the invitation is taken, with no question. Rose is gone from People, and her quilt is "by Joe Lee". It's under Joe's "My pieces", he can say who gets it, and that person is emailed "Joe Lee made something in our art room".
+- The role is replaced too. An admin invites Theo as a therapist, and then invites him again from that dialog, leaving the role as it opens. Theo is now a maker.
+
+**2. Nobody is told of a time that was canceled while a handover was recorded by mistake.**
+- Input: Ann, who has an email, and Jo, who has none, are each booked for March 20. Tess records both pieces as handed over, by mistake. She cancels March 20, and later presses "That was recorded by mistake" on each.
+- Right: Ann is emailed, and Jo is under "To contact". NOTES.md promises that when someone's time is canceled, and lets a handover be undone at any time.
+- Seen: the time is canceled with no question, and both bookings are lost. No email goes, and "To contact" is empty, so both would come for nothing. Today does say "Ann's time was canceled, so they need a new one", but in the same words as when she has been told.
+
+### For the owner to decide
+NOTES.md allows each of these. I tried each, and each could hurt someone.
+1. **One tick box erases a saved message for good.** May unticks "Name a second choice", and saves. Her message to Bo is erased, and ticking the box again brings back an empty form. "Clear my wishes" warns of that and asks first, but here nothing mentions the message.
+2. **Adding an email after someone has accepted can leave their message unread.** Ed has accepted by phone, and May is warned that her message to him is unsealed. She adds his email, as the same person, and the warning goes. Ed is never emailed, even at the handover, so he has no envelope and no word that there's a message to sign in for.
+3. **A corrected address doesn't bring someone back under "To contact".** Tess writes to Al at 4 Quay Lane, and ticks that he's told. May corrects it to 40 Quay Lane. Today still says "Contacted on January 9, 2027", with no sign of the change, and the piece waits for an answer to a letter that he never got.
