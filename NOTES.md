@@ -1,8 +1,7 @@
 # Notes
 
 ## Open questions
-1. Should a lookup find someone whose turn hasn't come? The ticket says "the pieces whose wishes name someone", but rule 9 forbids that, and the ticket doesn't lift it. So a lookup doesn't find or count anyone before the piece's date, or a second choice before the first declines, even by the mark on an envelope in the drawer.
-2. Should it find Al, who has declined, while the piece is put off, or while he's second to someone who hasn't declined? For now it doesn't. His message isn't his to read then (rules 1 and 2), and the maker may have named someone new at his address (rule 9).
+None.
 
 ## Rules that always hold
 1. A recipient sees nothing of a piece before its date: no title, photo, message or email, and no sign that it exists. There are three exceptions. Someone who had accepted a piece is told not to come if it's put off. A piece that opened before the time zone was corrected stays open. And a therapist who is named still sees the piece, since they look after it, but isn't told that it's for them, or shown their message, any sooner than anyone else would be.
@@ -67,6 +66,8 @@
   - for a canceled time, when they're booked again, or the piece is no longer theirs to collect.
   - for a piece taken back, when they accept it again. Until then it keeps the details that they had when it was taken back, even if the maker changes those, they're no longer named or the piece is removed.
 - "Look someone up" is reached from Today. It searches the people whom a piece's wishes name now, and who may see it by rules 1 and 2.
+  - So it doesn't find or count anyone before the piece's date, or a second choice before the first declines, even by the mark on an envelope in the drawer (rule 9).
+  - Nor does it find someone who has declined, while the piece is put off, or while they're second to someone who hasn't declined.
   - A name or an email matches if it contains what's typed. Capitals, and spaces at the ends, are ignored, but accents count.
   - A phone number matches if what's typed has no letters and at least four digits, and the number's digits contain those in a row. Letters and digits may be in any script.
   - A sealed envelope's mark matches only whole, in capitals or not, with or without its hyphen.
