@@ -1,13 +1,15 @@
 import test_tabs { css, open_tab }
-import server/scenarios { TestClient, anonymous, checkpoint, move_clock }
+import server/scenarios { TestClient, anonymous, checkpoint, move_clock, wait }
 import ./account { joined, mailed_code, signed_in }
 import ./art_room { for_ann_then_bo, march, open_art_room, remove_piece }
 import ./main { play }
+import ./notices { mail_to }
 import ./people
 import ./offers
 import ./pieces { details_of }
 import ./reset
 import ./roles { Role }
+import ./wishes
 
 // Returns someone whom the admin has invited, and their account's id.
 pub fn invited(name: Str, role: Role = :recipient) -> (TestClient, Text) {
@@ -99,5 +101,44 @@ test "a maker's wishes are carried out after their account is closed" with scena
     move_clock(240h)
     opened = joined("Ann").send(Server.offers.one(room.bowl))
     expect (opened.offer.maker, opened.message) == ("May", "Dear Ann, with love.")
+  })
+}
+
+test "a second invitation to Rose's address is refused, and her quilt stays hers"
+    with test_tabs, scenarios {
+  play(() => {
+    ((tess, _), first_mail) = (invited("Tess", :therapist), checkpoint())
+    tess.send(Server.people.invite("Rose Lee", "lees@example.com", :maker))
+    code = mailed_code("lees", first_mail)
+    quilt = tess.send(Server.pieces.add(details_of("Quilt"), id_of(tess, "lees")))
+    (tab, since) = (tess.open_tab("/people"), checkpoint())
+    for (name, email) in [("Joe Lee", "LEES@example.com"), ("Rose Lee", "lees@example.com")] {
+      tab.click("Invite someone")
+      tab.type("Their name", name)
+      tab.type("Their email", email)
+      tab.click("Invite")
+      expect tab.has_text(css(".field-error"), "Invite again")
+      tab.click("Cancel")
+    }
+
+    expect mail_to("lees", since).is_empty()
+    expect tab.texts(css(".person")).has("Rose Lee lees@example.com")
+    expect tess.send(Server.pieces.one(quilt)).maker == "Rose Lee"
+    anonymous().send(Server.reset.set_password(code, "a-password"))
+    expect signed_in("lees").send(Server.wishes.mine()).map(it => copy it.id) == [quilt]
+  })
+}
+
+test "an invited therapist can be invited again, but not as a maker" with scenarios {
+  play(() => {
+    admin = signed_in("admin")
+    admin.send(Server.people.invite("Theo", "theo@example.com", :therapist))
+    wait(10s)
+    expect admin.send(Server.people.invite("Theo", "theo@example.com", :maker)) fails e
+      and e.message.contains("Invite again")
+    since = checkpoint()
+    admin.send(Server.people.invite_again(id_of(admin, "theo")))
+    anonymous().send(Server.reset.set_password(mailed_code("theo", since), "a-password"))
+    expect signed_in("theo").send(Server.account.me()).is_therapist
   })
 }
