@@ -142,3 +142,38 @@ test "an invited therapist can be invited again, but not as a maker" with scenar
     expect signed_in("theo").send(Server.account.me()).is_therapist
   })
 }
+
+test "whoever has an account, no invitation to their address is taken or changes anything"
+    with scenarios {
+  (has_joined, is_disabled) = (each(false, true), each(false, true))
+  role = Role.all[each(0..Role.all.size)]
+  play(() => {
+    (admin, (tess, _), first_mail) = (signed_in("admin"), invited("Tess", :therapist), checkpoint())
+    admin.send(Server.people.invite("Rose", "rose@example.com", role))
+    code = mailed_code("Rose", first_mail)
+    if has_joined {
+      anonymous().send(Server.reset.set_password(code, "a-password"))
+    }
+
+    if is_disabled {
+      admin.send(Server.people.set_disabled(id_of(admin, "Rose"), true))
+    }
+
+    wait(10s)
+
+    (before, since) = (admin.send(Server.people.list()), checkpoint())
+    for sender in [copy admin, copy tess] {
+      for email in ["rose@example.com", "ROSE@Example.COM", " rose@example.com "] {
+        for other_role in Role.all {
+          for name in ["Rose", "Joe"] {
+            expect 400
+              <= sender.post_call(Server.people.invite(name, email, other_role)).status()
+              < 500
+          }
+        }
+      }
+    }
+
+    expect admin.send(Server.people.list()) == before and mail_to("rose", since).is_empty()
+  })
+}

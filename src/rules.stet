@@ -37,6 +37,12 @@ fn are_wishes_kept(was: Gift?, is_now: Gift?, tx: Tx) -> Bool {
     and (wishes.first, wishes.second, to.date) == (previous.first, previous.second, from.date)
 }
 
+pub fn names_are_own(before: State, after: State, tx: Tx) -> Bool {
+  after.people.all_changes(before.people, (id, was, is_now) => {
+    was is none or is_now is none or was?.name == is_now?.name or id == tx.user_id
+  })
+}
+
 pub fn addresses_are_own(before: State, after: State, tx: Tx) -> Bool {
   after.people.all_changes(before.people, (id, was, is_now) => {
     person = is_now else return true

@@ -133,9 +133,14 @@ pub State is saved_state.Stored {
 
     is_therapist = tx.role >= Role.therapist.rank()
 
-    only_own_name = people.all_changes(before.people, (id, _, _) => id == tx.user_id)
+    only_own_row = people.all_changes(before.people, (id, _, _) => id == tx.user_id)
+    kept_people =
+      tx.keeps_rule("only a therapist adds or removes someone else", only_own_row or is_therapist)
+    proved require kept_people
+
+    // Otherwise an account, with its pieces, could be passed off as another person's.
     kept_names =
-      tx.keeps_rule("only a therapist can set someone else's name", only_own_name or is_therapist)
+      tx.keeps_rule("nobody changes someone else's name", rules.names_are_own(before, after, tx))
     proved require kept_names
 
     // A recipient is known by their address, so whoever could choose theirs could take a piece.

@@ -62,9 +62,14 @@ fn is_allowed_from(before: State, user_id: Str, make_edit: fn(edit State)) -> Bo
   tx.broken_rule is none
 }
 
-test "only a therapist can set someone else's name" {
-  expect is_allowed(each("ann", "tess"), db => db.people.put("ann", person("Ann", "ann")))
-  expect not is_allowed("may", db => db.people.put("ann", person("Ann", "ann")))
+test "only a therapist adds or removes someone else" {
+  expect is_allowed("tess", db => db.people.remove("bo"))
+  expect not is_allowed("may", db => db.people.remove("bo"))
+}
+
+test "nobody changes someone else's name" {
+  expect is_allowed("ann", db => db.people.put("ann", person("Ann", "ann")))
+  expect not is_allowed(each("may", "tess"), db => db.people.put("ann", person("Ann", "ann")))
 }
 
 test "only a therapist lists or edits a piece" {
