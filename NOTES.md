@@ -16,6 +16,7 @@ None.
 10. Only a therapist or an admin can look someone up.
 11. A lookup never shows or searches a message.
 12. Looking someone up changes nothing, and emails nobody.
+13. No invitation changes the name, role or pieces of someone who has an account.
 
 | Who | May see | May do |
 |-|-|-|
@@ -78,6 +79,7 @@ None.
 - A recipient is emailed when a piece is offered to them, when a therapist records their answer, when their time is canceled, and when a piece that they'd accepted is taken back. No email has a piece's title or message in it. One that's held up is dropped if it's no longer true, as when they've since booked another time.
 - A therapist sees whether an offer's email has gone, and can send it again, at most once a day.
 - While a piece is offered to, or accepted by, someone who can't get in, Today and the piece's screen say why: their account is disabled, they haven't taken up their invitation (expired or not), or both. Someone with no account isn't flagged, since they can join. The piece still waits for them.
-- A fresh invitation can be sent from there, by anyone who could send it under People, unless the account is disabled. Wherever it's sent from, it changes neither their name nor their role.
+- A fresh invitation can be sent from there, by anyone who could send it under People, unless the account is disabled.
+- "Invite someone" refuses any address that has an account, joined or only invited, and emails nobody. For an invited one, it points to "Invite again".
 - The page shrinks a photo before it's sent, which also removes where and when it was taken.
 - A maker's wishes are still carried out after their account is disabled.

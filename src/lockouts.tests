@@ -152,7 +152,7 @@ test "a fresh invitation is open to just those who could invite that person, and
     expect admin.send(Server.people.list()) == before
 
     expect client.open_tab("/today").count(css(".lockout button")) == if is_allowed { 1 } else { 0 }
-    expect client.post_call(Server.people.invite("Mrs A", "ann@example.com", role)).status()
+    expect client.post_call(Server.people.invite("Mrs B", "bea@example.com", role)).status()
       == reply.status()
   })
 }
@@ -170,7 +170,7 @@ test "a late press of either invitation button undoes nothing that was done mean
     tab.set_network(:late_request(5s))
     tab.click(if path == "/people" { "Invite again" } else { "Send a fresh invitation to Ann" })
     match meanwhile {
-      "new role" => room.tess.send(Server.people.invite("Mrs A", "ann@example.com", :recipient))
+      "new role" => room.tess.send(Server.people.set_role(id, :recipient))
       "withdrawn" => room.tess.send(Server.people.withdraw(id))
       "disabled" => disable(room, "Ann")
       else => anonymous().send(Server.reset.set_password(code, "a-password"))

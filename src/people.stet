@@ -68,7 +68,7 @@ fn shown(staff: Staff, member: members.Member) -> Person {
   }
 }
 
-// Adds a member, and mails them a link. Until they've used it, inviting them again sends a new one.
+// Adds a member, and mails them a link. An address that has an account is refused.
 // Checking the mail settings needs a port, which a transaction can't use. So this returns `After`,
 // and Invitation's `save` is the transaction.
 export mutation invite(_: Staff, name: UserName, email: Text, role: Role) -> After<Invitation, ()> {
@@ -78,12 +78,20 @@ export mutation invite(_: Staff, name: UserName, email: Text, role: Role) -> Aft
 
 data Invitation { name: UserName, email: Text, role: Role }
 
+const already_invited = `Someone has already been invited at this address. To send them a new link, use "Invite again" beside their name.`
+
 Invitation is backend.Change {
   fn save(self, staff: Staff, edit db: State, edit tx: Tx) {
     access.check_may_give(staff, @role)
+
+    // The library refuses someone who has joined, but would take this for a fresh invitation.
+    if tx.members.by_name(@email)?.invited == true {
+      fail calls.invalid(already_invited, field: "email")
+    }
+
     member = password_reset.invite(edit tx, @email, members.as_staff(staff), database)
     members.set_role(edit tx, member.id, @role.rank(), members.as_staff(staff), database)
-    db.people.put(member.id, account.person(@name, member.name))
+    db.people.insert(member.id, account.person(@name, member.name))
   }
 }
 
