@@ -1,9 +1,9 @@
 // May types on her tablet and doesn't save. `room.wish` is her phone, which does.
 import test_tabs { BrowserTab, css }
-import server/scenarios
-import ./art_room { ArtRoom, choice, for_both, only_for, open_art_room }
+import server/scenarios { wait }
+import ./art_room { ArtRoom, choice, clearing, for_both, only_for, open_art_room }
 import ./main { play }
-import ./wishes { Choice, WishesForm }
+import ./wishes { Choice, Identities, Identity, WishesForm }
 
 with scenarios, test_tabs
 
@@ -69,5 +69,116 @@ test "a swap elsewhere doesn't give Bo the words for Ann, and her new address st
       } else {
         for_both(Choice { ..moved, message: words }, bo)
       }
+  })
+}
+
+// ## Every way that the person beside a box can change, or stay the same
+
+table Field      | selector: Str {
+  message        | ".letter"
+  phone          | "[type=tel]"
+  postal_address | ".reach textarea"
+}
+
+fn Field.of(self, person: Choice) -> Text? {
+  match self {
+    :message => person.message
+    :phone => person.phone
+    :postal_address => person.postal_address
+  }
+}
+
+// What the phone does to Ann.
+table Change                   | keeps_ann: Bool {
+  new_name                     | true
+  email_added_or_removed       | true
+  other_choice_replaced        | true
+  replaced                     | false
+  replaced_at_her_address      | false
+  replaced_by_a_namesake       | false
+  replaced_and_her_name_reused | false
+  swapped                      | false
+  dropped_and_another_added    | false
+  cleared_and_others_named     | false
+}
+
+// How the tablet learns of it.
+type Return = watches | comes_back | comes_back_and_types_on
+
+// They all share a phone and a home, so that the form sees no clash in what was typed.
+fn relative(name: Str, has_email: Bool) -> Choice {
+  email = if has_email { choice(name).email } else { none }
+  Choice { name, email, phone: "555 0101", postal_address: "4 Quay Lane", message: "" }
+}
+
+fn in_order(ann: Choice, other: Choice, is_ann_first: Bool) -> WishesForm {
+  if is_ann_first { for_both(ann, other) } else { for_both(other, ann) }
+}
+
+fn change_on_phone(room: ArtRoom, change: Change, has_email: Bool, is_ann_first: Bool) {
+  (ann, bo, cy) = (relative("Ann", has_email), relative("Bo", has_email), relative("Cy", has_email))
+  saves: List<WishesForm> = match change {
+    :new_name | :replaced_at_her_address => [
+      in_order(Choice { ..ann, name: "Anne" }, bo, is_ann_first),
+    ]
+    :email_added_or_removed | :replaced_by_a_namesake => [
+      in_order(relative("Ann", not has_email), bo, is_ann_first),
+    ]
+    :other_choice_replaced => [in_order(ann, cy, is_ann_first)]
+    :replaced | :cleared_and_others_named => [in_order(cy, bo, is_ann_first)]
+    :replaced_and_her_name_reused =>
+      [cy, relative("Ann", false)].map(it => in_order(it, bo, is_ann_first))
+    :swapped => [in_order(bo, ann, is_ann_first)]
+    :dropped_and_another_added => [only_for(bo), in_order(cy, bo, is_ann_first)]
+  }
+
+  if change is :cleared_and_others_named { room.may.send(clearing(room.may, room.bowl)) }
+  said: Identity = if change is :new_name | :email_added_or_removed {
+    :same_person
+  } else {
+    :someone_else
+  }
+
+  for wishes in saves {
+    room.wish(room.bowl, wishes, Identities { first: said, second: said })
+  }
+}
+
+test "what's typed is saved with no question exactly when it's still beside the same person" (
+  field: Field,
+  back: Return,
+  has_email: Bool,
+  is_ann_first: Bool,
+) {
+  set_time_limit(5m)
+  change = Change.all[each(0..Change.all.size)]
+  box = css(".{if is_ann_first { "first" } else { "second" }}-choice {field.selector}")
+  play(() => {
+    room = open_art_room()
+    room.wish(
+      room.bowl,
+      in_order(relative("Ann", has_email), relative("Bo", has_email), is_ann_first),
+    )
+    tablet = open_bowl(room)
+    tablet.type(box, "For Ann")
+    if back is not :watches { tablet.click("For you") }
+    change_on_phone(room, change, has_email, is_ann_first)
+    if back is :watches { wait(5s) } else { tablet.visit("/my-pieces/{room.bowl}") }
+    if back is :comes_back_and_types_on { tablet.type(box, "For Ann, and more") }
+    (typed, before) = (tablet.value(box), saved(room))
+    expect typed.starts_with("For Ann")
+
+    // If she watched, new wishes and a new standing each stop a press, whoever it's for.
+    presses = if back is :watches { 3 } else { 1 }
+    for _ in 0..presses { tablet.click("Save my wishes") }
+    if not change.keeps_ann {
+      expect saved(room) == before
+      expect tablet.has_text(confirmation, "Ann, and I want")
+      tablet.click(confirmation)
+      for _ in 0..presses { tablet.click("Save my wishes") }
+    }
+
+    person = if is_ann_first { saved(room)?.first } else { saved(room)?.second }
+    expect field.of(person else panic("both choices are named")) == typed
   })
 }
