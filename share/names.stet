@@ -31,6 +31,9 @@ pub fn Known.is_in_question(self, earlier: Known) -> Bool {
   @has_email != earlier.has_email or not is_same_name(@name, earlier.name)
 }
 
+// Someone whom a maker has typed something for. They have an `id` if the saved wishes name them.
+pub data Addressee { known: Known, id: Text? }
+
 // Whether each typed choice is to be compared with the other saved one.
 pub fn are_swapped(saved: Choices, typed: Choices) -> Bool {
   max(likeness(saved.first, typed.second), likeness(saved.second, typed.first))

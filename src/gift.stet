@@ -1,5 +1,7 @@
 // Whom a piece is for, and how far it has got. These are plain functions of a gift and the time, so
 // nothing has to happen at midnight for a piece to be offered, and their claims cover every case.
+import codec
+import sha256
 import time
 import unicode
 import zone { Zone }
@@ -39,7 +41,8 @@ pub fn Handle.address(self) -> Address? {
 pub data Envelope { mark: Text, is_sealed: Bool = false }
 
 // A `place` is kept through a swap of the choices, and through a new name. `predecessors` counts
-// those who had it before this person, each straight after the last.
+// those who had it before this person, each straight after the last. A place may be used again,
+// but a `given_id` never is.
 pub data Recipient {
   name: UserName,
   handle: Handle,
@@ -48,9 +51,16 @@ pub data Recipient {
   phone: Phone? = none,
   postal_address: PostalAddress? = none,
   envelope: Envelope? = none,
+  given_id: Text? = none,
 }
 
 pub Recipient is store.Row { handle as "address" }
+
+// Stands for this person while they're named, whatever their details, and says nothing of which
+// choice they are. Someone who was named before there were ids gets one from their handle.
+pub fn Recipient.id(self) -> Text {
+  @given_id else codec.hex(sha256.sha256("{@handle.is_email} {@handle.text}"))
+}
 
 // Whether the maker has let a therapist contact them, and take their answer.
 pub fn Recipient.has_go_between(self) -> Bool { @phone is not none or @postal_address is not none }

@@ -5,7 +5,7 @@ import time
 import unicode
 import server/backend { Now, ServerZone, Tx, User }
 import server/private_rows { Private }
-import ../share/names { are_swapped, Choices, is_same_name, Known }
+import ../share/names { Addressee, are_swapped, Choices, is_same_name, Known }
 import ../share/picture { Picture }
 import ../share/standing { RecordedAnswer, Standing }
 import ./access
@@ -13,6 +13,7 @@ import ./envelopes { with_envelopes }
 import ./gift {
   Acceptance, address_of, Gift, Handle, handle_for_name, Opening, Recipient, Timing, Wishes,
 }
+import ./ids
 import ./standings { recorded_answers, standing_of }
 import ./state { Details, Piece, State }
 import ./take_backs
@@ -57,6 +58,7 @@ pub data OwnEnvelope { to: Known, mark: Text?, is_sealed: Bool }
 pub data PieceWithWishes {
   piece: OwnPiece,
   wishes: WishesForm?,
+  named: List<Addressee>,
   declined_by: List<Text>,
   declined_names: List<Text>,
   recorded: List<RecordedAnswer>,
@@ -75,15 +77,15 @@ export query one(user: User, db: State, now: Now, zone: ServerZone, id: Text) ->
   piece = access.own_piece(db, user, id)
   saved = access.own_gift(db, user, id)
   declined = saved?.declined_by else []
+  recipients = saved?.wishes.recipients() else []
   PieceWithWishes {
     piece: shown(db, user, id, piece, now),
     wishes: saved_form(db, user, id, now),
+    named: recipients.map(it => Addressee { known: known_for(it), id: it.id() }),
     declined_by: declined.filter(it => it.is_email).map(it => copy it.text),
     declined_names: declined.filter(it => not it.is_email).map(it => copy it.text),
     recorded: recorded_answers(db, saved),
-    envelopes: (saved?.wishes.recipients() else []).filter_map(
-      it => own_envelope(db, user, id, it, now)
-    ),
+    envelopes: recipients.filter_map(it => own_envelope(db, user, id, it, now)),
     today: zone.to_local(now).date,
     is_open: saved?.wishes.timing.has_come(now) == true,
   }
@@ -506,12 +508,14 @@ fn recipient_for(
     } else {
       none
     },
+    given_id: ids.random(),
   }
 
   was = earlier else return newcomer
   is_same = not known_in(choice).is_in_question(known_for(was)) or (try identity) is :same_person
   predecessors = if is_same { was.predecessors } else { was.predecessors + 1 }
-  Recipient { ..newcomer, place: was.place, predecessors }
+  given_id = if is_same { some(was.id()) } else { newcomer.given_id }
+  Recipient { ..newcomer, place: was.place, predecessors, given_id }
 }
 
 // A new date in the past is probably a slip in the year, and would offer the piece at once.

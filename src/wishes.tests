@@ -1,6 +1,8 @@
 import server/scenarios { kill, move_clock, start }
 import ./account { joined, signed_in }
-import ./art_room { choice, clearing, for_ann_then_bo, march, open_art_room, saving }
+import ./art_room {
+  al, choice, clearing, di, for_ann_then_bo, for_both, march, open_art_room, saving,
+}
 import ./main { play }
 import ./people { invited }
 
@@ -61,4 +63,30 @@ test "a message is erased when its recipient is dropped, or the wishes are clear
     room.may.send(clearing(room.may, room.bowl))
     expect scenarios.stored_rows("messages").is_empty() and room.standing(room.bowl) is :no_wishes
   })
+}
+
+test "a person keeps their id through a new name, email or choice, and nobody else gets it" {
+  play(() => {
+    room = open_art_room()
+    var seen = List<Text?>()
+    alan = Choice { ..al, name: "Alan", email: choice("Alan").email }
+    for (wishes, said, expected) in [
+      (for_both(al, di), Identity.same_person, (0, 1)),
+      (for_both(di, al), Identity.same_person, (1, 0)),
+      (for_both(di, alan), Identity.same_person, (1, 0)),
+      (for_both(di, al), Identity.someone_else, (1, 2)),
+    ] {
+      room.wish(room.bowl, wishes, Identities { second: said })
+      named = room.may.send(Server.wishes.one(room.bowl)).named.map(it => copy it.id)
+      seen += named.filter(id => not seen.has(id))
+      expect (seen.find(named[0]), seen.find(named[1])) == (some(expected.0), some(expected.1))
+    }
+  })
+}
+
+test "someone who was named before there were ids keeps theirs through a new name" {
+  was = Recipient { name: "Al", handle: handle_for_name("Al") }
+  alan = Choice { ..al, name: "Alan" }
+  expect recipient_for(alan, :same_person, was, 1)?.id() == was.id()
+  expect recipient_for(alan, :someone_else, was, 1)?.id() != was.id()
 }
