@@ -17,6 +17,7 @@ None.
 11. A lookup never shows or searches a message.
 12. Looking someone up changes nothing, and emails nobody.
 13. No invitation changes the name, role or pieces of someone who has an account.
+14. Words typed for a saved recipient reach no other recipient, on screen or on paper, unless the maker confirms it.
 
 | Who | May see | May do |
 |-|-|-|
@@ -43,6 +44,10 @@ None.
 - If its maker never finishes deciding, or everyone declines, a piece is kept, and is offered to nobody.
 - A second choice and the messages are optional. The two choices need different addresses, and different names if either has no email. They may share a phone and a home. Each has a message of their own.
 - A maker who changes a saved address is asked to confirm that the message beside it should go to the new one. The same goes for a message that's left in its box when someone with no email moves into that choice, or out of it.
+- An unsaved message, phone number or postal address stays in its box if the person beside it changes, on this device or another. The form then says whom it was typed for, and isn't saved until the maker confirms it for the new person, or takes it out.
+  - Nothing is asked while it's the same person, even with a new name or other details, or if someone with an email is dropped and named again. Someone with no email who is dropped and named again is asked about, since they may be a namesake.
+  - Nothing is asked when the maker retypes someone who was never saved as someone else who isn't saved.
+  - Words that were left unsaved before the app noted whom they're for are asked about, whoever is saved.
 - A maker can print each saved message that isn't blank, to seal in an envelope. Its mark is random, and the maker ticks that it's sealed, or unticks it. A changed message, or someone else, gets a new mark and loses the tick, and a tick for the old mark is refused. A message that was saved before there were marks gets one when it's first printed or next saved.
 - The maker's list and form warn them while a message to someone with no email is unsealed. After the handover, that's only for the person who has the piece.
 - An envelope's tick is final at the handover, with the rest of the wishes (rule 6). A message that wasn't sealed by then can still be printed, but its warning stays.

@@ -34,6 +34,15 @@ pub fn Known.is_in_question(self, earlier: Known) -> Bool {
 // Someone whom a maker has typed something for. They have an `id` if the saved wishes name them.
 pub data Addressee { known: Known, id: Text? }
 
+// Someone who is dropped and named again has a new id, and then only an email shows that it's them.
+pub fn Addressee.is_same_person(self, other: Addressee) -> Bool {
+  are_both_saved = @id is not none and other.id is not none
+  if are_both_saved and @id == other.id { return true }
+  @known.is_known_as(other.known)
+    and is_same_name(@known.name, other.known.name)
+    and (@known.has_email or not are_both_saved)
+}
+
 // Whether each typed choice is to be compared with the other saved one.
 pub fn are_swapped(saved: Choices, typed: Choices) -> Bool {
   max(likeness(saved.first, typed.second), likeness(saved.second, typed.first))

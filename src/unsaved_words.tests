@@ -182,3 +182,66 @@ test "what's typed is saved with no question exactly when it's still beside the 
     expect field.of(person else panic("both choices are named")) == typed
   })
 }
+
+test "a number that's typed for Ann isn't saved unasked for whoever May then types in her place" {
+  play(() => {
+    room = open_art_room()
+    room.wish(room.bowl, only_for(without_message("Ann")))
+    tablet = open_bowl(room)
+    tablet.type("Their phone number", "555 0101")
+    tablet.type("Their name", "Cy")
+    tablet.type("Their email", "cy@example.com")
+    tablet.type("Their postal address", "4 Quay Lane")
+    tablet.click("Save my wishes")
+    expect saved(room) == only_for(without_message("Ann"))
+    expect tablet.texts(css(".typed-for span"))
+      == ["I typed this phone number for Ann, and I want it saved for Cy"]
+  })
+}
+
+test "a tick for Cy doesn't count for whoever takes his place" {
+  play(() => {
+    room = open_art_room()
+    room.wish(room.bowl, only_for(without_message("Ann")))
+    tablet = open_bowl(room)
+    tablet.type("Your message to them", words)
+    come_back_to(room, tablet, only_for(without_message("Cy")))
+    tablet.click(confirmation)
+    room.wish(room.bowl, only_for(without_message("Bo")))
+    wait(5s)
+    for _ in 0..3 { tablet.click("Save my wishes") }
+    expect saved(room) == only_for(without_message("Bo"))
+  })
+}
+
+test "nothing is asked once Ann is back, or her words are gone" {
+  meanwhile = each("Ann is back", "erased", "theirs")
+  cy = if meanwhile == "theirs" { choice("Cy") } else { without_message("Cy") }
+  play(() => {
+    room = open_art_room()
+    room.wish(room.bowl, only_for(without_message("Ann")))
+    tablet = open_bowl(room)
+    tablet.type("Your message to them", words)
+    come_back_to(room, tablet, only_for(cy))
+    match meanwhile {
+      "Ann is back" => come_back_to(room, tablet, only_for(without_message("Ann")))
+      "erased" => tablet.type("Your message to them", "")
+      else => for button in [confirmation, "Save my wishes", "Use theirs"] { tablet.click(button) }
+    }
+
+    tablet.type("Your message to them", "Hello")
+    expect tablet.count(confirmation) == 0
+  })
+}
+
+test "words that are typed and taken out again leave nothing unsaved" {
+  play(() => {
+    room = open_art_room()
+    room.wish(room.bowl, only_for(choice("Ann")))
+    tablet = open_bowl(room)
+    for typed in [words, choice("Ann").message] { tablet.type("Your message to them", typed) }
+    wait(2s)
+    tablet.click("Sign out")
+    expect tablet.is_visible("Sign in")
+  })
+}

@@ -23,12 +23,19 @@ pub type Phone = state.Phone
 pub type PostalAddress = state.PostalAddress
 pub type UserName = state.UserName
 
+// A note of whom some unsaved words were typed for.
+pub data TypedFor { part: Part, to: Addressee }
+pub type Part = phone | postal_address | message
+
+// `typed_for` is the page's, and is never saved. It's here because the device keeps only what's in
+// the form's draft.
 pub data Choice {
   name: UserName,
   email: Email?,
   phone: Phone? = none,
   postal_address: PostalAddress? = none,
   message: Message,
+  typed_for: List<TypedFor> = [],
 }
 
 pub type When = not_yet | straight_away | later(date: time.Date)

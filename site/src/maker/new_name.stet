@@ -1,5 +1,5 @@
 // Two people may share an address or a phone, so only the maker knows what a new name means.
-import ../../../share/names { are_swapped, Choices, is_same_name, Known }
+import ../../../share/names { Addressee, are_swapped, Choices, is_same_name, Known }
 import ../../../src/wishes { Choice, Identity, PieceWithWishes, WishesForm }
 
 pub fn known_in(choice: Choice) -> Known { Known(choice.name, choice.email.map(it => "{it}")) }
@@ -8,11 +8,12 @@ pub fn known_in(choice: Choice) -> Known { Known(choice.name, choice.email.map(i
 pub data Typed { known: Known, earlier: Choice? }
 
 pub fn match_with_saved(saved: WishesForm?, first: Known, second: Known?) -> (Typed, Typed?) {
-  before = Choices { first: (saved?.first).map(known_in), second: (saved?.second).map(known_in) }
+  (first_was, second_was) = (copy saved?.first, copy saved?.second)
+  before = Choices { first: first_was.map(known_in), second: second_was.map(known_in) }
   is_swapped = are_swapped(before, Choices { first, second })
   (
-    typed(first, if is_swapped { saved?.second } else { saved?.first }),
-    second.map(it => typed(it, if is_swapped { saved?.first } else { saved?.second })),
+    typed(first, if is_swapped { second_was } else { first_was }),
+    second.map(it => typed(it, if is_swapped { first_was } else { second_was })),
   )
 }
 
@@ -30,6 +31,14 @@ pub fn Typed.in_question(self) -> Known? {
 pub fn Typed.identity(self, answer: Identity?) -> Identity? {
   if @in_question() is not none { return answer }
   if @earlier is none { :someone_else } else { :same_person }
+}
+
+// Whom this choice's words would be saved for.
+pub fn Typed.addressee(self, answer: Identity?, shown: PieceWithWishes) -> Addressee {
+  was = if @identity(answer) == :same_person { @earlier.map(known_in) } else { none }
+  unsaved = Addressee { known: @known, id: none }
+  saved = shown.named.first_where(it => it.known == was or it.is_same_person(unsaved))
+  Addressee { ..unsaved, id: saved?.id }
 }
 
 pub fn Typed.has_declined(self, answer: Identity?, shown: PieceWithWishes) -> Bool {

@@ -7,12 +7,14 @@ import widgets/dialog
 import widgets/toasts
 import ../../../share/names { Known }
 import ../../../src/wishes {
-  Choice, Identities, Identity, Message, Phone, PieceWithWishes, PostalAddress, UserName, When,
+  Choice, Identities, Identity, Message, Phone, PieceWithWishes, PostalAddress, TypedFor, UserName,
+  When,
 }
 import ../layout { Field }
 import ./envelope_list { UnsealedWarning }
 import ./new_name { earlier_name, known_in, match_with_saved, NewNameQuestion, Typed }
 import ./outcome { Outcome }
+import ./typed_for { add_note, drop_other_notes, notes_on, TypedForCheck, unsaved_parts }
 
 pub view WishesEditor(shown: PieceWithWishes) {
   var draft = Draft.of(shown.wishes)
@@ -47,10 +49,11 @@ pub view WishesEditor(shown: PieceWithWishes) {
         phone={edit @draft.first.phone}
         postal_address={edit @draft.first.postal_address}
         message={edit @draft.first.message}
+        notes={edit @draft.first.typed_for}
         identity={edit @identities.first}
         group="identities.first"
         typed={@people.0}
-        saved={shown.wishes?.first}
+        saved={copy shown.wishes?.first}
         shown={shown}
       />
     </fieldset>
@@ -67,10 +70,11 @@ pub view WishesEditor(shown: PieceWithWishes) {
           phone={edit @draft.second.phone}
           postal_address={edit @draft.second.postal_address}
           message={edit @draft.second.message}
+          notes={edit @draft.second.typed_for}
           identity={edit @identities.second}
           group="identities.second"
           typed={second}
-          saved={shown.wishes?.second}
+          saved={copy shown.wishes?.second}
           shown={shown}
         />
       }
@@ -122,23 +126,56 @@ view ChoiceFields(
   edit phone: Draft<Phone?>,
   edit postal_address: Draft<PostalAddress?>,
   edit message: Draft<Message>,
+  edit notes: Draft<List<TypedFor>>,
   edit identity: Identity?,
   group: HtmlName,
   typed: Typed,
   saved: Choice?,
   shown: PieceWithWishes,
 ) {
+  live person = typed.addressee(@identity, shown)
+  live unsaved = unsaved_parts(saved, @phone.text(), @postal_address.text(), @message.text())
+  live noted = notes_on(@unsaved, @notes.value() else [])
+
+  // MessageCheck asks about a message that was for the person who is saved in this choice.
+  live saved_person = shown.named.first_where(it => it.known == saved.map(known_in))
+  live to_check =
+    @noted.filter(it => it.part is not :message or @saved_person?.is_same_person(it.to) != true)
+
+  task forget_notes {
+    restart on @phone, @postal_address, @message
+
+    drop_other_notes(edit @notes, @unsaved)
+  }
+
+  // In a handler, these are the notes from before the key was pressed.
+  earlier_notes = @noted
+
   <div class="pair">
     <Field label="Their name" value={edit @name} required autocomplete="off"/>
     <Field label="Their email" type="email" value={edit @email} autocomplete="off"/>
   </div>
   <div class="field">
     <div class="reach">
-      <Field label="Their phone number" type="tel" value={edit @phone} autocomplete="off"/>
+      <Field
+        label="Their phone number"
+        type="tel"
+        value={edit @phone}
+        on.input={add_note(edit @notes, earlier_notes, TypedFor { part: :phone, to: @person })}
+        autocomplete="off"
+      />
       <div>
         <label>
           "Their postal address"
-          <textarea rows="2" value={edit @postal_address} autocomplete="off"></textarea>
+          <textarea
+            rows="2"
+            value={edit @postal_address}
+            on.input={add_note(edit @notes, earlier_notes, TypedFor {
+              part: :postal_address,
+              to: @person,
+            })}
+            autocomplete="off"
+          ></textarea>
         </label>
       </div>
     </div>
@@ -161,9 +198,19 @@ view ChoiceFields(
     </p>
   }
   <div class="field">
-    <label>"Your message to them" <textarea class="letter" value={edit @message}></textarea></label>
+    <label>
+      "Your message to them"
+      <textarea
+        class="letter"
+        value={edit @message}
+        on.input={add_note(edit @notes, earlier_notes, TypedFor { part: :message, to: @person })}
+      ></textarea>
+    </label>
     <small>"Nobody else is shown this, not even the art therapist."</small>
   </div>
+  if not typed.known.name.is_blank() and typed.identity(@identity) is not none {
+    <TypedForCheck notes={@to_check} person={@person}/>
+  }
   if not @message.text().is_blank() {
     <MessageCheck typed={typed} identity={@identity} saved={saved} words={@message.text()}/>
     if not typed.known.has_email and not is_sealed(typed, @identity, @message.text(), shown) {
@@ -191,15 +238,15 @@ view MessageCheck(typed: Typed, identity: Identity?, saved: Choice?, words: Str)
       <input type="checkbox" required key={address}/>
       "This was addressed to {was}, and I want the new address to get it"
     </label>
-  } else if typed.in_question() is some(earlier) and identity == :someone_else {
-    <label class="alert warning">
-      <input type="checkbox" required/>
-      "This message is for {name}, and not for {earlier_name(earlier, name)}"
-    </label>
   } else if saved is some(was) and typed.earlier != was and typed.earlier?.message != words {
     <label class="alert warning">
       <input type="checkbox" required key={name}/>
       "This message is for {name}, and not for {earlier_name(known_in(was), name)}"
+    </label>
+  } else if typed.in_question() is some(earlier) and identity == :someone_else {
+    <label class="alert warning">
+      <input type="checkbox" required/>
+      "This message is for {name}, and not for {earlier_name(earlier, name)}"
     </label>
   }
 }
