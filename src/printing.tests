@@ -1,7 +1,7 @@
 // What reaches the paper when a maker prints. The bowl is for Al and then Di, who have no emails.
 import test_tabs { BrowserTab, css }
 import server/scenarios { wait }
-import ./art_room { al, ArtRoom, di, for_both, open_art_room }
+import ./art_room { al, ArtRoom, di, for_both, marks_for, open_art_room }
 import ./main { play }
 
 with scenarios, test_tabs
@@ -37,5 +37,28 @@ test "May's unsaved words to Al aren't on her printout for Di" {
     tab.visit("/my-pieces/{room.bowl}")
     expect tab.screen().contains("Al, unsaved secret")
     expect paper(tab).contains("Dear Di") and not paper(tab).contains("Al")
+  })
+}
+
+// The browser's own Print works on any screen, so this tries each that has a message.
+test "no paper has unsaved words, and one with a message has no sign of the other choice" {
+  set_time_limit(5m)
+  field = each(".first-choice .letter", ".second-choice .letter", ".first-choice [type=tel]")
+  stage = each("offered", "declined", "handed over")
+  play(() => {
+    (room, tab) = with_unsaved(field)
+    if stage == "declined" { room.record_decline(room.bowl) }
+    if stage == "handed over" { hand_to_di(room) }
+    (path, marks) = ("/my-pieces/{room.bowl}", marks_for(room.may, room.bowl))
+    for screen in [path, "{path}/envelopes/{marks[0]}", "{path}/envelopes/{marks[1]}"] {
+      tab.visit(screen)
+      printed = paper(tab)
+      expect not printed.contains("secret")
+      for (reader, other, other_mark) in [("Al", "Di", marks[1]), ("Di", "Al", marks[0])] {
+        if printed.contains("Dear {reader}") {
+          expect not printed.contains(other) and not printed.contains(other_mark)
+        }
+      }
+    }
   })
 }
