@@ -49,6 +49,7 @@ None.
   - Nothing is asked when the maker retypes someone who was never saved as someone else who isn't saved.
   - Words that were left unsaved before the app noted whom they're for are asked about, whoever is saved.
 - A maker can print each saved message that isn't blank, to seal in an envelope. Its mark is random, and the maker ticks that it's sealed, or unticks it. A changed message, or someone else, gets a new mark and loses the tick, and a tick for the old mark is refused. A message that was saved before there were marks gets one when it's first printed or next saved.
+- A printed message has no unsaved words, and no sign of the other choice. So the form itself is left off the paper, even by the browser's own Print.
 - The maker's list and form warn them while a message to someone with no email is unsealed. After the handover, that's only for the person who has the piece.
 - An envelope's tick is final at the handover, with the rest of the wishes (rule 6). A message that wasn't sealed by then can still be printed, but its warning stays.
 - Wishes that aren't saved yet are kept on the device until the maker signs out, which asks first. They're also erased, with no question, if someone else signs in there, and may be if the session runs out.

@@ -92,7 +92,6 @@ textarea.letter { min-height: 9rem; padding: .9rem 1.1rem; border-color: var(--i
 .envelopes li { flex-wrap: wrap }
 .envelopes li > div { display: grid; gap: .35rem; min-width: min(14rem, 100%) }
 .mark { font-weight: 600; letter-spacing: .08em; white-space: nowrap }
-.piece-page > aside > div:empty { display: none }
 .sheet { overflow-wrap: anywhere }
 
 /* The therapist's day */
@@ -136,7 +135,9 @@ a.piece-title:hover { text-decoration: underline }
 .sign-in-again::backdrop { background: var(--background) }
 fieldset[name=code] { display: contents }
 
+/* Paper. A notice may quote unsaved words. */
+.screen-only:empty { display: none }
 @media print {
-  .screen-only, .back, .shell > header .row, .close-up button { display: none }
+  .screen-only, #notices, .back, .shell > header .row, .close-up button { display: none }
   .close-up { max-width: 10cm }
 }

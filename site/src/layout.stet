@@ -55,7 +55,7 @@ pub view Shell(children: view()) in Layout {
         <SignOutButton/>
       </div>
     </header>
-    <main class="flow">children() <drafts.UnsavedDrafts/></main>
+    <main class="flow">children() <div class="screen-only"><drafts.UnsavedDrafts/></div></main>
   </div>
 }
 

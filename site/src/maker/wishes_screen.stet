@@ -30,7 +30,7 @@ view WishesScreen(id: Text) at "/my-pieces/{id}" in Shell {
         is_unsealed={not @piece.unsealed.is_empty()}
       />
     } else {
-      <div class="stack roomy">
+      <div class="stack roomy screen-only">
         <WishesEditor shown={@shown}/>
         <EnvelopeList id={id} saved={@shown.envelopes}/>
       </div>
