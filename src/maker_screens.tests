@@ -2,7 +2,9 @@
 import test_tabs { BrowserTab, css }
 import server/scenarios { wait }
 import ./account { joined, sign_in_by_form }
-import ./art_room { accept, choice, decline, for_ann_then_bo, march, open_art_room }
+import ./art_room {
+  accept, choice, decline, for_ann_then_bo, march, only_for, open_art_room, with_phone,
+}
 import ./main { play }
 import ./offers
 import ./wishes { Choice, WishesForm }
@@ -254,5 +256,33 @@ test "after a decline, a maker's page follows the piece to their second choice" 
     tab.reload()
     expect tab.texts(css("h2, .letter")) == ["It's with Bo now", "Dear Bo, with love."]
     expect not tab.is_visible("Clear my wishes") and not tab.is_visible("Save my wishes")
+  })
+}
+
+test "unticking the second choice erases the message to Bo only once May agrees" {
+  play(() => {
+    room = open_art_room()
+    room.wish(room.bowl, for_ann_then_bo())
+    tab = room.may.open_tab("/my-pieces/{room.bowl}")
+    tab.type(css(".first-choice [type=tel]"), "555 0101")
+    tab.click("Name a second choice")
+    tab.click("Save my wishes")
+    expect room.may.send(Server.wishes.one(room.bowl)).wishes == for_ann_then_bo()
+    expect tab.has_text(css("dialog"), "Your saved message to Bo will be erased")
+
+    tab.click("Go back")
+    expect room.may.send(Server.wishes.one(room.bowl)).wishes == for_ann_then_bo()
+    expect not tab.is_checked("Name a second choice")
+    tab.click("Name a second choice")
+    fields = [".pair > :first-child input", "[type=email]", ".letter"]
+    expect fields.map(field => tab.value(css(".second-choice {field}")))
+      == ["Bo", "bo@example.com", "Dear Bo, with love."]
+
+    tab.click("Name a second choice")
+    tab.click("Save my wishes")
+    tab.click("Erase it and save")
+    expect room.may.send(Server.wishes.one(room.bowl)).wishes == only_for(with_phone("Ann"))
+    tab.click("Sign out")
+    expect tab.is_visible("Sign in")
   })
 }
