@@ -3,7 +3,7 @@ import test_tabs { BrowserTab, css }
 import server/scenarios { wait }
 import ./account { joined, sign_in_by_form }
 import ./art_room {
-  accept, choice, decline, for_ann_then_bo, march, only_for, open_art_room, with_phone,
+  accept, choice, decline, for_ann_then_bo, for_both, march, only_for, open_art_room, with_phone,
 }
 import ./main { play }
 import ./offers
@@ -284,5 +284,54 @@ test "unticking the second choice erases the message to Bo only once May agrees"
     expect room.may.send(Server.wishes.one(room.bowl)).wishes == only_for(with_phone("Ann"))
     tab.click("Sign out")
     expect tab.is_visible("Sign in")
+  })
+}
+
+// The second choice's words survive only if they move up to be the first, with that person.
+test "a save with no second choice asks exactly when it would erase their saved message" {
+  message = each("Dear Bo, with love.", "", " \n")
+  first = each("as it was", "Bo and his words", "Bo and other words", "Cy and Bo's words")
+  is_written_late = each(false, true)
+  bo = Choice { ..choice("Bo"), message }
+  play(() => {
+    room = open_art_room()
+    room.wish(
+      room.bowl,
+      for_both(choice("Ann"), if is_written_late { Choice { ..bo, message: "" } } else { bo }),
+    )
+    tab = room.may.open_tab("/my-pieces/{room.bowl}")
+    tab.click("Name a second choice")
+    if first != "as it was" {
+      fill_in(tab, "first-choice", if first.starts_with("Bo") { "Bo" } else { "Cy" })
+      tab.type("Your message to them", if first == "Bo and other words" { "Hi" } else { message })
+      if tab.count(css(".alert input")) == 1 { tab.click(css(".alert input")) }
+    }
+
+    if is_written_late { room.wish(room.bowl, for_both(choice("Ann"), bo)) }
+    wait(5s)
+    tab.click("Save my wishes")
+    if tab.is_visible("Keep mine") {
+      for button in ["Keep mine", "Save my wishes"] { tab.click(button) }
+    }
+
+    would_erase = not message.is_blank() and first != "Bo and his words"
+    expect tab.count(css("dialog"), showing: "to Bo will be erased")
+      == if would_erase { 1 } else { 0 }
+    expect room.may.send(Server.wishes.one(room.bowl)).wishes?.second
+      == if would_erase { some(copy bo) } else { none }
+  })
+}
+
+test "agreeing to erase one message doesn't erase another that was saved meanwhile" {
+  play(() => {
+    room = open_art_room()
+    room.wish(room.bowl, for_ann_then_bo())
+    tab = room.may.open_tab("/my-pieces/{room.bowl}")
+    tab.click("Name a second choice")
+    tab.click("Save my wishes")
+    room.wish(room.bowl, for_both(choice("Ann"), choice("Cy")))
+    wait(5s)
+    tab.click("Erase it and save")
+    expect room.may.send(Server.wishes.one(room.bowl)).wishes?.second == choice("Cy")
   })
 }
