@@ -43,6 +43,7 @@ None.
 - A piece waits for the person it's offered to, however long they take. A therapist can send a reminder to someone who has an email.
 - If its maker never finishes deciding, or everyone declines, a piece is kept, and is offered to nobody.
 - A second choice and the messages are optional. The two choices need different addresses, and different names if either has no email. They may share a phone and a home. Each has a message of their own.
+- A maker who unticks "Name a second choice" is asked, by that person's name, before the save erases their saved message. If the maker says no, nothing is saved, and the form stays as it is. A blank message isn't asked about, nor one that moves to the first choice unchanged, with that person.
 - A maker who changes a saved address is asked to confirm that the message beside it should go to the new one. The same goes for a message that's left in its box when someone with no email moves into that choice, or out of it.
 - An unsaved message, phone number or postal address stays in its box if the person beside it changes, on this device or another. The form then says whom it was typed for, and isn't saved until the maker confirms it for the new person, or takes it out.
   - Nothing is asked while it's the same person, even with a new name or other details, or if someone with an email is dropped and named again. Someone with no email who is dropped and named again is asked about, since they may be a namesake.

@@ -1,14 +1,15 @@
 // The form on which a maker says who a piece is for, and when.
-import calls
+import calls { Edit }
 import drafts
 import editing { Draft }
 import email { Email }
+import form_state
 import widgets/dialog
 import widgets/toasts
 import ../../../share/names { Known }
 import ../../../src/wishes {
   Choice, Identities, Identity, Message, Phone, PieceWithWishes, PostalAddress, TypedFor, UserName,
-  When,
+  When, WishesForm,
 }
 import ../layout { Field }
 import ./envelope_list { UnsealedWarning }
@@ -31,15 +32,17 @@ pub view WishesEditor(shown: PieceWithWishes) {
     },
   )
 
-  <form
-    class="wishes"
-    edits={edit @draft}
-    key={shown.piece.id}
-    on.submit={
-      await Server.wishes.save(shown.piece.id, @decision.seen, form)
-      toasts.show("Your wishes are saved.", kind: :success)
+  // The edit is read before she's asked, so it's refused if the wishes change while she decides.
+  fn save(identities: Identities, change: Edit<WishesForm?>) {
+    if dropped_reader(shown.wishes, form_state.typed(change), identities.first) is some(name) {
+      if not await confirm_erasing(name) { return }
     }
-  >
+
+    await Server.wishes.save(shown.piece.id, @decision.seen, identities, change)
+    toasts.show("Your wishes are saved.", kind: :success)
+  }
+
+  <form class="wishes" edits={edit @draft} key={shown.piece.id} on.submit={await save(form)}>
     <drafts.Autosave name="wishes"/>
     <fieldset class="card step first-choice">
       <legend>"Who is this for?"</legend>
@@ -108,6 +111,28 @@ pub view WishesEditor(shown: PieceWithWishes) {
 
 fn known_from(name: Str, email: Str) -> Known {
   Known(name.trim(), if email.is_blank() { none } else { email.trim() })
+}
+
+// The second choice, if leaving them out would erase their message. It's kept if they've moved up
+// to be the first, with the same words.
+fn dropped_reader(saved: WishesForm?, typed: WishesForm?, answer: Identity?) -> Text? {
+  (second, wishes) = (try saved?.second, try typed)
+  if wishes.second is not none or second.message.is_blank() { return none }
+  (first, _) = match_with_saved(saved, known_in(wishes.first), none)
+  is_kept = first.earlier == second
+    and first.identity(answer) == :same_person
+    and wishes.first.message == second.message
+  if is_kept { none } else { second.name }
+}
+
+fn confirm_erasing(name: Text) -> Bool {
+  await dialog.confirm(
+    "Erase your message to {name}?",
+    detail: "You're saving with no second choice. Your saved message to {name} will be erased, and can't be brought back.",
+    accept: "Erase it and save",
+    decline: "Go back",
+    is_destructive: true,
+  )
 }
 
 fn confirm_clearing(title: Text) -> Bool {
