@@ -62,3 +62,23 @@ test "no paper has unsaved words, and one with a message has no sign of the othe
     }
   })
 }
+
+test "once Di has the piece, May can print each message, but tick neither envelope" {
+  play(() => {
+    (room, tab) = with_unsaved(".first-choice .letter")
+    hand_to_di(room)
+    marks = marks_for(room.may, room.bowl)
+    tab.visit("/my-pieces/{room.bowl}")
+    for (name, other, mark) in [("Al", "Di", marks[0]), ("Di", "Al", marks[1])] {
+      tab.click("Read or print the message for {name}")
+      printed = paper(tab)
+      expect printed.contains("Dear {name}") and printed.contains("Envelope {mark}")
+      expect not printed.contains(other) and not printed.contains("secret")
+      expect not tab.screen().contains("tick it")
+      tab.click("Back to Blue bowl")
+      expect tab.is_disabled("It's sealed, and marked {mark}")
+    }
+
+    expect tab.count(css(".unsealed")) == 1 and tab.has_text(css(".unsealed"), "Di has no email")
+  })
+}
