@@ -214,3 +214,33 @@ test "a message that was saved before there were envelopes is given a mark, once
   add_marks(may, edit db, edit tx, now, "bowl")
   expect db.gifts.get("bowl") == marked_gift
 }
+
+test "wherever a piece stands, its screen leads to each saved message that isn't blank"
+    with test_tabs {
+  (declines, is_handed_over) = each((0, false), (1, false), (2, false), (0, true), (1, true))
+  messages = [each("To Al", " "), each("To Di", "")]
+  play(() => {
+    room = open_art_room()
+    room.wish(
+      room.bowl,
+      for_both(Choice { ..al, message: messages[0] }, Choice { ..di, message: messages[1] }),
+    )
+    for _ in 0..declines { room.record_decline(room.bowl) }
+    if is_handed_over {
+      room.record_acceptance(room.bowl)
+      room.hand_over(room.bowl)
+    }
+
+    tab = room.may.open_tab("/my-pieces/{room.bowl}")
+    var sheets = List<List<Text>>()
+    for row in 1..=tab.count(css(".envelopes li")) {
+      tab.click(css(".envelopes li:nth-child({row}) button"))
+      sheets.push(tab.texts(css(".sheet :is(.letter, small)")))
+      tab.back()
+    }
+
+    (written, marks) = (messages.filter(it => not it.is_blank()), marks_for(room.may, room.bowl))
+    expect sheets.size == written.size
+    for i, words in written { expect sheets[i] == [Text(words), "Envelope {marks[i]}"] }
+  })
+}
