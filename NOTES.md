@@ -49,10 +49,10 @@ None.
   - Nothing is asked while it's the same person, even with a new name or other details, or if someone with an email is dropped and named again. Someone with no email who is dropped and named again is asked about, since they may be a namesake.
   - Nothing is asked when the maker retypes someone who was never saved as someone else who isn't saved.
   - Words that were left unsaved before the app noted whom they're for are asked about, whoever is saved.
-- A maker can print each saved message that isn't blank, to seal in an envelope. Its mark is random, and the maker ticks that it's sealed, or unticks it. A changed message, or someone else, gets a new mark and loses the tick, and a tick for the old mark is refused. A message that was saved before there were marks gets one when it's first printed or next saved.
+- A maker can print each saved message that isn't blank, to seal in an envelope. Its mark is random, and the maker ticks that it's sealed, or unticks it. A changed message, or someone else, gets a new mark and loses the tick, and a tick for the old mark is refused. A message that was saved before there were marks gets one when it's first printed or next saved, unless the piece has been handed over.
 - A printed message has no unsaved words, and no sign of the other choice. So the form itself is left off the paper, even by the browser's own Print.
 - The maker's list and form warn them while a message to someone with no email is unsealed. After the handover, that's only for the person who has the piece.
-- An envelope's tick is final at the handover, with the rest of the wishes (rule 6). A message that wasn't sealed by then can still be printed, but its warning stays.
+- An envelope's tick is final at the handover, with the rest of the wishes (rule 6). The maker can still read and print each saved message that isn't blank, to either choice, with its mark if it has one. The warning about one that wasn't sealed by then stays.
 - Wishes that aren't saved yet are kept on the device until the maker signs out, which asks first. They're also erased, with no question, if someone else signs in there, and may be if the session runs out.
 - A maker chooses "not yet", "straight away" or a date. A date begins at midnight in the art room's time zone, and a new one can't be in the past.
 - If the zone is corrected, each date stays as its maker chose it, and begins at the new midnight. A piece whose old midnight has passed when the server starts in the new zone stays open, for as long as its maker leaves that date alone. If the zone is the machine's own, and changes with no restart, dates follow it within a minute.

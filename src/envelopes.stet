@@ -9,29 +9,42 @@ import ./state { State }
 import ./take_backs
 
 // This says nothing of the piece's other recipient, or of which of them came first.
-pub data Sheet { title: Text, maker: Text, recipient: Text, message: Text, mark: Text }
+pub data Sheet {
+  title: Text,
+  maker: Text,
+  recipient: Text,
+  message: Text,
+  mark: Text?,
+  may_tick: Bool,
+}
 
 const no_such_mark = "That message has changed since, so please print it again."
 
+// A message from before there were marks can't be given one after the handover, so its recipient's
+// id stands in for `mark`.
 export query sheet(user: User, db: State, now: Now, id: Text, mark: Text) -> Sheet {
   claim if succeeds {
     db.pieces.row(id)?.maker_id == user.id
       and db.gifts.row(id) is some(gift)
       and any recipient in gift.wishes.recipients() {
-        recipient.envelope?.mark == mark
+        (recipient.envelope?.mark else recipient.id()) == mark
+          and result.mark == recipient.envelope?.mark
           and result.recipient == recipient.name
           and access.is_saved_for(db, id, recipient.handle, result.message)
       }
   }
 
   piece = access.own_piece(db, user, id)
-  recipient = marked(access.own_gift(db, user, id), mark) else fail calls.not_found(no_such_mark)
+  gift = access.own_gift(db, user, id) else fail calls.not_found(no_such_mark)
+  recipient = gift.wishes.recipients().first_where(it => (it.envelope?.mark else it.id()) == mark)
+    else fail calls.not_found(no_such_mark)
   Sheet {
     title: piece.details.title,
     maker: account.name_of(db, piece.maker_id),
     recipient: recipient.name,
-    message: access.message(db, user, id, recipient.handle, now) else panic("it has an envelope"),
-    mark,
+    message: access.message(db, user, id, recipient.handle, now) else panic("they're named"),
+    mark: recipient.envelope?.mark,
+    may_tick: not gift.is_handed_over(),
   }
 }
 

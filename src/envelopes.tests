@@ -176,7 +176,7 @@ test "Tess is reminded of Al's envelope at each answer and at the handover" with
     expect tab.texts(css(".contact dd")) == ["555 0101", marks[0]]
     expect not tab.received_text().contains(marks[1]) and not tab.received_text().contains("Dear")
     expect room.may.open_tab("/my-pieces/{room.bowl}").texts(css("h2, .letter"))
-      == ["It's with Al now", "Dear Al"]
+      == ["It's with Al now", "Dear Al", "Your saved messages, on paper"]
   })
 }
 
@@ -189,7 +189,8 @@ test "after the handover, May is warned only about the person who has the piece"
     room.hand_over(room.bowl)
     expect unsealed(room) == ["Di"]
     tab = room.may.open_tab("/my-pieces/{room.bowl}")
-    expect tab.has_text(css(".unsealed"), "Di has no email") and tab.is_visible("Print")
+    expect tab.has_text(css(".unsealed"), "Di has no email")
+      and tab.is_visible("Read or print the message for Di")
 
     // A printout mustn't tell Di that Al came first.
     expect tab.count(css(".recorded")) == 2 and tab.count(css(".screen-only .recorded")) == 2
@@ -205,11 +206,17 @@ test "a message that was saved before there were envelopes is given a mark, once
   db.gifts.insert("bowl", Gift { wishes, notice: :sent(now) })
   db.messages.insert(("bowl", handle), Private(handle.text, "Dear Ann"))
 
+  // Without one, as after a handover, it's printed with none.
   may = backend.fake_user("may")
+  unmarked = sheet(may, db, now, "bowl", wishes.first.id())
+  expect (unmarked.message, unmarked.mark) == ("Dear Ann", none)
+
   add_marks(may, edit db, edit tx, now, "bowl")
   marked_gift = db.gifts.get("bowl") else never
   envelope = marked_gift.wishes.first.envelope else panic("it has no mark")
   expect sheet(may, db, now, "bowl", envelope.mark).message == "Dear Ann"
+  expect sheet(may, db, now, "bowl", wishes.first.id()) fails calls.CallError(e)
+    and e.kind is :not_found
   expect not envelope.is_sealed and marked_gift.notice == :sent(now)
   add_marks(may, edit db, edit tx, now, "bowl")
   expect db.gifts.get("bowl") == marked_gift

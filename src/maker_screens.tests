@@ -254,7 +254,8 @@ test "after a decline, a maker's page follows the piece to their second choice" 
     accept(joined("Bo"), room.bowl)
     room.hand_over(room.bowl)
     tab.reload()
-    expect tab.texts(css("h2, .letter")) == ["It's with Bo now", "Dear Bo, with love."]
+    expect tab.texts(css("h2, .letter"))
+      == ["It's with Bo now", "Dear Bo, with love.", "Your saved messages, on paper"]
     expect not tab.is_visible("Clear my wishes") and not tab.is_visible("Save my wishes")
   })
 }

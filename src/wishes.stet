@@ -57,7 +57,7 @@ pub data OwnPiece {
 }
 
 // A message that was saved before there were envelopes has no mark yet.
-pub data OwnEnvelope { to: Known, mark: Text?, is_sealed: Bool }
+pub data OwnEnvelope { to: Known, recipient_id: Text, mark: Text?, is_sealed: Bool }
 
 // `declined_by` has email addresses, and `declined_names` has the `name_key` of each person with
 // none. A piece can be open a little before its date, if it opened before the time zone was
@@ -213,6 +213,7 @@ fn own_envelope(db: State, user: User, id: Str, to: Recipient, now: Moment) -> O
   if (try access.message(db, user, id, to.handle, now)).is_blank() { return none }
   OwnEnvelope {
     to: known_for(to),
+    recipient_id: to.id(),
     mark: to.envelope?.mark,
     is_sealed: to.envelope?.is_sealed == true,
   }

@@ -11,28 +11,33 @@ pub view UnsealedWarning(name: Str) {
   </p>
 }
 
-pub view EnvelopeList(id: Str, saved: [OwnEnvelope]) {
+// The marks and ticks are final once the piece is handed over.
+pub view EnvelopeList(id: Str, saved: [OwnEnvelope], is_final: Bool) {
   if saved.is_empty() { return }
 
-  <div class="card stack envelopes">
+  <div class="card stack envelopes screen-only">
     <h2>"Your saved messages, on paper"</h2>
     <p class="muted">
       "Print a message, seal it in an envelope, and leave that with your art therapist. Write only its mark on the outside."
     </p>
     <ul class="list">
-      for i, envelope in saved key i { <EnvelopeRow id={id} envelope={envelope}/> }
+      for i, envelope in saved key i {
+        <EnvelopeRow id={id} envelope={envelope} is_final={is_final}/>
+      }
     </ul>
   </div>
 }
 
-view EnvelopeRow(id: Str, envelope: OwnEnvelope) {
+view EnvelopeRow(id: Str, envelope: OwnEnvelope, is_final: Bool) {
   live decision = calls.deciding_on(Text(envelope.mark else ""))
   live name = envelope.to.name
+  live verb = if is_final { "Read or print" } else { "Print" }
 
   action open_sheet() {
     skip if running
 
     var mark = copy envelope.mark
+    if mark is none and is_final { mark = copy envelope.recipient_id }
     if mark is none {
       to = copy envelope.to
       await Server.envelopes.add_marks(id)
@@ -51,14 +56,15 @@ view EnvelopeRow(id: Str, envelope: OwnEnvelope) {
           <input
             type="checkbox"
             checked={envelope.is_sealed}
+            disabled={is_final}
             on.change={await Server.envelopes.set_sealed(id, @decision.seen, checked)}
           />
           <span>"It's sealed, and marked " <strong class="mark">{mark}</strong></span>
         </label>
       }
     </div>
-    <button aria-label="Print the message for {@name}" on.click={open_sheet()}>
-      <Icon name={icons.printer}/>"Print"
+    <button aria-label="{@verb} the message for {@name}" on.click={open_sheet()}>
+      <Icon name={icons.printer}/>{@verb}
     </button>
   </li>
 }

@@ -1,4 +1,5 @@
-// One message, to print. A browser may print its address too, so that has only the mark.
+// One message, to print. A browser may print its address too, so that has only the mark, or else an
+// id.
 import icons { Icon }
 import ../../../src/envelopes
 import ../layout { BackLink, Shell }
@@ -10,16 +11,18 @@ view SheetScreen(id: Text, mark: Text) at "/my-pieces/{id}/envelopes/{mark}" in 
   <BackLink href="/my-pieces/{id}">"Back to {@sheet.title}"</BackLink>
   <div class="row screen-only">
     <button class="primary" on.click={Window.print()}><Icon name={icons.printer}/>"Print"</button>
-    <p>
-      "Seal it, write " <strong class="mark">{@sheet.mark}</strong>
-      " on the outside, and then go back and tick it."
-    </p>
+    if @sheet.mark is some(it) {
+      <p>
+        "Seal it, and write " <strong class="mark">{it}</strong> " on the outside."
+        if @sheet.may_tick { " Then go back and tick it." }
+      </p>
+    }
   </div>
   <article class="stack measure sheet">
     <hgroup>
       <h1>"For {@sheet.recipient}"</h1> <p>"From {@sheet.maker}, with {@sheet.title}"</p>
     </hgroup>
     <blockquote class="letter">{@sheet.message}</blockquote>
-    <small class="muted">"Envelope {@sheet.mark}"</small>
+    if @sheet.mark is some(it) { <small class="muted">"Envelope {it}"</small> }
   </article>
 }

@@ -1,5 +1,4 @@
 // One of a maker's pieces, and their wishes for it.
-import icons { Icon }
 import ../../../share/names { Known }
 import ../../../src/wishes { WishesForm }
 import ../artwork { CloseUp }
@@ -23,18 +22,22 @@ view WishesScreen(id: Text) at "/my-pieces/{id}" in Shell {
       <p class="standing">{for_maker(@piece.standing)}</p>
       <div class="screen-only"><RecordedAnswers answers={@shown.recorded}/></div>
     </aside>
-    if @piece.standing is :handed_over(to, _) and @shown.wishes is some(wishes) {
-      <SentMessage
-        wishes={wishes}
-        to={Known(to.name, to.email)}
-        is_unsealed={not @piece.unsealed.is_empty()}
+    <div class="stack roomy">
+      if @piece.standing is :handed_over(to, _) and @shown.wishes is some(wishes) {
+        <SentMessage
+          wishes={wishes}
+          to={Known(to.name, to.email)}
+          is_unsealed={not @piece.unsealed.is_empty()}
+        />
+      } else {
+        <div class="screen-only"><WishesEditor shown={@shown}/></div>
+      }
+      <EnvelopeList
+        id={id}
+        saved={@shown.envelopes}
+        is_final={@piece.standing is :handed_over(_, _)}
       />
-    } else {
-      <div class="stack roomy screen-only">
-        <WishesEditor shown={@shown}/>
-        <EnvelopeList id={id} saved={@shown.envelopes}/>
-      </div>
-    }
+    </div>
   </div>
 }
 
@@ -49,10 +52,9 @@ view SentMessage(wishes: WishesForm, to: Known, is_unsealed: Bool) {
     <h2>"It's with {@choice.name} now"</h2>
     if not @choice.message.is_blank() {
       <blockquote class="letter">{@choice.message}</blockquote>
-      <div class="stack screen-only">
-        if is_unsealed { <UnsealedWarning name={to.name}/> }
-        <p><button on.click={Window.print()}><Icon name={icons.printer}/>"Print"</button></p>
-      </div>
+      if is_unsealed {
+        <div class="screen-only"><UnsealedWarning name={to.name}/></div>
+      }
     }
   </div>
 }
