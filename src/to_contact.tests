@@ -231,3 +231,36 @@ test "someone who gains or loses an email as a piece is put off is told in the n
     expect entries(room).has(("Al", :taken_back)) != gains_email
   })
 }
+
+test "Al has one entry while a piece that was taken back is offered to him again" with test_tabs {
+  then = each("ticked", "accepted", "declined", "put off")
+  put_off = WishesForm { ..only_for(al), when: :not_yet }
+  not_to_come: List<Text> = [
+    "Tell Al not to come for it, since it can't be collected at present.",
+    "555 0101",
+  ]
+  play(() => {
+    room = with_al_booked()
+    room.wish(room.bowl, put_off)
+    expect rows(room.tess.open_tab("/today")) == not_to_come
+    room.wish(room.bowl, only_for(al))
+    tab = room.tess.open_tab("/today")
+    expect rows(tab) == [
+      "Tell Al that their earlier acceptance and any booking have ended. It's offered to them again, so ask afresh whether they'd like it.",
+      "555 0101",
+    ]
+
+    match then {
+      "ticked" => tab.click("I've told Al about Blue bowl")
+      "accepted" => room.record_acceptance(room.bowl)
+      "declined" => room.record_decline(room.bowl)
+      else => {
+        room.wish(room.bowl, put_off)
+        expect rows(room.tess.open_tab("/today")) == not_to_come
+        return
+      }
+    }
+
+    expect entries(room).is_empty() and stored_rows("take_backs").is_empty()
+  })
+}
