@@ -72,7 +72,8 @@ None.
 - Someone with no email is under "To contact" on Today wherever they'd have been emailed. An entry says what to tell them, and goes when a therapist ticks it, or else:
   - for an offer, when it's answered or no longer theirs, or they gain an email. A ticked offer shows the day they were contacted.
   - for a canceled time, when they're booked again, or the piece is no longer theirs to collect.
-  - for a piece taken back, when they accept it again. Until then it keeps the details that they had when it was taken back, even if the maker changes those, they're no longer named or the piece is removed.
+  - for a piece taken back, when it's offered to them again and they answer. Until then it keeps the details that they had when it was taken back, even if the maker changes those, they're no longer named or the piece is removed.
+- While a piece that was taken back is offered to that person again, and they have no email, they have one entry for both, with their details as they are now. It says that their earlier acceptance and any booking have ended, and asks them afresh. It goes for good when it's ticked or they answer. If the offer ends before that, they're still to be told not to come.
 - "Look someone up" is reached from Today. It searches the people whom a piece's wishes name now, and who may see it by rules 1 and 2.
   - So it doesn't find or count anyone before the piece's date, or a second choice before the first declines, even by the mark on an envelope in the drawer (rule 9).
   - Nor does it find someone who has declined, while the piece is put off, or while they're second to someone who hasn't declined.

@@ -270,7 +270,7 @@ pub fn Gift.time_to_tell(self) -> Moment? {
 }
 
 // What a therapist has to tell someone who would have been emailed, if they had an email.
-pub type News = taken_back | time_canceled(CollectionTime) | offer
+pub type News = taken_back | time_canceled(CollectionTime) | offer | offer_after_take_back
 
 // The news for the person to whom the piece is offered.
 pub fn Gift.news(self, now: Moment) -> News? {

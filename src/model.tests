@@ -176,16 +176,26 @@ fn Model.may_answer_for(self) -> Bool {
   @offered_to() is some(who) and @reaches[Int(who)] is not :email and not @is_gone
 }
 
-fn Model.accept(edit self) {
+fn Model.answer(edit self, is_acceptance: Bool) {
   who = @offered_to() else panic("it's offered")
   known_as = @known_as(who)
-  @accepted = who
   @taken_back.retain(entry => entry.known_as != known_as)
+  @accepted = if is_acceptance { who } else { none }
+  if not is_acceptance { @declined.push(who) }
 }
 
-fn Model.decline(edit self) {
-  @declined.push(@offered_to() else panic("it's offered"))
-  @accepted = none
+fn Model.to_contact(self) -> List<(Text, News)> {
+  var not_to_come = copy @taken_back, listed = List<(Text, News)>()
+  if @offered_to() is some(who) and not @has_email(who) and @accepted is none {
+    not_to_come.retain(entry => entry.known_as != @known_as(who))
+    if not_to_come.size < @taken_back.size {
+      listed.push((@names[Int(who)], :offer_after_take_back))
+    } else if not @is_contacted {
+      listed.push((@names[Int(who)], :offer))
+    }
+  }
+
+  listed + not_to_come.map(entry => (copy entry.name, News.taken_back))
 }
 
 // Returns false if the step should be refused.
@@ -205,10 +215,10 @@ fn Model.apply(edit self, step: Step) -> Bool {
         taken_back: @taken_back,
       }
     }
-    :accept(who) if @offered_to() == who and @has_email(who) and not @is_gone => @accept()
-    :decline(who) if @offered_to() == who and @has_email(who) and not @is_gone => @decline()
-    :errand(:accept) if @may_answer_for() and @accepted is none => @accept()
-    :errand(:decline) if @may_answer_for() => @decline()
+    :accept(who) if @offered_to() == who and @has_email(who) and not @is_gone => @answer(true)
+    :decline(who) if @offered_to() == who and @has_email(who) and not @is_gone => @answer(false)
+    :errand(:accept) if @may_answer_for() and @accepted is none => @answer(true)
+    :errand(:decline) if @may_answer_for() => @answer(false)
     :errand(:tick) => {
       @taken_back.clear()
       @is_contacted = true
@@ -355,16 +365,7 @@ fn check_therapist(room: ArtRoom, model: Model) {
   turn = model.offered_to()
   expect standing.recipient()?.phone == if turn is some(who) { model.phone(who) } else { none }
 
-  var to_contact: List<(Text, News)> =
-    model.taken_back.map(entry => (copy entry.name, News.taken_back))
-  if turn is some(who)
-      and not model.has_email(who)
-      and model.accepted is none
-      and not model.is_contacted {
-    to_contact.push((model.names[Int(who)], :offer))
-  }
-
-  listed = entries(room)
+  (listed, to_contact) = (entries(room), model.to_contact())
   expect listed.size == to_contact.size and to_contact.all(entry => listed.has(entry))
 }
 
@@ -452,4 +453,29 @@ test "the server agrees with the model about people who are reached by phone" (
   }
 
   play_story(steps, reaches.map(reach => reach))
+}
+
+// A drawn story seldom offers a piece again to someone it was taken back from.
+test "the server agrees with the model about a piece that's taken back and offered again"
+    with scenarios {
+  set_time_limit(5m)
+  and_back: List<Step> = each(
+    [:wish(:ann, :bo, :not_yet), :wish(:ann, :bo, :straight_away)],
+    [:wish(:ann, :bo, :tomorrow), :next_day],
+    [:wish(:bo, :ann, :straight_away), :errand(:decline)],
+    [:wish(:cy, :cy, :straight_away), :wish(:ann, :bo, :straight_away)],
+  )
+
+  then: List<Step> = each(
+    [],
+    [:errand(:tick)],
+    [:errand(:accept)],
+    [:errand(:decline)],
+    [:rename(:ann, :same_person, false)],
+    [:rename(:ann, :someone_else, false), :errand(:decline)],
+    [:errand(:reach(:ann, :both, true)), :decline(:ann)],
+  )
+
+  accepted: List<Step> = [:wish(:ann, :bo, :straight_away), :errand(:accept)]
+  play_story(accepted + and_back + then + [:wish(:ann, :bo, :not_yet)], [:phone, :phone, :phone])
 }
