@@ -9,6 +9,7 @@ import ./gift { Address, Gift, Handle, may_see, Recipient }
 import ./roles { Role }
 import ./standings { standing_of }
 import ./state { Message, Person, Piece, State, TakeBack }
+import ./take_backs { news }
 
 // A piece that's hidden from someone gets the same answer as one that doesn't exist.
 const no_such_piece = "We couldn't find that piece."
@@ -67,9 +68,9 @@ pub fn booked_at(db: State, _: Staff, time_id: Str) -> List<Text> {
 
 // The ids of the pieces whose recipient a therapist has something to tell.
 pub fn with_news(db: State, _: Staff, now: Moment) -> List<Text> {
-  claim every id: Text { result.has(id) == (db.gifts.row(id)?.news(now) is not none) }
+  claim every id: Text { result.has(id) == (news(db, id, now) is not none) }
 
-  db.gifts.all().keys().filter(id => db.gifts.get(id)?.news(now) is not none)
+  db.gifts.all().keys().filter(id => news(db, id, now) is not none)
 }
 
 // These people's turn had come, since they had accepted.

@@ -49,6 +49,7 @@ export mutation decline(
 
   (gift, recipient) = access.turn_to_answer_for(db, staff, id, seen, now)
   db.gifts.put(id, gift.declined_for(recipient, Recording { therapist_id: tx.user_id, at: now }))
+  take_backs.forget(edit db, id, recipient)
   notices.queue(edit tx, :decline_recorded, id, recipient)
 }
 

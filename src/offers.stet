@@ -118,6 +118,7 @@ export mutation decline(
   gift = access.gift_to_answer(db, user, id, seen_name, now)
   seen.check_unchanged(answer_in(gift, access.handle(db, user)))
   db.gifts.put(id, gift.declined(access.handle(db, user)))
+  take_backs.forget(edit db, id, gift.next_in_line() else panic("it was their turn"))
 }
 
 fn shown(db: State, reached: Reached) -> Offer {

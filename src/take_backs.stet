@@ -2,7 +2,7 @@
 // to the art room for nothing.
 import server/backend { Tx }
 import ../share/names { is_same_name }
-import ./gift { Gift, Recipient, Wishes }
+import ./gift { Gift, News, Recipient, Wishes }
 import ./ids
 import ./notices
 import ./state { State, TakeBack }
@@ -31,7 +31,23 @@ pub fn follow_change(edit db: State, edit tx: Tx, id: Str, before: Gift) {
   }
 }
 
-// Call this when someone accepts, since it's then no longer true that they shouldn't come.
+// Whether that person has to answer afresh, and only a therapist can ask them.
+pub fn is_offered_again(take_back: TakeBack, saved: Gift?, now: Moment) -> Bool {
+  saved?.acceptance is none
+    and saved?.offered_to(now) is some(recipient)
+    and not recipient.handle.is_email
+    and is_for(take_back, recipient)
+}
+
+// What to tell the person to whom the piece is offered. That covers its being taken back from them,
+// if they have yet to hear of it.
+pub fn news(db: State, id: Str, now: Moment) -> News? {
+  gift = try db.gifts.get(id)
+  is_again = db.take_backs.all().under(id).values().any(it => is_offered_again(it, gift, now))
+  if is_again { :offer_after_take_back } else { gift.news(now) }
+}
+
+// Call this when someone answers an offer or is told of it, since that's later news.
 pub fn forget(edit db: State, id: Str, recipient: Recipient) {
   claim every key: (Text, Text) {
     db.take_backs.row(key) is none or db.take_backs.row(key) == (old db).take_backs.row(key)

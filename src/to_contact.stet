@@ -7,6 +7,7 @@ import ./account
 import ./gift
 import ./standings { contact_for, standing_of }
 import ./state { State, TakeBack }
+import ./take_backs
 
 pub type News = gift.News
 
@@ -29,26 +30,38 @@ export query list(staff: Staff, db: State, now: Now) -> List<Entry> {
   claim if succeeds {
     every id: Text {
       if db.gifts.row(id)?.news(now) is some(news) {
-        any entry in result { entry.piece_id == id and entry.news == news }
+        any entry in result {
+          entry.piece_id == id
+            and (entry.news == news or (news is :offer and entry.news is :offer_after_take_back))
+        }
       }
     }
   }
 
-  entries = access.take_backs(db, staff).map(((key, it)) => taken_back_entry(db, key, it))
+  entries = access.take_backs(db, staff)
+      .filter_map(((key, it)) => taken_back_entry(db, key, it, now))
     + access.with_news(db, staff, now).filter_map(id => current_entry(db, staff, id, now))
   entries.sorted_by(entry => (entry.news is :offer, entry.piece?.number else 0))
 }
 
 fn current_entry(db: State, staff: Staff, id: Str, now: Moment) -> Entry? {
-  claim if succeeds { result?.news == db.gifts.row(id)?.news(now) }
+  claim if succeeds { result?.news == take_backs.news(db, id, now) }
 
   gift = try access.any_gift(db, staff, id)
   contact = contact_for(try gift.offered_to(now))
-  Entry { id, piece_id: id, piece: label_for(db, id), contact, news: try gift.news(now) }
+  Entry {
+    id,
+    piece_id: id,
+    piece: label_for(db, id),
+    contact,
+    news: try take_backs.news(db, id, now),
+  }
 }
 
-fn taken_back_entry(db: State, key: (Text, Text), take_back: TakeBack) -> Entry {
+// Returns none while the piece is offered to them again, since the offer's entry says both.
+fn taken_back_entry(db: State, key: (Text, Text), take_back: TakeBack, now: Moment) -> Entry? {
   (piece_id, id) = key
+  if take_backs.is_offered_again(take_back, db.gifts.get(piece_id), now) { return none }
   contact = Contact { ..contact_for(take_back.recipient), envelope: none }
   Entry { id, piece_id, piece: label_for(db, piece_id), contact, news: :taken_back }
 }
@@ -68,7 +81,9 @@ export mutation tick(staff: Staff, edit db: State, now: Now, seen: Seen<Entry>) 
   if seen.value.news is :taken_back {
     key = (id, seen.value.id)
     take_back = db.take_backs.get(key) else fail calls.invalid(no_longer_needed)
-    seen.check_unchanged(taken_back_entry(db, key, take_back))
+    seen.check_unchanged(
+      taken_back_entry(db, key, take_back, now) else fail calls.invalid(no_longer_needed)
+    )
     db.take_backs.remove(key)
     return
   }
@@ -80,6 +95,7 @@ export mutation tick(staff: Staff, edit db: State, now: Now, seen: Seen<Entry>) 
     given.untold_cancellation = none
   } else {
     gift.notice = :sent(now)
+    take_backs.forget(edit db, id, gift.next_in_line() else panic("it's offered to them"))
   }
 
   db.gifts.put(id, gift)

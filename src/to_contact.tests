@@ -192,10 +192,11 @@ test "Al isn't told not to come once he has accepted again, whatever he's now ca
     expect room.tess.send(Server.to_contact.list()) == put_off and put_off.size == 1
 
     room.wish(room.bowl, only_for(renamed))
-    expect entries(room).has(("Al", :taken_back))
     if renamed.email is none {
+      expect entries(room) == [(Text(renamed.name), :offer_after_take_back)]
       room.record_acceptance(room.bowl)
     } else {
+      expect entries(room) == [("Al", :taken_back)]
       accept(joined("Alan"), room.bowl)
     }
 
@@ -263,4 +264,34 @@ test "Al has one entry while a piece that was taken back is offered to him again
 
     expect entries(room).is_empty() and stored_rows("take_backs").is_empty()
   })
+}
+
+test "a tick for \"don't come\" doesn't count for a new offer, nor the other way round" {
+  put_off = WishesForm { ..only_for(al), when: :not_yet }
+  (shown, since) = each((put_off, only_for(al)), (only_for(al), put_off))
+  play(() => {
+    room = with_al_booked()
+    for wishes in [copy put_off, copy shown] { room.wish(room.bowl, wishes) }
+    ticking = Server.to_contact.tick(Seen.of(room.tess.send(Server.to_contact.list())[0]))
+    room.wish(room.bowl, since)
+    before = entries(room)
+    expect room.tess.send(ticking) fails e and e.kind is :invalid
+    expect entries(room) == before and before.size == 1
+  })
+}
+
+// An earlier release listed the two apart, so a therapist may have ticked just the offer.
+test "Al is still to be told that his acceptance has ended, if he was only told of the offer" {
+  (now, al_saved) =
+    (Moment.epoch(), gift.Recipient { name: "Al", handle: gift.handle_for_name("Al") })
+  var db = State {}
+  wishes = gift.Wishes { first: al_saved, second: none, timing: :straight_away }
+  db.gifts.insert("bowl", gift.Gift { wishes, notice: :sent(now) })
+  db.take_backs.insert(("bowl", "1"), TakeBack {
+    recipient: al_saved,
+    handle: al_saved.handle,
+    name: "Al",
+  })
+
+  expect take_backs.news(db, "bowl", now) == :offer_after_take_back
 }

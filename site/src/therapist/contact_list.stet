@@ -9,8 +9,7 @@ fn what_to_tell(entry: Entry) -> Text {
   name = entry.contact.name
   match entry.news {
     :offer => "Tell {name} that it's offered to them, and ask whether they'd like it."
-    :offer_after_take_back =>
-      "Tell {name} that their earlier acceptance and any booking have ended. It's offered to them again, so ask afresh whether they'd like it."
+    :offer_after_take_back => "Tell {name} that their earlier acceptance and any booking have ended. It's offered to them again, so ask afresh whether they'd like it."
     :time_canceled(when) =>
       "Tell {name} that their time on {time_words.day(when.date)} is canceled, and book another."
     :taken_back => "Tell {name} not to come for it, since it can't be collected at present."
