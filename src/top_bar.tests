@@ -3,6 +3,8 @@ import server/scenarios
 import ./account { signed_in }
 import ./art_room { open_art_room }
 import ./main { play }
+import ./people
+import ./roles { Role }
 
 with scenarios, test_tabs
 
@@ -38,5 +40,22 @@ test "a therapist's top bar fits on phones, tablets and laptops" {
     _ = open_art_room()
     tab = signed_in(name).open_tab("/today")
     for width in [820, 320, 390, 768, 769, 900, 1024, 1280] { check_bar(tab, width) }
+  })
+}
+
+// A therapist who has made a piece has the most links.
+test "everyone's top bar fits at every width from 320 up" {
+  set_time_limit(5m)
+  role = each(Role.maker, Role.therapist)
+  play(() => {
+    room = open_art_room()
+    signed_in("admin").send(Server.people.set_role(room.may_id, role))
+    tab = room.may.open_tab("/for-you")
+
+    // The styles change at whole rems, so this tries each side of every one.
+    for width in 320..=1280 by 16 {
+      check_bar(tab, width)
+      check_bar(tab, width + 1)
+    }
   })
 }
