@@ -89,5 +89,6 @@ None.
 - While a piece is offered to, or accepted by, someone who can't get in, Today and the piece's screen say why: their account is disabled, they haven't taken up their invitation (expired or not), or both. Someone with no account isn't flagged, since they can join. The piece still waits for them.
 - A fresh invitation can be sent from there, by anyone who could send it under People, unless the account is disabled.
 - "Invite someone" refuses any address that has an account, joined or only invited, and emails nobody. For an invited one, it points to "Invite again".
+- The top bar fits at every width from 320 pixels up. On a tablet, a therapist's links have a row of their own.
 - The page shrinks a photo before it's sent, which also removes where and when it was taken.
 - A maker's wishes are still carried out after their account is disabled.

@@ -22,6 +22,22 @@ h3 { font-size: 1.3rem; font-weight: 500 }
 .person small { display: block; color: var(--muted-foreground); font-weight: 400 }
 .two-columns { display: grid; grid-template-columns: repeat(auto-fit, minmax(min(24rem, 100%), 1fr)); gap: 1.5rem; align-items: start }
 
+/* The top bar. It grows if it has to, as with a wider font, and on a tablet a therapist's links get a row of their own. */
+.shell > header { flex-wrap: wrap; row-gap: 0; height: auto; min-height: 3.625rem }
+.shell .brand { white-space: nowrap }
+@media (max-width: 48rem) {
+  .shell > header { min-height: 3.25rem }
+}
+@media (max-width: 24rem) {
+  .shell > header { column-gap: .5rem }
+  .shell .brand { gap: .4rem; font-size: 1.05rem }
+  .shell > header > .row { gap: 0 }
+}
+@media (48rem < width <= 72rem) {
+  .many-links > header { padding-block: .5rem; row-gap: .25rem }
+  .many-links > header > nav { order: 1; flex: 1 0 100%; flex-wrap: wrap }
+}
+
 /* Forms */
 .measure { max-width: 40rem }
 .field { display: grid; gap: .35rem }

@@ -33,7 +33,7 @@ pub view Shell(children: view()) in Layout {
 
   task live { await Server.follow_changes() }
 
-  <div class="shell">
+  <div class="shell" class.many-links={@me.is_therapist}>
     <header>
       <Brand/>
       <nav aria-label="Main">
