@@ -154,7 +154,7 @@ export mutation save(
   typed =
     change.over(saved_form(db, user, id, now)) else fail calls.invalid("Say who this piece is for.")
   timing = timing_for(typed.when, saved?.wishes.timing, zone, now)
-  named = wishes_from(typed, identities, saved?.wishes, timing)
+  named = wishes_from(typed, identities, saved?.wishes, timing, (ids.random(), ids.random()))
   wishes =
     with_envelopes(db, user, id, named, typed.first.message, typed.second?.message else "", now)
 
@@ -408,6 +408,7 @@ fn wishes_from(
   identities: Identities,
   saved: Wishes?,
   timing: Timing,
+  free_ids: (Text, Text),
 ) -> Wishes {
   claim if succeeds {
     same_people(saved, typed, identities) is (first, second)
@@ -423,10 +424,10 @@ fn wishes_from(
 
   (first_was, second_was) = earlier_people(saved, typed)
   free_place = max(saved?.first.place else 0, saved?.second?.place else 0) + 1
-  first = recipient_for(typed.first, identities.first, first_was, free_place)
+  first = recipient_for(typed.first, identities.first, first_was, free_place, free_ids.0)
     else fail calls.invalid(who_is_this, field: "first.name")
   choice = typed.second else return Wishes { first, second: none, timing }
-  second = recipient_for(choice, identities.second, second_was, free_place + 1)
+  second = recipient_for(choice, identities.second, second_was, free_place + 1, free_ids.1)
     else fail calls.invalid(who_is_this, field: "second.name")
   Wishes { first, second, timing }
 }
@@ -505,6 +506,7 @@ fn recipient_for(
   identity: Identity?,
   earlier: Recipient?,
   free_place: Int,
+  free_id: Str,
 ) -> Recipient? {
   newcomer = Recipient {
     name: choice.name,
@@ -516,7 +518,7 @@ fn recipient_for(
     } else {
       none
     },
-    given_id: ids.random(),
+    given_id: Text(free_id),
   }
 
   was = earlier else return newcomer

@@ -87,6 +87,6 @@ test "a person keeps their id through a new name, email or choice, and nobody el
 test "someone who was named before there were ids keeps theirs through a new name" {
   was = Recipient { name: "Al", handle: handle_for_name("Al") }
   alan = Choice { ..al, name: "Alan" }
-  expect recipient_for(alan, :same_person, was, 1)?.id() == was.id()
-  expect recipient_for(alan, :someone_else, was, 1)?.id() != was.id()
+  expect recipient_for(alan, :same_person, was, 1, "new")?.id() == was.id()
+  expect recipient_for(alan, :someone_else, was, 1, "new")?.id() != was.id()
 }
