@@ -9,7 +9,7 @@ import ./gift { Address, Gift, Handle, may_see, Recipient }
 import ./roles { Role }
 import ./standings { standing_of }
 import ./state { Message, Person, Piece, State, TakeBack }
-import ./take_backs { news }
+import ./take_backs { news, news_due }
 
 // A piece that's hidden from someone gets the same answer as one that doesn't exist.
 const no_such_piece = "We couldn't find that piece."
@@ -68,13 +68,18 @@ pub fn booked_at(db: State, _: Staff, time_id: Str) -> List<Text> {
 
 // The ids of the pieces whose recipient a therapist has something to tell.
 pub fn with_news(db: State, _: Staff, now: Moment) -> List<Text> {
-  claim every id: Text { result.has(id) == (news(db, id, now) is not none) }
+  claim every id: Text { result.has(id) == (news_due(db, id, now) is not none) }
 
   db.gifts.all().keys().filter(id => news(db, id, now) is not none)
 }
 
 // These people's turn had come, since they had accepted.
 pub fn take_backs(db: State, _: Staff) -> List<((Text, Text), TakeBack)> {
+  claim every row in result { db.take_backs.row(row.0) == row.1 }
+  claim every key: (Text, Text) {
+    if db.take_backs.row(key) is some(it) { result.has((key, it)) }
+  }
+
   db.take_backs.all().to_list()
 }
 

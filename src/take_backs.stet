@@ -42,9 +42,21 @@ pub fn is_offered_again(take_back: TakeBack, saved: Gift?, now: Moment) -> Bool 
 // What to tell the person to whom the piece is offered. That covers its being taken back from them,
 // if they have yet to hear of it.
 pub fn news(db: State, id: Str, now: Moment) -> News? {
+  claim result == news_due(db, id, now)
+
   gift = try db.gifts.get(id)
   is_again = db.take_backs.all().under(id).values().any(it => is_offered_again(it, gift, now))
   if is_again { :offer_after_take_back } else { gift.news(now) }
+}
+
+pub spec fn news_due(db: State, id: Str, now: Moment) -> News? {
+  is_again = any key: (Text, Text) {
+    key.0 == id
+      and db.take_backs.row(key) is some(it)
+      and is_offered_again(it, db.gifts.row(id), now)
+  }
+
+  if is_again { :offer_after_take_back } else { db.gifts.row(id)?.news(now) }
 }
 
 // Call this when someone answers an offer or is told of it, since that's later news.

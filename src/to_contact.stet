@@ -1,6 +1,7 @@
 // What the therapists have to tell people who have no email.
 import calls { Seen }
 import server/backend { Now, Staff }
+import ../share/names { is_same_name }
 import ../share/standing { Contact }
 import ./access
 import ./account
@@ -38,14 +39,83 @@ export query list(staff: Staff, db: State, now: Now) -> List<Entry> {
     }
   }
 
-  entries = access.take_backs(db, staff)
-      .filter_map(((key, it)) => taken_back_entry(db, key, it, now))
-    + access.with_news(db, staff, now).filter_map(id => current_entry(db, staff, id, now))
+  // Nobody is to be told not to come for a piece that they're being asked about.
+  claim if succeeds {
+    every entry in result {
+      if entry.news is :taken_back
+          and db.gifts.row(entry.piece_id) is some(gift)
+          and gift.acceptance is none
+          and gift.offered_to(now) is some(to)
+          and not to.handle.is_email {
+        db.take_backs.row((entry.piece_id, entry.id)) is some(take_back)
+          and not (take_back.handle == to.handle and is_same_name(take_back.name, to.name))
+      }
+    }
+  }
+
+  // One way or the other, everyone whose piece was taken back is still to hear of it.
+  claim if succeeds {
+    every key: (Text, Text) {
+      if db.take_backs.row(key) is not none {
+        any entry in result {
+          entry.piece_id == key.0
+            and (entry.news is :offer_after_take_back
+              or (entry.news is :taken_back and entry.id == key.1))
+        }
+      }
+    }
+  }
+
+  prove every key: (Text, Text) {
+    if db.take_backs.row(key) is some(it)
+        and take_backs.is_offered_again(it, db.gifts.row(key.0), now) {
+      take_backs.news_due(db, key.0, now) == :offer_after_take_back
+    }
+  }
+
+  entries = taken_back_entries(db, staff, now) + current_entries(db, staff, now)
   entries.sorted_by(entry => (entry.news is :offer, entry.piece?.number else 0))
 }
 
+fn taken_back_entries(db: State, staff: Staff, now: Moment) -> List<Entry> {
+  claim every entry in result {
+    entry.news is :taken_back
+      and db.take_backs.row((entry.piece_id, entry.id)) is some(it)
+      and not take_backs.is_offered_again(it, db.gifts.row(entry.piece_id), now)
+  }
+
+  claim every key: (Text, Text) {
+    if db.take_backs.row(key) is some(it)
+        and not take_backs.is_offered_again(it, db.gifts.row(key.0), now) {
+      any entry in result { (entry.piece_id, entry.id) == key }
+    }
+  }
+
+  access.take_backs(db, staff).filter_map(((key, it)) => taken_back_entry(db, key, it, now))
+}
+
+fn current_entries(db: State, staff: Staff, now: Moment) -> List<Entry> {
+  claim if succeeds {
+    every entry in result {
+      entry.news is not :taken_back
+        and entry.contact == standing_of(db.gifts.row(entry.piece_id), now).recipient()
+    }
+  }
+
+  claim if succeeds {
+    every id: Text {
+      if take_backs.news_due(db, id, now) is some(news) {
+        any entry in result { entry.piece_id == id and entry.news == news }
+      }
+    }
+  }
+
+  access.with_news(db, staff, now).filter_map(id => current_entry(db, staff, id, now))
+}
+
 fn current_entry(db: State, staff: Staff, id: Str, now: Moment) -> Entry? {
-  claim if succeeds { result?.news == take_backs.news(db, id, now) }
+  claim if succeeds { result?.news == take_backs.news_due(db, id, now) }
+  claim if succeeds and result is some(entry) { entry.piece_id == id }
 
   gift = try access.any_gift(db, staff, id)
   contact = contact_for(try gift.offered_to(now))
