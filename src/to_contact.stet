@@ -66,13 +66,6 @@ export query list(staff: Staff, db: State, now: Now) -> List<Entry> {
     }
   }
 
-  prove every key: (Text, Text) {
-    if db.take_backs.row(key) is some(it)
-        and take_backs.is_offered_again(it, db.gifts.row(key.0), now) {
-      take_backs.news_due(db, key.0, now) == :offer_after_take_back
-    }
-  }
-
   entries = taken_back_entries(db, staff, now) + current_entries(db, staff, now)
   entries.sorted_by(entry => (entry.news is :offer, entry.piece?.number else 0))
 }
