@@ -177,3 +177,28 @@ test "whoever has an account, no invitation to their address is taken or changes
     expect admin.send(Server.people.list()) == before and mail_to("rose", since).is_empty()
   })
 }
+
+test "of two invitations to one address at the same time, only one is taken"
+    with scenarios, test_tabs {
+  play(() => {
+    tabs = [
+      signed_in("admin").open_tab("/people"),
+      invited("Tess", :therapist).0.open_tab("/people"),
+    ]
+    (names, since) = (["Rose", "Joe"], checkpoint())
+    for i, tab in tabs {
+      tab.click("Invite someone")
+      tab.type("Their name", names[i])
+      tab.type("Their email", "lees@example.com")
+      tab.set_network(:late_request(5s))
+    }
+
+    for tab in tabs { tab.click("Invite") }
+    wait(20s)
+    expect mail_to("lees", since).size == 1
+    saved = signed_in("admin").send(Server.people.list()).first_where(it => it.is_invited)?.name
+    for i, tab in tabs {
+      expect (tab.count(css(".field-error")) == 0) == (saved == names[i])
+    }
+  })
+}
