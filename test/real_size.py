@@ -152,6 +152,26 @@ def look_people_up(admin):
     assert "ANN@" not in log and "5550101" not in log
 
 
+def offer_again(admin, piece_ids):
+    """Takes back each accepted piece, and offers it to the same person."""
+    may = sign_in("may@example.com")
+    for when in ["not_yet", "straight_away"]:
+        for piece_id in piece_ids:
+            shown = may.call("wishes/one", id=piece_id)
+            notes = [{"part": "message", "to": shown["named"][0]}]
+            first = {**shown["wishes"]["first"], "typed_for": notes}
+            change = {"was": shown["wishes"], "now": {**shown["wishes"], "first": first, "when": when}}
+            may.call("wishes/save", id=piece_id, seen=shown["piece"]["standing"], identities={}, change=change)
+
+    started = time.monotonic()
+    entries = admin.call("to_contact/list")
+    print(f"Listing {BY_POST} pieces that are offered again took {time.monotonic() - started:.2f} s.")
+    assert [entry["news"] for entry in entries] == ["offer_after_take_back"] * BY_POST
+    admin.call("to_contact/tick", seen=entries[0])
+    admin.call("go_between/decline", id=entries[1]["piece_id"], seen=standing(admin, entries[1]["piece_id"]))
+    assert [entry for entry in admin.call("to_contact/list") if entry["news"] != "offer"] == entries[2:]
+
+
 def check_that_all_are_offered():
     admin = sign_in("admin@example.com")
     started = time.monotonic()
@@ -163,6 +183,7 @@ def check_that_all_are_offered():
     admin.call("to_contact/tick", seen=entries[0])
     assert admin.call("to_contact/list") == entries[1:]
     look_people_up(admin)
+    offer_again(admin, [entry["piece_id"] for entry in entries])
 
     [ann] = [person for person in admin.call("people/list") if person["name"] == "ann"]
     admin.call("people/set_disabled", id=ann["id"], is_disabled=True)
