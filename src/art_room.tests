@@ -1,6 +1,7 @@
 // What most scenes start from: Tess, the therapist, has listed a bowl that May made.
 import calls { Edit, ExportCall, Seen }
 import email { Email }
+import test_tabs { BrowserTab }
 import time
 import server/scenarios { TestClient }
 import ../share/standing { Standing }
@@ -12,7 +13,7 @@ import ./people { invited }
 import ./pieces { details_of, Listing }
 import ./times
 import ./visits { Booking, Plan }
-import ./wishes { Choice, Identities, When, WishesForm }
+import ./wishes { Choice, Identities, PieceWithWishes, When, WishesForm }
 
 pub data ArtRoom { tess: TestClient, may: TestClient, may_id: Text, bowl: Text }
 
@@ -30,6 +31,14 @@ pub fn ArtRoom.add_piece(self, title: Str) -> Text {
 pub fn ArtRoom.standing(self, id: Str) -> Standing {
   @may.send(Server.wishes.one(id)).piece.standing
 }
+
+// May's screen for the bowl, which has her form.
+pub fn ArtRoom.open_bowl(self) -> BrowserTab { @may.open_tab("/my-pieces/{@bowl}") }
+
+// What the server sends for that screen.
+pub fn ArtRoom.shown_to_may(self) -> PieceWithWishes { @may.send(Server.wishes.one(@bowl)) }
+
+pub fn ArtRoom.saved_wishes(self) -> WishesForm? { @shown_to_may().wishes }
 
 pub fn ArtRoom.wish(self, id: Str, wishes: WishesForm, identities: Identities = Identities {}) {
   _ = @may.send(saving(@may, id, wishes, identities))

@@ -31,10 +31,10 @@ test "a late Clear erases no wishes that were saved after it was pressed" {
   play(() => {
     room = open_art_room()
     room.wish(room.bowl, shown)
-    tab = room.may.open_tab("/my-pieces/{room.bowl}")
+    tab = room.open_bowl()
     tab.click("Clear my wishes")
     press_late(tab, "Clear them", () => room.wish(room.bowl, newer))
-    expect room.may.send(Server.wishes.one(room.bowl)).wishes == newer
+    expect room.saved_wishes() == newer
   })
 }
 
@@ -74,7 +74,7 @@ test "a maker's own save doesn't stop them clearing it" {
   play(() => {
     room = open_art_room()
     room.wish(room.bowl, for_ann_then_bo(:not_yet))
-    tab = room.may.open_tab("/my-pieces/{room.bowl}")
+    tab = room.open_bowl()
     tab.type(css(".first-choice .letter"), "I'm sorry.")
     tab.click("Save my wishes")
     tab.click("Clear my wishes")

@@ -73,8 +73,7 @@ test "there's no warning for a blank message, or for one that can be read in the
     room = open_art_room()
     room.wish(room.bowl, for_both(Choice { ..al, message: " " }, choice("Bo")))
     expect unsealed(room).is_empty()
-    expect room.may.send(Server.wishes.one(room.bowl)).envelopes.map(it => copy it.to.name)
-      == ["Bo"]
+    expect room.shown_to_may().envelopes.map(it => copy it.to.name) == ["Bo"]
   })
 }
 
@@ -144,7 +143,7 @@ test "a tick from a screen that showed the old mark is refused, and comes off" w
   play(() => {
     room = open_art_room()
     room.wish(room.bowl, for_both(al, di))
-    tab = room.may.open_tab("/my-pieces/{room.bowl}")
+    tab = room.open_bowl()
     box = css(".envelopes li:first-child input")
     if is_late {
       tab.set_network(:late_request(5s))
@@ -175,7 +174,7 @@ test "Tess is reminded of Al's envelope at each answer and at the handover" with
 
     expect tab.texts(css(".contact dd")) == ["555 0101", marks[0]]
     expect not tab.received_text().contains(marks[1]) and not tab.received_text().contains("Dear")
-    expect room.may.open_tab("/my-pieces/{room.bowl}").texts(css("h2, .letter"))
+    expect room.open_bowl().texts(css("h2, .letter"))
       == ["It's with Al now", "Dear Al", "Your saved messages, on paper"]
   })
 }
@@ -188,7 +187,7 @@ test "after the handover, May is warned only about the person who has the piece"
     room.record_acceptance(room.bowl)
     room.hand_over(room.bowl)
     expect unsealed(room) == ["Di"]
-    tab = room.may.open_tab("/my-pieces/{room.bowl}")
+    tab = room.open_bowl()
     expect tab.has_text(css(".unsealed"), "Di has no email")
       and tab.is_visible("Read or print the message for Di")
 
@@ -238,7 +237,7 @@ test "wherever a piece stands, its screen leads to each saved message that isn't
       room.hand_over(room.bowl)
     }
 
-    tab = room.may.open_tab("/my-pieces/{room.bowl}")
+    tab = room.open_bowl()
     var sheets = List<List<Text>>()
     for row in 1..=tab.count(css(".envelopes li")) {
       tab.click(css(".envelopes li:nth-child({row}) button"))

@@ -17,7 +17,7 @@ with scenarios
 // Both Tess's screen and May's have to say this of who recorded what.
 fn check_recorded(room: ArtRoom, lines: List<Text>) {
   expect room.tess.open_tab("/pieces/{room.bowl}").texts(css(".recorded")) == lines
-  expect room.may.open_tab("/my-pieces/{room.bowl}").texts(css(".recorded")) == lines
+  expect room.open_bowl().texts(css(".recorded")) == lines
 }
 
 test "Tess confirms Al's decline, and the piece passes to Bo, who answers for himself"
@@ -157,7 +157,7 @@ test "Al's decline follows him through a swap" with test_tabs {
     room.record_decline(room.bowl)
     room.wish(room.bowl, for_both(di, al))
     expect room.standing(room.bowl) is :offered(to) and to.name == "Di"
-    tab = room.may.open_tab("/my-pieces/{room.bowl}")
+    tab = room.open_bowl()
     expect tab.has_text(css(".second-choice"), "They've declined")
       and not tab.has_text(css(".first-choice"), "They've declined")
 

@@ -25,7 +25,7 @@ test "a therapist hands a piece over, and everyone's screen says so" with test_t
     expect not tab.received_text().contains("Dear Ann") and not tab.received_text().contains("bo@")
 
     expect ann.open_tab("/for-you/{room.bowl}").is_visible("It's with you now")
-    expect room.may.open_tab("/my-pieces/{room.bowl}").texts(css(".standing, .letter"))
+    expect room.open_bowl().texts(css(".standing, .letter"))
       == ["Ann has had it since March 1, 2027.", "Dear Ann, with love."]
 
     tab.click("That was recorded by mistake")

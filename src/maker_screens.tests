@@ -39,7 +39,7 @@ test "a maker names two people and a date, and is told what will happen" {
     ]
     tab.click("Save my wishes")
     expect tab.texts(css(".standing")) == ["It's kept safe until March 4, 2027."]
-    expect room.may.send(Server.wishes.one(room.bowl)).wishes == for_ann_then_bo(:later(march(4)))
+    expect room.saved_wishes() == for_ann_then_bo(:later(march(4)))
   })
 }
 
@@ -62,7 +62,7 @@ test "a message isn't passed to a new address until the maker says so" {
   play(() => {
     room = open_art_room()
     room.wish(room.bowl, WishesForm { first: choice("Ann"), second: none, when: :straight_away })
-    tab = room.may.open_tab("/my-pieces/{room.bowl}")
+    tab = room.open_bowl()
     tab.type("Their email", "cy@example.com")
     tab.click("Save my wishes")
     expect room.standing(room.bowl).recipient()?.email == "ann@example.com"
@@ -76,7 +76,7 @@ test "mending a slip in a message doesn't pass it to a new address" {
   play(() => {
     room = open_art_room()
     room.wish(room.bowl, WishesForm { first: choice("Ann"), second: none, when: :straight_away })
-    tab = room.may.open_tab("/my-pieces/{room.bowl}")
+    tab = room.open_bowl()
     tab.type("Your message to them", "Dear Ann, with love!")
     tab.type("Their email", "cy@example.com")
     tab.click("Save my wishes")
@@ -91,7 +91,7 @@ test "whatever is done to a message, it goes to a changed address only if the ma
   play(() => {
     room = open_art_room()
     room.wish(room.bowl, for_ann_then_bo())
-    tab = room.may.open_tab("/my-pieces/{room.bowl}")
+    tab = room.open_bowl()
     tab.type(css(".{step} .letter"), words)
     tab.type(css(".{step} [type=email]"), "{name}@Example.com")
     question = css(".{step} .alert [type=checkbox]")
@@ -100,12 +100,12 @@ test "whatever is done to a message, it goes to a changed address only if the ma
     tab.type(css(".{step} [type=email]"), "cy@example.com")
     tab.click("Save my wishes")
     if not words.is_empty() {
-      expect room.may.send(Server.wishes.one(room.bowl)).wishes == for_ann_then_bo()
+      expect room.saved_wishes() == for_ann_then_bo()
       tab.click(question)
       tab.click("Save my wishes")
     }
 
-    saved = room.may.send(Server.wishes.one(room.bowl)).wishes
+    saved = room.saved_wishes()
     changed = if step == "first-choice" { saved?.first } else { saved?.second }
     expect changed == Choice { ..choice("Cy"), name, message: words }
   })
@@ -114,7 +114,7 @@ test "whatever is done to a message, it goes to a changed address only if the ma
 test "a half-written message outlasts a reload, and is saved even if the reply is lost" {
   play(() => {
     room = open_art_room()
-    tab = room.may.open_tab("/my-pieces/{room.bowl}")
+    tab = room.open_bowl()
     fill_in(tab, "first-choice", "Ann")
     wait(2s)
     tab.reload()
@@ -130,7 +130,7 @@ test "a half-written message outlasts a reload, and is saved even if the reply i
 test "signing out doesn't erase a half-written message unasked" {
   play(() => {
     room = open_art_room()
-    tab = room.may.open_tab("/my-pieces/{room.bowl}")
+    tab = room.open_bowl()
     tab.type("Your message to them", "Dear Ann, there's something I never told you.")
     wait(2s)
     tab.click("Sign out")
@@ -142,7 +142,7 @@ test "wherever a message is unsaved, signing out erases it only once the maker a
   whence = each("at once", "after a reload", "from another screen", "from another tab")
   play(() => {
     room = open_art_room()
-    writing = room.may.open_tab("/my-pieces/{room.bowl}")
+    writing = room.open_bowl()
     fill_in(writing, "first-choice", "Ann")
     if whence != "at once" { wait(2s) }
     if whence == "after a reload" { writing.reload() }
@@ -165,7 +165,7 @@ test "wherever a message is unsaved, signing out erases it only once the maker a
 test "a maker who has saved is signed out with no question" {
   play(() => {
     room = open_art_room()
-    tab = room.may.open_tab("/my-pieces/{room.bowl}")
+    tab = room.open_bowl()
     fill_in(tab, "first-choice", "Ann")
     tab.click(css("[value=not_yet]"))
     tab.click("Save my wishes")
@@ -178,7 +178,7 @@ test "a maker is asked before their wishes are cleared" {
   play(() => {
     room = open_art_room()
     room.wish(room.bowl, for_ann_then_bo())
-    tab = room.may.open_tab("/my-pieces/{room.bowl}")
+    tab = room.open_bowl()
     tab.click("Clear my wishes")
     tab.click("Keep them")
     expect room.standing(room.bowl) is :offered(_)
@@ -192,12 +192,12 @@ test "a screen that's behind can't clear a message that has since been written" 
   play(() => {
     room = open_art_room()
     room.wish(room.bowl, for_ann_then_bo(:not_yet))
-    tab = room.may.open_tab("/my-pieces/{room.bowl}")
+    tab = room.open_bowl()
     tab.click("Clear my wishes")
     for_cy = WishesForm { first: choice("Cy"), second: none, when: :not_yet }
     room.wish(room.bowl, for_cy)
     tab.click("Clear them")
-    expect room.may.send(Server.wishes.one(room.bowl)).wishes == for_cy
+    expect room.saved_wishes() == for_cy
   })
 }
 
@@ -205,7 +205,7 @@ test "clearing wishes erases a message that was being edited" {
   play(() => {
     room = open_art_room()
     room.wish(room.bowl, for_ann_then_bo())
-    tab = room.may.open_tab("/my-pieces/{room.bowl}")
+    tab = room.open_bowl()
     tab.type(css(".first-choice .letter"), "Dear Ann, I'm sorry.")
     tab.click("Clear my wishes")
     tab.click("Clear them")
@@ -219,7 +219,7 @@ test "whatever was being typed, a cleared piece's screen is like one that never 
   is_reloaded = each(false, true)
   play(() => {
     room = open_art_room()
-    tab = room.may.open_tab("/my-pieces/{room.bowl}")
+    tab = room.open_bowl()
     blank = tab.screen()
     room.wish(room.bowl, for_ann_then_bo(:later(march(9))))
     tab.reload()
@@ -244,7 +244,7 @@ test "after a decline, a maker's page follows the piece to their second choice" 
     room = open_art_room()
     room.wish(room.bowl, for_ann_then_bo())
     decline(joined("Ann"), room.bowl)
-    tab = room.may.open_tab("/my-pieces/{room.bowl}")
+    tab = room.open_bowl()
     expect tab.count(css(".first-choice .alert")) == 1
       and tab.count(css(".second-choice .alert")) == 0
     expect tab.texts(css(".outcome p")) == [
@@ -264,15 +264,15 @@ test "unticking the second choice erases the message to Bo only once May agrees"
   play(() => {
     room = open_art_room()
     room.wish(room.bowl, for_ann_then_bo())
-    tab = room.may.open_tab("/my-pieces/{room.bowl}")
+    tab = room.open_bowl()
     tab.type(css(".first-choice [type=tel]"), "555 0101")
     tab.click("Name a second choice")
     tab.click("Save my wishes")
-    expect room.may.send(Server.wishes.one(room.bowl)).wishes == for_ann_then_bo()
+    expect room.saved_wishes() == for_ann_then_bo()
     expect tab.has_text(css("dialog"), "Your saved message to Bo will be erased")
 
     tab.click("Go back")
-    expect room.may.send(Server.wishes.one(room.bowl)).wishes == for_ann_then_bo()
+    expect room.saved_wishes() == for_ann_then_bo()
     expect not tab.is_checked("Name a second choice")
     tab.click("Name a second choice")
     fields = [".pair > :first-child input", "[type=email]", ".letter"]
@@ -282,7 +282,7 @@ test "unticking the second choice erases the message to Bo only once May agrees"
     tab.click("Name a second choice")
     tab.click("Save my wishes")
     tab.click("Erase it and save")
-    expect room.may.send(Server.wishes.one(room.bowl)).wishes == only_for(with_phone("Ann"))
+    expect room.saved_wishes() == only_for(with_phone("Ann"))
     tab.click("Sign out")
     expect tab.is_visible("Sign in")
   })
@@ -300,7 +300,7 @@ test "a save with no second choice asks exactly when it would erase their saved 
       room.bowl,
       for_both(choice("Ann"), if is_written_late { Choice { ..bo, message: "" } } else { bo }),
     )
-    tab = room.may.open_tab("/my-pieces/{room.bowl}")
+    tab = room.open_bowl()
     tab.click("Name a second choice")
     if first != "as it was" {
       fill_in(tab, "first-choice", if first.starts_with("Bo") { "Bo" } else { "Cy" })
@@ -318,8 +318,7 @@ test "a save with no second choice asks exactly when it would erase their saved 
     would_erase = not message.is_blank() and first != "Bo and his words"
     expect tab.count(css("dialog"), showing: "to Bo will be erased")
       == if would_erase { 1 } else { 0 }
-    expect room.may.send(Server.wishes.one(room.bowl)).wishes?.second
-      == if would_erase { some(copy bo) } else { none }
+    expect room.saved_wishes()?.second == if would_erase { some(copy bo) } else { none }
   })
 }
 
@@ -327,12 +326,12 @@ test "agreeing to erase one message doesn't erase another that was saved meanwhi
   play(() => {
     room = open_art_room()
     room.wish(room.bowl, for_ann_then_bo())
-    tab = room.may.open_tab("/my-pieces/{room.bowl}")
+    tab = room.open_bowl()
     tab.click("Name a second choice")
     tab.click("Save my wishes")
     room.wish(room.bowl, for_both(choice("Ann"), choice("Cy")))
     wait(5s)
     tab.click("Erase it and save")
-    expect room.may.send(Server.wishes.one(room.bowl)).wishes?.second == choice("Cy")
+    expect room.saved_wishes()?.second == choice("Cy")
   })
 }

@@ -208,7 +208,7 @@ test "a maker is warned before they take a piece back from someone" with test_ta
     room = open_art_room()
     room.wish(room.bowl, for_ann_then_bo())
     accept(joined("Ann"), room.bowl)
-    tab = room.may.open_tab("/my-pieces/{room.bowl}")
+    tab = room.open_bowl()
     expect tab.texts(css(".outcome p")) == ["Ann has accepted it, and it stays theirs."]
     tab.click(css("[value=not_yet]"))
     expect tab.texts(css(".outcome p")) == [

@@ -11,7 +11,6 @@ import ./notices { mail_to, offer }
 import ./offers
 import ./photos { photo_of }
 import ./pieces
-import ./wishes
 
 with scenarios
 
@@ -40,7 +39,7 @@ fn expect_open(is_open: Bool, room: ArtRoom, ann: TestClient) {
   expect ann.get("/photos/{room.bowl}").status() == if is_open { 200 } else { 404 }
   standing = room.tess.send(Server.pieces.one(room.bowl)).standing
   expect if is_open { standing.recipient()?.name == "Ann" } else { standing == :waiting(march(4)) }
-  expect room.may.send(Server.wishes.one(room.bowl)).wishes == for_ann_then_bo(:later(march(4)))
+  expect room.saved_wishes() == for_ann_then_bo(:later(march(4)))
 }
 
 test "a date that was chosen in UTC begins at midnight in the corrected zone" {
@@ -82,7 +81,7 @@ test "until midnight in the new zone, a maker can edit a piece that stayed open"
     (room, ann) = set_for_the_fourth()
     move_clock_to("03-04T02:00")
     restart_in("America/Los_Angeles")
-    tab = room.may.open_tab("/my-pieces/{room.bowl}")
+    tab = room.open_bowl()
     expect tab.has_text(css(".outcome"), "From now, it's offered to Ann")
 
     accept(ann, room.bowl)

@@ -17,7 +17,7 @@ fn paper(tab: BrowserTab) -> Text {
 fn with_unsaved(field: Str) -> (ArtRoom, BrowserTab) {
   room = open_art_room()
   room.wish(room.bowl, for_both(al, di))
-  tab = room.may.open_tab("/my-pieces/{room.bowl}")
+  tab = room.open_bowl()
   tab.type(css(field), "Al, unsaved secret")
   wait(2s)
   tab.click("For you")

@@ -187,7 +187,7 @@ test "a therapist can't tell how to reach someone whose turn hasn't come, or wha
       outsiders: outsiders,
       () => {
         reply = room.may.post_call(saving(room.may, room.bowl, hidden))
-        for envelope in room.may.send(Server.wishes.one(room.bowl)).envelopes {
+        for envelope in room.shown_to_may().envelopes {
           if envelope.mark is some(mark) and not envelope.to.has_email {
             room.may.send(Server.envelopes.set_sealed(room.bowl, Seen.of(mark), true))
           }

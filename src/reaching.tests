@@ -18,12 +18,12 @@ test "the form takes a number and a postal address, says why, and keeps to their
   play(() => {
     room = open_art_room()
     room.wish(room.bowl, only_for(choice("Ann")))
-    tab = room.may.open_tab("/my-pieces/{room.bowl}")
+    tab = room.open_bowl()
     expect tab.has_text(css(".first-choice"), "lets an art therapist contact this person")
     tab.type(label, "é".repeat(limit + 1))
     tab.click("Save my wishes")
     expect tab.has_text(css(".field-error"), "to {limit} characters.")
-    expect room.may.send(Server.wishes.one(room.bowl)).wishes == only_for(choice("Ann"))
+    expect room.saved_wishes() == only_for(choice("Ann"))
 
     tab.type(label, "é".repeat(limit))
     tab.click("Save my wishes")
@@ -36,7 +36,7 @@ test "a blank number or postal address counts as none" {
   play(() => {
     room = open_art_room()
     room.wish(room.bowl, only_for(Choice { ..choice("Ann"), phone: "  ", postal_address: " \n" }))
-    expect room.may.send(Server.wishes.one(room.bowl)).wishes == only_for(choice("Ann"))
+    expect room.saved_wishes() == only_for(choice("Ann"))
   })
 }
 
@@ -94,7 +94,7 @@ test "two people with no email may share a number, which only their maker change
       expect other.send(change) fails e and e.kind is :not_found
     }
 
-    expect room.may.send(Server.wishes.one(room.bowl)).wishes == wishes
+    expect room.saved_wishes() == wishes
   })
 }
 
@@ -134,12 +134,12 @@ test "a new name with no email, or an email added or removed, is asked about" {
     room.wish(room.bowl, saved)
     if asked != "" {
       expect room.wish(room.bowl, typed) fails e and e.field == asked
-      expect room.may.send(Server.wishes.one(room.bowl)).wishes == saved
+      expect room.saved_wishes() == saved
     }
 
     answer: wishes.Identity? = if asked == "" { none } else { :same_person }
     room.wish(room.bowl, typed, Identities { first: answer, second: answer })
-    expect room.may.send(Server.wishes.one(room.bowl)).wishes == typed
+    expect room.saved_wishes() == typed
   })
 }
 
@@ -147,7 +147,7 @@ test "the form asks who someone is when they gain an email, and they're then sen
     with test_tabs {
   play(() => {
     (room, since) = (open_art_room(), checkpoint())
-    tab = room.may.open_tab("/my-pieces/{room.bowl}")
+    tab = room.open_bowl()
     tab.type("Their name", "Al")
     tab.type("Your message to them", "Dear Al")
     tab.click(css("[value=straight_away]"))
@@ -156,7 +156,7 @@ test "the form asks who someone is when they gain an email, and they're then sen
     tab.type("Their phone number", "555 0101")
     expect tab.has_text(css(".outcome"), "Al, whom an art therapist will contact at 555 0101.")
     tab.click("Save my wishes")
-    expect room.may.send(Server.wishes.one(room.bowl)).wishes == only_for(al)
+    expect room.saved_wishes() == only_for(al)
 
     tab.type("Their email", "al@example.com")
     expect tab.texts(css(".new-name legend")) == ["You had Al with no email. Who is Al?"]
@@ -172,7 +172,7 @@ test "a swap isn't asked about, unless a message is left in the other person's b
   play(() => {
     room = open_art_room()
     room.wish(room.bowl, for_both(al, di))
-    tab = room.may.open_tab("/my-pieces/{room.bowl}")
+    tab = room.open_bowl()
     for (step, moved) in [("first", di), ("second", al)] {
       tab.type(css(".{step}-choice .pair > :first-child input"), moved.name)
       tab.type(css(".{step}-choice [type=tel]"), moved.phone else "")
@@ -182,7 +182,7 @@ test "a swap isn't asked about, unless a message is left in the other person's b
 
     expect tab.count(css(".new-name")) == 0
     tab.click("Save my wishes")
-    expect room.may.send(Server.wishes.one(room.bowl)).wishes
+    expect room.saved_wishes()
       == if are_messages_moved { for_both(di, al) } else { for_both(al, di) }
     expect tab.is_visible("This message is for Di, and not for Al") != are_messages_moved
   })

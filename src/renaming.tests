@@ -20,12 +20,12 @@ test "typing another name doesn't pass on an acceptance or a message unasked" wi
     (room, home) = (open_art_room(), joined("home"))
     room.wish(room.bowl, only_for(at_home("Ann")))
     book(home, room.bowl, room.add_time(4))
-    tab = room.may.open_tab("/my-pieces/{room.bowl}")
+    tab = room.open_bowl()
     tab.type("Their name", "Cy")
     tab.click("Save my wishes")
     expect room.tess.send(Server.pieces.one(room.bowl)).standing is :accepted(by)
       and by.name == "Ann"
-    expect room.may.send(Server.wishes.one(room.bowl)).wishes == only_for(at_home("Ann"))
+    expect room.saved_wishes() == only_for(at_home("Ann"))
   })
 }
 
@@ -46,11 +46,11 @@ test "the same person keeps their acceptance and their time under a new spelling
     room.wish(room.bowl, only_for(at_home("Ann")))
     wait(10s)
     book(home, room.bowl, room.add_time(4))
-    (before, since) = (room.may.send(Server.wishes.one(room.bowl)), checkpoint())
+    (before, since) = (room.shown_to_may(), checkpoint())
     expect room.wish(room.bowl, only_for(at_home("Anne"))) fails e and e.field == "first.name"
-    expect room.may.send(Server.wishes.one(room.bowl)) == before
+    expect room.shown_to_may() == before
 
-    tab = room.may.open_tab("/my-pieces/{room.bowl}")
+    tab = room.open_bowl()
     tab.type(first_name, "Anne")
     expect tab.has_text(question, "You had Ann at this address. Who is Anne?")
     expect not tab.is_checked(same_person) and not tab.is_checked(someone_else)
@@ -74,7 +74,7 @@ test "someone else starts afresh, with only a message that the maker confirms" w
     room.wish(room.bowl, only_for(at_home("Ann")))
     wait(10s)
     book(home, room.bowl, room.add_time(4))
-    (tab, since) = (room.may.open_tab("/my-pieces/{room.bowl}"), checkpoint())
+    (tab, since) = (room.open_bowl(), checkpoint())
     tab.type(first_name, "Cy")
     tab.click(someone_else)
     expect outcome(tab) == [
@@ -82,7 +82,7 @@ test "someone else starts afresh, with only a message that the maker confirms" w
       "From now, it's offered to Cy, at home@example.com. If they decline, it stays in the art room.",
     ]
     tab.click("Save my wishes")
-    expect room.may.send(Server.wishes.one(room.bowl)).wishes == only_for(at_home("Ann"))
+    expect room.saved_wishes() == only_for(at_home("Ann"))
 
     tab.type("Your message to them", "Dear Cy")
     tab.click("This message is for Cy, and not for Ann")
@@ -106,7 +106,7 @@ test "someone else doesn't inherit a decline, and goes ahead of the second choic
     decline(home, room.bowl)
     wait(10s)
     book(bo, room.bowl, none)
-    (tab, since) = (room.may.open_tab("/my-pieces/{room.bowl}"), checkpoint())
+    (tab, since) = (room.open_bowl(), checkpoint())
     tab.type(first_name, "Cy")
     tab.type(css(".first-choice .letter"), "")
     tab.click(if is_same_person { same_person } else { someone_else })
@@ -132,7 +132,7 @@ test "the form asks about a saved address that's given a new name in the other c
     room = open_art_room()
     room.wish(room.bowl, WishesForm { ..only_for(at_home("Ann")), second: choice("Bo") })
     decline(joined("home"), room.bowl)
-    tab = room.may.open_tab("/my-pieces/{room.bowl}")
+    tab = room.open_bowl()
     tab.type(css(".first-choice [type=email]"), "bo@example.com")
     tab.type(css(".second-choice [type=email]"), "Home@example.com")
     expect tab.texts(css(".new-name legend"))
@@ -144,7 +144,7 @@ test "the form asks about a saved address that's given a new name in the other c
     }
 
     tab.click("Save my wishes")
-    saved = room.may.send(Server.wishes.one(room.bowl))
+    saved = room.shown_to_may()
     expect saved.wishes?.first.email == choice("Bo").email and saved.declined_by.is_empty()
   })
 }
@@ -154,7 +154,7 @@ test "an answer about one name is never kept for another" with test_tabs {
   play(() => {
     room = open_art_room()
     room.wish(room.bowl, only_for(at_home("Ann")))
-    tab = room.may.open_tab("/my-pieces/{room.bowl}")
+    tab = room.open_bowl()
     tab.type(first_name, "Anne")
     tab.click(same_person)
     match meanwhile {

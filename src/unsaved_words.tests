@@ -12,10 +12,6 @@ const confirmation = css(".typed-for")
 
 fn without_message(name: Str) -> Choice { Choice { ..choice(name), message: "" } }
 
-fn open_bowl(room: ArtRoom) -> BrowserTab { room.may.open_tab("/my-pieces/{room.bowl}") }
-
-fn saved(room: ArtRoom) -> WishesForm? { room.may.send(Server.wishes.one(room.bowl)).wishes }
-
 // The tablet leaves the page, the phone saves these wishes, and the tablet comes back.
 fn come_back_to(room: ArtRoom, tablet: BrowserTab, wishes: WishesForm) {
   tablet.click("For you")
@@ -29,14 +25,14 @@ test "what was typed for Ann goes to Cy only once May confirms it" {
   play(() => {
     room = open_art_room()
     room.wish(room.bowl, only_for(ann))
-    tablet = open_bowl(room)
+    tablet = room.open_bowl()
     if has_typed_words { tablet.type("Your message to them", words) }
     tablet.type("Their phone number", "555 0101")
     come_back_to(room, tablet, only_for(cy))
     typed = if has_typed_words { words } else { message }
     expect tablet.value("Your message to them") == typed
     tablet.click("Save my wishes")
-    expect saved(room) == only_for(cy)
+    expect room.saved_wishes() == only_for(cy)
 
     expect tablet.texts(css(".typed-for span")) == [
       if has_typed_words {
@@ -47,7 +43,7 @@ test "what was typed for Ann goes to Cy only once May confirms it" {
     ]
     tablet.click(confirmation)
     tablet.click("Save my wishes")
-    expect saved(room) == only_for(Choice { ..cy, phone: "555 0101", message: typed })
+    expect room.saved_wishes() == only_for(Choice { ..cy, phone: "555 0101", message: typed })
     expect tablet.count(confirmation) == 0
   })
 }
@@ -59,11 +55,11 @@ test "a swap elsewhere doesn't give Bo the words for Ann, and her new address st
   play(() => {
     room = open_art_room()
     room.wish(room.bowl, for_both(ann, bo))
-    tablet = open_bowl(room)
+    tablet = room.open_bowl()
     tablet.type(css(".first-choice .letter"), words)
     come_back_to(room, tablet, if is_swapped { for_both(bo, ann) } else { for_both(moved, bo) })
     tablet.click("Save my wishes")
-    expect saved(room)
+    expect room.saved_wishes()
       == if is_swapped {
         for_both(bo, ann)
       } else {
@@ -159,26 +155,26 @@ test "what's typed is saved with no question exactly when it's still beside the 
       room.bowl,
       in_order(relative("Ann", has_email), relative("Bo", has_email), is_ann_first),
     )
-    tablet = open_bowl(room)
+    tablet = room.open_bowl()
     tablet.type(box, "For Ann")
     if back is not :watches { tablet.click("For you") }
     change_on_phone(room, change, has_email, is_ann_first)
     if back is :watches { wait(5s) } else { tablet.visit("/my-pieces/{room.bowl}") }
     if back is :comes_back_and_types_on { tablet.type(box, "For Ann, and more") }
-    (typed, before) = (tablet.value(box), saved(room))
+    (typed, before) = (tablet.value(box), room.saved_wishes())
     expect typed.starts_with("For Ann")
 
     // If she watched, new wishes and a new standing each stop a press, whoever it's for.
     presses = if back is :watches { 3 } else { 1 }
     for _ in 0..presses { tablet.click("Save my wishes") }
     if not change.keeps_ann {
-      expect saved(room) == before
+      expect room.saved_wishes() == before
       expect tablet.has_text(confirmation, "Ann, and I want")
       tablet.click(confirmation)
       for _ in 0..presses { tablet.click("Save my wishes") }
     }
 
-    person = if is_ann_first { saved(room)?.first } else { saved(room)?.second }
+    person = if is_ann_first { room.saved_wishes()?.first } else { room.saved_wishes()?.second }
     expect field.of(person else panic("both choices are named")) == typed
   })
 }
@@ -187,13 +183,13 @@ test "a number that's typed for Ann isn't saved unasked for whoever May then typ
   play(() => {
     room = open_art_room()
     room.wish(room.bowl, only_for(without_message("Ann")))
-    tablet = open_bowl(room)
+    tablet = room.open_bowl()
     tablet.type("Their phone number", "555 0101")
     tablet.type("Their name", "Cy")
     tablet.type("Their email", "cy@example.com")
     tablet.type("Their postal address", "4 Quay Lane")
     tablet.click("Save my wishes")
-    expect saved(room) == only_for(without_message("Ann"))
+    expect room.saved_wishes() == only_for(without_message("Ann"))
     expect tablet.texts(css(".typed-for span"))
       == ["I typed this phone number for Ann, and I want it saved for Cy"]
   })
@@ -203,14 +199,14 @@ test "a tick for Cy doesn't count for whoever takes his place" {
   play(() => {
     room = open_art_room()
     room.wish(room.bowl, only_for(without_message("Ann")))
-    tablet = open_bowl(room)
+    tablet = room.open_bowl()
     tablet.type("Your message to them", words)
     come_back_to(room, tablet, only_for(without_message("Cy")))
     tablet.click(confirmation)
     room.wish(room.bowl, only_for(without_message("Bo")))
     wait(5s)
     for _ in 0..3 { tablet.click("Save my wishes") }
-    expect saved(room) == only_for(without_message("Bo"))
+    expect room.saved_wishes() == only_for(without_message("Bo"))
   })
 }
 
@@ -220,7 +216,7 @@ test "nothing is asked once Ann is back, or her words are gone" {
   play(() => {
     room = open_art_room()
     room.wish(room.bowl, only_for(without_message("Ann")))
-    tablet = open_bowl(room)
+    tablet = room.open_bowl()
     tablet.type("Your message to them", words)
     come_back_to(room, tablet, only_for(cy))
     match meanwhile {
@@ -238,7 +234,7 @@ test "words that are typed and taken out again leave nothing unsaved" {
   play(() => {
     room = open_art_room()
     room.wish(room.bowl, only_for(choice("Ann")))
-    tablet = open_bowl(room)
+    tablet = room.open_bowl()
     for typed in [words, choice("Ann").message] { tablet.type("Your message to them", typed) }
     wait(2s)
     tablet.click("Sign out")

@@ -14,7 +14,7 @@ test "a maker's wishes and messages outlast a restart" {
     room.wish(room.bowl, for_ann_then_bo(:later(march(9))))
     kill()
     start([])
-    expect room.may.send(Server.wishes.one(room.bowl)).wishes == for_ann_then_bo(:later(march(9)))
+    expect room.saved_wishes() == for_ann_then_bo(:later(march(9)))
     expect room.standing(room.bowl) == :waiting(march(9))
   })
 }
@@ -77,7 +77,7 @@ test "a person keeps their id through a new name, email or choice, and nobody el
       (for_both(di, al), Identity.someone_else, (1, 2)),
     ] {
       room.wish(room.bowl, wishes, Identities { second: said })
-      named = room.may.send(Server.wishes.one(room.bowl)).named.map(it => copy it.id)
+      named = room.shown_to_may().named.map(it => copy it.id)
       seen += named.filter(id => not seen.has(id))
       expect (seen.find(named[0]), seen.find(named[1])) == (some(expected.0), some(expected.1))
     }
