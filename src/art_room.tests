@@ -75,6 +75,9 @@ pub fn choice(name: Str) -> Choice {
 pub fn with_phone(name: Str) -> Choice { Choice { ..choice(name), phone: "555 0101" } }
 
 pub const al = Choice { name: "Al", email: none, phone: "555 0101", message: "Dear Al" }
+pub const al_online = Choice { ..al, email: choice("Al").email }
+pub const alan = Choice { ..al, name: "Alan" }
+pub const alan_online = Choice { ..alan, email: choice("Alan").email }
 pub const di = Choice { name: "Di", email: none, postal_address: "4 Quay Lane", message: "Dear Di" }
 
 pub fn for_both(first: Choice, second: Choice, when: When = :straight_away) -> WishesForm {

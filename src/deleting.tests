@@ -3,6 +3,7 @@ import calls { Edit }
 import test_tabs { BrowserTab, css }
 import server/scenarios { wait }
 import ./art_room { choice, for_ann_then_bo, open_art_room }
+import ./form_fields { in_first }
 import ./main { play }
 import ./photos { photo_of }
 import ./pieces { details_of }
@@ -75,7 +76,7 @@ test "a maker's own save doesn't stop them clearing it" {
     room = open_art_room()
     room.wish(room.bowl, for_ann_then_bo(:not_yet))
     tab = room.open_bowl()
-    tab.type(css(".first-choice .letter"), "I'm sorry.")
+    tab.type(in_first(:message), "I'm sorry.")
     tab.click("Save my wishes")
     tab.click("Clear my wishes")
     tab.click("Clear them")

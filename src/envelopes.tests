@@ -4,7 +4,10 @@ import server/saved_state
 import server/scenarios
 import server/scenarios { wait }
 import ./account { joined, signed_in }
-import ./art_room { al, ArtRoom, choice, di, for_both, marks_for, open_art_room, seal_all }
+import ./art_room {
+  al, alan, alan_online, ArtRoom, choice, di, for_both, marks_for, open_art_room, seal_all,
+}
+import ./form_fields { in_first }
 import ./gift { address_of }
 import ./main { play }
 import ./pieces
@@ -34,13 +37,7 @@ fn with_both_sealed() -> (ArtRoom, List<Text>) {
 test "a mark and its tick outlast a new number, name or email, and a swap" {
   play(() => {
     (room, marks) = with_both_sealed()
-    alan = Choice { ..al, name: "Alan" }
-    for same in [
-      Choice { ..al, phone: "555 0199" },
-      alan,
-      Choice { ..alan, email: choice("Alan").email },
-      al,
-    ] {
+    for same in [Choice { ..al, phone: "555 0199" }, alan, alan_online, al] {
       room.wish(room.bowl, for_both(same, di), Identities { first: :same_person })
       expect marks_for(room.may, room.bowl) == marks and sealed_mark(room) == marks[0]
     }
@@ -124,12 +121,12 @@ test "May is warned until she has printed and ticked each message" with test_tab
     for mark in marks { tab.click("It's sealed, and marked {mark}") }
     expect tab.count(css(".unsealed")) == 0 and unsealed(room).is_empty()
 
-    tab.type(css(".first-choice [type=tel]"), "555 0199")
+    tab.type(in_first(:phone), "555 0199")
     tab.click("Save my wishes")
     expect tab.count(css(".unsealed")) == 0 and sealed_mark(room) == marks[0]
     expect room.standing(room.bowl).recipient()?.phone == "555 0199"
 
-    tab.type(css(".first-choice .letter"), "Dear Al, goodbye.")
+    tab.type(in_first(:message), "Dear Al, goodbye.")
     tab.click("Save my wishes")
     expect tab.count(css(".first-choice .unsealed")) == 1 and tab.count(css(".unsealed")) == 1
     tab.click("It's sealed, and marked {marks_for(room.may, room.bowl)[0]}")

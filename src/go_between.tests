@@ -3,8 +3,8 @@ import test_tabs { css }
 import server/scenarios { checkpoint, move_clock, set_peer, wait }
 import ./account { joined }
 import ./art_room {
-  accept, al, ArtRoom, book, booking_for, choice, di, for_both, march, only_for, open_art_room,
-  with_phone,
+  accept, al, alan, alan_online, ArtRoom, book, booking_for, choice, di, for_both, march, only_for,
+  open_art_room, with_phone,
 }
 import ./main { play }
 import ./notices { acceptance_recorded, decline_recorded, mail_to, offer }
@@ -268,8 +268,7 @@ test "Al keeps his acceptance and his time as Alan, and then with an email" {
     room.wish(room.bowl, only_for(al))
     room.record_acceptance(room.bowl)
     room.book_for(room.bowl, room.add_time(6))
-    alan = Choice { ..al, name: "Alan" }
-    for changed in [alan, Choice { ..alan, email: choice("Alan").email }] {
+    for changed in [alan, alan_online] {
       room.wish(room.bowl, only_for(changed), Identities { first: :same_person })
       shown = room.tess.send(Server.pieces.one(room.bowl))
       expect shown.standing is :accepted(by) and by.name == "Alan" and shown.visit is :booked(_)

@@ -5,27 +5,22 @@ import ./account { joined, sign_in_by_form }
 import ./art_room {
   accept, choice, decline, for_ann_then_bo, for_both, march, only_for, open_art_room, with_phone,
 }
+import ./form_fields { Field, fill_in, in_first, in_second, not_yet, on_a_date, outcome, Step }
 import ./main { play }
 import ./offers
 import ./wishes { Choice, WishesForm }
 
 with scenarios, test_tabs
 
-fn fill_in(tab: BrowserTab, step: Str, name: Str) {
-  tab.type(css(".{step} .pair > :first-child input"), name)
-  tab.type(css(".{step} [type=email]"), "{name.lower_ascii()}@example.com")
-  tab.type(css(".{step} .letter"), "Dear {name}, with love.")
-}
-
 test "a maker names two people and a date, and is told what will happen" {
   play(() => {
     room = open_art_room()
     tab = room.may.open_tab("/")
     tab.click("Blue bowl")
-    fill_in(tab, "first-choice", "Ann")
+    fill_in(tab, :first, "Ann")
     tab.click("Name a second choice")
-    fill_in(tab, "second-choice", "Bo")
-    tab.click(css("[value=later]"))
+    fill_in(tab, :second, "Bo")
+    tab.click(on_a_date)
     tab.type("The date", "2026-03-04")
     tab.click("Save my wishes")
     expect tab.is_visible("That date has passed. Please check the year.")
@@ -34,7 +29,7 @@ test "a maker names two people and a date, and is told what will happen" {
     expect tab.has_text(css(".outcome"), "From now, it's offered to Ann")
 
     tab.type("The date", "2027-03-04")
-    expect tab.texts(css(".outcome p")) == [
+    expect outcome(tab) == [
       "On March 4, 2027 (in 3 days), it will be offered to Ann, at ann@example.com. If they decline, it goes to Bo, at bo@example.com.",
     ]
     tab.click("Save my wishes")
@@ -86,18 +81,18 @@ test "mending a slip in a message doesn't pass it to a new address" {
 
 // The page can't tell a mended message from a new one, so it has to ask about any.
 test "whatever is done to a message, it goes to a changed address only if the maker says so" {
-  (step, name) = each(("first-choice", "Ann"), ("second-choice", "Bo"))
+  (step, name) = each((Step.first, "Ann"), (Step.second, "Bo"))
   words = each("Dear {name}, with love.", "Dear {name}, with love. PS", "with love.", "Hello", "")
   play(() => {
     room = open_art_room()
     room.wish(room.bowl, for_ann_then_bo())
     tab = room.open_bowl()
-    tab.type(css(".{step} .letter"), words)
-    tab.type(css(".{step} [type=email]"), "{name}@Example.com")
-    question = css(".{step} .alert [type=checkbox]")
+    tab.type(step.field(:message), words)
+    tab.type(step.field(:email), "{name}@Example.com")
+    question = step.field(:confirmation)
     expect tab.count(question) == 0
 
-    tab.type(css(".{step} [type=email]"), "cy@example.com")
+    tab.type(step.field(:email), "cy@example.com")
     tab.click("Save my wishes")
     if not words.is_empty() {
       expect room.saved_wishes() == for_ann_then_bo()
@@ -106,7 +101,7 @@ test "whatever is done to a message, it goes to a changed address only if the ma
     }
 
     saved = room.saved_wishes()
-    changed = if step == "first-choice" { saved?.first } else { saved?.second }
+    changed = if step is :first { saved?.first } else { saved?.second }
     expect changed == Choice { ..choice("Cy"), name, message: words }
   })
 }
@@ -115,11 +110,11 @@ test "a half-written message outlasts a reload, and is saved even if the reply i
   play(() => {
     room = open_art_room()
     tab = room.open_bowl()
-    fill_in(tab, "first-choice", "Ann")
+    fill_in(tab, :first, "Ann")
     wait(2s)
     tab.reload()
     expect tab.value("Your message to them") == "Dear Ann, with love."
-    tab.click(css("[value=not_yet]"))
+    tab.click(not_yet)
     tab.set_network(:lost_reply(1))
     tab.click("Save my wishes")
     wait(4s)
@@ -143,7 +138,7 @@ test "wherever a message is unsaved, signing out erases it only once the maker a
   play(() => {
     room = open_art_room()
     writing = room.open_bowl()
-    fill_in(writing, "first-choice", "Ann")
+    fill_in(writing, :first, "Ann")
     if whence != "at once" { wait(2s) }
     if whence == "after a reload" { writing.reload() }
     if whence == "from another screen" { writing.click("For you") }
@@ -166,8 +161,8 @@ test "a maker who has saved is signed out with no question" {
   play(() => {
     room = open_art_room()
     tab = room.open_bowl()
-    fill_in(tab, "first-choice", "Ann")
-    tab.click(css("[value=not_yet]"))
+    fill_in(tab, :first, "Ann")
+    tab.click(not_yet)
     tab.click("Save my wishes")
     tab.click("Sign out")
     expect tab.is_visible("Sign in")
@@ -206,16 +201,16 @@ test "clearing wishes erases a message that was being edited" {
     room = open_art_room()
     room.wish(room.bowl, for_ann_then_bo())
     tab = room.open_bowl()
-    tab.type(css(".first-choice .letter"), "Dear Ann, I'm sorry.")
+    tab.type(in_first(:message), "Dear Ann, I'm sorry.")
     tab.click("Clear my wishes")
     tab.click("Clear them")
-    expect tab.value(css(".first-choice .letter")) == ""
+    expect tab.value(in_first(:message)) == ""
   })
 }
 
 test "whatever was being typed, a cleared piece's screen is like one that never had wishes" {
-  step = each("first-choice", "second-choice")
-  field = css(".{step} {each(".pair > :first-child input", "[type=email]", ".letter")}")
+  step: Step = each(:first, :second)
+  field = step.field(each(:name, :email, :message))
   is_reloaded = each(false, true)
   play(() => {
     room = open_art_room()
@@ -247,7 +242,7 @@ test "after a decline, a maker's page follows the piece to their second choice" 
     tab = room.open_bowl()
     expect tab.count(css(".first-choice .alert")) == 1
       and tab.count(css(".second-choice .alert")) == 0
-    expect tab.texts(css(".outcome p")) == [
+    expect outcome(tab) == [
       "From now, it's offered to Bo, at bo@example.com. If they decline, it stays in the art room.",
     ]
 
@@ -265,7 +260,7 @@ test "unticking the second choice erases the message to Bo only once May agrees"
     room = open_art_room()
     room.wish(room.bowl, for_ann_then_bo())
     tab = room.open_bowl()
-    tab.type(css(".first-choice [type=tel]"), "555 0101")
+    tab.type(in_first(:phone), "555 0101")
     tab.click("Name a second choice")
     tab.click("Save my wishes")
     expect room.saved_wishes() == for_ann_then_bo()
@@ -275,8 +270,7 @@ test "unticking the second choice erases the message to Bo only once May agrees"
     expect room.saved_wishes() == for_ann_then_bo()
     expect not tab.is_checked("Name a second choice")
     tab.click("Name a second choice")
-    fields = [".pair > :first-child input", "[type=email]", ".letter"]
-    expect fields.map(field => tab.value(css(".second-choice {field}")))
+    expect [Field.name, Field.email, Field.message].map(field => tab.value(in_second(field)))
       == ["Bo", "bo@example.com", "Dear Bo, with love."]
 
     tab.click("Name a second choice")
@@ -303,9 +297,9 @@ test "a save with no second choice asks exactly when it would erase their saved 
     tab = room.open_bowl()
     tab.click("Name a second choice")
     if first != "as it was" {
-      fill_in(tab, "first-choice", if first.starts_with("Bo") { "Bo" } else { "Cy" })
+      fill_in(tab, :first, if first.starts_with("Bo") { "Bo" } else { "Cy" })
       tab.type("Your message to them", if first == "Bo and other words" { "Hi" } else { message })
-      if tab.count(css(".alert input")) == 1 { tab.click(css(".alert input")) }
+      if tab.count(in_first(:confirmation)) == 1 { tab.click(in_first(:confirmation)) }
     }
 
     if is_written_late { room.wish(room.bowl, for_both(choice("Ann"), bo)) }

@@ -4,6 +4,7 @@ import time
 import server/scenarios { TestClient, becomes_true, move_clock, start, kill, wait }
 import ./account { joined, signed_in }
 import ./art_room { accept, choice, decline, for_ann_then_bo, march, open_art_room, saving }
+import ./form_fields { not_yet, outcome }
 import ./main { play }
 import ./wishes { WishesForm }
 
@@ -209,9 +210,9 @@ test "a maker is warned before they take a piece back from someone" with test_ta
     room.wish(room.bowl, for_ann_then_bo())
     accept(joined("Ann"), room.bowl)
     tab = room.open_bowl()
-    expect tab.texts(css(".outcome p")) == ["Ann has accepted it, and it stays theirs."]
-    tab.click(css("[value=not_yet]"))
-    expect tab.texts(css(".outcome p")) == [
+    expect outcome(tab) == ["Ann has accepted it, and it stays theirs."]
+    tab.click(not_yet)
+    expect outcome(tab) == [
       "Ann has already accepted it. Saving this takes it back from them.",
       "It stays in the art room, and nobody is told.",
     ]

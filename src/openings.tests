@@ -6,6 +6,7 @@ import server/scenarios {
 }
 import ./account { joined }
 import ./art_room { accept, ArtRoom, book, for_ann_then_bo, march, open_art_room }
+import ./form_fields { in_first, outcome }
 import ./main { play }
 import ./notices { mail_to, offer }
 import ./offers
@@ -86,9 +87,9 @@ test "until midnight in the new zone, a maker can edit a piece that stayed open"
 
     accept(ann, room.bowl)
     tab.reload()
-    tab.type(css(".first-choice .letter"), "Happy birthday.")
+    tab.type(in_first(:message), "Happy birthday.")
     expect tab.value("The date") == "2027-03-04"
-    expect tab.texts(css(".outcome p")) == ["Ann has accepted it, and it stays theirs."]
+    expect outcome(tab) == ["Ann has accepted it, and it stays theirs."]
     tab.click("Save my wishes")
     opened = ann.send(Server.offers.one(room.bowl))
     expect (opened.message, opened.offer.answer) == ("Happy birthday.", :accepted)

@@ -2,6 +2,7 @@
 import test_tabs { BrowserTab, css }
 import server/scenarios { wait }
 import ./art_room { al, ArtRoom, di, for_both, marks_for, open_art_room }
+import ./form_fields { in_first, in_second }
 import ./main { play }
 
 with scenarios, test_tabs
@@ -18,7 +19,7 @@ fn with_unsaved(field: Str) -> (ArtRoom, BrowserTab) {
   room = open_art_room()
   room.wish(room.bowl, for_both(al, di))
   tab = room.open_bowl()
-  tab.type(css(field), "Al, unsaved secret")
+  tab.type(field, "Al, unsaved secret")
   wait(2s)
   tab.click("For you")
   (room, tab)
@@ -32,7 +33,7 @@ fn hand_to_di(room: ArtRoom) {
 
 test "May's unsaved words to Al aren't on her printout for Di" {
   play(() => {
-    (room, tab) = with_unsaved(".first-choice .letter")
+    (room, tab) = with_unsaved(in_first(:message))
     hand_to_di(room)
     tab.visit("/my-pieces/{room.bowl}")
     expect tab.screen().contains("Al, unsaved secret")
@@ -43,7 +44,7 @@ test "May's unsaved words to Al aren't on her printout for Di" {
 // The browser's own Print works on any screen, so this tries each that has a message.
 test "no paper has unsaved words, and one with a message has no sign of the other choice" {
   set_time_limit(5m)
-  field = each(".first-choice .letter", ".second-choice .letter", ".first-choice [type=tel]")
+  field = each(in_first(:message), in_second(:message), in_first(:phone))
   stage = each("offered", "declined", "handed over")
   play(() => {
     (room, tab) = with_unsaved(field)
@@ -65,7 +66,7 @@ test "no paper has unsaved words, and one with a message has no sign of the othe
 
 test "once Di has the piece, May can print each message, but tick neither envelope" {
   play(() => {
-    (room, tab) = with_unsaved(".first-choice .letter")
+    (room, tab) = with_unsaved(in_first(:message))
     hand_to_di(room)
     marks = marks_for(room.may, room.bowl)
     tab.visit("/my-pieces/{room.bowl}")

@@ -3,8 +3,10 @@ import test_tabs { css }
 import server/scenarios { checkpoint, stored_rows, wait }
 import ./account { joined, signed_in }
 import ./art_room {
-  accept, al, choice, decline, di, for_both, only_for, open_art_room, saving, with_phone,
+  accept, al, al_online, alan, choice, decline, di, for_both, only_for, open_art_room, saving,
+  with_phone,
 }
+import ./form_fields { in_first, Step, straight_away, who_is_asked }
 import ./main { play }
 import ./notices { mail_to, offer }
 import ./offers
@@ -112,15 +114,13 @@ test "someone with no email is emailed nothing, and no account can stand in for 
   })
 }
 
-const al_online = Choice { ..al, email: choice("Al").email }
-
 test "a new name with no email, or an email added or removed, is asked about" {
   (saved, typed, asked) = each(
-    (only_for(al), only_for(Choice { ..al, name: "Alan" }), "first.name"),
+    (only_for(al), only_for(alan), "first.name"),
     (only_for(al), only_for(al_online), "first.name"),
     (only_for(al_online), only_for(al), "first.name"),
     (only_for(al), only_for(choice("Bo")), "first.name"),
-    (for_both(al, di), for_both(di, Choice { ..al, name: "Alan" }), "second.name"),
+    (for_both(al, di), for_both(di, alan), "second.name"),
     (only_for(al), for_both(choice("Bo"), al_online), "second.name"),
     (only_for(al), only_for(Choice { ..di, name: " AL" }), ""),
     (for_both(al, di), for_both(di, al), ""),
@@ -150,7 +150,7 @@ test "the form asks who someone is when they gain an email, and they're then sen
     tab = room.open_bowl()
     tab.type("Their name", "Al")
     tab.type("Your message to them", "Dear Al")
-    tab.click(css("[value=straight_away]"))
+    tab.click(straight_away)
     tab.click("Save my wishes")
     expect tab.is_visible("Give an email, a phone number or a postal address.")
     tab.type("Their phone number", "555 0101")
@@ -159,8 +159,8 @@ test "the form asks who someone is when they gain an email, and they're then sen
     expect room.saved_wishes() == only_for(al)
 
     tab.type("Their email", "al@example.com")
-    expect tab.texts(css(".new-name legend")) == ["You had Al with no email. Who is Al?"]
-    tab.click(css("[value=same_person]"))
+    expect who_is_asked(tab) == ["You had Al with no email. Who is Al?"]
+    tab.click(in_first(:same_person))
     tab.click("Save my wishes")
     expect mail_to("al", since) == [offer]
     expect joined("Al").send(Server.offers.one(room.bowl)).message == "Dear Al"
@@ -173,14 +173,14 @@ test "a swap isn't asked about, unless a message is left in the other person's b
     room = open_art_room()
     room.wish(room.bowl, for_both(al, di))
     tab = room.open_bowl()
-    for (step, moved) in [("first", di), ("second", al)] {
-      tab.type(css(".{step}-choice .pair > :first-child input"), moved.name)
-      tab.type(css(".{step}-choice [type=tel]"), moved.phone else "")
-      tab.type(css(".{step}-choice .reach textarea"), moved.postal_address else "")
-      if are_messages_moved { tab.type(css(".{step}-choice .letter"), moved.message) }
+    for (step, moved) in [(Step.first, di), (Step.second, al)] {
+      tab.type(step.field(:name), moved.name)
+      tab.type(step.field(:phone), moved.phone else "")
+      tab.type(step.field(:postal_address), moved.postal_address else "")
+      if are_messages_moved { tab.type(step.field(:message), moved.message) }
     }
 
-    expect tab.count(css(".new-name")) == 0
+    expect who_is_asked(tab).is_empty()
     tab.click("Save my wishes")
     expect room.saved_wishes()
       == if are_messages_moved { for_both(di, al) } else { for_both(al, di) }

@@ -4,6 +4,7 @@ import test_tabs { BrowserTab, css }
 import server/scenarios { checkpoint, last_as_reply, set_peer, wait }
 import ./account { joined }
 import ./art_room { ArtRoom, book, choice, decline, only_for, open_art_room }
+import ./form_fields { Field, in_first, in_second, outcome, Step, who_is_asked }
 import ./main { play }
 import ./notices { mail_to, offer, taken_back }
 import ./offers
@@ -29,12 +30,8 @@ test "typing another name doesn't pass on an acceptance or a message unasked" wi
   })
 }
 
-const first_name = css(".first-choice .pair > :first-child input")
-const question = css(".new-name")
-const same_person = css("[value=same_person]")
-const someone_else = css("[value=someone_else]")
-
-fn outcome(tab: BrowserTab) -> List<Text> { tab.texts(css(".outcome p")) }
+const same_person = in_first(:same_person)
+const someone_else = in_first(:someone_else)
 
 fn told_to_tess(room: ArtRoom) -> List<Text> {
   room.tess.open_tab("/pieces/{room.bowl}").texts(css(".standing"))
@@ -51,8 +48,8 @@ test "the same person keeps their acceptance and their time under a new spelling
     expect room.shown_to_may() == before
 
     tab = room.open_bowl()
-    tab.type(first_name, "Anne")
-    expect tab.has_text(question, "You had Ann at this address. Who is Anne?")
+    tab.type(in_first(:name), "Anne")
+    expect who_is_asked(tab) == ["You had Ann at this address. Who is Anne?"]
     expect not tab.is_checked(same_person) and not tab.is_checked(someone_else)
     expect outcome(tab) == ["That depends on who Anne is. Please say, above."]
     tab.click(same_person)
@@ -60,8 +57,8 @@ test "the same person keeps their acceptance and their time under a new spelling
     tab.click("Save my wishes")
     expect told_to_tess(room) == ["Anne is coming on Thursday, March 4, 2027, 2:00 PM to 4:00 PM."]
 
-    tab.type(first_name, "ANNE")
-    expect tab.count(question) == 0
+    tab.type(in_first(:name), "ANNE")
+    expect who_is_asked(tab).is_empty()
     tab.click("Save my wishes")
     expect told_to_tess(room) == ["ANNE is coming on Thursday, March 4, 2027, 2:00 PM to 4:00 PM."]
     expect mail_to("home", since).is_empty()
@@ -75,7 +72,7 @@ test "someone else starts afresh, with only a message that the maker confirms" w
     wait(10s)
     book(home, room.bowl, room.add_time(4))
     (tab, since) = (room.open_bowl(), checkpoint())
-    tab.type(first_name, "Cy")
+    tab.type(in_first(:name), "Cy")
     tab.click(someone_else)
     expect outcome(tab) == [
       "Ann has already accepted it. Saving this takes it back from them.",
@@ -107,8 +104,8 @@ test "someone else doesn't inherit a decline, and goes ahead of the second choic
     wait(10s)
     book(bo, room.bowl, none)
     (tab, since) = (room.open_bowl(), checkpoint())
-    tab.type(first_name, "Cy")
-    tab.type(css(".first-choice .letter"), "")
+    tab.type(in_first(:name), "Cy")
+    tab.type(in_first(:message), "")
     tab.click(if is_same_person { same_person } else { someone_else })
     expect tab.has_text(css(".first-choice"), "They've declined") == is_same_person
     expect tab.has_text(css(".outcome"), "takes it back") != is_same_person
@@ -133,14 +130,14 @@ test "the form asks about a saved address that's given a new name in the other c
     room.wish(room.bowl, WishesForm { ..only_for(at_home("Ann")), second: choice("Bo") })
     decline(joined("home"), room.bowl)
     tab = room.open_bowl()
-    tab.type(css(".first-choice [type=email]"), "bo@example.com")
-    tab.type(css(".second-choice [type=email]"), "Home@example.com")
-    expect tab.texts(css(".new-name legend"))
+    tab.type(in_first(:email), "bo@example.com")
+    tab.type(in_second(:email), "Home@example.com")
+    expect who_is_asked(tab)
       == ["You had Bo at this address. Who is Ann?", "You had Ann at this address. Who is Bo?"]
 
-    for (step, answer) in [("first", "same_person"), ("second", "someone_else")] {
-      tab.click(css(".{step}-choice [value={answer}]"))
-      tab.click(css(".{step}-choice .alert [type=checkbox]"))
+    for (step, answer) in [(Step.first, Field.same_person), (Step.second, Field.someone_else)] {
+      tab.click(step.field(answer))
+      tab.click(step.field(:confirmation))
     }
 
     tab.click("Save my wishes")
@@ -155,18 +152,18 @@ test "an answer about one name is never kept for another" with test_tabs {
     room = open_art_room()
     room.wish(room.bowl, only_for(at_home("Ann")))
     tab = room.open_bowl()
-    tab.type(first_name, "Anne")
+    tab.type(in_first(:name), "Anne")
     tab.click(same_person)
     match meanwhile {
-      "typing on" => tab.type(first_name, "Annette")
-      "typing it again" => for name in ["Ann", "Anne"] { tab.type(first_name, name) }
+      "typing on" => tab.type(in_first(:name), "Annette")
+      "typing it again" => for name in ["Ann", "Anne"] { tab.type(in_first(:name), name) }
       "a reload" => {
         wait(2s)
         tab.reload()
       }
       "a save" => {
         tab.click("Save my wishes")
-        tab.type(first_name, "Cy")
+        tab.type(in_first(:name), "Cy")
       }
       else => {
         room.wish(room.bowl, only_for(at_home("Cy")), Identities { first: :someone_else })
@@ -174,7 +171,7 @@ test "an answer about one name is never kept for another" with test_tabs {
       }
     }
 
-    expect tab.count(question) == 1
+    expect who_is_asked(tab).size == 1
     expect not tab.is_checked(same_person) and not tab.is_checked(someone_else)
   })
 }

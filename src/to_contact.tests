@@ -2,8 +2,8 @@ import test_tabs { BrowserTab, css }
 import server/scenarios { checkpoint, kill, move_clock, start, stored_rows, wait }
 import ./account { joined }
 import ./art_room {
-  accept, al, ArtRoom, choice, clearing, di, for_both, march, only_for, open_art_room, remove_piece,
-  with_phone,
+  accept, al, al_online, ArtRoom, alan, alan_online, choice, clearing, di, for_both, march,
+  only_for, open_art_room, remove_piece, with_phone,
 }
 import ./main { play }
 import ./notices { mail_to, offer, taken_back }
@@ -59,12 +59,11 @@ test "an offer's entry goes with no tick once it's no longer true" {
     (room, since) = (open_art_room(), checkpoint())
     room.wish(room.bowl, for_both(al, with_phone("Ann")))
     ticking = Server.to_contact.tick(Seen.of(room.tess.send(Server.to_contact.list())[0]))
-    online = Choice { ..al, email: choice("Al").email }
     match meanwhile {
       "accepted" => room.record_acceptance(room.bowl)
       "declined" => room.record_decline(room.bowl)
       "put off" => room.wish(room.bowl, for_both(al, with_phone("Ann"), :not_yet))
-      else => room.wish(room.bowl, only_for(online), Identities { first: :same_person })
+      else => room.wish(room.bowl, only_for(al_online), Identities { first: :same_person })
     }
 
     expect entries(room).is_empty()
@@ -178,8 +177,8 @@ test "Al is still to be told not to come once the wishes are cleared and the pie
 }
 
 test "Al isn't told not to come once he has accepted again, whatever he's now called" {
-  alan = Choice { ..al, name: "Alan", phone: "555 0199" }
-  renamed = each(al, alan, Choice { ..alan, email: choice("Alan").email })
+  phone = "555 0199"
+  renamed = each(al, Choice { ..alan, phone }, Choice { ..alan_online, phone })
   play(() => {
     room = with_al_booked()
     room.wish(room.bowl, WishesForm { ..only_for(al), when: :not_yet })
@@ -205,7 +204,7 @@ test "Al isn't told not to come once he has accepted again, whatever he's now ca
 }
 
 test "someone else's acceptance doesn't stop Al being told not to come" {
-  other = each(Choice { ..al, name: "Cy" }, Choice { ..al, email: choice("Al").email })
+  other = each(Choice { ..al, name: "Cy" }, al_online)
   play(() => {
     room = with_al_booked()
     room.wish(room.bowl, only_for(other), Identities { first: :someone_else })
@@ -216,8 +215,7 @@ test "someone else's acceptance doesn't stop Al being told not to come" {
 
 test "someone who gains or loses an email as a piece is put off is told in the new way" {
   gains_email = each(true, false)
-  online = Choice { ..al, email: choice("Al").email }
-  (was, changed) = if gains_email { (al, online) } else { (online, al) }
+  (was, changed) = if gains_email { (al, al_online) } else { (al_online, al) }
   play(() => {
     room = open_art_room()
     room.wish(room.bowl, only_for(was))

@@ -2,8 +2,9 @@
 import test_tabs { BrowserTab, css }
 import server/scenarios { wait }
 import ./art_room { ArtRoom, choice, clearing, for_both, only_for, open_art_room }
+import ./form_fields { Field, in_first, in_second }
 import ./main { play }
-import ./wishes { Choice, Identities, Identity, WishesForm }
+import ./wishes { Choice, Identities, Identity, Part, WishesForm }
 
 with scenarios, test_tabs
 
@@ -56,7 +57,7 @@ test "a swap elsewhere doesn't give Bo the words for Ann, and her new address st
     room = open_art_room()
     room.wish(room.bowl, for_both(ann, bo))
     tablet = room.open_bowl()
-    tablet.type(css(".first-choice .letter"), words)
+    tablet.type(in_first(:message), words)
     come_back_to(room, tablet, if is_swapped { for_both(bo, ann) } else { for_both(moved, bo) })
     tablet.click("Save my wishes")
     expect room.saved_wishes()
@@ -70,14 +71,14 @@ test "a swap elsewhere doesn't give Bo the words for Ann, and her new address st
 
 // ## Every way that the person beside a box can change, or stay the same
 
-table Field      | selector: Str {
-  message        | ".letter"
-  phone          | "[type=tel]"
-  postal_address | ".reach textarea"
+table field_for(part: Part) -> Field {
+  :message        => :message
+  :phone          => :phone
+  :postal_address => :postal_address
 }
 
-fn Field.of(self, person: Choice) -> Text? {
-  match self {
+fn part_of(person: Choice, part: Part) -> Text? {
+  match part {
     :message => person.message
     :phone => person.phone
     :postal_address => person.postal_address
@@ -141,14 +142,14 @@ fn change_on_phone(room: ArtRoom, change: Change, has_email: Bool, is_ann_first:
 }
 
 test "what's typed is saved with no question exactly when it's still beside the same person" (
-  field: Field,
+  part: Part,
   back: Return,
   has_email: Bool,
   is_ann_first: Bool,
 ) {
   set_time_limit(5m)
   change = Change.all[each(0..Change.all.size)]
-  box = css(".{if is_ann_first { "first" } else { "second" }}-choice {field.selector}")
+  box = if is_ann_first { in_first(field_for(part)) } else { in_second(field_for(part)) }
   play(() => {
     room = open_art_room()
     room.wish(
@@ -175,7 +176,7 @@ test "what's typed is saved with no question exactly when it's still beside the 
     }
 
     person = if is_ann_first { room.saved_wishes()?.first } else { room.saved_wishes()?.second }
-    expect field.of(person else panic("both choices are named")) == typed
+    expect part_of(person else panic("both choices are named"), part) == typed
   })
 }
 

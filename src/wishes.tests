@@ -1,7 +1,8 @@
 import server/scenarios { kill, move_clock, start }
 import ./account { joined, signed_in }
 import ./art_room {
-  al, choice, clearing, di, for_ann_then_bo, for_both, march, open_art_room, saving,
+  al, alan, alan_online, choice, clearing, di, for_ann_then_bo, for_both, march, open_art_room,
+  saving,
 }
 import ./main { play }
 import ./people { invited }
@@ -69,11 +70,10 @@ test "a person keeps their id through a new name, email or choice, and nobody el
   play(() => {
     room = open_art_room()
     var seen = List<Text?>()
-    alan = Choice { ..al, name: "Alan", email: choice("Alan").email }
     for (wishes, said, expected) in [
       (for_both(al, di), Identity.same_person, (0, 1)),
       (for_both(di, al), Identity.same_person, (1, 0)),
-      (for_both(di, alan), Identity.same_person, (1, 0)),
+      (for_both(di, alan_online), Identity.same_person, (1, 0)),
       (for_both(di, al), Identity.someone_else, (1, 2)),
     ] {
       room.wish(room.bowl, wishes, Identities { second: said })
@@ -86,7 +86,6 @@ test "a person keeps their id through a new name, email or choice, and nobody el
 
 test "someone who was named before there were ids keeps theirs through a new name" {
   was = Recipient { name: "Al", handle: handle_for_name("Al") }
-  alan = Choice { ..al, name: "Alan" }
   expect recipient_for(alan, :same_person, was, 1, "new")?.id() == was.id()
   expect recipient_for(alan, :someone_else, was, 1, "new")?.id() != was.id()
 }
