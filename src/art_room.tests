@@ -3,7 +3,7 @@ import calls { Edit, ExportCall, Seen }
 import email { Email }
 import test_tabs { BrowserTab }
 import time
-import server/scenarios { TestClient }
+import server/scenarios { TestClient, wait }
 import ../share/standing { Standing }
 import ./envelopes
 import ./go_between
@@ -159,4 +159,20 @@ pub fn seal_all(maker: TestClient, id: Str) {
   for mark in marks_for(maker, id) {
     maker.send(Server.envelopes.set_sealed(id, Seen.of(mark), true))
   }
+}
+
+// Holds the press up on its way, so that the record changes before it arrives.
+pub fn press_late(tab: BrowserTab, button: Str, meanwhile: fn()) {
+  tab.set_network(:late_request(5s))
+  tab.click(button)
+  meanwhile()
+  wait(20s)
+}
+
+// The same if `is_late`. Otherwise the press comes once the screen has had time to show the change.
+pub fn press_across(tab: BrowserTab, button: Str, is_late: Bool, change: fn()) {
+  if is_late { return press_late(tab, button, change) }
+  change()
+  wait(20s)
+  tab.click(button)
 }

@@ -2,7 +2,7 @@
 import calls { Edit }
 import test_tabs { BrowserTab, css }
 import server/scenarios { wait }
-import ./art_room { choice, for_ann_then_bo, open_art_room }
+import ./art_room { choice, for_ann_then_bo, open_art_room, press_late }
 import ./form_fields { in_first }
 import ./main { play }
 import ./photos { photo_of }
@@ -10,14 +10,6 @@ import ./pieces { details_of }
 import ./wishes { Choice, WishesForm }
 
 with scenarios, test_tabs
-
-// Holds the press up on its way, so that the record changes before it arrives.
-fn press_late(tab: BrowserTab, button: Str, meanwhile: fn()) {
-  tab.set_network(:late_request(5s))
-  tab.click(button)
-  meanwhile()
-  wait(20s)
-}
 
 test "a late Clear erases no wishes that were saved after it was pressed" {
   shown = for_ann_then_bo(:not_yet)

@@ -5,7 +5,8 @@ import server/scenarios
 import server/scenarios { wait }
 import ./account { joined, signed_in }
 import ./art_room {
-  al, alan, alan_online, ArtRoom, choice, di, for_both, marks_for, open_art_room, seal_all,
+  al, alan, alan_online, ArtRoom, choice, di, for_both, marks_for, open_art_room, press_across,
+  seal_all,
 }
 import ./form_fields { in_first }
 import ./gift { address_of }
@@ -142,14 +143,8 @@ test "a tick from a screen that showed the old mark is refused, and comes off" w
     room.wish(room.bowl, for_both(al, di))
     tab = room.open_bowl()
     box = css(".envelopes li:first-child input")
-    if is_late {
-      tab.set_network(:late_request(5s))
-      tab.click(box)
-    }
-
-    room.wish(room.bowl, for_both(Choice { ..al, message: "Sorry." }, di))
-    wait(20s)
-    if not is_late { tab.click(box) }
+    changed = for_both(Choice { ..al, message: "Sorry." }, di)
+    press_across(tab, box, is_late, () => room.wish(room.bowl, changed))
     expect unsealed(room) == ["Al", "Di"] and not tab.is_checked(box)
   })
 }

@@ -4,7 +4,7 @@ import server/scenarios { checkpoint, move_clock, set_peer, wait }
 import ./account { joined }
 import ./art_room {
   accept, al, alan, alan_online, ArtRoom, book, booking_for, choice, di, for_both, march, only_for,
-  open_art_room, with_phone,
+  open_art_room, press_across, with_phone,
 }
 import ./main { play }
 import ./notices { acceptance_recorded, decline_recorded, mail_to, offer }
@@ -102,14 +102,7 @@ test "a decline from a screen that's behind doesn't undo Ann's own acceptance" w
     room.wish(room.bowl, only_for(with_phone("Ann")))
     tab = room.tess.open_tab("/pieces/{room.bowl}")
     tab.click("Record a decline")
-    if is_late {
-      tab.set_network(:late_request(5s))
-      tab.click("Yes, they decline")
-    }
-
-    accept(ann, room.bowl)
-    wait(20s)
-    if not is_late { tab.click("Yes, they decline") }
+    press_across(tab, "Yes, they decline", is_late, () => accept(ann, room.bowl))
     expect room.standing(room.bowl) is :accepted(_)
   })
 }

@@ -3,7 +3,9 @@ import tasks
 import test_tabs { css }
 import server/scenarios { move_clock, TestClient, wait }
 import ./account { joined, signed_in }
-import ./art_room { accept, book, clearing, decline, for_ann_then_bo, march, open_art_room }
+import ./art_room {
+  accept, book, clearing, decline, for_ann_then_bo, march, open_art_room, press_late,
+}
 import ./main { play }
 import ./offers
 import ./photos { photo_of }
@@ -119,10 +121,7 @@ test "a piece's screen offers no correction while it's handed over" with test_ta
     room.tess.send(Server.photos.set(room.bowl, photo_of("bowl")))
     tab = room.tess.open_tab("/pieces/{room.bowl}")
     tab.type("Title", "Jug")
-    tab.set_network(:late_request(5s))
-    tab.click("Save details")
-    room.hand_over(room.bowl)
-    wait(20s)
+    press_late(tab, "Save details", () => room.hand_over(room.bowl))
     tab.set_network(:ok)
     expect tab.texts(css("h1, .details p")) == [
       "Blue bowl",

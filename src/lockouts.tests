@@ -2,7 +2,9 @@
 import test_tabs { css }
 import server/scenarios { anonymous, becomes_true, checkpoint, move_clock, wait }
 import ./account { joined, mailed_code, signed_in }
-import ./art_room { accept, ArtRoom, choice, decline, for_ann_then_bo, march, open_art_room }
+import ./art_room {
+  accept, ArtRoom, choice, decline, for_ann_then_bo, march, open_art_room, press_late,
+}
 import ./main { play }
 import ./notices { mail_to }
 import ./offers
@@ -167,17 +169,19 @@ test "a late press of either invitation button undoes nothing that was done mean
     room.wish(room.bowl, for_ann_then_bo())
     tab = room.tess.open_tab(path)
     if path == "/people" { tab.click("Change ann@example.com") }
-    tab.set_network(:late_request(5s))
-    tab.click(if path == "/people" { "Invite again" } else { "Send a fresh invitation to Ann" })
-    match meanwhile {
-      "new role" => room.tess.send(Server.people.set_role(id, :recipient))
-      "withdrawn" => room.tess.send(Server.people.withdraw(id))
-      "disabled" => disable(room, "Ann")
-      else => anonymous().send(Server.reset.set_password(code, "a-password"))
-    }
+    button = if path == "/people" { "Invite again" } else { "Send a fresh invitation to Ann" }
+    var before = List<people.Person>()
+    press_late(tab, button, () => {
+      match meanwhile {
+        "new role" => room.tess.send(Server.people.set_role(id, :recipient))
+        "withdrawn" => room.tess.send(Server.people.withdraw(id))
+        "disabled" => disable(room, "Ann")
+        else => anonymous().send(Server.reset.set_password(code, "a-password"))
+      }
 
-    before = room.tess.send(Server.people.list())
-    wait(20s)
+      before = room.tess.send(Server.people.list())
+    })
+
     expect room.tess.send(Server.people.list()) == before
   })
 }

@@ -3,7 +3,7 @@
 import test_tabs { BrowserTab, css }
 import server/scenarios { checkpoint, last_as_reply, set_peer, wait }
 import ./account { joined }
-import ./art_room { ArtRoom, book, choice, decline, only_for, open_art_room }
+import ./art_room { ArtRoom, book, choice, decline, only_for, open_art_room, press_late }
 import ./form_fields { Field, in_first, in_second, outcome, Step, who_is_asked }
 import ./main { play }
 import ./notices { mail_to, offer, taken_back }
@@ -214,12 +214,13 @@ test "nothing that's pressed on Ann's screen counts for Cy" with test_tabs {
       tab.type("A note for the art room", "Ann will come on Friday.")
     }
 
-    tab.set_network(:late_request(5s))
-    tab.click(button)
-    put_cy_in_anns_place(room)
-    if button == "Save my plans" { book(home, room.bowl, none) }
-    before = room.tess.send(Server.pieces.one(room.bowl))
-    wait(20s)
+    var before = room.tess.send(Server.pieces.one(room.bowl))
+    press_late(tab, button, () => {
+      put_cy_in_anns_place(room)
+      if button == "Save my plans" { book(home, room.bowl, none) }
+      before = room.tess.send(Server.pieces.one(room.bowl))
+    })
+
     after = room.tess.send(Server.pieces.one(room.bowl))
     expect (after.standing, after.note) == (before.standing, before.note)
   })
