@@ -53,29 +53,20 @@ test "a maker's gallery says where each piece stands" {
   })
 }
 
-test "a message isn't passed to a new address until the maker says so" {
+test "a message isn't passed to a new address until the maker says so, even if it's mended" {
+  is_mended = each(false, true)
   play(() => {
     room = open_art_room()
-    room.wish(room.bowl, WishesForm { first: choice("Ann"), second: none, when: :straight_away })
+    room.wish(room.bowl, only_for(choice("Ann")))
     tab = room.open_bowl()
+    if is_mended { tab.type("Your message to them", "Dear Ann, with love!") }
     tab.type("Their email", "cy@example.com")
     tab.click("Save my wishes")
     expect room.standing(room.bowl).recipient()?.email == "ann@example.com"
+    expect joined("Cy").send(Server.offers.mine()).is_empty()
     tab.click("This was addressed to ann@example.com, and I want the new address to get it")
     tab.click("Save my wishes")
     expect room.standing(room.bowl).recipient()?.email == "cy@example.com"
-  })
-}
-
-test "mending a slip in a message doesn't pass it to a new address" {
-  play(() => {
-    room = open_art_room()
-    room.wish(room.bowl, WishesForm { first: choice("Ann"), second: none, when: :straight_away })
-    tab = room.open_bowl()
-    tab.type("Your message to them", "Dear Ann, with love!")
-    tab.type("Their email", "cy@example.com")
-    tab.click("Save my wishes")
-    expect joined("Cy").send(Server.offers.mine()).is_empty()
   })
 }
 
@@ -122,23 +113,23 @@ test "a half-written message outlasts a reload, and is saved even if the reply i
   })
 }
 
-test "signing out doesn't erase a half-written message unasked" {
-  play(() => {
-    room = open_art_room()
-    tab = room.open_bowl()
-    tab.type("Your message to them", "Dear Ann, there's something I never told you.")
-    wait(2s)
-    tab.click("Sign out")
-    expect tab.has_text(css("body"), "haven't saved")
-  })
-}
-
 test "wherever a message is unsaved, signing out erases it only once the maker agrees" {
-  whence = each("at once", "after a reload", "from another screen", "from another tab")
+  whence = each("at once", "after a reload", "from another screen", "from another tab", "unnamed")
+  words = if whence == "unnamed" {
+    "Dear Ann, there's something I never told you."
+  } else {
+    "Dear Ann, with love."
+  }
+
   play(() => {
     room = open_art_room()
     writing = room.open_bowl()
-    fill_in(writing, :first, "Ann")
+    if whence == "unnamed" {
+      writing.type("Your message to them", words)
+    } else {
+      fill_in(writing, :first, "Ann")
+    }
+
     if whence != "at once" { wait(2s) }
     if whence == "after a reload" { writing.reload() }
     if whence == "from another screen" { writing.click("For you") }
@@ -147,7 +138,7 @@ test "wherever a message is unsaved, signing out erases it only once the maker a
     expect tab.has_text(css("body"), "haven't saved")
     tab.click("Go back")
     writing.visit("/my-pieces/{room.bowl}")
-    expect writing.value("Your message to them") == "Dear Ann, with love."
+    expect writing.value("Your message to them") == words
 
     tab.click("Sign out")
     tab.click("Erase and sign out")
