@@ -172,22 +172,37 @@ def offer_again(admin, piece_ids):
     assert [entry for entry in admin.call("to_contact/list") if entry["news"] != "offer"] == entries[2:]
 
 
-def check_that_all_are_offered():
-    admin = sign_in("admin@example.com")
+def check_that_all_are_offered(admin):
     started = time.monotonic()
     groups = [(group["task"], len(group["pieces"])) for group in admin.call("today/agenda")["groups"]]
+    print(f"Today's list of {PIECES + BY_POST} pieces took {time.monotonic() - started:.2f} s.")
     assert groups == [("arrange_a_time", BY_POST), ("await_an_answer", PIECES)]
+
+
+def tick_a_canceled_time(admin):
+    """Returns the ids of all the pieces whose time was canceled."""
+    started = time.monotonic()
     entries = admin.call("to_contact/list")
-    print(f"Today's lists of {PIECES + BY_POST} pieces took {time.monotonic() - started:.2f} s.")
+    print(f"Listing {BY_POST} canceled times took {time.monotonic() - started:.2f} s.")
     assert len(entries) == BY_POST
     admin.call("to_contact/tick", seen=entries[0])
     assert admin.call("to_contact/list") == entries[1:]
-    look_people_up(admin)
-    offer_again(admin, [entry["piece_id"] for entry in entries])
+    return [entry["piece_id"] for entry in entries]
 
+
+def lock_ann_out(admin):
     [ann] = [person for person in admin.call("people/list") if person["name"] == "ann"]
     admin.call("people/set_disabled", id=ann["id"], is_disabled=True)
     assert [person["id"] for person in admin.call("people/locked_out")] == [ann["id"]]
+
+
+def work_through_a_day():
+    admin = sign_in("admin@example.com")
+    check_that_all_are_offered(admin)
+    canceled = tick_a_canceled_time(admin)
+    look_people_up(admin)
+    offer_again(admin, canceled)
+    lock_ann_out(admin)
 
 
 @contextlib.contextmanager
@@ -209,4 +224,4 @@ if __name__ == "__main__":
     with serving("WEST12"):
         fill_the_art_room()
     with serving("EAST-14"):
-        check_that_all_are_offered()
+        work_through_a_day()
