@@ -1,7 +1,8 @@
+import calls { Edit }
 import test_tabs { css }
 import server/private_rows { Private }
 import server/saved_state
-import server/scenarios
+import server/scenarios { checkpoint }
 import server/scenarios { wait }
 import ./account { joined, signed_in }
 import ./art_room {
@@ -10,7 +11,9 @@ import ./art_room {
 }
 import ./form_fields { in_first }
 import ./gift { address_of }
+import ./handovers
 import ./main { play }
+import ./notices { mail_to, offer }
 import ./pieces
 import ./state { Details, Piece }
 import ./to_contact
@@ -24,6 +27,11 @@ fn sealed_mark(room: ArtRoom) -> Text? {
 }
 
 fn unsealed(room: ArtRoom) -> List<Text> { copy room.may.send(Server.wishes.mine())[0].unsealed }
+
+// The same, as "My pieces" shows it.
+fn warned_of(room: ArtRoom) -> List<Text> {
+  room.may.open_tab("/my-pieces").texts(css(".unsealed")).map(it => Text(it.cut(' ').0))
+}
 
 fn with_both_sealed() -> (ArtRoom, List<Text>) {
   room = open_art_room()
@@ -240,5 +248,45 @@ test "wherever a piece stands, its screen leads to each saved message that isn't
     (written, marks) = (messages.filter(it => not it.is_blank()), marks_for(room.may, room.bowl))
     expect sheets.size == written.size
     for i, words in written { expect sheets[i] == [Text(words), "Envelope {marks[i]}"] }
+  })
+}
+
+test "once a handover is undone, May is warned about both envelopes, and can tick them"
+    with test_tabs {
+  play(() => {
+    room = open_art_room()
+    room.wish(room.bowl, for_both(al, di))
+    marks = marks_for(room.may, room.bowl)
+    room.record_decline(room.bowl)
+    room.record_acceptance(room.bowl)
+    room.hand_over(room.bowl)
+    expect warned_of(room) == ["Di"]
+    room.tess.send(Server.handovers.undo(room.bowl, Seen.of(room.standing(room.bowl))))
+    expect warned_of(room) == ["Al", "Di"]
+
+    tab = room.open_bowl()
+    expect tab.texts(css(".envelopes button")) == ["Print", "Print"]
+    expect tab.texts(css(".envelopes .mark")) == marks
+    tab.click("It's sealed, and marked {marks[1]}")
+    expect warned_of(room) == ["Al"] and sealed_mark(room) == marks[1]
+  })
+}
+
+test "May's new name is shown everywhere, emails nobody, and leaves her envelopes" with test_tabs {
+  play(() => {
+    (room, ann, start) = (open_art_room(), joined("Ann"), checkpoint())
+    room.wish(room.bowl, for_both(choice("Ann"), di))
+    seal_all(room.may, room.bowl)
+    expect mail_to("ann", start) == [offer]
+    (sealed, marks) = (room.shown_to_may().envelopes, marks_for(room.may, room.bowl))
+    _ = room.may.send(Server.account.rename(Edit.of("May", "May Lee")))
+
+    tab = ann.open_tab("/for-you/{room.bowl}")
+    expect tab.is_visible("Pottery by May Lee") and tab.is_visible("A message from May Lee")
+    expect room.tess.open_tab("/today").has_text(css(".piece-row"), "No. 1 · May Lee")
+    sheet_tab = room.may.open_tab("/my-pieces/{room.bowl}/envelopes/{marks[1]}")
+    expect sheet_tab.texts(css(".sheet hgroup > *")) == ["For Di", "From May Lee, with Blue bowl"]
+    expect mail_to("ann", start) == [offer]
+    expect room.shown_to_may().envelopes == sealed and sealed.all(it => it.is_sealed)
   })
 }

@@ -320,3 +320,20 @@ test "agreeing to erase one message doesn't erase another that was saved meanwhi
     expect room.saved_wishes()?.second == choice("Cy")
   })
 }
+
+test "the longest message is saved whole, and a longer one is refused but stays in its box" {
+  (longest, too_long) = ("é".repeat(10_000), "é".repeat(10_001))
+  play(() => {
+    room = open_art_room()
+    room.wish(room.bowl, only_for(choice("Ann")))
+    tab = room.open_bowl()
+    tab.type("Your message to them", too_long)
+    tab.click("Save my wishes")
+    expect tab.is_visible("Keep the message to 10,000 characters.")
+    expect tab.value("Your message to them") == too_long
+    expect room.saved_wishes() == only_for(choice("Ann"))
+    tab.type("Your message to them", longest)
+    tab.click("Save my wishes")
+    expect room.saved_wishes()?.first.message == longest
+  })
+}

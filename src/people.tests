@@ -2,6 +2,7 @@ import test_tabs { css, open_tab }
 import server/scenarios { TestClient, anonymous, checkpoint, move_clock, wait }
 import ./account { joined, mailed_code, signed_in }
 import ./art_room { for_ann_then_bo, march, open_art_room, remove_piece }
+import ./form_fields { fill_in, straight_away }
 import ./main { play }
 import ./notices { mail_to }
 import ./people
@@ -200,5 +201,22 @@ test "of two invitations to one address at the same time, only one is taken"
     for i, tab in tabs {
       expect (tab.count(css(".field-error")) == 0) == (saved == names[i])
     }
+  })
+}
+
+test "a maker who is made a recipient keeps her pieces, but is given no more"
+    with scenarios, test_tabs {
+  play(() => {
+    room = open_art_room()
+    room.tess.send(Server.people.set_role(room.may_id, :recipient))
+    tab = room.may.open_tab("/")
+    expect tab.texts(css("h1")) == ["My pieces"]
+    tab.click("Blue bowl")
+    fill_in(tab, :first, "Ann")
+    tab.click(straight_away)
+    tab.click("Save my wishes")
+    expect room.standing(room.bowl) is :offered(to) and to.name == "Ann"
+    expect room.tess.open_tab("/pieces/new").has_text(css(".empty"), "A piece needs a maker.")
+    expect room.add_piece("Vase") fails e and e.message == "Choose one of the makers."
   })
 }

@@ -61,3 +61,22 @@ test "only a therapist can add a time or change the directions" {
     expect room.may.send(moving) fails e and e.kind is :forbidden
   })
 }
+
+test "a time can be added for 1 to 52 weeks" with test_tabs {
+  weeks = each(0, 52, 53)
+  play(() => {
+    room = open_art_room()
+    tab = room.tess.open_tab("/times")
+    tab.type("Day", "2027-03-04")
+    tab.type("For how many weeks", "{weeks}")
+    tab.type("From", "14:00")
+    tab.type("Until", "16:00")
+    tab.click("Add")
+    listed = room.tess.send(Server.times.schedule()).times
+    if weeks == 52 {
+      expect listed.size == 52 and "{listed[51].when.date}" == "2028-02-24"
+    } else {
+      expect tab.is_visible("Choose from 1 to 52 weeks.") and listed.is_empty()
+    }
+  })
+}

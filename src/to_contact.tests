@@ -293,3 +293,63 @@ test "Al is still to be told that his acceptance has ended, if he was only told 
 
   expect take_backs.news(db, "bowl", now) == :offer_after_take_back
 }
+
+test "each kind of entry is listed, with those who might come for nothing first" with test_tabs {
+  play(() => {
+    room = open_art_room()
+    [vase, jug, cup, tile] = ["Vase", "Jug", "Cup", "Tile"].map(title => room.add_piece(title))
+      else panic("there are four")
+    for id in [room.bowl, vase, jug, cup, tile] { room.wish(id, only_for(al)) }
+    for id in [vase, jug, cup, tile] { room.record_acceptance(id) }
+    for id in [vase, cup] { room.wish(id, WishesForm { ..only_for(al), when: :not_yet }) }
+    room.wish(vase, only_for(al))
+    room.book_for(jug, room.add_time(20))
+    room.cancel_first_time()
+    room.may.send(clearing(room.may, tile))
+    remove_piece(room.tess, tile)
+    expect room.tess.open_tab("/today").texts(css(".to-contact :is(small, .news)")) == [
+      "A piece that's no longer listed",
+      "Tell Al not to come for it, since it can't be collected at present.",
+      "Vase · No. 2 · May",
+      "Tell Al that their earlier acceptance and any booking have ended. It's offered to them again, so ask afresh whether they'd like it.",
+      "Jug · No. 3 · May",
+      "Tell Al that their time on Saturday, March 20, 2027 is canceled, and book another.",
+      "Cup · No. 4 · May",
+      "Tell Al not to come for it, since it can't be collected at present.",
+      "Blue bowl · No. 1 · May",
+      "Tell Al that it's offered to them, and ask whether they'd like it.",
+    ]
+  })
+}
+
+test "Al and Di each have their own entry, as the bowl is taken back from both" with test_tabs {
+  play(() => {
+    room = open_art_room()
+    for wishes in [for_both(al, di), for_both(di, al)] {
+      room.wish(room.bowl, wishes)
+      room.record_acceptance(room.bowl)
+    }
+
+    expect entries(room) == [("Al", :taken_back)]
+    room.wish(room.bowl, for_both(al, di))
+    expect entries(room) == [("Di", :taken_back), ("Al", :offer_after_take_back)]
+    tab = room.tess.open_tab("/today")
+    expect tab.texts(css(".to-contact .piece-title")) == ["Di", "Al"]
+    room.record_decline(room.bowl)
+    expect entries(room) == [("Di", :offer_after_take_back)]
+    tab.reload()
+    tab.click("I've told Di about Blue bowl")
+    expect entries(room).is_empty() and tab.texts(css(".notice")) == ["Contacted on March 1, 2027."]
+  })
+}
+
+test "a tick for an offer is refused once its piece has been removed" {
+  play(() => {
+    room = open_art_room()
+    room.wish(room.bowl, only_for(al))
+    ticking = Server.to_contact.tick(Seen.of(room.tess.send(Server.to_contact.list())[0]))
+    room.may.send(clearing(room.may, room.bowl))
+    remove_piece(room.tess, room.bowl)
+    expect room.tess.send(ticking) fails e and e.kind is :not_found
+  })
+}

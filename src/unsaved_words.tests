@@ -1,8 +1,10 @@
 // May types on her tablet and doesn't save. `room.wish` is her phone, which does.
 import test_tabs { BrowserTab, css }
 import server/scenarios { wait }
-import ./art_room { ArtRoom, choice, clearing, for_both, only_for, open_art_room }
-import ./form_fields { Field, in_first, in_second }
+import ./art_room {
+  al, al_online, ArtRoom, choice, clearing, for_both, only_for, open_art_room, with_phone,
+}
+import ./form_fields { confirmations, Field, in_first, in_second }
 import ./main { play }
 import ./wishes { Choice, Identities, Identity, Part, WishesForm }
 
@@ -240,5 +242,54 @@ test "words that are typed and taken out again leave nothing unsaved" {
     wait(2s)
     tablet.click("Sign out")
     expect tablet.is_visible("Sign in")
+  })
+}
+
+test "a number and a message for Ann each have one box to tick before they go to Cy" {
+  play(() => {
+    room = open_art_room()
+    room.wish(room.bowl, only_for(choice("Ann")))
+    tablet = room.open_bowl()
+    tablet.type("Your message to them", "See you soon")
+    tablet.type("Their phone number", "555 0101")
+    tablet.type("Their name", "Cy")
+    tablet.type("Their email", "cy@example.com")
+    asked = confirmations(tablet)
+    expect asked == [
+      "I typed this phone number for Ann, and I want it saved for Cy",
+      "This was addressed to ann@example.com, and I want the new address to get it",
+    ]
+
+    for question in asked {
+      expect room.saved_wishes() == only_for(choice("Ann"))
+      tablet.click(question)
+      tablet.click("Save my wishes")
+    }
+
+    expect room.saved_wishes() == only_for(Choice { ..with_phone("Cy"), message: "See you soon" })
+  })
+}
+
+test "Al may be a namesake once he's dropped and named again, unless he has an email" {
+  second = each(al, al_online)
+  wishes = for_both(choice("Ann"), second)
+  play(() => {
+    room = open_art_room()
+    room.wish(room.bowl, wishes)
+    tablet = room.open_bowl()
+    tablet.type(in_second(:message), "See you soon")
+    tablet.click("For you")
+    room.wish(room.bowl, only_for(choice("Ann")))
+    come_back_to(room, tablet, wishes)
+    if second.email is none {
+      expect confirmations(tablet)
+        == ["I typed this message for the other Al, and I want it saved for Al"]
+      tablet.click("Save my wishes")
+      expect room.saved_wishes() == wishes
+      tablet.click(confirmation)
+    }
+
+    tablet.click("Save my wishes")
+    expect room.saved_wishes()?.second?.message == "See you soon"
   })
 }
