@@ -5,10 +5,11 @@ import server/backend { Staff, User }
 import server/backend_uploads { SavedFile }
 import server/private_rows { Private }
 import ../share/standing { Standing }
+import ../share/texts { Message }
 import ./gift { Address, Gift, Handle, may_see, Recipient }
 import ./roles { Role }
 import ./standings { standing_of }
-import ./state { Message, Person, Piece, State, TakeBack }
+import ./state { Person, Piece, State, TakeBack }
 import ./take_backs { news, news_due }
 
 // A piece that's hidden from someone gets the same answer as one that doesn't exist.

@@ -3,6 +3,7 @@ import server/access_test { Customer }
 import server/request_search
 import server/scenarios { TestClient, anonymous, checkpoint }
 import ../share/standing { Standing }
+import ../share/typed_wishes { Identities, WishesForm }
 import ./account { joined, mailed_code, signed_in }
 import ./art_room {
   accept, al, book, booking_for, choice, clearing, decline, di, for_both, march, oclock, marks_for,
@@ -16,7 +17,6 @@ import ./people { id_of, invited }
 import ./photos { photo_of }
 import ./pieces { details_of }
 import ./reset
-import ./wishes { Identities, WishesForm }
 import ./times
 import ./to_contact
 

@@ -2,13 +2,12 @@
 import calls { Edit }
 import server/backend { Password, Session, User }
 import ../share/joining { anyone_may_join }
+import ../share/texts { UserName }
 import ./access
 import ./account_mail
 import ./gift { address_of }
 import ./roles { Role }
 import ./state { database, Person, State }
-
-pub type UserName = state.UserName
 
 pub fn name_of(db: State, user_id: Str) -> Text { db.people.get(user_id)?.name else "" }
 

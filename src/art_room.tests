@@ -5,6 +5,7 @@ import test_tabs { BrowserTab }
 import time
 import server/scenarios { TestClient, wait }
 import ../share/standing { Standing }
+import ../share/typed_wishes { Choice, Identities, When, WishesForm }
 import ./envelopes
 import ./go_between
 import ./handovers
@@ -13,7 +14,7 @@ import ./people { invited }
 import ./pieces { details_of, Listing }
 import ./times
 import ./visits { Booking, Plan }
-import ./wishes { Choice, Identities, PieceWithWishes, When, WishesForm }
+import ./wishes { PieceWithWishes }
 
 pub data ArtRoom { tess: TestClient, may: TestClient, may_id: Text, bowl: Text }
 

@@ -2,12 +2,13 @@
 import calls { Edit }
 import test_tabs { BrowserTab, css }
 import server/scenarios { wait }
+import ../share/typed_wishes { Choice, WishesForm }
 import ./art_room { choice, for_ann_then_bo, open_art_room, press_late }
 import ./form_fields { in_first }
 import ./main { play }
 import ./photos { photo_of }
 import ./pieces { details_of }
-import ./wishes { Choice, WishesForm }
+import ./wishes
 
 with scenarios, test_tabs
 

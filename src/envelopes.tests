@@ -4,6 +4,7 @@ import server/private_rows { Private }
 import server/saved_state
 import server/scenarios { checkpoint }
 import server/scenarios { wait }
+import ../share/typed_wishes { Choice, Identities }
 import ./account { joined, signed_in }
 import ./art_room {
   al, alan, alan_online, ArtRoom, choice, di, for_both, marks_for, open_art_room, press_across,
@@ -17,7 +18,7 @@ import ./notices { mail_to, offer }
 import ./pieces
 import ./state { Details, Piece }
 import ./to_contact
-import ./wishes { Choice, Identities }
+import ./wishes
 
 with scenarios
 

@@ -7,7 +7,8 @@ import unicode
 import zone { Zone }
 import server/store
 import ../share/names { is_same_name }
-import ./state { CollectionTime, Paragraph, Phone, PostalAddress, UserName }
+import ../share/texts { Paragraph, Phone, PostalAddress, UserName }
+import ./state { CollectionTime }
 
 // An email address, in the one spelling by which people are compared.
 pub type Address = distinct Text

@@ -1,6 +1,7 @@
 import tasks
 import test_tabs { css }
 import server/scenarios { checkpoint, move_clock, set_peer, wait }
+import ../share/typed_wishes { Choice, Identities, Identity }
 import ./account { joined }
 import ./art_room {
   accept, al, alan, alan_online, ArtRoom, book, booking_for, choice, di, for_both, march, only_for,
@@ -10,7 +11,6 @@ import ./main { play }
 import ./notices { acceptance_recorded, decline_recorded, mail_to, offer }
 import ./offers
 import ./pieces
-import ./wishes { Choice, Identities, Identity }
 
 with scenarios
 

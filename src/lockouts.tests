@@ -1,6 +1,7 @@
 // What a therapist is told when a piece is waiting for someone who can't get in.
 import test_tabs { css }
 import server/scenarios { anonymous, becomes_true, checkpoint, move_clock, wait }
+import ../share/typed_wishes { WishesForm }
 import ./account { joined, mailed_code, signed_in }
 import ./art_room {
   accept, ArtRoom, choice, decline, for_ann_then_bo, march, open_art_room, press_late,
@@ -11,7 +12,6 @@ import ./offers
 import ./people { id_of }
 import ./reset
 import ./roles { Role }
-import ./wishes { WishesForm }
 
 with scenarios, test_tabs
 

@@ -1,5 +1,6 @@
 import test_tabs { BrowserTab, css }
 import server/scenarios { anonymous, checkpoint, move_clock, stored_rows, wait }
+import ../share/typed_wishes { Choice, Identities }
 import ./account { joined, signed_in }
 import ./art_room {
   accept, al, ArtRoom, choice, clearing, di, for_both, march, marks_for, only_for, open_art_room,
@@ -7,7 +8,6 @@ import ./art_room {
 }
 import ./main { play }
 import ./to_contact { entries }
-import ./wishes { Choice, Identities }
 
 with scenarios
 

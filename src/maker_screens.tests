@@ -1,6 +1,7 @@
 // What a maker sees and does on the page.
 import test_tabs { BrowserTab, css }
 import server/scenarios { wait }
+import ../share/typed_wishes { Choice, WishesForm }
 import ./account { joined, sign_in_by_form }
 import ./art_room {
   accept, choice, decline, for_ann_then_bo, for_both, march, only_for, open_art_room, with_phone,
@@ -8,7 +9,6 @@ import ./art_room {
 import ./form_fields { Field, fill_in, in_first, in_second, not_yet, on_a_date, outcome, Step }
 import ./main { play }
 import ./offers
-import ./wishes { Choice, WishesForm }
 
 with scenarios, test_tabs
 

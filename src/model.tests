@@ -2,6 +2,8 @@
 // what everyone is shown and emailed after each step. The model uses none of the server's code.
 import calls { Seen }
 import server/scenarios { checkpoint, kill, move_clock, start, stored_rows, TestClient }
+import ../share/texts { Phone }
+import ../share/typed_wishes { Choice, Identities, Identity, When, WishesForm }
 import ./account { joined }
 import ./art_room { ArtRoom, choice, clearing, decline, march, open_art_room }
 import ./handovers
@@ -12,7 +14,6 @@ import ./offers { Answer }
 import ./photos { photo_of }
 import ./pieces
 import ./to_contact { entries, News }
-import ./wishes { Choice, Identities, Identity, When, WishesForm }
 
 // With only three people, a story often names someone again.
 type Who = ann | bo | cy
@@ -256,7 +257,7 @@ fn loser(step: Step, before: Model, after: Model) -> (Who, Model)? {
 
 fn words(who: Who, draft: Int) -> Text { "Draft {draft} to {who.name}" }
 
-fn Model.phone(self, who: Who) -> wishes.Phone? {
+fn Model.phone(self, who: Who) -> Phone? {
   if @reaches[Int(who)] is :email { none } else { "555 010{Int(who)}" }
 }
 

@@ -9,12 +9,13 @@ import server/backend { Now, Router, Staff, Tx }
 import server/jobs
 import server/mail
 import server/private_rows { Private }
+import ../share/texts { Message }
 import ./access
 import ./account
 import ./account_mail
 import ./gift { Address, Delivery, Gift, Handle, may_see, Recipient }
 import ./mail_settings { Mailer }
-import ./state { database, Details, Message, Piece, State }
+import ./state { database, Details, Piece, State }
 
 pub type Kind = ready | time_canceled | taken_back | acceptance_recorded | decline_recorded
 

@@ -3,12 +3,12 @@ import server/scenarios {
   becomes_true, Checkpoint, checkpoint, consistently, kill, last_as_reply, listen_at, move_clock,
   set_peer, start, wait, write_bytes,
 }
+import ../share/typed_wishes { WishesForm }
 import ./account { joined }
 import ./art_room {
   book, choice, clearing, decline, for_ann_then_bo, march, only_for, open_art_room, with_phone,
 }
 import ./main { play }
-import ./wishes { WishesForm }
 import ./pieces
 
 with scenarios

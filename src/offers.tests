@@ -2,11 +2,11 @@ import tasks
 import test_tabs { css }
 import time
 import server/scenarios { TestClient, becomes_true, move_clock, start, kill, wait }
+import ../share/typed_wishes { WishesForm }
 import ./account { joined, signed_in }
 import ./art_room { accept, choice, decline, for_ann_then_bo, march, open_art_room, saving }
 import ./form_fields { not_yet, outcome }
 import ./main { play }
-import ./wishes { WishesForm }
 
 with scenarios
 

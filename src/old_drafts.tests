@@ -2,10 +2,10 @@
 // place of May's saved message to Ann. No compiler check covers their layout, so these tests do.
 import test_tabs { BrowserTab }
 import server/scenarios
+import ../share/typed_wishes { Choice }
 import ./art_room { ArtRoom, choice, only_for, open_art_room }
 import ./form_fields { confirmations }
 import ./main { play }
-import ./wishes { Choice }
 
 with scenarios, test_tabs
 

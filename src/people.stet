@@ -8,9 +8,9 @@ import calls
 import server/backend { After, Now, Staff, Tx }
 import server/members
 import server/password_reset
+import ../share/texts { UserName }
 import ./access
 import ./account
-import ./account { UserName }
 import ./account_mail
 import ./gift { address_of }
 import ./roles

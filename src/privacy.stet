@@ -2,11 +2,12 @@
 // Nothing calls this code, but `stet prove` proves it.
 import server/backend { Now, ServerZone, Staff, User }
 import server/private_rows { Private }
+import ../share/texts { Message }
 import ./access
 import ./gift { Gift, Handle, Recipient, Wishes }
 import ./offers
 import ./pieces
-import ./state { Message, State }
+import ./state { State }
 
 type Outcome<T, E> = replied(T) | refused(E)
 

@@ -4,6 +4,7 @@ import calls { Edit, Seen }
 import server/scenarios { anonymous, move_clock, TestClient, wait }
 import server/two_worlds
 import ../share/standing { Contact, Standing }
+import ../share/typed_wishes { Choice, Identities, WishesForm }
 import ./account { joined, signed_in }
 import ./art_room {
   al, ArtRoom, book, choice, decline, di, for_ann_then_bo, for_both, march, oclock, only_for,
@@ -21,8 +22,8 @@ import ./photos { photo_of }
 import ./times { CollectionTime, ListedTime }
 import ./to_contact { Entry, tick_first }
 import ./visits { Booking }
-import ./wishes { Choice, Identities, WishesForm }
 import ./pieces { details_of, Listing }
+import ./wishes
 
 with scenarios
 

@@ -1,6 +1,7 @@
 // Naming someone with a phone number or a postal address.
 import test_tabs { css }
 import server/scenarios { checkpoint, stored_rows, wait }
+import ../share/typed_wishes { Choice, Identities, Identity, WishesForm }
 import ./account { joined, signed_in }
 import ./art_room {
   accept, al, al_online, alan, choice, decline, di, for_both, only_for, open_art_room, saving,
@@ -10,7 +11,6 @@ import ./form_fields { in_first, Step, straight_away, who_is_asked }
 import ./main { play }
 import ./notices { mail_to, offer }
 import ./offers
-import ./wishes { Choice, Identities, WishesForm }
 
 with scenarios
 
@@ -137,7 +137,7 @@ test "a new name with no email, or an email added or removed, is asked about" {
       expect room.saved_wishes() == saved
     }
 
-    answer: wishes.Identity? = if asked == "" { none } else { :same_person }
+    answer: Identity? = if asked == "" { none } else { :same_person }
     room.wish(room.bowl, typed, Identities { first: answer, second: answer })
     expect room.saved_wishes() == typed
   })

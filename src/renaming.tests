@@ -2,6 +2,7 @@
 // else.
 import test_tabs { BrowserTab, css }
 import server/scenarios { checkpoint, last_as_reply, set_peer, wait }
+import ../share/typed_wishes { Choice, Identities, WishesForm }
 import ./account { joined }
 import ./art_room { ArtRoom, book, choice, decline, only_for, open_art_room, press_late }
 import ./form_fields { Field, in_first, in_second, outcome, Step, who_is_asked }
@@ -10,7 +11,6 @@ import ./notices { mail_to, offer, taken_back }
 import ./offers
 import ./pieces
 import ./times
-import ./wishes { Choice, Identities, WishesForm }
 
 with scenarios
 

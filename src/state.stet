@@ -8,24 +8,10 @@ import server/private_rows { Private }
 import server/saved_state
 import server/store
 import ../share/picture { Medium, Picture }
+import ../share/texts { Line, Message, Paragraph, Title, UserName }
 import ./gift { Address, Gift, Handle, Recipient }
 import ./roles { Role }
 import ./rules
-
-// A form shows the message that follows each `where`.
-pub type UserName = Text
-  where not it.is_blank() and it.char_count() <= 100, "Enter a name of up to 100 characters."
-
-pub type Title = Text
-  where not it.is_blank() and it.char_count() <= 100, "Enter a title of up to 100 characters."
-
-pub type Line = Text where it.char_count() <= 100, "Keep this to 100 characters."
-pub type Paragraph = Text where it.char_count() <= 500, "Keep this to 500 characters."
-
-pub type Phone = Text where it.char_count() <= 40, "Keep the number to 40 characters."
-pub type PostalAddress = Text where it.char_count() <= 300, "Keep the address to 300 characters."
-
-pub type Message = Text where it.char_count() <= 10_000, "Keep the message to 10,000 characters."
 
 // `address` is the one that they sign in with, which they've shown is theirs.
 pub data Person { name: UserName, address: Address }

@@ -1,5 +1,6 @@
 // These tests break each of State's rules and invariants on purpose. The mutations never do, so
 // nothing else would notice if one were weakened or removed.
+import ../share/texts { Phone, PostalAddress }
 import ./account { person }
 import ./gift {
   Acceptance, address_of, Collection, Handle, handle_for_name, Opening, Recipient, Recording,

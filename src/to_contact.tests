@@ -1,5 +1,6 @@
 import test_tabs { BrowserTab, css }
 import server/scenarios { checkpoint, kill, move_clock, start, stored_rows, wait }
+import ../share/typed_wishes { Choice, Identities, WishesForm }
 import ./account { joined }
 import ./art_room {
   accept, al, al_online, ArtRoom, alan, alan_online, choice, clearing, di, for_both, march,
@@ -7,7 +8,6 @@ import ./art_room {
 }
 import ./main { play }
 import ./notices { mail_to, offer, taken_back }
-import ./wishes { Choice, Identities, WishesForm }
 import ./times
 
 with scenarios

@@ -1,12 +1,12 @@
 // May types on her tablet and doesn't save. `room.wish` is her phone, which does.
 import test_tabs { BrowserTab, css }
 import server/scenarios { wait }
+import ../share/typed_wishes { Choice, Identities, Identity, Part, WishesForm }
 import ./art_room {
   al, al_online, ArtRoom, choice, clearing, for_both, only_for, open_art_room, with_phone,
 }
 import ./form_fields { confirmations, Field, in_first, in_second }
 import ./main { play }
-import ./wishes { Choice, Identities, Identity, Part, WishesForm }
 
 with scenarios, test_tabs
 

@@ -1,9 +1,10 @@
 // How a recipient arranges to collect a piece that they've accepted.
 import calls { Edit, Seen }
 import server/backend { Now, ServerZone, User }
+import ../share/texts { Paragraph }
 import ./access
 import ./gift { Collection, Gift }
-import ./state { Paragraph, State }
+import ./state { State }
 import ./times { CollectionTime, Place }
 
 pub type Visit = unbooked | booked(CollectionTime) | missed(CollectionTime) | canceled

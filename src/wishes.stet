@@ -8,6 +8,8 @@ import server/private_rows { Private }
 import ../share/names { Addressee, are_swapped, Choices, is_same_name, Known }
 import ../share/picture { Picture }
 import ../share/standing { RecordedAnswer, Standing }
+import ../share/texts { Message }
+import ../share/typed_wishes { Choice, Identities, Identity, When, WishesForm }
 import ./access
 import ./envelopes { with_envelopes }
 import ./gift {
@@ -17,34 +19,6 @@ import ./ids
 import ./standings { recorded_answers, standing_of }
 import ./state { Details, Piece, State }
 import ./take_backs
-
-pub type Message = state.Message
-pub type Phone = state.Phone
-pub type PostalAddress = state.PostalAddress
-pub type UserName = state.UserName
-
-// A note of whom some unsaved words were typed for.
-pub data TypedFor { part: Part, to: Addressee }
-pub type Part = phone | postal_address | message
-
-// `typed_for` is the page's, and is never saved. It's here because the device keeps only what's in
-// the form's draft.
-pub data Choice {
-  name: UserName,
-  email: Email?,
-  phone: Phone? = none,
-  postal_address: PostalAddress? = none,
-  message: Message,
-  typed_for: List<TypedFor> = [],
-}
-
-pub type When = not_yet | straight_away | later(date: time.Date)
-pub data WishesForm { first: Choice, second: Choice?, when: When }
-
-// What the maker says of a choice that may be someone in their saved wishes, with a new name or
-// with an email added or removed. It counts only for such a choice.
-pub type Identity = same_person | someone_else
-pub data Identities { first: Identity? = none, second: Identity? = none }
 
 // `unsealed` names each person with no email whose message isn't sealed, until the piece has gone
 // to someone else.

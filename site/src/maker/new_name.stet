@@ -1,6 +1,7 @@
 // Two people may share an address or a phone, so only the maker knows what a new name means.
 import ../../../share/names { Addressee, are_swapped, Choices, is_same_name, Known }
-import ../../../src/wishes { Choice, Identity, PieceWithWishes, WishesForm }
+import ../../../share/typed_wishes { Choice, Identity, WishesForm }
+import ../../../src/wishes { PieceWithWishes }
 
 pub fn known_in(choice: Choice) -> Known { Known(choice.name, choice.email.map(it => "{it}")) }
 

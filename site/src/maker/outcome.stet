@@ -2,7 +2,8 @@
 // year is noticed in time.
 import locale
 import ../../../share/names { Known }
-import ../../../src/wishes { Choice, Identities, Identity, PieceWithWishes, When, WishesForm }
+import ../../../share/typed_wishes { Choice, Identities, Identity, When, WishesForm }
+import ../../../src/wishes { PieceWithWishes }
 import ./new_name { known_in, match_with_saved, Typed }
 
 pub view Outcome(typed: WishesForm, identities: Identities, shown: PieceWithWishes) {

@@ -2,7 +2,7 @@
 // the draft notes whom they were typed for, and the form asks before they go to anyone else.
 import editing { Draft }
 import ../../../share/names { Addressee, Known }
-import ../../../src/wishes { Choice, Part, TypedFor }
+import ../../../share/typed_wishes { Choice, Part, TypedFor }
 import ./new_name { earlier_name }
 
 table label_of(part: Part) -> Str {

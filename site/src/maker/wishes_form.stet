@@ -7,10 +7,9 @@ import form_state
 import widgets/dialog
 import widgets/toasts
 import ../../../share/names { Known }
-import ../../../src/wishes {
-  Choice, Identities, Identity, Message, Phone, PieceWithWishes, PostalAddress, TypedFor, UserName,
-  When, WishesForm,
-}
+import ../../../share/texts { Message, Phone, PostalAddress, UserName }
+import ../../../share/typed_wishes { Choice, Identities, Identity, TypedFor, When, WishesForm }
+import ../../../src/wishes { PieceWithWishes }
 import ../layout { Field }
 import ./envelope_list { UnsealedWarning }
 import ./new_name { earlier_name, known_in, match_with_saved, NewNameQuestion, Typed }

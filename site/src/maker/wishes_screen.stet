@@ -1,6 +1,7 @@
 // One of a maker's pieces, and their wishes for it.
 import ../../../share/names { Known }
-import ../../../src/wishes { WishesForm }
+import ../../../share/typed_wishes { WishesForm }
+import ../../../src/wishes
 import ../artwork { CloseUp }
 import ../layout { BackLink, Shell }
 import ../standing_words { for_maker, RecordedAnswers, StandingBadge }
