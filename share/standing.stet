@@ -1,5 +1,6 @@
 // Where a piece stands today, as its maker and the therapists are told.
 import time
+import ./identity { Known }
 
 // `envelope` is the mark on their message, if it's sealed.
 pub data Contact {
@@ -9,6 +10,8 @@ pub data Contact {
   postal_address: Text? = none,
   envelope: Text? = none,
 }
+
+pub fn Contact.known(self) -> Known { Known(@name, @email) }
 
 pub type Standing =
   | no_wishes

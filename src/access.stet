@@ -4,9 +4,10 @@ import calls { Seen }
 import server/backend { Staff, User }
 import server/backend_uploads { SavedFile }
 import server/private_rows { Private }
+import ../share/identity { Address, Handle }
 import ../share/standing { Standing }
 import ../share/texts { Message }
-import ./gift { Address, Gift, Handle, may_see, Recipient }
+import ./gift { Gift, may_see, Recipient }
 import ./roles { Role }
 import ./standings { standing_of }
 import ./state { Person, Piece, State, TakeBack }

@@ -1,11 +1,11 @@
 // Joining, signing in, and a user's own account.
 import calls { Edit }
 import server/backend { Password, Session, User }
+import ../share/identity { address_of }
 import ../share/joining { anyone_may_join }
 import ../share/texts { UserName }
 import ./access
 import ./account_mail
-import ./gift { address_of }
 import ./roles { Role }
 import ./state { database, Person, State }
 

@@ -4,6 +4,7 @@ import server/private_rows { Private }
 import server/saved_state
 import server/scenarios { checkpoint }
 import server/scenarios { wait }
+import ../share/identity { address_of }
 import ../share/typed_wishes { Choice, Identities }
 import ./account { joined, signed_in }
 import ./art_room {
@@ -11,7 +12,6 @@ import ./art_room {
   seal_all,
 }
 import ./form_fields { in_first }
-import ./gift { address_of }
 import ./handovers
 import ./main { play }
 import ./notices { mail_to, offer }

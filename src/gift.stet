@@ -3,39 +3,11 @@
 import codec
 import sha256
 import time
-import unicode
 import zone { Zone }
 import server/store
-import ../share/names { is_same_name }
+import ../share/identity { Handle, is_same_name, Known }
 import ../share/texts { Paragraph, Phone, PostalAddress, UserName }
 import ./state { CollectionTime }
-
-// An email address, in the one spelling by which people are compared.
-pub type Address = distinct Text
-
-// Folding other scripts' capitals would let a look-alike, such as the Kelvin sign, pass for a K.
-pub fn address_of(email: Str) -> Address { Address(email.lower_ascii()) }
-
-// What a recipient is known by: their email address, or else their name. It's part of a table's
-// key, which a variant can't be.
-pub data Handle { is_email: Bool, text: Text }
-
-pub Handle is Ordered
-
-pub Handle is store.Row {
-  version = 2
-  fn upgrade(take old: Address) -> Handle { old.handle() }
-}
-
-pub fn Address.handle(self) -> Handle { Handle { is_email: true, text: Text(self) } }
-
-pub fn handle_for_name(name: Str) -> Handle {
-  Handle { is_email: false, text: unicode.name_key(name) }
-}
-
-pub fn Handle.address(self) -> Address? {
-  if @is_email { Address(@text) } else { none }
-}
 
 // A message on paper. Its `mark` is for the outside, and stands for just these words to this
 // person.
@@ -56,6 +28,8 @@ pub data Recipient {
 }
 
 pub Recipient is store.Row { handle as "address" }
+
+pub fn Recipient.known(self) -> Known { Known { name: @name, handle: @handle } }
 
 // Stands for this person while they're named, whatever their details, and says nothing of which
 // choice they are. Someone who was named before there were ids gets one from their handle.

@@ -1,3 +1,5 @@
+import ../share/identity { address_of, handle_for_name }
+
 const ann = Recipient { name: "Ann", handle: address_of("ann@example.com").handle(), place: 0 }
 const bo = Recipient { name: "Bo", handle: address_of("bo@example.com").handle(), place: 1 }
 const cy = Recipient { name: "Cy", handle: address_of("cy@example.com").handle(), place: 2 }

@@ -9,11 +9,12 @@ import server/backend { Now, Router, Staff, Tx }
 import server/jobs
 import server/mail
 import server/private_rows { Private }
+import ../share/identity { Address, Handle }
 import ../share/texts { Message }
 import ./access
 import ./account
 import ./account_mail
-import ./gift { Address, Delivery, Gift, Handle, may_see, Recipient }
+import ./gift { Delivery, Gift, may_see, Recipient }
 import ./mail_settings { Mailer }
 import ./state { database, Details, Piece, State }
 

@@ -1,10 +1,11 @@
 // The pieces that have reached a recipient, and their answer to each.
 import calls { Seen }
 import server/backend { Now, ServerZone, User }
+import ../share/identity { Handle }
 import ../share/picture { Picture }
 import ./access { Reached }
 import ./account
-import ./gift { Acceptance, Collection, Gift, Handle }
+import ./gift { Acceptance, Collection, Gift }
 import ./state { State }
 import ./take_backs
 import ./visits { Arrangements }

@@ -8,11 +8,11 @@ import calls
 import server/backend { After, Now, Staff, Tx }
 import server/members
 import server/password_reset
+import ../share/identity { address_of }
 import ../share/texts { UserName }
 import ./access
 import ./account
 import ./account_mail
-import ./gift { address_of }
 import ./roles
 import ./roles { Role }
 import ./state { database, State }

@@ -2,9 +2,10 @@
 // Nothing calls this code, but `stet prove` proves it.
 import server/backend { Now, ServerZone, Staff, User }
 import server/private_rows { Private }
+import ../share/identity { Handle }
 import ../share/texts { Message }
 import ./access
-import ./gift { Gift, Handle, Recipient, Wishes }
+import ./gift { Gift, Recipient, Wishes }
 import ./offers
 import ./pieces
 import ./state { State }

@@ -189,7 +189,7 @@ test "a therapist can't tell how to reach someone whose turn hasn't come, or wha
       () => {
         reply = room.may.post_call(saving(room.may, room.bowl, hidden))
         for envelope in room.shown_to_may().envelopes {
-          if envelope.mark is some(mark) and not envelope.to.has_email {
+          if envelope.mark is some(mark) and not envelope.to.has_email() {
             room.may.send(Server.envelopes.set_sealed(room.bowl, Seen.of(mark), true))
           }
         }

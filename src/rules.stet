@@ -1,7 +1,8 @@
 // The tests that `State.rules` and `State.invariants` make of a change. Each compares the saved
 // data before and after it.
 import server/saved_state { Tx }
-import ./gift { address_of, Gift, Handle, Recipient, RecordedDecline, Recording }
+import ../share/identity { address_of, Handle }
+import ./gift { Gift, Recipient, RecordedDecline, Recording }
 import ./roles { Role }
 import ./state { State }
 

@@ -7,9 +7,10 @@ import server/members
 import server/private_rows { Private }
 import server/saved_state
 import server/store
+import ../share/identity { Address, Handle }
 import ../share/picture { Medium, Picture }
 import ../share/texts { Line, Message, Paragraph, Title, UserName }
-import ./gift { Address, Gift, Handle, Recipient }
+import ./gift { Gift, Recipient }
 import ./roles { Role }
 import ./rules
 

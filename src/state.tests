@@ -1,11 +1,9 @@
 // These tests break each of State's rules and invariants on purpose. The mutations never do, so
 // nothing else would notice if one were weakened or removed.
+import ../share/identity { address_of, Handle, handle_for_name }
 import ../share/texts { Phone, PostalAddress }
 import ./account { person }
-import ./gift {
-  Acceptance, address_of, Collection, Handle, handle_for_name, Opening, Recipient, Recording,
-  Timing, Wishes,
-}
+import ./gift { Acceptance, Collection, Opening, Recipient, Recording, Timing, Wishes }
 
 fn bowl_by(maker_id: Str) -> Piece {
   details = Details { title: "Bowl", medium: :pottery, description: "", shelf: "" }

@@ -1,7 +1,7 @@
 // Tells someone that a piece which they'd accepted has been taken back. Otherwise they could travel
 // to the art room for nothing.
 import server/backend { Tx }
-import ../share/names { is_same_name }
+import ../share/identity { is_same_name }
 import ./gift { Gift, News, Recipient, Wishes }
 import ./ids
 import ./notices

@@ -1,7 +1,7 @@
 // What the therapists have to tell people who have no email.
 import calls { Seen }
 import server/backend { Now, Staff }
-import ../share/names { is_same_name }
+import ../share/identity { is_same_name }
 import ../share/standing { Contact }
 import ./access
 import ./account

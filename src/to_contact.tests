@@ -1,5 +1,6 @@
 import test_tabs { BrowserTab, css }
 import server/scenarios { checkpoint, kill, move_clock, start, stored_rows, wait }
+import ../share/identity { handle_for_name }
 import ../share/typed_wishes { Choice, Identities, WishesForm }
 import ./account { joined }
 import ./art_room {
@@ -280,8 +281,7 @@ test "a tick for \"don't come\" doesn't count for a new offer, nor the other way
 
 // An earlier release listed the two apart, so a therapist may have ticked just the offer.
 test "Al is still to be told that his acceptance has ended, if he was only told of the offer" {
-  (now, al_saved) =
-    (Moment.epoch(), gift.Recipient { name: "Al", handle: gift.handle_for_name("Al") })
+  (now, al_saved) = (Moment.epoch(), gift.Recipient { name: "Al", handle: handle_for_name("Al") })
   var db = State {}
   wishes = gift.Wishes { first: al_saved, second: none, timing: :straight_away }
   db.gifts.insert("bowl", gift.Gift { wishes, notice: :sent(now) })

@@ -5,16 +5,16 @@ import time
 import unicode
 import server/backend { Now, ServerZone, Tx, User }
 import server/private_rows { Private }
-import ../share/names { Addressee, are_swapped, Choices, is_same_name, Known }
+import ../share/identity {
+  address_of, Addressee, are_swapped, Choices, Handle, handle_for_name, is_same_name, Known,
+}
 import ../share/picture { Picture }
 import ../share/standing { RecordedAnswer, Standing }
 import ../share/texts { Message }
 import ../share/typed_wishes { Choice, Identities, Identity, When, WishesForm }
 import ./access
 import ./envelopes { with_envelopes }
-import ./gift {
-  Acceptance, address_of, Gift, Handle, handle_for_name, Opening, Recipient, Timing, Wishes,
-}
+import ./gift { Acceptance, Gift, Opening, Recipient, Timing, Wishes }
 import ./ids
 import ./standings { recorded_answers, standing_of }
 import ./state { Details, Piece, State }
@@ -33,15 +33,12 @@ pub data OwnPiece {
 // A message that was saved before there were envelopes has no mark yet.
 pub data OwnEnvelope { to: Known, recipient_id: Text, mark: Text?, is_sealed: Bool }
 
-// `declined_by` has email addresses, and `declined_names` has the `name_key` of each person with
-// none. A piece can be open a little before its date, if it opened before the time zone was
-// corrected.
+// A piece can be open a little before its date, if it opened before the time zone was corrected.
 pub data PieceWithWishes {
   piece: OwnPiece,
   wishes: WishesForm?,
   named: List<Addressee>,
-  declined_by: List<Text>,
-  declined_names: List<Text>,
+  declined_by: List<Handle>,
   recorded: List<RecordedAnswer>,
   envelopes: List<OwnEnvelope>,
   today: time.Date,
@@ -57,14 +54,12 @@ export query mine(user: User, db: State, now: Now) -> List<OwnPiece> {
 export query one(user: User, db: State, now: Now, zone: ServerZone, id: Text) -> PieceWithWishes {
   piece = access.own_piece(db, user, id)
   saved = access.own_gift(db, user, id)
-  declined = saved?.declined_by else []
   recipients = saved?.wishes.recipients() else []
   PieceWithWishes {
     piece: shown(db, user, id, piece, now),
     wishes: saved_form(db, user, id, now),
-    named: recipients.map(it => Addressee { known: known_for(it), id: it.id() }),
-    declined_by: declined.filter(it => it.is_email).map(it => copy it.text),
-    declined_names: declined.filter(it => not it.is_email).map(it => copy it.text),
+    named: recipients.map(it => Addressee { known: it.known(), id: it.id() }),
+    declined_by: saved?.declined_by else [],
     recorded: recorded_answers(db, saved),
     envelopes: recipients.filter_map(it => own_envelope(db, user, id, it, now)),
     today: zone.to_local(now).date,
@@ -186,7 +181,7 @@ fn shown(db: State, user: User, id: Str, piece: Piece, now: Moment) -> OwnPiece 
 fn own_envelope(db: State, user: User, id: Str, to: Recipient, now: Moment) -> OwnEnvelope? {
   if (try access.message(db, user, id, to.handle, now)).is_blank() { return none }
   OwnEnvelope {
-    to: known_for(to),
+    to: to.known(),
     recipient_id: to.id(),
     mark: to.envelope?.mark,
     is_sealed: to.envelope?.is_sealed == true,
@@ -423,23 +418,10 @@ fn check_distinct(first: Choice, second: Choice) {
     )
   }
 
-  if handle_in(first) == handle_in(second) {
+  if first.known().handle == second.known().handle {
     fail calls.invalid("Your second choice needs an address of their own.", field: "second.email")
   }
 }
-
-fn handle_in(choice: Choice) -> Handle {
-  email = choice.email else return handle_for_name(choice.name)
-  address_of("{email}").handle()
-}
-
-fn known_as(name: Str, handle: Handle) -> Known {
-  Known { name, has_email: handle.is_email, handle: handle.text }
-}
-
-fn known_in(choice: Choice) -> Known { known_as(choice.name, handle_in(choice)) }
-
-fn known_for(recipient: Recipient) -> Known { known_as(recipient.name, recipient.handle) }
 
 // The saved person whom each choice may be.
 fn earlier_people(saved: Wishes?, typed: WishesForm) -> (Recipient?, Recipient?) {
@@ -452,8 +434,8 @@ fn earlier_people(saved: Wishes?, typed: WishesForm) -> (Recipient?, Recipient?)
   }
 
   wishes = saved else return (none, none)
-  before = Choices { first: known_for(wishes.first), second: wishes.second.map(known_for) }
-  after = Choices { first: known_in(typed.first), second: typed.second.map(known_in) }
+  before = Choices { first: wishes.first.known(), second: wishes.second?.known() }
+  after = Choices { first: typed.first.known(), second: typed.second?.known() }
   if are_swapped(before, after) {
     (if_may_be(wishes.second, after.first), if_may_be(wishes.first, after.second))
   } else {
@@ -471,7 +453,7 @@ spec fn is_match(saved: Wishes?, choice: Choice, was: Recipient?) -> Bool {
 }
 
 fn if_may_be(was: Recipient?, typed: Known?) -> Recipient? {
-  if (try typed).may_be(known_for(try was)) { was } else { none }
+  if (try typed).may_be((try was).known()) { was } else { none }
 }
 
 // Returns none if the maker has yet to say who they are.
@@ -484,7 +466,7 @@ fn recipient_for(
 ) -> Recipient? {
   newcomer = Recipient {
     name: choice.name,
-    handle: handle_in(choice),
+    handle: choice.known().handle,
     place: free_place,
     phone: if choice.phone?.is_blank() == false { choice.phone } else { none },
     postal_address: if choice.postal_address?.is_blank() == false {
@@ -496,7 +478,7 @@ fn recipient_for(
   }
 
   was = earlier else return newcomer
-  is_same = not known_in(choice).is_in_question(known_for(was)) or (try identity) is :same_person
+  is_same = not choice.known().is_in_question(was.known()) or (try identity) is :same_person
   predecessors = if is_same { was.predecessors } else { was.predecessors + 1 }
   given_id = if is_same { some(was.id()) } else { newcomer.given_id }
   Recipient { ..newcomer, place: was.place, predecessors, given_id }
@@ -519,7 +501,7 @@ fn timing_for(when: When, saved: Timing?, zone: ServerZone, now: Moment) -> Timi
 }
 
 fn put_message(edit db: State, id: Str, choice: Choice) {
-  handle = handle_in(choice)
+  handle = choice.known().handle
   db.messages.put((id, handle), Private(handle.text, choice.message))
 }
 

@@ -1,4 +1,5 @@
 import server/scenarios { kill, move_clock, start }
+import ../share/identity { handle_for_name }
 import ./account { joined, signed_in }
 import ./art_room {
   al, alan, alan_online, choice, clearing, di, for_ann_then_bo, for_both, march, open_art_room,

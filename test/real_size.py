@@ -158,7 +158,9 @@ def offer_again(admin, piece_ids):
     for when in ["not_yet", "straight_away"]:
         for piece_id in piece_ids:
             shown = may.call("wishes/one", id=piece_id)
-            notes = [{"part": "message", "to": shown["named"][0]}]
+            name, recipient_id = shown["wishes"]["first"]["name"], shown["named"][0]["id"]
+            known = {"name": name, "has_email": False, "handle": name.lower()}
+            notes = [{"part": "message", "to": {"known": known, "id": recipient_id}}]
             first = {**shown["wishes"]["first"], "typed_for": notes}
             change = {"was": shown["wishes"], "now": {**shown["wishes"], "first": first, "when": when}}
             may.call("wishes/save", id=piece_id, seen=shown["piece"]["standing"], identities={}, change=change)

@@ -1,16 +1,15 @@
 // Two people may share an address or a phone, so only the maker knows what a new name means.
-import ../../../share/names { Addressee, are_swapped, Choices, is_same_name, Known }
+import ../../../share/identity { Addressee, are_swapped, Choices, is_same_name, Known }
 import ../../../share/typed_wishes { Choice, Identity, WishesForm }
 import ../../../src/wishes { PieceWithWishes }
-
-pub fn known_in(choice: Choice) -> Known { Known(choice.name, choice.email.map(it => "{it}")) }
 
 // A choice as it's typed, and the saved one that it may be.
 pub data Typed { known: Known, earlier: Choice? }
 
 pub fn match_with_saved(saved: WishesForm?, first: Known, second: Known?) -> (Typed, Typed?) {
   (first_was, second_was) = (copy saved?.first, copy saved?.second)
-  before = Choices { first: first_was.map(known_in), second: second_was.map(known_in) }
+  before = Choices { first: first_was?.known(), second: second_was?.known() }
+
   is_swapped = are_swapped(before, Choices { first, second })
   (
     typed(first, if is_swapped { second_was } else { first_was }),
@@ -19,12 +18,12 @@ pub fn match_with_saved(saved: WishesForm?, first: Known, second: Known?) -> (Ty
 }
 
 fn typed(known: Known, was: Choice?) -> Typed {
-  Typed { known, earlier: if was is some(it) and known.may_be(known_in(it)) { was } else { none } }
+  Typed { known, earlier: if was is some(it) and known.may_be(it.known()) { was } else { none } }
 }
 
 // The saved person, if the maker has to say whether this is them.
 pub fn Typed.in_question(self) -> Known? {
-  was = known_in(try @earlier)
+  was = (try @earlier).known()
   if not @known.name.is_blank() and @known.is_in_question(was) { was } else { none }
 }
 
@@ -36,21 +35,17 @@ pub fn Typed.identity(self, answer: Identity?) -> Identity? {
 
 // Whom this choice's words would be saved for.
 pub fn Typed.addressee(self, answer: Identity?, shown: PieceWithWishes) -> Addressee {
-  was = if @identity(answer) == :same_person { @earlier.map(known_in) } else { none }
+  was = if @identity(answer) == :same_person { @earlier?.known() } else { none }
   unsaved = Addressee { known: @known, id: none }
   saved = shown.named.first_where(it => it.known == was or it.is_same_person(unsaved))
   Addressee { ..unsaved, id: saved?.id }
 }
 
 pub fn Typed.has_declined(self, answer: Identity?, shown: PieceWithWishes) -> Bool {
-  was = @earlier.map(known_in) else return is_declined(@known, shown)
+  was = @earlier?.known() else return shown.declined_by.has(@known.handle)
   identity = @identity(answer) else return false
-  if identity is :same_person { return is_declined(was, shown) }
-  not @known.is_known_as(was) and is_declined(@known, shown)
-}
-
-fn is_declined(known: Known, shown: PieceWithWishes) -> Bool {
-  (if known.has_email { shown.declined_by } else { shown.declined_names }).has(known.handle)
+  if identity is :same_person { return shown.declined_by.has(was.handle) }
+  @known.handle != was.handle and shown.declined_by.has(@known.handle)
 }
 
 // What to call the earlier person, where the new one may have the same name.
@@ -59,8 +54,8 @@ pub fn earlier_name(earlier: Known, name: Str) -> Text {
 }
 
 fn whereabouts(earlier: Known, typed: Known) -> Text {
-  if not earlier.has_email { return "with no email" }
-  if typed.has_email { "at this address" } else { "at {earlier.handle}" }
+  if not earlier.has_email() { return "with no email" }
+  if typed.has_email() { "at this address" } else { "at {earlier.handle.text}" }
 }
 
 // The form sends the answer under the name `group`. `identity` follows it, for the rest of the

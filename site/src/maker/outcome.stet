@@ -1,10 +1,9 @@
 // Tells a maker what their wishes will do before they save them, so that a slip in an address or a
 // year is noticed in time.
 import locale
-import ../../../share/names { Known }
 import ../../../share/typed_wishes { Choice, Identities, Identity, When, WishesForm }
 import ../../../src/wishes { PieceWithWishes }
-import ./new_name { known_in, match_with_saved, Typed }
+import ./new_name { match_with_saved, Typed }
 
 pub view Outcome(typed: WishesForm, identities: Identities, shown: PieceWithWishes) {
   live people = people_in(typed, identities, shown)
@@ -18,7 +17,7 @@ pub view Outcome(typed: WishesForm, identities: Identities, shown: PieceWithWish
     } else if shown.piece.standing is :accepted(by)
         and @is_offered_now
         and @line.first() is some(next)
-        and next.typed.earlier.map(known_in) == Known(by.name, by.email)
+        and next.typed.earlier?.known() == by.known()
         and next.typed.identity(next.answer) == :same_person {
       <p>"{by.name} has accepted it, and it stays theirs."</p>
     } else {
@@ -35,8 +34,7 @@ pub view Outcome(typed: WishesForm, identities: Identities, shown: PieceWithWish
 data Named { choice: Choice, typed: Typed, answer: Identity? }
 
 fn people_in(wishes: WishesForm, identities: Identities, shown: PieceWithWishes) -> List<Named> {
-  (first, second) =
-    match_with_saved(shown.wishes, known_in(wishes.first), wishes.second.map(known_in))
+  (first, second) = match_with_saved(shown.wishes, wishes.first.known(), wishes.second?.known())
   var people: List<Named> = [Named { choice: wishes.first, typed: first, answer: identities.first }]
   if (wishes.second, second) is (some(choice), some(typed)) {
     people.push(Named { choice, typed, answer: identities.second })

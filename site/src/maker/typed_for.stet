@@ -1,7 +1,7 @@
 // Unsaved words stay in their box while the person beside it changes, here or on another device. So
 // the draft notes whom they were typed for, and the form asks before they go to anyone else.
 import editing { Draft }
-import ../../../share/names { Addressee, Known }
+import ../../../share/identity { Addressee, Known }
 import ../../../share/typed_wishes { Choice, Part, TypedFor }
 import ./new_name { earlier_name }
 
@@ -24,9 +24,8 @@ fn is_unsaved(typed: Str, saved: Str?) -> Bool { not typed.is_blank() and saved 
 
 // Words that have no note, as in a draft from an earlier release, could have been for anyone.
 pub fn notes_on(unsaved: [Part], noted: [TypedFor]) -> List<TypedFor> {
-  unknown = Addressee { known: Known("", none), id: none }
   unnoted = unsaved.filter(part => not noted.any(note => note.part == part))
-  noted.filter(note => unsaved.has(note.part)) + unnoted.map(part => TypedFor { part, to: unknown })
+  noted.filter(note => unsaved.has(note.part)) + unnoted.map(part => TypedFor(part, none))
 }
 
 // The page can't tell mended words from new ones, so the `earlier` notes stand beside this one.
@@ -41,29 +40,29 @@ pub fn drop_other_notes(edit notes: Draft<List<TypedFor>>, unsaved: [Part]) {
 }
 
 // A maker may correct the details of someone who was never saved, and isn't asked about that.
-fn is_another(typed_for: Addressee, person: Addressee) -> Bool {
-  not typed_for.is_same_person(person) and (typed_for.id is not none or person.id is not none)
+fn is_another(typed_for: Addressee?, person: Addressee) -> Bool {
+  typed_for?.is_same_person(person) != true and (typed_for?.id is not none or person.id is not none)
 }
 
 // Stops the save until the maker has agreed about each other person in the notes.
 pub view TypedForCheck(notes: [TypedFor], person: Addressee) {
-  live others = Set.of(notes.map(note => note.to).filter(to => is_another(to, person)))
+  live others = Set.of(notes.map(note => note.addressee()).filter(to => is_another(to, person)))
 
   for other in @others key other {
-    parts = Part.all.filter(part => notes.has(TypedFor { part, to: other }))
+    parts = Part.all.filter(part => notes.has(TypedFor(part, other)))
     <label class="alert warning typed-for">
       <input type="checkbox" required key={(person, copy parts)}/>
-      <span>{question(parts, other.known, person.known.name)}</span>
+      <span>{question(parts, other?.known, person.known.name)}</span>
     </label>
   }
 }
 
-fn question(parts: [Part], typed_for: Known, name: Str) -> Text {
+fn question(parts: [Part], typed_for: Known?, name: Str) -> Text {
   what = parts.map(label_of).join(" and ")
-  whom = if typed_for.name.is_blank() {
-    "earlier, perhaps for someone else"
+  whom = if typed_for is some(earlier) and not earlier.name.is_blank() {
+    "for {earlier_name(earlier, name)}"
   } else {
-    "for {earlier_name(typed_for, name)}"
+    "earlier, perhaps for someone else"
   }
 
   pronoun = if parts.size == 1 { "it" } else { "them" }
@@ -73,7 +72,7 @@ fn question(parts: [Part], typed_for: Known, name: Str) -> Text {
 test "words with no note are asked about, even once more has been typed" {
   ann = Addressee { known: Known("Ann", "ann@example.com"), id: "1" }
   var notes = Draft.of(List<TypedFor>())
-  add_note(edit notes, notes_on([:message], []), TypedFor { part: :message, to: ann })
+  add_note(edit notes, notes_on([:message], []), TypedFor(:message, ann))
   noted = notes_on([:message], notes.value() else [])
-  expect noted.map(note => is_another(note.to, ann)) == [true, false]
+  expect noted.map(note => is_another(note.addressee(), ann)) == [true, false]
 }

@@ -6,13 +6,13 @@ import email { Email }
 import form_state
 import widgets/dialog
 import widgets/toasts
-import ../../../share/names { Known }
+import ../../../share/identity { Known }
 import ../../../share/texts { Message, Phone, PostalAddress, UserName }
 import ../../../share/typed_wishes { Choice, Identities, Identity, TypedFor, When, WishesForm }
 import ../../../src/wishes { PieceWithWishes }
 import ../layout { Field }
 import ./envelope_list { UnsealedWarning }
-import ./new_name { earlier_name, known_in, match_with_saved, NewNameQuestion, Typed }
+import ./new_name { earlier_name, match_with_saved, NewNameQuestion, Typed }
 import ./outcome { Outcome }
 import ./typed_for { add_note, drop_other_notes, notes_on, TypedForCheck, unsaved_parts }
 
@@ -23,9 +23,9 @@ pub view WishesEditor(shown: PieceWithWishes) {
   live clearing = calls.deciding_on(shown.wishes)
   live people = match_with_saved(
     shown.wishes,
-    known_from(@draft.first.name.text(), @draft.first.email.text()),
+    known_while_typing(@draft.first.name.text(), @draft.first.email.text()),
     if @draft.second.is_on() {
-      known_from(@draft.second.name.text(), @draft.second.email.text())
+      known_while_typing(@draft.second.name.text(), @draft.second.email.text())
     } else {
       none
     },
@@ -108,7 +108,8 @@ pub view WishesEditor(shown: PieceWithWishes) {
   </form>
 }
 
-fn known_from(name: Str, email: Str) -> Known {
+// The fields may not yet make a valid `Choice`.
+fn known_while_typing(name: Str, email: Str) -> Known {
   Known(name.trim(), if email.is_blank() { none } else { email.trim() })
 }
 
@@ -117,7 +118,7 @@ fn known_from(name: Str, email: Str) -> Known {
 fn dropped_reader(saved: WishesForm?, typed: WishesForm?, answer: Identity?) -> Text? {
   (second, wishes) = (try saved?.second, try typed)
   if wishes.second is not none or second.message.is_blank() { return none }
-  (first, _) = match_with_saved(saved, known_in(wishes.first), none)
+  (first, _) = match_with_saved(saved, wishes.first.known(), none)
   is_kept = first.earlier == second
     and first.identity(answer) == :same_person
     and wishes.first.message == second.message
@@ -162,9 +163,12 @@ view ChoiceFields(
   live noted = notes_on(@unsaved, @notes.value() else [])
 
   // MessageCheck asks about a message that was for the person who is saved in this choice.
-  live saved_person = shown.named.first_where(it => it.known == saved.map(known_in))
-  live to_check =
-    @noted.filter(it => it.part is not :message or @saved_person?.is_same_person(it.to) != true)
+  live saved_person = shown.named.first_where(it => it.known == saved?.known())
+  live to_check = @noted.filter(
+    it => not (it.part is :message
+      and it.addressee() is some(to)
+      and @saved_person?.is_same_person(to) == true)
+  )
 
   task forget_notes {
     restart on @phone, @postal_address, @message
@@ -185,7 +189,7 @@ view ChoiceFields(
         label="Their phone number"
         type="tel"
         value={edit @phone}
-        on.input={add_note(edit @notes, earlier_notes, TypedFor { part: :phone, to: @person })}
+        on.input={add_note(edit @notes, earlier_notes, TypedFor(:phone, @person))}
         autocomplete="off"
       />
       <div>
@@ -194,10 +198,7 @@ view ChoiceFields(
           <textarea
             rows="2"
             value={edit @postal_address}
-            on.input={add_note(edit @notes, earlier_notes, TypedFor {
-              part: :postal_address,
-              to: @person,
-            })}
+            on.input={add_note(edit @notes, earlier_notes, TypedFor(:postal_address, @person))}
             autocomplete="off"
           ></textarea>
         </label>
@@ -209,7 +210,7 @@ view ChoiceFields(
   </div>
   if typed.in_question() is some(earlier) {
     <NewNameQuestion
-      key={typed.known.handle}
+      key={typed.known.handle.text}
       identity={edit @identity}
       earlier={earlier}
       typed={typed.known}
@@ -227,7 +228,7 @@ view ChoiceFields(
       <textarea
         class="letter"
         value={edit @message}
-        on.input={add_note(edit @notes, earlier_notes, TypedFor { part: :message, to: @person })}
+        on.input={add_note(edit @notes, earlier_notes, TypedFor(:message, @person))}
       ></textarea>
     </label>
     <small>"Nobody else is shown this, not even the art therapist."</small>
@@ -237,7 +238,7 @@ view ChoiceFields(
   }
   if not @message.text().is_blank() {
     <MessageCheck typed={typed} identity={@identity} saved={saved} words={@message.text()}/>
-    if not typed.known.has_email and not is_sealed(typed, @identity, @message.text(), shown) {
+    if not typed.known.has_email() and not is_sealed(typed, @identity, @message.text(), shown) {
       <UnsealedWarning
         name={if typed.known.name.is_blank() { "This person" } else { typed.known.name }}
       />
@@ -250,14 +251,14 @@ fn is_sealed(typed: Typed, answer: Identity?, words: Str, shown: PieceWithWishes
   typed.earlier is some(was)
     and typed.identity(answer) != :someone_else
     and was.message == words
-    and shown.envelopes.any(it => it.is_sealed and it.to == known_in(was))
+    and shown.envelopes.any(it => it.is_sealed and it.to == was.known())
 }
 
 // Otherwise a message, or a part of one, could go to someone else because it was left in its box.
 view MessageCheck(typed: Typed, identity: Identity?, saved: Choice?, words: Str) {
-  (name, address) = (typed.known.name, typed.known.handle)
+  (name, address) = (typed.known.name, typed.known.handle.text)
 
-  if saved?.email is some(was) and typed.known.has_email and "{was}" != address {
+  if saved?.email is some(was) and typed.known.has_email() and "{was}" != address {
     <label class="alert warning">
       <input type="checkbox" required key={address}/>
       "This was addressed to {was}, and I want the new address to get it"
@@ -265,7 +266,7 @@ view MessageCheck(typed: Typed, identity: Identity?, saved: Choice?, words: Str)
   } else if saved is some(was) and typed.earlier != was and typed.earlier?.message != words {
     <label class="alert warning">
       <input type="checkbox" required key={name}/>
-      "This message is for {name}, and not for {earlier_name(known_in(was), name)}"
+      "This message is for {name}, and not for {earlier_name(was.known(), name)}"
     </label>
   } else if typed.in_question() is some(earlier) and identity == :someone_else {
     <label class="alert warning">

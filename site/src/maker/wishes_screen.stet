@@ -1,12 +1,11 @@
 // One of a maker's pieces, and their wishes for it.
-import ../../../share/names { Known }
+import ../../../share/identity { Known }
 import ../../../share/typed_wishes { WishesForm }
 import ../../../src/wishes
 import ../artwork { CloseUp }
 import ../layout { BackLink, Shell }
 import ../standing_words { for_maker, RecordedAnswers, StandingBadge }
 import ./envelope_list { EnvelopeList, UnsealedWarning }
-import ./new_name { known_in }
 import ./wishes_form { WishesEditor }
 
 view WishesScreen(id: Text) at "/my-pieces/{id}" in Shell {
@@ -25,11 +24,7 @@ view WishesScreen(id: Text) at "/my-pieces/{id}" in Shell {
     </aside>
     <div class="stack roomy">
       if @piece.standing is :handed_over(to, _) and @shown.wishes is some(wishes) {
-        <SentMessage
-          wishes={wishes}
-          to={Known(to.name, to.email)}
-          is_unsealed={not @piece.unsealed.is_empty()}
-        />
+        <SentMessage wishes={wishes} to={to.known()} is_unsealed={not @piece.unsealed.is_empty()}/>
       } else {
         <div class="screen-only"><WishesEditor shown={@shown}/></div>
       }
@@ -43,7 +38,7 @@ view WishesScreen(id: Text) at "/my-pieces/{id}" in Shell {
 }
 
 view SentMessage(wishes: WishesForm, to: Known, is_unsealed: Bool) {
-  live choice = if wishes.second is some(second) and known_in(second) == to {
+  live choice = if wishes.second is some(second) and second.known() == to {
     second
   } else {
     wishes.first
