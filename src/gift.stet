@@ -13,9 +13,7 @@ import ./state { CollectionTime }
 // person.
 pub data Envelope { mark: Text, is_sealed: Bool = false }
 
-// A `place` is kept through a swap of the choices, and through a new name. `predecessors` counts
-// those who had it before this person, each straight after the last. A place may be used again,
-// but a `given_id` never is.
+// share/identity.stet says what `place`, `predecessors` and `given_id` are each for.
 pub data Recipient {
   name: UserName,
   handle: Handle,
@@ -40,7 +38,8 @@ pub fn Recipient.id(self) -> Text {
 // Whether the maker has let a therapist contact them, and take their answer.
 pub fn Recipient.has_go_between(self) -> Bool { @phone is not none or @postal_address is not none }
 
-// Someone can gain an email or lose it, but two addresses are always two people.
+// For wishes just before and after one change. Someone can gain an email or lose it, but two
+// addresses are always two people.
 pub fn Recipient.is_same_person(self, other: Recipient?) -> Bool {
   other is some(it)
     and (@place, @predecessors) == (it.place, it.predecessors)

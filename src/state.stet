@@ -7,7 +7,7 @@ import server/members
 import server/private_rows { Private }
 import server/saved_state
 import server/store
-import ../share/identity { Address, Handle }
+import ../share/identity { Address, Handle, Known }
 import ../share/picture { Medium, Picture }
 import ../share/texts { Line, Message, Paragraph, Title, UserName }
 import ./gift { Gift, Recipient }
@@ -56,6 +56,10 @@ pub GiftIndexes is store.Indexes<Text, Gift> {
 // Someone with no email who has yet to be told not to come. `recipient` is as they were when the
 // piece was taken back. `handle` and `name` follow them, for as long as they're named.
 pub data TakeBack { recipient: Recipient, handle: Handle, name: UserName }
+
+pub fn TakeBack.is_for(self, recipient: Recipient) -> Bool {
+  Known { name: @name, handle: @handle }.is_alike(recipient.known())
+}
 
 // Some hours in which pieces can be collected, by the art room's clock.
 pub data CollectionTime { date: time.Date, from: time.TimeOfDay, until: time.TimeOfDay }

@@ -1,7 +1,6 @@
 // Tells someone that a piece which they'd accepted has been taken back. Otherwise they could travel
 // to the art room for nothing.
 import server/backend { Tx }
-import ../share/identity { is_same_name }
 import ./gift { Gift, News, Recipient, Wishes }
 import ./ids
 import ./notices
@@ -36,7 +35,7 @@ pub fn is_offered_again(take_back: TakeBack, saved: Gift?, now: Moment) -> Bool 
   saved?.acceptance is none
     and saved?.offered_to(now) is some(recipient)
     and not recipient.handle.is_email
-    and is_for(take_back, recipient)
+    and take_back.is_for(recipient)
 }
 
 // What to tell the person to whom the piece is offered. That covers its being taken back from them,
@@ -66,7 +65,7 @@ pub fn forget(edit db: State, id: Str, recipient: Recipient) {
   }
 
   for (key, take_back) in db.take_backs.all().under(id).to_list() {
-    if is_for(take_back, recipient) { db.take_backs.remove(key) }
+    if take_back.is_for(recipient) { db.take_backs.remove(key) }
   }
 }
 
@@ -78,13 +77,8 @@ fn follow_names(edit db: State, id: Str, earlier: Wishes, wishes: Wishes) {
 
   for (key, take_back) in db.take_backs.all().under(id).to_list() {
     was = earlier.recipient_at(take_back.handle) else continue
-    if is_for(take_back, was) and wishes.find(was) is some(same) {
+    if take_back.is_for(was) and wishes.find(was) is some(same) {
       db.take_backs.put(key, TakeBack { ..take_back, handle: same.handle, name: same.name })
     }
   }
-}
-
-// They may have gained an address that others share.
-fn is_for(take_back: TakeBack, recipient: Recipient) -> Bool {
-  take_back.handle == recipient.handle and is_same_name(take_back.name, recipient.name)
 }

@@ -6,7 +6,7 @@ import unicode
 import server/backend { Now, ServerZone, Tx, User }
 import server/private_rows { Private }
 import ../share/identity {
-  address_of, Addressee, are_swapped, Choices, Handle, handle_for_name, is_same_name, Known,
+  address_of, Addressee, earlier_people, Handle, handle_for_name, is_same_name, Known,
 }
 import ../share/picture { Picture }
 import ../share/standing { RecordedAnswer, Standing }
@@ -258,7 +258,7 @@ spec fn has_changed(was: Recipient?, choice: Choice) -> Bool {
 }
 
 spec fn are_questions_answered(saved: Wishes?, form: WishesForm, identities: Identities) -> Bool {
-  (first_was, second_was) = earlier_people(saved, form)
+  (first_was, second_was) = earlier_recipients(saved, form)
   not (has_changed(first_was, form.first) and identities.first is none)
     and not (form.second is some(second)
       and has_changed(second_was, second)
@@ -271,7 +271,7 @@ spec fn same_people(
   form: WishesForm,
   identities: Identities,
 ) -> (Recipient?, Recipient?) {
-  (first, second) = earlier_people(saved, form)
+  (first, second) = earlier_recipients(saved, form)
   is_first_replaced = has_changed(first, form.first) and identities.first == :someone_else
   is_second_replaced = form.second is some(choice)
     and has_changed(second, choice)
@@ -391,7 +391,7 @@ fn wishes_from(
     check_distinct(typed.first, second)
   }
 
-  (first_was, second_was) = earlier_people(saved, typed)
+  (first_was, second_was) = earlier_recipients(saved, typed)
   free_place = max(saved?.first.place else 0, saved?.second?.place else 0) + 1
   first = recipient_for(typed.first, identities.first, first_was, free_place, free_ids.0)
     else fail calls.invalid(who_is_this, field: "first.name")
@@ -424,7 +424,7 @@ fn check_distinct(first: Choice, second: Choice) {
 }
 
 // The saved person whom each choice may be.
-fn earlier_people(saved: Wishes?, typed: WishesForm) -> (Recipient?, Recipient?) {
+fn earlier_recipients(saved: Wishes?, typed: WishesForm) -> (Recipient?, Recipient?) {
   claim if typed.second is some(second) {
     if handle_of(second) != handle_of(typed.first) {
       is_match(saved, typed.first, result.0) and is_match(saved, second, result.1)
@@ -434,13 +434,8 @@ fn earlier_people(saved: Wishes?, typed: WishesForm) -> (Recipient?, Recipient?)
   }
 
   wishes = saved else return (none, none)
-  before = Choices { first: wishes.first.known(), second: wishes.second?.known() }
-  after = Choices { first: typed.first.known(), second: typed.second?.known() }
-  if are_swapped(before, after) {
-    (if_may_be(wishes.second, after.first), if_may_be(wishes.first, after.second))
-  } else {
-    (if_may_be(wishes.first, after.first), if_may_be(wishes.second, after.second))
-  }
+  people = (some(copy wishes.first), copy wishes.second)
+  earlier_people(people, it => it.known(), typed.first.known(), typed.second?.known())
 }
 
 // Whoever has that handle, in either choice. Failing that, nobody who has another email.
@@ -450,10 +445,6 @@ spec fn is_match(saved: Wishes?, choice: Choice, was: Recipient?) -> Bool {
     (was == saved?.first or was == saved?.second)
       and not (earlier.handle.is_email and choice.email is not none)
   }
-}
-
-fn if_may_be(was: Recipient?, typed: Known?) -> Recipient? {
-  if (try typed).may_be((try was).known()) { was } else { none }
 }
 
 // Returns none if the maker has yet to say who they are.

@@ -1,5 +1,5 @@
 // Two people may share an address or a phone, so only the maker knows what a new name means.
-import ../../../share/identity { Addressee, are_swapped, Choices, is_same_name, Known }
+import ../../../share/identity { Addressee, earlier_people, is_same_name, Known }
 import ../../../share/typed_wishes { Choice, Identity, WishesForm }
 import ../../../src/wishes { PieceWithWishes }
 
@@ -7,18 +7,12 @@ import ../../../src/wishes { PieceWithWishes }
 pub data Typed { known: Known, earlier: Choice? }
 
 pub fn match_with_saved(saved: WishesForm?, first: Known, second: Known?) -> (Typed, Typed?) {
-  (first_was, second_was) = (copy saved?.first, copy saved?.second)
-  before = Choices { first: first_was?.known(), second: second_was?.known() }
-
-  is_swapped = are_swapped(before, Choices { first, second })
+  (first_was, second_was) =
+    earlier_people((copy saved?.first, copy saved?.second), it => it.known(), first, second)
   (
-    typed(first, if is_swapped { second_was } else { first_was }),
-    second.map(it => typed(it, if is_swapped { first_was } else { second_was })),
+    Typed { known: first, earlier: first_was },
+    second.map(known => Typed { known, earlier: second_was }),
   )
-}
-
-fn typed(known: Known, was: Choice?) -> Typed {
-  Typed { known, earlier: if was is some(it) and known.may_be(it.known()) { was } else { none } }
 }
 
 // The saved person, if the maker has to say whether this is them.
@@ -37,7 +31,7 @@ pub fn Typed.identity(self, answer: Identity?) -> Identity? {
 pub fn Typed.addressee(self, answer: Identity?, shown: PieceWithWishes) -> Addressee {
   was = if @identity(answer) == :same_person { @earlier?.known() } else { none }
   unsaved = Addressee { known: @known, id: none }
-  saved = shown.named.first_where(it => it.known == was or it.is_same_person(unsaved))
+  saved = shown.named.first_where(it => it.known == was or it.is_same_as(unsaved))
   Addressee { ..unsaved, id: saved?.id }
 }
 

@@ -41,7 +41,7 @@ pub fn drop_other_notes(edit notes: Draft<List<TypedFor>>, unsaved: [Part]) {
 
 // A maker may correct the details of someone who was never saved, and isn't asked about that.
 fn is_another(typed_for: Addressee?, person: Addressee) -> Bool {
-  typed_for?.is_same_person(person) != true and (typed_for?.id is not none or person.id is not none)
+  typed_for?.is_same_as(person) != true and (typed_for?.id is not none or person.id is not none)
 }
 
 // Stops the save until the maker has agreed about each other person in the notes.

@@ -167,7 +167,7 @@ view ChoiceFields(
   live to_check = @noted.filter(
     it => not (it.part is :message
       and it.addressee() is some(to)
-      and @saved_person?.is_same_person(to) == true)
+      and @saved_person?.is_same_as(to) == true)
   )
 
   task forget_notes {
