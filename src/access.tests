@@ -1,7 +1,7 @@
 import calls { Edit, Seen }
 import server/access_test { Customer }
 import server/request_search
-import server/scenarios { TestClient, anonymous, checkpoint }
+import server/scenarios { TestClient, checkpoint }
 import ../share/standing { Standing }
 import ../share/typed_wishes { Identities, WishesForm }
 import ./account { joined, mailed_code, signed_in }

@@ -1,7 +1,7 @@
 // Nothing that's deleted can be brought back, so a press may delete only what its screen showed.
 import calls { Edit }
-import test_tabs { BrowserTab, css }
-import server/scenarios { wait }
+import test_tabs
+import server/scenarios
 import ../share/typed_wishes { Choice, WishesForm }
 import ./art_room { choice, for_ann_then_bo, open_art_room, press_late }
 import ./form_fields { in_first }

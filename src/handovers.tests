@@ -1,7 +1,7 @@
 import calls { Edit }
 import tasks
 import test_tabs { css }
-import server/scenarios { move_clock, TestClient, wait }
+import server/scenarios { move_clock, TestClient }
 import ./account { joined, signed_in }
 import ./art_room {
   accept, book, clearing, decline, for_ann_then_bo, march, open_art_room, press_late,

@@ -1,5 +1,5 @@
 // What a maker sees and does on the page.
-import test_tabs { BrowserTab, css }
+import test_tabs { css }
 import server/scenarios { wait }
 import ../share/typed_wishes { Choice, WishesForm }
 import ./account { joined, sign_in_by_form }

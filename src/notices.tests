@@ -1,7 +1,7 @@
 import test_tabs { css }
 import server/scenarios {
-  becomes_true, Checkpoint, checkpoint, consistently, kill, last_as_reply, listen_at, move_clock,
-  set_peer, start, wait, write_bytes,
+  Checkpoint, checkpoint, kill, last_as_reply, listen_at, move_clock, set_peer, start, wait,
+  write_bytes,
 }
 import ../share/typed_wishes { WishesForm }
 import ./account { joined }

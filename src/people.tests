@@ -1,4 +1,4 @@
-import test_tabs { css, open_tab }
+import test_tabs { css }
 import server/scenarios { TestClient, anonymous, checkpoint, move_clock, wait }
 import ./account { joined, mailed_code, signed_in }
 import ./art_room { for_ann_then_bo, march, open_art_room, remove_piece }

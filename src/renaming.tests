@@ -1,6 +1,6 @@
 // Ann and Cy share their mother's address, so a new name beside it may be a spelling or someone
 // else.
-import test_tabs { BrowserTab, css }
+import test_tabs { css }
 import server/scenarios { checkpoint, last_as_reply, set_peer, wait }
 import ../share/typed_wishes { Choice, Identities, WishesForm }
 import ./account { joined }

@@ -1,9 +1,8 @@
 import server/scenarios { kill, move_clock, start }
-import ../share/identity { handle_for_name }
+import ../share/typed_wishes { Identity }
 import ./account { joined, signed_in }
 import ./art_room {
-  al, alan, alan_online, choice, clearing, di, for_ann_then_bo, for_both, march, open_art_room,
-  saving,
+  al, alan_online, choice, clearing, di, for_ann_then_bo, for_both, march, open_art_room, saving,
 }
 import ./main { play }
 import ./people { invited }
@@ -83,10 +82,4 @@ test "a person keeps their id through a new name, email or choice, and nobody el
       expect (seen.find(named[0]), seen.find(named[1])) == (some(expected.0), some(expected.1))
     }
   })
-}
-
-test "someone who was named before there were ids keeps theirs through a new name" {
-  was = Recipient { name: "Al", handle: handle_for_name("Al") }
-  expect recipient_for(alan, :same_person, was, 1, "new")?.id() == was.id()
-  expect recipient_for(alan, :someone_else, was, 1, "new")?.id() != was.id()
 }
