@@ -362,6 +362,13 @@ pub fn Gift.with_canceled(self, when: CollectionTime) -> Gift {
   Gift { ..self, acceptance: Acceptance { ..given, untold_cancellation: when } }
 }
 
+// The gift after the person whose turn it is has accepted it.
+pub fn Gift.accepted(self, by: Handle, recording: Recording?) -> Gift {
+  require @next_in_line()?.handle == by
+
+  Gift { ..self, acceptance: Acceptance { by, collection: Collection {}, recording } }
+}
+
 // The gift after the person whose turn it is has declined it.
 pub fn Gift.declined(self, handle: Handle) -> Gift {
   require @next_in_line()?.handle == handle

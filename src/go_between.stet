@@ -3,10 +3,10 @@ import calls { Edit, Seen }
 import server/backend { Now, ServerZone, Staff, Tx }
 import ../share/standing { Standing }
 import ./access
-import ./gift { Acceptance, Collection, Gift, Recording }
+import ./gift { Collection, Gift, Recording }
 import ./notices
 import ./state { State }
-import ./take_backs
+import ./turns
 import ./visits { Booking }
 
 export mutation accept(
@@ -26,10 +26,7 @@ export mutation accept(
 
   (gift, recipient) = access.turn_to_answer_for(db, staff, id, seen, now)
   if gift.acceptance is not none { fail calls.invalid("They've already accepted it.") }
-  recording = Recording { therapist_id: tx.user_id, at: now }
-  acceptance = Acceptance { by: recipient.handle, collection: Collection {}, recording }
-  db.gifts.put(id, Gift { ..gift, acceptance })
-  take_backs.forget(edit db, id, recipient)
+  turns.record(edit db, id, gift, :accepted(Recording { therapist_id: tx.user_id, at: now }))
   notices.queue(edit tx, :acceptance_recorded, id, recipient)
 }
 
@@ -48,8 +45,7 @@ export mutation decline(
   }
 
   (gift, recipient) = access.turn_to_answer_for(db, staff, id, seen, now)
-  db.gifts.put(id, gift.declined_for(recipient, Recording { therapist_id: tx.user_id, at: now }))
-  take_backs.forget(edit db, id, recipient)
+  turns.record(edit db, id, gift, :declined(Recording { therapist_id: tx.user_id, at: now }))
   notices.queue(edit tx, :decline_recorded, id, recipient)
 }
 

@@ -5,9 +5,9 @@ import ../share/identity { Handle }
 import ../share/picture { Picture }
 import ./access { Reached }
 import ./account
-import ./gift { Acceptance, Collection, Gift }
+import ./gift { Gift }
 import ./state { State }
-import ./take_backs
+import ./turns
 import ./visits { Arrangements }
 
 pub type Answer = unanswered | accepted | collected(at: Moment) | declined
@@ -96,9 +96,7 @@ export mutation accept(user: User, edit db: State, now: Now, id: Text, seen_name
 
   gift = access.gift_to_answer(db, user, id, seen_name, now)
   if gift.acceptance is not none { return }
-  acceptance = Acceptance { by: access.handle(db, user), collection: Collection {} }
-  db.gifts.put(id, Gift { ..gift, acceptance })
-  take_backs.forget(edit db, id, gift.next_in_line() else panic("it's their turn"))
+  turns.record(edit db, id, gift, :accepted(none))
 }
 
 // This can't be undone, so it takes the answer that the recipient saw. Otherwise a screen that was
@@ -118,8 +116,7 @@ export mutation decline(
 
   gift = access.gift_to_answer(db, user, id, seen_name, now)
   seen.check_unchanged(answer_in(gift, access.handle(db, user)))
-  db.gifts.put(id, gift.declined(access.handle(db, user)))
-  take_backs.forget(edit db, id, gift.next_in_line() else panic("it was their turn"))
+  turns.record(edit db, id, gift, :declined(none))
 }
 
 fn shown(db: State, reached: Reached) -> Offer {

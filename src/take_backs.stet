@@ -58,7 +58,7 @@ pub spec fn news_due(db: State, id: Str, now: Moment) -> News? {
   if is_again { :offer_after_take_back } else { db.gifts.row(id)?.news(now) }
 }
 
-// Call this when someone answers an offer or is told of it, since that's later news.
+// Erases this person's take-backs of the piece, for `turns.record`.
 pub fn forget(edit db: State, id: Str, recipient: Recipient) {
   claim every key: (Text, Text) {
     db.take_backs.row(key) is none or db.take_backs.row(key) == (old db).take_backs.row(key)

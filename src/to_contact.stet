@@ -9,6 +9,7 @@ import ./gift
 import ./standings { contact_for, standing_of }
 import ./state { State, TakeBack }
 import ./take_backs
+import ./turns
 
 pub type News = gift.News
 
@@ -156,12 +157,10 @@ export mutation tick(staff: Staff, edit db: State, now: Now, seen: Seen<Entry>) 
   var gift = access.any_gift(db, staff, id) else panic("its entry came from a gift")
   if edit gift.acceptance is some(given) {
     given.untold_cancellation = none
+    db.gifts.put(id, gift)
   } else {
-    gift.notice = :sent(now)
-    take_backs.forget(edit db, id, gift.next_in_line() else panic("it's offered to them"))
+    turns.record(edit db, id, gift, :told_of_offer(now))
   }
-
-  db.gifts.put(id, gift)
 }
 
 const no_longer_needed = "That has been ticked already, or is no longer true."
