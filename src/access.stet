@@ -11,7 +11,6 @@ import ./gift { Gift, may_see, Recipient }
 import ./roles { Role }
 import ./standings { standing_of }
 import ./state { Person, Piece, State, TakeBack }
-import ./take_backs { news, news_due }
 
 // A piece that's hidden from someone gets the same answer as one that doesn't exist.
 const no_such_piece = "We couldn't find that piece."
@@ -29,6 +28,9 @@ pub fn check_may_give(staff: Staff, role: Role) {
 }
 
 pub fn all_piece_ids(db: State, _: Staff) -> List<Text> { db.pieces.all().keys() }
+
+// The ids of the pieces whose makers have wishes for them.
+pub fn all_gift_ids(db: State, _: Staff) -> List<Text> { db.gifts.all().keys() }
 
 pub fn any_piece(db: State, _: Staff, id: Str) -> Piece {
   db.pieces.get(id) else fail calls.not_found(no_such_piece)
@@ -66,13 +68,6 @@ pub fn findable(gift: Gift, _: Staff, now: Moment) -> List<Recipient> {
 // The ids of the pieces that are still to be collected at that time.
 pub fn booked_at(db: State, _: Staff, time_id: Str) -> List<Text> {
   db.gifts.all_with_key(it => it.booking, time_id).keys()
-}
-
-// The ids of the pieces whose recipient a therapist has something to tell.
-pub fn with_news(db: State, _: Staff, now: Moment) -> List<Text> {
-  claim every id: Text { result.has(id) == (news_due(db, id, now) is not none) }
-
-  db.gifts.all().keys().filter(id => news(db, id, now) is not none)
 }
 
 // These people's turn had come, since they had accepted.

@@ -3,7 +3,6 @@ import test_tabs { css }
 import server/private_rows { Private }
 import server/saved_state
 import server/scenarios { checkpoint }
-import server/scenarios { wait }
 import ../share/identity { address_of }
 import ../share/typed_wishes { Choice, Identities }
 import ./account { joined, signed_in }

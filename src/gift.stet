@@ -243,25 +243,6 @@ pub fn Gift.time_to_tell(self) -> Moment? {
   if is_needed { @wishes.timing.opens_at() } else { none }
 }
 
-// What a therapist has to tell someone who would have been emailed, if they had an email.
-pub type News = taken_back | time_canceled(CollectionTime) | offer | offer_after_take_back
-
-// The news for the person to whom the piece is offered.
-pub fn Gift.news(self, now: Moment) -> News? {
-  claim if result is not none { @offered_to(now) is not none and not @is_handed_over() }
-
-  // With `time_to_tell`, this leaves no offer that nobody is to tell them of.
-  claim (result == :offer)
-    == (@offered_to(now)?.handle.is_email == false and @acceptance is none and @notice is :unsent)
-
-  recipient = try @offered_to(now)
-  if @acceptance is some(given) {
-    return if @is_handed_over() { none } else { :time_canceled(try given.untold_cancellation) }
-  }
-
-  if not recipient.handle.is_email and @notice is :unsent { :offer } else { none }
-}
-
 // ## Changes
 
 // The gift after its maker has changed their wishes.
@@ -360,6 +341,11 @@ pub fn Gift.with_canceled(self, when: CollectionTime) -> Gift {
   given = @acceptance else return self
   if given.by.is_email { return self }
   Gift { ..self, acceptance: Acceptance { ..given, untold_cancellation: when } }
+}
+
+// The gift after a therapist has told them of that.
+pub fn Gift.with_cancellation_told(self) -> Gift {
+  Gift { ..self, acceptance: @acceptance.map(it => Acceptance { ..it, untold_cancellation: none }) }
 }
 
 // The gift after the person whose turn it is has accepted it.

@@ -5,11 +5,11 @@ import server/backend { Now, Staff }
 import ../share/standing { Contact }
 import ./access
 import ./gift { Gift, may_see, Recipient }
+import ./labels { Label, label_for }
 import ./offers { Answer, answer_in }
 import ./search { Search }
 import ./standings { contact_for }
 import ./state { State }
-import ./to_contact { Label, label_for }
 
 const max_lines = 50
 

@@ -52,7 +52,7 @@ fn try_hard_calls(outsiders: [TestClient], id: Str) {
     _ = outsider.post_call(Server.go_between.decline(id, guess))
     unbooked = Booking { time_id: none }
     _ = outsider.post_call(Server.go_between.book(id, guess, Edit.of(unbooked, unbooked)))
-    entry = Entry { id, piece_id: id, piece: none, contact, news: :offer }
+    entry = Entry { piece_id: id, take_back_id: none, piece: none, contact, news: :offer }
     _ = outsider.post_call(Server.to_contact.tick(Seen.of(entry)))
     for typed in ["Di", "Bo", "ann@", "0101", "Sorry", "with love"] {
       _ = outsider.post_call(Server.lookup.find(typed))

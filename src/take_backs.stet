@@ -1,7 +1,7 @@
 // Tells someone that a piece which they'd accepted has been taken back. Otherwise they could travel
 // to the art room for nothing.
 import server/backend { Tx }
-import ./gift { Gift, News, Recipient, Wishes }
+import ./gift { Gift, Recipient, Wishes }
 import ./ids
 import ./notices
 import ./state { State, TakeBack }
@@ -28,34 +28,6 @@ pub fn follow_change(edit db: State, edit tx: Tx, id: Str, before: Gift) {
     take_back = TakeBack { recipient, handle: recipient.handle, name: recipient.name }
     db.take_backs.insert((id, ids.random()), take_back)
   }
-}
-
-// Whether that person has to answer afresh, and only a therapist can ask them.
-pub fn is_offered_again(take_back: TakeBack, saved: Gift?, now: Moment) -> Bool {
-  saved?.acceptance is none
-    and saved?.offered_to(now) is some(recipient)
-    and not recipient.handle.is_email
-    and take_back.is_for(recipient)
-}
-
-// What to tell the person to whom the piece is offered. That covers its being taken back from them,
-// if they have yet to hear of it.
-pub fn news(db: State, id: Str, now: Moment) -> News? {
-  claim result == news_due(db, id, now)
-
-  gift = try db.gifts.get(id)
-  is_again = db.take_backs.all().under(id).values().any(it => is_offered_again(it, gift, now))
-  if is_again { :offer_after_take_back } else { gift.news(now) }
-}
-
-pub spec fn news_due(db: State, id: Str, now: Moment) -> News? {
-  is_again = any key: (Text, Text) {
-    key.0 == id
-      and db.take_backs.row(key) is some(it)
-      and is_offered_again(it, db.gifts.row(id), now)
-  }
-
-  if is_again { :offer_after_take_back } else { db.gifts.row(id)?.news(now) }
 }
 
 // Erases this person's take-backs of the piece, for `turns.record`.

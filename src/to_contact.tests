@@ -291,7 +291,7 @@ test "Al is still to be told that his acceptance has ended, if he was only told 
     name: "Al",
   })
 
-  expect take_backs.news(db, "bowl", now) == :offer_after_take_back
+  expect current_news(db, "bowl", now) == :offer_after_take_back
 }
 
 test "each kind of entry is listed, with those who might come for nothing first" with test_tabs {

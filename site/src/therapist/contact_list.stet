@@ -22,7 +22,7 @@ pub view ToContact(entries: [Entry]) {
   <div class="card stack to-contact">
     <h2>"To contact"</h2>
     <ul class="list">
-      for entry in entries { <EntryRow entry={entry}/> }
+      for entry in entries key (entry.piece_id, entry.take_back_id) { <EntryRow entry={entry}/> }
     </ul>
   </div>
 }
