@@ -2,7 +2,6 @@
 import calls { Edit }
 import server/backend { Password, Session, User }
 import ../share/identity { address_of }
-import ../share/joining { anyone_may_join }
 import ../share/texts { UserName }
 import ./access
 import ./account_mail
@@ -35,10 +34,9 @@ export mutation rename(user: User, edit db: State, change: Edit<UserName>) -> Us
   name
 }
 
-// The page calls this twice: the first call mails a code, and the second brings it. Without that, a
-// stranger could take someone's address, and be offered their pieces. The
-// function that's passed last runs in the transaction that adds the user. It can refuse them or
-// save rows.
+// Anyone may join, since inviting a recipient could give away a piece before its date. The page
+// calls this twice: the first call mails a code, and the second brings it. Without that, a stranger
+// could take someone's address, and be offered their pieces.
 export mutation join(
   edit session: Session,
   name: UserName,
@@ -48,7 +46,6 @@ export mutation join(
 ) by anyone {
   safe to repeat
 
-  if not anyone_may_join { fail calls.forbidden("You need an invitation to join.") }
   account_mail.check_can_send()
   backend.sign_up_with_code(edit session, email, password, code, database, (draft, user) => {
     draft.state.people.insert(user.id, person(name, user.name))
