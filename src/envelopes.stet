@@ -20,14 +20,14 @@ pub data Sheet {
 
 const no_such_mark = "That message has changed since, so please print it again."
 
-// A message from before there were marks can't be given one after the handover, so its recipient's
-// id stands in for `mark`.
-export query sheet(user: User, db: State, now: Now, id: Text, mark: Text) -> Sheet {
+// A message that has a mark is found only by that. One from before there were marks can't be given
+// any after the handover, so it's found by its recipient's id.
+export query sheet(user: User, db: State, now: Now, id: Text, mark_or_id: Text) -> Sheet {
   claim if succeeds {
     db.pieces.row(id)?.maker_id == user.id
       and db.gifts.row(id) is some(gift)
       and any recipient in gift.wishes.recipients() {
-        (recipient.envelope?.mark else recipient.id()) == mark
+        (recipient.envelope?.mark else recipient.id()) == mark_or_id
           and result.mark == recipient.envelope?.mark
           and result.recipient == recipient.name
           and access.is_saved_for(db, id, recipient.handle, result.message)
@@ -36,7 +36,8 @@ export query sheet(user: User, db: State, now: Now, id: Text, mark: Text) -> She
 
   piece = access.own_piece(db, user, id)
   gift = access.own_gift(db, user, id) else fail calls.not_found(no_such_mark)
-  recipient = gift.wishes.recipients().first_where(it => (it.envelope?.mark else it.id()) == mark)
+  recipient = gift.wishes.recipients()
+      .first_where(it => (it.envelope?.mark else it.id()) == mark_or_id)
     else fail calls.not_found(no_such_mark)
   Sheet {
     title: piece.details.title,

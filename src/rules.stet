@@ -116,7 +116,8 @@ fn is_still_accepted(was: Gift?, is_now: Gift?) -> Bool {
     and is_now?.next_in_line()?.is_same_person(was?.next_in_line()) == true
 }
 
-// A maker can end an acceptance, as the next rule allows, but can't make one.
+// A maker can't make an acceptance. They can end one, but only as `acceptances_follow_offers`
+// allows.
 pub fn only_recipient_accepts(before: State, after: State, tx: Tx) -> Bool {
   after.gifts.all_changes(before.gifts, (id, was, is_now) => {
     (previous, acceptance) = (was?.acceptance, is_now?.acceptance)
@@ -161,9 +162,9 @@ pub fn acceptances_follow_offers(before: State, after: State, tx: Tx) -> Bool {
   })
 }
 
-// `Gift.time_to_tell` makes an email due only while it's unsent, so one that went to someone else,
-// or before the piece was put off, mustn't count. Nor does a call to someone who then gains an
-// email.
+// Someone is emailed of an offer, or listed under "To contact", only while its notice is unsent. So
+// telling someone else, or telling them before the piece was put off, mustn't count. Nor does
+// telling someone who then gains or loses an email.
 pub fn each_offer_is_told_afresh(before: State, after: State, tx: Tx) -> Bool {
   after.gifts.all_changes(before.gifts, (_, was, is_now) => {
     gift = is_now else return true

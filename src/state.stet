@@ -205,7 +205,7 @@ pub State is saved_state.Stored {
     proved require kept_promises
 
     kept_notices = tx.keeps_rule(
-      "a piece that's passed on or put off needs a new email",
+      "when a piece is passed on or put off, its recipient has to be told afresh",
       rules.each_offer_is_told_afresh(before, after, tx),
     )
     proved require kept_notices

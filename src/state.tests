@@ -288,7 +288,7 @@ test "a maker can't move an acceptance from one address to another" {
 
 fn emailed(gift: Gift) -> Gift { Gift { ..gift, notice: :sent(Moment.epoch()) } }
 
-test "a piece that's passed on or put off needs a new email" {
+test "when a piece is passed on or put off, its recipient has to be told afresh" {
   told = emailed(gift_for("ann", "bo"))
   (user_id, changed) = each(
     ("ann", told.declined(handle_of("ann"))),

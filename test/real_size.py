@@ -95,7 +95,7 @@ def standing(admin, piece_id):
 def go_between(admin, maker, maker_id):
     piece_id = give_by_post(admin, maker, maker_id, LONGEST_MESSAGE)
     mark = maker.call("wishes/one", id=piece_id)["envelopes"][0]["mark"]
-    assert maker.call("envelopes/sheet", id=piece_id, mark=mark)["message"] == LONGEST_MESSAGE
+    assert maker.call("envelopes/sheet", id=piece_id, mark_or_id=mark)["message"] == LONGEST_MESSAGE
     maker.call("envelopes/set_sealed", id=piece_id, seen_mark=mark, is_sealed=True)
     admin.call("go_between/decline", id=piece_id, seen=standing(admin, piece_id))
 

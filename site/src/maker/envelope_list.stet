@@ -36,16 +36,16 @@ view EnvelopeRow(id: Str, envelope: OwnEnvelope, is_final: Bool) {
   action open_sheet() {
     skip if running
 
-    var mark = copy envelope.mark
-    if mark is none and is_final { mark = copy envelope.recipient_id }
-    if mark is none {
+    var mark_or_id = copy envelope.mark
+    if mark_or_id is none and is_final { mark_or_id = copy envelope.recipient_id }
+    if mark_or_id is none {
       to = copy envelope.to
       await Server.envelopes.add_marks(id)
       shown = await Server.wishes.one(id)
-      mark = shown.envelopes.first_where(it => it.to == to)?.mark
+      mark_or_id = shown.envelopes.first_where(it => it.to == to)?.mark
     }
 
-    if mark is some(it) { router.push("/my-pieces/{id}/envelopes/{it}") }
+    if mark_or_id is some(it) { router.push("/my-pieces/{id}/envelopes/{it}") }
   }
 
   <li>

@@ -4,8 +4,8 @@ import icons { Icon }
 import ../../../src/envelopes
 import ../layout { BackLink, Shell }
 
-view SheetScreen(id: Text, mark: Text) at "/my-pieces/{id}/envelopes/{mark}" in Shell {
-  live sheet = await Server.envelopes.sheet(id, mark)
+view SheetScreen(id: Text, mark_or_id: Text) at "/my-pieces/{id}/envelopes/{mark_or_id}" in Shell {
+  live sheet = await Server.envelopes.sheet(id, mark_or_id)
 
   <title>{@sheet.title}</title>
   <BackLink href="/my-pieces/{id}">"Back to {@sheet.title}"</BackLink>
