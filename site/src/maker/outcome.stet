@@ -1,24 +1,24 @@
 // Tells a maker what their wishes will do before they save them, so that a slip in an address or a
 // year is noticed in time.
 import locale
-import ../../../share/typed_wishes { Choice, Identities, Identity, When, WishesForm }
+import ../../../share/typed_wishes { Choice, Identities, When, WishesForm }
 import ../../../src/wishes { PieceWithWishes }
-import ./new_name { match_with_saved, Typed }
+import ./typed_choice { match_with_saved, Typed }
 
 pub view Outcome(typed: WishesForm, identities: Identities, shown: PieceWithWishes) {
   live people = people_in(typed, identities, shown)
-  live line = @people.filter(it => not it.typed.has_declined(it.answer, shown))
+  live line = @people.filter(it => not it.typed.has_declined(shown))
   live is_offered_now = has_come(typed.when, shown)
 
   <div class="outcome" role="status">
     <h2>"What will happen"</h2>
-    if @people.first_where(it => it.typed.identity(it.answer) is none) is some(unknown) {
+    if @people.first_where(it => it.typed.identity() is none) is some(unknown) {
       <p>"That depends on who {unknown.choice.name} is. Please say, above."</p>
     } else if shown.piece.standing is :accepted(by)
         and @is_offered_now
         and @line.first() is some(next)
         and next.typed.earlier?.known() == by.known()
-        and next.typed.identity(next.answer) == :same_person {
+        and next.typed.identity() == :same_person {
       <p>"{by.name} has accepted it, and it stays theirs."</p>
     } else {
       if shown.piece.standing is :accepted(by) {
@@ -31,14 +31,13 @@ pub view Outcome(typed: WishesForm, identities: Identities, shown: PieceWithWish
   </div>
 }
 
-data Named { choice: Choice, typed: Typed, answer: Identity? }
+data Named { choice: Choice, typed: Typed }
 
 fn people_in(wishes: WishesForm, identities: Identities, shown: PieceWithWishes) -> List<Named> {
-  (first, second) = match_with_saved(shown.wishes, wishes.first.known(), wishes.second?.known())
-  var people: List<Named> = [Named { choice: wishes.first, typed: first, answer: identities.first }]
-  if (wishes.second, second) is (some(choice), some(typed)) {
-    people.push(Named { choice, typed, answer: identities.second })
-  }
+  (first, second) =
+    match_with_saved(shown.wishes, wishes.first.known(), wishes.second?.known(), identities)
+  var people: List<Named> = [Named { choice: wishes.first, typed: first }]
+  if (wishes.second, second) is (some(choice), some(typed)) { people.push(Named { choice, typed }) }
 
   people
 }

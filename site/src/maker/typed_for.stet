@@ -3,7 +3,7 @@
 import editing { Draft }
 import ../../../share/identity { Addressee, Known }
 import ../../../share/typed_wishes { Choice, Part, TypedFor }
-import ./new_name { earlier_name }
+import ./typed_choice { earlier_name }
 
 table label_of(part: Part) -> Str {
   :phone          => "phone number"

@@ -8,12 +8,13 @@ import widgets/dialog
 import widgets/toasts
 import ../../../share/identity { Known }
 import ../../../share/texts { Message, Phone, PostalAddress, UserName }
-import ../../../share/typed_wishes { Choice, Identities, Identity, TypedFor, When, WishesForm }
+import ../../../share/typed_wishes { Identities, Identity, TypedFor, When, WishesForm }
 import ../../../src/wishes { PieceWithWishes }
 import ../layout { Field }
 import ./envelope_list { UnsealedWarning }
-import ./new_name { earlier_name, match_with_saved, NewNameQuestion, Typed }
+import ./new_name { NewNameQuestion }
 import ./outcome { Outcome }
+import ./typed_choice { earlier_name, match_with_saved, Typed }
 import ./typed_for { add_note, drop_other_notes, notes_on, TypedForCheck, unsaved_parts }
 
 pub view WishesEditor(shown: PieceWithWishes) {
@@ -29,11 +30,12 @@ pub view WishesEditor(shown: PieceWithWishes) {
     } else {
       none
     },
+    @identities,
   )
 
   // The edit is read before she's asked, so it's refused if the wishes change while she decides.
   fn save(identities: Identities, change: Edit<WishesForm?>) {
-    if dropped_reader(shown.wishes, form_state.typed(change), identities.first) is some(name) {
+    if dropped_reader(shown.wishes, form_state.typed(change), identities) is some(name) {
       if not await confirm_erasing(name) { return }
     }
 
@@ -55,7 +57,6 @@ pub view WishesEditor(shown: PieceWithWishes) {
         identity={edit @identities.first}
         group="identities.first"
         typed={@people.0}
-        saved={copy shown.wishes?.first}
         shown={shown}
       />
     </fieldset>
@@ -76,7 +77,6 @@ pub view WishesEditor(shown: PieceWithWishes) {
           identity={edit @identities.second}
           group="identities.second"
           typed={second}
-          saved={copy shown.wishes?.second}
           shown={shown}
         />
       }
@@ -115,12 +115,12 @@ fn known_while_typing(name: Str, email: Str) -> Known {
 
 // The second choice, if leaving them out would erase their message. It's kept if they've moved up
 // to be the first, with the same words.
-fn dropped_reader(saved: WishesForm?, typed: WishesForm?, answer: Identity?) -> Text? {
+fn dropped_reader(saved: WishesForm?, typed: WishesForm?, answers: Identities) -> Text? {
   (second, wishes) = (try saved?.second, try typed)
   if wishes.second is not none or second.message.is_blank() { return none }
-  (first, _) = match_with_saved(saved, wishes.first.known(), none)
+  (first, _) = match_with_saved(saved, wishes.first.known(), none, answers)
   is_kept = first.earlier == second
-    and first.identity(answer) == :same_person
+    and first.identity() == :same_person
     and wishes.first.message == second.message
   if is_kept { none } else { second.name }
 }
@@ -155,15 +155,15 @@ view ChoiceFields(
   edit identity: Identity?,
   group: HtmlName,
   typed: Typed,
-  saved: Choice?,
   shown: PieceWithWishes,
 ) {
-  live person = typed.addressee(@identity, shown)
-  live unsaved = unsaved_parts(saved, @phone.text(), @postal_address.text(), @message.text())
+  live person = typed.addressee(shown)
+  live unsaved =
+    unsaved_parts(typed.saved_here, @phone.text(), @postal_address.text(), @message.text())
   live noted = notes_on(@unsaved, @notes.value() else [])
 
   // MessageCheck asks about a message that was for the person who is saved in this choice.
-  live saved_person = shown.named.first_where(it => it.known == saved?.known())
+  live saved_person = shown.named.first_where(it => it.known == typed.saved_here?.known())
   live to_check = @noted.filter(
     it => not (it.part is :message
       and it.addressee() is some(to)
@@ -217,7 +217,7 @@ view ChoiceFields(
       group={group}
     />
   }
-  if typed.has_declined(@identity, shown) {
+  if typed.has_declined(shown) {
     <p class="alert warning">
       "They've declined this piece, so it won't be offered to them again."
     </p>
@@ -233,12 +233,12 @@ view ChoiceFields(
     </label>
     <small>"Nobody else is shown this, not even the art therapist."</small>
   </div>
-  if not typed.known.name.is_blank() and typed.identity(@identity) is not none {
+  if not typed.known.name.is_blank() and typed.identity() is not none {
     <TypedForCheck notes={@to_check} person={@person}/>
   }
   if not @message.text().is_blank() {
-    <MessageCheck typed={typed} identity={@identity} saved={saved} words={@message.text()}/>
-    if not typed.known.has_email() and not is_sealed(typed, @identity, @message.text(), shown) {
+    <MessageCheck typed={typed} words={@message.text()}/>
+    if not typed.known.has_email() and not typed.is_sealed(@message.text(), shown) {
       <UnsealedWarning
         name={if typed.known.name.is_blank() { "This person" } else { typed.known.name }}
       />
@@ -246,29 +246,23 @@ view ChoiceFields(
   }
 }
 
-// Whether these words to this person are the ones in a sealed envelope.
-fn is_sealed(typed: Typed, answer: Identity?, words: Str, shown: PieceWithWishes) -> Bool {
-  typed.earlier is some(was)
-    and typed.identity(answer) != :someone_else
-    and was.message == words
-    and shown.envelopes.any(it => it.is_sealed and it.to == was.known())
-}
-
 // Otherwise a message, or a part of one, could go to someone else because it was left in its box.
-view MessageCheck(typed: Typed, identity: Identity?, saved: Choice?, words: Str) {
+view MessageCheck(typed: Typed, words: Str) {
   (name, address) = (typed.known.name, typed.known.handle.text)
 
-  if saved?.email is some(was) and typed.known.has_email() and "{was}" != address {
+  if typed.saved_here?.email is some(was) and typed.known.has_email() and "{was}" != address {
     <label class="alert warning">
       <input type="checkbox" required key={address}/>
       "This was addressed to {was}, and I want the new address to get it"
     </label>
-  } else if saved is some(was) and typed.earlier != was and typed.earlier?.message != words {
+  } else if typed.saved_here is some(was)
+      and typed.earlier != was
+      and typed.earlier?.message != words {
     <label class="alert warning">
       <input type="checkbox" required key={name}/>
       "This message is for {name}, and not for {earlier_name(was.known(), name)}"
     </label>
-  } else if typed.in_question() is some(earlier) and identity == :someone_else {
+  } else if typed.in_question() is some(earlier) and typed.answer == :someone_else {
     <label class="alert warning">
       <input type="checkbox" required/>
       "This message is for {name}, and not for {earlier_name(earlier, name)}"
