@@ -84,9 +84,3 @@ None.
 - While a piece is offered to, or accepted by, someone who can't get in, Today and the piece's screen say why: their account is disabled, they haven't taken up their invitation (expired or not), or both. Someone with no account isn't flagged, since they can join. Unless the account is disabled, a fresh invitation can be sent from there, by anyone who could send it under People.
 - The top bar fits at every width from 320 pixels up. On a tablet, a therapist's links have a row of their own.
 - The page shrinks a photo before it's sent, which also removes where and when it was taken.
-
-### Limits
-- Nothing is asked when the maker retypes someone who was never saved as someone else who isn't saved.
-- If every way to reach someone is wrong or stops working, and the maker can no longer mend that, nobody else can, and the piece stays in the art room.
-- Whoever can read a recipient's mailbox can read the message, so a maker who gives a parent's address shares it with the parent.
-- A lookup doesn't find an envelope before its piece's date, and its accents count.
