@@ -147,9 +147,16 @@ fn current_news(db: State, id: Str, now: Moment) -> News? {
   }
 
   if recipient.handle.is_email { return none }
-  was_taken_back = db.take_backs.all().under(id).values().any(it => is_offered_again(it, gift, now))
-  if was_taken_back { return :offer_after_take_back }
+  if follows_take_back(db, id, gift, now) { return :offer_after_take_back }
   if gift.notice is :unsent { :offer } else { none }
+}
+
+fn follows_take_back(db: State, id: Str, gift: Gift, now: Moment) -> Bool {
+  claim result == any key: (Text, Text) {
+    key.0 == id and db.take_backs.row(key) is some(it) and is_offered_again(it, gift, now)
+  }
+
+  db.take_backs.all().under(id).values().any(it => is_offered_again(it, gift, now))
 }
 
 spec fn news_due(db: State, id: Str, now: Moment) -> News? {
